@@ -1,0 +1,57 @@
+// The operator's inventory: its routers, its sites, and the sessions that each uplink needs.
+import net { Host }
+
+pub data Router { name: Text, host: Host }
+
+// A BGP session, as one of its ends sees it. `neighbor` is spelled as that router lists it.
+pub data Session { router: Text, neighbor: Text }
+
+// An uplink works while all of its sessions are up. If both of its ends are your own routers, list
+// both, since maintenance on either one takes it down.
+pub data Uplink { name: Text, sessions: List<Session> }
+
+pub data Site { name: Text, uplinks: List<Uplink> }
+pub type Network { pub readonly routers: List<Router>, pub readonly sites: List<Site> }
+
+pub type InvalidNetwork =
+  | duplicate_router(Text)
+  | unknown_router(Text)
+  | uplink_without_sessions(Text)
+
+InvalidNetwork is Shown {
+  fn text(self) -> Text {
+    match self {
+      :duplicate_router(name) => "router {name} has the name or the host of another"
+      :unknown_router(name) => "an uplink is on {name}, which isn't one of the routers"
+      :uplink_without_sessions(name) => "uplink {name} has no sessions"
+    }
+  }
+}
+
+pub fn Network.new(take routers: List<Router>, take sites: List<Site>) -> Network
+    fails InvalidNetwork {
+  // With two names for one router, a plan could shed an uplink under the name that no site uses.
+  var names = Set<Text>(), hosts = Set<Text>()
+  for router in routers {
+    host: Str = router.host
+    if not names.add(router.name) or not hosts.add(host.lower_ascii().trim_suffix(".")) {
+      fail :duplicate_router(router.name)
+    }
+  }
+
+  for site in sites {
+    for uplink in site.uplinks {
+      // Nothing could take such an uplink down, so its site would always look safe.
+      if uplink.sessions.is_empty() { fail :uplink_without_sessions(uplink.name) }
+      for session in uplink.sessions {
+        if not names.has(session.router) { fail :unknown_router(session.router) }
+      }
+    }
+  }
+
+  Network { routers, sites }
+}
+
+internal fn Network.host_of(self, router: Str) -> Host? {
+  @routers.first_where(each => each.name == router)?.host
+}
