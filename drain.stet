@@ -3,6 +3,7 @@
 pub module
 
 import ./network
+import ./stranding
 
 pub type Network = network.Network
 pub type InvalidNetwork = network.InvalidNetwork
@@ -10,3 +11,4 @@ pub type Router = network.Router
 pub type Site = network.Site
 pub type Uplink = network.Uplink
 pub type Session = network.Session
+pub type Stranding = stranding.Stranding
