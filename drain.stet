@@ -3,6 +3,8 @@
 pub module
 
 import ./network
+import ./plans
+import ./window
 import ./stranding
 
 pub type Network = network.Network
@@ -12,3 +14,8 @@ pub type Site = network.Site
 pub type Uplink = network.Uplink
 pub type Session = network.Session
 pub type Stranding = stranding.Stranding
+pub type Plan = plans.Plan
+pub type Refusal = plans.Refusal
+pub type Stage = window.Stage
+pub type Drained = window.Drained
+pub type Outcome = window.Outcome

@@ -1,0 +1,61 @@
+// What an engineer asks for, and the reasons why it can be refused.
+import ./network { Session }
+import ./stranding { Stranding }
+
+pub data Plan {
+  router: Text,
+  sessions: List<Text>,  // The neighbors to shed, spelled as the router lists them.
+  start: Moment,
+  deadline: Moment,  // When the sessions are closed even if traffic hasn't drained.
+  threshold: Int,    // In bits per second, for all of the sessions together.
+  poll_every: Duration = 30s,
+}
+
+pub type Refusal =
+  | strands(List<Stranding>)
+  | no_sessions
+  | repeated_session(Text)
+  | deadline_not_after_start
+  | deadline_passed
+  | negative_threshold
+  | poll_interval_not_positive
+
+Refusal is Shown {
+  fn text(self) -> Text {
+    match self {
+      :strands(sites) => sites.map(site => "{site}").join("; ")
+      :no_sessions => "the plan has no sessions to shed"
+      :repeated_session(neighbor) => "the plan lists {neighbor} twice"
+      :deadline_not_after_start => "the deadline has to be after the start"
+      :deadline_passed => "the deadline has passed"
+      :negative_threshold => "the threshold can't be negative"
+      :poll_interval_not_positive => "the time between polls has to be more than zero"
+    }
+  }
+}
+
+// Returns what's wrong with the plan itself, whatever state the network is in.
+internal fn Plan.mistake(self, now: Moment) -> Refusal? {
+  if @sessions.is_empty() { return :no_sessions }
+
+  // A repeated session would count twice toward the load.
+  var seen = Set<Text>()
+  for neighbor in @sessions {
+    if not seen.add(neighbor) { return :repeated_session(neighbor) }
+  }
+
+  if @deadline <= @start { return :deadline_not_after_start }
+  if @deadline <= now { return :deadline_passed }
+  if @threshold < 0 { return :negative_threshold }
+  if @poll_every <= 0s { return :poll_interval_not_positive }
+  none
+}
+
+internal fn Plan.shed(self) -> List<Session> {
+  @sessions.map(neighbor => Session { router: @router, neighbor })
+}
+
+// Plans that only touch overlap too, since the first may close its sessions as the second starts.
+internal fn Plan.overlaps(self, other: Plan) -> Bool {
+  @start <= other.deadline and other.start <= @deadline
+}

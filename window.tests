@@ -1,0 +1,55 @@
+import ./plans { at, plan_for }
+
+fn waiting_window() -> Window {
+  var window = Window.new(plan_for("north", 10, 20))
+  expect window.begin_tag(at(10))
+  window.confirm_tag()
+  expect window.begin_wait()
+  window
+}
+
+test "tagging begins once, and not before the start" {
+  var window = Window.new(plan_for("north", 10, 20))
+  expect not window.begin_tag(at(9))
+  expect window.begin_tag(at(10))
+  expect not window.begin_tag(at(10))
+}
+
+test "the deadline doesn't stand in for tagging" {
+  var window = Window.new(plan_for("north", 10, 20))
+  expect window.begin_tag(at(10))
+  expect not window.begin_wait()
+  window.poll(0, at(99))
+  expect not window.begin_teardown()
+}
+
+test "a load at the threshold, or an unknown one, isn't drained" {
+  var window = waiting_window()
+  window.poll(1000, at(19))
+  window.poll(none, at(19))
+  expect not window.begin_wait() and not window.begin_teardown()
+}
+
+test "a load below the threshold allows one teardown" {
+  var window = waiting_window()
+  window.poll(999, at(11))
+  expect window.begin_teardown()
+  expect not window.begin_teardown()
+  window.confirm_close()
+  expect window.stage == :ended(:closed(:below_threshold))
+}
+
+test "the deadline ends the wait, whatever the load" {
+  var window = waiting_window()
+  window.poll(each(none, some(5000)), at(20))
+  expect window.stage == :drained(:deadline_passed)
+}
+
+test "a window that has ended begins nothing, and keeps its outcome" {
+  var window = waiting_window()
+  window.end(:canceled)
+  window.poll(0, at(20))
+  expect not window.begin_teardown()
+  window.end(:interrupted)
+  expect window.stage == :ended(:canceled)
+}
