@@ -4,6 +4,7 @@ pub module
 
 import ./network
 import ./plans
+import ./schedule
 import ./window
 import ./stranding
 
@@ -19,3 +20,4 @@ pub type Refusal = plans.Refusal
 pub type Stage = window.Stage
 pub type Drained = window.Drained
 pub type Outcome = window.Outcome
+pub type WindowId = schedule.WindowId

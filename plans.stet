@@ -13,6 +13,10 @@ pub data Plan {
 
 pub type Refusal =
   | strands(List<Stranding>)
+  | unknown_router(Text)
+  | router_unreachable(Text)
+  | unknown_session(Text)
+  | session_reserved(Text)
   | no_sessions
   | repeated_session(Text)
   | deadline_not_after_start
@@ -24,6 +28,10 @@ Refusal is Shown {
   fn text(self) -> Text {
     match self {
       :strands(sites) => sites.map(site => "{site}").join("; ")
+      :unknown_router(name) => "{name} isn't one of the network's routers"
+      :router_unreachable(name) => "{name} didn't list its sessions"
+      :unknown_session(neighbor) => "the router has no session with {neighbor}"
+      :session_reserved(neighbor) => "another window has reserved the session with {neighbor}"
       :no_sessions => "the plan has no sessions to shed"
       :repeated_session(neighbor) => "the plan lists {neighbor} twice"
       :deadline_not_after_start => "the deadline has to be after the start"
@@ -36,6 +44,8 @@ Refusal is Shown {
 
 // Returns what's wrong with the plan itself, whatever state the network is in.
 internal fn Plan.mistake(self, now: Moment) -> Refusal? {
+  claim if result is none { now < @deadline }
+
   if @sessions.is_empty() { return :no_sessions }
 
   // A repeated session would count twice toward the load.
@@ -51,7 +61,13 @@ internal fn Plan.mistake(self, now: Moment) -> Refusal? {
   none
 }
 
+internal spec fn Plan.sheds(self, session: Session) -> Bool {
+  session.router == @router and @sessions.has(session.neighbor)
+}
+
 internal fn Plan.shed(self) -> List<Session> {
+  claim every session: Session { result.has(session) == @sheds(session) }
+
   @sessions.map(neighbor => Session { router: @router, neighbor })
 }
 

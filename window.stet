@@ -38,11 +38,16 @@ internal type Window {
   internal readonly plan: Plan,
   internal readonly stage: Stage = :planned,
   internal readonly load: Int? = none,  // From the latest poll.
+  // While this is true, the window's sessions are reserved, and no other window relies on them.
+  internal readonly may_be_tagged: Bool = false,
 }
   // No stage comes twice, and so no step begins twice.
   claim every method {
     rank(@stage) >= rank(old @stage) and identical(@plan, old @plan)
   }
+
+  // The sessions stay reserved from before they're tagged until the window has ended.
+  claim @stage is :planned | :ended(_) or @may_be_tagged
 
   // An outcome is final.
   claim every method {
@@ -64,10 +69,11 @@ internal fn Window.new(take plan: Plan) -> Window { Window { plan } }
 
 internal fn Window.begin_tag(edit self, now: Moment) -> Bool {
   claim result == (old @stage is :planned and now >= @plan.start)
-  claim if result { @stage is :tagging } else { identical(self, old self) }
+  claim if result { @stage is :tagging and @may_be_tagged } else { identical(self, old self) }
 
   if @stage is not :planned or now < @plan.start { return false }
   @stage = :tagging
+  @may_be_tagged = true
   true
 }
 

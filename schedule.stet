@@ -1,0 +1,161 @@
+// All of a network's windows. Each method checks and changes them in one go, so two windows can't
+// each count on the uplink that the other is about to take.
+
+pub module
+
+import ./network { Network, Session, Site }
+import ./plans { Plan, Refusal }
+import ./stranding { Outlook, Stranding, strandings }
+import ./window { Outcome, Window }
+
+pub type WindowId { index: Size }
+
+WindowId is Equal
+
+// What the routers said of their sessions. A router that didn't answer has none that are up.
+internal data Survey { answered: Set<Text>, listed: Set<Session>, up: Set<Session> }
+
+pub port type Schedule { network: Network, windows: List<Window> = [] }
+
+internal fn Schedule.new(take network: Network) -> Schedule { Schedule { network } }
+
+// The site has an uplink that's up, that the plan leaves alone, and that no window has reserved.
+spec fn is_safe(site: Site, plan: Plan, survey: Survey, windows: [Window]) -> Bool {
+  any uplink in site.uplinks {
+    every session in uplink.sessions {
+      survey.up.has(session)
+        and not plan.sheds(session)
+        and every other in windows { not (other.may_be_tagged and other.plan.sheds(session)) }
+    }
+  }
+}
+
+internal fn Schedule.add(edit self, take plan: Plan, survey: Survey, now: Moment) -> WindowId
+    fails Refusal {
+  claim if succeeds {
+    every site in @network.sites { is_safe(site, plan, survey, old @windows) }
+  }
+
+  claim if fails { identical(self, old self) }
+
+  // Windows at other times are left out, since their sessions should be back by then. The check at
+  // the start finds out whether they are.
+  reserved = @reserved(plan)
+  if @refusal(plan, survey, reserved, now) is some(refusal) { fail refusal }
+  @windows.push(Window.new(plan))
+  WindowId { index: @windows.size - 1 }
+}
+
+// Checks the plan again, since the network may have changed, and reserves its sessions.
+internal fn Schedule.begin_tag(edit self, id: WindowId, survey: Survey, now: Moment) -> Bool {
+  spec before = (old @windows)[id.index]
+
+  claim if result {
+    every site in @network.sites { is_safe(site, before.plan, survey, old @windows) }
+  }
+
+  claim if result {
+    before.stage is :planned and @windows[id.index].stage is :tagging
+  }
+
+  claim if result { before.plan.start <= now < before.plan.deadline }
+
+  reserved = @reserved()
+  refusal = @refusal(@windows[id.index].plan, survey, reserved, now)
+  edit window = @windows[id.index]
+  if window.stage is :planned and refusal is some(why) { window.end(:refused(why)) }
+  window.begin_tag(now)
+}
+
+// Checks the uplinks once more, since one may have failed during the wait.
+internal fn Schedule.begin_teardown(edit self, id: WindowId, survey: Survey) -> Bool {
+  spec before = (old @windows)[id.index]
+
+  claim if result {
+    every site in @network.sites { is_safe(site, before.plan, survey, old @windows) }
+  }
+
+  claim if result {
+    before.stage is :drained(_) and @windows[id.index].stage is :closing(_)
+  }
+
+  stranded = @stranded_by(@windows[id.index].plan, survey, @reserved())
+  edit window = @windows[id.index]
+  if window.stage is :drained(_) and not stranded.is_empty() {
+    window.end(:refused(:strands(stranded)))
+  }
+
+  window.begin_teardown()
+}
+
+internal fn Schedule.confirm_tag(edit self, id: WindowId) { @windows[id.index].confirm_tag() }
+
+internal fn Schedule.begin_wait(edit self, id: WindowId) -> Bool { @windows[id.index].begin_wait() }
+
+internal fn Schedule.poll(edit self, id: WindowId, load: Int?, now: Moment) {
+  @windows[id.index].poll(load, now)
+}
+
+fn Schedule.refusal(
+  self,
+  plan: Plan,
+  survey: Survey,
+  reserved: Set<Session>,
+  now: Moment,
+) -> Refusal? {
+  claim if result is none { now < plan.deadline }
+  claim if result is none and @is_covered_by(reserved) {
+    every site in @network.sites { is_safe(site, plan, survey, @windows) }
+  }
+
+  if plan.mistake(now) is some(mistake) { return mistake }
+  if @network.host_of(plan.router) is none { return :unknown_router(plan.router) }
+  if not survey.answered.has(plan.router) { return :router_unreachable(plan.router) }
+  for session in plan.shed() {
+    // A router may accept another spelling of a neighbor, which no uplink would match.
+    if not survey.listed.has(session) { return :unknown_session(session.neighbor) }
+
+    // If two windows shared a session, one could remove the other's tag.
+    if reserved.has(session) { return :session_reserved(session.neighbor) }
+  }
+
+  stranded = @stranded_by(plan, survey, reserved)
+  if stranded.is_empty() { none } else { :strands(stranded) }
+}
+
+fn Schedule.stranded_by(
+  self,
+  plan: Plan,
+  survey: Survey,
+  reserved: Set<Session>,
+) -> List<Stranding> {
+  claim if result.is_empty() and @is_covered_by(reserved) {
+    every site in @network.sites { is_safe(site, plan, survey, @windows) }
+  }
+
+  // Once a window has started, its own sessions are among those that are reserved.
+  shed = Set.of(plan.shed())
+  strandings(@network.sites, Outlook { up: survey.up, reserved: reserved.difference(shed), shed })
+}
+
+// Returns the sessions that running windows have reserved, and those of the planned windows that
+// overlap `plan`.
+fn Schedule.reserved(self, plan: Plan? = none) -> Set<Session> {
+  claim @is_covered_by(result)
+
+  var sessions = Set<Session>()
+  for window in @windows {
+    will_overlap = window.stage is :planned and plan is some(next) and window.plan.overlaps(next)
+    if window.may_be_tagged or will_overlap { sessions.extend(window.plan.shed()) }
+  }
+
+  sessions
+}
+
+spec fn Schedule.is_covered_by(self, reserved: Set<Session>) -> Bool {
+  every window in @windows {
+    every session: Session {
+      if window.may_be_tagged and window.plan.sheds(session) { reserved.has(session) }
+    }
+  }
+}

@@ -1,0 +1,110 @@
+import ./network { Router, Uplink }
+import ./plans { at, plan_for }
+
+fn session_on(router: Str) -> Session { Session { router, neighbor: "oslo" } }
+
+// Oslo has one uplink on north, and one on south.
+fn oslo_schedule() -> Schedule {
+  routers: List<Router> = [
+    Router { name: "north", host: "north.example" },
+    Router { name: "south", host: "south.example" },
+  ]
+  uplinks =
+    routers.map(each => Uplink { name: "oslo-{each.name}", sessions: [session_on(each.name)] })
+  Schedule.new(Network.new(routers, [Site { name: "oslo", uplinks }]))
+}
+
+fn survey(up: [Str] = ["north", "south"]) -> Survey {
+  Survey {
+    answered: Set.of(["north", "south"].map(name => copy name)),
+    listed: Set.of(["north", "south"].map(session_on)),
+    up: Set.of(up.map(session_on)),
+  }
+}
+
+fn Schedule.refuses(edit self, plan: Plan, seen: Survey = survey()) -> Text? {
+  _ = @add(plan, seen, at(0)) catch refusal { return "{refusal}" }
+  none
+}
+
+fn Schedule.why_refused(self, id: WindowId) -> Text? {
+  if @windows[id.index].stage is :ended(:refused(why)) { "{why}" } else { none }
+}
+
+fn Schedule.drain(edit self, id: WindowId) {
+  expect @begin_tag(id, survey(), at(10))
+  @confirm_tag(id)
+  expect @begin_wait(id)
+  @poll(id, 0, at(11))
+}
+
+const north_is_last = "oslo would lose its last working uplink, oslo-north"
+
+const south_is_last =
+  "oslo would lose its last working uplink, oslo-south (other windows have reserved oslo-north)"
+
+test "a plan has to name a router and sessions that exist" {
+  var schedule = oslo_schedule()
+  expect schedule.refuses(plan_for("west")) == "west isn't one of the network's routers"
+  expect schedule.refuses(Plan { ..plan_for("north"), sessions: ["OSLO"] })
+    == "the router has no session with OSLO"
+  expect schedule.refuses(plan_for("north"), Survey { ..survey(), answered: Set() })
+    == "north didn't list its sessions"
+  expect schedule.refuses(plan_for("north", 10, 5)) == "the deadline has to be after the start"
+}
+
+test "the last working uplink can't be planned away, but one that's down can" {
+  var schedule = oslo_schedule()
+  expect schedule.refuses(plan_for("north"), survey(up: ["north"])) == north_is_last
+  expect schedule.refuses(plan_for("south"), survey(up: ["north"])) is none
+}
+
+test "windows that overlap can't share a session, or take an uplink each" {
+  var schedule = oslo_schedule()
+  expect schedule.refuses(plan_for("north", 10, 20)) is none
+  expect schedule.refuses(plan_for("north", 15, 25))
+    == "another window has reserved the session with oslo"
+  expect schedule.refuses(plan_for("south", 15, 25)) == south_is_last
+  expect schedule.refuses(plan_for("south", 30, 40)) is none
+}
+
+test "a window doesn't start if the spare uplink has failed since it was planned" {
+  var schedule = oslo_schedule()
+  id = schedule.add(plan_for("north"), survey(), at(0))
+  expect not schedule.begin_tag(id, survey(up: ["north"]), at(10))
+  expect schedule.why_refused(id) == north_is_last
+}
+
+test "a window doesn't start while an earlier one still has the spare uplink" {
+  var schedule = oslo_schedule()
+  first = schedule.add(plan_for("north", 10, 20), survey(), at(0))
+  second = schedule.add(plan_for("south", 30, 40), survey(), at(0))
+  schedule.drain(first)
+  expect not schedule.begin_tag(second, survey(), at(30))
+  expect schedule.why_refused(second) == south_is_last
+}
+
+test "a window doesn't start once its deadline has passed" {
+  var schedule = oslo_schedule()
+  id = schedule.add(plan_for("north", 10, 20), survey(), at(0))
+  expect not schedule.begin_tag(id, survey(), at(20))
+  expect schedule.why_refused(id) == "the deadline has passed"
+}
+
+test "sessions aren't closed if the spare uplink failed during the wait" {
+  var schedule = oslo_schedule()
+  id = schedule.add(plan_for("north"), survey(), at(0))
+  schedule.drain(id)
+  expect not schedule.begin_teardown(id, survey(up: ["north"]))
+  expect schedule.why_refused(id) == north_is_last
+}
+
+test "a step that's tried again is turned away, and doesn't end the window" {
+  var schedule = oslo_schedule()
+  id = schedule.add(plan_for("north"), survey(), at(0))
+  schedule.drain(id)
+  expect not schedule.begin_tag(id, survey(), at(12)) and not schedule.begin_wait(id)
+  expect schedule.begin_teardown(id, survey())
+  expect not schedule.begin_teardown(id, survey(up: []))
+  expect schedule.why_refused(id) is none
+}
