@@ -3,7 +3,7 @@
 
 pub module
 
-import ./network { Network, Session, Site }
+import ./network { Network, Router, Session, Site }
 import ./plans { Plan, Refusal }
 import ./stranding { Outlook, Stranding, strandings }
 import ./window { Outcome, Window }
@@ -15,9 +15,14 @@ WindowId is Equal
 // What the routers said of their sessions. A router that didn't answer has none that are up.
 internal data Survey { answered: Set<Text>, listed: Set<Session>, up: Set<Session> }
 
-pub port type Schedule { network: Network, windows: List<Window> = [] }
+pub port type Schedule { network: Network, call_limit: Int, windows: List<Window> = [] }
 
-internal fn Schedule.new(take network: Network) -> Schedule { Schedule { network } }
+internal fn Schedule.new(take network: Network, call_limit: Int) -> Schedule {
+  Schedule { network, call_limit }
+}
+
+internal fn Schedule.routers(self) -> List<Router> { @network.routers }
+internal fn Schedule.max_calls(self) -> Int { @call_limit }
 
 // The site has an uplink that's up, that the plan leaves alone, and that no window has reserved.
 spec fn is_safe(site: Site, plan: Plan, survey: Survey, windows: [Window]) -> Bool {

@@ -1,4 +1,4 @@
-import ./network { Router, Uplink }
+import ./network { Uplink }
 import ./plans { at, plan_for }
 
 fn session_on(router: Str) -> Session { Session { router, neighbor: "oslo" } }
@@ -11,7 +11,7 @@ fn oslo_schedule() -> Schedule {
   ]
   uplinks =
     routers.map(each => Uplink { name: "oslo-{each.name}", sessions: [session_on(each.name)] })
-  Schedule.new(Network.new(routers, [Site { name: "oslo", uplinks }]))
+  Schedule.new(Network.new(routers, [Site { name: "oslo", uplinks }]), 1)
 }
 
 fn survey(up: [Str] = ["north", "south"]) -> Survey {

@@ -1,0 +1,148 @@
+// Fake routers and counters, for rehearsing windows in tests. Time is simulated there, so a window
+// of hours takes none.
+
+pub data FakeSession {
+  is_up: Bool = true,
+  load: Size = 1_000_000_000,  // In bits per second.
+  drain_time: Duration = 2m,   // How long after it's tagged its load falls to `residual_load`.
+  residual_load: Size = 0,
+}
+
+type Line {
+  session: FakeSession,
+  tagged_at: MonotonicTime? = none,
+  bytes: u64 = 0,
+  counted_at: MonotonicTime? = none,
+}
+
+// Adds the traffic since the last call to the counter.
+fn Line.count(edit self) {
+  now = Clock.monotonic()
+  since = @counted_at else now
+  @counted_at = now
+  if not @session.is_up { return }
+
+  busy = match @tagged_at {
+    some(tagged_at) => (tagged_at + @session.drain_time - since).clamp(0s, now - since)
+    none => now - since
+  }
+
+  @bytes +%= bytes_in(busy, @session.load) +% bytes_in(now - since - busy, @session.residual_load)
+}
+
+fn bytes_in(time: Duration, load: Size) -> u64 {
+  u64.wrap(i128(load) * i128(time.micros()) / 8_000_000)
+}
+
+pub shared type FakeRouters {
+  network: Network,
+  lines: Map<Text, Map<Text, Line>>,   // By router, and then by neighbor.
+  pub unreachable: Set<Text> = Set(),  // The routers, by name, whose every operation fails.
+}
+
+// Starts with each uplink's sessions up and busy.
+pub fn FakeRouters.new(take network: Network) -> FakeRouters {
+  var lines = Map<Text, Map<Text, Line>>()
+  for router in network.routers { lines[router.name] = Map() }
+  for site in network.sites {
+    for session in site.uplinks.flat_map(uplink => uplink.sessions) {
+      lines.get_or_insert(session.router, Map())
+        .put(session.neighbor, Line { session: FakeSession {} })
+    }
+  }
+
+  FakeRouters { network, lines }
+}
+
+// Adds a session or changes one, as when a link fails or is brought back. Its tag stays as it is.
+pub fn FakeRouters.set(edit self, router: Str, neighbor: Str, session: FakeSession) {
+  edit lines = @lines.get(router) else panic("{router} isn't one of the network's routers")
+  edit line = lines.get_or_insert(neighbor, Line { session })
+  line.count()
+  line.session = session
+}
+
+pub fn FakeRouters.is_up(self, router: Str, neighbor: Str) -> Bool {
+  @line(router, neighbor).session.is_up
+}
+
+pub fn FakeRouters.is_tagged(self, router: Str, neighbor: Str) -> Bool {
+  @line(router, neighbor).tagged_at is not none
+}
+
+// Returns the sites whose every uplink is down or tagged.
+pub fn FakeRouters.stranded_sites(self) -> List<Text> {
+  @network.sites
+    .filter(site => not site.uplinks.any(uplink => @is_in_service(uplink)))
+    .map(site => site.name)
+}
+
+fn FakeRouters.is_in_service(self, uplink: Uplink) -> Bool {
+  uplink.sessions.all(
+    end => @is_up(end.router, end.neighbor) and not @is_tagged(end.router, end.neighbor)
+  )
+}
+
+fn FakeRouters.line(self, router: Str, neighbor: Str) -> Line {
+  lines = @lines.get(router) else panic("{router} isn't one of the network's routers")
+  lines.get(neighbor) else panic("{router} has no session with {neighbor}")
+}
+
+fn FakeRouters.reach(self, host: Host) -> Text? {
+  router = try @network.routers.first_where(each => each.host == host)
+  if @unreachable.has(router.name) { none } else { router.name }
+}
+
+// Applies `change` to each of the sessions. Returns false if the router can't be reached.
+fn FakeRouters.each_line(
+  edit self,
+  host: Host,
+  neighbors: [Text],
+  change: fn(Str, edit Line),
+) -> Bool {
+  router = @reach(host) else return false
+  edit lines = @lines.get(router) else panic("every router has an entry")
+  for neighbor in neighbors {
+    edit line = lines.get(neighbor) else panic("{router} has no session with {neighbor}")
+    line.count()
+    change(neighbor, edit line)
+  }
+
+  true
+}
+
+const no_route = "no route to host"
+
+pub FakeRouters is Routers {
+  fn neighbors(self, router: Host) -> Routers.neighbors {
+    name = @reach(router) else return :failed(no_route)
+    lines = @lines.get(name) else panic("every router has an entry")
+    :listed(lines.map((neighbor, line) => Neighbor { name: neighbor, is_up: line.session.is_up }))
+  }
+
+  fn counters(edit self, router: Host, neighbors: [Text]) -> Routers.counters {
+    var bytes = Map<Text, u64>()
+    is_reached =
+      @each_line(router, neighbors, (neighbor, edit line) => bytes[neighbor] = line.bytes)
+    if is_reached { :counted(bytes) } else { :failed(no_route) }
+  }
+
+  fn tag(edit self, router: Host, neighbors: [Text], _community: Str) -> Routers.tag {
+    is_reached = @each_line(
+      router,
+      neighbors,
+      (_, edit line) => line.tagged_at = line.tagged_at else Clock.monotonic(),
+    )
+    if is_reached { :done } else { :failed(no_route) }
+  }
+
+  fn untag(edit self, router: Host, neighbors: [Text], _community: Str) -> Routers.untag {
+    is_reached = @each_line(router, neighbors, (_, edit line) => line.tagged_at = none)
+    if is_reached { :done } else { :failed(no_route) }
+  }
+
+  fn close(edit self, router: Host, neighbors: [Text]) -> Routers.close {
+    is_reached = @each_line(router, neighbors, (_, edit line) => line.session.is_up = false)
+    if is_reached { :done } else { :failed(no_route) }
+  }
+}
