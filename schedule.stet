@@ -3,19 +3,30 @@
 
 pub module
 
+import net { Host }
 import ./network { Network, Router, Session, Site }
 import ./plans { Plan, Refusal }
 import ./stranding { Outlook, Stranding, strandings }
 import ./window { Outcome, Window }
 
-pub type WindowId { index: Size }
+pub type WindowId { internal index: Size }
 
 WindowId is Equal
 
 // What the routers said of their sessions. A router that didn't answer has none that are up.
-internal data Survey { answered: Set<Text>, listed: Set<Session>, up: Set<Session> }
+internal data Survey {
+  began_at: Int,  // The schedule's count of releases, before any router was asked.
+  answered: Set<Text>,
+  listed: Set<Session>,
+  up: Set<Session>,
+}
 
-pub port type Schedule { network: Network, call_limit: Int, windows: List<Window> = [] }
+pub port type Schedule {
+  network: Network,
+  call_limit: Int,
+  windows: List<Window> = [],
+  releases: Int = 0,
+}
 
 internal fn Schedule.new(take network: Network, call_limit: Int) -> Schedule {
   Schedule { network, call_limit }
@@ -23,14 +34,27 @@ internal fn Schedule.new(take network: Network, call_limit: Int) -> Schedule {
 
 internal fn Schedule.routers(self) -> List<Router> { @network.routers }
 internal fn Schedule.max_calls(self) -> Int { @call_limit }
+internal fn Schedule.release_count(self) -> Int { @releases }
+internal fn Schedule.window(self, id: WindowId) -> Window { @windows[id.index] }
 
-// The site has an uplink that's up, that the plan leaves alone, and that no window has reserved.
+internal fn Schedule.host_of(self, id: WindowId) -> Host {
+  @network.host_of(@windows[id.index].plan.router) else panic("a window's router is in the network")
+}
+
+// A window that closed its sessions and gave them up during the survey still counts, since the
+// survey may have seen them just before they went down.
+spec fn has_taken(window: Window, session: Session, survey: Survey) -> Bool {
+  window.plan.sheds(session)
+    and (window.may_be_tagged or (window.released_at is some(at) and at > survey.began_at))
+}
+
+// The site has an uplink that's up, that the plan leaves alone, and that no window has taken.
 spec fn is_safe(site: Site, plan: Plan, survey: Survey, windows: [Window]) -> Bool {
   any uplink in site.uplinks {
     every session in uplink.sessions {
       survey.up.has(session)
         and not plan.sheds(session)
-        and every other in windows { not (other.may_be_tagged and other.plan.sheds(session)) }
+        and every other in windows { not has_taken(other, session, survey) }
     }
   }
 }
@@ -45,7 +69,7 @@ internal fn Schedule.add(edit self, take plan: Plan, survey: Survey, now: Moment
 
   // Windows at other times are left out, since their sessions should be back by then. The check at
   // the start finds out whether they are.
-  reserved = @reserved(plan)
+  reserved = @reserved(survey, plan)
   if @refusal(plan, survey, reserved, now) is some(refusal) { fail refusal }
   @windows.push(Window.new(plan))
   WindowId { index: @windows.size - 1 }
@@ -65,7 +89,7 @@ internal fn Schedule.begin_tag(edit self, id: WindowId, survey: Survey, now: Mom
 
   claim if result { before.plan.start <= now < before.plan.deadline }
 
-  reserved = @reserved()
+  reserved = @reserved(survey)
   refusal = @refusal(@windows[id.index].plan, survey, reserved, now)
   edit window = @windows[id.index]
   if window.stage is :planned and refusal is some(why) { window.end(:refused(why)) }
@@ -84,7 +108,7 @@ internal fn Schedule.begin_teardown(edit self, id: WindowId, survey: Survey) -> 
     before.stage is :drained(_) and @windows[id.index].stage is :closing(_)
   }
 
-  stranded = @stranded_by(@windows[id.index].plan, survey, @reserved())
+  stranded = @stranded_by(@windows[id.index].plan, survey, @reserved(survey))
   edit window = @windows[id.index]
   if window.stage is :drained(_) and not stranded.is_empty() {
     window.end(:refused(:strands(stranded)))
@@ -101,6 +125,23 @@ internal fn Schedule.poll(edit self, id: WindowId, load: Int?, now: Moment) {
   @windows[id.index].poll(load, now)
 }
 
+internal fn Schedule.reject_tag(edit self, id: WindowId, take reason: Text) {
+  @windows[id.index].reject_tag(reason)
+}
+
+internal fn Schedule.confirm_close(edit self, id: WindowId) { @windows[id.index].confirm_close() }
+
+internal fn Schedule.end(edit self, id: WindowId, take outcome: Outcome) {
+  @windows[id.index].end(outcome)
+}
+
+internal fn Schedule.confirm_untag(edit self, id: WindowId) {
+  @releases += 1
+  @windows[id.index].confirm_untag(@releases)
+}
+
+internal fn Schedule.finish(edit self, id: WindowId) { @windows[id.index].finish() }
+
 fn Schedule.refusal(
   self,
   plan: Plan,
@@ -109,7 +150,7 @@ fn Schedule.refusal(
   now: Moment,
 ) -> Refusal? {
   claim if result is none { now < plan.deadline }
-  claim if result is none and @is_covered_by(reserved) {
+  claim if result is none and @is_covered_by(reserved, survey) {
     every site in @network.sites { is_safe(site, plan, survey, @windows) }
   }
 
@@ -134,7 +175,7 @@ fn Schedule.stranded_by(
   survey: Survey,
   reserved: Set<Session>,
 ) -> List<Stranding> {
-  claim if result.is_empty() and @is_covered_by(reserved) {
+  claim if result.is_empty() and @is_covered_by(reserved, survey) {
     every site in @network.sites { is_safe(site, plan, survey, @windows) }
   }
 
@@ -145,22 +186,25 @@ fn Schedule.stranded_by(
 
 // Returns the sessions that running windows have reserved, and those of the planned windows that
 // overlap `plan`.
-fn Schedule.reserved(self, plan: Plan? = none) -> Set<Session> {
-  claim @is_covered_by(result)
+fn Schedule.reserved(self, survey: Survey, plan: Plan? = none) -> Set<Session> {
+  claim @is_covered_by(result, survey)
 
   var sessions = Set<Session>()
   for window in @windows {
     will_overlap = window.stage is :planned and plan is some(next) and window.plan.overlaps(next)
-    if window.may_be_tagged or will_overlap { sessions.extend(window.plan.shed()) }
+    has_just_closed = window.released_at is some(at) and at > survey.began_at
+    if window.may_be_tagged or has_just_closed or will_overlap {
+      sessions.extend(window.plan.shed())
+    }
   }
 
   sessions
 }
 
-spec fn Schedule.is_covered_by(self, reserved: Set<Session>) -> Bool {
+spec fn Schedule.is_covered_by(self, reserved: Set<Session>, survey: Survey) -> Bool {
   every window in @windows {
     every session: Session {
-      if window.may_be_tagged and window.plan.sheds(session) { reserved.has(session) }
+      if has_taken(window, session, survey) { reserved.has(session) }
     }
   }
 }

@@ -16,6 +16,7 @@ fn oslo_schedule() -> Schedule {
 
 fn survey(up: [Str] = ["north", "south"]) -> Survey {
   Survey {
+    began_at: 0,
     answered: Set.of(["north", "south"].map(name => copy name)),
     listed: Set.of(["north", "south"].map(session_on)),
     up: Set.of(up.map(session_on)),
@@ -107,4 +108,18 @@ test "a step that's tried again is turned away, and doesn't end the window" {
   expect schedule.begin_teardown(id, survey())
   expect not schedule.begin_teardown(id, survey(up: []))
   expect schedule.why_refused(id) is none
+}
+
+test "a survey isn't believed about sessions that were closed while it was taken" {
+  var schedule = oslo_schedule()
+  id = schedule.add(plan_for("north"), survey(), at(0))
+  schedule.drain(id)
+  stale = Survey { ..survey(), began_at: schedule.release_count() }
+  expect schedule.begin_teardown(id, survey())
+  schedule.confirm_close(id)
+  schedule.confirm_untag(id)
+
+  expect schedule.refuses(plan_for("south"), stale) == south_is_last
+  fresh = Survey { ..survey(), began_at: schedule.release_count() }
+  expect schedule.refuses(plan_for("south"), fresh) is none
 }

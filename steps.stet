@@ -4,10 +4,11 @@ part of drain
 // Asks every router for its sessions.
 fn take_survey() -> Survey {
   routers = Planner.routers()
+  began_at = Planner.release_count()
   answers =
     tasks.map(routers, max_tasks: Planner.max_calls(), router => Routers.neighbors(router.host))
 
-  var survey = Survey { answered: Set(), listed: Set(), up: Set() }
+  var survey = Survey { began_at, answered: Set(), listed: Set(), up: Set() }
   for index, router in routers {
     :listed(neighbors) = answers[index] else continue
     survey.answered.add(router.name)

@@ -13,6 +13,20 @@ pub type Outcome =
   | close_failed(Text)  // Some of the sessions may be closed.
   | interrupted         // The tool was stopped, or its provider of Routers panicked.
 
+Outcome is Shown {
+  fn text(self) -> Text {
+    match self {
+      :closed(:below_threshold) => "closed once traffic had drained"
+      :closed(:deadline_passed) => "closed at the deadline"
+      :canceled => "canceled"
+      :refused(why) => "called off: {why}"
+      :tag_failed(reason) => "tagging failed: {reason}"
+      :close_failed(reason) => "closing failed: {reason}"
+      :interrupted => "interrupted"
+    }
+  }
+}
+
 pub type Stage =
   | planned
   | tagging
@@ -37,9 +51,16 @@ internal spec fn rank(stage: Stage) -> Int {
 internal type Window {
   internal readonly plan: Plan,
   internal readonly stage: Stage = :planned,
-  internal readonly load: Int? = none,  // From the latest poll.
+  internal readonly load: Int? = none,  // The latest that was measured.
   // While this is true, the window's sessions are reserved, and no other window relies on them.
   internal readonly may_be_tagged: Bool = false,
+  // A tag or a close was sent, and may still be on its way or half done.
+  internal readonly is_in_doubt: Bool = false,
+  // When it gave up sessions that it may have closed, as a count of the schedule's releases.
+  internal readonly released_at: Int? = none,
+  has_sent_close: Bool = false,
+  // It has work left. An ended window has some until it has tried to untag.
+  internal readonly is_busy: Bool = true,
 }
   // No stage comes twice, and so no step begins twice.
   claim every method {
@@ -74,13 +95,21 @@ internal fn Window.begin_tag(edit self, now: Moment) -> Bool {
   if @stage is not :planned or now < @plan.start { return false }
   @stage = :tagging
   @may_be_tagged = true
+  @is_in_doubt = true
   true
 }
 
 internal fn Window.confirm_tag(edit self) {
   claim if @stage is :tagged { old @stage is :tagging | :tagged }
 
+  @is_in_doubt = false
   if @stage is :tagging { @stage = :tagged }
+}
+
+// The router has finished with the tag, and may have applied part of it.
+internal fn Window.reject_tag(edit self, take reason: Text) {
+  @is_in_doubt = false
+  @end(:tag_failed(reason))
 }
 
 internal fn Window.begin_wait(edit self) -> Bool {
@@ -100,7 +129,7 @@ internal fn Window.poll(edit self, load: Int?, now: Moment) {
   }
 
   if @stage is not :waiting { return }
-  @load = load
+  if load is not none { @load = load }
   if load is some(bits) and bits < @plan.threshold {
     @stage = :drained(:below_threshold)
   } else if now >= @plan.deadline {
@@ -114,11 +143,16 @@ internal fn Window.begin_teardown(edit self) -> Bool {
 
   :drained(why) = @stage else return false
   @stage = :closing(why)
+  @has_sent_close = true
+  @is_in_doubt = true
   true
 }
 
 internal fn Window.confirm_close(edit self) {
-  if @stage is :closing(why) { @stage = :ended(:closed(why)) }
+  if @stage is :closing(why) {
+    @stage = :ended(:closed(why))
+    @is_in_doubt = false
+  }
 }
 
 // Ends the window early, unless it has ended already.
@@ -126,4 +160,22 @@ internal fn Window.end(edit self, take outcome: Outcome) {
   claim @stage is :ended(_)
 
   if @stage is not :ended(_) { @stage = :ended(outcome) }
+}
+
+// If a close is in doubt the tags stay on, or traffic could return to a session that then goes
+// down.
+internal fn Window.should_untag(self) -> Bool {
+  @stage is :ended(_) and @may_be_tagged and not (@has_sent_close and @is_in_doubt)
+}
+
+// Gives up the sessions, unless a tag that got no answer could still arrive after the untag.
+internal fn Window.confirm_untag(edit self, release: Int) {
+  if not @should_untag() or @is_in_doubt { return }
+  @may_be_tagged = false
+  if @has_sent_close { @released_at = release }
+}
+
+internal fn Window.finish(edit self) {
+  @end(:interrupted)
+  @is_busy = false
 }

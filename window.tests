@@ -53,3 +53,29 @@ test "a window that has ended begins nothing, and keeps its outcome" {
   window.end(:interrupted)
   expect window.stage == :ended(:canceled)
 }
+
+test "an ended window keeps its sessions until it has untagged" {
+  var window = waiting_window()
+  window.confirm_untag(1)
+  window.end(:canceled)
+  expect window.may_be_tagged and window.should_untag()
+  window.confirm_untag(2)
+  expect not window.may_be_tagged and not window.should_untag()
+}
+
+test "a tag that got no answer is untagged, but keeps its sessions" {
+  var window = Window.new(plan_for("north", 10, 20))
+  expect window.begin_tag(at(10))
+  window.end(:tag_failed("no answer"))
+  expect window.should_untag()
+  window.confirm_untag(1)
+  expect window.may_be_tagged
+}
+
+test "a close that's in doubt leaves the tags on" {
+  var window = waiting_window()
+  window.poll(0, at(11))
+  expect window.begin_teardown()
+  window.end(:close_failed("no answer"))
+  expect window.may_be_tagged and not window.should_untag()
+}
