@@ -5,12 +5,14 @@ pub module
 part steps
 
 import net { Host }
+import runs
 import tasks
 import ./network
 import ./plans
 import ./schedule { Schedule, Survey }
 import ./window
 import ./stranding
+import ./traffic { Reading, load_between }
 
 pub type Network = network.Network
 pub type InvalidNetwork = network.InvalidNetwork
@@ -62,4 +64,47 @@ pub fn new_planner(take network: Network, max_calls: Int = 64) -> Schedule {
   require max_calls >= 1
 
   Schedule.new(network, max_calls)
+}
+
+// Checks the plan against the network as it is now, and stores its steps. They run in the
+// background of the `runs.scope` around this call, which returns once every window has ended.
+pub fn plan(take wanted: Plan) -> WindowId fails Refusal
+    uses Clock, Planner, Routers.close, Routers.counters, Routers.neighbors, Routers.tag,
+      Routers.untag, tasks {
+  survey = take_survey()
+  id = Planner.add(wanted, survey, Clock.now())
+  steps = steps_for(id)
+  _ = runs.start(() => run_window(id, steps), _ => finish(id))
+  id
+}
+
+pub data Status {
+  stage: Stage,
+  load: Int?,  // The latest that was measured, in bits per second.
+  may_be_tagged: Bool,
+}
+
+pub fn status(id: WindowId) -> Status uses Planner {
+  current = Planner.window(id)
+  Status { stage: current.stage, load: current.load, may_be_tagged: current.may_be_tagged }
+}
+
+// The window has ended, but its routes may still be tagged, and so its sessions stay reserved.
+pub data StillTagged { outcome: Outcome }
+
+StillTagged is Shown {
+  fn text(self) -> Text { "{@outcome}, and the window's routes may still be tagged" }
+}
+
+// Waits until the window has ended and untagged its routes. It fails with NoAnswer if the caller's
+// own task is canceled first, which leaves the window running.
+pub fn wait(id: WindowId) -> Outcome fails StillTagged | NoAnswer uses Planner, tasks {
+  if not changes.derive(id.index).wait_until(() => not Planner.window(id).is_busy) {
+    fail NoAnswer {}
+  }
+
+  current = Planner.window(id)
+  :ended(outcome) = current.stage else panic("a window with no work left has ended")
+  if current.may_be_tagged { fail StillTagged { outcome } }
+  outcome
 }

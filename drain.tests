@@ -1,3 +1,5 @@
+import sim
+
 const north = Router { name: "north", host: "north.example" }
 const south = Router { name: "south", host: "south.example" }
 
@@ -48,4 +50,102 @@ test "the fake reports a site whose uplinks are all down or tagged" {
   expect Routers.stranded_sites().is_empty()
   expect Routers.tag(south.host, ["oslo", "bergen"], graceful_shutdown) == :done
   expect Routers.stranded_sites() == ["oslo"]
+}
+
+// Sheds the router's sessions with both sites, `from` now `until` the deadline.
+pub fn plan_on(router: Str, from: Duration = 1h, until: Duration = 2h) -> Plan {
+  now = Clock.now()
+  Plan {
+    router,
+    sessions: ["oslo", "bergen"],
+    start: now + from,
+    deadline: now + until,
+    threshold: 1000,
+  }
+}
+
+pub fn sleep(time: Duration) { expect tasks.sleep(time) is :woke }
+
+// Runs one window to its end.
+fn run(take wanted: Plan) -> Outcome { runs.scope(() => wait(plan(wanted))) }
+
+test "a window tags at its start, waits for traffic to drain, and then closes" {
+  sim.set_max_delay(0ms)  // Slow answers would raise the measured load.
+  runs.scope(() => {
+    id = plan(plan_on("north"))
+    sleep(1h - 1s)
+    expect status(id).stage == :planned and Routers.tag never called
+
+    sleep(1m)
+    expect status(id) == Status { stage: :waiting, load: 2_000_000_000, may_be_tagged: true }
+    expect Routers.is_tagged("north", "oslo") and Routers.is_up("north", "oslo")
+
+    sleep(2m)
+    expect status(id)
+      == Status { stage: :ended(:closed(:below_threshold)), load: 0, may_be_tagged: false }
+  })
+
+  for site in ["oslo", "bergen"] {
+    expect not Routers.is_up("north", site) and not Routers.is_tagged("north", site)
+    expect Routers.is_up("south", site) and not Routers.is_tagged("south", site)
+  }
+
+  expect Routers.tag.calls.map(call => call.args.community) == ["65535:0"]
+  expect Routers.close.calls.size == 1
+}
+
+test "only the plan's sessions are tagged, measured and closed" {
+  expect run(Plan { ..plan_on("north"), sessions: ["oslo"] }) == :closed(:below_threshold)
+  expect Routers.tag.calls[0].args.neighbors == ["oslo"]
+  expect Routers.is_up("north", "bergen") and not Routers.is_up("north", "oslo")
+}
+
+test "traffic that won't drain is cut at the deadline, and no sooner" {
+  Routers.set("north", "oslo", FakeSession { residual_load: 1000 })
+  wanted = Plan { ..plan_on("north"), poll_every: each(7s, 5h) }
+  expect run(wanted) == :closed(:deadline_passed)
+  expect wanted.deadline <= Clock.now() < wanted.deadline + 1s
+}
+
+test "counters that can't be read don't pass for a drained link" {
+  answer: Routers.counters = each(:failed("busy"), :counted(Map()))
+  for _ in 0..120 { Routers.counters.answer_next(answer) }
+  expect run(plan_on("north")) == :closed(:deadline_passed)
+}
+
+test "a plan that would strand a site is refused, and touches nothing" {
+  Routers.set("south", "bergen", FakeSession { is_up: false })
+  refusal = "{run(plan_on("north"))}" catch e { "{e}" }
+  expect refusal == "bergen would lose its last working uplink, bergen-north"
+  expect Routers.tag never called
+}
+
+test "a window is called off if the other router goes silent, before or during the wait" {
+  runs.scope(() => {
+    id = plan(plan_on("north"))
+    sleep(each(30m, 61m))
+    Routers.unreachable.add("south")
+    expect wait(id) is :refused(:strands([_, _]))
+  })
+
+  expect Routers.close never called and not Routers.is_tagged("north", "oslo")
+}
+
+test "nothing is closed if tagging fails, and what it may have tagged is untagged" {
+  Routers.tag.answer_next(:failed("commit rejected"))
+  expect run(plan_on("north")) == :tag_failed("commit rejected")
+  expect Routers.close never called and Routers.untag.calls.size == 1
+}
+
+test "a tag that gets no answer isn't sent again, and is reported" {
+  Routers.tag.answer_next(each(:timed_out, :malformed))
+  expect run(plan_on("north")) fails StillTagged { outcome: :tag_failed(_) }
+  expect Routers.tag.calls.size == 1 and Routers.close never called
+}
+
+test "a close that fails isn't sent again, and leaves the sessions drained and reserved" {
+  Routers.close.answer_next(each(:failed("commit rejected"), :timed_out))
+  expect run(plan_on("north")) fails StillTagged { outcome: :close_failed(_) }
+  expect Routers.close.calls.size == 1 and Routers.is_tagged("north", "oslo")
+  expect run(plan_on("south")) fails :strands(_)
 }

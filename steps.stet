@@ -1,5 +1,108 @@
-// Everything that talks to the routers.
+// A window's steps, which are all that talks to the routers.
 part of drain
+
+// Woken when a window ends or runs out of work.
+const changes = tasks.Notify.new()
+
+// A sleep doesn't notice that the clock was set, or the machine suspended.
+const clock_check_interval = 1m
+
+const no_answer = "the router didn't answer"
+
+data Step { run: later fn() }
+
+// Each step's time comes when the one before it ends, and the first one's at the window's start.
+fn steps_for(id: WindowId) -> List<Step> {
+  [
+    Step { run: () => tag(id) },
+    Step { run: () => await_drain(id) },
+    Step { run: () => tear_down(id) },
+  ]
+}
+
+fn run_window(id: WindowId, steps: [Step]) {
+  start = Planner.window(id).plan.start
+  while Clock.now() < start and pause(id, min(start - Clock.now(), clock_check_interval)) {}
+  for step in steps {
+    if has_ended(id) or tasks.is_canceled() { break }
+    step.run()
+  }
+
+  Planner.end(id, :interrupted)  // Unless it has an outcome already.
+  as_cleanup(() => untag(id))
+}
+
+// Runs after a window's work, even if that panicked.
+fn finish(id: WindowId) {
+  Planner.finish(id)
+  changes.derive(id.index).wake_all()
+}
+
+fn tag(id: WindowId) {
+  woke_at = Clock.now()
+  survey = take_survey()
+
+  // The start has come, even if the clock was set back during the survey.
+  if tasks.is_canceled() or not Planner.begin_tag(id, survey, max(woke_at, Clock.now())) { return }
+  match Routers.tag(Planner.host_of(id), Planner.window(id).plan.sessions, graceful_shutdown) {
+    :done => Planner.confirm_tag(id)
+    :failed(reason) => Planner.reject_tag(id, reason)
+    :canceled => Planner.end(id, :interrupted)
+    :timed_out | :malformed | :cut_short(_) => Planner.end(id, :tag_failed(no_answer))
+  }
+}
+
+fn await_drain(id: WindowId) {
+  if not Planner.begin_wait(id) { return }
+  plan = Planner.window(id).plan
+  var earlier: Reading? = none
+  loop {
+    // A reading at the deadline would only delay the teardown.
+    reading = if Clock.now() < plan.deadline { read_counters(id, plan.sessions) } else { none }
+    load = if earlier is some(first) and reading is some(second) {
+      load_between(first, second, plan.sessions)
+    } else {
+      none
+    }
+
+    Planner.poll(id, load, Clock.now())
+    if Planner.window(id).stage is not :waiting { return }
+    if not pause(id, min(plan.poll_every, plan.deadline - Clock.now())) { return }
+    earlier = reading
+  }
+}
+
+fn tear_down(id: WindowId) {
+  survey = take_survey()
+  if tasks.is_canceled() or not Planner.begin_teardown(id, survey) { return }
+  match Routers.close(Planner.host_of(id), Planner.window(id).plan.sessions) {
+    :done => Planner.confirm_close(id)
+    :failed(reason) => Planner.end(id, :close_failed(reason))
+    :timed_out | :canceled | :malformed | :cut_short(_) => Planner.end(id, :close_failed(no_answer))
+  }
+}
+
+// Closed sessions are untagged too, so that they carry traffic when they're brought back.
+fn untag(id: WindowId) {
+  window = Planner.window(id)
+  if not window.should_untag() { return }
+  if Routers.untag(Planner.host_of(id), window.plan.sessions, graceful_shutdown) is :done {
+    Planner.confirm_untag(id)
+  }
+}
+
+// Waits for `time`, and returns false at once if the window ends or its task is canceled.
+fn pause(id: WindowId, time: Duration) -> Bool {
+  not changes.derive(id.index).wait_until(time, () => has_ended(id)) and not tasks.is_canceled()
+}
+
+fn has_ended(id: WindowId) -> Bool { Planner.window(id).stage is :ended(_) }
+
+fn read_counters(id: WindowId, neighbors: [Text]) -> Reading? {
+  asked = Clock.monotonic()
+  :counted(bytes) = Routers.counters(Planner.host_of(id), neighbors) else return none
+  Reading { asked, answered: Clock.monotonic(), bytes }
+}
 
 // Asks every router for its sessions.
 fn take_survey() -> Survey {
