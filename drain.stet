@@ -108,3 +108,14 @@ pub fn wait(id: WindowId) -> Outcome fails StillTagged | NoAnswer uses Planner, 
   if current.may_be_tagged { fail StillTagged { outcome } }
   outcome
 }
+
+// Stops the window, and returns its outcome once its routes are untagged. That's `:canceled` unless
+// it had already ended or begun to close. Closed sessions aren't reopened. After StillTagged, check
+// that the router is answering, and cancel again.
+pub fn cancel(id: WindowId) -> Outcome fails StillTagged | NoAnswer
+    uses Planner, Routers.untag, tasks {
+  // A command that's under way is left to finish, since an untag could otherwise overtake it.
+  if Planner.cancel(id) { _ = runs.start(() => untag(id), _ => finish(id)) }
+  changes.derive(id.index).wake_all()
+  wait(id)
+}

@@ -149,3 +149,116 @@ test "a close that fails isn't sent again, and leaves the sessions drained and r
   expect Routers.close.calls.size == 1 and Routers.is_tagged("north", "oslo")
   expect run(plan_on("south")) fails :strands(_)
 }
+
+test "a window that's canceled before its start never touches the router" {
+  runs.scope(() => expect cancel(plan(plan_on("north"))) == :canceled)
+  expect Routers.tag never called and Routers.untag never called
+}
+
+test "canceling during the wait untags at once, and frees the uplinks for another window" {
+  runs.scope(() => {
+    id = plan(plan_on("north"))
+    sleep(61m + 1s)
+    asked_at = Clock.now()
+    expect cancel(id) == :canceled and Clock.now() < asked_at + 1s
+  })
+
+  expect Routers.close never called
+  expect not Routers.is_tagged("north", "oslo") and not Routers.is_tagged("north", "bergen")
+  expect run(plan_on("south")) == :closed(:below_threshold)
+}
+
+test "a cancel at any instant leaves nothing tagged, and says truly whether it was in time" {
+  Routers.set("north", "oslo", FakeSession { load: 0 })
+  outcome = runs.scope(() => {
+    id = plan(Plan { ..plan_on("north", from: 5ms), sessions: ["oslo"], poll_every: 5ms })
+    sleep(1ms * each(0..30))
+    cancel(id)
+  })
+
+  expect not Routers.is_tagged("north", "oslo")
+  expect outcome
+    == if Routers.is_up("north", "oslo") { :canceled } else { :closed(:below_threshold) }
+}
+
+test "canceling an old window leaves a newer one's tags alone" {
+  runs.scope(() => {
+    first = plan(plan_on("north", from: 0s))
+    sleep(1m)
+    expect cancel(first) == :canceled
+    second = plan(plan_on("north", from: 0s))
+    sleep(1m)
+    expect cancel(first) == :canceled and Routers.is_tagged("north", "oslo")
+    expect wait(second) == :closed(:below_threshold)
+  })
+}
+
+test "a cancel that can't reach the router says so, and can be tried again" {
+  runs.scope(() => {
+    id = plan(plan_on("north"))
+    sleep(61m)
+    Routers.unreachable.add("north")
+    report = "{cancel(id)}" catch e { "{e}" }
+    expect report == "canceled, and the window's routes may still be tagged"
+
+    Routers.unreachable.clear()
+    expect tasks.map_index(3, _ => cancel(id)) == [:canceled, :canceled, :canceled]
+  })
+
+  expect not Routers.is_tagged("north", "oslo") and Routers.untag.calls.size == 2
+}
+
+test "a cancel untags after a close that failed" {
+  Routers.close.answer_next(:failed("commit rejected"))
+  runs.scope(() => {
+    id = plan(plan_on("north"))
+    expect wait(id) fails StillTagged { .. }
+    expect "{cancel(id)}" == "closing failed: commit rejected"
+  })
+
+  expect not Routers.is_tagged("north", "oslo") and Routers.close.calls.size == 1
+}
+
+test "a tool that's stopped untags its windows, and closes nothing" {
+  id = tasks.limit_waits(each(30m, 61m), () => runs.scope(() => plan(plan_on("north"))))
+  expect wait(id) == :interrupted
+  expect not Routers.is_tagged("north", "oslo") and Routers.close never called
+}
+
+test "a caller that gives up waiting leaves the window running" {
+  runs.scope(() => {
+    id = plan(plan_on("north"))
+    expect tasks.limit_waits(1m, () => wait(id)) fails NoAnswer {}
+    expect wait(id) == :closed(:below_threshold)
+  })
+}
+
+test "a window outlives a later plan's refusal, even if that leaves the scope" {
+  expect runs.scope(() => {
+    _ = plan(plan_on("north"))
+    _ = plan(plan_on("south"))
+  }) fails :strands(_)
+
+  expect not Routers.is_up("north", "oslo") and not Routers.is_tagged("north", "oslo")
+}
+
+type BrokenCounters {}
+
+BrokenCounters is Routers {
+  forward neighbors, tag, untag, close
+
+  fn counters(self, _router: Host, _neighbors: [Text]) -> Routers.counters { panic("a bug") }
+}
+
+test "a provider's panic ends only its window, which can still be untagged" {
+  sim.allow_panics(1)
+  with Routers = BrokenCounters {} {
+    runs.scope(() => {
+      id = plan(plan_on("north"))
+      expect wait(id) fails StillTagged { outcome: :interrupted }
+      expect cancel(id) == :interrupted
+    })
+  }
+
+  expect not Routers.is_tagged("north", "oslo")
+}

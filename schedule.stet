@@ -140,6 +140,8 @@ internal fn Schedule.confirm_untag(edit self, id: WindowId) {
   @windows[id.index].confirm_untag(@releases)
 }
 
+internal fn Schedule.cancel(edit self, id: WindowId) -> Bool { @windows[id.index].cancel() }
+
 internal fn Schedule.finish(edit self, id: WindowId) { @windows[id.index].finish() }
 
 fn Schedule.refusal(

@@ -175,6 +175,22 @@ internal fn Window.confirm_untag(edit self, release: Int) {
   if @has_sent_close { @released_at = release }
 }
 
+// Returns true if the window's own work is over, so that the caller has to untag and then finish
+// it.
+internal fn Window.cancel(edit self) -> Bool {
+  claim old @stage is :closing(_) or @stage is :ended(_)
+
+  // A close can't be called back.
+  if @stage is :closing(_) { return false }
+  @end(:canceled)
+  if @is_busy or not @may_be_tagged { return false }
+
+  // The engineer has had the window's report, and takes the router to be done with its commands.
+  @is_in_doubt = false
+  @is_busy = true
+  true
+}
+
 internal fn Window.finish(edit self) {
   @end(:interrupted)
   @is_busy = false
