@@ -1,5 +1,6 @@
 // Fake routers and counters, for rehearsing windows in tests. Time is simulated there, so a window
-// of hours takes none.
+// of hours takes none. Inside `simulate`, any call may also fail, even after it has taken effect.
+import sim
 
 pub data FakeSession {
   is_up: Bool = true,
@@ -90,10 +91,10 @@ fn FakeRouters.line(self, router: Str, neighbor: Str) -> Line {
 
 fn FakeRouters.reach(self, host: Host) -> Text? {
   router = try @network.routers.first_where(each => each.host == host)
-  if @unreachable.has(router.name) { none } else { router.name }
+  if @unreachable.has(router.name) or sim.should_fail("connect") { none } else { router.name }
 }
 
-// Applies `change` to each of the sessions. Returns false if the router can't be reached.
+// Applies `change` to each of the sessions. Returns false if the call fails.
 fn FakeRouters.each_line(
   edit self,
   host: Host,
@@ -106,43 +107,43 @@ fn FakeRouters.each_line(
     edit line = lines.get(neighbor) else panic("{router} has no session with {neighbor}")
     line.count()
     change(neighbor, edit line)
+    if sim.should_fail("partway") { return false }
   }
 
   true
 }
 
-const no_route = "no route to host"
+const failure = "the fake router failed"
 
 pub FakeRouters is Routers {
   fn neighbors(self, router: Host) -> Routers.neighbors {
-    name = @reach(router) else return :failed(no_route)
+    name = @reach(router) else return :failed(failure)
     lines = @lines.get(name) else panic("every router has an entry")
     :listed(lines.map((neighbor, line) => Neighbor { name: neighbor, is_up: line.session.is_up }))
   }
 
   fn counters(edit self, router: Host, neighbors: [Text]) -> Routers.counters {
     var bytes = Map<Text, u64>()
-    is_reached =
-      @each_line(router, neighbors, (neighbor, edit line) => bytes[neighbor] = line.bytes)
-    if is_reached { :counted(bytes) } else { :failed(no_route) }
+    is_done = @each_line(router, neighbors, (neighbor, edit line) => bytes[neighbor] = line.bytes)
+    if is_done { :counted(bytes) } else { :failed(failure) }
   }
 
   fn tag(edit self, router: Host, neighbors: [Text], _community: Str) -> Routers.tag {
-    is_reached = @each_line(
+    is_done = @each_line(
       router,
       neighbors,
       (_, edit line) => line.tagged_at = line.tagged_at else Clock.monotonic(),
     )
-    if is_reached { :done } else { :failed(no_route) }
+    if is_done { :done } else { :failed(failure) }
   }
 
   fn untag(edit self, router: Host, neighbors: [Text], _community: Str) -> Routers.untag {
-    is_reached = @each_line(router, neighbors, (_, edit line) => line.tagged_at = none)
-    if is_reached { :done } else { :failed(no_route) }
+    is_done = @each_line(router, neighbors, (_, edit line) => line.tagged_at = none)
+    if is_done { :done } else { :failed(failure) }
   }
 
   fn close(edit self, router: Host, neighbors: [Text]) -> Routers.close {
-    is_reached = @each_line(router, neighbors, (_, edit line) => line.session.is_up = false)
-    if is_reached { :done } else { :failed(no_route) }
+    is_done = @each_line(router, neighbors, (_, edit line) => line.session.is_up = false)
+    if is_done { :done } else { :failed(failure) }
   }
 }

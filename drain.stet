@@ -74,7 +74,7 @@ pub fn plan(take wanted: Plan) -> WindowId fails Refusal
   survey = take_survey()
   id = Planner.add(wanted, survey, Clock.now())
   steps = steps_for(id)
-  _ = runs.start(() => run_window(id, steps), _ => finish(id))
+  start_work(() => run_window(id, steps))
   id
 }
 
@@ -115,7 +115,7 @@ pub fn wait(id: WindowId) -> Outcome fails StillTagged | NoAnswer uses Planner, 
 pub fn cancel(id: WindowId) -> Outcome fails StillTagged | NoAnswer
     uses Planner, Routers.untag, tasks {
   // A command that's under way is left to finish, since an untag could otherwise overtake it.
-  if Planner.cancel(id) { _ = runs.start(() => untag(id), _ => finish(id)) }
+  if Planner.cancel(id) { start_work(() => untag_again(id)) }
   changes.derive(id.index).wake_all()
   wait(id)
 }

@@ -20,7 +20,13 @@ fn steps_for(id: WindowId) -> List<Step> {
   ]
 }
 
+// A panic ends only the work, even before its first wait, and the window's outcome reports it.
+fn start_work(take work: later fn()) {
+  _ = runs.try_start(work) catch runs.Panicked(_) {}
+}
+
 fn run_window(id: WindowId, steps: [Step]) {
+  _work = Work { id }
   start = Planner.window(id).plan.start
   while Clock.now() < start and pause(id, min(start - Clock.now(), clock_check_interval)) {}
   for step in steps {
@@ -32,7 +38,14 @@ fn run_window(id: WindowId, steps: [Step]) {
   as_cleanup(() => untag(id))
 }
 
-// Runs after a window's work, even if that panicked.
+fn untag_again(id: WindowId) {
+  _work = Work { id }
+  untag(id)
+}
+
+// Held while a task works on a window, so that those who wait for it are woken even after a panic.
+unique type Work { id: WindowId } cleanup finish(id)
+
 fn finish(id: WindowId) {
   Planner.finish(id)
   changes.derive(id.index).wake_all()

@@ -1,0 +1,138 @@
+// Several windows at once on a small network, seen as an importer sees them, while calls to the
+// routers are lost and delayed.
+import drain {
+  FakeRouters, FakeSession, Network, Plan, Planner, Router, Routers, Session, Site, Uplink,
+}
+import runs
+import sim
+import tasks
+
+type RouterName = a | b | c
+type SiteName = oslo | bergen
+
+// Oslo is on routers a and b, and Bergen is on all three.
+fn network() -> Network {
+  routers: List<Router> = [
+    Router { name: "a", host: "a.example" },
+    Router { name: "b", host: "b.example" },
+    Router { name: "c", host: "c.example" },
+  ]
+  Network.new(routers, [site_on("oslo", ["a", "b"]), site_on("bergen", ["a", "b", "c"])])
+}
+
+fn site_on(name: Str, routers: [Str]) -> Site {
+  uplinks = routers.map(router => Uplink {
+    name: "{name}-{router}",
+    sessions: [Session { router, neighbor: name }],
+  })
+
+  Site { name, uplinks }
+}
+
+with Routers = FakeRouters.new(network()), Planner = drain.new_planner(network())
+
+fn no_site_is_stranded() -> Bool { Routers.stranded_sites().is_empty() }
+
+fn nothing_is_tagged() -> Bool {
+  sessions = network().sites.flat_map(site => site.uplinks).flat_map(uplink => uplink.sessions)
+  sessions.all(session => not Routers.is_tagged(session.router, session.neighbor))
+}
+
+fn plan_on(router: Str, sessions: [Text], from: Duration) -> Plan {
+  start = Clock.now() + from
+  Plan { router, sessions, start, deadline: start + 3m, threshold: 1, poll_every: 70s }
+}
+
+fn try_to_plan(wanted: Plan) -> drain.WindowId? {
+  drain.plan(wanted) catch _ { none }
+}
+
+test "of two engineers who plan at once for a site's two uplinks, exactly one gets a window" {
+  ids = simulate(only: [], () => runs.scope(() => {
+    tasks.map(["a", "b"], router => try_to_plan(plan_on(router, ["oslo"], 1m)))
+  }))
+
+  expect ids.count(id => id is not none) == 1
+  expect Routers.is_up("a", "oslo") != Routers.is_up("b", "oslo")
+}
+
+test "whatever fails, windows that follow each other strand no site and repeat no command" {
+  // This traffic lasts until the deadline, so the first close races with the second start.
+  Routers.set("a", "oslo", FakeSession { residual_load: 1 })
+  ids = sim.always(no_site_is_stranded, () => simulate(() => runs.scope(() => {
+    first = plan_on("a", ["oslo", "bergen"], 1m)
+    second = plan_on("b", ["oslo"], 4m + 1ms)
+    [first, second].filter_map(try_to_plan)
+  })))
+
+  for host in network().routers.map(router => router.host) {
+    expect Routers.tag.calls.count(call => call.args.router == host) <= 1
+    expect Routers.close.calls.count(call => call.args.router == host) <= 1
+  }
+
+  expect before Routers.close(host, _) { Routers.tag(router: host) returned :done }
+
+  // A tag is never left without a word, and once the routers answer again a cancel removes it.
+  expect nothing_is_tagged() or ids.any(id => drain.status(id).may_be_tagged)
+  runs.scope(() => {
+    for id in ids { _ = drain.cancel(id) }
+  })
+
+  expect nothing_is_tagged()
+}
+
+test "whatever fails, a cancel that succeeds leaves nothing tagged" {
+  delay = each(1m + 3ms, 2m)
+  is_confirmed = simulate(() => runs.scope(() => {
+    id = try_to_plan(plan_on("a", ["oslo"], 1m)) else return true
+    _ = tasks.sleep(delay)
+    _ = drain.cancel(id) catch _ { return false }
+    true
+  }))
+
+  expect not is_confirmed or nothing_is_tagged()
+}
+
+type Minutes = u8 where it <= 6
+
+type Action =
+  | plan(RouterName, SiteName, Minutes)
+  | cancel(u8)
+  | restore(RouterName, SiteName)
+  | pass(Minutes)
+
+type Actions = List<Action> where it.size <= 30
+
+test "no run of plans, cancels and repairs strands a site or leaves a tag" (actions: Actions) {
+  sim.always(no_site_is_stranded, () => runs.scope(() => {
+    var ids = List<drain.WindowId>()
+    for action in actions {
+      match action {
+        :plan(router, site, minutes) => if try_to_plan(
+          plan_on(router.name, [site.name], 1m * Int(minutes))
+        ) is some(id) {
+          ids.push(id)
+        }
+        :cancel(index) => if not ids.is_empty() { _ = drain.cancel(ids[Int(index) % ids.size]) }
+        :restore(router, site) => Routers.set(router.name, site.name, FakeSession {})
+        :pass(minutes) => _ = tasks.sleep(1m * Int(minutes))
+      }
+    }
+  }))
+
+  expect nothing_is_tagged()
+}
+
+test "a panic as a cancel untags is reported, and doesn't end the caller" {
+  simulate(
+    replay: "task_panic(Planner.poll, 1), task_panic(Routers.untag, 1)",
+    () => runs.scope(() => {
+      id = drain.plan(plan_on("a", ["oslo"], 1m))
+      _ = tasks.sleep(2m)
+      expect drain.cancel(id) fails drain.StillTagged { outcome: :interrupted }
+      expect drain.cancel(id) == :interrupted
+    }),
+  )
+
+  expect nothing_is_tagged()
+}
