@@ -28,6 +28,11 @@ pub type Drained = window.Drained
 pub type Outcome = window.Outcome
 pub type WindowId = schedule.WindowId
 
+// Each command has one way to a router, so the claims on that function cover every use of it.
+claim never uses Routers.tag except [tag]
+claim never uses Routers.close except [tear_down]
+claim never uses Routers.untag except [untag]
+
 // The well-known community of RFC 8326.
 pub const graceful_shutdown = "65535:0"
 
@@ -73,7 +78,7 @@ pub fn plan(take wanted: Plan) -> WindowId fails Refusal
       Routers.untag, tasks {
   survey = take_survey()
   id = Planner.add(wanted, survey, Clock.now())
-  steps = steps_for(id)
+  steps = window_steps()
   start_work(() => run_window(id, steps))
   id
 }
@@ -99,6 +104,10 @@ StillTagged is Shown {
 // Waits until the window has ended and untagged its routes. It fails with NoAnswer if the caller's
 // own task is canceled first, which leaves the window running.
 pub fn wait(id: WindowId) -> Outcome fails StillTagged | NoAnswer uses Planner, tasks {
+  claim if succeeds {
+    last Planner.window(id) returned found and not found.may_be_tagged
+  }
+
   if not changes.derive(id.index).wait_until(() => not Planner.window(id).is_busy) {
     fail NoAnswer {}
   }

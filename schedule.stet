@@ -7,7 +7,7 @@ import net { Host }
 import ./network { Network, Router, Session, Site }
 import ./plans { Plan, Refusal }
 import ./stranding { Outlook, Stranding, strandings }
-import ./window { Outcome, Window }
+import ./window { Outcome, Window, rank }
 
 pub type WindowId { internal index: Size }
 
@@ -27,6 +27,13 @@ pub port type Schedule {
   windows: List<Window> = [],
   releases: Int = 0,
 }
+  // No window is dropped, changes its plan or goes back a stage, so none of its steps begins twice.
+  claim every method {
+    @windows.size >= (old @windows).size and every index, before in old @windows {
+      identical(@windows[index].plan, before.plan)
+        and rank(@windows[index].stage) >= rank(before.stage)
+    }
+  }
 
 internal fn Schedule.new(take network: Network, call_limit: Int) -> Schedule {
   Schedule { network, call_limit }
@@ -119,7 +126,13 @@ internal fn Schedule.begin_teardown(edit self, id: WindowId, survey: Survey) -> 
 
 internal fn Schedule.confirm_tag(edit self, id: WindowId) { @windows[id.index].confirm_tag() }
 
-internal fn Schedule.begin_wait(edit self, id: WindowId) -> Bool { @windows[id.index].begin_wait() }
+internal fn Schedule.begin_wait(edit self, id: WindowId) -> Bool {
+  claim if result {
+    (old @windows)[id.index].stage is :tagged and @windows[id.index].stage is :waiting
+  }
+
+  @windows[id.index].begin_wait()
+}
 
 internal fn Schedule.poll(edit self, id: WindowId, load: Int?, now: Moment) {
   @windows[id.index].poll(load, now)

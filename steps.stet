@@ -9,15 +9,11 @@ const clock_check_interval = 1m
 
 const no_answer = "the router didn't answer"
 
-data Step { run: later fn() }
+data Step { run: later fn(WindowId) }
 
 // Each step's time comes when the one before it ends, and the first one's at the window's start.
-fn steps_for(id: WindowId) -> List<Step> {
-  [
-    Step { run: () => tag(id) },
-    Step { run: () => await_drain(id) },
-    Step { run: () => tear_down(id) },
-  ]
+fn window_steps() -> List<Step> {
+  [Step { run: tag }, Step { run: await_drain }, Step { run: tear_down }]
 }
 
 // A panic ends only the work, even before its first wait, and the window's outcome reports it.
@@ -31,7 +27,7 @@ fn run_window(id: WindowId, steps: [Step]) {
   while Clock.now() < start and pause(id, min(start - Clock.now(), clock_check_interval)) {}
   for step in steps {
     if has_ended(id) or tasks.is_canceled() { break }
-    step.run()
+    step.run(id)
   }
 
   Planner.end(id, :interrupted)  // Unless it has an outcome already.
@@ -52,6 +48,15 @@ fn finish(id: WindowId) {
 }
 
 fn tag(id: WindowId) {
+  claim before Routers.tag(_, neighbors, community) {
+    Planner.begin_tag(id) returned true
+      and are_sessions_of(id, neighbors)
+      and community == "65535:0"
+  }
+
+  claim Routers.tag.calls.size <= 1
+  claim before Planner.confirm_tag(confirmed) { confirmed == id and Routers.tag returned :done }
+
   woke_at = Clock.now()
   survey = take_survey()
 
@@ -66,6 +71,8 @@ fn tag(id: WindowId) {
 }
 
 fn await_drain(id: WindowId) {
+  claim before Routers.counters(_, _) { Planner.begin_wait(id) returned true }
+
   if not Planner.begin_wait(id) { return }
   plan = Planner.window(id).plan
   var earlier: Reading? = none
@@ -86,6 +93,12 @@ fn await_drain(id: WindowId) {
 }
 
 fn tear_down(id: WindowId) {
+  claim before Routers.close(_, neighbors) {
+    Planner.begin_teardown(id) returned true and are_sessions_of(id, neighbors)
+  }
+
+  claim Routers.close.calls.size <= 1
+
   survey = take_survey()
   if tasks.is_canceled() or not Planner.begin_teardown(id, survey) { return }
   match Routers.close(Planner.host_of(id), Planner.window(id).plan.sessions) {
@@ -97,11 +110,18 @@ fn tear_down(id: WindowId) {
 
 // Closed sessions are untagged too, so that they carry traffic when they're brought back.
 fn untag(id: WindowId) {
+  claim before Routers.untag(_, neighbors, _) { are_sessions_of(id, neighbors) }
+  claim before Planner.confirm_untag(confirmed) { confirmed == id and Routers.untag returned :done }
+
   window = Planner.window(id)
   if not window.should_untag() { return }
   if Routers.untag(Planner.host_of(id), window.plan.sessions, graceful_shutdown) is :done {
     Planner.confirm_untag(id)
   }
+}
+
+spec fn are_sessions_of(id: WindowId, neighbors: [Text]) -> Bool {
+  any Planner.window(asked) returned found { asked == id and found.plan.sessions == neighbors }
 }
 
 // Waits for `time`, and returns false at once if the window ends or its task is canceled.

@@ -86,6 +86,11 @@ internal type Window {
     if @stage is :drained(_) { old @stage is :drained(_) }
   }
 
+  // The tags are only taken to be off once the router has said so.
+  claim every method except [confirm_untag] {
+    if old @may_be_tagged { @may_be_tagged }
+  }
+
 internal fn Window.new(take plan: Plan) -> Window { Window { plan } }
 
 internal fn Window.begin_tag(edit self, now: Moment) -> Bool {
