@@ -1,0 +1,78 @@
+// Drains one of Oslo's two uplinks on pretend routers, and is refused the other. It takes about two
+// seconds.
+import drain { Neighbor, Network, Plan, Planner, Router, Routers, Session, Site, Uplink }
+import net { Host }
+import runs
+
+// A real tool would speak NETCONF or gNMI here. These routers print their commands, and a tagged
+// session's traffic falls to a tenth at each poll.
+shared type PretendRouters {
+  closed: List<Host> = [],
+  bytes: u64 = 0,
+  next_bytes: u64 = 100_000_000,
+}
+
+PretendRouters is Routers {
+  fn neighbors(self, router: Host) -> Routers.neighbors {
+    :listed([Neighbor { name: "192.0.2.1", is_up: not @closed.has(router) }])
+  }
+
+  fn counters(edit self, _router: Host, neighbors: [Text]) -> Routers.counters {
+    @bytes += @next_bytes
+    @next_bytes /= 10
+    :counted(Map.of(neighbors, neighbor => (neighbor, @bytes)))
+  }
+
+  fn tag(self, router: Host, neighbors: [Text], community: Str) -> Routers.tag {
+    Console.print("{router}: add {community} to the routes for {neighbors.join(", ")}")
+    :done
+  }
+
+  fn untag(self, router: Host, neighbors: [Text], community: Str) -> Routers.untag {
+    Console.print("{router}: remove {community} from the routes for {neighbors.join(", ")}")
+    :done
+  }
+
+  fn close(edit self, router: Host, neighbors: [Text]) -> Routers.close {
+    @closed.push(router)
+    Console.print("{router}: shut down {neighbors.join(", ")}")
+    :done
+  }
+}
+
+fn uplink_on(router: Str) -> Uplink {
+  Uplink { name: "oslo-{router}", sessions: [Session { router, neighbor: "192.0.2.1" }] }
+}
+
+fn plan_on(router: Str) -> Plan {
+  start = Clock.now() + 1s
+  Plan {
+    router,
+    sessions: ["192.0.2.1"],
+    start,
+    deadline: start + 10s,
+    threshold: 1_000_000,
+    poll_every: 250ms,
+  }
+}
+
+fn main() {
+  network = Network.new(
+    [
+      Router { name: "north", host: "north.example" },
+      Router { name: "south", host: "south.example" },
+    ],
+    [Site { name: "oslo", uplinks: [uplink_on("north"), uplink_on("south")] }],
+  )
+
+  with Routers = PretendRouters {}, Planner = drain.new_planner(network) {
+    runs.scope(() => {
+      window = drain.plan(plan_on("north"))
+      _ = drain.plan(plan_on("south")) catch refusal {
+        Console.print("south is refused: {refusal}")
+      }
+
+      Console.print("north is {drain.wait(window)}")
+    })
+  }
+}

@@ -1,0 +1,77 @@
+// Plans a window on each of the first 100 of 1,000 routers, in a network of 10,000 sites, and runs
+// them all at once. The routers form a ring, and each site is on two that are next to each other,
+// so every second plan has to be refused.
+import drain { Neighbor, Network, Plan, Planner, Router, Routers, Session, Site, Uplink }
+import net { Host }
+import runs
+
+const router_count = 1000
+const sites_per_router = 10
+const window_count = 100
+
+shared type QuietRouters { sessions: Map<Text, List<Neighbor>> }
+
+QuietRouters is Routers {
+  fn neighbors(self, router: Host) -> Routers.neighbors {
+    :listed(@sessions.get(router) else panic("{router} is in the ring"))
+  }
+
+  fn counters(self, _router: Host, neighbors: [Text]) -> Routers.counters {
+    :counted(Map.of(neighbors, neighbor => (neighbor, u64(0))))
+  }
+
+  fn tag(self, _router: Host, _neighbors: [Text], _community: Str) -> Routers.tag { :done }
+  fn untag(self, _router: Host, _neighbors: [Text], _community: Str) -> Routers.untag { :done }
+
+  fn close(edit self, router: Host, neighbors: [Text]) -> Routers.close {
+    edit sessions = @sessions.get(router) else panic("{router} is in the ring")
+    for edit session in sessions {
+      if neighbors.has(session.name) { session.is_up = false }
+    }
+
+    :done
+  }
+}
+
+fn site(number: Int) -> Site {
+  first = number / sites_per_router
+  uplinks = [first, (first + 1) % router_count].map(router => Uplink {
+    name: "s{number}-r{router}",
+    sessions: [Session { router: "r{router}", neighbor: "s{number}" }],
+  })
+
+  Site { name: "s{number}", uplinks }
+}
+
+fn main() -> u8 {
+  routers = List.filled_by(router_count, i => Router { name: "r{i}", host: "r{i}.example.net" })
+  sites = List.filled_by(router_count * sites_per_router, site)
+  var sessions = Map<Text, List<Neighbor>>()
+  for end in sites.flat_map(each => each.uplinks).flat_map(uplink => uplink.sessions) {
+    sessions.get_or_insert("{end.router}.example.net", [])
+      .push(Neighbor { name: end.neighbor, is_up: true })
+  }
+
+  start = Clock.now() + 1s
+  plans = List.filled_by(window_count, i => Plan {
+    router: "r{i}",
+    sessions: (sessions.get("r{i}.example.net") else panic("it's in the ring")).map(
+      each => each.name
+    ),
+    start,
+    deadline: start + 10m,
+    threshold: 1,
+    poll_every: 100ms,
+  })
+
+  closed = with Routers = QuietRouters { sessions },
+      Planner = drain.new_planner(Network.new(routers, sites)) {
+    runs.scope(() => {
+      ids = plans.filter_map(plan => drain.plan(plan) catch :strands(_) { none })
+      ids.map(id => drain.wait(id)).count(outcome => outcome == :closed(:below_threshold))
+    })
+  }
+
+  Console.print("{closed} of {window_count} windows closed")
+  if closed == window_count / 2 { 0 } else { 1 }
+}
