@@ -12,3 +12,16 @@
 3. Sessions are closed only after their routes were tagged, and then only once traffic fell below the threshold or the deadline passed.
 4. Each of a window's steps runs at most once, and none runs before the window's start.
 5. Canceling a window untags the routes that it tagged, and no others. If that can't be confirmed, the engineer is told.
+
+## Other rules
+- The uplinks are checked when a window is planned, at its start, and just before its teardown. If a later check fails, the window is called off and untagged. They aren't checked during the wait, when the tagged routes still work as a fallback.
+- An uplink counts as down if a router that it needs doesn't answer within 30 seconds.
+- An uplink that's on a started window's sessions is no spare, until that window has untagged. When planning, nor is one that a window with overlapping times will take. Windows at different times may take a site's uplinks in turn, and the later one is called off if the first uplink isn't back by its start.
+- Windows that overlap can't share a session.
+- A plan has to name a router in the network, and sessions spelled as that router lists them. They needn't be uplinks, or be up.
+- A start in the past means now. A window that can't start before its deadline is called off.
+- The load is the sessions' total between two polls in a row, and must be strictly below the threshold, so a threshold of 0 waits for the deadline. A counter that's unreadable, missing or has gone backward gives no load. Poll less often than the router refreshes its counters, or a busy link will look idle.
+- A tag or a close is never retried, and an untag only by another cancel.
+- If a close fails or gets no answer, the tags stay on until a cancel. If a tag gets no answer, an untag is sent, but the window still reports `StillTagged` until it's canceled after it has ended, since the tag could arrive late.
+- A cancel waits for a command that's under way. It can't call back a close, and doesn't reopen sessions.
+- If the task around the windows is canceled, they end as `:interrupted` and have five seconds to untag. After a panic in the routers' provider, the tags stay on until a cancel.
