@@ -33,6 +33,11 @@ claim never uses Routers.tag except [tag]
 claim never uses Routers.close except [tear_down]
 claim never uses Routers.untag except [untag]
 
+// Only the step that asked the router can say what it answered.
+claim never uses Planner.confirm_tag except [tag]
+claim never uses Planner.poll except [await_drain]
+claim never uses Planner.confirm_untag except [untag]
+
 // The well-known community of RFC 8326.
 pub const graceful_shutdown = "65535:0"
 
@@ -123,6 +128,9 @@ pub fn wait(id: WindowId) -> Outcome fails StillTagged | NoAnswer uses Planner, 
 // that the router is answering, and cancel again.
 pub fn cancel(id: WindowId) -> Outcome fails StillTagged | NoAnswer
     uses Planner, Routers.untag, tasks {
+  claim Planner.cancel(id) called
+  claim if succeeds { wait(id) returned _ }
+
   // A command that's under way is left to finish, since an untag could otherwise overtake it.
   if Planner.cancel(id) { start_work(() => untag_again(id)) }
   changes.derive(id.index).wake_all()

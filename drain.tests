@@ -1,3 +1,4 @@
+import clock { FakeClock }
 import sim
 
 const north = Router { name: "north", host: "north.example" }
@@ -111,6 +112,12 @@ test "counters that can't be read don't pass for a drained link" {
   answer: Routers.counters = each(:failed("busy"), :counted(Map()))
   for _ in 0..120 { Routers.counters.answer_next(answer) }
   expect run(plan_on("north")) == :closed(:deadline_passed)
+}
+
+test "a window that the machine slept through is called off"
+    with Clock = FakeClock.new(), Routers = FakeRouters.new(norway()) {
+  Clock.jump_after(10m, 3h)
+  expect run(plan_on("north")) == :refused(:deadline_passed) and Routers.tag never called
 }
 
 test "a plan that would strand a site is refused, and touches nothing" {

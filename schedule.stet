@@ -7,7 +7,7 @@ import net { Host }
 import ./network { Network, Router, Session, Site }
 import ./plans { Plan, Refusal }
 import ./stranding { Outlook, Stranding, strandings }
-import ./window { Outcome, Window, rank }
+import ./window { Outcome, Stage, Window, rank }
 
 pub type WindowId { internal index: Size }
 
@@ -34,6 +34,26 @@ pub port type Schedule {
         and rank(@windows[index].stage) >= rank(before.stage)
     }
   }
+
+  // A window moves on only by the method that has the evidence for it.
+  claim every method except [confirm_tag] { not has_reached(:tagged, old @windows, @windows) }
+  claim every method except [poll] {
+    not has_reached(:drained(:below_threshold), old @windows, @windows)
+  }
+  claim every method except [confirm_untag] {
+    every index, before in old @windows {
+      if before.may_be_tagged { index < @windows.size and @windows[index].may_be_tagged }
+    }
+  }
+
+// Some window has come to `stage` or beyond it, other than by ending.
+spec fn has_reached(stage: Stage, before: [Window], after: [Window]) -> Bool {
+  any index, window in after {
+    window.stage is not :ended(_)
+      and rank(window.stage) >= rank(stage)
+      and (index >= before.size or rank(before[index].stage) < rank(stage))
+  }
+}
 
 internal fn Schedule.new(take network: Network, call_limit: Int) -> Schedule {
   Schedule { network, call_limit }
@@ -135,6 +155,14 @@ internal fn Schedule.begin_wait(edit self, id: WindowId) -> Bool {
 }
 
 internal fn Schedule.poll(edit self, id: WindowId, load: Int?, now: Moment) {
+  spec before = (old @windows)[id.index]
+
+  claim if has_reached(:drained(:below_threshold), old @windows, @windows) {
+    before.stage is :waiting
+      and @windows[id.index].stage is :drained(_)
+      and ((load is some(bits) and bits < before.plan.threshold) or now >= before.plan.deadline)
+  }
+
   @windows[id.index].poll(load, now)
 }
 
@@ -153,7 +181,11 @@ internal fn Schedule.confirm_untag(edit self, id: WindowId) {
   @windows[id.index].confirm_untag(@releases)
 }
 
-internal fn Schedule.cancel(edit self, id: WindowId) -> Bool { @windows[id.index].cancel() }
+internal fn Schedule.cancel(edit self, id: WindowId) -> Bool {
+  claim @windows[id.index].stage is :closing(_) | :ended(_)
+
+  @windows[id.index].cancel()
+}
 
 internal fn Schedule.finish(edit self, id: WindowId) { @windows[id.index].finish() }
 

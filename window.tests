@@ -79,3 +79,18 @@ test "a close that's in doubt leaves the tags on" {
   window.end(:close_failed("no answer"))
   expect window.may_be_tagged and not window.should_untag()
 }
+
+test "each way for a window to end is explained" {
+  outcomes: List<Outcome> = [
+    :closed(:deadline_passed),
+    :refused(:deadline_passed),
+    :tag_failed("locked"),
+    :interrupted,
+  ]
+  expect outcomes.map(outcome => "{outcome}") == [
+    "closed at the deadline",
+    "called off: the deadline has passed",
+    "tagging failed: locked",
+    "interrupted",
+  ]
+}
