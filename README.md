@@ -2,7 +2,7 @@
 A Stet package for taking routers out of service without dropping traffic. At a window's start it tags the routes announced over the chosen BGP sessions with the graceful-shutdown community (65535:0). It then polls the traffic counters until the load falls below a threshold or the deadline passes, closes the sessions, and removes the tag. It refuses any plan that would leave a site without a working uplink, and says which uplink is the last.
 
 ## Use it
-Add the package with `stet add DIR ops/drain`, and write `trusted` at the end of its line in package.stet. It needs that because its router operations name the hosts that they dial. It reaches the routers only through your provider of `Routers`.
+Add the package with `stet add DIR ops/drain`, and write `trusted` at the end of its line in package.stet. It needs that chiefly because its router operations name the hosts that they dial. It reaches the routers only through your provider of `Routers`.
 
 ```stet
 // src/maintenance.stet
