@@ -36,6 +36,7 @@ claim never uses Routers.untag except [untag]
 // Only the step that asked the router can say what it answered.
 claim never uses Planner.confirm_tag except [tag]
 claim never uses Planner.poll except [await_drain]
+claim never uses Planner.confirm_close except [tear_down]
 claim never uses Planner.confirm_untag except [untag]
 
 // The well-known community of RFC 8326.
@@ -95,6 +96,11 @@ pub data Status {
 }
 
 pub fn status(id: WindowId) -> Status uses Planner {
+  claim last Planner.window(id) returned found
+    and identical(result.stage, found.stage)
+    and result.load == found.load
+    and result.may_be_tagged == found.may_be_tagged
+
   current = Planner.window(id)
   Status { stage: current.stage, load: current.load, may_be_tagged: current.may_be_tagged }
 }
@@ -110,7 +116,15 @@ StillTagged is Shown {
 // own task is canceled first, which leaves the window running.
 pub fn wait(id: WindowId) -> Outcome fails StillTagged | NoAnswer uses Planner, tasks {
   claim if succeeds {
-    last Planner.window(id) returned found and not found.may_be_tagged
+    last Planner.window(id) returned found
+      and not found.may_be_tagged
+      and identical(found.stage, :ended(result))
+  }
+
+  claim if fails StillTagged { outcome } {
+    last Planner.window(id) returned found
+      and found.may_be_tagged
+      and identical(found.stage, :ended(outcome))
   }
 
   if not changes.derive(id.index).wait_until(() => not Planner.window(id).is_busy) {
@@ -129,7 +143,9 @@ pub fn wait(id: WindowId) -> Outcome fails StillTagged | NoAnswer uses Planner, 
 pub fn cancel(id: WindowId) -> Outcome fails StillTagged | NoAnswer
     uses Planner, Routers.untag, tasks {
   claim Planner.cancel(id) called
-  claim if succeeds { wait(id) returned _ }
+  claim if succeeds {
+    last wait(id) returned outcome and identical(outcome, result)
+  }
 
   // A command that's under way is left to finish, since an untag could otherwise overtake it.
   if Planner.cancel(id) { start_work(() => untag_again(id)) }

@@ -145,13 +145,17 @@ test "nothing is closed if tagging fails, and what it may have tagged is untagge
 }
 
 test "a tag that gets no answer isn't sent again, and is reported" {
-  Routers.tag.answer_next(each(:timed_out, :malformed))
+  Routers.tag.answer_next(
+    each(:timed_out, :malformed, :cut_short(:done), :cut_short(:failed("late")))
+  )
   expect run(plan_on("north")) fails StillTagged { outcome: :tag_failed(_) }
   expect Routers.tag.calls.size == 1 and Routers.close never called
 }
 
 test "a close that fails isn't sent again, and leaves the sessions drained and reserved" {
-  Routers.close.answer_next(each(:failed("commit rejected"), :timed_out))
+  Routers.close.answer_next(
+    each(:failed("commit rejected"), :timed_out, :canceled, :malformed, :cut_short(:done))
+  )
   expect run(plan_on("north")) fails StillTagged { outcome: :close_failed(_) }
   expect Routers.close.calls.size == 1 and Routers.is_tagged("north", "oslo")
   expect run(plan_on("south")) fails :strands(_)

@@ -40,6 +40,13 @@ pub port type Schedule {
   claim every method except [poll] {
     not has_reached(:drained(:below_threshold), old @windows, @windows)
   }
+  claim every method except [confirm_close] {
+    every index, window in @windows {
+      if is_closed(window) {
+        index < (old @windows).size and is_closed((old @windows)[index])
+      }
+    }
+  }
   claim every method except [confirm_untag] {
     every index, before in old @windows {
       if before.may_be_tagged { index < @windows.size and @windows[index].may_be_tagged }
@@ -55,6 +62,13 @@ spec fn has_reached(stage: Stage, before: [Window], after: [Window]) -> Bool {
   }
 }
 
+spec fn is_closed(window: Window) -> Bool { window.stage is :ended(:closed(_)) }
+
+spec fn changes_only(id: WindowId, before: [Window], after: [Window]) -> Bool {
+  after.size == before.size
+    and every index, window in after { index == id.index or identical(window, before[index]) }
+}
+
 internal fn Schedule.new(take network: Network, call_limit: Int) -> Schedule {
   Schedule { network, call_limit }
 }
@@ -62,7 +76,12 @@ internal fn Schedule.new(take network: Network, call_limit: Int) -> Schedule {
 internal fn Schedule.routers(self) -> List<Router> { @network.routers }
 internal fn Schedule.max_calls(self) -> Int { @call_limit }
 internal fn Schedule.release_count(self) -> Int { @releases }
-internal fn Schedule.window(self, id: WindowId) -> Window { @windows[id.index] }
+
+internal fn Schedule.window(self, id: WindowId) -> Window {
+  claim identical(result, @windows[id.index])
+
+  @windows[id.index]
+}
 
 internal fn Schedule.host_of(self, id: WindowId) -> Host {
   @network.host_of(@windows[id.index].plan.router) else panic("a window's router is in the network")
@@ -170,10 +189,24 @@ internal fn Schedule.reject_tag(edit self, id: WindowId, take reason: Text) {
   @windows[id.index].reject_tag(reason)
 }
 
-internal fn Schedule.confirm_close(edit self, id: WindowId) { @windows[id.index].confirm_close() }
+internal fn Schedule.confirm_close(edit self, id: WindowId) {
+  spec before = (old @windows)[id.index]
 
-internal fn Schedule.end(edit self, id: WindowId, take outcome: Outcome) {
-  @windows[id.index].end(outcome)
+  claim changes_only(id, old @windows, @windows)
+  claim is_closed(@windows[id.index]) == (before.stage is :closing(_) or is_closed(before))
+
+  @windows[id.index].confirm_close()
+}
+
+// Each early end has a method of its own, so that a step can't report an outcome of its choosing.
+internal fn Schedule.interrupt(edit self, id: WindowId) { @windows[id.index].end(:interrupted) }
+
+internal fn Schedule.give_up_on_tag(edit self, id: WindowId, take reason: Text) {
+  @windows[id.index].end(:tag_failed(reason))
+}
+
+internal fn Schedule.give_up_on_close(edit self, id: WindowId, take reason: Text) {
+  @windows[id.index].end(:close_failed(reason))
 }
 
 internal fn Schedule.confirm_untag(edit self, id: WindowId) {

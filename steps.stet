@@ -30,7 +30,7 @@ fn run_window(id: WindowId, steps: [Step]) {
     step.run(id)
   }
 
-  Planner.end(id, :interrupted)  // Unless it has an outcome already.
+  Planner.interrupt(id)  // Unless it has an outcome already.
   as_cleanup(() => untag(id))
 }
 
@@ -65,8 +65,8 @@ fn tag(id: WindowId) {
   match Routers.tag(Planner.host_of(id), Planner.window(id).plan.sessions, graceful_shutdown) {
     :done => Planner.confirm_tag(id)
     :failed(reason) => Planner.reject_tag(id, reason)
-    :canceled => Planner.end(id, :interrupted)
-    :timed_out | :malformed | :cut_short(_) => Planner.end(id, :tag_failed(no_answer))
+    :canceled => Planner.interrupt(id)
+    :timed_out | :malformed | :cut_short(_) => Planner.give_up_on_tag(id, no_answer)
   }
 }
 
@@ -99,12 +99,16 @@ fn tear_down(id: WindowId) {
 
   claim Routers.close.calls.size <= 1
 
+  // `:closed` tells the engineer that work can begin, so only the router's word will do.
+  claim before Planner.confirm_close(closed) { closed == id and Routers.close returned :done }
+  claim after Routers.close(_, _) returned :done { Planner.confirm_close(id) called }
+
   survey = take_survey()
   if tasks.is_canceled() or not Planner.begin_teardown(id, survey) { return }
   match Routers.close(Planner.host_of(id), Planner.window(id).plan.sessions) {
     :done => Planner.confirm_close(id)
-    :failed(reason) => Planner.end(id, :close_failed(reason))
-    :timed_out | :canceled | :malformed | :cut_short(_) => Planner.end(id, :close_failed(no_answer))
+    :failed(reason) => Planner.give_up_on_close(id, reason)
+    :timed_out | :canceled | :malformed | :cut_short(_) => Planner.give_up_on_close(id, no_answer)
   }
 }
 

@@ -86,6 +86,11 @@ internal type Window {
     if @stage is :drained(_) { old @stage is :drained(_) }
   }
 
+  // The sessions are only taken to be closed once the router has said so.
+  claim every method except [confirm_close] {
+    if @stage is :ended(:closed(_)) { old @stage is :ended(:closed(_)) }
+  }
+
   // The tags are only taken to be off once the router has said so.
   claim every method except [confirm_untag] {
     if old @may_be_tagged { @may_be_tagged }
@@ -154,6 +159,12 @@ internal fn Window.begin_teardown(edit self) -> Bool {
 }
 
 internal fn Window.confirm_close(edit self) {
+  claim if old @stage is :closing(why) {
+    @stage is :ended(:closed(reported)) and reported == why and not @is_in_doubt
+  } else {
+    identical(self, old self)
+  }
+
   if @stage is :closing(why) {
     @stage = :ended(:closed(why))
     @is_in_doubt = false
@@ -162,6 +173,7 @@ internal fn Window.confirm_close(edit self) {
 
 // Ends the window early, unless it has ended already.
 internal fn Window.end(edit self, take outcome: Outcome) {
+  proved require outcome is not :closed(_)
   claim @stage is :ended(_)
 
   if @stage is not :ended(_) { @stage = :ended(outcome) }

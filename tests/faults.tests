@@ -72,6 +72,11 @@ test "whatever fails, windows that follow each other strand no site and repeat n
 
   expect before Routers.close(host, _) { Routers.tag(router: host) returned :done }
 
+  // Nobody is told to begin work on a session that's still up.
+  closed = ids.count(id => drain.status(id).stage is :ended(:closed(_)))
+  expect closed <= Routers.close.calls.count(call => call.result == :done)
+  expect closed <= ["a", "b"].count(router => not Routers.is_up(router, "oslo"))
+
   // A tag is never left without a word, and once the routers answer again a cancel removes it.
   expect nothing_is_tagged() or ids.any(id => drain.status(id).may_be_tagged)
   runs.scope(() => {
