@@ -114,6 +114,54 @@ test "counters that can't be read don't pass for a drained link" {
   expect run(plan_on("north")) == :closed(:deadline_passed)
 }
 
+fn counted(bytes: u64) -> Routers.counters { :counted(Map.of_pairs([("oslo", bytes)])) }
+
+test "a poll that fails isn't bridged by the reading before it" {
+  missed: Routers.counters =
+    each(:failed("busy"), :timed_out, :malformed, :cut_short(:failed("late")), :counted(Map()))
+
+  // The counter never moves, but only the last two polls are in a row.
+  for answer in [counted(7), missed, counted(7), missed, counted(7), counted(7)] {
+    Routers.counters.answer_next(answer)
+  }
+
+  expect run(Plan { ..plan_on("north"), sessions: ["oslo"] }) == :closed(:below_threshold)
+  expect Routers.counters.calls.size == 6
+}
+
+test "the load is taken since the poll before, and not since the first" {
+  // Since the first poll the average is below the threshold, and between any two it isn't.
+  for bytes in [u64(9000), 0, 4000, 8000, 12_000, 12_000] {
+    Routers.counters.answer_next(counted(bytes))
+  }
+
+  expect run(Plan { ..plan_on("north"), sessions: ["oslo"] }) == :closed(:below_threshold)
+  expect Routers.counters.calls.size == 6
+}
+
+type SlowCounters { delay: Duration }
+
+SlowCounters is Routers {
+  forward neighbors, tag, untag, close
+
+  fn counters(self, router: Host, neighbors: [Text]) -> Routers.counters {
+    _ = tasks.sleep(@delay)
+    Routers.counters(router, neighbors)
+  }
+}
+
+test "a reading spans the whole of a slow call, since the router may have counted at any point" {
+  reading = with Routers = SlowCounters { delay: 20s } {
+    runs.scope(() => {
+      id = plan(plan_on("north"))
+      _ = cancel(id)
+      read_counters(id, ["oslo"])
+    })
+  }
+
+  expect reading is some(slow) and slow.answered - slow.asked >= 20s
+}
+
 test "a window that the machine slept through is called off"
     with Clock = FakeClock.new(), Routers = FakeRouters.new(norway()) {
   Clock.jump_after(10m, 3h)

@@ -73,10 +73,28 @@ fn tag(id: WindowId) {
 fn await_drain(id: WindowId) {
   claim before Routers.counters(_, _) { Planner.begin_wait(id) returned true }
 
+  // A load comes from the last two polls, so one that failed can't be bridged by an older reading.
+  claim before load_between(first, second, neighbors) {
+    polls = read_counters.calls
+    polls.size >= 2
+      and identical(polls[polls.size - 2].result, some(some(first)))
+      and identical(polls[polls.size - 1].result, some(some(second)))
+      and are_sessions_of(id, neighbors)
+  }
+
+  claim before Planner.poll(polled, load, now) {
+    polled == id
+      and (load is none or last load_between returned measured and measured == load)
+      and last Clock.now returned time
+      and time == now
+  }
+
   if not Planner.begin_wait(id) { return }
   plan = Planner.window(id).plan
   var earlier: Reading? = none
   loop {
+    invariant earlier is none or last read_counters returned latest and identical(latest, earlier)
+
     // A reading at the deadline would only delay the teardown.
     reading = if Clock.now() < plan.deadline { read_counters(id, plan.sessions) } else { none }
     load = if earlier is some(first) and reading is some(second) {
@@ -136,6 +154,12 @@ fn pause(id: WindowId, time: Duration) -> Bool {
 fn has_ended(id: WindowId) -> Bool { Planner.window(id).stage is :ended(_) }
 
 fn read_counters(id: WindowId, neighbors: [Text]) -> Reading? {
+  claim Routers.counters.calls.size == 1
+  claim (result is not none) == (Routers.counters returned :counted(_))
+  claim if result is some(reading) {
+    last Routers.counters(_, neighbors) returned :counted(bytes) and identical(bytes, reading.bytes)
+  }
+
   asked = Clock.monotonic()
   :counted(bytes) = Routers.counters(Planner.host_of(id), neighbors) else return none
   Reading { asked, answered: Clock.monotonic(), bytes }
