@@ -21,6 +21,7 @@
 - A plan has to name a router in the network, and sessions spelled as that router lists them. They needn't be uplinks, or be up.
 - A start in the past means now. A window that can't start before its deadline is called off.
 - The load is the sessions' total between two polls in a row, and must be strictly below the threshold, so a threshold of 0 waits for the deadline. A counter that's unreadable, missing or has gone backward gives no load. Poll less often than the router refreshes its counters, or a busy link will look idle.
+- The start and the deadline go by the date, and a change to the clock is noticed within a minute. The time between polls is real time, which setting the clock doesn't shorten.
 - A tag or a close is never retried, and an untag only by another cancel.
 - If a close fails or gets no answer, the tags stay on until a cancel. If a tag gets no answer, an untag is sent, but the window still reports `StillTagged` until it's canceled after it has ended, since the tag could arrive late.
 - A cancel waits for a command that's under way. It can't call back a close, and doesn't reopen sessions.

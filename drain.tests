@@ -168,6 +168,46 @@ test "a window that the machine slept through is called off"
   expect run(plan_on("north")) == :refused(:deadline_passed) and Routers.tag never called
 }
 
+test "a window doesn't start early because the clock was set back"
+    with Clock = FakeClock.new(), Routers = FakeRouters.new(norway()) {
+  Clock.jump_after(30m, -50m)
+  runs.scope(() => {
+    id = plan(plan_on("north"))
+    sleep(109m)
+    expect Routers.tag never called
+    sleep(90s)
+    expect Routers.is_tagged("north", "oslo") and wait(id) == :closed(:below_threshold)
+  })
+}
+
+test "a clock that's set forward between two polls doesn't delay the close until the next"
+    with Clock = FakeClock.new(), Routers = FakeRouters.new(norway()) {
+  Clock.jump_after(61m, 50m)
+  wanted = Plan { ..plan_on("north"), poll_every: 5h }
+  expect run(wanted) == :closed(:deadline_passed)
+  expect wanted.deadline <= Clock.now() <= wanted.deadline + 1m
+}
+
+// A busy link, on a router that only refreshes its counter every five minutes.
+type LazyCounters { since: MonotonicTime }
+
+LazyCounters is Routers {
+  forward neighbors, tag, untag, close
+
+  fn counters(self, _router: Host, _neighbors: [Text]) -> Routers.counters {
+    counted(u64((Clock.monotonic() - @since).seconds() / 300) * 1_000_000_000)
+  }
+}
+
+test "a clock that's set back doesn't bring two polls so close that a busy link looks idle"
+    with Clock = FakeClock.new(), Routers = FakeRouters.new(norway()) {
+  // The deadline is ten seconds after the second poll, and the clock is set back during those.
+  Clock.jump_after(70m + 5s, -5m)
+  wanted = Plan { ..plan_on("north", until: 70m + 10s), sessions: ["oslo"], poll_every: 10m }
+  outcome = with Routers = LazyCounters { since: Clock.monotonic() } { run(wanted) }
+  expect outcome == :closed(:deadline_passed) and Clock.now() >= wanted.deadline
+}
+
 test "a plan that would strand a site is refused, and touches nothing" {
   Routers.set("south", "bergen", FakeSession { is_up: false })
   refusal = "{run(plan_on("north"))}" catch e { "{e}" }

@@ -23,8 +23,7 @@ fn start_work(take work: later fn()) {
 
 fn run_window(id: WindowId, steps: [Step]) {
   _work = Work { id }
-  start = Planner.window(id).plan.start
-  while Clock.now() < start and pause(id, min(start - Clock.now(), clock_check_interval)) {}
+  _ = pause_until(id, Planner.window(id).plan.start)
   for step in steps {
     if has_ended(id) or tasks.is_canceled() { break }
     step.run(id)
@@ -105,7 +104,7 @@ fn await_drain(id: WindowId) {
 
     Planner.poll(id, load, Clock.now())
     if Planner.window(id).stage is not :waiting { return }
-    if not pause(id, min(plan.poll_every, plan.deadline - Clock.now())) { return }
+    if not pause_until(id, plan.deadline, at_most: plan.poll_every) { return }
     earlier = reading
   }
 }
@@ -146,9 +145,17 @@ spec fn are_sessions_of(id: WindowId, neighbors: [Text]) -> Bool {
   any Planner.window(asked) returned found { asked == id and found.plan.sessions == neighbors }
 }
 
-// Waits for `time`, and returns false at once if the window ends or its task is canceled.
-fn pause(id: WindowId, time: Duration) -> Bool {
-  not changes.derive(id.index).wait_until(time, () => has_ended(id)) and not tasks.is_canceled()
+// Waits until the clock shows `time`, or `at_most` has really gone by. It returns false at once if
+// the window ends or its task is canceled.
+fn pause_until(id: WindowId, time: Moment, at_most: Duration = forever) -> Bool {
+  began = Clock.monotonic()
+  loop {
+    left = min(time - Clock.now(), at_most - (Clock.monotonic() - began))
+    nap = left.clamp(0s, clock_check_interval)
+    if changes.derive(id.index).wait_until(nap, () => has_ended(id)) { return false }
+    if tasks.is_canceled() { return false }
+    if Clock.now() >= time or Clock.monotonic() - began >= at_most { return true }
+  }
 }
 
 fn has_ended(id: WindowId) -> Bool { Planner.window(id).stage is :ended(_) }
