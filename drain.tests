@@ -101,6 +101,17 @@ test "only the plan's sessions are tagged, measured and closed" {
   expect Routers.is_up("north", "bergen") and not Routers.is_up("north", "oslo")
 }
 
+test "every command goes to the plan's router, and the untag removes what the tag added" {
+  router = each(north, south)
+  expect run(plan_on(router.name)) == :closed(:below_threshold)
+  expect Routers.tag.calls.map(call => (call.args.router, call.args.community))
+    == [(router.host, "65535:0")]
+  expect Routers.untag.calls.map(call => (call.args.router, call.args.community))
+    == [(router.host, "65535:0")]
+  expect Routers.close.calls.map(call => call.args.router) == [router.host]
+  expect Routers.counters.calls.all(call => call.args.router == router.host)
+}
+
 test "traffic that won't drain is cut at the deadline, and no sooner" {
   Routers.set("north", "oslo", FakeSession { residual_load: 1000 })
   wanted = Plan { ..plan_on("north"), poll_every: each(7s, 5h) }

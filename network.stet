@@ -11,7 +11,17 @@ pub data Session { router: Text, neighbor: Text }
 pub data Uplink { name: Text, sessions: List<Session> }
 
 pub data Site { name: Text, uplinks: List<Uplink> }
+
 pub type Network { pub readonly routers: List<Router>, pub readonly sites: List<Site> }
+  // A router's name stands for one host.
+  claim every i, router in @routers {
+    every other in @routers[..i] { other.name != router.name }
+  }
+
+  // Every uplink can go down, so none can make its site look safe forever.
+  claim every site in @sites {
+    every uplink in site.uplinks { not uplink.sessions.is_empty() }
+  }
 
 pub type InvalidNetwork =
   | duplicate_router(Text)
@@ -30,6 +40,11 @@ InvalidNetwork is Shown {
 
 pub fn Network.new(take routers: List<Router>, take sites: List<Site>) -> Network
     fails InvalidNetwork {
+  // No site is left out of the checks.
+  claim if succeeds {
+    identical(result.routers, routers) and identical(result.sites, sites)
+  }
+
   // With two names for one router, a plan could shed an uplink under the name that no site uses.
   var names = Set<Text>(), hosts = Set<Text>()
   for router in routers {
@@ -53,5 +68,10 @@ pub fn Network.new(take routers: List<Router>, take sites: List<Site>) -> Networ
 }
 
 internal fn Network.host_of(self, router: Str) -> Host? {
+  claim (result is not none) == any each in @routers { each.name == router }
+  claim every each in @routers {
+    if each.name == router { result == each.host }
+  }
+
   @routers.first_where(each => each.name == router)?.host
 }

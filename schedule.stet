@@ -27,6 +27,8 @@ pub port type Schedule {
   windows: List<Window> = [],
   releases: Int = 0,
 }
+  claim every method { identical(@network, old @network) }
+
   // No window is dropped, changes its plan or goes back a stage, so none of its steps begins twice.
   claim every method {
     @windows.size >= (old @windows).size and every index, before in old @windows {
@@ -84,6 +86,10 @@ internal fn Schedule.window(self, id: WindowId) -> Window {
 }
 
 internal fn Schedule.host_of(self, id: WindowId) -> Host {
+  claim any router in @network.routers {
+    router.name == @windows[id.index].plan.router and router.host == result
+  }
+
   @network.host_of(@windows[id.index].plan.router) else panic("a window's router is in the network")
 }
 

@@ -47,8 +47,9 @@ fn finish(id: WindowId) {
 }
 
 fn tag(id: WindowId) {
-  claim before Routers.tag(_, neighbors, community) {
+  claim before Routers.tag(host, neighbors, community) {
     Planner.begin_tag(id) returned true
+      and is_host_of(id, host)
       and are_sessions_of(id, neighbors)
       and community == "65535:0"
   }
@@ -70,7 +71,9 @@ fn tag(id: WindowId) {
 }
 
 fn await_drain(id: WindowId) {
-  claim before Routers.counters(_, _) { Planner.begin_wait(id) returned true }
+  claim before Routers.counters(host, neighbors) {
+    Planner.begin_wait(id) returned true and is_host_of(id, host) and are_sessions_of(id, neighbors)
+  }
 
   // A load comes from the last two polls, so one that failed can't be bridged by an older reading.
   claim before load_between(first, second, neighbors) {
@@ -110,8 +113,10 @@ fn await_drain(id: WindowId) {
 }
 
 fn tear_down(id: WindowId) {
-  claim before Routers.close(_, neighbors) {
-    Planner.begin_teardown(id) returned true and are_sessions_of(id, neighbors)
+  claim before Routers.close(host, neighbors) {
+    Planner.begin_teardown(id) returned true
+      and is_host_of(id, host)
+      and are_sessions_of(id, neighbors)
   }
 
   claim Routers.close.calls.size <= 1
@@ -131,7 +136,10 @@ fn tear_down(id: WindowId) {
 
 // Closed sessions are untagged too, so that they carry traffic when they're brought back.
 fn untag(id: WindowId) {
-  claim before Routers.untag(_, neighbors, _) { are_sessions_of(id, neighbors) }
+  claim before Routers.untag(host, neighbors, community) {
+    is_host_of(id, host) and are_sessions_of(id, neighbors) and community == "65535:0"
+  }
+
   claim before Planner.confirm_untag(confirmed) { confirmed == id and Routers.untag returned :done }
 
   window = Planner.window(id)
@@ -139,6 +147,10 @@ fn untag(id: WindowId) {
   if Routers.untag(Planner.host_of(id), window.plan.sessions, graceful_shutdown) is :done {
     Planner.confirm_untag(id)
   }
+}
+
+spec fn is_host_of(id: WindowId, host: Host) -> Bool {
+  any Planner.host_of(asked) returned found { asked == id and found == host }
 }
 
 spec fn are_sessions_of(id: WindowId, neighbors: [Text]) -> Bool {
