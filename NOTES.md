@@ -25,4 +25,5 @@
 - A tag or a close is never retried, and an untag only by another cancel.
 - If a close fails or gets no answer, the tags stay on until a cancel. If a tag gets no answer, an untag is sent, but the window still reports `StillTagged` until it's canceled after it has ended, since the tag could arrive late.
 - A cancel waits for a command that's under way. It can't call back a close, and doesn't reopen sessions.
+- `FakeRouters` accepts any community, but only 65535:0 drains a session or counts as a tag.
 - If the task around the windows is canceled, they end as `:interrupted` and have five seconds to untag. After a panic in the routers' provider, the tags stay on until a cancel.

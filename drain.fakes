@@ -67,6 +67,7 @@ pub fn FakeRouters.is_up(self, router: Str, neighbor: Str) -> Bool {
   @line(router, neighbor).session.is_up
 }
 
+// Whether the session's routes have the graceful-shutdown community.
 pub fn FakeRouters.is_tagged(self, router: Str, neighbor: Str) -> Bool {
   @line(router, neighbor).tagged_at is not none
 }
@@ -113,6 +114,10 @@ fn FakeRouters.each_line(
   true
 }
 
+// Neighbors ignore any other community. It's spelled out, so that the fake checks the package's own
+// constant.
+fn drains(community: Str) -> Bool { community == "65535:0" }
+
 const failure = "the fake router failed"
 
 pub FakeRouters is Routers {
@@ -128,17 +133,19 @@ pub FakeRouters is Routers {
     if is_done { :counted(bytes) } else { :failed(failure) }
   }
 
-  fn tag(edit self, router: Host, neighbors: [Text], _community: Str) -> Routers.tag {
-    is_done = @each_line(
-      router,
-      neighbors,
-      (_, edit line) => line.tagged_at = line.tagged_at else Clock.monotonic(),
-    )
+  fn tag(edit self, router: Host, neighbors: [Text], community: Str) -> Routers.tag {
+    is_done = @each_line(router, neighbors, (_, edit line) => {
+      if drains(community) { line.tagged_at = line.tagged_at else Clock.monotonic() }
+    })
+
     if is_done { :done } else { :failed(failure) }
   }
 
-  fn untag(edit self, router: Host, neighbors: [Text], _community: Str) -> Routers.untag {
-    is_done = @each_line(router, neighbors, (_, edit line) => line.tagged_at = none)
+  fn untag(edit self, router: Host, neighbors: [Text], community: Str) -> Routers.untag {
+    is_done = @each_line(router, neighbors, (_, edit line) => {
+      if drains(community) { line.tagged_at = none }
+    })
+
     if is_done { :done } else { :failed(failure) }
   }
 

@@ -46,6 +46,17 @@ test "a fake session's traffic falls once it has been tagged for its drain time"
   expect counter("oslo") == 16 * 100 + 20
 }
 
+test "another community doesn't drain a fake session, and removing one leaves its tag on" {
+  Routers.set("north", "oslo", FakeSession { load: 800, drain_time: 0s })
+  expect Routers.tag(north.host, ["oslo"], "65535:666") == :done
+  _ = tasks.sleep(10s)
+  expect not Routers.is_tagged("north", "oslo") and counter("oslo") == 10 * 100
+
+  expect Routers.tag(north.host, ["oslo"], graceful_shutdown) == :done
+  expect Routers.untag(north.host, ["oslo"], "65535:666") == :done
+  expect Routers.is_tagged("north", "oslo")
+}
+
 test "the fake reports a site whose uplinks are all down or tagged" {
   expect Routers.close(north.host, ["oslo"]) == :done
   expect Routers.stranded_sites().is_empty()
