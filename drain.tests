@@ -32,6 +32,62 @@ test "a survey counts nothing as up on a router that didn't answer" {
   expect survey.up.keys() == [Session { router: "north", neighbor: "oslo" }]
 }
 
+type CallCounter { under_way: Int = 0, most: Int = 0 }
+
+fn CallCounter.add(edit self, change: Int) {
+  @under_way += change
+  @most = max(@most, @under_way)
+}
+
+fn CallCounter.peak(self) -> Int { @most }
+
+shared port Calls = CallCounter { add, peak }
+
+// Takes `delay` to list a router's one session, which is named for its host.
+type SlowListing { delay: Duration }
+
+SlowListing is Routers {
+  forward counters, tag, untag, close
+
+  fn neighbors(self, router: Host) -> Routers.neighbors {
+    Calls.add(1)
+    _ = tasks.sleep(@delay)
+    Calls.add(-1)
+    :listed([Neighbor { name: "behind {router}", is_up: true }])
+  }
+}
+
+fn many_routers(count: Size) -> Network {
+  Network.new(List.filled_by(count, i => Router { name: "r{i}", host: "r{i}.example.net" }), [])
+}
+
+test "a survey asks every router, `max_calls` at a time" with Calls = CallCounter {} {
+  max_calls = each(1, 3, 7, 8)
+  survey = with Routers = SlowListing { delay: 10s },
+      Planner = new_planner(many_routers(7), max_calls) {
+    take_survey()
+  }
+
+  expect Calls.peak() == min(max_calls, 7)
+  expect survey.up.keys()
+    == List.filled_by(7, i => Session { router: "r{i}", neighbor: "behind r{i}.example.net" })
+}
+
+test "a survey asks 64 routers at a time by default" with Calls = CallCounter {} {
+  with Routers = SlowListing { delay: 10s }, Planner = new_planner(many_routers(100)) {
+    expect take_survey().answered.size == 100
+  }
+
+  expect Calls.peak() == 64
+}
+
+test "a survey believes a router that answers within 30 seconds, and no later one"
+    with Calls = CallCounter {} {
+  delay = each(29s, 31s)
+  survey = with Routers = SlowListing { delay } { take_survey() }
+  expect survey.up.size == if delay < 30s { 2 } else { 0 }
+}
+
 test "a fake session's traffic falls once it has been tagged for its drain time" {
   Routers.set("north", "oslo", FakeSession { load: 800, drain_time: 10s, residual_load: 8 })
   _ = tasks.sleep(5s)
