@@ -32,6 +32,19 @@ test "a survey counts nothing as up on a router that didn't answer" {
   expect survey.up.keys() == [Session { router: "north", neighbor: "oslo" }]
 }
 
+test "a neighbor that's listed twice is only up if both entries say so" {
+  first = each(true, false)
+  second = each(true, false)
+  for _ in 0..2 {
+    Routers.neighbors.answer_next(:listed([first, second].map(is_up => Neighbor {
+      name: "oslo",
+      is_up,
+    })))
+  }
+
+  expect take_survey().up.size == if first and second { 2 } else { 0 }
+}
+
 type CallCounter { under_way: Int = 0, most: Int = 0 }
 
 fn CallCounter.add(edit self, change: Int) {

@@ -197,8 +197,14 @@ fn take_survey() -> Survey {
     survey.answered.add(router.name)
     for neighbor in neighbors {
       session = Session { router: router.name, neighbor: neighbor.name }
-      survey.listed.add(session)
-      if neighbor.is_up { survey.up.add(session) }
+      is_new = survey.listed.add(session)
+
+      // If a neighbor is listed twice, there's no telling which entry an uplink needs.
+      if not neighbor.is_up {
+        _ = survey.up.swap_remove(session)
+      } else if is_new {
+        survey.up.add(session)
+      }
     }
   }
 
