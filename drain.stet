@@ -82,6 +82,9 @@ pub fn new_planner(take network: Network, max_calls: Int = 64) -> Schedule {
 pub fn plan(take wanted: Plan) -> WindowId fails Refusal
     uses Clock, Planner, Routers.close, Routers.counters, Routers.neighbors, Routers.tag,
       Routers.untag, tasks {
+  claim before Planner.add(added, survey, _) { added == wanted and is_fresh(survey) }
+  claim if succeeds { Planner.add returned result }
+
   survey = take_survey()
   id = Planner.add(wanted, survey, Clock.now())
   steps = window_steps()

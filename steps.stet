@@ -55,6 +55,7 @@ fn tag(id: WindowId) {
   }
 
   claim Routers.tag.calls.size <= 1
+  claim before Planner.begin_tag(_, survey, now) { is_fresh(survey) and Clock.now returned now }
   claim before Planner.confirm_tag(confirmed) { confirmed == id and Routers.tag returned :done }
 
   woke_at = Clock.now()
@@ -120,6 +121,7 @@ fn tear_down(id: WindowId) {
   }
 
   claim Routers.close.calls.size <= 1
+  claim before Planner.begin_teardown(_, survey) { is_fresh(survey) }
 
   // `:closed` tells the engineer that work can begin, so only the router's word will do.
   claim before Planner.confirm_close(closed) { closed == id and Routers.close returned :done }
@@ -147,6 +149,10 @@ fn untag(id: WindowId) {
   if Routers.untag(Planner.host_of(id), window.plan.sessions, graceful_shutdown) is :done {
     Planner.confirm_untag(id)
   }
+}
+
+spec fn is_fresh(survey: Survey) -> Bool {
+  last take_survey returned taken and identical(taken, survey)
 }
 
 spec fn is_host_of(id: WindowId, host: Host) -> Bool {
@@ -186,27 +192,64 @@ fn read_counters(id: WindowId, neighbors: [Text]) -> Reading? {
 
 // Asks every router for its sessions.
 fn take_survey() -> Survey {
+  // Each router is judged by its own answer, given during this survey.
+  claim last survey_from returned survey and identical(survey, result)
+  claim before survey_from(routers, answers, _) {
+    last Planner.routers returned listed and listed == routers and every index, router in routers {
+      any Routers.neighbors(host) returned answer {
+        host == router.host and identical(answer, answers[index])
+      }
+    }
+  }
+
+  // Counted any later, a release during the survey would be missed.
+  claim before Routers.neighbors(_) { Planner.release_count called }
+  claim Planner.release_count.calls.size == 1 and Planner.release_count returned result.began_at
+
   routers = Planner.routers()
   began_at = Planner.release_count()
   answers =
     tasks.map(routers, max_tasks: Planner.max_calls(), router => Routers.neighbors(router.host))
 
+  survey_from(routers, answers, began_at)
+}
+
+fn survey_from(routers: [Router], answers: [Routers.neighbors], began_at: Int) -> Survey {
+  proved require answers.size == routers.size
+  claim result.began_at == began_at
+  claim every session in result.up {
+    any index, router in routers {
+      router.name == session.router and lists_as_up(answers[index], session.neighbor)
+    }
+  }
+
   var survey = Survey { began_at, answered: Set(), listed: Set(), up: Set() }
   for index, router in routers {
     :listed(neighbors) = answers[index] else continue
     survey.answered.add(router.name)
+
+    // If a neighbor is listed twice, there's no telling which entry an uplink needs.
+    var down = Set<Text>()
+    for neighbor in neighbors {
+      if not neighbor.is_up { down.add(neighbor.name) }
+    }
+
+    prove every neighbor in neighbors { neighbor.is_up or down.has(neighbor.name) }
     for neighbor in neighbors {
       session = Session { router: router.name, neighbor: neighbor.name }
-      is_new = survey.listed.add(session)
-
-      // If a neighbor is listed twice, there's no telling which entry an uplink needs.
-      if not neighbor.is_up {
-        _ = survey.up.swap_remove(session)
-      } else if is_new {
-        survey.up.add(session)
-      }
+      survey.listed.add(session)
+      prove if not down.has(neighbor.name) { lists_as_up(answers[index], neighbor.name) }
+      if not down.has(neighbor.name) { survey.up.add(session) }
     }
   }
 
   survey
+}
+
+spec fn lists_as_up(answer: Routers.neighbors, name: Str) -> Bool {
+  answer is :listed(neighbors)
+    and any neighbor in neighbors { neighbor.name == name }
+    and every neighbor in neighbors {
+      if neighbor.name == name { neighbor.is_up }
+    }
 }
