@@ -35,9 +35,13 @@ claim never uses Routers.untag except [untag]
 
 // Only the step that asked the router can say what it answered.
 claim never uses Planner.confirm_tag except [tag]
+claim never uses Planner.reject_tag except [tag]
 claim never uses Planner.poll except [await_drain]
 claim never uses Planner.confirm_close except [tear_down]
 claim never uses Planner.confirm_untag except [untag]
+
+// Only the engineer can say that a router is done with a command that got no answer.
+claim never uses Planner.cancel except [cancel]
 
 // The well-known community of RFC 8326.
 pub const graceful_shutdown = "65535:0"

@@ -398,6 +398,68 @@ test "a cancel that can't reach the router says so, and can be tried again" {
   expect not Routers.is_tagged("north", "oslo") and Routers.untag.calls.size == 2
 }
 
+test "only a plain `:done` confirms an untag, and the sessions stay reserved until then" {
+  Routers.untag.answer_next(
+    each(:failed("locked"), :timed_out, :canceled, :malformed, :cut_short(:done))
+  )
+
+  runs.scope(() => {
+    id = plan(plan_on("north"))
+    sleep(61m)
+    expect cancel(id) fails StillTagged { outcome: :canceled }
+    expect plan(plan_on("north")) fails :session_reserved(_)
+    expect cancel(id) == :canceled
+  })
+
+  expect not Routers.is_tagged("north", "oslo")
+}
+
+test "canceling one of a router's two windows leaves the other's tag on" {
+  runs.scope(() => {
+    oslo = plan(Plan { ..plan_on("north"), sessions: ["oslo"] })
+    bergen = plan(Plan { ..plan_on("north"), sessions: ["bergen"] })
+    sleep(61m)
+    expect cancel(bergen) == :canceled
+    expect Routers.is_tagged("north", "oslo") and not Routers.is_tagged("north", "bergen")
+    expect wait(oslo) == :closed(:below_threshold)
+  })
+
+  expect Routers.is_up("north", "bergen")
+}
+
+// Carries out a tag or a close twenty seconds after it's sent.
+type SlowCommands {}
+
+SlowCommands is Routers {
+  forward neighbors, counters, untag
+
+  fn tag(self, router: Host, neighbors: [Text], community: Str) -> Routers.tag {
+    _ = tasks.sleep(20s)
+    Routers.tag(router, neighbors, community)
+  }
+
+  fn close(self, router: Host, neighbors: [Text]) -> Routers.close {
+    _ = tasks.sleep(20s)
+    Routers.close(router, neighbors)
+  }
+}
+
+test "cancels wait for a command that's under way, so that the untag can't overtake it" {
+  stage = each(Stage.tagging, :closing(:below_threshold))
+  outcomes = with Routers = SlowCommands {} {
+    runs.scope(() => {
+      id = plan(plan_on("north", from: 0s))
+      while status(id).stage != stage { sleep(1s) }
+      tasks.map_index(2, _ => cancel(id))
+    })
+  }
+
+  expected: Outcome = if stage is :tagging { :canceled } else { :closed(:below_threshold) }
+  expect outcomes == [expected, expected] and Routers.untag.calls.size == 1
+  expect not Routers.is_tagged("north", "oslo")
+  expect Routers.is_up("north", "oslo") == (stage is :tagging)
+}
+
 test "a cancel untags after a close that failed" {
   Routers.close.answer_next(:failed("commit rejected"))
   runs.scope(() => {

@@ -55,6 +55,30 @@ pub port type Schedule {
     }
   }
 
+  // No two windows have a session tagged at once, so neither can remove the other's tag.
+  claim every index, window in @windows {
+    every other in @windows[..index] {
+      if window.may_be_tagged and other.may_be_tagged { are_apart(window.plan, other.plan) }
+    }
+  }
+
+  // A survey that's under way can't rely on a window's sessions, unless it ended without closing.
+  claim every method {
+    @releases >= old @releases and every index, before in old @windows {
+      if index < @windows.size and @windows[index].has_sent_close {
+        every began_at: Int {
+          if began_at <= old @releases and is_held(before, began_at) {
+            is_held(@windows[index], began_at)
+          }
+        }
+      }
+    }
+  }
+
+spec fn are_apart(one: Plan, other: Plan) -> Bool {
+  every session: Session { not (one.sheds(session) and other.sheds(session)) }
+}
+
 // Some window has come to `stage` or beyond it, other than by ending.
 spec fn has_reached(stage: Stage, before: [Window], after: [Window]) -> Bool {
   any index, window in after {
@@ -95,9 +119,12 @@ internal fn Schedule.host_of(self, id: WindowId) -> Host {
 
 // A window that closed its sessions and gave them up during the survey still counts, since the
 // survey may have seen them just before they went down.
+spec fn is_held(window: Window, survey_began_at: Int) -> Bool {
+  window.may_be_tagged or (window.released_at is some(at) and at > survey_began_at)
+}
+
 spec fn has_taken(window: Window, session: Session, survey: Survey) -> Bool {
-  window.plan.sheds(session)
-    and (window.may_be_tagged or (window.released_at is some(at) and at > survey.began_at))
+  window.plan.sheds(session) and is_held(window, survey.began_at)
 }
 
 // The site has an uplink that's up, that the plan leaves alone, and that no window has taken.
@@ -169,7 +196,11 @@ internal fn Schedule.begin_teardown(edit self, id: WindowId, survey: Survey) -> 
   window.begin_teardown()
 }
 
-internal fn Schedule.confirm_tag(edit self, id: WindowId) { @windows[id.index].confirm_tag() }
+internal fn Schedule.confirm_tag(edit self, id: WindowId) {
+  claim changes_only(id, old @windows, @windows)
+
+  @windows[id.index].confirm_tag()
+}
 
 internal fn Schedule.begin_wait(edit self, id: WindowId) -> Bool {
   claim if result {
@@ -192,6 +223,8 @@ internal fn Schedule.poll(edit self, id: WindowId, load: Int?, now: Moment) {
 }
 
 internal fn Schedule.reject_tag(edit self, id: WindowId, take reason: Text) {
+  claim changes_only(id, old @windows, @windows)
+
   @windows[id.index].reject_tag(reason)
 }
 
@@ -216,12 +249,19 @@ internal fn Schedule.give_up_on_close(edit self, id: WindowId, take reason: Text
 }
 
 internal fn Schedule.confirm_untag(edit self, id: WindowId) {
+  claim changes_only(id, old @windows, @windows)
+
   @releases += 1
   @windows[id.index].confirm_untag(@releases)
 }
 
 internal fn Schedule.cancel(edit self, id: WindowId) -> Bool {
+  spec before = (old @windows)[id.index]
+
+  claim changes_only(id, old @windows, @windows)
+  claim before.stage is :closing(_) | :ended(_) or @windows[id.index].stage is :ended(:canceled)
   claim @windows[id.index].stage is :closing(_) | :ended(_)
+  claim result == (before.may_be_tagged and not before.is_busy)
 
   @windows[id.index].cancel()
 }
@@ -236,6 +276,10 @@ fn Schedule.refusal(
   now: Moment,
 ) -> Refusal? {
   claim if result is none { now < plan.deadline }
+  claim if result is none {
+    every session: Session { not (plan.sheds(session) and reserved.has(session)) }
+  }
+
   claim if result is none and @is_covered_by(reserved, survey) {
     every site in @network.sites { is_safe(site, plan, survey, @windows) }
   }

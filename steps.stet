@@ -22,6 +22,10 @@ fn start_work(take work: later fn()) {
 }
 
 fn run_window(id: WindowId, steps: [Step]) {
+  // However its steps turn out, a window ends and then untags.
+  claim untag(id) called
+  claim before untag(_) { Planner.interrupt(id) called }
+
   _work = Work { id }
   _ = pause_until(id, Planner.window(id).plan.start)
   for step in steps {
@@ -57,6 +61,9 @@ fn tag(id: WindowId) {
   claim Routers.tag.calls.size <= 1
   claim before Planner.begin_tag(_, survey, now) { is_fresh(survey) and Clock.now returned now }
   claim before Planner.confirm_tag(confirmed) { confirmed == id and Routers.tag returned :done }
+  claim before Planner.reject_tag(rejected, _) {
+    rejected == id and Routers.tag returned :failed(_)
+  }
 
   woke_at = Clock.now()
   survey = take_survey()
@@ -142,6 +149,12 @@ fn untag(id: WindowId) {
     is_host_of(id, host) and are_sessions_of(id, neighbors) and community == "65535:0"
   }
 
+  // It's sent exactly when an ended window may have tags on, unless they have to outlast a close.
+  claim before Routers.untag(_, _, _) {
+    last Planner.window(id) returned found and is_due_untag(found)
+  }
+
+  claim Routers.untag called or last Planner.window(id) returned found and not is_due_untag(found)
   claim before Planner.confirm_untag(confirmed) { confirmed == id and Routers.untag returned :done }
 
   window = Planner.window(id)
@@ -149,6 +162,12 @@ fn untag(id: WindowId) {
   if Routers.untag(Planner.host_of(id), window.plan.sessions, graceful_shutdown) is :done {
     Planner.confirm_untag(id)
   }
+}
+
+spec fn is_due_untag(found: window.Window) -> Bool {
+  found.stage is :ended(_)
+    and found.may_be_tagged
+    and not (found.has_sent_close and found.is_in_doubt)
 }
 
 spec fn is_fresh(survey: Survey) -> Bool {

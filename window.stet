@@ -58,7 +58,7 @@ internal type Window {
   internal readonly is_in_doubt: Bool = false,
   // When it gave up sessions that it may have closed, as a count of the schedule's releases.
   internal readonly released_at: Int? = none,
-  has_sent_close: Bool = false,
+  internal readonly has_sent_close: Bool = false,
   // It has work left. An ended window has some until it has tried to untag.
   internal readonly is_busy: Bool = true,
 }
@@ -96,6 +96,29 @@ internal type Window {
     if old @may_be_tagged { @may_be_tagged }
   }
 
+  // A window that never tagged has nothing to untag, and one that has untagged never does again.
+  claim @stage is not :planned or not @may_be_tagged
+  claim every method except [begin_tag] {
+    if @may_be_tagged { old @may_be_tagged }
+  }
+
+  // A command is in doubt until its router has answered, or the engineer cancels an ended window.
+  claim every method {
+    if @stage is :tagging | :closing(_) and rank(@stage) > rank(old @stage) { @is_in_doubt }
+  }
+  claim every method except [confirm_tag, reject_tag, confirm_close, cancel] {
+    if old @is_in_doubt { @is_in_doubt }
+  }
+
+  // A close is never forgotten.
+  claim if @stage is :closing(_) | :ended(:closed(_)) { @has_sent_close }
+  claim every method {
+    if old @has_sent_close { @has_sent_close }
+  }
+
+  // Whoever waits for its work to be over finds an outcome.
+  claim @is_busy or @stage is :ended(_)
+
 internal fn Window.new(take plan: Plan) -> Window { Window { plan } }
 
 internal fn Window.begin_tag(edit self, now: Moment) -> Bool {
@@ -110,7 +133,7 @@ internal fn Window.begin_tag(edit self, now: Moment) -> Bool {
 }
 
 internal fn Window.confirm_tag(edit self) {
-  claim if @stage is :tagged { old @stage is :tagging | :tagged }
+  claim (@stage is :tagged) == (old @stage is :tagging | :tagged)
 
   @is_in_doubt = false
   if @stage is :tagging { @stage = :tagged }
@@ -187,6 +210,12 @@ internal fn Window.should_untag(self) -> Bool {
 
 // Gives up the sessions, unless a tag that got no answer could still arrive after the untag.
 internal fn Window.confirm_untag(edit self, release: Int) {
+  spec is_released = old @may_be_tagged and old @stage is :ended(_) and not old @is_in_doubt
+
+  claim @may_be_tagged == (old @may_be_tagged and not is_released)
+  claim @released_at
+    == if is_released and @has_sent_close { some(release) } else { old @released_at }
+
   if not @should_untag() or @is_in_doubt { return }
   @may_be_tagged = false
   if @has_sent_close { @released_at = release }
@@ -195,7 +224,11 @@ internal fn Window.confirm_untag(edit self, release: Int) {
 // Returns true if the window's own work is over, so that the caller has to untag and then finish
 // it.
 internal fn Window.cancel(edit self) -> Bool {
-  claim old @stage is :closing(_) or @stage is :ended(_)
+  claim old @stage is :closing(_) | :ended(_) or @stage is :ended(:canceled)
+
+  // Exactly one task untags: the window's own while it has work left, and otherwise the caller's.
+  claim result == (@may_be_tagged and not old @is_busy)
+  claim if result { @is_busy and @should_untag() } else { @is_in_doubt == old @is_in_doubt }
 
   // A close can't be called back.
   if @stage is :closing(_) { return false }
