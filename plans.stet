@@ -44,7 +44,7 @@ Refusal is Shown {
 
 // Returns what's wrong with the plan itself, whatever state the network is in.
 internal fn Plan.mistake(self, now: Moment) -> Refusal? {
-  claim if result is none { now < @deadline }
+  claim (result is none) == @is_sound(now)
 
   if @sessions.is_empty() { return :no_sessions }
 
@@ -59,6 +59,15 @@ internal fn Plan.mistake(self, now: Moment) -> Refusal? {
   if @threshold < 0 { return :negative_threshold }
   if @poll_every <= 0s { return :poll_interval_not_positive }
   none
+}
+
+internal spec fn Plan.is_sound(self, now: Moment) -> Bool {
+  not @sessions.is_empty()
+    and (every index, neighbor in @sessions { not @sessions[..index].has(neighbor) })
+    and @start < @deadline
+    and now < @deadline
+    and @threshold >= 0
+    and @poll_every > 0s
 }
 
 internal spec fn Plan.sheds(self, session: Session) -> Bool {

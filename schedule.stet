@@ -138,10 +138,49 @@ spec fn is_safe(site: Site, plan: Plan, survey: Survey, windows: [Window]) -> Bo
   }
 }
 
+// A window has the session now, or is due to have it at some time during the `next` plan.
+spec fn is_reserved(session: Session, survey: Survey, next: Plan?, windows: [Window]) -> Bool {
+  any window in windows {
+    has_taken(window, session, survey)
+      or (window.plan.sheds(session)
+        and window.stage is :planned
+        and next is some(plan)
+        and not (window.plan.deadline < plan.start or plan.deadline < window.plan.start))
+  }
+}
+
+// All that a plan needs in order to be accepted, or to start. When it's starting, `next` is none.
+spec fn Schedule.allows(self, plan: Plan, survey: Survey, next: Plan?, now: Moment) -> Bool {
+  plan.is_sound(now)
+    and (any router in @network.routers { router.name == plan.router })
+    and survey.answered.has(plan.router)
+    and (every session: Session {
+      if plan.sheds(session) {
+        survey.listed.has(session) and not is_reserved(session, survey, next, @windows)
+      }
+    })
+    and every site in @network.sites { has_spare(site, plan, survey, next, @windows) }
+}
+
+spec fn has_spare(site: Site, plan: Plan, survey: Survey, next: Plan?, windows: [Window]) -> Bool {
+  any uplink in site.uplinks {
+    every session in uplink.sessions {
+      survey.up.has(session)
+        and not plan.sheds(session)
+        and not is_reserved(session, survey, next, windows)
+    }
+  }
+}
+
 internal fn Schedule.add(edit self, take plan: Plan, survey: Survey, now: Moment) -> WindowId
     fails Refusal {
   claim if succeeds {
     every site in @network.sites { is_safe(site, plan, survey, old @windows) }
+  }
+
+  claim succeeds == (old self).allows(plan, survey, plan, now)
+  claim if succeeds {
+    result.index == (old @windows).size and identical(@windows, old @windows + [Window.new(plan)])
   }
 
   claim if fails { identical(self, old self) }
@@ -167,6 +206,12 @@ internal fn Schedule.begin_tag(edit self, id: WindowId, survey: Survey, now: Mom
   }
 
   claim if result { before.plan.start <= now < before.plan.deadline }
+  claim result
+    == (before.stage is :planned
+      and before.plan.start <= now
+      and (old self).allows(before.plan, survey, none, now))
+
+  claim changes_only(id, old @windows, @windows)
 
   reserved = @reserved(survey)
   refusal = @refusal(@windows[id.index].plan, survey, reserved, now)
@@ -179,13 +224,12 @@ internal fn Schedule.begin_tag(edit self, id: WindowId, survey: Survey, now: Mom
 internal fn Schedule.begin_teardown(edit self, id: WindowId, survey: Survey) -> Bool {
   spec before = (old @windows)[id.index]
 
-  claim if result {
-    every site in @network.sites { is_safe(site, before.plan, survey, old @windows) }
-  }
+  claim result
+    == (before.stage is :drained(_)
+      and every site in @network.sites { is_safe(site, before.plan, survey, old @windows) })
 
-  claim if result {
-    before.stage is :drained(_) and @windows[id.index].stage is :closing(_)
-  }
+  claim if result { @windows[id.index].stage is :closing(_) }
+  claim changes_only(id, old @windows, @windows)
 
   stranded = @stranded_by(@windows[id.index].plan, survey, @reserved(survey))
   edit window = @windows[id.index]
@@ -203,9 +247,8 @@ internal fn Schedule.confirm_tag(edit self, id: WindowId) {
 }
 
 internal fn Schedule.begin_wait(edit self, id: WindowId) -> Bool {
-  claim if result {
-    (old @windows)[id.index].stage is :tagged and @windows[id.index].stage is :waiting
-  }
+  claim result == ((old @windows)[id.index].stage is :tagged)
+  claim if result { @windows[id.index].stage is :waiting }
 
   @windows[id.index].begin_wait()
 }
@@ -217,6 +260,10 @@ internal fn Schedule.poll(edit self, id: WindowId, load: Int?, now: Moment) {
     before.stage is :waiting
       and @windows[id.index].stage is :drained(_)
       and ((load is some(bits) and bits < before.plan.threshold) or now >= before.plan.deadline)
+  }
+
+  claim if before.stage is :waiting and now >= before.plan.deadline {
+    @windows[id.index].stage is :drained(_)
   }
 
   @windows[id.index].poll(load, now)
@@ -318,6 +365,9 @@ fn Schedule.stranded_by(
 // overlap `plan`.
 fn Schedule.reserved(self, survey: Survey, plan: Plan? = none) -> Set<Session> {
   claim @is_covered_by(result, survey)
+  claim every session: Session {
+    result.has(session) == is_reserved(session, survey, plan, @windows)
+  }
 
   var sessions = Set<Session>()
   for window in @windows {

@@ -119,7 +119,11 @@ internal type Window {
   // Whoever waits for its work to be over finds an outcome.
   claim @is_busy or @stage is :ended(_)
 
-internal fn Window.new(take plan: Plan) -> Window { Window { plan } }
+internal fn Window.new(take plan: Plan) -> Window {
+  claim result.plan == plan and result.stage is :planned and result.released_at is none
+
+  Window { plan }
+}
 
 internal fn Window.begin_tag(edit self, now: Moment) -> Bool {
   claim result == (old @stage is :planned and now >= @plan.start)
@@ -161,6 +165,11 @@ internal fn Window.poll(edit self, load: Int?, now: Moment) {
       == ((load is some(bits) and bits < @plan.threshold) or now >= @plan.deadline)
   }
 
+  // Traffic is only said to have drained if it was measured.
+  claim if old @stage is :waiting {
+    (@stage is :drained(:below_threshold)) == (load is some(bits) and bits < @plan.threshold)
+  }
+
   if @stage is not :waiting { return }
   if load is not none { @load = load }
   if load is some(bits) and bits < @plan.threshold {
@@ -172,7 +181,11 @@ internal fn Window.poll(edit self, load: Int?, now: Moment) {
 
 internal fn Window.begin_teardown(edit self) -> Bool {
   claim result == (old @stage is :drained(_))
-  claim if result { @stage is :closing(_) } else { identical(self, old self) }
+  claim if old @stage is :drained(why) {
+    @stage is :closing(kept) and kept == why
+  } else {
+    identical(self, old self)
+  }
 
   :drained(why) = @stage else return false
   @stage = :closing(why)
