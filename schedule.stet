@@ -6,7 +6,7 @@ pub module
 import net { Host }
 import ./network { Network, Router, Session, Site }
 import ./plans { Plan, Refusal }
-import ./stranding { Outlook, Stranding, strandings }
+import ./stranding { Outlook, Stranding, explains, keeps_an_uplink, strandings }
 import ./window { Outcome, Stage, Window, rank }
 
 pub type WindowId { internal index: Size }
@@ -172,6 +172,32 @@ spec fn has_spare(site: Site, plan: Plan, survey: Survey, next: Plan?, windows: 
   }
 }
 
+// Every site that has no spare is named, and no other is.
+spec fn Schedule.is_explained_by(self, found: [Stranding], plan: Plan, survey: Survey) -> Bool {
+  (every site in @network.sites {
+    has_spare(site, plan, survey, plan, @windows)
+      or any stranding in found { stranding.site == site.name }
+  })
+    and every stranding in found {
+      any site in @network.sites {
+        site.name == stranding.site
+          and not has_spare(site, plan, survey, plan, @windows)
+          and @has_left(site, stranding.last_uplinks, survey, plan)
+      }
+    }
+}
+
+// These are the site's uplinks that are up, and that no window has reserved.
+spec fn Schedule.has_left(self, site: Site, names: [Text], survey: Survey, plan: Plan) -> Bool {
+  every name: Text {
+    names.has(name) == any uplink in site.uplinks {
+      uplink.name == name and every session in uplink.sessions {
+        survey.up.has(session) and not is_reserved(session, survey, plan, @windows)
+      }
+    }
+  }
+}
+
 internal fn Schedule.add(edit self, take plan: Plan, survey: Survey, now: Moment) -> WindowId
     fails Refusal {
   claim if succeeds {
@@ -184,6 +210,7 @@ internal fn Schedule.add(edit self, take plan: Plan, survey: Survey, now: Moment
   }
 
   claim if fails { identical(self, old self) }
+  claim if fails :strands(found) { @is_explained_by(found, plan, survey) }
 
   // Windows at other times are left out, since their sessions should be back by then. The check at
   // the start finds out whether they are.
@@ -331,6 +358,16 @@ fn Schedule.refusal(
     every site in @network.sites { is_safe(site, plan, survey, @windows) }
   }
 
+  claim every next: Plan? {
+    if @reserves_just(reserved, survey, next) {
+      (result is none) == @allows(plan, survey, next, now)
+    }
+  }
+
+  claim if result is some(:strands(found)) and @reserves_just(reserved, survey, plan) {
+    @is_explained_by(found, plan, survey)
+  }
+
   if plan.mistake(now) is some(mistake) { return mistake }
   if @network.host_of(plan.router) is none { return :unknown_router(plan.router) }
   if not survey.answered.has(plan.router) { return :router_unreachable(plan.router) }
@@ -356,18 +393,52 @@ fn Schedule.stranded_by(
     every site in @network.sites { is_safe(site, plan, survey, @windows) }
   }
 
+  claim every next: Plan? {
+    if @reserves_just(reserved, survey, next) {
+      result.is_empty()
+        == every site in @network.sites { has_spare(site, plan, survey, next, @windows) }
+    }
+  }
+
+  claim if @reserves_just(reserved, survey, plan)
+      and every session: Session { not (plan.sheds(session) and reserved.has(session)) } {
+    @is_explained_by(result, plan, survey)
+  }
+
   // Once a window has started, its own sessions are among those that are reserved.
   shed = Set.of(plan.shed())
-  strandings(@network.sites, Outlook { up: survey.up, reserved: reserved.difference(shed), shed })
+  outlook = Outlook { up: survey.up, reserved: reserved.difference(shed), shed }
+  prove every next: Plan? {
+    if @reserves_just(reserved, survey, next) {
+      every site in @network.sites {
+        keeps_an_uplink(site, outlook) == has_spare(site, plan, survey, next, @windows)
+      }
+    }
+  }
+
+  prove if @reserves_just(reserved, survey, plan)
+      and every session: Session { not (plan.sheds(session) and reserved.has(session)) } {
+    @reserves_just(outlook.reserved, survey, plan)
+  }
+
+  prove if @reserves_just(outlook.reserved, survey, plan) {
+    every site in @network.sites {
+      every stranding: Stranding {
+        if explains(stranding, site, outlook) {
+          @has_left(site, stranding.last_uplinks, survey, plan)
+        }
+      }
+    }
+  }
+
+  strandings(@network.sites, outlook)
 }
 
 // Returns the sessions that running windows have reserved, and those of the planned windows that
 // overlap `plan`.
 fn Schedule.reserved(self, survey: Survey, plan: Plan? = none) -> Set<Session> {
   claim @is_covered_by(result, survey)
-  claim every session: Session {
-    result.has(session) == is_reserved(session, survey, plan, @windows)
-  }
+  claim @reserves_just(result, survey, plan)
 
   var sessions = Set<Session>()
   for window in @windows {
@@ -386,5 +457,11 @@ spec fn Schedule.is_covered_by(self, reserved: Set<Session>, survey: Survey) -> 
     every session: Session {
       if has_taken(window, session, survey) { reserved.has(session) }
     }
+  }
+}
+
+spec fn Schedule.reserves_just(self, reserved: Set<Session>, survey: Survey, next: Plan?) -> Bool {
+  every session: Session {
+    reserved.has(session) == is_reserved(session, survey, next, @windows)
   }
 }

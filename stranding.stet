@@ -33,12 +33,31 @@ internal spec fn keeps_an_uplink(site: Site, outlook: Outlook) -> Bool {
   }
 }
 
+// It names the site, and just those uplinks that the site has left.
+internal spec fn explains(stranding: Stranding, site: Site, outlook: Outlook) -> Bool {
+  stranding.site == site.name and not keeps_an_uplink(site, outlook) and every name: Text {
+    stranding.last_uplinks.has(name) == any uplink in site.uplinks {
+      uplink.name == name and every session in uplink.sessions {
+        outlook.up.has(session) and not outlook.reserved.has(session)
+      }
+    }
+  }
+}
+
 internal fn strandings(sites: [Site], outlook: Outlook) -> List<Stranding> {
   claim result.is_empty() == every site in sites { keeps_an_uplink(site, outlook) }
 
   // Every stranded site is named, and no other is.
   claim result.map(stranding => stranding.site)
     == sites.filter(site => not keeps_an_uplink(site, outlook)).map(site => site.name)
+
+  claim every site in sites {
+    keeps_an_uplink(site, outlook) or any stranding in result { stranding.site == site.name }
+  }
+
+  claim every stranding in result {
+    any site in sites { explains(stranding, site, outlook) }
+  }
 
   var found = List<Stranding>()
   for site in sites {
@@ -50,7 +69,7 @@ internal fn strandings(sites: [Site], outlook: Outlook) -> List<Stranding> {
 
 fn stranding_of(site: Site, outlook: Outlook) -> Stranding? {
   claim (result is none) == keeps_an_uplink(site, outlook)
-  claim if result is some(stranding) { stranding.site == site.name }
+  claim if result is some(stranding) { explains(stranding, site, outlook) }
 
   if site.uplinks.any(uplink => is_working(uplink, outlook) and not needs(uplink, outlook.shed)) {
     return none
