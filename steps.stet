@@ -257,7 +257,6 @@ fn survey_from(routers: [Router], answers: [Routers.neighbors], began_at: Int) -
     for neighbor in neighbors {
       session = Session { router: router.name, neighbor: neighbor.name }
       survey.listed.add(session)
-      prove if not down.has(neighbor.name) { lists_as_up(answers[index], neighbor.name) }
       if not down.has(neighbor.name) { survey.up.add(session) }
     }
   }

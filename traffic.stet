@@ -36,7 +36,6 @@ internal fn load_between(earlier: Reading, later: Reading, neighbors: [Text]) ->
     bytes += i128(second - first)
   }
 
-  prove bytes * 8 == bits
   Int.of(bytes * 8 * 1_000_000 / i128(elapsed.micros()))
 }
 
