@@ -253,6 +253,12 @@ test "a reading spans the whole of a slow call, since the router may have counte
   expect reading is some(slow) and slow.answered - slow.asked >= 20s
 }
 
+test "the close at the deadline doesn't wait for one more reading" {
+  wanted = Plan { ..plan_on("north"), poll_every: 5h }
+  outcome = with Routers = SlowCounters { delay: 20s } { run(wanted) }
+  expect outcome == :closed(:deadline_passed) and Clock.now() < wanted.deadline + 1s
+}
+
 test "a window that the machine slept through is called off"
     with Clock = FakeClock.new(), Routers = FakeRouters.new(norway()) {
   Clock.jump_after(10m, 3h)
@@ -475,6 +481,49 @@ test "a tool that's stopped untags its windows, and closes nothing" {
   id = tasks.limit_waits(each(30m, 61m), () => runs.scope(() => plan(plan_on("north"))))
   expect wait(id) == :interrupted
   expect not Routers.is_tagged("north", "oslo") and Routers.close never called
+}
+
+// Takes twenty seconds to list a router's sessions.
+type SlowSurvey {}
+
+SlowSurvey is Routers {
+  forward counters, tag, untag, close
+
+  fn neighbors(self, router: Host) -> Routers.neighbors {
+    _ = tasks.sleep(20s)
+    Routers.neighbors(router)
+  }
+}
+
+test "a tool that's stopped during a check of the uplinks doesn't blame the network" {
+  // The checks begin at the start, and once the traffic has drained.
+  id = with Routers = SlowSurvey {} {
+    tasks.limit_waits(each(1h + 10s, 1h + 3m), () => runs.scope(() => plan(plan_on("north"))))
+  }
+
+  expect wait(id) == :interrupted
+  expect not Routers.is_tagged("north", "oslo") and Routers.close never called
+}
+
+test "a tag that's cut off by a stop is reported as an interruption, and may still be on" {
+  Routers.tag.answer_next(:canceled)
+  expect run(plan_on("north")) fails StillTagged { outcome: :interrupted }
+}
+
+test "a deadline that passes during a check of the uplinks refuses the plan, or calls it off" {
+  with Routers = SlowSurvey {} {
+    expect run(plan_on("north", from: 0s, until: 10s)) fails :deadline_passed
+    expect run(plan_on("north", until: 1h + 10s)) == :refused(:deadline_passed)
+  }
+
+  expect Routers.tag never called
+}
+
+test "a window that has reached its start isn't lost if the clock is then set back"
+    with Clock = FakeClock.new(), Routers = FakeRouters.new(norway()) {
+  Clock.jump_after(1h + 10s, -5m)
+  outcome = with Routers = SlowSurvey {} { run(plan_on("north")) }
+  expect outcome == :closed(:below_threshold)
 }
 
 test "a caller that gives up waiting leaves the window running" {

@@ -276,6 +276,7 @@ internal fn Schedule.confirm_tag(edit self, id: WindowId) {
 internal fn Schedule.begin_wait(edit self, id: WindowId) -> Bool {
   claim result == ((old @windows)[id.index].stage is :tagged)
   claim if result { @windows[id.index].stage is :waiting }
+  claim changes_only(id, old @windows, @windows)
 
   @windows[id.index].begin_wait()
 }
@@ -292,6 +293,8 @@ internal fn Schedule.poll(edit self, id: WindowId, load: Int?, now: Moment) {
   claim if before.stage is :waiting and now >= before.plan.deadline {
     @windows[id.index].stage is :drained(_)
   }
+
+  claim changes_only(id, old @windows, @windows)
 
   @windows[id.index].poll(load, now)
 }
@@ -312,13 +315,21 @@ internal fn Schedule.confirm_close(edit self, id: WindowId) {
 }
 
 // Each early end has a method of its own, so that a step can't report an outcome of its choosing.
-internal fn Schedule.interrupt(edit self, id: WindowId) { @windows[id.index].end(:interrupted) }
+internal fn Schedule.interrupt(edit self, id: WindowId) {
+  claim changes_only(id, old @windows, @windows) and @windows[id.index].stage is :ended(_)
+
+  @windows[id.index].end(:interrupted)
+}
 
 internal fn Schedule.give_up_on_tag(edit self, id: WindowId, take reason: Text) {
+  claim changes_only(id, old @windows, @windows) and @windows[id.index].stage is :ended(_)
+
   @windows[id.index].end(:tag_failed(reason))
 }
 
 internal fn Schedule.give_up_on_close(edit self, id: WindowId, take reason: Text) {
+  claim changes_only(id, old @windows, @windows) and @windows[id.index].stage is :ended(_)
+
   @windows[id.index].end(:close_failed(reason))
 }
 
@@ -340,7 +351,11 @@ internal fn Schedule.cancel(edit self, id: WindowId) -> Bool {
   @windows[id.index].cancel()
 }
 
-internal fn Schedule.finish(edit self, id: WindowId) { @windows[id.index].finish() }
+internal fn Schedule.finish(edit self, id: WindowId) {
+  claim changes_only(id, old @windows, @windows) and not @windows[id.index].is_busy
+
+  @windows[id.index].finish()
+}
 
 fn Schedule.refusal(
   self,

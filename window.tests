@@ -28,6 +28,7 @@ test "a load at the threshold, or an unknown one, isn't drained" {
   window.poll(1000, at(19))
   window.poll(none, at(19))
   expect not window.begin_wait() and not window.begin_teardown()
+  expect window.load == 1000
 }
 
 test "a load below the threshold allows one teardown" {
