@@ -4,6 +4,7 @@
 - **Does the deadline close sessions that were never tagged?** SPEC.md's "only after tagging succeeded and traffic fell below the threshold, or after the deadline" can be read either way. We take the safer one: the deadline only stands in for the traffic falling. If tagging fails, nothing is closed.
 - **Should an outage at one site stop maintenance everywhere?** SPEC.md says that no plan starts if "some site" would have no working uplink, so a site that already has none blocks every plan, even one that doesn't touch it. To work during such an outage, leave that site out of the network.
 - **Are all of the router's routes tagged?** We tag only those that it announces over the sessions to shed. Tagging the rest would drain uplinks that the plan is relying on.
+- **When is a command that got no answer over?** The package can't tell, so it takes a cancel of the ended window as the engineer's word that it is, even if they haven't seen `StillTagged`. A command that arrives after that could break rule 1 or 5.
 - **Must windows survive a restart?** We take "stored" to mean in memory. A tool that's killed forgets its windows, and leaves their tags on the routers.
 
 ## Rules that must always hold
@@ -12,6 +13,7 @@
 3. Sessions are closed only after their routes were tagged, and then only once traffic fell below the threshold or the deadline passed.
 4. Each of a window's steps runs at most once, and none runs before the window's start.
 5. Canceling a window untags the routes that it tagged, and no others. If that can't be confirmed, the engineer is told.
+6. A window reports `:closed` only if its router confirmed the close.
 
 ## Other rules
 - The uplinks are checked when a window is planned, at its start, and just before its teardown. If a later check fails, the window is called off and untagged. They aren't checked during the wait, when the tagged routes still work as a fallback.

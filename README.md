@@ -67,11 +67,28 @@ test "north is refused while south is down" {
 ```
 
 ## What's proved
-- A plan is accepted, its routes are tagged, and its sessions are closed only if, each time, every site has an uplink that the routers reported up, that the plan leaves alone, and that no other started window has taken. The check names exactly the sites that have no such uplink to spare.
-- Tagging never begins before the start, or once the deadline has passed.
+- A plan is accepted, its routes are tagged, and its sessions are closed only if, each time, every site has an uplink that the plan leaves alone, that no other started window has taken, and whose own routers listed it as up in a survey taken for that check.
+- Given the survey and the time, nothing is refused needlessly. A plan is accepted exactly when it has no mistake, its router listed its sessions, no other window has them or is due to at an overlapping time, and every site has such an uplink that no overlapping window is due to take. The checks at the start and before the close are exact too.
+- When `plan` refuses to strand a site, it names every such site and no other, each with the uplinks that it has left.
+- Tagging only begins on a reading of the clock that's at or after the start, and before the deadline.
 - Sessions are closed only after the router confirmed the tag, and a poll then gave a load below the threshold or came at or after the deadline.
-- No step of a window begins twice, so a window sends at most one tag and one close. Those and the untag name just the plan's sessions.
+- A load is what the plan's counters gained between two polls in a row, over the time between those readings. If either poll failed, or a counter is missing or went backward, there's none.
+- A window reports `:closed` only after the router answered its close with `:done`.
+- No step of a window begins twice, so a window sends at most one tag and one close. Those, the polls and the untag go to the host of the plan's router, and name just the plan's sessions. The tag and the untag both name 65535:0.
+- No two windows have a session tagged at once, and a window only sends an untag once it has ended and while it still has its sessions. So none is sent for another window's routes.
 - A window that has been canceled begins no more steps, unless it was already closing. `cancel` and `wait` only succeed if the window never tagged, or the router confirmed the untag.
 
+## Where the proofs stop
+- They're about what the routers answered, and hold if your provider doesn't call back into the package. They can't see a link that fails after a survey, a counter that's stale, or a command that the provider carries out wrongly.
+- A command that got no answer may still arrive. Canceling a window that has ended tells the package that its router is done with such commands, so check that first. After it, a late tag would stay on, a late untag could remove a newer window's tag, and a late close could take an uplink that a newer window relies on.
+- They cover one planner. Two can't see each other's windows, and an id only means something to the planner that gave it. Another takes it for one of its own windows, or panics.
+
 ## What's only tested
-Collecting the routers' reports, reading the clock, choosing the host to dial, working out the load from the counters, naming the last uplink, and refusing a plan that overlaps one that hasn't started. So is that a safe plan is accepted and runs to its end on time. Simulations run windows side by side with lost and late calls, failing routers and panics, and check that no site is stranded and no tag is left unreported. It hasn't been run against a real router.
+- That the steps are run, in order and on time, so that a safe plan reaches its end and a cancel sends the untag. That includes when the clock is read, and what happens if it's set or the tool is stopped.
+- That a survey misses no session that's up, and asks `max_calls` routers at a time.
+- That polls are `poll_every` apart, and that a reading's times span the whole call.
+- That the planner is given your network unchanged, and that a network is refused for a repeated host or an unknown router.
+- The reason that's given for any other refusal, or for a window that's called off or fails, and the wording of them all.
+- `FakeRouters`.
+
+Simulations run windows side by side with lost and late calls, failing routers and panics. They check that no site is stranded, no tag is left unreported, and no window reports `:closed` while its session is up. That `max_calls` is at least 1 is checked at run time. The package hasn't been run against a real router.
