@@ -92,7 +92,7 @@ pub fn plan(take wanted: Plan) -> WindowId fails Refusal
   survey = take_survey()
   id = Planner.add(wanted, survey, Clock.now())
   steps = window_steps()
-  start_work(() => run_window(id, steps))
+  start_work(id, () => run_window(id, steps))
   id
 }
 
@@ -155,7 +155,7 @@ pub fn cancel(id: WindowId) -> Outcome fails StillTagged | NoAnswer
   }
 
   // A command that's under way is left to finish, since an untag could otherwise overtake it.
-  if Planner.cancel(id) { start_work(() => untag_again(id)) }
+  if Planner.cancel(id) { start_work(id, () => untag(id)) }
   changes.derive(id.index).wake_all()
   wait(id)
 }

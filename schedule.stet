@@ -351,10 +351,11 @@ internal fn Schedule.cancel(edit self, id: WindowId) -> Bool {
   @windows[id.index].cancel()
 }
 
-internal fn Schedule.finish(edit self, id: WindowId) {
-  claim changes_only(id, old @windows, @windows) and not @windows[id.index].is_busy
+internal fn Schedule.finish(edit self, id: WindowId, round: Int) {
+  claim changes_only(id, old @windows, @windows)
+  claim if round == @windows[id.index].round { not @windows[id.index].is_busy }
 
-  @windows[id.index].finish()
+  @windows[id.index].finish(round)
 }
 
 fn Schedule.refusal(

@@ -17,8 +17,17 @@ fn window_steps() -> List<Step> {
 }
 
 // A panic ends only the work, even before its first wait, and the window's outcome reports it.
-fn start_work(take work: later fn()) {
-  _ = runs.try_start(work) catch runs.Panicked(_) {}
+fn start_work(id: WindowId, take work: later fn()) {
+  round = Planner.window(id).round
+
+  // A cleanup can be lost if it's stopped in turn, so the end of the run finishes the work too.
+  _ = runs.try_start(
+    () => {
+      _work = Work { id, round }
+      work()
+    },
+    _ => finish(id, round),
+  ) catch runs.Panicked(_) {}
 }
 
 fn run_window(id: WindowId, steps: [Step]) {
@@ -26,7 +35,6 @@ fn run_window(id: WindowId, steps: [Step]) {
   claim untag(id) called
   claim before untag(_) { Planner.interrupt(id) called }
 
-  _work = Work { id }
   _ = pause_until(id, Planner.window(id).plan.start)
   for step in steps {
     if has_ended(id) or tasks.is_canceled() { break }
@@ -37,16 +45,11 @@ fn run_window(id: WindowId, steps: [Step]) {
   as_cleanup(() => untag(id))
 }
 
-fn untag_again(id: WindowId) {
-  _work = Work { id }
-  untag(id)
-}
-
 // Held while a task works on a window, so that those who wait for it are woken even after a panic.
-unique type Work { id: WindowId } cleanup finish(id)
+unique type Work { id: WindowId, round: Int } cleanup finish(id, round)
 
-fn finish(id: WindowId) {
-  Planner.finish(id)
+fn finish(id: WindowId, round: Int) {
+  Planner.finish(id, round)
   changes.derive(id.index).wake_all()
 }
 

@@ -61,6 +61,8 @@ internal type Window {
   internal readonly has_sent_close: Bool = false,
   // It has work left. An ended window has some until it has tried to untag.
   internal readonly is_busy: Bool = true,
+  // How many times a cancel has given it more work.
+  internal readonly round: Int = 0,
 }
   // No stage comes twice, and so no step begins twice.
   claim every method {
@@ -251,10 +253,15 @@ internal fn Window.cancel(edit self) -> Bool {
   // The engineer has had the window's report, and takes the router to be done with its commands.
   @is_in_doubt = false
   @is_busy = true
+  @round += 1
   true
 }
 
-internal fn Window.finish(edit self) {
+// It's safe to repeat, even once a cancel has begun another round of work.
+internal fn Window.finish(edit self, round: Int) {
+  claim if round == @round { not @is_busy } else { identical(self, old self) }
+
+  if round != @round { return }
   @end(:interrupted)
   @is_busy = false
 }

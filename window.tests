@@ -81,6 +81,16 @@ test "a close that's in doubt leaves the tags on" {
   expect window.may_be_tagged and not window.should_untag()
 }
 
+test "finishing its own work again doesn't finish the untag that a cancel has begun" {
+  var window = waiting_window()
+  window.finish(0)
+  expect window.cancel()
+  window.finish(0)
+  expect window.is_busy and not window.cancel()
+  window.finish(window.round)
+  expect not window.is_busy
+}
+
 test "each way for a window to end is explained" {
   outcomes: List<Outcome> = [
     :closed(:deadline_passed),

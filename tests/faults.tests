@@ -141,3 +141,18 @@ test "a panic as a cancel untags is reported, and doesn't end the caller" {
 
   expect nothing_is_tagged()
 }
+
+test "a window can still be canceled if it panics, and its cleanup is then lost" {
+  Routers.set("a", "oslo", FakeSession { residual_load: 1 })
+  ids = simulate(
+    replay: "task_panic(Planner.poll, 4), task_panic(Planner.finish, 1), cancel(Routers.neighbors, 10, other)",
+    () => runs.scope(() => {
+      first = plan_on("a", ["oslo", "bergen"], 1m)
+      second = plan_on("b", ["oslo"], 4m + 1ms)
+      [first, second].filter_map(try_to_plan)
+    }),
+  )
+
+  expect runs.scope(() => drain.cancel(ids[0])) == :interrupted
+  expect nothing_is_tagged()
+}
