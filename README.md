@@ -79,7 +79,7 @@ test "north is refused while south is down" {
 - A window that has been canceled begins no more steps, unless it was already closing. `cancel` and `wait` only succeed if the window never tagged, or the router confirmed the untag.
 
 ## Where the proofs stop
-- They're about what the routers answered, and hold if your provider doesn't call back into the package. They can't see a link that fails after a survey, a counter that's stale, or a command that the provider carries out wrongly.
+- They're about what the routers answered, and assume that your provider sends no commands of its own and doesn't call back into the package. They can't see a link that fails after a survey, a counter that's stale, or a command that the provider carries out wrongly.
 - A command that got no answer may still arrive. Canceling a window that has ended tells the package that its router is done with such commands, so check that first. After it, a late tag would stay on, a late untag could remove a newer window's tag, and a late close could take an uplink that a newer window relies on.
 - They cover one planner. Two can't see each other's windows, and an id only means something to the planner that gave it. Another takes it for one of its own windows, or panics.
 
