@@ -477,6 +477,58 @@ test "a cancel untags after a close that failed" {
   expect not Routers.is_tagged("north", "oslo") and Routers.close.calls.size == 1
 }
 
+test "a first cancel keeps the spare uplink from others while a close may still arrive" {
+  Routers.close.answer_next(:timed_out)
+  runs.scope(() => {
+    id = plan(plan_on("north"))
+    sleep(65m)
+    expect cancel(id) fails StillTagged { outcome: :close_failed(_) }
+    expect Routers.is_tagged("north", "oslo") and plan(plan_on("south")) fails :strands(_)
+    expect cancel(id) is :close_failed(_)
+  })
+
+  expect not Routers.is_tagged("north", "oslo")
+}
+
+test "a first cancel untags, but doesn't promise that a tag with no answer won't arrive" {
+  Routers.tag.answer_next(:timed_out)
+  runs.scope(() => {
+    id = plan(plan_on("north"))
+    sleep(65m)
+    expect cancel(id) fails StillTagged { outcome: :tag_failed(_) }
+    expect Routers.untag.calls.size == 2
+    expect cancel(id) is :tag_failed(_)
+  })
+}
+
+test "a first cancel untags, but keeps the sessions while an earlier untag may still arrive" {
+  Routers.untag.answer_next(:timed_out)
+  runs.scope(() => {
+    id = plan(plan_on("north"))
+    sleep(65m)
+    expect cancel(id) fails StillTagged { outcome: :closed(_) }
+    expect not Routers.is_tagged("north", "oslo")
+    expect plan(plan_on("north")) fails :session_reserved(_)
+    expect cancel(id) is :closed(_)
+  })
+}
+
+test "a first cancel succeeds if the router answered every command, even by failing it" {
+  if each(true, false) {
+    Routers.close.answer_next(:failed("commit rejected"))
+  } else {
+    Routers.untag.answer_next(:failed("locked"))
+  }
+
+  runs.scope(() => {
+    id = plan(plan_on("north"))
+    sleep(65m)
+    expect status(id).may_be_tagged and cancel(id) succeeds
+  })
+
+  expect not Routers.is_tagged("north", "oslo")
+}
+
 test "a tool that's stopped untags its windows, and closes nothing" {
   id = tasks.limit_waits(each(30m, 61m), () => runs.scope(() => plan(plan_on("north"))))
   expect wait(id) == :interrupted
