@@ -98,6 +98,26 @@ test "whatever fails, a cancel that succeeds leaves nothing tagged" {
   expect not is_confirmed or nothing_is_tagged()
 }
 
+// A command that got no answer may still arrive, and undo whatever was done since.
+fn every_command_was_answered() -> Bool {
+  Routers.tag.calls.all(call => call.result is some(:done | :failed(_)))
+    and Routers.close.calls.all(call => call.result is some(:done | :failed(_)))
+    and Routers.untag.calls.all(call => call.result is some(:done | :failed(_)))
+}
+
+test "whatever fails, no command can still arrive once a first cancel has succeeded" {
+  // These fall in the tag, in the wait, and after the window's end.
+  delay = each(1m + 3ms, 2m, 10m)
+  is_confirmed = simulate(() => runs.scope(() => {
+    id = try_to_plan(plan_on("a", ["oslo"], 1m)) else return true
+    _ = tasks.sleep(delay)
+    _ = drain.cancel(id) catch _ { return false }
+    true
+  }))
+
+  expect not is_confirmed or every_command_was_answered()
+}
+
 type Minutes = u8 where it <= 6
 
 type Action =
