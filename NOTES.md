@@ -4,7 +4,7 @@
 - **Does the deadline close sessions that were never tagged?** SPEC.md's "only after tagging succeeded and traffic fell below the threshold, or after the deadline" can be read either way. We take the safer one: the deadline only stands in for the traffic falling. If tagging fails, nothing is closed.
 - **Should an outage at one site stop maintenance everywhere?** SPEC.md says that no plan starts if "some site" would have no working uplink, so a site that already has none blocks every plan, even one that doesn't touch it. To work during such an outage, leave that site out of the network.
 - **Are all of the router's routes tagged?** We tag only those that it announces over the sessions to shed. Tagging the rest would drain uplinks that the plan is relying on.
-- **When is a command that got no answer over?** The package can't tell, so it takes a cancel of the ended window as the engineer's word that it is, even if they haven't seen `StillTagged`. A command that arrives after that could break rule 1 or 5.
+- **When is a command that got no answer over?** The package can't tell. Once `wait` or `cancel` has failed with `StillTagged`, for any caller, it takes the next cancel as the engineer's word that it is. A command that arrives after that could break rule 1 or 5, so a tool that retries `cancel` in a loop isn't safe. The alternative is a separate call for giving that word.
 - **Must windows survive a restart?** We take "stored" to mean in memory. A tool that's killed forgets its windows, and leaves their tags on the routers.
 
 ## Rules that must always hold
@@ -25,7 +25,8 @@
 - The load is the sessions' total between two polls in a row, and must be strictly below the threshold, so a threshold of 0 waits for the deadline. A counter that's unreadable, missing or has gone backward gives no load. Poll less often than the router refreshes its counters, or a busy link will look idle.
 - The start and the deadline go by the date, and a change to the clock is noticed within a minute. The time between polls is real time, which setting the clock doesn't shorten.
 - A tag or a close is never retried, and an untag only by another cancel.
-- If a close fails or gets no answer, the tags stay on until a cancel. If a tag gets no answer, an untag is sent, but the window still reports `StillTagged` until it's canceled after it has ended, since the tag could arrive late.
+- If a close fails or gets no answer, the tags stay on until a cancel. If a tag gets no answer, an untag is sent.
+- After any command that got no answer, the window keeps its sessions until it has reported `StillTagged` and is then canceled, since the command could arrive late. A cancel that comes before that report fails with it, and untags unless the command was a close.
 - A cancel waits for a command that's under way. It can't call back a close, and doesn't reopen sessions.
 - `FakeRouters` accepts any community, but only 65535:0 drains a session or counts as a tag.
 - If the task around the windows is canceled, they end as `:interrupted` and have five seconds to untag. After a panic in the routers' provider, the tags stay on until a cancel.

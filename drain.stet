@@ -39,9 +39,12 @@ claim never uses Planner.reject_tag except [tag]
 claim never uses Planner.poll except [await_drain]
 claim never uses Planner.confirm_close except [tear_down]
 claim never uses Planner.confirm_untag except [untag]
+claim never uses Planner.note_answer except [tag, tear_down, untag]
 
-// Only the engineer can say that a router is done with a command that got no answer.
+// Only the engineer can say that a router is done with a command that got no answer, and only once
+// they've been warned.
 claim never uses Planner.cancel except [cancel]
+claim never uses Planner.note_warning except [wait]
 
 // The well-known community of RFC 8326.
 pub const graceful_shutdown = "65535:0"
@@ -112,7 +115,8 @@ pub fn status(id: WindowId) -> Status uses Planner {
   Status { stage: current.stage, load: current.load, may_be_tagged: current.may_be_tagged }
 }
 
-// The window has ended, but its routes may still be tagged, and so its sessions stay reserved.
+// The window has ended, but its routes may still be tagged, or a command that got no answer may
+// still arrive. So its sessions stay reserved.
 pub data StillTagged { outcome: Outcome }
 
 StillTagged is Shown {
@@ -134,19 +138,26 @@ pub fn wait(id: WindowId) -> Outcome fails StillTagged | NoAnswer uses Planner, 
       and identical(found.stage, :ended(outcome))
   }
 
+  claim before Planner.note_warning(warned) { warned == id }
+  claim if Planner.note_warning called { fails StillTagged { .. } }
+
   if not changes.derive(id.index).wait_until(() => not Planner.window(id).is_busy) {
     fail NoAnswer {}
   }
 
   current = Planner.window(id)
   :ended(outcome) = current.stage else panic("a window with no work left has ended")
-  if current.may_be_tagged { fail StillTagged { outcome } }
+  if current.may_be_tagged {
+    Planner.note_warning(id)
+    fail StillTagged { outcome }
+  }
+
   outcome
 }
 
 // Stops the window, and returns its outcome once its routes are untagged. That's `:canceled` unless
 // it had already ended or begun to close. Closed sessions aren't reopened. After StillTagged, check
-// that the router is answering, and cancel again.
+// that the router is answering and has no commands pending, and cancel again.
 pub fn cancel(id: WindowId) -> Outcome fails StillTagged | NoAnswer
     uses Planner, Routers.untag, tasks {
   claim Planner.cancel(id) called

@@ -55,6 +55,20 @@ pub port type Schedule {
     }
   }
 
+  // A window keeps its sessions until each command has been answered, or the engineer was warned.
+  claim every method {
+    every index, before in old @windows {
+      if before.may_be_tagged and before.unanswered != 0 {
+        index < @windows.size and @windows[index].may_be_tagged
+      }
+    }
+  }
+  claim every method except [note_command, note_answer, note_warning] {
+    every index, before in old @windows {
+      index < @windows.size and @windows[index].unanswered == before.unanswered
+    }
+  }
+
   // No two windows have a session tagged at once, so neither can remove the other's tag.
   claim every index, window in @windows {
     every other in @windows[..index] {
@@ -331,6 +345,29 @@ internal fn Schedule.give_up_on_close(edit self, id: WindowId, take reason: Text
   claim changes_only(id, old @windows, @windows) and @windows[id.index].stage is :ended(_)
 
   @windows[id.index].end(:close_failed(reason))
+}
+
+internal fn Schedule.note_command(edit self, id: WindowId) {
+  claim changes_only(id, old @windows, @windows)
+  claim @windows[id.index].unanswered == (old @windows)[id.index].unanswered + 1
+
+  @windows[id.index].note_command()
+}
+
+internal fn Schedule.note_answer(edit self, id: WindowId) {
+  claim changes_only(id, old @windows, @windows)
+  claim @windows[id.index].unanswered == (old @windows)[id.index].unanswered - 1
+
+  @windows[id.index].note_answer()
+}
+
+internal fn Schedule.note_warning(edit self, id: WindowId) {
+  spec before = (old @windows)[id.index]
+
+  claim changes_only(id, old @windows, @windows)
+  claim @windows[id.index].unanswered == if before.is_busy { before.unanswered } else { 0 }
+
+  @windows[id.index].note_warning()
 }
 
 internal fn Schedule.confirm_untag(edit self, id: WindowId) {

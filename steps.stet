@@ -56,6 +56,7 @@ fn finish(id: WindowId, round: Int) {
 fn tag(id: WindowId) {
   claim before Routers.tag(host, neighbors, community) {
     Planner.begin_tag(id) returned true
+      and Planner.note_command(id) called
       and is_host_of(id, host)
       and are_sessions_of(id, neighbors)
       and community == "65535:0"
@@ -68,12 +69,20 @@ fn tag(id: WindowId) {
     rejected == id and Routers.tag returned :failed(_)
   }
 
+  claim before Planner.note_answer(noted) {
+    noted == id and Planner.note_answer never called and Routers.tag returned :done | :failed(_)
+  }
+
   woke_at = Clock.now()
   survey = take_survey()
 
   // The start has come, even if the clock was set back during the survey.
   if tasks.is_canceled() or not Planner.begin_tag(id, survey, max(woke_at, Clock.now())) { return }
-  match Routers.tag(Planner.host_of(id), Planner.window(id).plan.sessions, graceful_shutdown) {
+
+  Planner.note_command(id)
+  answer = Routers.tag(Planner.host_of(id), Planner.window(id).plan.sessions, graceful_shutdown)
+  if answer is :done | :failed(_) { Planner.note_answer(id) }
+  match answer {
     :done => Planner.confirm_tag(id)
     :failed(reason) => Planner.reject_tag(id, reason)
     :canceled => Planner.interrupt(id)
@@ -126,6 +135,7 @@ fn await_drain(id: WindowId) {
 fn tear_down(id: WindowId) {
   claim before Routers.close(host, neighbors) {
     Planner.begin_teardown(id) returned true
+      and Planner.note_command(id) called
       and is_host_of(id, host)
       and are_sessions_of(id, neighbors)
   }
@@ -136,10 +146,17 @@ fn tear_down(id: WindowId) {
   // `:closed` tells the engineer that work can begin, so only the router's word will do.
   claim before Planner.confirm_close(closed) { closed == id and Routers.close returned :done }
   claim after Routers.close(_, _) returned :done { Planner.confirm_close(id) called }
+  claim before Planner.note_answer(noted) {
+    noted == id and Planner.note_answer never called and Routers.close returned :done | :failed(_)
+  }
 
   survey = take_survey()
   if tasks.is_canceled() or not Planner.begin_teardown(id, survey) { return }
-  match Routers.close(Planner.host_of(id), Planner.window(id).plan.sessions) {
+
+  Planner.note_command(id)
+  answer = Routers.close(Planner.host_of(id), Planner.window(id).plan.sessions)
+  if answer is :done | :failed(_) { Planner.note_answer(id) }
+  match answer {
     :done => Planner.confirm_close(id)
     :failed(reason) => Planner.give_up_on_close(id, reason)
     :timed_out | :canceled | :malformed | :cut_short(_) => Planner.give_up_on_close(id, no_answer)
@@ -149,7 +166,10 @@ fn tear_down(id: WindowId) {
 // Closed sessions are untagged too, so that they carry traffic when they're brought back.
 fn untag(id: WindowId) {
   claim before Routers.untag(host, neighbors, community) {
-    is_host_of(id, host) and are_sessions_of(id, neighbors) and community == "65535:0"
+    Planner.note_command(id) called
+      and is_host_of(id, host)
+      and are_sessions_of(id, neighbors)
+      and community == "65535:0"
   }
 
   // It's sent exactly when an ended window may have tags on, unless they have to outlast a close.
@@ -159,12 +179,17 @@ fn untag(id: WindowId) {
 
   claim Routers.untag called or last Planner.window(id) returned found and not is_due_untag(found)
   claim before Planner.confirm_untag(confirmed) { confirmed == id and Routers.untag returned :done }
+  claim before Planner.note_answer(noted) {
+    noted == id and Planner.note_answer never called and Routers.untag returned :done | :failed(_)
+  }
 
   window = Planner.window(id)
   if not window.should_untag() { return }
-  if Routers.untag(Planner.host_of(id), window.plan.sessions, graceful_shutdown) is :done {
-    Planner.confirm_untag(id)
-  }
+
+  Planner.note_command(id)
+  answer = Routers.untag(Planner.host_of(id), window.plan.sessions, graceful_shutdown)
+  if answer is :done | :failed(_) { Planner.note_answer(id) }
+  if answer is :done { Planner.confirm_untag(id) }
 }
 
 spec fn is_due_untag(found: window.Window) -> Bool {

@@ -56,6 +56,8 @@ internal type Window {
   internal readonly may_be_tagged: Bool = false,
   // A tag or a close was sent, and may still be on its way or half done.
   internal readonly is_in_doubt: Bool = false,
+  // How many of its commands got no answer, since the engineer was last warned.
+  internal readonly unanswered: Int = 0,
   // When it gave up sessions that it may have closed, as a count of the schedule's releases.
   internal readonly released_at: Int? = none,
   internal readonly has_sent_close: Bool = false,
@@ -110,6 +112,14 @@ internal type Window {
   }
   claim every method except [confirm_tag, reject_tag, confirm_close, cancel] {
     if old @is_in_doubt { @is_in_doubt }
+  }
+
+  // The sessions aren't given up while a command could take the engineer by surprise.
+  claim every method {
+    if old @may_be_tagged and old @unanswered != 0 { @may_be_tagged }
+  }
+  claim every method except [note_command, note_answer, note_warning] {
+    @unanswered == old @unanswered
   }
 
   // A close is never forgotten.
@@ -223,15 +233,24 @@ internal fn Window.should_untag(self) -> Bool {
   @stage is :ended(_) and @may_be_tagged and not (@has_sent_close and @is_in_doubt)
 }
 
-// Gives up the sessions, unless a tag that got no answer could still arrive after the untag.
+internal fn Window.note_command(edit self) { @unanswered += 1 }
+internal fn Window.note_answer(edit self) { @unanswered -= 1 }
+
+// A warning doesn't cover a command that's still under way.
+internal fn Window.note_warning(edit self) {
+  if not @is_busy { @unanswered = 0 }
+}
+
+// Gives up the sessions, unless a command that got no answer could still arrive after the untag.
 internal fn Window.confirm_untag(edit self, release: Int) {
-  spec is_released = old @may_be_tagged and old @stage is :ended(_) and not old @is_in_doubt
+  spec is_released =
+    old @may_be_tagged and old @stage is :ended(_) and not old @is_in_doubt and old @unanswered == 0
 
   claim @may_be_tagged == (old @may_be_tagged and not is_released)
   claim @released_at
     == if is_released and @has_sent_close { some(release) } else { old @released_at }
 
-  if not @should_untag() or @is_in_doubt { return }
+  if not @should_untag() or @is_in_doubt or @unanswered != 0 { return }
   @may_be_tagged = false
   if @has_sent_close { @released_at = release }
 }
@@ -243,15 +262,16 @@ internal fn Window.cancel(edit self) -> Bool {
 
   // Exactly one task untags: the window's own while it has work left, and otherwise the caller's.
   claim result == (@may_be_tagged and not old @is_busy)
-  claim if result { @is_busy and @should_untag() } else { @is_in_doubt == old @is_in_doubt }
+  claim if result { @is_busy }
+  claim if result and @unanswered == 0 { @should_untag() } else { @is_in_doubt == old @is_in_doubt }
 
   // A close can't be called back.
   if @stage is :closing(_) { return false }
   @end(:canceled)
   if @is_busy or not @may_be_tagged { return false }
 
-  // The engineer has had the window's report, and takes the router to be done with its commands.
-  @is_in_doubt = false
+  // An engineer who cancels after a warning takes the router to be done with its commands.
+  if @unanswered == 0 { @is_in_doubt = false }
   @is_busy = true
   @round += 1
   true

@@ -81,6 +81,20 @@ test "a close that's in doubt leaves the tags on" {
   expect window.may_be_tagged and not window.should_untag()
 }
 
+test "a warning only covers the commands of work that's over" {
+  var window = waiting_window()
+  window.end(:canceled)
+  window.note_command()
+  window.note_warning()
+  window.finish(0)
+  window.confirm_untag(1)
+  expect window.may_be_tagged
+
+  window.note_warning()
+  window.confirm_untag(2)
+  expect not window.may_be_tagged
+}
+
 test "finishing its own work again doesn't finish the untag that a cancel has begun" {
   var window = waiting_window()
   window.finish(0)

@@ -77,10 +77,14 @@ test "whatever fails, windows that follow each other strand no site and repeat n
   expect closed <= Routers.close.calls.count(call => call.result == :done)
   expect closed <= ["a", "b"].count(router => not Routers.is_up(router, "oslo"))
 
-  // A tag is never left without a word, and once the routers answer again a cancel removes it.
+  // A tag is never left without a word. Once that's been heard and the routers answer again, a
+  // cancel removes it.
   expect nothing_is_tagged() or ids.any(id => drain.status(id).may_be_tagged)
   runs.scope(() => {
-    for id in ids { _ = drain.cancel(id) }
+    for id in ids {
+      if drain.status(id).may_be_tagged { expect drain.wait(id) fails drain.StillTagged { .. } }
+      _ = drain.cancel(id)
+    }
   })
 
   expect nothing_is_tagged()
