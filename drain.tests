@@ -615,3 +615,18 @@ test "a provider's panic ends only its window, which can still be untagged" {
 
   expect not Routers.is_tagged("north", "oslo")
 }
+
+test "a window that another planner canceled isn't reported as closed" {
+  sim.allow_panics(1)
+  canceled = runs.scope(() => {
+    id = plan(plan_on("north"))
+    expect cancel(id) == :canceled
+    id
+  })
+
+  // A tool needs a new planner whenever its inventory changes.
+  with Planner = new_planner(norway()) {
+    expect run(plan_on("south")) == :closed(:below_threshold)
+    expect tasks.isolated(() => wait(canceled)) fails tasks.StopReport { reason: :panic, .. }
+  }
+}
