@@ -630,3 +630,35 @@ test "a window that another planner canceled isn't reported as closed" {
     expect tasks.isolated(() => wait(canceled)) fails tasks.StopReport { reason: :panic, .. }
   }
 }
+
+type Request = status | wait | cancel
+
+test "no call takes another planner's id, or disturbs this planner's windows" {
+  sim.allow_panics(1)
+
+  // The two planners begin as copies, and may even be given the same plans.
+  planner = new_planner(norway())
+  plans = [plan_on("north", 1h, 2h), plan_on("north", 3h, 4h)]
+  ids = with Planner = copy planner {
+    runs.scope(() => plans.map(wanted => {
+      id = plan(wanted)
+      _ = cancel(id)
+      id
+    }))
+  }
+
+  other = ids[each(0..2)]
+  request = each(Request.all)
+  with Planner = copy planner {
+    runs.scope(() => {
+      own = plans[..each(0..=2)].map(wanted => plan(wanted))
+      expect tasks.isolated(() => match request {
+        :status => _ = status(other)
+        :wait => _ = wait(other)
+        :cancel => _ = cancel(other)
+      }) fails tasks.StopReport { reason: :panic, .. }
+
+      expect not own.has(other) and own.all(id => status(id).stage == :planned)
+    })
+  }
+}
