@@ -35,7 +35,7 @@ pub fn maintain(router: Str, start: Moment) -> drain.Outcome {
 }
 ```
 
-Call that inside `with drain.Routers = YourRouters {}, drain.Planner = drain.new_planner(network()) { … }`. Use one planner for the whole network. examples/basic.stet is a complete program, with a provider to start from, and `stet run examples/basic.stet` runs it.
+Call that inside `with drain.Routers = YourRouters {}, drain.Planner = drain.new_planner(network()) { … }`. Use one planner for the whole network, and let its windows end before you replace it. A call with another planner's id panics. examples/basic.stet is a complete program, with a provider to start from, and `stet run examples/basic.stet` runs it.
 
 | Call | What it does |
 |-|-|
@@ -82,7 +82,7 @@ test "north is refused while south is down" {
 ## Where the proofs stop
 - They're about what the routers answered, and assume that your provider sends no commands of its own and doesn't call back into the package. They can't see a link that fails after a survey, a counter that's stale, or a command that the provider carries out wrongly.
 - A command that got no answer may still arrive. Canceling a window after `StillTagged` tells the package that its router is done with such commands, so check that first. After it, a late tag would stay on, a late untag could remove a newer window's tag, and a late close could take an uplink that a newer window relies on.
-- They cover one planner. Two can't see each other's windows, and an id only means something to the planner that gave it. Another takes it for one of its own windows, or panics.
+- They cover one planner. Two can't see each other's windows, so together they can strand a site.
 
 ## What's only tested
 - That the steps are run, in order and on time, so that a safe plan reaches its end and a cancel sends the untag. That includes when the clock is read, and what happens if it's set or the tool is stopped.
@@ -90,6 +90,7 @@ test "north is refused while south is down" {
 - That polls are `poll_every` apart, and that a reading's times span the whole call.
 - That the planner is given your network unchanged, and that a network is refused for a repeated host or an unknown router.
 - The reason that's given for any other refusal, or for a window that's called off or fails, and the wording of them all.
+- That no two planners give the same id.
 - `FakeRouters`.
 
-Simulations run windows side by side with lost and late calls, failing routers and panics. They check that no site is stranded, no tag is left unreported, and no window reports `:closed` while its session is up. That `max_calls` is at least 1 is checked at run time. The package hasn't been run against a real router.
+Simulations run windows side by side with lost and late calls, failing routers and panics. They check that no site is stranded, no tag is left unreported, and no window reports `:closed` while its session is up. That `max_calls` is at least 1, and that an id is the planner's own, are checked on every call. The package hasn't been run against a real router.

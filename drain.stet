@@ -89,14 +89,21 @@ pub fn new_planner(take network: Network, max_calls: Int = 64) -> Schedule {
 pub fn plan(take wanted: Plan) -> WindowId fails Refusal
     uses Clock, Planner, Routers.close, Routers.counters, Routers.neighbors, Routers.tag,
       Routers.untag, tasks {
-  claim before Planner.add(added, survey, _) { added == wanted and is_fresh(survey) }
+  claim before Planner.add(added, survey, _, _) { added == wanted and is_fresh(survey) }
   claim if succeeds { Planner.add returned result }
 
   survey = take_survey()
-  id = Planner.add(wanted, survey, Clock.now())
+  serial = tasks.Notify.new().to_int()  // No other call gets this number.
+  id = Planner.add(wanted, survey, Clock.now(), serial)
   steps = window_steps()
   start_work(id, () => run_window(id, steps))
   id
+}
+
+// Another planner's id would stand for the wrong window. The panic is outside the planner's
+// methods, where it would end the whole program.
+fn check_id(id: WindowId) {
+  if not Planner.gave(id) { panic("the window's id came from another planner") }
 }
 
 pub data Status {
@@ -106,11 +113,13 @@ pub data Status {
 }
 
 pub fn status(id: WindowId) -> Status uses Planner {
+  claim Planner.gave(id) returned true
   claim last Planner.window(id) returned found
     and identical(result.stage, found.stage)
     and result.load == found.load
     and result.may_be_tagged == found.may_be_tagged
 
+  check_id(id)
   current = Planner.window(id)
   Status { stage: current.stage, load: current.load, may_be_tagged: current.may_be_tagged }
 }
@@ -126,6 +135,7 @@ StillTagged is Shown {
 // Waits until the window has ended and untagged its routes. It fails with NoAnswer if the caller's
 // own task is canceled first, which leaves the window running.
 pub fn wait(id: WindowId) -> Outcome fails StillTagged | NoAnswer uses Planner, tasks {
+  claim Planner.gave(id) returned true
   claim if succeeds {
     last Planner.window(id) returned found
       and not found.may_be_tagged
@@ -141,6 +151,7 @@ pub fn wait(id: WindowId) -> Outcome fails StillTagged | NoAnswer uses Planner, 
   claim before Planner.note_warning(warned) { warned == id }
   claim if Planner.note_warning called { fails StillTagged { .. } }
 
+  check_id(id)
   if not changes.derive(id.index).wait_until(() => not Planner.window(id).is_busy) {
     fail NoAnswer {}
   }
@@ -160,10 +171,13 @@ pub fn wait(id: WindowId) -> Outcome fails StillTagged | NoAnswer uses Planner, 
 // that the router is answering and has no commands pending, and cancel again.
 pub fn cancel(id: WindowId) -> Outcome fails StillTagged | NoAnswer
     uses Planner, Routers.untag, tasks {
+  claim before Planner.cancel(canceled) { Planner.gave(canceled) returned true }
   claim Planner.cancel(id) called
   claim if succeeds {
     last wait(id) returned outcome and identical(outcome, result)
   }
+
+  check_id(id)
 
   // A command that's under way is left to finish, since an untag could otherwise overtake it.
   if Planner.cancel(id) { start_work(id, () => untag(id)) }

@@ -9,7 +9,8 @@ import ./plans { Plan, Refusal }
 import ./stranding { Outlook, Stranding, explains, keeps_an_uplink, strandings }
 import ./window { Outcome, Stage, Window, rank }
 
-pub type WindowId { internal index: Size }
+// No two windows have the same `serial`, even in different planners.
+pub type WindowId { internal index: Size, serial: Int }
 
 WindowId is Equal
 
@@ -25,9 +26,12 @@ pub port type Schedule {
   network: Network,
   call_limit: Int,
   windows: List<Window> = [],
+  ids: List<WindowId> = [],  // The one that was given for each window.
   releases: Int = 0,
 }
   claim every method { identical(@network, old @network) }
+  claim @ids.size == @windows.size
+  claim every method except [add] { @ids == old @ids }
 
   // No window is dropped, changes its plan or goes back a stage, so none of its steps begins twice.
   claim every method {
@@ -116,6 +120,12 @@ internal fn Schedule.new(take network: Network, call_limit: Int) -> Schedule {
 internal fn Schedule.routers(self) -> List<Router> { @network.routers }
 internal fn Schedule.max_calls(self) -> Int { @call_limit }
 internal fn Schedule.release_count(self) -> Int { @releases }
+
+internal fn Schedule.gave(self, id: WindowId) -> Bool {
+  claim result == (id.index < @windows.size and @ids[id.index] == id)
+
+  @ids.get(id.index) == id
+}
 
 internal fn Schedule.window(self, id: WindowId) -> Window {
   claim identical(result, @windows[id.index])
@@ -212,8 +222,13 @@ spec fn Schedule.has_left(self, site: Site, names: [Text], survey: Survey, plan:
   }
 }
 
-internal fn Schedule.add(edit self, take plan: Plan, survey: Survey, now: Moment) -> WindowId
-    fails Refusal {
+internal fn Schedule.add(
+  edit self,
+  take plan: Plan,
+  survey: Survey,
+  now: Moment,
+  serial: Int,
+) -> WindowId fails Refusal {
   claim if succeeds {
     every site in @network.sites { is_safe(site, plan, survey, old @windows) }
   }
@@ -223,6 +238,7 @@ internal fn Schedule.add(edit self, take plan: Plan, survey: Survey, now: Moment
     result.index == (old @windows).size and identical(@windows, old @windows + [Window.new(plan)])
   }
 
+  claim if succeeds { result.serial == serial and @ids == old @ids + [result] }
   claim if fails { identical(self, old self) }
   claim if fails :strands(found) { @is_explained_by(found, plan, survey) }
 
@@ -230,8 +246,10 @@ internal fn Schedule.add(edit self, take plan: Plan, survey: Survey, now: Moment
   // the start finds out whether they are.
   reserved = @reserved(survey, plan)
   if @refusal(plan, survey, reserved, now) is some(refusal) { fail refusal }
+  id = WindowId { index: @windows.size, serial }
   @windows.push(Window.new(plan))
-  WindowId { index: @windows.size - 1 }
+  @ids.push(id)
+  id
 }
 
 // Checks the plan again, since the network may have changed, and reserves its sessions.

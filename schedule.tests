@@ -24,7 +24,7 @@ fn survey(up: [Str] = ["north", "south"]) -> Survey {
 }
 
 fn Schedule.refuses(edit self, plan: Plan, seen: Survey = survey()) -> Text? {
-  _ = @add(plan, seen, at(0)) catch refusal { return "{refusal}" }
+  _ = @add(plan, seen, at(0), 0) catch refusal { return "{refusal}" }
   none
 }
 
@@ -71,15 +71,15 @@ test "windows that overlap can't share a session, or take an uplink each" {
 
 test "a window doesn't start if the spare uplink has failed since it was planned" {
   var schedule = oslo_schedule()
-  id = schedule.add(plan_for("north"), survey(), at(0))
+  id = schedule.add(plan_for("north"), survey(), at(0), 0)
   expect not schedule.begin_tag(id, survey(up: ["north"]), at(10))
   expect schedule.why_refused(id) == north_is_last
 }
 
 test "a window doesn't start while an earlier one still has the spare uplink" {
   var schedule = oslo_schedule()
-  first = schedule.add(plan_for("north", 10, 20), survey(), at(0))
-  second = schedule.add(plan_for("south", 30, 40), survey(), at(0))
+  first = schedule.add(plan_for("north", 10, 20), survey(), at(0), 0)
+  second = schedule.add(plan_for("south", 30, 40), survey(), at(0), 1)
   schedule.drain(first)
   expect not schedule.begin_tag(second, survey(), at(30))
   expect schedule.why_refused(second) == south_is_last
@@ -87,14 +87,14 @@ test "a window doesn't start while an earlier one still has the spare uplink" {
 
 test "a window doesn't start once its deadline has passed" {
   var schedule = oslo_schedule()
-  id = schedule.add(plan_for("north", 10, 20), survey(), at(0))
+  id = schedule.add(plan_for("north", 10, 20), survey(), at(0), 0)
   expect not schedule.begin_tag(id, survey(), at(20))
   expect schedule.why_refused(id) == "the deadline has passed"
 }
 
 test "sessions aren't closed if the spare uplink failed during the wait" {
   var schedule = oslo_schedule()
-  id = schedule.add(plan_for("north"), survey(), at(0))
+  id = schedule.add(plan_for("north"), survey(), at(0), 0)
   schedule.drain(id)
   expect not schedule.begin_teardown(id, survey(up: ["north"]))
   expect schedule.why_refused(id) == north_is_last
@@ -102,7 +102,7 @@ test "sessions aren't closed if the spare uplink failed during the wait" {
 
 test "a step that's tried again is turned away, and doesn't end the window" {
   var schedule = oslo_schedule()
-  id = schedule.add(plan_for("north"), survey(), at(0))
+  id = schedule.add(plan_for("north"), survey(), at(0), 0)
   schedule.drain(id)
   expect not schedule.begin_tag(id, survey(), at(12)) and not schedule.begin_wait(id)
   expect schedule.begin_teardown(id, survey())
@@ -112,7 +112,7 @@ test "a step that's tried again is turned away, and doesn't end the window" {
 
 test "a survey isn't believed about sessions that were closed while it was taken" {
   var schedule = oslo_schedule()
-  id = schedule.add(plan_for("north"), survey(), at(0))
+  id = schedule.add(plan_for("north"), survey(), at(0), 0)
   schedule.drain(id)
   stale = Survey { ..survey(), began_at: schedule.release_count() }
   expect schedule.begin_teardown(id, survey())
