@@ -21,6 +21,22 @@ test "a router can't be listed twice, however its host is spelled" {
   ) fails :duplicate_router("alias")
 }
 
+fn with_hosts(first: Host, second: Host) -> Network {
+  Network.new([Router { name: "north", host: first }, Router { name: "alias", host: second }], [])
+}
+
+test "a router can't be listed twice, however its IP address is spelled" {
+  expect with_hosts("2001:db8::1", "2001:db8:0:0:0:0:0:1") fails :duplicate_router("alias")
+  expect with_hosts("2001:db8::a", "2001:0DB8::000A") fails :duplicate_router("alias")
+  expect with_hosts("192.0.2.1", "::ffff:192.0.2.1") fails :duplicate_router("alias")
+  expect with_hosts("fe80::1%eth0", "fe80:0::1%eth0") fails :duplicate_router("alias")
+}
+
+test "routers may have different addresses, or one link-local address on different links" {
+  expect with_hosts("2001:db8::1", "2001:db8::1:0") succeeds
+  expect with_hosts("fe80::1%eth0", "fe80::1%eth1") succeeds
+}
+
 test "an uplink needs sessions, on routers that are listed" {
   expect Network.new([north], [site_with([])]) fails :uplink_without_sessions("oslo-north")
   expect Network.new(
