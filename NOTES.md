@@ -20,6 +20,7 @@
 - An uplink counts as down if a router that it needs doesn't answer within 30 seconds. So does a session that's listed more than once, unless every entry is up.
 - An uplink that's on a started window's sessions is no spare, until that window has untagged. When planning, nor is one that a window with overlapping times will take. Windows at different times may take a site's uplinks in turn, and the later one is called off if the first uplink isn't back by its start.
 - Windows that overlap can't share a session.
+- A network is refused if two routers have the same DNS name or IP address, however it's spelled. Names aren't looked up, so list each router once: a plan under a second name or address would get past the checks.
 - A plan has to name a router in the network, and sessions spelled as that router lists them. They needn't be uplinks, or be up.
 - A start in the past means now. A window that can't start before its deadline is called off.
 - The load is the sessions' total between two polls in a row, and must be strictly below the threshold, so a threshold of 0 waits for the deadline. A counter that's unreadable, missing or has gone backward gives no load. Poll less often than the router refreshes its counters, or a busy link will look idle.

@@ -1,4 +1,5 @@
 // The operator's inventory: its routers, its sites, and the sessions that each uplink needs.
+import addr
 import net { Host }
 
 pub data Router { name: Text, host: Host }
@@ -48,8 +49,7 @@ pub fn Network.new(take routers: List<Router>, take sites: List<Site>) -> Networ
   // With two names for one router, a plan could shed an uplink under the name that no site uses.
   var names = Set<Text>(), hosts = Set<Text>()
   for router in routers {
-    host: Str = router.host
-    if not names.add(router.name) or not hosts.add(host.lower_ascii().trim_suffix(".")) {
+    if not names.add(router.name) or not hosts.add(normalized(router.host)) {
       fail :duplicate_router(router.name)
     }
   }
@@ -65,6 +65,13 @@ pub fn Network.new(take routers: List<Router>, take sites: List<Site>) -> Networ
   }
 
   Network { routers, sites }
+}
+
+// Gives every spelling of one DNS name, or of one IP address, the same text.
+fn normalized(host: Str) -> Text {
+  name = host.lower_ascii().trim_suffix(".")
+  (address, zone) = addr.parse_with_zone(name) else return name
+  "{address.unmapped()}%{zone else ""}"
 }
 
 internal fn Network.host_of(self, router: Str) -> Host? {
