@@ -312,6 +312,30 @@ test "a plan that would strand a site is refused, and touches nothing" {
   expect Routers.tag never called
 }
 
+test "windows that take one site's uplinks in turn don't block a plan for another site" {
+  plans = [
+    Plan { ..plan_on("north", 1h, 2h), sessions: ["oslo"] },
+    Plan { ..plan_on("south", 3h, 4h), sessions: ["oslo"] },
+    Plan { ..plan_on("north", 1h, 4h), sessions: ["bergen"] },
+  ]
+  first = each(0..3)
+  runs.scope(() => {
+    for offset in 0..3 { expect plan(plans[(first + offset) % 3]) succeeds }
+  })
+
+  expect not Routers.is_up("north", "bergen") and Routers.stranded_sites().is_empty()
+}
+
+test "a site that's waiting for repairs and has its next window planned doesn't block others" {
+  runs.scope(() => {
+    _ = plan(Plan { ..plan_on("south", 3h, 4h), sessions: ["oslo"] })
+    Routers.set("north", "oslo", FakeSession { is_up: false })
+    expect plan(Plan { ..plan_on("north", 3h, 4h), sessions: ["bergen"] }) succeeds
+  })
+
+  expect not Routers.is_up("north", "bergen") and Routers.is_up("south", "oslo")
+}
+
 test "a window is called off if the other router goes silent, before or during the wait" {
   runs.scope(() => {
     id = plan(plan_on("north"))
