@@ -162,6 +162,12 @@ spec fn is_safe(site: Site, plan: Plan, survey: Survey, windows: [Window]) -> Bo
   }
 }
 
+spec fn touches(plan: Plan, site: Site) -> Bool {
+  any uplink in site.uplinks {
+    any session in uplink.sessions { plan.sheds(session) }
+  }
+}
+
 // A window has the session now, or is due to have it at some time during the `next` plan.
 spec fn is_reserved(session: Session, survey: Survey, next: Plan?, windows: [Window]) -> Bool {
   any window in windows {
@@ -241,6 +247,16 @@ internal fn Schedule.add(
   claim if succeeds { result.serial == serial and @ids == old @ids + [result] }
   claim if fails { identical(self, old self) }
   claim if fails :strands(found) { @is_explained_by(found, plan, survey) }
+
+  // A plan isn't refused for the sake of a site that's working, and that it leaves alone.
+  claim if fails :strands(found) {
+    every stranding in found {
+      any site in @network.sites {
+        site.name == stranding.site
+          and (touches(plan, site) or not is_safe(site, plan, survey, @windows))
+      }
+    }
+  }
 
   // Windows at other times are left out, since their sessions should be back by then. The check at
   // the start finds out whether they are.
