@@ -18,7 +18,7 @@
 ## Other rules
 - The uplinks are checked when a window is planned, at its start, and just before its teardown. If a later check fails, the window is called off and untagged. They aren't checked during the wait, when the tagged routes still work as a fallback.
 - An uplink counts as down if a router that it needs doesn't answer within 30 seconds. So does a session that's listed more than once, unless every entry is up.
-- An uplink that's on a started window's sessions is no spare, until that window has untagged. When planning, nor is one that a window with overlapping times will take. Windows at different times may take a site's uplinks in turn, and the later one is called off if the first uplink isn't back by its start.
+- An uplink that's on a started window's sessions is no spare, until that window has untagged. When planning, nor is one that a window with overlapping times will take, if the new plan sheds a session of that site's. Windows at different times may take a site's uplinks in turn, and the later one is called off if the first uplink isn't back by its start.
 - Windows that overlap can't share a session.
 - A network is refused if two routers have the same DNS name or IP address, however it's spelled. Names aren't looked up, so list each router once: a plan under a second name or address would get past the checks.
 - A plan has to name a router in the network, and sessions spelled as that router lists them. They needn't be uplinks, or be up.

@@ -6,7 +6,7 @@ pub module
 import net { Host }
 import ./network { Network, Router, Session, Site }
 import ./plans { Plan, Refusal }
-import ./stranding { Outlook, Stranding, explains, keeps_an_uplink, strandings }
+import ./stranding { Outlook, Stranding, explains, is_touched, keeps_an_uplink, strandings }
 import ./window { Outcome, Stage, Window, rank }
 
 // No two windows have the same `serial`, even in different planners.
@@ -168,14 +168,17 @@ spec fn touches(plan: Plan, site: Site) -> Bool {
   }
 }
 
-// A window has the session now, or is due to have it at some time during the `next` plan.
-spec fn is_reserved(session: Session, survey: Survey, next: Plan?, windows: [Window]) -> Bool {
+spec fn is_taken(session: Session, survey: Survey, windows: [Window]) -> Bool {
+  any window in windows { has_taken(window, session, survey) }
+}
+
+// A window is due to have the session at some time during the `next` plan.
+spec fn is_due(session: Session, next: Plan?, windows: [Window]) -> Bool {
   any window in windows {
-    has_taken(window, session, survey)
-      or (window.plan.sheds(session)
-        and window.stage is :planned
-        and next is some(plan)
-        and not (window.plan.deadline < plan.start or plan.deadline < window.plan.start))
+    window.plan.sheds(session)
+      and window.stage is :planned
+      and next is some(plan)
+      and not (window.plan.deadline < plan.start or plan.deadline < window.plan.start)
   }
 }
 
@@ -186,7 +189,9 @@ spec fn Schedule.allows(self, plan: Plan, survey: Survey, next: Plan?, now: Mome
     and survey.answered.has(plan.router)
     and (every session: Session {
       if plan.sheds(session) {
-        survey.listed.has(session) and not is_reserved(session, survey, next, @windows)
+        survey.listed.has(session)
+          and not is_taken(session, survey, @windows)
+          and not is_due(session, next, @windows)
       }
     })
     and every site in @network.sites { has_spare(site, plan, survey, next, @windows) }
@@ -197,32 +202,48 @@ spec fn has_spare(site: Site, plan: Plan, survey: Survey, next: Plan?, windows: 
     every session in uplink.sessions {
       survey.up.has(session)
         and not plan.sheds(session)
-        and not is_reserved(session, survey, next, windows)
+        and not is_taken(session, survey, windows)
+        and not (touches(plan, site) and is_due(session, next, windows))
     }
   }
 }
 
 // Every site that has no spare is named, and no other is.
-spec fn Schedule.is_explained_by(self, found: [Stranding], plan: Plan, survey: Survey) -> Bool {
+spec fn Schedule.is_explained_by(
+  self,
+  found: [Stranding],
+  plan: Plan,
+  survey: Survey,
+  next: Plan?,
+) -> Bool {
   (every site in @network.sites {
-    has_spare(site, plan, survey, plan, @windows)
+    has_spare(site, plan, survey, next, @windows)
       or any stranding in found { stranding.site == site.name }
   })
     and every stranding in found {
       any site in @network.sites {
         site.name == stranding.site
-          and not has_spare(site, plan, survey, plan, @windows)
-          and @has_left(site, stranding.last_uplinks, survey, plan)
+          and not has_spare(site, plan, survey, next, @windows)
+          and @has_left(site, stranding.last_uplinks, plan, survey, next)
       }
     }
 }
 
 // These are the site's uplinks that are up, and that no window has reserved.
-spec fn Schedule.has_left(self, site: Site, names: [Text], survey: Survey, plan: Plan) -> Bool {
+spec fn Schedule.has_left(
+  self,
+  site: Site,
+  names: [Text],
+  plan: Plan,
+  survey: Survey,
+  next: Plan?,
+) -> Bool {
   every name: Text {
     names.has(name) == any uplink in site.uplinks {
       uplink.name == name and every session in uplink.sessions {
-        survey.up.has(session) and not is_reserved(session, survey, plan, @windows)
+        survey.up.has(session)
+          and not is_taken(session, survey, @windows)
+          and not (touches(plan, site) and is_due(session, next, @windows))
       }
     }
   }
@@ -246,7 +267,7 @@ internal fn Schedule.add(
 
   claim if succeeds { result.serial == serial and @ids == old @ids + [result] }
   claim if fails { identical(self, old self) }
-  claim if fails :strands(found) { @is_explained_by(found, plan, survey) }
+  claim if fails :strands(found) { @is_explained_by(found, plan, survey, plan) }
 
   // A plan isn't refused for the sake of a site that's working, and that it leaves alone.
   claim if fails :strands(found) {
@@ -260,8 +281,7 @@ internal fn Schedule.add(
 
   // Windows at other times are left out, since their sessions should be back by then. The check at
   // the start finds out whether they are.
-  reserved = @reserved(survey, plan)
-  if @refusal(plan, survey, reserved, now) is some(refusal) { fail refusal }
+  if @refusal(plan, survey, plan, now) is some(refusal) { fail refusal }
   id = WindowId { index: @windows.size, serial }
   @windows.push(Window.new(plan))
   @ids.push(id)
@@ -288,8 +308,7 @@ internal fn Schedule.begin_tag(edit self, id: WindowId, survey: Survey, now: Mom
 
   claim changes_only(id, old @windows, @windows)
 
-  reserved = @reserved(survey)
-  refusal = @refusal(@windows[id.index].plan, survey, reserved, now)
+  refusal = @refusal(@windows[id.index].plan, survey, none, now)
   edit window = @windows[id.index]
   if window.stage is :planned and refusal is some(why) { window.end(:refused(why)) }
   window.begin_tag(now)
@@ -306,7 +325,7 @@ internal fn Schedule.begin_teardown(edit self, id: WindowId, survey: Survey) -> 
   claim if result { @windows[id.index].stage is :closing(_) }
   claim changes_only(id, old @windows, @windows)
 
-  stranded = @stranded_by(@windows[id.index].plan, survey, @reserved(survey))
+  stranded = @stranded_by(@windows[id.index].plan, survey, none)
   edit window = @windows[id.index]
   if window.stage is :drained(_) and not stranded.is_empty() {
     window.end(:refused(:strands(stranded)))
@@ -429,35 +448,15 @@ internal fn Schedule.finish(edit self, id: WindowId, round: Int) {
   @windows[id.index].finish(round)
 }
 
-fn Schedule.refusal(
-  self,
-  plan: Plan,
-  survey: Survey,
-  reserved: Set<Session>,
-  now: Moment,
-) -> Refusal? {
-  claim if result is none { now < plan.deadline }
-  claim if result is none {
-    every session: Session { not (plan.sheds(session) and reserved.has(session)) }
-  }
-
-  claim if result is none and @is_covered_by(reserved, survey) {
-    every site in @network.sites { is_safe(site, plan, survey, @windows) }
-  }
-
-  claim every next: Plan? {
-    if @reserves_just(reserved, survey, next) {
-      (result is none) == @allows(plan, survey, next, now)
-    }
-  }
-
-  claim if result is some(:strands(found)) and @reserves_just(reserved, survey, plan) {
-    @is_explained_by(found, plan, survey)
-  }
+// `next` is the plan when it's being added, and none when it's starting.
+fn Schedule.refusal(self, plan: Plan, survey: Survey, next: Plan?, now: Moment) -> Refusal? {
+  claim (result is none) == @allows(plan, survey, next, now)
+  claim if result is some(:strands(found)) { @is_explained_by(found, plan, survey, next) }
 
   if plan.mistake(now) is some(mistake) { return mistake }
   if @network.host_of(plan.router) is none { return :unknown_router(plan.router) }
   if not survey.answered.has(plan.router) { return :router_unreachable(plan.router) }
+  reserved = @taken(survey).union(@due(next))
   for session in plan.shed() {
     // A router may accept another spelling of a neighbor, which no uplink would match.
     if not survey.listed.has(session) { return :unknown_session(session.neighbor) }
@@ -466,53 +465,32 @@ fn Schedule.refusal(
     if reserved.has(session) { return :session_reserved(session.neighbor) }
   }
 
-  stranded = @stranded_by(plan, survey, reserved)
+  stranded = @stranded_by(plan, survey, next)
   if stranded.is_empty() { none } else { :strands(stranded) }
 }
 
-fn Schedule.stranded_by(
-  self,
-  plan: Plan,
-  survey: Survey,
-  reserved: Set<Session>,
-) -> List<Stranding> {
-  claim if result.is_empty() and @is_covered_by(reserved, survey) {
-    every site in @network.sites { is_safe(site, plan, survey, @windows) }
+fn Schedule.stranded_by(self, plan: Plan, survey: Survey, next: Plan?) -> List<Stranding> {
+  spec is_free = every session: Session {
+    if plan.sheds(session) { not is_taken(session, survey, @windows) }
   }
 
-  claim every next: Plan? {
-    if @reserves_just(reserved, survey, next) {
-      result.is_empty()
-        == every site in @network.sites { has_spare(site, plan, survey, next, @windows) }
-    }
-  }
+  claim result.is_empty()
+    == every site in @network.sites { has_spare(site, plan, survey, next, @windows) }
+  claim if is_free { @is_explained_by(result, plan, survey, next) }
 
-  claim if @reserves_just(reserved, survey, plan)
-      and every session: Session { not (plan.sheds(session) and reserved.has(session)) } {
-    @is_explained_by(result, plan, survey)
-  }
-
-  // Once a window has started, its own sessions are among those that are reserved.
+  // Once a window has started, its own sessions are among those that are taken.
   shed = Set.of(plan.shed())
-  outlook = Outlook { up: survey.up, reserved: reserved.difference(shed), shed }
-  prove every next: Plan? {
-    if @reserves_just(reserved, survey, next) {
-      every site in @network.sites {
-        keeps_an_uplink(site, outlook) == has_spare(site, plan, survey, next, @windows)
-      }
-    }
+  outlook = Outlook { up: survey.up, taken: @taken(survey).difference(shed), due: @due(next), shed }
+  prove every site in @network.sites { is_touched(site, outlook) == touches(plan, site) }
+  prove every site in @network.sites {
+    keeps_an_uplink(site, outlook) == has_spare(site, plan, survey, next, @windows)
   }
 
-  prove if @reserves_just(reserved, survey, plan)
-      and every session: Session { not (plan.sheds(session) and reserved.has(session)) } {
-    @reserves_just(outlook.reserved, survey, plan)
-  }
-
-  prove if @reserves_just(outlook.reserved, survey, plan) {
+  prove if is_free {
     every site in @network.sites {
       every stranding: Stranding {
         if explains(stranding, site, outlook) {
-          @has_left(site, stranding.last_uplinks, survey, plan)
+          @has_left(site, stranding.last_uplinks, plan, survey, next)
         }
       }
     }
@@ -521,34 +499,30 @@ fn Schedule.stranded_by(
   strandings(@network.sites, outlook)
 }
 
-// Returns the sessions that running windows have reserved, and those of the planned windows that
-// overlap `plan`.
-fn Schedule.reserved(self, survey: Survey, plan: Plan? = none) -> Set<Session> {
-  claim @is_covered_by(result, survey)
-  claim @reserves_just(result, survey, plan)
+// Returns the sessions that started windows have.
+fn Schedule.taken(self, survey: Survey) -> Set<Session> {
+  claim every session: Session { result.has(session) == is_taken(session, survey, @windows) }
 
   var sessions = Set<Session>()
   for window in @windows {
-    will_overlap = window.stage is :planned and plan is some(next) and window.plan.overlaps(next)
     has_just_closed = window.released_at is some(at) and at > survey.began_at
-    if window.may_be_tagged or has_just_closed or will_overlap {
-      sessions.extend(window.plan.shed())
-    }
+    if window.may_be_tagged or has_just_closed { sessions.extend(window.plan.shed()) }
   }
 
   sessions
 }
 
-spec fn Schedule.is_covered_by(self, reserved: Set<Session>, survey: Survey) -> Bool {
-  every window in @windows {
-    every session: Session {
-      if has_taken(window, session, survey) { reserved.has(session) }
+// Returns the sessions of the planned windows that overlap `next`.
+fn Schedule.due(self, next: Plan?) -> Set<Session> {
+  claim every session: Session { result.has(session) == is_due(session, next, @windows) }
+
+  var sessions = Set<Session>()
+  plan = next else return sessions
+  for window in @windows {
+    if window.stage is :planned and window.plan.overlaps(plan) {
+      sessions.extend(window.plan.shed())
     }
   }
-}
 
-spec fn Schedule.reserves_just(self, reserved: Set<Session>, survey: Survey, next: Plan?) -> Bool {
-  every session: Session {
-    reserved.has(session) == is_reserved(session, survey, next, @windows)
-  }
+  sessions
 }

@@ -20,15 +20,30 @@ Stranding is Shown {
   }
 }
 
-// The sessions that are up, those that other windows have reserved, and those that a plan sheds.
-internal data Outlook { up: Set<Session>, reserved: Set<Session>, shed: Set<Session> }
+internal data Outlook {
+  up: Set<Session>,
+  taken: Set<Session>,  // What other windows have now.
+  due: Set<Session>,    // What other windows are due to take during the plan.
+  shed: Set<Session>,   // What the plan takes.
+}
+
+internal spec fn is_touched(site: Site, outlook: Outlook) -> Bool {
+  any uplink in site.uplinks {
+    any session in uplink.sessions { outlook.shed.has(session) }
+  }
+}
+
+// What's only due is no concern of a plan that leaves the site alone.
+internal spec fn is_available(session: Session, site: Site, outlook: Outlook) -> Bool {
+  outlook.up.has(session)
+    and not outlook.taken.has(session)
+    and not (outlook.due.has(session) and is_touched(site, outlook))
+}
 
 internal spec fn keeps_an_uplink(site: Site, outlook: Outlook) -> Bool {
   any uplink in site.uplinks {
     every session in uplink.sessions {
-      outlook.up.has(session)
-        and not outlook.reserved.has(session)
-        and not outlook.shed.has(session)
+      is_available(session, site, outlook) and not outlook.shed.has(session)
     }
   }
 }
@@ -37,9 +52,8 @@ internal spec fn keeps_an_uplink(site: Site, outlook: Outlook) -> Bool {
 internal spec fn explains(stranding: Stranding, site: Site, outlook: Outlook) -> Bool {
   stranding.site == site.name and not keeps_an_uplink(site, outlook) and every name: Text {
     stranding.last_uplinks.has(name) == any uplink in site.uplinks {
-      uplink.name == name and every session in uplink.sessions {
-        outlook.up.has(session) and not outlook.reserved.has(session)
-      }
+      uplink.name == name
+        and every session in uplink.sessions { is_available(session, site, outlook) }
     }
   }
 }
@@ -71,21 +85,30 @@ fn stranding_of(site: Site, outlook: Outlook) -> Stranding? {
   claim (result is none) == keeps_an_uplink(site, outlook)
   claim if result is some(stranding) { explains(stranding, site, outlook) }
 
-  if site.uplinks.any(uplink => is_working(uplink, outlook) and not needs(uplink, outlook.shed)) {
+  if site.uplinks.any(
+    uplink => is_working(uplink, site, outlook) and not needs(uplink, outlook.shed)
+  ) {
     return none
   }
 
   Stranding {
     site: site.name,
-    last_uplinks: site.uplinks.filter(uplink => is_working(uplink, outlook)).map(each => each.name),
+    last_uplinks: site.uplinks
+      .filter(uplink => is_working(uplink, site, outlook))
+      .map(each => each.name),
     reserved_uplinks: site.uplinks
-      .filter(uplink => needs(uplink, outlook.reserved))
+      .filter(uplink => is_reserved(uplink, site, outlook))
       .map(each => each.name),
   }
 }
 
-fn is_working(uplink: Uplink, outlook: Outlook) -> Bool {
-  uplink.sessions.all(session => outlook.up.has(session)) and not needs(uplink, outlook.reserved)
+fn is_working(uplink: Uplink, site: Site, outlook: Outlook) -> Bool {
+  uplink.sessions.all(session => outlook.up.has(session)) and not is_reserved(uplink, site, outlook)
+}
+
+fn is_reserved(uplink: Uplink, site: Site, outlook: Outlook) -> Bool {
+  needs(uplink, outlook.taken)
+    or (needs(uplink, outlook.due) and site.uplinks.any(each => needs(each, outlook.shed)))
 }
 
 fn needs(uplink: Uplink, sessions: Set<Session>) -> Bool {

@@ -13,9 +13,10 @@ const oslo = Site {
 fn explain(
   shed: [Session],
   up: [Session] = [north, south, far_end],
-  reserved: [Session] = [],
+  taken: [Session] = [],
+  due: [Session] = [],
 ) -> List<Text> {
-  outlook = Outlook { up: Set.of(up), reserved: Set.of(reserved), shed: Set.of(shed) }
+  outlook = Outlook { up: Set.of(up), taken: Set.of(taken), due: Set.of(due), shed: Set.of(shed) }
   strandings([oslo], outlook).map(stranding => "{stranding}")
 }
 
@@ -29,9 +30,15 @@ test "an uplink that's down at either end is no spare" {
 }
 
 test "an uplink that another window has reserved is no spare" {
-  expect explain(shed: [far_end], reserved: [north]) == [
+  expect each(explain(shed: [far_end], taken: [north]), explain(shed: [far_end], due: [north])) == [
     "oslo would lose its last working uplink, oslo-south (other windows have reserved oslo-north)",
   ]
+}
+
+test "at a site that the plan leaves alone, what's taken counts and what's due doesn't" {
+  expect explain(shed: [], taken: [north], due: [south]).is_empty()
+  expect explain(shed: [], up: [south, far_end], taken: [south], due: [north])
+    == ["oslo has no working uplink (other windows have reserved oslo-south)"]
 }
 
 test "a plan that takes every uplink at once is told of them all" {
