@@ -581,6 +581,33 @@ test "a tool that's stopped during a check of the uplinks doesn't blame the netw
   expect not Routers.is_tagged("north", "oslo") and Routers.close never called
 }
 
+// One router takes twenty seconds to list its sessions.
+type SlowRouter { host: Host }
+
+SlowRouter is Routers {
+  forward counters, tag, untag, close
+
+  fn neighbors(self, router: Host) -> Routers.neighbors {
+    if router == @host { _ = tasks.sleep(20s) }
+    Routers.neighbors(router)
+  }
+}
+
+test "a `plan` that's stopped during its check doesn't blame the network, or store a window" {
+  // No site needs west, so the survey would pass without it.
+  west = Router { name: "west", host: "west.example" }
+  inventory = Network.new([north, south, west], norway().sites)
+  report = with Routers = SlowRouter { host: each(south, north, west).host },
+      Planner = new_planner(inventory) {
+    runs.scope(() => tasks.limit_waits(10s, () => {
+      _ = plan(plan_on("north")) catch e { return "{e}" }
+      "stored"
+    }))
+  }
+
+  expect report == "the check of the uplinks was interrupted" and Routers.tag never called
+}
+
 test "a tag that's cut off by a stop is reported as an interruption, and may still be on" {
   Routers.tag.answer_next(:canceled)
   expect run(plan_on("north")) fails StillTagged { outcome: :interrupted }
