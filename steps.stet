@@ -74,10 +74,10 @@ fn tag(id: WindowId) {
   }
 
   woke_at = Clock.now()
-  survey = take_survey()
+  survey = take_survey() else return
 
   // The start has come, even if the clock was set back during the survey.
-  if tasks.is_canceled() or not Planner.begin_tag(id, survey, max(woke_at, Clock.now())) { return }
+  if not Planner.begin_tag(id, survey, max(woke_at, Clock.now())) { return }
 
   Planner.note_command(id)
   answer = Routers.tag(Planner.host_of(id), Planner.window(id).plan.sessions, graceful_shutdown)
@@ -150,8 +150,8 @@ fn tear_down(id: WindowId) {
     noted == id and Planner.note_answer never called and Routers.close returned :done | :failed(_)
   }
 
-  survey = take_survey()
-  if tasks.is_canceled() or not Planner.begin_teardown(id, survey) { return }
+  survey = take_survey() else return
+  if not Planner.begin_teardown(id, survey) { return }
 
   Planner.note_command(id)
   answer = Routers.close(Planner.host_of(id), Planner.window(id).plan.sessions)
@@ -199,7 +199,7 @@ spec fn is_due_untag(found: window.Window) -> Bool {
 }
 
 spec fn is_fresh(survey: Survey) -> Bool {
-  last take_survey returned taken and identical(taken, survey)
+  last take_survey returned taken and identical(taken, some(survey))
 }
 
 spec fn is_host_of(id: WindowId, host: Host) -> Bool {
@@ -237,10 +237,14 @@ fn read_counters(id: WindowId, neighbors: [Text]) -> Reading? {
   Reading { asked, answered: Clock.monotonic(), bytes }
 }
 
-// Asks every router for its sessions.
-fn take_survey() -> Survey {
+// Asks every router for its sessions. Returns none if the task was stopped, since healthy routers
+// would then count as down.
+fn take_survey() -> Survey? {
   // Each router is judged by its own answer, given during this survey.
-  claim last survey_from returned survey and identical(survey, result)
+  claim if result is some(taken) {
+    last survey_from returned survey and identical(survey, taken)
+  }
+
   claim before survey_from(routers, answers, _) {
     last Planner.routers returned listed and listed == routers and every index, router in routers {
       any Routers.neighbors(host) returned answer {
@@ -251,13 +255,15 @@ fn take_survey() -> Survey {
 
   // Counted any later, a release during the survey would be missed.
   claim before Routers.neighbors(_) { Planner.release_count called }
-  claim Planner.release_count.calls.size == 1 and Planner.release_count returned result.began_at
+  claim Planner.release_count.calls.size == 1
+  claim if result is some(taken) { Planner.release_count returned taken.began_at }
 
   routers = Planner.routers()
   began_at = Planner.release_count()
   answers =
     tasks.map(routers, max_tasks: Planner.max_calls(), router => Routers.neighbors(router.host))
 
+  if tasks.is_canceled() { return none }
   survey_from(routers, answers, began_at)
 }
 
