@@ -22,6 +22,7 @@
 - Windows that overlap can't share a session.
 - A network is refused if two routers have the same DNS name or IP address, however it's spelled. Names aren't looked up, so list each router once: a plan under a second name or address would get past the checks.
 - A plan has to name a router in the network, and sessions spelled as that router lists them. They needn't be uplinks, or be up.
+- If the caller's task is canceled or runs out of time during the check, `plan` fails with `:check_interrupted` and stores nothing. A silent router makes that check take 30 seconds, so allow it longer.
 - A start in the past means now. A window that can't start before its deadline is called off.
 - The load is the sessions' total between two polls in a row, and must be strictly below the threshold, so a threshold of 0 waits for the deadline. A counter that's unreadable, missing or has gone backward gives no load. Poll less often than the router refreshes its counters, or a busy link will look idle.
 - The start and the deadline go by the date, and a change to the clock is noticed within a minute. The time between polls is real time, which setting the clock doesn't shorten.

@@ -92,7 +92,7 @@ pub fn plan(take wanted: Plan) -> WindowId fails Refusal
   claim before Planner.add(added, survey, _, _) { added == wanted and is_fresh(survey) }
   claim if succeeds { Planner.add returned result }
 
-  survey = take_survey()
+  survey = take_survey() else fail Refusal.check_interrupted
   serial = tasks.Notify.new().to_int()  // No other call gets this number.
   id = Planner.add(wanted, survey, Clock.now(), serial)
   steps = window_steps()

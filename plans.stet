@@ -23,6 +23,7 @@ pub type Refusal =
   | deadline_passed
   | negative_threshold
   | poll_interval_not_positive
+  | check_interrupted  // The caller's task was canceled, or ran out of time.
 
 Refusal is Shown {
   fn text(self) -> Text {
@@ -38,6 +39,7 @@ Refusal is Shown {
       :deadline_passed => "the deadline has passed"
       :negative_threshold => "the threshold can't be negative"
       :poll_interval_not_positive => "the time between polls has to be more than zero"
+      :check_interrupted => "the check of the uplinks was interrupted"
     }
   }
 }
