@@ -68,7 +68,7 @@ test "north is refused while south is down" {
 
 ## What's proved
 - A plan is accepted, its routes are tagged, and its sessions are closed only if, each time, every site has an uplink that the plan leaves alone, that no other started window has taken, and whose own routers listed it as up in a survey taken for that check.
-- Given the survey and the time, a plan is accepted exactly when it has no mistake, its router listed its sessions, no other window has them or is due to at an overlapping time, and every site has such an uplink. At a site that the plan touches, that has to be one that no overlapping window is due to take. The checks at the start and before the close are exact too.
+- Given a finished survey and the time, a plan is accepted exactly when it has no mistake, its router listed its sessions, no other window has them or is due to at an overlapping time, and every site has such an uplink. At a site that the plan touches, that has to be one that no overlapping window is due to take. The checks at the start and before the close are exact too.
 - When `plan` refuses to strand a site, it names every such site and no other, each with the uplinks that it has left.
 - Tagging only begins on a reading of the clock that's at or after the start, and before the deadline.
 - Sessions are closed only after the router confirmed the tag, and a poll then gave a load below the threshold or came at or after the deadline.
@@ -86,7 +86,7 @@ test "north is refused while south is down" {
 
 ## What's only tested
 - That the steps are run, in order and on time, so that a safe plan reaches its end and a cancel sends the untag. That includes when the clock is read, and what happens if it's set or the tool is stopped.
-- That a survey misses no session that's up, and asks `max_calls` routers at a time.
+- That a survey is only given up if its task is stopped, misses no session that's up, and asks `max_calls` routers at a time.
 - That polls are `poll_every` apart, and that a reading's times span the whole call.
 - That the planner is given your network unchanged, and that a network is refused for a repeated host or an unknown router.
 - The reason that's given for any other refusal, or for a window that's called off or fails, and the wording of them all.

@@ -92,6 +92,11 @@ pub fn plan(take wanted: Plan) -> WindowId fails Refusal
   claim before Planner.add(added, survey, _, _) { added == wanted and is_fresh(survey) }
   claim if succeeds { Planner.add returned result }
 
+  // A refusal is the planner's own, and reaches the caller whole.
+  claim if fails refusal {
+    refusal is :check_interrupted or any Planner.add failed reason { reason == refusal }
+  }
+
   survey = take_survey() else fail Refusal.check_interrupted
   serial = tasks.Notify.new().to_int()  // No other call gets this number.
   id = Planner.add(wanted, survey, Clock.now(), serial)
