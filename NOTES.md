@@ -2,10 +2,13 @@
 
 ## Open questions
 - **Does the deadline close sessions that were never tagged?** SPEC.md's "only after tagging succeeded and traffic fell below the threshold, or after the deadline" can be read either way. We take the safer one: the deadline only stands in for the traffic falling. If tagging fails, nothing is closed.
-- **Should an outage at one site stop maintenance everywhere?** SPEC.md says that no plan starts if "some site" would have no working uplink, so a site that already has none blocks every plan, even one that doesn't touch it. To work during such an outage, leave that site out of the network.
+- **Should an outage at one site stop maintenance everywhere?** SPEC.md says that no plan starts if "some site" would have no working uplink, so a site that already has none blocks every plan, even one that doesn't touch it, and calls off any window that reaches its close. To work during such an outage, make a new planner without that site, once the old one's windows have ended. The alternative is to check only the sites that a plan touches.
 - **Are all of the router's routes tagged?** We tag only those that it announces over the sessions to shed. Tagging the rest would drain uplinks that the plan is relying on.
 - **When is a command that got no answer over?** The package can't tell. Once `wait` or `cancel` has failed with `StillTagged`, for any caller, it takes the next cancel as the engineer's word that it is. A command that arrives after that could break rule 1 or 5, so a tool that retries `cancel` in a loop isn't safe. The alternative is a separate call for giving that word.
-- **Must windows survive a restart?** We take "stored" to mean in memory. A tool that's killed forgets its windows, and leaves their tags on the routers.
+- **Must windows survive a restart?** We take "stored" to mean in memory. A tool that's killed forgets its windows, and leaves their tags on the routers. A new planner can't see those tags, so it may take a tagged uplink for a spare.
+- **How old may a spare's answer be?** Each check asks every router in the network, so with many slow ones the answer can be minutes old when the sessions are closed. If the spare has failed since, the site is stranded. The alternative is to ask the spares' routers again at the end.
+- **Should one quiet poll be enough to close?** It is now. If a router refreshes its counters every minute, the default `poll_every` of 30 seconds can close a fully loaded link as drained. The alternatives are a `poll_every` with no default, or several quiet polls in a row.
+- **Is planning too cautious at the plan's own sites?** While a window has one of a site's two uplinks tagged, the other can't be planned, even for next week. And of three uplinks, the third can't be planned across two windows that take the others in turn. The alternative is to accept those, and leave them to the check at the start.
 
 ## Rules that must always hold
 1. No window tags or closes a site's last working uplink, alone or together with other windows.
@@ -18,9 +21,9 @@
 ## Other rules
 - The uplinks are checked when a window is planned, at its start, and just before its teardown. If a later check fails, the window is called off and untagged. They aren't checked during the wait, when the tagged routes still work as a fallback.
 - An uplink counts as down if a router that it needs doesn't answer within 30 seconds. So does a session that's listed more than once, unless every entry is up.
-- An uplink that's on a started window's sessions is no spare, until that window has untagged. When planning, nor is one that a window with overlapping times will take, if the new plan sheds a session of that site's. Windows at different times may take a site's uplinks in turn, and the later one is called off if the first uplink isn't back by its start.
+- An uplink that's on a started window's sessions is no spare, until that window has untagged. When planning, nor is one that a window with overlapping times will take, if the new plan touches that site. Windows at different times may take a site's uplinks in turn, and the later one is called off if the first uplink isn't back by its start.
 - Windows that overlap can't share a session.
-- A network is refused if two routers have the same DNS name or IP address, however it's spelled. Names aren't looked up, so list each router once: a plan under a second name or address would get past the checks.
+- A network is refused if two routers have the same DNS name or IP address, in any standard spelling. Names aren't looked up, and 192.0.2.001 counts as a name. So list each router once, or a plan under its second entry would get past the checks.
 - A plan has to name a router in the network, and sessions spelled as that router lists them. They needn't be uplinks, or be up.
 - If the caller's task is canceled or runs out of time during the check, `plan` fails with `:check_interrupted` and stores nothing. A silent router makes that check take 30 seconds, so allow it longer.
 - A start in the past means now. A window that can't start before its deadline is called off.
@@ -29,6 +32,6 @@
 - A tag or a close is never retried, and an untag only by another cancel.
 - If a close fails or gets no answer, the tags stay on until a cancel. If a tag gets no answer, an untag is sent.
 - After any command that got no answer, the window keeps its sessions until it has reported `StillTagged` and is then canceled, since the command could arrive late. A cancel that comes before that report fails with it, and untags unless the command was a close.
-- A cancel waits for a command that's under way. It can't call back a close, and doesn't reopen sessions.
+- A cancel waits for a command or a check of the uplinks that's under way. It can't call back a close, and doesn't reopen sessions.
 - `FakeRouters` accepts any community, but only 65535:0 drains a session or counts as a tag.
-- If the task around the windows is canceled, they end as `:interrupted` and have five seconds to untag. After a panic in the routers' provider, the tags stay on until a cancel.
+- If the task around the windows is canceled, they end as `:interrupted` and have five seconds to untag. After a panic in the routers' provider, the tags stay on until a cancel. But a panic in one of a shared provider's `edit self` methods ends the whole tool.

@@ -44,7 +44,7 @@ Call that inside `with drain.Routers = YourRouters {}, drain.Planner = drain.new
 | `wait(id)` | Waits for the window to end, and returns its `Outcome`. Only `:closed(_)` means that the sessions are down and work can begin. |
 | `cancel(id)` | Stops the window, untags its routes, and returns its `Outcome`. |
 
-`wait` and `cancel` fail with `StillTagged` if the routes aren't known to be untagged, or a command got no answer and may still arrive. Check that the router is answering and has no commands pending, and then cancel again. Bringing the sessions back after the work is up to you. NOTES.md has the finer rules.
+`wait` and `cancel` fail with `StillTagged` if the routes aren't known to be untagged, or a command got no answer and may still arrive. Check that the router is answering and has no commands pending, and then cancel again. Bringing the sessions back after the work is up to you. Set a plan's `poll_every` (30 seconds by default) to longer than the router takes to refresh its counters, or a busy link will look drained. NOTES.md has the finer rules.
 
 ## Rehearse a window
 Your tests get `FakeRouters`, whose traffic drains two minutes after it's tagged. Time is simulated, so this takes an instant.
@@ -80,7 +80,7 @@ test "north is refused while south is down" {
 - A window keeps its sessions until the router has answered each of its commands, or `wait` or `cancel` has failed with `StillTagged`.
 
 ## Where the proofs stop
-- They're about what the routers answered, and assume that your provider sends no commands of its own and doesn't call back into the package. They can't see a link that fails after a survey, a counter that's stale, or a command that the provider carries out wrongly.
+- They're about what the routers answered, and assume that your provider sends no commands of its own and doesn't call back into the package. They can't see a link that fails after its router answered a survey, a router that's listed under two hosts, a counter that's stale, or a command that the provider carries out wrongly.
 - A command that got no answer may still arrive. Canceling a window after `StillTagged` tells the package that its router is done with such commands, so check that first. After it, a late tag would stay on, a late untag could remove a newer window's tag, and a late close could take an uplink that a newer window relies on.
 - They cover one planner. Two can't see each other's windows, so together they can strand a site.
 
