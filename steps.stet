@@ -172,6 +172,8 @@ fn untag(id: WindowId) {
       and community == "65535:0"
   }
 
+  claim Routers.untag.calls.size <= 1
+
   // It's sent exactly when an ended window may have tags on, unless they have to outlast a close.
   claim before Routers.untag(_, _, _) {
     last Planner.window(id) returned found and is_due_untag(found)
