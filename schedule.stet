@@ -59,7 +59,7 @@ pub port type Schedule {
     }
   }
 
-  // A window keeps its sessions until each command has been answered, or the engineer was warned.
+  // A window keeps its sessions until each command has been answered.
   claim every method {
     every index, before in old @windows {
       if before.may_be_tagged and before.unanswered != 0 {
@@ -67,7 +67,7 @@ pub port type Schedule {
       }
     }
   }
-  claim every method except [note_command, note_answer, note_warning] {
+  claim every method except [note_command, note_answer] {
     every index, before in old @windows {
       index < @windows.size and @windows[index].unanswered == before.unanswered
     }

@@ -114,13 +114,11 @@ internal type Window {
     if old @is_in_doubt { @is_in_doubt }
   }
 
-  // The sessions aren't given up while a command could take the engineer by surprise.
+  // The sessions aren't given up while a command could still arrive.
   claim every method {
     if old @may_be_tagged and old @unanswered != 0 { @may_be_tagged }
   }
-  claim every method except [note_command, note_answer, note_warning] {
-    @unanswered == old @unanswered
-  }
+  claim every method except [note_command, note_answer] { @unanswered == old @unanswered }
 
   // A close is never forgotten.
   claim if @stage is :closing(_) | :ended(:closed(_)) { @has_sent_close }

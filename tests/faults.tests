@@ -109,17 +109,22 @@ fn every_command_was_answered() -> Bool {
     and Routers.untag.calls.all(call => call.result is some(:done | :failed(_)))
 }
 
-test "whatever fails, no command can still arrive once a first cancel has succeeded" {
+test "whatever fails, no cancels or waits free a window's sessions while a command can arrive" {
   // These fall in the tag, in the wait, and after the window's end.
   delay = each(1m + 3ms, 2m, 10m)
-  is_confirmed = simulate(() => runs.scope(() => {
+  is_free = simulate(() => runs.scope(() => {
     id = try_to_plan(plan_on("a", ["oslo"], 1m)) else return true
     _ = tasks.sleep(delay)
-    _ = drain.cancel(id) catch _ { return false }
-    true
+    var has_succeeded = false
+    for is_cancel in [true, true, false, true] {
+      _ = (if is_cancel { drain.cancel(id) } else { drain.wait(id) }) catch _ { continue }
+      has_succeeded = true
+    }
+
+    has_succeeded or not drain.status(id).may_be_tagged
   }))
 
-  expect not is_confirmed or every_command_was_answered()
+  expect not is_free or every_command_was_answered()
 }
 
 type Minutes = u8 where it <= 6
