@@ -4,7 +4,6 @@
 - **Does the deadline close sessions that were never tagged?** SPEC.md's "only after tagging succeeded and traffic fell below the threshold, or after the deadline" can be read either way. We take the safer one: the deadline only stands in for the traffic falling. If tagging fails, nothing is closed.
 - **Should an outage at one site stop maintenance everywhere?** SPEC.md says that no plan starts if "some site" would have no working uplink, so a site that already has none blocks every plan, even one that doesn't touch it, and calls off any window that reaches its close. To work during such an outage, make a new planner without that site, once the old one's windows have ended. The alternative is to check only the sites that a plan touches.
 - **Are all of the router's routes tagged?** We tag only those that it announces over the sessions to shed. Tagging the rest would drain uplinks that the plan is relying on.
-- **When is a command that got no answer over?** The package can't tell. Once `wait` or `cancel` has failed with `StillTagged`, for any caller, it takes the next cancel as the engineer's word that it is. A command that arrives after that could break rule 1 or 5, so a tool that retries `cancel` in a loop isn't safe. The alternative is a separate call for giving that word.
 - **Must windows survive a restart?** We take "stored" to mean in memory. A tool that's killed forgets its windows, and leaves their tags on the routers. A new planner can't see those tags, so it may take a tagged uplink for a spare.
 - **How old may a spare's answer be?** Each check asks every router in the network, so with many slow ones the answer can be minutes old when the sessions are closed. If the spare has failed since, the site is stranded. The alternative is to ask the spares' routers again at the end.
 - **Should one quiet poll be enough to close?** It is now. If a router refreshes its counters every minute, the default `poll_every` of 30 seconds can close a fully loaded link as drained. The alternatives are a `poll_every` with no default, or several quiet polls in a row.
@@ -17,6 +16,7 @@
 4. Each of a window's steps runs at most once, and none runs before the window's start.
 5. Canceling a window untags the routes that it tagged, and no others. If that can't be confirmed, the engineer is told.
 6. A window reports `:closed` only if its router confirmed the close.
+7. While a command may still arrive, only the engineer's explicit word frees its window's sessions.
 
 ## Other rules
 - The uplinks are checked when a window is planned, at its start, and just before its teardown. If a later check fails, the window is called off and untagged. They aren't checked during the wait, when the tagged routes still work as a fallback.
@@ -29,9 +29,10 @@
 - A start in the past means now. A window that can't start before its deadline is called off.
 - The load is the sessions' total between two polls in a row, and must be strictly below the threshold, so a threshold of 0 waits for the deadline. A counter that's unreadable, missing or has gone backward gives no load. Poll less often than the router refreshes its counters, or a busy link will look idle.
 - The start and the deadline go by the date, and a change to the clock is noticed within a minute. The time between polls is real time, which setting the clock doesn't shorten.
-- A tag or a close is never retried, and an untag only by another cancel.
-- If a close fails or gets no answer, the tags stay on until a cancel. If a tag gets no answer, an untag is sent.
-- After any command that got no answer, the window keeps its sessions until it has reported `StillTagged` and is then canceled, since the command could arrive late. A cancel that comes before that report fails with it, and untags unless the command was a close.
+- A tag or a close is never retried, and an untag only by a cancel or a `settle`.
+- If a close fails, the tags stay on until a cancel, and if it gets no answer, until a `settle`. If a tag gets no answer, an untag is sent.
+- While a command is unanswered, each cancel fails with `StillTagged`, and untags unless the command was a close. A command counts as unanswered unless the provider returned a plain `:done` or `:failed`, so one that was cut off by a stop or a panic does too.
+- Only a tag, a close or an untag is a command. `settle` on a window that was canceled during a poll or a check waits for that, as a cancel does.
 - A cancel waits for a command or a check of the uplinks that's under way. It can't call back a close, and doesn't reopen sessions.
 - `FakeRouters` accepts any community, but only 65535:0 drains a session or counts as a tag.
 - If the task around the windows is canceled, they end as `:interrupted` and have five seconds to untag. After a panic in the routers' provider, the tags stay on until a cancel. But a panic in one of a shared provider's `edit self` methods ends the whole tool.

@@ -43,8 +43,11 @@ Call that inside `with drain.Routers = YourRouters {}, drain.Planner = drain.new
 | `status(id)` | Returns the window's stage and its latest load. |
 | `wait(id)` | Waits for the window to end, and returns its `Outcome`. Only `:closed(_)` means that the sessions are down and work can begin. |
 | `cancel(id)` | Stops the window, untags its routes, and returns its `Outcome`. |
+| `settle(id)` | Writes off an ended window's unanswered commands, and then acts as a cancel. If the window hasn't ended, or has a command under way, it changes nothing and fails with `CannotSettle`. |
 
-`wait` and `cancel` fail with `StillTagged` if the routes aren't known to be untagged, or a command got no answer and may still arrive. Check that the router is answering and has no commands pending, and then cancel again. Bringing the sessions back after the work is up to you. Set a plan's `poll_every` (30 seconds by default) to longer than the router takes to refresh its counters, or a busy link will look drained. NOTES.md has the finer rules.
+`wait`, `cancel` and `settle` fail with `StillTagged` if the routes aren't known to be untagged, or a command got no answer and may still arrive. The window keeps its sessions meanwhile. If every command was answered, even by failing, cancel again. Otherwise no number of cancels or waits will do: an engineer has to check that the router has no commands pending, and then call `settle`. If its own untag gets no answer, that needs another `settle`. Never call it from a retry loop.
+
+Bringing the sessions back after the work is up to you. Set a plan's `poll_every` (30 seconds by default) to longer than the router takes to refresh its counters, or a busy link will look drained. NOTES.md has the finer rules.
 
 ## Rehearse a window
 Your tests get `FakeRouters`, whose traffic drains two minutes after it's tagged. Time is simulated, so this takes an instant.
@@ -76,12 +79,12 @@ test "north is refused while south is down" {
 - A window reports `:closed` only after the router answered its close with `:done`.
 - No step of a window begins twice, so a window sends at most one tag and one close. Those, the polls and the untag go to the host of the plan's router, and name just the plan's sessions. The tag and the untag both name 65535:0.
 - No two windows have a session tagged at once, and a window only sends an untag once it has ended and while it still has its sessions. So none is sent for another window's routes.
-- A window that has been canceled begins no more steps, unless it was already closing. `cancel` and `wait` only succeed if the window never tagged, or the router confirmed the untag.
-- A window keeps its sessions until the router has answered each of its commands, or `wait` or `cancel` has failed with `StillTagged`.
+- A window that has been canceled begins no more steps, unless it was already closing. `cancel`, `settle` and `wait` only succeed if the window never tagged, or the router confirmed the untag.
+- A window keeps its sessions until the router has answered each of its commands, or `settle` has written them off. No other call writes any off, and `settle` only does so once the window has ended and has no work left, and before it sends its own untag.
 
 ## Where the proofs stop
 - They're about what the routers answered, and assume that your provider sends no commands of its own and doesn't call back into the package. They can't see a link that fails after its router answered a survey, a router that's listed under two hosts, a counter that's stale, or a command that the provider carries out wrongly.
-- A command that got no answer may still arrive. Canceling a window after `StillTagged` tells the package that its router is done with such commands, so check that first. After it, a late tag would stay on, a late untag could remove a newer window's tag, and a late close could take an uplink that a newer window relies on.
+- A command that got no answer may still arrive. `settle` tells the package that its router is done with such commands, so check that first. After it, a late tag would stay on, a late untag could remove a newer window's tag, and a late close could take an uplink that a newer window relies on.
 - They cover one planner. Two can't see each other's windows, so together they can strand a site.
 
 ## What's only tested

@@ -26,6 +26,7 @@ pub type Refusal = plans.Refusal
 pub type Stage = window.Stage
 pub type Drained = window.Drained
 pub type Outcome = window.Outcome
+pub type CannotSettle = window.CannotSettle
 pub type WindowId = schedule.WindowId
 
 // Each command has one way to a router, so the claims on that function cover every use of it.
@@ -41,10 +42,10 @@ claim never uses Planner.confirm_close except [tear_down]
 claim never uses Planner.confirm_untag except [untag]
 claim never uses Planner.note_answer except [tag, tear_down, untag]
 
-// Only the engineer can say that a router is done with a command that got no answer, and only once
-// they've been warned.
+// Only the engineer can stop a window, or say that a router is done with a command that got no
+// answer.
 claim never uses Planner.cancel except [cancel]
-claim never uses Planner.note_warning except [wait]
+claim never uses Planner.write_off except [settle]
 
 // The well-known community of RFC 8326.
 pub const graceful_shutdown = "65535:0"
@@ -91,6 +92,7 @@ pub fn plan(take wanted: Plan) -> WindowId fails Refusal
       Routers.untag, tasks {
   claim before Planner.add(added, survey, _, _) { added == wanted and is_fresh(survey) }
   claim if succeeds { Planner.add returned result }
+  claim never uses Planner.write_off
 
   // A refusal is the planner's own, and reaches the caller whole.
   claim if fails refusal {
@@ -153,8 +155,7 @@ pub fn wait(id: WindowId) -> Outcome fails StillTagged | NoAnswer uses Planner, 
       and identical(found.stage, :ended(outcome))
   }
 
-  claim before Planner.note_warning(warned) { warned == id }
-  claim if Planner.note_warning called { fails StillTagged { .. } }
+  claim never uses Planner.write_off
 
   check_id(id)
   if not changes.derive(id.index).wait_until(() => not Planner.window(id).is_busy) {
@@ -163,17 +164,13 @@ pub fn wait(id: WindowId) -> Outcome fails StillTagged | NoAnswer uses Planner, 
 
   current = Planner.window(id)
   :ended(outcome) = current.stage else panic("a window with no work left has ended")
-  if current.may_be_tagged {
-    Planner.note_warning(id)
-    fail StillTagged { outcome }
-  }
-
+  if current.may_be_tagged { fail StillTagged { outcome } }
   outcome
 }
 
 // Stops the window, and returns its outcome once its routes are untagged. That's `:canceled` unless
-// it had already ended or begun to close. Closed sessions aren't reopened. After StillTagged, check
-// that the router is answering and has no commands pending, and cancel again.
+// it had already ended or begun to close. Closed sessions aren't reopened. It's safe to retry, but
+// while a command is unanswered it keeps failing with StillTagged, until `settle` is called.
 pub fn cancel(id: WindowId) -> Outcome fails StillTagged | NoAnswer
     uses Planner, Routers.untag, tasks {
   claim before Planner.cancel(canceled) { Planner.gave(canceled) returned true }
@@ -182,10 +179,32 @@ pub fn cancel(id: WindowId) -> Outcome fails StillTagged | NoAnswer
     last wait(id) returned outcome and identical(outcome, result)
   }
 
+  claim never uses Planner.write_off
+
   check_id(id)
 
   // A command that's under way is left to finish, since an untag could otherwise overtake it.
   if Planner.cancel(id) { start_work(id, () => untag(id)) }
   changes.derive(id.index).wake_all()
   wait(id)
+}
+
+// Gives an engineer's word that the router has finished with an ended window's unanswered commands,
+// and then cancels the window. If one arrives after all it can strand a site, so a tool should
+// never call this by itself.
+pub fn settle(id: WindowId) -> Outcome fails CannotSettle | StillTagged | NoAnswer
+    uses Planner, Routers.untag, tasks {
+  // The word covers this window alone, and not the untag that's sent for it.
+  claim before Planner.write_off(settled) {
+    settled == id and Planner.gave(id) returned true and Planner.note_command never called
+  }
+
+  claim before cancel(canceled) { canceled == id and Planner.write_off(id) returned _ }
+  claim if succeeds {
+    last cancel(id) returned outcome and identical(outcome, result)
+  }
+
+  check_id(id)
+  Planner.write_off(id)
+  cancel(id)
 }

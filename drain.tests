@@ -429,16 +429,16 @@ test "a cancel that can't reach the router says so, and can be tried again" {
 }
 
 test "only a plain `:done` confirms an untag, and the sessions stay reserved until then" {
-  Routers.untag.answer_next(
+  answer: Routers.untag =
     each(:failed("locked"), :timed_out, :canceled, :malformed, :cut_short(:done))
-  )
 
+  Routers.untag.answer_next(answer)
   runs.scope(() => {
     id = plan(plan_on("north"))
     sleep(61m)
     expect cancel(id) fails StillTagged { outcome: :canceled }
     expect plan(plan_on("north")) fails :session_reserved(_)
-    expect cancel(id) == :canceled
+    expect (if answer is :failed(_) { cancel(id) } else { settle(id) }) == :canceled
   })
 
   expect not Routers.is_tagged("north", "oslo")
@@ -501,31 +501,31 @@ test "a cancel untags after a close that failed" {
   expect not Routers.is_tagged("north", "oslo") and Routers.close.calls.size == 1
 }
 
-test "a first cancel keeps the spare uplink from others while a close may still arrive" {
+test "a cancel keeps the spare uplink from others while a close may still arrive" {
   Routers.close.answer_next(:timed_out)
   runs.scope(() => {
     id = plan(plan_on("north"))
     sleep(65m)
     expect cancel(id) fails StillTagged { outcome: :close_failed(_) }
     expect Routers.is_tagged("north", "oslo") and plan(plan_on("south")) fails :strands(_)
-    expect cancel(id) is :close_failed(_)
+    expect settle(id) is :close_failed(_)
   })
 
   expect not Routers.is_tagged("north", "oslo")
 }
 
-test "a first cancel untags, but doesn't promise that a tag with no answer won't arrive" {
+test "a cancel untags, but doesn't promise that a tag with no answer won't arrive" {
   Routers.tag.answer_next(:timed_out)
   runs.scope(() => {
     id = plan(plan_on("north"))
     sleep(65m)
     expect cancel(id) fails StillTagged { outcome: :tag_failed(_) }
     expect Routers.untag.calls.size == 2
-    expect cancel(id) is :tag_failed(_)
+    expect settle(id) is :tag_failed(_)
   })
 }
 
-test "a first cancel untags, but keeps the sessions while an earlier untag may still arrive" {
+test "a cancel untags, but keeps the sessions while an earlier untag may still arrive" {
   Routers.untag.answer_next(:timed_out)
   runs.scope(() => {
     id = plan(plan_on("north"))
@@ -533,11 +533,11 @@ test "a first cancel untags, but keeps the sessions while an earlier untag may s
     expect cancel(id) fails StillTagged { outcome: :closed(_) }
     expect not Routers.is_tagged("north", "oslo")
     expect plan(plan_on("north")) fails :session_reserved(_)
-    expect cancel(id) is :closed(_)
+    expect settle(id) is :closed(_)
   })
 }
 
-test "a first cancel succeeds if the router answered every command, even by failing it" {
+test "a cancel succeeds if the router answered every command, even by failing it" {
   if each(true, false) {
     Routers.close.answer_next(:failed("commit rejected"))
   } else {
@@ -682,7 +682,7 @@ test "a window that another planner canceled isn't reported as closed" {
   }
 }
 
-type Request = status | wait | cancel
+type Request = status | wait | cancel | settle
 
 test "no call takes another planner's id, or disturbs this planner's windows" {
   sim.allow_panics(1)
@@ -707,6 +707,7 @@ test "no call takes another planner's id, or disturbs this planner's windows" {
         :status => _ = status(other)
         :wait => _ = wait(other)
         :cancel => _ = cancel(other)
+        :settle => _ = settle(other)
       }) fails tasks.StopReport { reason: :panic, .. }
 
       expect not own.has(other) and own.all(id => status(id).stage == :planned)

@@ -7,7 +7,7 @@ import net { Host }
 import ./network { Network, Router, Session, Site }
 import ./plans { Plan, Refusal }
 import ./stranding { Outlook, Stranding, explains, is_touched, keeps_an_uplink, strandings }
-import ./window { Outcome, Stage, Window, rank }
+import ./window { CannotSettle, Outcome, Stage, Window, rank }
 
 // No two windows have the same `serial`, even in different planners.
 pub type WindowId { internal index: Size, serial: Int }
@@ -59,7 +59,7 @@ pub port type Schedule {
     }
   }
 
-  // A window keeps its sessions until each command has been answered.
+  // A window keeps its sessions until each command has been answered or written off.
   claim every method {
     every index, before in old @windows {
       if before.may_be_tagged and before.unanswered != 0 {
@@ -67,7 +67,7 @@ pub port type Schedule {
       }
     }
   }
-  claim every method except [note_command, note_answer] {
+  claim every method except [note_command, note_answer, write_off] {
     every index, before in old @windows {
       index < @windows.size and @windows[index].unanswered == before.unanswered
     }
@@ -414,13 +414,14 @@ internal fn Schedule.note_answer(edit self, id: WindowId) {
   @windows[id.index].note_answer()
 }
 
-internal fn Schedule.note_warning(edit self, id: WindowId) {
+internal fn Schedule.write_off(edit self, id: WindowId) fails CannotSettle {
   spec before = (old @windows)[id.index]
 
   claim changes_only(id, old @windows, @windows)
-  claim @windows[id.index].unanswered == if before.is_busy { before.unanswered } else { 0 }
+  claim succeeds == (before.stage is :ended(_) and (not before.is_busy or before.unanswered == 0))
+  claim if succeeds { @windows[id.index].unanswered == 0 } else { identical(self, old self) }
 
-  @windows[id.index].note_warning()
+  @windows[id.index].write_off()
 }
 
 internal fn Schedule.confirm_untag(edit self, id: WindowId) {

@@ -27,6 +27,18 @@ Outcome is Shown {
   }
 }
 
+// Why `settle` changed nothing.
+pub type CannotSettle = not_ended | command_under_way
+
+CannotSettle is Shown {
+  fn text(self) -> Text {
+    match self {
+      :not_ended => "the window hasn't ended"
+      :command_under_way => "one of the window's commands is under way"
+    }
+  }
+}
+
 pub type Stage =
   | planned
   | tagging
@@ -56,7 +68,7 @@ internal type Window {
   internal readonly may_be_tagged: Bool = false,
   // A tag or a close was sent, and may still be on its way or half done.
   internal readonly is_in_doubt: Bool = false,
-  // How many of its commands got no answer, since the engineer was last warned.
+  // How many of its commands are under way, or got no answer and haven't been written off.
   internal readonly unanswered: Int = 0,
   // When it gave up sessions that it may have closed, as a count of the schedule's releases.
   internal readonly released_at: Int? = none,
@@ -106,7 +118,7 @@ internal type Window {
     if @may_be_tagged { old @may_be_tagged }
   }
 
-  // A command is in doubt until its router has answered, or the engineer cancels an ended window.
+  // A command is in doubt until its router confirms it, or an ended window is canceled.
   claim every method {
     if @stage is :tagging | :closing(_) and rank(@stage) > rank(old @stage) { @is_in_doubt }
   }
@@ -118,7 +130,9 @@ internal type Window {
   claim every method {
     if old @may_be_tagged and old @unanswered != 0 { @may_be_tagged }
   }
-  claim every method except [note_command, note_answer] { @unanswered == old @unanswered }
+  claim every method except [note_command, note_answer, write_off] {
+    @unanswered == old @unanswered
+  }
 
   // A close is never forgotten.
   claim if @stage is :closing(_) | :ended(:closed(_)) { @has_sent_close }
@@ -234,9 +248,13 @@ internal fn Window.should_untag(self) -> Bool {
 internal fn Window.note_command(edit self) { @unanswered += 1 }
 internal fn Window.note_answer(edit self) { @unanswered -= 1 }
 
-// A warning doesn't cover a command that's still under way.
-internal fn Window.note_warning(edit self) {
-  if not @is_busy { @unanswered = 0 }
+// Takes the engineer's word that the router has finished with the commands that got no answer.
+internal fn Window.write_off(edit self) fails CannotSettle {
+  if @stage is not :ended(_) { fail :not_ended }
+
+  // Once a command has gone unanswered, the only work that's left is to wait on an untag.
+  if @is_busy and @unanswered != 0 { fail :command_under_way }
+  @unanswered = 0
 }
 
 // Gives up the sessions, unless a command that got no answer could still arrive after the untag.
@@ -268,7 +286,7 @@ internal fn Window.cancel(edit self) -> Bool {
   @end(:canceled)
   if @is_busy or not @may_be_tagged { return false }
 
-  // An engineer who cancels after a warning takes the router to be done with its commands.
+  // The router has finished with every command, so an untag can't be overtaken.
   if @unanswered == 0 { @is_in_doubt = false }
   @is_busy = true
   @round += 1

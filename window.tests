@@ -81,16 +81,16 @@ test "a close that's in doubt leaves the tags on" {
   expect window.may_be_tagged and not window.should_untag()
 }
 
-test "a warning only covers the commands of work that's over" {
+test "only the commands of work that's over can be written off" {
   var window = waiting_window()
   window.end(:canceled)
   window.note_command()
-  window.note_warning()
+  expect window.write_off() fails :command_under_way
   window.finish(0)
   window.confirm_untag(1)
   expect window.may_be_tagged
 
-  window.note_warning()
+  window.write_off()
   window.confirm_untag(2)
   expect not window.may_be_tagged
 }

@@ -77,13 +77,13 @@ test "whatever fails, windows that follow each other strand no site and repeat n
   expect closed <= Routers.close.calls.count(call => call.result == :done)
   expect closed <= ["a", "b"].count(router => not Routers.is_up(router, "oslo"))
 
-  // A tag is never left without a word. Once that's been heard and the routers answer again, a
-  // cancel removes it.
+  // A tag is never left without a word. Once the routers have finished and answer again, settling
+  // removes it.
   expect nothing_is_tagged() or ids.any(id => drain.status(id).may_be_tagged)
   runs.scope(() => {
     for id in ids {
       if drain.status(id).may_be_tagged { expect drain.wait(id) fails drain.StillTagged { .. } }
-      _ = drain.cancel(id)
+      _ = drain.settle(id)
     }
   })
 
@@ -164,7 +164,7 @@ test "a panic as a cancel untags is reported, and doesn't end the caller" {
       id = drain.plan(plan_on("a", ["oslo"], 1m))
       _ = tasks.sleep(2m)
       expect drain.cancel(id) fails drain.StillTagged { outcome: :interrupted }
-      expect drain.cancel(id) == :interrupted
+      expect drain.settle(id) == :interrupted
     }),
   )
 

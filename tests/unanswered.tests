@@ -1,6 +1,8 @@
 // Commands that get no answer, and so may still arrive.
-import drain { FakeRouters, Planner, Routers }
+import drain { FakeRouters, Planner, Routers, StillTagged }
+import net { Host }
 import runs
+import tasks
 import ./europe { network, plan_on, sleep }
 
 with Routers = FakeRouters.new(network()), Planner = drain.new_planner(network())
@@ -19,4 +21,112 @@ test "a tool that retries `cancel` doesn't let a late close strand a site" {
 
   expect Routers.close("a.example.net", ["oslo"]) == :done  // It arrives at last.
   expect Routers.stranded_sites() == []
+}
+
+test "a close with no answer keeps its sessions until it's settled" {
+  Routers.close.answer_next(:timed_out)
+  runs.scope(() => {
+    id = drain.plan(plan_on("a"))
+    expect drain.wait(id) fails StillTagged { .. }
+    for _ in 0..5 { expect drain.cancel(id) fails StillTagged { .. } }
+    expect Routers.is_tagged("a", "oslo") and drain.plan(plan_on("b")) fails :strands(_)
+
+    expect "{drain.settle(id)}" == "closing failed: the router didn't answer"
+    expect not Routers.is_tagged("a", "oslo") and drain.plan(plan_on("b")) succeeds
+  })
+}
+
+test "`settle` doesn't write off its own untag" {
+  Routers.tag.answer_next(:timed_out)
+  runs.scope(() => {
+    id = drain.plan(plan_on("a"))
+    sleep(1m)
+    Routers.untag.answer_next(:timed_out)
+    expect drain.settle(id) fails StillTagged { .. }
+    expect drain.cancel(id) fails StillTagged { .. }
+    expect Routers.untag.calls.map(call => call.result)
+      == [some(:done), some(:timed_out), some(:done)]
+
+    expect "{drain.settle(id)}" == "tagging failed: the router didn't answer"
+  })
+}
+
+test "`settle` leaves a window alone until it has ended" {
+  runs.scope(() => {
+    id = drain.plan(plan_on("a", from: each(0s, 1h)))
+    sleep(1m + 1s)
+    before = drain.status(id)
+    expect ("{drain.settle(id)}" catch e { "{e}" }) == "the window hasn't ended"
+    expect drain.status(id) == before and before.stage is :waiting | :planned
+    expect drain.wait(id) == :closed(:below_threshold)
+  })
+}
+
+// Takes twenty seconds to list sessions, or to untag.
+type SlowRouters {}
+
+SlowRouters is Routers {
+  forward counters, tag, close
+
+  fn neighbors(self, router: Host) -> Routers.neighbors {
+    _ = tasks.sleep(20s)
+    Routers.neighbors(router)
+  }
+
+  fn untag(self, router: Host, neighbors: [Text], community: Str) -> Routers.untag {
+    _ = tasks.sleep(20s)
+    Routers.untag(router, neighbors, community)
+  }
+}
+
+test "`settle` writes nothing off while a command is under way" {
+  Routers.tag.answer_next(:timed_out)
+  with Routers = SlowRouters {} {
+    runs.scope(() => {
+      id = drain.plan(plan_on("a"))
+      while drain.status(id).stage is not :ended(_) { sleep(1s) }
+      expect ("{drain.settle(id)}" catch e { "{e}" }) == "one of the window's commands is under way"
+      expect drain.wait(id) fails StillTagged { .. }
+      expect drain.settle(id) is :tag_failed(_)
+    })
+  }
+}
+
+test "a check of the uplinks isn't a command, so `settle` waits for it as a cancel does" {
+  with Routers = SlowRouters {} {
+    runs.scope(() => {
+      id = drain.plan(plan_on("a"))
+      while drain.status(id).stage is not :drained(_) { sleep(1s) }
+      expect tasks.limit_waits(1s, () => drain.cancel(id)) fails NoAnswer {}
+      expect drain.settle(id) == :canceled
+    })
+  }
+
+  expect not Routers.is_tagged("a", "oslo") and Routers.close never called
+}
+
+test "engineers who settle at once, beside a tool that cancels, don't write off each other's untag" {
+  Routers.close.answer_next(:timed_out)
+  Routers.untag.answer_next(:timed_out)
+  with Routers = SlowRouters {} {
+    runs.scope(() => {
+      id = drain.plan(plan_on("a"))
+      sleep(10m)
+      reports = simulate(only: [], () => tasks.map([false, true, true, false], is_engineer => {
+        _ = (if is_engineer { drain.settle(id) } else { drain.cancel(id) }) catch e {
+          return if e is StillTagged(_) { "still tagged" } else { "{e}" }
+        }
+
+        "untagged"
+      }))
+
+      expect reports.sorted() == [
+        "one of the window's commands is under way",
+        "still tagged",
+        "still tagged",
+        "still tagged",
+      ]
+      expect drain.status(id).may_be_tagged
+    })
+  }
 }
