@@ -45,7 +45,7 @@ Call that inside `with drain.Routers = YourRouters {}, drain.Planner = drain.new
 | `cancel(id)` | Stops the window, untags its routes, and returns its `Outcome`. |
 | `settle(id)` | Writes off an ended window's unanswered commands, and then acts as a cancel. If the window hasn't ended, or has a command under way, it changes nothing and fails with `CannotSettle`. |
 
-`wait`, `cancel` and `settle` fail with `StillTagged` if the routes aren't known to be untagged, or a command got no answer and may still arrive. The window keeps its sessions meanwhile. If every command was answered, even by failing, cancel again. Otherwise no number of cancels or waits will do: an engineer has to check that the router has no commands pending, and then call `settle`. If its own untag gets no answer, that needs another `settle`. Never call it from a retry loop.
+`wait`, `cancel` and `settle` fail with `StillTagged` if the routes aren't known to be untagged, or a command got no answer and may still arrive. Its `has_unanswered_command` and its text say which, and the window keeps its sessions meanwhile. If every command was answered, even by failing, a cancel is enough, and is safe to retry. Otherwise no number of cancels or waits will do: an engineer has to check that the router has no commands pending, and then call `settle`. If its own untag gets no answer, that needs another `settle`. Never call it from a retry loop.
 
 Bringing the sessions back after the work is up to you. Set a plan's `poll_every` (30 seconds by default) to longer than the router takes to refresh its counters, or a busy link will look drained. NOTES.md has the finer rules.
 

@@ -133,10 +133,22 @@ pub fn status(id: WindowId) -> Status uses Planner {
 
 // The window has ended, but its routes may still be tagged, or a command that got no answer may
 // still arrive. So its sessions stay reserved.
-pub data StillTagged { outcome: Outcome }
+pub data StillTagged {
+  outcome: Outcome,
+  // If so, an engineer has to check the router and call `settle`. Otherwise a cancel is enough.
+  has_unanswered_command: Bool,
+}
 
 StillTagged is Shown {
-  fn text(self) -> Text { "{@outcome}, and the window's routes may still be tagged" }
+  fn text(self) -> Text {
+    advice = if @has_unanswered_command {
+      "a command is unanswered, so check the router and then settle the window"
+    } else {
+      "no command is unanswered, so cancel the window to untag them"
+    }
+
+    "{@outcome}, and the window's routes may still be tagged; {advice}"
+  }
 }
 
 // Waits until the window has ended and untagged its routes. It fails with NoAnswer if the caller's
@@ -149,10 +161,11 @@ pub fn wait(id: WindowId) -> Outcome fails StillTagged | NoAnswer uses Planner, 
       and identical(found.stage, :ended(result))
   }
 
-  claim if fails StillTagged { outcome } {
+  claim if fails StillTagged { outcome, has_unanswered_command } {
     last Planner.window(id) returned found
       and found.may_be_tagged
       and identical(found.stage, :ended(outcome))
+      and has_unanswered_command == (found.unanswered != 0)
   }
 
   claim never uses Planner.write_off
@@ -164,7 +177,10 @@ pub fn wait(id: WindowId) -> Outcome fails StillTagged | NoAnswer uses Planner, 
 
   current = Planner.window(id)
   :ended(outcome) = current.stage else panic("a window with no work left has ended")
-  if current.may_be_tagged { fail StillTagged { outcome } }
+  if current.may_be_tagged {
+    fail StillTagged { outcome, has_unanswered_command: current.unanswered != 0 }
+  }
+
   outcome
 }
 

@@ -357,7 +357,7 @@ test "a tag that gets no answer isn't sent again, and is reported" {
   Routers.tag.answer_next(
     each(:timed_out, :malformed, :cut_short(:done), :cut_short(:failed("late")))
   )
-  expect run(plan_on("north")) fails StillTagged { outcome: :tag_failed(_) }
+  expect run(plan_on("north")) fails StillTagged { outcome: :tag_failed(_), .. }
   expect Routers.tag.calls.size == 1 and Routers.close never called
 }
 
@@ -365,7 +365,7 @@ test "a close that fails isn't sent again, and leaves the sessions drained and r
   Routers.close.answer_next(
     each(:failed("commit rejected"), :timed_out, :canceled, :malformed, :cut_short(:done))
   )
-  expect run(plan_on("north")) fails StillTagged { outcome: :close_failed(_) }
+  expect run(plan_on("north")) fails StillTagged { outcome: :close_failed(_), .. }
   expect Routers.close.calls.size == 1 and Routers.is_tagged("north", "oslo")
   expect run(plan_on("south")) fails :strands(_)
 }
@@ -419,7 +419,8 @@ test "a cancel that can't reach the router says so, and can be tried again" {
     sleep(61m)
     Routers.unreachable.add("north")
     report = "{cancel(id)}" catch e { "{e}" }
-    expect report == "canceled, and the window's routes may still be tagged"
+    expect report
+      == "canceled, and the window's routes may still be tagged; no command is unanswered, so cancel the window to untag them"
 
     Routers.unreachable.clear()
     expect tasks.map_index(3, _ => cancel(id)) == [:canceled, :canceled, :canceled]
@@ -436,7 +437,7 @@ test "only a plain `:done` confirms an untag, and the sessions stay reserved unt
   runs.scope(() => {
     id = plan(plan_on("north"))
     sleep(61m)
-    expect cancel(id) fails StillTagged { outcome: :canceled }
+    expect cancel(id) fails StillTagged { outcome: :canceled, .. }
     expect plan(plan_on("north")) fails :session_reserved(_)
     expect (if answer is :failed(_) { cancel(id) } else { settle(id) }) == :canceled
   })
@@ -506,7 +507,7 @@ test "a cancel keeps the spare uplink from others while a close may still arrive
   runs.scope(() => {
     id = plan(plan_on("north"))
     sleep(65m)
-    expect cancel(id) fails StillTagged { outcome: :close_failed(_) }
+    expect cancel(id) fails StillTagged { outcome: :close_failed(_), .. }
     expect Routers.is_tagged("north", "oslo") and plan(plan_on("south")) fails :strands(_)
     expect settle(id) is :close_failed(_)
   })
@@ -519,7 +520,7 @@ test "a cancel untags, but doesn't promise that a tag with no answer won't arriv
   runs.scope(() => {
     id = plan(plan_on("north"))
     sleep(65m)
-    expect cancel(id) fails StillTagged { outcome: :tag_failed(_) }
+    expect cancel(id) fails StillTagged { outcome: :tag_failed(_), .. }
     expect Routers.untag.calls.size == 2
     expect settle(id) is :tag_failed(_)
   })
@@ -530,7 +531,7 @@ test "a cancel untags, but keeps the sessions while an earlier untag may still a
   runs.scope(() => {
     id = plan(plan_on("north"))
     sleep(65m)
-    expect cancel(id) fails StillTagged { outcome: :closed(_) }
+    expect cancel(id) fails StillTagged { outcome: :closed(_), .. }
     expect not Routers.is_tagged("north", "oslo")
     expect plan(plan_on("north")) fails :session_reserved(_)
     expect settle(id) is :closed(_)
@@ -610,7 +611,7 @@ test "a `plan` that's stopped during its check doesn't blame the network, or sto
 
 test "a tag that's cut off by a stop is reported as an interruption, and may still be on" {
   Routers.tag.answer_next(:canceled)
-  expect run(plan_on("north")) fails StillTagged { outcome: :interrupted }
+  expect run(plan_on("north")) fails StillTagged { outcome: :interrupted, .. }
 }
 
 test "a deadline that passes during a check of the uplinks refuses the plan, or calls it off" {
@@ -659,7 +660,7 @@ test "a provider's panic ends only its window, which can still be untagged" {
   with Routers = BrokenCounters {} {
     runs.scope(() => {
       id = plan(plan_on("north"))
-      expect wait(id) fails StillTagged { outcome: :interrupted }
+      expect wait(id) fails StillTagged { outcome: :interrupted, .. }
       expect cancel(id) == :interrupted
     })
   }

@@ -127,6 +127,29 @@ test "whatever fails, no cancels or waits free a window's sessions while a comma
   expect not is_free or every_command_was_answered()
 }
 
+test "whatever fails, StillTagged says truly whether a cancel will be enough" {
+  delay = each(1m + 3ms, 2m, 10m)
+  planned = simulate(() => runs.scope(() => {
+    id = try try_to_plan(plan_on("a", ["oslo"], 1m))
+    _ = tasks.sleep(delay)
+    _ = drain.cancel(id) catch _ {}
+    some(id)
+  }))
+
+  id = planned else return  // A fault got the plan refused.
+  needs_engineer = {
+    _ = drain.wait(id)
+    false
+  } catch drain.StillTagged(report) {
+    report.has_unanswered_command
+  }
+
+  // A panic can lose an answer before the planner has noted it.
+  has_lost_answer = Planner.note_answer.calls.any(call => call.result is none)
+  expect needs_engineer == (has_lost_answer or not every_command_was_answered())
+  runs.scope(() => expect (drain.cancel(id) succeeds) == not needs_engineer)
+}
+
 type Minutes = u8 where it <= 6
 
 type Action =
@@ -163,7 +186,7 @@ test "a panic as a cancel untags is reported, and doesn't end the caller" {
     () => runs.scope(() => {
       id = drain.plan(plan_on("a", ["oslo"], 1m))
       _ = tasks.sleep(2m)
-      expect drain.cancel(id) fails drain.StillTagged { outcome: :interrupted }
+      expect drain.cancel(id) fails drain.StillTagged { outcome: :interrupted, .. }
       expect drain.settle(id) == :interrupted
     }),
   )

@@ -27,8 +27,13 @@ test "a close with no answer keeps its sessions until it's settled" {
   Routers.close.answer_next(:timed_out)
   runs.scope(() => {
     id = drain.plan(plan_on("a"))
-    expect drain.wait(id) fails StillTagged { .. }
-    for _ in 0..5 { expect drain.cancel(id) fails StillTagged { .. } }
+    expect ("{drain.wait(id)}" catch e { "{e}" })
+      == "closing failed: the router didn't answer, and the window's routes may still be tagged; a command is unanswered, so check the router and then settle the window"
+
+    for _ in 0..5 {
+      expect drain.cancel(id) fails StillTagged { has_unanswered_command: true, .. }
+    }
+
     expect Routers.is_tagged("a", "oslo") and drain.plan(plan_on("b")) fails :strands(_)
 
     expect "{drain.settle(id)}" == "closing failed: the router didn't answer"
@@ -42,8 +47,8 @@ test "`settle` doesn't write off its own untag" {
     id = drain.plan(plan_on("a"))
     sleep(1m)
     Routers.untag.answer_next(:timed_out)
-    expect drain.settle(id) fails StillTagged { .. }
-    expect drain.cancel(id) fails StillTagged { .. }
+    expect drain.settle(id) fails StillTagged { has_unanswered_command: true, .. }
+    expect drain.cancel(id) fails StillTagged { has_unanswered_command: true, .. }
     expect Routers.untag.calls.map(call => call.result)
       == [some(:done), some(:timed_out), some(:done)]
 
@@ -60,6 +65,22 @@ test "`settle` leaves a window alone until it has ended" {
     expect drain.status(id) == before and before.stage is :waiting | :planned
     expect drain.wait(id) == :closed(:below_threshold)
   })
+}
+
+test "an untag that fails needs no `settle`" {
+  runs.scope(() => {
+    id = drain.plan(plan_on("a"))
+    sleep(1m)
+    expect drain.settle(id) fails :not_ended
+    expect drain.status(id).stage == :waiting
+
+    Routers.unreachable.add("a")
+    expect drain.cancel(id) fails StillTagged { has_unanswered_command: false, .. }
+    Routers.unreachable.clear()
+    expect "{drain.cancel(id)}" == "canceled"
+  })
+
+  expect not Routers.is_tagged("a", "oslo")
 }
 
 // Takes twenty seconds to list sessions, or to untag.
@@ -86,7 +107,7 @@ test "`settle` writes nothing off while a command is under way" {
       id = drain.plan(plan_on("a"))
       while drain.status(id).stage is not :ended(_) { sleep(1s) }
       expect ("{drain.settle(id)}" catch e { "{e}" }) == "one of the window's commands is under way"
-      expect drain.wait(id) fails StillTagged { .. }
+      expect drain.wait(id) fails StillTagged { has_unanswered_command: true, .. }
       expect drain.settle(id) is :tag_failed(_)
     })
   }
