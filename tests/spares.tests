@@ -1,7 +1,10 @@
 // What a window knows of its sites' other uplinks when it tags or closes.
-import drain { FakeRouters, FakeSession, Plan, Planner, Routers }
+import drain {
+  FakeRouters, FakeSession, Network, Plan, Planner, Router, Routers, Session, Site, Uplink,
+}
 import net { Host }
 import runs
+import sim
 import tasks
 import ./europe { network, plan_on, sleep }
 
@@ -50,4 +53,107 @@ test "no close follows a spare's failure ten seconds after the last poll" {
   )
 
   expect Routers.close.calls.size == closes
+}
+
+type Call = list(Text) | command
+type Logbook { calls: List<(Call, MonotonicTime)> = [] }
+
+fn Logbook.note(edit self, take call: Call, time: MonotonicTime) { @calls.push((call, time)) }
+fn Logbook.read(self) -> List<(Call, MonotonicTime)> { @calls }
+
+shared port Calls = Logbook { note, read }
+
+// Notes when each listing, tag and close is asked for. Each router takes its own time to list.
+type Logged { delays: Map<Text, Duration> }
+
+Logged is Routers {
+  forward counters, untag
+
+  fn neighbors(self, router: Host) -> Routers.neighbors {
+    name = router.cut('.').0
+    Calls.note(:list(name), Clock.monotonic())
+    _ = tasks.sleep(@delays[name])
+    Routers.neighbors(router)
+  }
+
+  fn tag(self, router: Host, neighbors: [Text], community: Str) -> Routers.tag {
+    Calls.note(:command, Clock.monotonic())
+    Routers.tag(router, neighbors, community)
+  }
+
+  fn close(self, router: Host, neighbors: [Text]) -> Routers.close {
+    Calls.note(:command, Clock.monotonic())
+    Routers.close(router, neighbors)
+  }
+}
+
+type RouterName = a | b | c | d | e | f
+type Seconds = u8 where it < 30
+type MaxCalls = Int where 1 <= it <= 4
+
+// A site with a main uplink, and a spare that needs two routers.
+data Layout { main: RouterName, spare: RouterName, far_end: RouterName, is_shed: Bool }
+
+type Layouts = List<Layout> where it.size <= 4
+
+fn site_with(name: Str, layout: Layout) -> Site {
+  main = Session { router: layout.main.name, neighbor: "{name}-main" }
+  spare = Session { router: layout.spare.name, neighbor: "{name}-spare" }
+  far_end = Session { router: layout.far_end.name, neighbor: "{name}-far" }
+  Site {
+    name,
+    uplinks: [
+      Uplink { name: "main", sessions: [main] },
+      Uplink { name: "spare", sessions: [spare, far_end] },
+    ],
+  }
+}
+
+test "a touched site's answers only wait for the touched sites' routers" (
+  layouts: Layouts,
+  seconds: [Seconds; 6],
+  max_calls: MaxCalls,
+) with Calls = Logbook {} {
+  sim.set_max_delay(0ms)
+  routers = RouterName.all.map(each => Router { name: each.name, host: "{each.name}.example.net" })
+  delays = Map.of(RouterName.all, each => (copy each.name, 1s * Int(seconds[Int(each)])))
+
+  // The plan sheds a session that's no uplink, and the chosen main uplinks on its own router.
+  own = layouts.first()?.main else RouterName.a
+  var sites = List<Site>(), sessions: List<Text> = ["peer"], nearby = Set<Text>()
+  for index, layout in layouts {
+    sites.push(site_with("s{index}", layout))
+    if layout.main != own or not layout.is_shed { continue }
+    sessions.push("s{index}-main")
+    for router in [layout.main, layout.spare, layout.far_end] { _ = nearby.add(router.name) }
+  }
+
+  inventory = Network.new(routers, sites)
+  planned_by = Clock.monotonic() + 5m
+  with Routers = FakeRouters.new(inventory), Planner = drain.new_planner(inventory, max_calls) {
+    Routers.set(own.name, "peer", FakeSession {})
+    with Routers = Logged { delays } {
+      outcome =
+        runs.scope(() => drain.wait(drain.plan(Plan { ..plan_on(own.name, from: 10m), sessions })))
+      expect outcome == :closed(:below_threshold)
+    }
+  }
+
+  // This is the age that README.md allows.
+  slowest = nearby.map(name => delays[name]).max() else 0s
+  oldest = slowest * nearby.size.ceil_div(max_calls)
+  var asked = Map<Text, MonotonicTime>(), checks = List<List<Text>>()
+  for (call, time) in Calls.read() {
+    match call {
+      :list(name) => if time > planned_by { asked[name] = time }
+      :command => {
+        expect nearby.all(name => asked.get(name) is some(at) and time - at <= oldest)
+        checks.push(asked.keys().sorted())
+        asked.clear()
+      }
+    }
+  }
+
+  // The start asks every router, and the close only those of the touched sites.
+  expect checks == [delays.keys(), nearby.keys().sorted()]
 }
