@@ -99,7 +99,7 @@ pub fn plan(take wanted: Plan) -> WindowId fails Refusal
     refusal is :check_interrupted or any Planner.add failed reason { reason == refusal }
   }
 
-  survey = take_survey() else fail Refusal.check_interrupted
+  survey = take_survey(Planner.routers()) else fail Refusal.check_interrupted
   serial = tasks.Notify.new().to_int()  // No other call gets this number.
   id = Planner.add(wanted, survey, Clock.now(), serial)
   steps = window_steps()

@@ -27,7 +27,7 @@ fn counter(neighbor: Str) -> u64? {
 test "a survey counts nothing as up on a router that didn't answer" {
   Routers.set("north", "bergen", FakeSession { is_up: false })
   Routers.unreachable.add("south")
-  survey = try take_survey()
+  survey = try take_survey(Planner.routers())
   expect survey.answered.keys() == ["north"] and survey.listed.size == 2
   expect survey.up.keys() == [Session { router: "north", neighbor: "oslo" }]
 }
@@ -42,7 +42,7 @@ test "a neighbor that's listed twice is only up if both entries say so" {
     })))
   }
 
-  expect take_survey()?.up.size == if first and second { 2 } else { 0 }
+  expect take_survey(Planner.routers())?.up.size == if first and second { 2 } else { 0 }
 }
 
 type CallCounter { under_way: Int = 0, most: Int = 0 }
@@ -78,7 +78,7 @@ test "a survey asks every router, `max_calls` at a time" with Calls = CallCounte
   max_calls = each(1, 3, 7, 8)
   survey = with Routers = SlowListing { delay: 10s },
       Planner = new_planner(many_routers(7), max_calls) {
-    try take_survey()
+    try take_survey(Planner.routers())
   }
 
   expect Calls.peak() == min(max_calls, 7)
@@ -88,7 +88,7 @@ test "a survey asks every router, `max_calls` at a time" with Calls = CallCounte
 
 test "a survey asks 64 routers at a time by default" with Calls = CallCounter {} {
   with Routers = SlowListing { delay: 10s }, Planner = new_planner(many_routers(100)) {
-    expect take_survey()?.answered.size == 100
+    expect take_survey(Planner.routers())?.answered.size == 100
   }
 
   expect Calls.peak() == 64
@@ -97,7 +97,7 @@ test "a survey asks 64 routers at a time by default" with Calls = CallCounter {}
 test "a survey believes a router that answers within 30 seconds, and no later one"
     with Calls = CallCounter {} {
   delay = each(29s, 31s)
-  survey = with Routers = SlowListing { delay } { try take_survey() }
+  survey = with Routers = SlowListing { delay } { try take_survey(Planner.routers()) }
   expect survey.up.size == if delay < 30s { 2 } else { 0 }
 }
 
@@ -345,6 +345,21 @@ test "a window is called off if the other router goes silent, before or during t
   })
 
   expect Routers.close never called and not Routers.is_tagged("north", "oslo")
+}
+
+test "a close is only called off for a site that it touches, though others are on its routers" {
+  site = each("oslo", "bergen")
+  runs.scope(() => {
+    id = plan(Plan { ..plan_on("north"), sessions: ["oslo"] })
+    sleep(61m)
+    for router in ["north", "south"] { Routers.set(router, site, FakeSession { is_up: false }) }
+    expect "{wait(id)}"
+      == if site == "oslo" {
+        "called off: oslo has no working uplink"
+      } else {
+        "closed once traffic had drained"
+      }
+  })
 }
 
 test "nothing is closed if tagging fails, and what it may have tagged is untagged" {

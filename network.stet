@@ -82,3 +82,15 @@ internal fn Network.host_of(self, router: Str) -> Host? {
 
   @routers.first_where(each => each.name == router)?.host
 }
+
+internal spec fn Site.is_on(self, router: Str) -> Bool {
+  any uplink in @uplinks {
+    any session in uplink.sessions { session.router == router }
+  }
+}
+
+internal fn Site.router_names(self) -> List<Text> {
+  claim every name: Text { result.has(name) == @is_on(name) }
+
+  @uplinks.flat_map(uplink => uplink.sessions.map(session => session.router))
+}

@@ -6,7 +6,7 @@ pub module
 import net { Host }
 import ./network { Network, Router, Session, Site }
 import ./plans { Plan, Refusal }
-import ./stranding { Outlook, Stranding, explains, is_touched, keeps_an_uplink, strandings }
+import ./stranding { Outlook, Stranding, explains, is_touched, keeps_an_uplink, needs, strandings }
 import ./window { CannotSettle, Outcome, Stage, Window, rank }
 
 // No two windows have the same `serial`, even in different planners.
@@ -141,6 +141,35 @@ internal fn Schedule.host_of(self, id: WindowId) -> Host {
   @network.host_of(@windows[id.index].plan.router) else panic("a window's router is in the network")
 }
 
+// Returns the routers that are used by the sites that the window's plan touches.
+internal fn Schedule.nearby_routers(self, id: WindowId) -> List<Router> {
+  claim every router: Router {
+    result.has(router)
+      == (@network.routers.has(router)
+        and is_nearby(router.name, @windows[id.index].plan, @network.sites))
+  }
+
+  names = @nearby_names(@windows[id.index].plan)
+  @network.routers.filter(router => names.has(router.name))
+}
+
+fn Schedule.nearby_names(self, plan: Plan) -> Set<Text> {
+  claim every name: Text { result.has(name) == is_nearby(name, plan, @network.sites) }
+
+  var names = Set<Text>()
+  for site in @touched_sites(plan) { names.extend(site.router_names()) }
+  names
+}
+
+fn Schedule.touched_sites(self, plan: Plan) -> List<Site> {
+  claim every site: Site {
+    result.has(site) == (@network.sites.has(site) and touches(plan, site))
+  }
+
+  shed = Set.of(plan.shed())
+  @network.sites.filter(site => site.uplinks.any(uplink => needs(uplink, shed)))
+}
+
 // A window that closed its sessions and gave them up during the survey still counts, since the
 // survey may have seen them just before they went down.
 spec fn is_held(window: Window, survey_began_at: Int) -> Bool {
@@ -166,6 +195,10 @@ spec fn touches(plan: Plan, site: Site) -> Bool {
   any uplink in site.uplinks {
     any session in uplink.sessions { plan.sheds(session) }
   }
+}
+
+spec fn is_nearby(router: Str, plan: Plan, sites: [Site]) -> Bool {
+  any site in sites { touches(plan, site) and site.is_on(router) }
 }
 
 spec fn is_taken(session: Session, survey: Survey, windows: [Window]) -> Bool {
@@ -208,20 +241,21 @@ spec fn has_spare(site: Site, plan: Plan, survey: Survey, next: Plan?, windows: 
   }
 }
 
-// Every site that has no spare is named, and no other is.
+// Each of the sites that has no spare is named, and no other is.
 spec fn Schedule.is_explained_by(
   self,
   found: [Stranding],
+  sites: [Site],
   plan: Plan,
   survey: Survey,
   next: Plan?,
 ) -> Bool {
-  (every site in @network.sites {
+  (every site in sites {
     has_spare(site, plan, survey, next, @windows)
       or any stranding in found { stranding.site == site.name }
   })
     and every stranding in found {
-      any site in @network.sites {
+      any site in sites {
         site.name == stranding.site
           and not has_spare(site, plan, survey, next, @windows)
           and @has_left(site, stranding.last_uplinks, plan, survey, next)
@@ -267,7 +301,7 @@ internal fn Schedule.add(
 
   claim if succeeds { result.serial == serial and @ids == old @ids + [result] }
   claim if fails { identical(self, old self) }
-  claim if fails :strands(found) { @is_explained_by(found, plan, survey, plan) }
+  claim if fails :strands(found) { @is_explained_by(found, @network.sites, plan, survey, plan) }
 
   // A plan isn't refused for the sake of a site that's working, and that it leaves alone.
   claim if fails :strands(found) {
@@ -314,18 +348,21 @@ internal fn Schedule.begin_tag(edit self, id: WindowId, survey: Survey, now: Mom
   window.begin_tag(now)
 }
 
-// Checks the uplinks once more, since one may have failed during the wait.
+// Checks the uplinks once more, since one may have failed during the wait. The close can only harm
+// the sites that the plan touches, and the survey covers no others.
 internal fn Schedule.begin_teardown(edit self, id: WindowId, survey: Survey) -> Bool {
   spec before = (old @windows)[id.index]
 
   claim result
-    == (before.stage is :drained(_)
-      and every site in @network.sites { is_safe(site, before.plan, survey, old @windows) })
+    == (before.stage is :drained(_) and every site in @network.sites {
+      if touches(before.plan, site) { is_safe(site, before.plan, survey, old @windows) }
+    })
 
   claim if result { @windows[id.index].stage is :closing(_) }
   claim changes_only(id, old @windows, @windows)
 
-  stranded = @stranded_by(@windows[id.index].plan, survey, none)
+  plan = @windows[id.index].plan
+  stranded = @stranded_by(plan, @touched_sites(plan), survey, none)
   edit window = @windows[id.index]
   if window.stage is :drained(_) and not stranded.is_empty() {
     window.end(:refused(:strands(stranded)))
@@ -452,7 +489,9 @@ internal fn Schedule.finish(edit self, id: WindowId, round: Int) {
 // `next` is the plan when it's being added, and none when it's starting.
 fn Schedule.refusal(self, plan: Plan, survey: Survey, next: Plan?, now: Moment) -> Refusal? {
   claim (result is none) == @allows(plan, survey, next, now)
-  claim if result is some(:strands(found)) { @is_explained_by(found, plan, survey, next) }
+  claim if result is some(:strands(found)) {
+    @is_explained_by(found, @network.sites, plan, survey, next)
+  }
 
   if plan.mistake(now) is some(mistake) { return mistake }
   if @network.host_of(plan.router) is none { return :unknown_router(plan.router) }
@@ -466,29 +505,34 @@ fn Schedule.refusal(self, plan: Plan, survey: Survey, next: Plan?, now: Moment) 
     if reserved.has(session) { return :session_reserved(session.neighbor) }
   }
 
-  stranded = @stranded_by(plan, survey, next)
+  stranded = @stranded_by(plan, @network.sites, survey, next)
   if stranded.is_empty() { none } else { :strands(stranded) }
 }
 
-fn Schedule.stranded_by(self, plan: Plan, survey: Survey, next: Plan?) -> List<Stranding> {
+fn Schedule.stranded_by(
+  self,
+  plan: Plan,
+  sites: [Site],
+  survey: Survey,
+  next: Plan?,
+) -> List<Stranding> {
   spec is_free = every session: Session {
     if plan.sheds(session) { not is_taken(session, survey, @windows) }
   }
 
-  claim result.is_empty()
-    == every site in @network.sites { has_spare(site, plan, survey, next, @windows) }
-  claim if is_free { @is_explained_by(result, plan, survey, next) }
+  claim result.is_empty() == every site in sites { has_spare(site, plan, survey, next, @windows) }
+  claim if is_free { @is_explained_by(result, sites, plan, survey, next) }
 
   // Once a window has started, its own sessions are among those that are taken.
   shed = Set.of(plan.shed())
   outlook = Outlook { up: survey.up, taken: @taken(survey).difference(shed), due: @due(next), shed }
-  prove every site in @network.sites { is_touched(site, outlook) == touches(plan, site) }
-  prove every site in @network.sites {
+  prove every site in sites { is_touched(site, outlook) == touches(plan, site) }
+  prove every site in sites {
     keeps_an_uplink(site, outlook) == has_spare(site, plan, survey, next, @windows)
   }
 
   prove if is_free {
-    every site in @network.sites {
+    every site in sites {
       every stranding: Stranding {
         if explains(stranding, site, outlook) {
           @has_left(site, stranding.last_uplinks, plan, survey, next)
@@ -497,7 +541,7 @@ fn Schedule.stranded_by(self, plan: Plan, survey: Survey, next: Plan?) -> List<S
     }
   }
 
-  strandings(@network.sites, outlook)
+  strandings(sites, outlook)
 }
 
 // Returns the sessions that started windows have.

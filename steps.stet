@@ -64,6 +64,7 @@ fn tag(id: WindowId) {
 
   claim Routers.tag.calls.size <= 1
   claim before Planner.begin_tag(_, survey, now) { is_fresh(survey) and Clock.now returned now }
+  claim before take_survey(routers) { Planner.routers returned routers }
   claim before Planner.confirm_tag(confirmed) { confirmed == id and Routers.tag returned :done }
   claim before Planner.reject_tag(rejected, _) {
     rejected == id and Routers.tag returned :failed(_)
@@ -74,7 +75,7 @@ fn tag(id: WindowId) {
   }
 
   woke_at = Clock.now()
-  survey = take_survey() else return
+  survey = take_survey(Planner.routers()) else return
 
   // The start has come, even if the clock was set back during the survey.
   if not Planner.begin_tag(id, survey, max(woke_at, Clock.now())) { return }
@@ -142,6 +143,7 @@ fn tear_down(id: WindowId) {
 
   claim Routers.close.calls.size <= 1
   claim before Planner.begin_teardown(_, survey) { is_fresh(survey) }
+  claim before take_survey(routers) { Planner.nearby_routers(id) returned routers }
 
   // `:closed` tells the engineer that work can begin, so only the router's word will do.
   claim before Planner.confirm_close(closed) { closed == id and Routers.close returned :done }
@@ -150,7 +152,7 @@ fn tear_down(id: WindowId) {
     noted == id and Planner.note_answer never called and Routers.close returned :done | :failed(_)
   }
 
-  survey = take_survey() else return
+  survey = take_survey(Planner.nearby_routers(id)) else return
   if not Planner.begin_teardown(id, survey) { return }
 
   Planner.note_command(id)
@@ -239,16 +241,16 @@ fn read_counters(id: WindowId, neighbors: [Text]) -> Reading? {
   Reading { asked, answered: Clock.monotonic(), bytes }
 }
 
-// Asks every router for its sessions. Returns none if the task was stopped, since healthy routers
+// Asks the routers for their sessions. Returns none if the task was stopped, since healthy routers
 // would then count as down.
-fn take_survey() -> Survey? {
+fn take_survey(routers: [Router]) -> Survey? {
   // Each router is judged by its own answer, given during this survey.
   claim if result is some(taken) {
     last survey_from returned survey and identical(survey, taken)
   }
 
-  claim before survey_from(routers, answers, _) {
-    last Planner.routers returned listed and listed == routers and every index, router in routers {
+  claim before survey_from(listed, answers, _) {
+    listed == routers and every index, router in routers {
       any Routers.neighbors(host) returned answer {
         host == router.host and identical(answer, answers[index])
       }
@@ -260,7 +262,6 @@ fn take_survey() -> Survey? {
   claim Planner.release_count.calls.size == 1
   claim if result is some(taken) { Planner.release_count returned taken.began_at }
 
-  routers = Planner.routers()
   began_at = Planner.release_count()
   answers =
     tasks.map(routers, max_tasks: Planner.max_calls(), router => Routers.neighbors(router.host))

@@ -111,6 +111,6 @@ fn is_reserved(uplink: Uplink, site: Site, outlook: Outlook) -> Bool {
     or (needs(uplink, outlook.due) and site.uplinks.any(each => needs(each, outlook.shed)))
 }
 
-fn needs(uplink: Uplink, sessions: Set<Session>) -> Bool {
+internal fn needs(uplink: Uplink, sessions: Set<Session>) -> Bool {
   uplink.sessions.any(session => sessions.has(session))
 }

@@ -55,6 +55,34 @@ test "no close follows a spare's failure ten seconds after the last poll" {
   expect Routers.close.calls.size == closes
 }
 
+test "the close doesn't wait for routers that the touched sites don't use" {
+  sim.set_max_delay(0ms)
+
+  // The check at the start takes 100 seconds.
+  wanted = plan_on("a", from: 5m)
+  expect run(wanted) == "closed once traffic had drained"
+  expect Clock.now() == wanted.start + 100s + 150s
+}
+
+test "an outage at another site calls off a start, but not a close" {
+  is_before_start = each(true, false)
+  (outcome, _) = tasks.all(
+    () => run(plan_on("a", from: 5m)),
+    () => {
+      sleep(if is_before_start { 4m } else { 5m + 100s + 1m })
+      expect Routers.is_tagged("a", "oslo") == not is_before_start
+      Routers.unreachable.extend(["c", "d"])
+    },
+  )
+
+  expect outcome
+    == if is_before_start {
+      "called off: rome has no working uplink"
+    } else {
+      "closed once traffic had drained"
+    }
+}
+
 type Call = list(Text) | command
 type Logbook { calls: List<(Call, MonotonicTime)> = [] }
 
