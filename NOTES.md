@@ -4,7 +4,6 @@
 - **Does the deadline close sessions that were never tagged?** SPEC.md's "only after tagging succeeded and traffic fell below the threshold, or after the deadline" can be read either way. We take the safer one: the deadline only stands in for the traffic falling. If tagging fails, nothing is closed.
 - **Are all of the router's routes tagged?** We tag only those that it announces over the sessions to shed. Tagging the rest would drain uplinks that the plan is relying on.
 - **Must windows survive a restart?** We take "stored" to mean in memory. A tool that's killed forgets its windows, and leaves their tags on the routers. A new planner can't see those tags, so it may take a tagged uplink for a spare.
-- **How old may a spare's answer be?** Each check asks every router in the network, so with many slow ones the answer can be minutes old when the sessions are closed. If the spare has failed since, the site is stranded. The alternative is to ask the spares' routers again at the end.
 - **Should one quiet poll be enough to close?** It is now. If a router refreshes its counters every minute, the default `poll_every` of 30 seconds can close a fully loaded link as drained. The alternatives are a `poll_every` with no default, or several quiet polls in a row.
 - **Is planning too cautious at the plan's own sites?** While a window has one of a site's two uplinks tagged, the other can't be planned, even for next week. And of three uplinks, the third can't be planned across two windows that take the others in turn. The alternative is to accept those, and leave them to the check at the start.
 
@@ -20,6 +19,7 @@
 ## Other rules
 - The uplinks are checked when a window is planned, at its start, and just before its teardown. If a later check fails, the window is called off and untagged. They aren't checked during the wait, when the tagged routes still work as a fallback.
 - Planning and the start check every site, so one that has no working uplink blocks every plan. To work during such an outage, make a new planner without that site, once the old one's windows have ended. The check before the close covers only the sites that the plan touches.
+- At the start, the routers that the touched sites use are asked after all the others, so the check can take one round of answers longer than it does when planning.
 - An uplink counts as down if a router that it needs doesn't answer within 30 seconds. So does a session that's listed more than once, unless every entry is up.
 - An uplink that's on a started window's sessions is no spare, until that window has untagged. When planning, nor is one that a window with overlapping times will take, if the new plan touches that site. Windows at different times may take a site's uplinks in turn, and the later one is called off if the first uplink isn't back by its start.
 - Windows that overlap can't share a session.

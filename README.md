@@ -49,6 +49,11 @@ Call that inside `with drain.Routers = YourRouters {}, drain.Planner = drain.new
 
 Bringing the sessions back after the work is up to you. Set a plan's `poll_every` (30 seconds by default) to longer than the router takes to refresh its counters, or a busy link will look drained. NOTES.md has the finer rules.
 
+### How old a spare's answer can be
+A plan *touches* a site if it sheds a session that one of the site's uplinks needs. Planning and the start check every site, and the check before the close covers only those that are touched. For the tag and the close, the touched sites' routers are asked last, and their answers wait for no others. They're asked `max_calls` at a time (an argument of `new_planner`, 64 by default), and each has 30 seconds to answer.
+
+So when a tag or a close is sent, a spare's answer can be up to 30 seconds old for each `max_calls` of those routers, rounded up: 30 seconds for up to 64 of them, and a minute for up to 128. The command can then take 30 seconds more, or longer if it gets no answer. A spare that fails in that time isn't noticed.
+
 ## Rehearse a window
 Your tests get `FakeRouters`, whose traffic drains two minutes after it's tagged. Time is simulated, so this takes an instant.
 
@@ -71,6 +76,7 @@ test "north is refused while south is down" {
 
 ## What's proved
 - A plan is accepted and its routes are tagged only if, each time, every site has an uplink that the plan leaves alone, that no other started window has taken, and whose own routers listed it as up in a survey taken for that check. Its sessions are closed only if that holds again for every site that it touches.
+- For the tag and the close, the routers that the touched sites use are asked together, and no other router is asked after them.
 - Given a finished survey and the time, a plan is accepted exactly when it has no mistake, its router listed its sessions, no other window has them or is due to at an overlapping time, and every site has such an uplink. At a site that the plan touches, that has to be one that no overlapping window is due to take. The checks at the start and before the close are exact too.
 - When `plan` refuses to strand a site, it names every such site and no other, each with the uplinks that it has left.
 - Tagging only begins on a reading of the clock that's at or after the start, and before the deadline.
@@ -89,7 +95,7 @@ test "north is refused while south is down" {
 
 ## What's only tested
 - That the steps are run, in order and on time, so that a safe plan reaches its end and a cancel sends the untag. That includes when the clock is read, and what happens if it's set or the tool is stopped.
-- That a survey is only given up if its task is stopped, misses no session that's up, and asks `max_calls` routers at a time.
+- That a survey is only given up if its task is stopped, misses no session that's up, and asks `max_calls` routers at a time, and so how old a spare's answer can be.
 - That polls are `poll_every` apart, and that a reading's times span the whole call.
 - That the planner is given your network unchanged, and that a network is refused for a repeated host or an unknown router.
 - The reason that's given for any other refusal, or for a window that's called off or fails, and the wording of them all.

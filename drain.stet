@@ -33,6 +33,7 @@ pub type WindowId = schedule.WindowId
 claim never uses Routers.tag except [tag]
 claim never uses Routers.close except [tear_down]
 claim never uses Routers.untag except [untag]
+claim never uses Routers.neighbors except [take_survey]
 
 // Only the step that asked the router can say what it answered.
 claim never uses Planner.confirm_tag except [tag]
@@ -91,6 +92,12 @@ pub fn plan(take wanted: Plan) -> WindowId fails Refusal
     uses Clock, Planner, Routers.close, Routers.counters, Routers.neighbors, Routers.tag,
       Routers.untag, tasks {
   claim before Planner.add(added, survey, _, _) { added == wanted and is_fresh(survey) }
+  claim before Planner.add(_, _, _, _) {
+    last take_survey(routers, first) returned _
+      and Planner.routers returned routers
+      and first.is_empty()
+  }
+
   claim if succeeds { Planner.add returned result }
   claim never uses Planner.write_off
 

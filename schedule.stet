@@ -153,6 +153,18 @@ internal fn Schedule.nearby_routers(self, id: WindowId) -> List<Router> {
   @network.routers.filter(router => names.has(router.name))
 }
 
+// Returns the rest of the network's routers.
+internal fn Schedule.distant_routers(self, id: WindowId) -> List<Router> {
+  claim every router: Router {
+    result.has(router)
+      == (@network.routers.has(router)
+        and not is_nearby(router.name, @windows[id.index].plan, @network.sites))
+  }
+
+  names = @nearby_names(@windows[id.index].plan)
+  @network.routers.filter(router => not names.has(router.name))
+}
+
 fn Schedule.nearby_names(self, plan: Plan) -> Set<Text> {
   claim every name: Text { result.has(name) == is_nearby(name, plan, @network.sites) }
 

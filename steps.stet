@@ -64,7 +64,11 @@ fn tag(id: WindowId) {
 
   claim Routers.tag.calls.size <= 1
   claim before Planner.begin_tag(_, survey, now) { is_fresh(survey) and Clock.now returned now }
-  claim before take_survey(routers) { Planner.routers returned routers }
+  claim take_survey.calls.size == 1
+  claim before take_survey(routers, first) {
+    Planner.nearby_routers(id) returned routers and Planner.distant_routers(id) returned first
+  }
+
   claim before Planner.confirm_tag(confirmed) { confirmed == id and Routers.tag returned :done }
   claim before Planner.reject_tag(rejected, _) {
     rejected == id and Routers.tag returned :failed(_)
@@ -75,7 +79,10 @@ fn tag(id: WindowId) {
   }
 
   woke_at = Clock.now()
-  survey = take_survey(Planner.routers()) else return
+
+  // Every site is checked, but a spare's answer mustn't grow old waiting for the rest of the
+  // network.
+  survey = take_survey(Planner.nearby_routers(id), first: Planner.distant_routers(id)) else return
 
   // The start has come, even if the clock was set back during the survey.
   if not Planner.begin_tag(id, survey, max(woke_at, Clock.now())) { return }
@@ -143,7 +150,10 @@ fn tear_down(id: WindowId) {
 
   claim Routers.close.calls.size <= 1
   claim before Planner.begin_teardown(_, survey) { is_fresh(survey) }
-  claim before take_survey(routers) { Planner.nearby_routers(id) returned routers }
+  claim take_survey.calls.size == 1
+  claim before take_survey(routers, first) {
+    Planner.nearby_routers(id) returned routers and first.is_empty()
+  }
 
   // `:closed` tells the engineer that work can begin, so only the router's word will do.
   claim before Planner.confirm_close(closed) { closed == id and Routers.close returned :done }
@@ -241,20 +251,29 @@ fn read_counters(id: WindowId, neighbors: [Text]) -> Reading? {
   Reading { asked, answered: Clock.monotonic(), bytes }
 }
 
-// Asks the routers for their sessions. Returns none if the task was stopped, since healthy routers
-// would then count as down.
-fn take_survey(routers: [Router]) -> Survey? {
+// Asks the routers in `first` for their sessions, and once they're done, the `routers`. Returns
+// none if the task was stopped, since healthy routers would then count as down.
+fn take_survey(routers: [Router], first: [Router] = []) -> Survey? {
   // Each router is judged by its own answer, given during this survey.
   claim if result is some(taken) {
     last survey_from returned survey and identical(survey, taken)
   }
 
   claim before survey_from(listed, answers, _) {
-    listed == routers and every index, router in routers {
+    listed == first + routers and every index, router in listed {
       any Routers.neighbors(host) returned answer {
         host == router.host and identical(answer, answers[index])
       }
     }
+  }
+
+  // The answers of `routers` wait for no other router.
+  claim never uses Routers.neighbors except [list_sessions]
+  claim before list_sessions(_) { survey_from never called }
+  claim before survey_from(_, answers, _) {
+    last list_sessions(asked) returned latest
+      and asked == routers
+      and identical(answers[first.size..], latest)
   }
 
   // Counted any later, a release during the survey would be missed.
@@ -263,11 +282,21 @@ fn take_survey(routers: [Router]) -> Survey? {
   claim if result is some(taken) { Planner.release_count returned taken.began_at }
 
   began_at = Planner.release_count()
-  answers =
-    tasks.map(routers, max_tasks: Planner.max_calls(), router => Routers.neighbors(router.host))
-
+  first_answers = list_sessions(first)
+  last_answers = list_sessions(routers)
   if tasks.is_canceled() { return none }
-  survey_from(routers, answers, began_at)
+  survey_from(first + routers, first_answers + last_answers, began_at)
+}
+
+fn list_sessions(routers: [Router]) -> List<Routers.neighbors> {
+  claim before Routers.neighbors(host) { routers.any(router => router.host == host) }
+  claim result.size == routers.size and every index, router in routers {
+    any Routers.neighbors(host) returned answer {
+      host == router.host and identical(answer, result[index])
+    }
+  }
+
+  tasks.map(routers, max_tasks: Planner.max_calls(), router => Routers.neighbors(router.host))
 }
 
 fn survey_from(routers: [Router], answers: [Routers.neighbors], began_at: Int) -> Survey {
