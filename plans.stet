@@ -9,6 +9,7 @@ pub data Plan {
   deadline: Moment,  // When the sessions are closed even if traffic hasn't drained.
   threshold: Int,    // In bits per second, for all of the sessions together.
   poll_every: Duration = 30s,
+  quiet_for: Duration = 2m,  // How long the load has to stay below the threshold.
 }
 
 pub type Refusal =
@@ -23,6 +24,7 @@ pub type Refusal =
   | deadline_passed
   | negative_threshold
   | poll_interval_not_positive
+  | negative_quiet_time
   | check_interrupted  // The caller's task was canceled, or ran out of time.
 
 Refusal is Shown {
@@ -39,6 +41,7 @@ Refusal is Shown {
       :deadline_passed => "the deadline has passed"
       :negative_threshold => "the threshold can't be negative"
       :poll_interval_not_positive => "the time between polls has to be more than zero"
+      :negative_quiet_time => "the time that traffic has to stay quiet can't be negative"
       :check_interrupted => "the check of the uplinks was interrupted"
     }
   }
@@ -60,6 +63,7 @@ internal fn Plan.mistake(self, now: Moment) -> Refusal? {
   if @deadline <= now { return :deadline_passed }
   if @threshold < 0 { return :negative_threshold }
   if @poll_every <= 0s { return :poll_interval_not_positive }
+  if @quiet_for < 0s { return :negative_quiet_time }
   none
 }
 
@@ -70,6 +74,7 @@ internal spec fn Plan.is_sound(self, now: Moment) -> Bool {
     and now < @deadline
     and @threshold >= 0
     and @poll_every > 0s
+    and @quiet_for >= 0s
 }
 
 internal spec fn Plan.sheds(self, session: Session) -> Bool {

@@ -22,6 +22,9 @@ test "each mistake in a plan is explained" {
   expect mistake_in(Plan { ..plan, threshold: 0 }) is none
   expect mistake_in(Plan { ..plan, poll_every: 0s })
     == "the time between polls has to be more than zero"
+  expect mistake_in(Plan { ..plan, quiet_for: -1s })
+    == "the time that traffic has to stay quiet can't be negative"
+  expect mistake_in(Plan { ..plan, quiet_for: 0s }) is none
 }
 
 test "plans overlap if they share a moment" {

@@ -33,3 +33,51 @@ test "a full link whose counter only moves once a minute is closed at the deadli
     expect run(plan_on("a")) == ("closed at the deadline", 30m)
   }
 }
+
+// What one poll finds, compared with the poll before it.
+type Poll = idle | just_below | at_threshold | cleared | failed
+type Repeats = Int where 1 <= it <= 6
+type Script = List<(Poll, Repeats)> where 1 <= it.size <= 8
+type Interval = Int where 1 <= it <= 60
+type QuietSeconds = Int where 0 <= it <= 150
+
+test "a window closes at the first poll that ends `quiet_for` of quiet ones, or else at the deadline" (
+  script: Script,
+  interval: Interval,
+  quiet_seconds: QuietSeconds,
+) {
+  polls = script.flat_map(((poll, repeats)) => List.filled(repeats, poll))
+  poll_every = 1s * interval
+  quiet_for = 1s * quiet_seconds
+
+  // A poll is quiet if it and the one before it were both answered, and it found little enough.
+  is_quiet = List.filled_by(
+    polls.size,
+    at => at > 0 and polls[at - 1] != :failed and polls[at] is :idle | :just_below,
+  )
+
+  // This is the fewest quiet polls that will do.
+  needed = max(1, quiet_seconds.ceil_div(interval))
+  closing = List
+    .filled_by(polls.size, at => at)
+    .find_where(at => is_quiet[..=at].last_items(needed).count(each => each) == needed)
+
+  var bytes = 100
+  for poll in polls[..if closing is some(last) { last + 1 } else { polls.size }] {
+    bytes += match poll {
+      :idle | :failed => 0
+      :just_below => 125_000 * interval - 1
+      :at_threshold => 125_000 * interval
+      :cleared => -1
+    }
+
+    Routers.counters.answer_next(if poll is :failed { :failed("busy") } else { counted(bytes) })
+  }
+
+  length = poll_every * polls.size
+  wanted = Plan { ..plan_on("a"), deadline: Clock.now() + length, poll_every, quiet_for }
+  expect run(wanted) == match closing {
+    some(last) => ("closed once traffic had drained", poll_every * last)
+    none => ("closed at the deadline", length)
+  }
+}
