@@ -4,13 +4,12 @@
 - **Does the deadline close sessions that were never tagged?** SPEC.md's "only after tagging succeeded and traffic fell below the threshold, or after the deadline" can be read either way. We take the safer one: the deadline only stands in for the traffic falling. If tagging fails, nothing is closed.
 - **Are all of the router's routes tagged?** We tag only those that it announces over the sessions to shed. Tagging the rest would drain uplinks that the plan is relying on.
 - **Must windows survive a restart?** We take "stored" to mean in memory. A tool that's killed forgets its windows, and leaves their tags on the routers. A new planner can't see those tags, so it may take a tagged uplink for a spare.
-- **Should one quiet poll be enough to close?** It is now. If a router refreshes its counters every minute, the default `poll_every` of 30 seconds can close a fully loaded link as drained. The alternatives are a `poll_every` with no default, or several quiet polls in a row.
 - **Is planning too cautious at the plan's own sites?** While a window has one of a site's two uplinks tagged, the other can't be planned, even for next week. And of three uplinks, the third can't be planned across two windows that take the others in turn. The alternative is to accept those, and leave them to the check at the start.
 
 ## Rules that must always hold
 1. No window tags or closes a site's last working uplink, alone or together with other windows.
 2. A plan that would strand a site is refused, and the refusal names the site and its last uplink.
-3. Sessions are closed only after their routes were tagged, and then only once traffic fell below the threshold or the deadline passed.
+3. Sessions are closed only after their routes were tagged. Before the deadline, they close only after traffic was measured below the threshold for all of `quiet_for`.
 4. Each of a window's steps runs at most once, and none runs before the window's start.
 5. Canceling a window untags the routes that it tagged, and no others. If that can't be confirmed, the engineer is told.
 6. A window reports `:closed` only if its router confirmed the close.
@@ -27,8 +26,9 @@
 - A plan has to name a router in the network, and sessions spelled as that router lists them. They needn't be uplinks, or be up.
 - If the caller's task is canceled or runs out of time during the check, `plan` fails with `:check_interrupted` and stores nothing. A silent router makes that check take 30 seconds, so allow it longer.
 - A start in the past means now. A window that can't start before its deadline is called off.
-- The load is the sessions' total between two polls in a row, and must be strictly below the threshold, so a threshold of 0 waits for the deadline. A counter that's unreadable, missing or has gone backward gives no load. Poll less often than the router refreshes its counters, or a busy link will look idle.
-- The start and the deadline go by the date, and a change to the clock is noticed within a minute. The time between polls is real time, which setting the clock doesn't shorten.
+- The load is the sessions' total between two polls in a row, and must be strictly below the threshold, so a threshold of 0 waits for the deadline. A counter that's unreadable, missing or has gone backward gives no load.
+- A run of quiet polls spans from the answer to the reading before its first load, to the request for its latest. So after a poll that fails, the count begins at the next one that's answered.
+- The start and the deadline go by the date, and a change to the clock is noticed within a minute. The time between polls and `quiet_for` are real time, which setting the clock doesn't shorten.
 - A tag or a close is never retried, and an untag only by a cancel or a `settle`.
 - If a close fails, the tags stay on until a cancel, and if it gets no answer, until a `settle`. If a tag gets no answer, an untag is sent.
 - While a command is unanswered, each cancel fails with `StillTagged`, and untags unless the command was a close. A command counts as unanswered unless the provider returned a plain `:done` or `:failed`, so one that was cut off by a stop or a panic does too.

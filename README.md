@@ -1,5 +1,5 @@
 # drain
-A Stet package for taking routers out of service without dropping traffic. At a window's start it tags the routes announced over the chosen BGP sessions with the graceful-shutdown community (65535:0). It then polls the traffic counters until the load falls below a threshold or the deadline passes, closes the sessions, and removes the tag. It refuses any plan that would leave a site without a working uplink, and says which uplink is the last.
+A Stet package for taking routers out of service without dropping traffic. At a window's start it tags the routes announced over the chosen BGP sessions with the graceful-shutdown community (65535:0). It then polls the traffic counters until the load has stayed below a threshold for a while or the deadline passes, closes the sessions, and removes the tag. It refuses any plan that would leave a site without a working uplink, and says which uplink is the last.
 
 ## Use it
 Add the package with `stet add DIR ops/drain`, and write `trusted` at the end of its line in package.stet. It needs that chiefly because its router operations name the hosts that they dial. It reaches the routers only through your provider of `Routers`.
@@ -47,7 +47,12 @@ Call that inside `with drain.Routers = YourRouters {}, drain.Planner = drain.new
 
 `wait`, `cancel` and `settle` fail with `StillTagged` if the routes aren't known to be untagged, or a command got no answer and may still arrive. Its `has_unanswered_command` and its text say which, and the window keeps its sessions meanwhile. If every command was answered, even by failing, a cancel is enough, and is safe to retry. Otherwise no number of cancels or waits will do: an engineer has to check that the router has no commands pending, and then call `settle`. If its own untag gets no answer, that needs another `settle`. Never call it from a retry loop.
 
-Bringing the sessions back after the work is up to you. Set a plan's `poll_every` (30 seconds by default) to longer than the router takes to refresh its counters, or a busy link will look drained. NOTES.md has the finer rules.
+Bringing the sessions back after the work is up to you. NOTES.md has the finer rules.
+
+### When traffic has drained
+The counters are polled every `poll_every` (30 seconds by default). Traffic has drained once one or more polls in a row have each given a load below the threshold, and the intervals that they measured span at least the plan's `quiet_for` (two minutes by default). A poll that gives no load, or one at or above the threshold, starts the count again. With a `quiet_for` of zero one quiet poll is enough, and a negative one is refused. The deadline ends the wait however much of the count is left.
+
+Counters that refresh less often than `quiet_for` can still make a busy link look idle, so set it to longer than your routers take.
 
 ### How old a spare's answer can be
 A plan *touches* a site if it sheds a session that one of the site's uplinks needs. Planning and the start check every site, and the check before the close covers only those that are touched. For the tag and the close, the touched sites' routers are asked last, and their answers wait for no others. They're asked `max_calls` at a time (an argument of `new_planner`, 64 by default), and each has 30 seconds to answer.
@@ -80,7 +85,7 @@ test "north is refused while south is down" {
 - Given a finished survey and the time, a plan is accepted exactly when it has no mistake, its router listed its sessions, no other window has them or is due to at an overlapping time, and every site has such an uplink. At a site that the plan touches, that has to be one that no overlapping window is due to take. The checks at the start and before the close are exact too.
 - When `plan` refuses to strand a site, it names every such site and no other, each with the uplinks that it has left.
 - Tagging only begins on a reading of the clock that's at or after the start, and before the deadline.
-- Sessions are closed only after the router confirmed the tag, and a poll then gave a load below the threshold or came at or after the deadline.
+- Sessions are closed only after the router confirmed the tag, and then either a poll came at or after the deadline, or an unbroken run of polls each gave a load below the threshold and together spanned `quiet_for`.
 - A load is what the plan's counters gained between two polls in a row, over the time between those readings. If either poll failed, or a counter is missing or went backward, there's none.
 - A window reports `:closed` only after the router answered its close with `:done`.
 - No step of a window begins twice, so a window sends at most one tag and one close. Those, the polls and the untag go to the host of the plan's router, and name just the plan's sessions. The tag and the untag both name 65535:0.
@@ -89,14 +94,14 @@ test "north is refused while south is down" {
 - A window keeps its sessions until the router has answered each of its commands, or `settle` has written them off. No other call writes any off, and `settle` only does so once the window has ended and has no work left, and before it sends its own untag.
 
 ## Where the proofs stop
-- They're about what the routers answered, and assume that your provider sends no commands of its own and doesn't call back into the package. They can't see a link that fails after its router answered a survey, a router that's listed under two hosts, a counter that's stale, or a command that the provider carries out wrongly.
+- They're about what the routers answered, and assume that your provider sends no commands of its own and doesn't call back into the package. They can't see a link that fails after its router answered a survey, a router that's listed under two hosts, a counter that stays stale for all of `quiet_for`, or a command that the provider carries out wrongly.
 - A command that got no answer may still arrive. `settle` tells the package that its router is done with such commands, so check that first. After it, a late tag would stay on, a late untag could remove a newer window's tag, and a late close could take an uplink that a newer window relies on.
 - They cover one planner. Two can't see each other's windows, so together they can strand a site.
 
 ## What's only tested
 - That the steps are run, in order and on time, so that a safe plan reaches its end and a cancel sends the untag. That includes when the clock is read, and what happens if it's set or the tool is stopped.
 - That a survey is only given up if its task is stopped, misses no session that's up, and asks `max_calls` routers at a time, and so how old a spare's answer can be.
-- That polls are `poll_every` apart, and that a reading's times span the whole call.
+- That the close comes at the first poll that completes `quiet_for`, that polls are `poll_every` apart, and that a reading's times span the whole call.
 - That the planner is given your network unchanged, and that a network is refused for a repeated host or an unknown router.
 - The reason that's given for any other refusal, or for a window that's called off or fails, and the wording of them all.
 - That no two planners give the same id.

@@ -12,7 +12,7 @@ import ./plans
 import ./schedule { Schedule, Survey }
 import ./window
 import ./stranding
-import ./traffic { Reading, load_between }
+import ./traffic { Reading, measure }
 
 pub type Network = network.Network
 pub type InvalidNetwork = network.InvalidNetwork

@@ -161,7 +161,7 @@ test "a window tags at its start, waits for traffic to drain, and then closes" {
     expect status(id) == Status { stage: :waiting, load: 2_000_000_000, may_be_tagged: true }
     expect Routers.is_tagged("north", "oslo") and Routers.is_up("north", "oslo")
 
-    sleep(2m)
+    sleep(3m + 30s)
     expect status(id)
       == Status { stage: :ended(:closed(:below_threshold)), load: 0, may_be_tagged: false }
   })
@@ -216,8 +216,8 @@ test "a poll that fails isn't bridged by the reading before it" {
     Routers.counters.answer_next(answer)
   }
 
-  expect run(Plan { ..plan_on("north"), sessions: ["oslo"] }) == :closed(:below_threshold)
-  expect Routers.counters.calls.size == 6
+  wanted = Plan { ..plan_on("north"), sessions: ["oslo"], quiet_for: 0s }
+  expect run(wanted) == :closed(:below_threshold) and Routers.counters.calls.size == 6
 }
 
 test "the load is taken since the poll before, and not since the first" {
@@ -226,8 +226,8 @@ test "the load is taken since the poll before, and not since the first" {
     Routers.counters.answer_next(counted(bytes))
   }
 
-  expect run(Plan { ..plan_on("north"), sessions: ["oslo"] }) == :closed(:below_threshold)
-  expect Routers.counters.calls.size == 6
+  wanted = Plan { ..plan_on("north"), sessions: ["oslo"], quiet_for: 0s }
+  expect run(wanted) == :closed(:below_threshold) and Routers.counters.calls.size == 6
 }
 
 type SlowCounters { delay: Duration }
@@ -251,6 +251,27 @@ test "a reading spans the whole of a slow call, since the router may have counte
   }
 
   expect reading is some(slow) and slow.answered - slow.asked >= 20s
+}
+
+test "a slow call only counts toward `quiet_for` if it's between two quiet polls" {
+  sim.set_max_delay(0ms)
+  Routers.set("north", "oslo", FakeSession { load: 0 })
+
+  // Polls are asked 50 seconds apart, so the third is asked 80 seconds after the first's answer.
+  quiet_for = each(80s, 81s)
+  wanted = Plan { ..plan_on("north"), sessions: ["oslo"], quiet_for }
+  outcome = with Routers = SlowCounters { delay: 20s } { run(wanted) }
+  expect outcome == :closed(:below_threshold)
+  expect Routers.counters.calls.size == if quiet_for == 80s { 3 } else { 4 }
+}
+
+test "setting the clock doesn't change how long a link has to be quiet"
+    with Clock = FakeClock.new(), Routers = FakeRouters.new(norway()) {
+  sim.set_max_delay(0ms)
+  Clock.jump_after(2m + 45s, each(10m, -10m))
+  began = Clock.monotonic()
+  expect run(plan_on("north", from: 0s)) == :closed(:below_threshold)
+  expect Clock.monotonic() - began == 4m
 }
 
 test "the close at the deadline doesn't wait for one more reading" {
@@ -300,7 +321,13 @@ test "a clock that's set back doesn't bring two polls so close that a busy link 
     with Clock = FakeClock.new(), Routers = FakeRouters.new(norway()) {
   // The deadline is ten seconds after the second poll, and the clock is set back during those.
   Clock.jump_after(70m + 5s, -5m)
-  wanted = Plan { ..plan_on("north", until: 70m + 10s), sessions: ["oslo"], poll_every: 10m }
+  wanted = Plan {
+    ..plan_on("north", until: 70m + 10s),
+    sessions: ["oslo"],
+    poll_every: 10m,
+    quiet_for: 0s,
+  }
+
   outcome = with Routers = LazyCounters { since: Clock.monotonic() } { run(wanted) }
   expect outcome == :closed(:deadline_passed) and Clock.now() >= wanted.deadline
 }
@@ -406,7 +433,13 @@ test "canceling during the wait untags at once, and frees the uplinks for anothe
 test "a cancel at any instant leaves nothing tagged, and says truly whether it was in time" {
   Routers.set("north", "oslo", FakeSession { load: 0 })
   outcome = runs.scope(() => {
-    id = plan(Plan { ..plan_on("north", from: 5ms), sessions: ["oslo"], poll_every: 5ms })
+    id = plan(Plan {
+      ..plan_on("north", from: 5ms),
+      sessions: ["oslo"],
+      poll_every: 5ms,
+      quiet_for: 0s,
+    })
+
     sleep(1ms * each(0..30))
     cancel(id)
   })
@@ -590,7 +623,7 @@ SlowSurvey is Routers {
 test "a tool that's stopped during a check of the uplinks doesn't blame the network" {
   // The checks begin at the start, and once the traffic has drained.
   id = with Routers = SlowSurvey {} {
-    tasks.limit_waits(each(1h + 10s, 1h + 3m), () => runs.scope(() => plan(plan_on("north"))))
+    tasks.limit_waits(each(1h + 10s, 1h + 4m + 30s), () => runs.scope(() => plan(plan_on("north"))))
   }
 
   expect wait(id) == :interrupted

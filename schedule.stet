@@ -7,6 +7,7 @@ import net { Host }
 import ./network { Network, Router, Session, Site }
 import ./plans { Plan, Refusal }
 import ./stranding { Outlook, Stranding, explains, is_touched, keeps_an_uplink, needs, strandings }
+import ./traffic { Measurement }
 import ./window { CannotSettle, Outcome, Stage, Window, rank }
 
 // No two windows have the same `serial`, even in different planners.
@@ -397,22 +398,23 @@ internal fn Schedule.begin_wait(edit self, id: WindowId) -> Bool {
   @windows[id.index].begin_wait()
 }
 
-internal fn Schedule.poll(edit self, id: WindowId, load: Int?, now: Moment) {
+internal fn Schedule.poll(edit self, id: WindowId, measured: Measurement?, now: Moment) {
   spec before = (old @windows)[id.index]
 
   claim if has_reached(:drained(:below_threshold), old @windows, @windows) {
     before.stage is :waiting
       and @windows[id.index].stage is :drained(_)
-      and ((load is some(bits) and bits < before.plan.threshold) or now >= before.plan.deadline)
+      and (before.is_drained_by(measured) or now >= before.plan.deadline)
   }
 
+  claim if before.stage is :waiting { @windows[id.index].polls == before.polls + [measured] }
   claim if before.stage is :waiting and now >= before.plan.deadline {
     @windows[id.index].stage is :drained(_)
   }
 
   claim changes_only(id, old @windows, @windows)
 
-  @windows[id.index].poll(load, now)
+  @windows[id.index].poll(measured, now)
 }
 
 internal fn Schedule.reject_tag(edit self, id: WindowId, take reason: Text) {

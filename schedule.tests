@@ -1,5 +1,6 @@
 import ./network { Uplink }
 import ./plans { at, plan_for }
+import ./traffic { steady }
 
 fn session_on(router: Str) -> Session { Session { router, neighbor: "oslo" } }
 
@@ -36,7 +37,7 @@ fn Schedule.drain(edit self, id: WindowId) {
   expect @begin_tag(id, survey(), at(10))
   @confirm_tag(id)
   expect @begin_wait(id)
-  @poll(id, 0, at(11))
+  @poll(id, steady(0), at(11))
 }
 
 const north_is_last = "oslo would lose its last working uplink, oslo-north"

@@ -104,7 +104,7 @@ fn await_drain(id: WindowId) {
   }
 
   // A load comes from the last two polls, so one that failed can't be bridged by an older reading.
-  claim before load_between(first, second, neighbors) {
+  claim before measure(first, second, neighbors) {
     polls = read_counters.calls
     polls.size >= 2
       and identical(polls[polls.size - 2].result, some(some(first)))
@@ -112,9 +112,17 @@ fn await_drain(id: WindowId) {
       and are_sessions_of(id, neighbors)
   }
 
-  claim before Planner.poll(polled, load, now) {
+  // Each reading is reported, so a poll that gives no load can't be left out of a quiet run.
+  claim before read_counters(_, _) { read_counters.calls.size <= Planner.poll.calls.size }
+  claim before Planner.poll(_, given, _) {
+    if given is some(found) {
+      last read_counters returned some(reading) and found.until == reading.asked
+    }
+  }
+
+  claim before Planner.poll(polled, given, now) {
     polled == id
-      and (load is none or last load_between returned measured and measured == load)
+      and (given is none or last measure returned found and found == given)
       and last Clock.now returned time
       and time == now
   }
@@ -127,13 +135,13 @@ fn await_drain(id: WindowId) {
 
     // A reading at the deadline would only delay the teardown.
     reading = if Clock.now() < plan.deadline { read_counters(id, plan.sessions) } else { none }
-    load = if earlier is some(first) and reading is some(second) {
-      load_between(first, second, plan.sessions)
+    measured = if earlier is some(first) and reading is some(second) {
+      measure(first, second, plan.sessions)
     } else {
       none
     }
 
-    Planner.poll(id, load, Clock.now())
+    Planner.poll(id, measured, Clock.now())
     if Planner.window(id).stage is not :waiting { return }
     if not pause_until(id, plan.deadline, at_most: plan.poll_every) { return }
     earlier = reading

@@ -3,6 +3,23 @@
 // The counters were read at some time between `asked` and `answered`.
 internal data Reading { asked: MonotonicTime, answered: MonotonicTime, bytes: Map<Text, u64> }
 
+// A load, and the shortest interval that it can have been measured over.
+internal data Measurement { load: Int, from: MonotonicTime, until: MonotonicTime }
+
+internal fn measure(earlier: Reading, later: Reading, neighbors: [Text]) -> Measurement? {
+  claim before load_between(first, second, names) {
+    identical(first, earlier) and identical(second, later) and names == neighbors
+  }
+
+  claim last load_between returned measured and measured == result?.load
+  claim if result is some(found) {
+    found.from == earlier.answered and found.until == later.asked
+  }
+
+  load = try load_between(earlier, later, neighbors)
+  Measurement { load, from: earlier.answered, until: later.asked }
+}
+
 // Returns the neighbors' total load in bits per second, or none if the readings don't show it. A
 // counter that's missing, or was cleared, must never pass for a quiet link.
 internal fn load_between(earlier: Reading, later: Reading, neighbors: [Text]) -> Int? {

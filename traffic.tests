@@ -36,3 +36,9 @@ test "counters that jump by more than any link could carry give no load" {
   expect load([("a", 0), ("b", 0)], [("a", most), ("b", most)], 1s) is none
   expect load([("a", most - 125), ("b", most)], [("a", most), ("b", most)], 1s) == 1000
 }
+
+// A load that was measured over `time`, from now.
+pub fn steady(bits: Int, time: Duration = 2m) -> Measurement {
+  from = Clock.monotonic()
+  Measurement { load: bits, from, until: from + time }
+}

@@ -1,6 +1,7 @@
 // One maintenance window, and the order that its steps have to keep. A step asks its `begin_`
 // method before it touches a router, and does nothing if the answer is false.
 import ./plans { Plan, Refusal }
+import ./traffic { Measurement }
 
 // Why the wait ended.
 pub type Drained = below_threshold | deadline_passed
@@ -64,6 +65,10 @@ internal type Window {
   internal readonly plan: Plan,
   internal readonly stage: Stage = :planned,
   internal readonly load: Int? = none,  // The latest that was measured.
+  // When the current run of polls below the threshold began to measure.
+  internal readonly quiet_since: MonotonicTime? = none,
+  // What each poll of the wait gave.
+  internal readonly polls: ProofOnly<List<Measurement?>> = proof_only([]),
   // While this is true, the window's sessions are reserved, and no other window relies on them.
   internal readonly may_be_tagged: Bool = false,
   // A tag or a close was sent, and may still be on its way or half done.
@@ -101,6 +106,17 @@ internal type Window {
   claim every method except [poll] {
     if @stage is :drained(_) { old @stage is :drained(_) }
   }
+
+  // Traffic is only said to have drained if it was measured below the threshold for long enough.
+  claim if @stage is :drained(:below_threshold)
+      | :closing(:below_threshold)
+      | :ended(:closed(:below_threshold)) {
+        @quiet_since is some(since)
+          and @polls.last() is some(some(latest))
+          and latest.until - since >= @plan.quiet_for
+      }
+  claim if @quiet_since is some(since) { is_quiet_since(since, @polls, @plan.threshold) }
+  claim every method except [poll] { @polls == old @polls and @quiet_since == old @quiet_since }
 
   // The sessions are only taken to be closed once the router has said so.
   claim every method except [confirm_close] {
@@ -143,6 +159,16 @@ internal type Window {
   // Whoever waits for its work to be over finds an outcome.
   claim @is_busy or @stage is :ended(_)
 
+// One poll began to measure at `since`, and it and all that followed gave a load below the
+// threshold.
+spec fn is_quiet_since(since: MonotonicTime, polls: [Measurement?], threshold: Int) -> Bool {
+  any first, poll in polls {
+    poll is some(opening) and opening.from == since and every index in first..polls.size {
+      polls[index] is some(found) and found.load < threshold
+    }
+  }
+}
+
 internal fn Window.new(take plan: Plan) -> Window {
   claim result.plan == plan and result.stage is :planned and result.released_at is none
 
@@ -183,24 +209,37 @@ internal fn Window.begin_wait(edit self) -> Bool {
 }
 
 // Takes the result of one poll, which is none if the load couldn't be measured.
-internal fn Window.poll(edit self, load: Int?, now: Moment) {
+internal fn Window.poll(edit self, measured: Measurement?, now: Moment) {
+  claim if old @stage is :waiting { @polls == old @polls + [measured] }
   claim if old @stage is :waiting {
-    (@stage is :drained(_))
-      == ((load is some(bits) and bits < @plan.threshold) or now >= @plan.deadline)
+    (@stage is :drained(_)) == ((old self).is_drained_by(measured) or now >= @plan.deadline)
   }
 
-  // Traffic is only said to have drained if it was measured.
   claim if old @stage is :waiting {
-    (@stage is :drained(:below_threshold)) == (load is some(bits) and bits < @plan.threshold)
+    (@stage is :drained(:below_threshold)) == (old self).is_drained_by(measured)
   }
 
   if @stage is not :waiting { return }
-  if load is not none { @load = load }
-  if load is some(bits) and bits < @plan.threshold {
-    @stage = :drained(:below_threshold)
-  } else if now >= @plan.deadline {
-    @stage = :drained(:deadline_passed)
+  @polls = proof_only(@polls + [measured])
+  if measured is some(found) { @load = found.load }
+  if measured is some(found) and found.load < @plan.threshold {
+    since = @quiet_since else found.from
+    @quiet_since = since
+    if found.until - since >= @plan.quiet_for {
+      @stage = :drained(:below_threshold)
+      return
+    }
+  } else {
+    @quiet_since = none
   }
+
+  if now >= @plan.deadline { @stage = :drained(:deadline_passed) }
+}
+
+internal spec fn Window.is_drained_by(self, measured: Measurement?) -> Bool {
+  measured is some(found)
+    and found.load < @plan.threshold
+    and found.until - (@quiet_since else found.from) >= @plan.quiet_for
 }
 
 internal fn Window.begin_teardown(edit self) -> Bool {

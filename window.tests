@@ -1,4 +1,5 @@
 import ./plans { at, plan_for }
+import ./traffic { steady }
 
 fn waiting_window() -> Window {
   var window = Window.new(plan_for("north", 10, 20))
@@ -19,21 +20,21 @@ test "the deadline doesn't stand in for tagging" {
   var window = Window.new(plan_for("north", 10, 20))
   expect window.begin_tag(at(10))
   expect not window.begin_wait()
-  window.poll(0, at(99))
+  window.poll(steady(0), at(99))
   expect not window.begin_teardown()
 }
 
 test "a load at the threshold, or an unknown one, isn't drained" {
   var window = waiting_window()
-  window.poll(1000, at(19))
+  window.poll(steady(1000), at(19))
   window.poll(none, at(19))
   expect not window.begin_wait() and not window.begin_teardown()
   expect window.load == 1000
 }
 
-test "a load below the threshold allows one teardown" {
+test "a load that has stayed below the threshold allows one teardown" {
   var window = waiting_window()
-  window.poll(999, at(11))
+  window.poll(steady(999), at(11))
   expect window.begin_teardown()
   expect not window.begin_teardown()
   window.confirm_close()
@@ -42,14 +43,14 @@ test "a load below the threshold allows one teardown" {
 
 test "the deadline ends the wait, whatever the load" {
   var window = waiting_window()
-  window.poll(each(none, some(5000)), at(20))
+  window.poll(each(none, some(steady(5000)), some(steady(0, 119s))), at(20))
   expect window.stage == :drained(:deadline_passed)
 }
 
 test "a window that has ended begins nothing, and keeps its outcome" {
   var window = waiting_window()
   window.end(:canceled)
-  window.poll(0, at(20))
+  window.poll(steady(0), at(20))
   expect not window.begin_teardown()
   window.end(:interrupted)
   expect window.stage == :ended(:canceled)
@@ -75,7 +76,7 @@ test "a tag that got no answer is untagged, but keeps its sessions" {
 
 test "a close that's in doubt leaves the tags on" {
   var window = waiting_window()
-  window.poll(0, at(11))
+  window.poll(steady(0), at(11))
   expect window.begin_teardown()
   window.end(:close_failed("no answer"))
   expect window.may_be_tagged and not window.should_untag()

@@ -53,6 +53,7 @@ fn plan_on(router: Str) -> Plan {
     deadline: start + 10s,
     threshold: 1_000_000,
     poll_every: 250ms,
+    quiet_for: 500ms,
   }
 }
 

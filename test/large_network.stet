@@ -62,6 +62,7 @@ fn main() -> u8 {
     deadline: start + 10m,
     threshold: 1,
     poll_every: 100ms,
+    quiet_for: 200ms,
   })
 
   closed = with Routers = QuietRouters { sessions },

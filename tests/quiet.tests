@@ -3,7 +3,8 @@ import drain { FakeRouters, Plan, Planner, Routers }
 import net { Host }
 import runs
 import sim
-import ./europe { network, plan_on }
+import tasks
+import ./europe { network, plan_on, sleep }
 
 with Routers = FakeRouters.new(network()), Planner = drain.new_planner(network())
 
@@ -13,6 +14,41 @@ fn run(take wanted: Plan) -> (Text, Duration) {
   start = Clock.now()
   outcome = runs.scope(() => drain.wait(drain.plan(wanted)))
   ("{outcome}", Clock.now() - start)
+}
+
+const drained = "closed once traffic had drained"
+
+test "a link that goes quiet two minutes after the tag is closed once `quiet_for` has been measured" {
+  expect run(plan_on("a")) == (drained, 4m)
+}
+
+test "with a `quiet_for` of zero, one quiet poll is enough" {
+  expect run(Plan { ..plan_on("a"), quiet_for: 0s }) == (drained, 2m + 30s)
+}
+
+test "one poll is enough if it measured all of `quiet_for`" {
+  expect run(Plan { ..plan_on("a"), poll_every: 5m }) == (drained, 10m)
+}
+
+test "a negative `quiet_for` is refused" {
+  expect run(Plan { ..plan_on("a"), quiet_for: -1s }) fails :negative_quiet_time
+}
+
+test "a poll that fails starts the count again" {
+  (ending, _) = tasks.all(
+    () => run(plan_on("a")),
+    () => {
+      sleep(3m - 1s)
+      Routers.counters.answer_next(:failed("busy"))
+    },
+  )
+
+  expect ending == (drained, 5m + 30s)
+}
+
+test "the deadline ends the wait, however much of the count is left" {
+  wanted = Plan { ..plan_on("a"), deadline: Clock.now() + 200s, quiet_for: each(2m, forever) }
+  expect run(wanted) == ("closed at the deadline", 200s)
 }
 
 fn counted(bytes: Int) -> Routers.counters { :counted(Map.of_pairs([("oslo", u64(bytes))])) }
@@ -77,7 +113,7 @@ test "a window closes at the first poll that ends `quiet_for` of quiet ones, or 
   length = poll_every * polls.size
   wanted = Plan { ..plan_on("a"), deadline: Clock.now() + length, poll_every, quiet_for }
   expect run(wanted) == match closing {
-    some(last) => ("closed once traffic had drained", poll_every * last)
+    some(last) => (drained, poll_every * last)
     none => ("closed at the deadline", length)
   }
 }

@@ -61,7 +61,7 @@ test "the close doesn't wait for routers that the touched sites don't use" {
   // The check at the start takes 100 seconds.
   wanted = plan_on("a", from: 5m)
   expect run(wanted) == "closed once traffic had drained"
-  expect Clock.now() == wanted.start + 100s + 150s
+  expect Clock.now() == wanted.start + 100s + 4m
 }
 
 test "an outage at another site calls off a start, but not a close" {
