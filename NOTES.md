@@ -1,10 +1,7 @@
 # Notes
 
 ## Open questions
-- **Does the deadline close sessions that were never tagged?** SPEC.md's "only after tagging succeeded and traffic fell below the threshold, or after the deadline" can be read either way. We take the safer one: the deadline only stands in for the traffic falling. If tagging fails, nothing is closed.
-- **Are all of the router's routes tagged?** We tag only those that it announces over the sessions to shed. Tagging the rest would drain uplinks that the plan is relying on.
-- **Must windows survive a restart?** We take "stored" to mean in memory. A tool that's killed forgets its windows, and leaves their tags on the routers. A new planner can't see those tags, so it may take a tagged uplink for a spare.
-- **Is planning too cautious at the plan's own sites?** While a window has one of a site's two uplinks tagged, the other can't be planned, even for next week. And of three uplinks, the third can't be planned across two windows that take the others in turn. The alternative is to accept those, and leave them to the check at the start.
+None.
 
 ## Rules that must always hold
 1. No window tags or closes a site's last working uplink, alone or together with other windows.
@@ -16,11 +13,14 @@
 7. While a command may still arrive, only the engineer's explicit word frees its window's sessions.
 
 ## Other rules
+- The deadline only stands in for the traffic falling. If tagging fails, nothing is closed.
+- Only the routes that are announced over the sessions to shed are tagged, since tagging the rest would drain uplinks that the plan relies on.
 - The uplinks are checked when a window is planned, at its start, and just before its teardown. If a later check fails, the window is called off and untagged. They aren't checked during the wait, when the tagged routes still work as a fallback.
 - Planning and the start check every site, so one that has no working uplink blocks every plan. To work during such an outage, make a new planner without that site, once the old one's windows have ended. The check before the close covers only the sites that the plan touches.
 - At the start, the routers that the touched sites use are asked after all the others, so the check can take one round of answers longer than it does when planning.
 - An uplink counts as down if a router that it needs doesn't answer within 30 seconds. So does a session that's listed more than once, unless every entry is up.
 - An uplink that's on a started window's sessions is no spare, until that window has untagged. When planning, nor is one that a window with overlapping times will take, if the new plan touches that site. Windows at different times may take a site's uplinks in turn, and the later one is called off if the first uplink isn't back by its start.
+- Planning is cautious. While a window has one of a site's two uplinks tagged, the other can't be planned, even for next week. Of three uplinks, the third can't be planned across two windows that take the others in turn.
 - Windows that overlap can't share a session.
 - A network is refused if two routers have the same DNS name or IP address, in any standard spelling. Names aren't looked up, and 192.0.2.001 counts as a name. So list each router once, or a plan under its second entry would get past the checks.
 - A plan has to name a router in the network, and sessions spelled as that router lists them. They needn't be uplinks, or be up.

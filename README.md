@@ -59,6 +59,14 @@ A plan *touches* a site if it sheds a session that one of the site's uplinks nee
 
 So when a tag or a close is sent, a spare's answer can be up to 30 seconds old for each `max_calls` of those routers, rounded up: 30 seconds for up to 64 of them, and a minute for up to 128. The command can then take 30 seconds more, or longer if it gets no answer. A spare that fails in that time isn't noticed.
 
+### If the tool is killed
+Windows are only kept in memory. A tool that's killed forgets them all, and sends nothing more:
+- Routes that were tagged keep 65535:0. Their sessions stay up and drained, unless they were already closed.
+- Sessions that were closed stay closed, and a command that was on its way may still arrive.
+- Windows that hadn't started never do.
+
+A new planner can't see those tags or commands, so it may take a tagged uplink for a spare. Before you plan again, check that the routers have no commands pending, and remove the tags by hand.
+
 ## Rehearse a window
 Your tests get `FakeRouters`, whose traffic drains two minutes after it's tagged. Time is simulated, so this takes an instant.
 
