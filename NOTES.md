@@ -35,4 +35,4 @@ None.
 - Only a tag, a close or an untag is a command. `settle` on a window that was canceled during a poll or a check waits for that, as a cancel does.
 - A cancel waits for a command or a check of the uplinks that's under way. It can't call back a close, and doesn't reopen sessions.
 - `FakeRouters` accepts any community, but only 65535:0 drains a session or counts as a tag.
-- If the task around the windows is canceled, they end as `:interrupted` and have five seconds to untag. After a panic in the routers' provider, the tags stay on until a cancel. But a panic in one of a shared provider's `edit self` methods ends the whole tool.
+- If the task around the windows is canceled, they end as `:interrupted` and have five seconds to untag. After a panic in the routers' provider, the tags stay on until a cancel or a `settle`. But a panic in one of a shared provider's `edit self` methods ends the whole tool.

@@ -89,8 +89,8 @@ test "north is refused while south is down" {
 
 ## What's proved
 - A plan is accepted and its routes are tagged only if, each time, every site has an uplink that the plan leaves alone, that no other started window has taken, and whose own routers listed it as up in a survey taken for that check. Its sessions are closed only if that holds again for every site that it touches.
-- For the tag and the close, the routers that the touched sites use are asked together, and no other router is asked after them.
-- Given a finished survey and the time, a plan is accepted exactly when it has no mistake, its router listed its sessions, no other window has them or is due to at an overlapping time, and every site has such an uplink. At a site that the plan touches, that has to be one that no overlapping window is due to take. The checks at the start and before the close are exact too.
+- The check for a tag or a close ends by asking the routers that the touched sites use, and no others.
+- Given a finished survey and the time, a plan is accepted exactly when it has no mistake, its router listed its sessions, no other window has them or is due to at an overlapping time, and every site has such an uplink. At a site that the plan touches, that has to be one that no overlapping window is due to take. The checks at the start and before the close are exact too, for the sites that they cover.
 - When `plan` refuses to strand a site, it names every such site and no other, each with the uplinks that it has left.
 - Tagging only begins on a reading of the clock that's at or after the start, and before the deadline.
 - Sessions are closed only after the router confirmed the tag, and then either a poll came at or after the deadline, or an unbroken run of polls each gave a load below the threshold and together spanned `quiet_for`.

@@ -108,13 +108,11 @@ internal type Window {
   }
 
   // Traffic is only said to have drained if it was measured below the threshold for long enough.
-  claim if @stage is :drained(:below_threshold)
-      | :closing(:below_threshold)
-      | :ended(:closed(:below_threshold)) {
-        @quiet_since is some(since)
-          and @polls.last() is some(some(latest))
-          and latest.until - since >= @plan.quiet_for
-      }
+  claim if says_drained(@stage) {
+    @quiet_since is some(since)
+      and @polls.last() is some(some(latest))
+      and latest.until - since >= @plan.quiet_for
+  }
   claim if @quiet_since is some(since) { is_quiet_since(since, @polls, @plan.threshold) }
   claim every method except [poll] { @polls == old @polls and @quiet_since == old @quiet_since }
 
@@ -158,6 +156,12 @@ internal type Window {
 
   // Whoever waits for its work to be over finds an outcome.
   claim @is_busy or @stage is :ended(_)
+
+spec fn says_drained(stage: Stage) -> Bool {
+  stage is :drained(:below_threshold)
+    | :closing(:below_threshold)
+    | :ended(:closed(:below_threshold))
+}
 
 // One poll began to measure at `since`, and it and all that followed gave a load below the
 // threshold.
