@@ -4,13 +4,15 @@
 None.
 
 ## Rules that must always hold
-1. No window tags or closes a site's last working uplink, alone or together with other windows.
+1. No window or restore tags or closes a site's last working uplink, alone or together with others.
 2. A plan that would strand a site is refused, and the refusal names the site and its last uplink.
 3. Sessions are closed only after their routes were tagged. Before the deadline, they close only after traffic was measured below the threshold for all of `quiet_for`.
-4. Each of a window's steps runs at most once, and none runs before the window's start.
+4. Each step of a window's drain runs at most once, and none runs before the window's start. Each restore sends at most one tag and one open, and no close.
 5. Canceling a window untags the routes that it tagged, and no others. If that can't be confirmed, the engineer is told.
-6. A window reports `:closed` only if its router confirmed the close.
+6. A window reports `:closed` only if its router confirmed the close, and never once a restore has been accepted.
 7. While a command may still arrive, only the engineer's explicit word frees its window's sessions.
+8. Only `restore` reopens a session, and never one that was down at its window's start, or that a later window still has out for work.
+9. A restore succeeds only after each session that it watches was seen up for all of `stable_for`.
 
 ## Other rules
 - The deadline only stands in for the traffic falling. If tagging fails, nothing is closed.
@@ -19,7 +21,7 @@ None.
 - Planning and the start check every site, so one that has no working uplink blocks every plan. To work during such an outage, make a new planner without that site, once the old one's windows have ended. The check before the close covers only the sites that the plan touches.
 - At the start, the routers that the touched sites use are asked after all the others, so the check can take one round of answers longer than it does when planning.
 - An uplink counts as down if a router that it needs doesn't answer within 30 seconds. So does a session that's listed more than once, unless every entry is up.
-- An uplink that's on a started window's sessions is no spare, until that window has untagged. When planning, nor is one that a window with overlapping times will take, if the new plan touches that site. Windows at different times may take a site's uplinks in turn, and the later one is called off if the first uplink isn't back by its start.
+- An uplink that's on a started window's sessions is no spare, until that window has untagged, and the same goes for the sessions that a restore watches. When planning, nor is one that a window with overlapping times will take, if the new plan touches that site. Windows at different times may take a site's uplinks in turn, and the later one is called off if the first uplink isn't back by its start.
 - Planning is cautious. While a window has one of a site's two uplinks tagged, the other can't be planned, even for next week. Of three uplinks, the third can't be planned across two windows that take the others in turn.
 - Windows that overlap can't share a session.
 - A network is refused if two routers have the same DNS name or IP address, in any standard spelling. Names aren't looked up, and 192.0.2.001 counts as a name. So list each router once, or a plan under its second entry would get past the checks.
@@ -28,11 +30,17 @@ None.
 - A start in the past means now. A window that can't start before its deadline is called off.
 - The load is the sessions' total between two polls in a row, and must be strictly below the threshold, so a threshold of 0 waits for the deadline. A counter that's unreadable, missing or has gone backward gives no load.
 - A run of quiet polls spans from the answer to the reading before its first load, to the request for its latest. So after a poll that fails, the count begins at the next one that's answered.
-- The start and the deadline go by the date, and a change to the clock is noticed within a minute. The time between polls and `quiet_for` are real time, which setting the clock doesn't shorten.
-- A tag or a close is never retried, and an untag only by a cancel or a `settle`.
-- If a close fails, the tags stay on until a cancel, and if it gets no answer, until a `settle`. If a tag gets no answer, an untag is sent.
-- While a command is unanswered, each cancel fails with `StillTagged`, and untags unless the command was a close. A command counts as unanswered unless the provider returned a plain `:done` or `:failed`, so one that was cut off by a stop or a panic does too.
-- Only a tag, a close or an untag is a command. `settle` on a window that was canceled during a poll or a check waits for that, as a cancel does.
-- A cancel waits for a command or a check of the uplinks that's under way. It can't call back a close, and doesn't reopen sessions.
-- `FakeRouters` accepts any community, but only 65535:0 drains a session or counts as a tag.
-- If the task around the windows is canceled, they end as `:interrupted` and have five seconds to untag. After a panic in the routers' provider, the tags stay on until a cancel or a `settle`. But a panic in one of a shared provider's `edit self` methods ends the whole tool.
+- The start and the deadline go by the date, and a change to the clock is noticed within a minute. The time between polls, `quiet_for`, `stable_for` and `give_up_after` are real time, which setting the clock doesn't shorten.
+- A close is never retried, a tag or an open only by another restore, and an untag only by a cancel, a `settle` or a restore.
+- If a close fails, the tags stay on until a cancel or a restore. If a close or an open gets no answer, they stay on until a `settle`. If the drain's tag gets no answer, an untag is sent, but not if a restore's does.
+- While a command is unanswered, each cancel fails with `StillTagged`, and untags unless the command was a close or an open. A command counts as unanswered unless the provider returned a plain `:done` or `:failed`, so one that was cut off by a stop or a panic does too.
+- Only a tag, a close, an open or an untag is a command. `settle` on a window that was canceled during a poll, a listing or a check waits for that, as a cancel does.
+- A cancel waits for a command or a check of the uplinks that's under way. It can't call back a close or an open, and doesn't reopen sessions.
+- A window that's only planned doesn't hold up a restore. It's called off if its start finds its session, or its only spare, still reserved. One window is later than another if it sent its close later, whichever was planned first.
+- `restore` only asks the router if nothing else refuses it. It fails with `:check_interrupted` if the caller's task is stopped meanwhile, and with `:command_under_way` if the window has ended but has yet to untag.
+- `restore` asks again if, while it waited for the answer, a window tagged, closed or gave up sessions of the plan or of a site that the plan touches. Otherwise it could tag a session that has just come up, and that the other window relies on.
+- A session that the router no longer lists isn't reopened, and doesn't count as up. "Left down" names the plan's sessions that weren't up in the restore's latest listing.
+- A run of listings spans from the answer to its first, to the request for its latest. `poll_every` is counted from one's answer to the next one's request, and `give_up_after` from the first request. The last listing can still make the restore succeed.
+- A restore whose sessions were stable has succeeded even if its untag fails. That's reported by `StillTagged`, and calls for a cancel or a `settle`, not another restore.
+- `FakeRouters` accepts any community, but only 65535:0 drains a session or counts as a tag. A session that's opened with the tag on carries only its `residual_load`. A close or a `set` calls off an open that has yet to take effect.
+- If the task around the windows is canceled, they and their restores end as `:interrupted` and have five seconds to untag. After a panic in the routers' provider, the tags stay on until a cancel or a `settle`. But a panic in one of a shared provider's `edit self` methods ends the whole tool.
