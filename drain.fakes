@@ -7,23 +7,38 @@ pub data FakeSession {
   load: Size = 1_000_000_000,  // In bits per second.
   drain_time: Duration = 2m,   // How long after it's tagged its load falls to `residual_load`.
   residual_load: Size = 0,
+  open_time: Duration = 20s,  // How long after it's opened it comes up, which may be `forever`.
 }
 
 type Line {
   session: FakeSession,
   tagged_at: MonotonicTime? = none,
+  opened_at: MonotonicTime? = none,  // It was opened, and has yet to be counted as up.
+  came_up_tagged: Bool = false,      // If so, it has no traffic to drain.
   bytes: u64 = 0,
   counted_at: MonotonicTime? = none,
+}
+
+fn Line.is_up(self) -> Bool {
+  @session.is_up or (@opened_at is some(at) and Clock.monotonic() - at >= @session.open_time)
 }
 
 // Adds the traffic since the last call to the counter.
 fn Line.count(edit self) {
   now = Clock.monotonic()
-  since = @counted_at else now
+  var since = @counted_at else now
   @counted_at = now
+  if @opened_at is some(at) and now - at >= @session.open_time {
+    since = at + @session.open_time
+    @session.is_up = true
+    @opened_at = none
+    @came_up_tagged = @tagged_at is not none
+  }
+
   if not @session.is_up { return }
 
   busy = match @tagged_at {
+    some(_) if @came_up_tagged => 0s
     some(tagged_at) => (tagged_at + @session.drain_time - since).clamp(0s, now - since)
     none => now - since
   }
@@ -61,10 +76,11 @@ pub fn FakeRouters.set(edit self, router: Str, neighbor: Str, session: FakeSessi
   edit line = lines.get_or_insert(neighbor, Line { session })
   line.count()
   line.session = session
+  line.opened_at = none
 }
 
 pub fn FakeRouters.is_up(self, router: Str, neighbor: Str) -> Bool {
-  @line(router, neighbor).session.is_up
+  @line(router, neighbor).is_up()
 }
 
 // Whether the session's routes have the graceful-shutdown community.
@@ -124,7 +140,7 @@ pub FakeRouters is Routers {
   fn neighbors(self, router: Host) -> Routers.neighbors {
     name = @reach(router) else return :failed(failure)
     lines = @lines.get(name) else panic("every router has an entry")
-    :listed(lines.map((neighbor, line) => Neighbor { name: neighbor, is_up: line.session.is_up }))
+    :listed(lines.map((neighbor, line) => Neighbor { name: neighbor, is_up: line.is_up() }))
   }
 
   fn counters(edit self, router: Host, neighbors: [Text]) -> Routers.counters {
@@ -143,14 +159,29 @@ pub FakeRouters is Routers {
 
   fn untag(edit self, router: Host, neighbors: [Text], community: Str) -> Routers.untag {
     is_done = @each_line(router, neighbors, (_, edit line) => {
-      if drains(community) { line.tagged_at = none }
+      if drains(community) {
+        line.tagged_at = none
+        line.came_up_tagged = false
+      }
     })
 
     if is_done { :done } else { :failed(failure) }
   }
 
   fn close(edit self, router: Host, neighbors: [Text]) -> Routers.close {
-    is_done = @each_line(router, neighbors, (_, edit line) => line.session.is_up = false)
+    is_done = @each_line(router, neighbors, (_, edit line) => {
+      line.session.is_up = false
+      line.opened_at = none
+    })
+
+    if is_done { :done } else { :failed(failure) }
+  }
+
+  fn open(edit self, router: Host, neighbors: [Text]) -> Routers.open {
+    is_done = @each_line(router, neighbors, (_, edit line) => {
+      if not line.session.is_up { line.opened_at = line.opened_at else Clock.monotonic() }
+    })
+
     if is_done { :done } else { :failed(failure) }
   }
 }

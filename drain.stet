@@ -74,6 +74,9 @@ pub port Routers {
 
   // Shuts these sessions down.
   close(router: Host, neighbors: [Text]) dials router within 30s -> done | failed(Text)
+
+  // Undoes a close, without waiting for the sessions to come up. It's no error if one is open.
+  open(router: Host, neighbors: [Text]) dials router within 30s -> done | failed(Text)
 }
 
 // Holds the windows. A network should have only one, since two can't see each other's windows.

@@ -60,7 +60,7 @@ shared port Calls = CallCounter { add, peak }
 type SlowListing { delay: Duration }
 
 SlowListing is Routers {
-  forward counters, tag, untag, close
+  forward counters, tag, untag, close, open
 
   fn neighbors(self, router: Host) -> Routers.neighbors {
     Calls.add(1)
@@ -124,6 +124,46 @@ test "another community doesn't drain a fake session, and removing one leaves it
   expect Routers.tag(north.host, ["oslo"], graceful_shutdown) == :done
   expect Routers.untag(north.host, ["oslo"], "65535:666") == :done
   expect Routers.is_tagged("north", "oslo")
+}
+
+test "a fake session comes up 20 seconds after it's opened, or when the test says, or never" {
+  expect FakeSession {}.open_time == 20s
+  open_time = each(20s, 5m, forever)
+  Routers.set("north", "oslo", FakeSession { is_up: false, load: 800, open_time })
+  expect Routers.open(north.host, ["oslo"]) == :done
+  sleep(min(open_time, 24h) - 1s)
+  expect not Routers.is_up("north", "oslo")
+
+  sleep(1s)
+  expect Routers.is_up("north", "oslo") == (open_time != forever)
+  sleep(10s)
+  expect counter("oslo") == if open_time == forever { 0 } else { 10 * 100 }
+}
+
+test "a fake session that's opened with the tag on draws no traffic until it's untagged" {
+  Routers.set("north", "oslo", FakeSession { is_up: false, load: 800 })
+  expect Routers.tag(north.host, ["oslo"], graceful_shutdown) == :done
+  expect Routers.open(north.host, ["oslo"]) == :done
+  sleep(1m)
+  expect Routers.is_up("north", "oslo") and counter("oslo") == 0
+
+  expect Routers.untag(north.host, ["oslo"], graceful_shutdown) == :done
+  sleep(1s)
+  expect counter("oslo") == 100
+}
+
+test "a fake session that's closed or set down after an open stays down" {
+  expect Routers.close(north.host, ["oslo"]) == :done
+  expect Routers.open(north.host, ["oslo"]) == :done
+  sleep(each(10s, 30s))
+  if each(true, false) {
+    expect Routers.close(north.host, ["oslo"]) == :done
+  } else {
+    Routers.set("north", "oslo", FakeSession { is_up: false })
+  }
+
+  sleep(1h)
+  expect not Routers.is_up("north", "oslo")
 }
 
 test "the fake reports a site whose uplinks are all down or tagged" {
@@ -233,7 +273,7 @@ test "the load is taken since the poll before, and not since the first" {
 type SlowCounters { delay: Duration }
 
 SlowCounters is Routers {
-  forward neighbors, tag, untag, close
+  forward neighbors, tag, untag, close, open
 
   fn counters(self, router: Host, neighbors: [Text]) -> Routers.counters {
     _ = tasks.sleep(@delay)
@@ -310,7 +350,7 @@ test "a clock that's set forward between two polls doesn't delay the close until
 type LazyCounters { since: MonotonicTime }
 
 LazyCounters is Routers {
-  forward neighbors, tag, untag, close
+  forward neighbors, tag, untag, close, open
 
   fn counters(self, _router: Host, _neighbors: [Text]) -> Routers.counters {
     counted(u64((Clock.monotonic() - @since).seconds() / 300) * 1_000_000_000)
@@ -510,7 +550,7 @@ test "canceling one of a router's two windows leaves the other's tag on" {
 type SlowCommands {}
 
 SlowCommands is Routers {
-  forward neighbors, counters, untag
+  forward neighbors, counters, untag, open
 
   fn tag(self, router: Host, neighbors: [Text], community: Str) -> Routers.tag {
     _ = tasks.sleep(20s)
@@ -612,7 +652,7 @@ test "a tool that's stopped untags its windows, and closes nothing" {
 type SlowSurvey {}
 
 SlowSurvey is Routers {
-  forward counters, tag, untag, close
+  forward counters, tag, untag, close, open
 
   fn neighbors(self, router: Host) -> Routers.neighbors {
     _ = tasks.sleep(20s)
@@ -634,7 +674,7 @@ test "a tool that's stopped during a check of the uplinks doesn't blame the netw
 type SlowRouter { host: Host }
 
 SlowRouter is Routers {
-  forward counters, tag, untag, close
+  forward counters, tag, untag, close, open
 
   fn neighbors(self, router: Host) -> Routers.neighbors {
     if router == @host { _ = tasks.sleep(20s) }
@@ -698,7 +738,7 @@ test "a window outlives a later plan's refusal, even if that leaves the scope" {
 type BrokenCounters {}
 
 BrokenCounters is Routers {
-  forward neighbors, tag, untag, close
+  forward neighbors, tag, untag, close, open
 
   fn counters(self, _router: Host, _neighbors: [Text]) -> Routers.counters { panic("a bug") }
 }

@@ -38,6 +38,12 @@ PretendRouters is Routers {
     Console.print("{router}: shut down {neighbors.join(", ")}")
     :done
   }
+
+  fn open(edit self, router: Host, neighbors: [Text]) -> Routers.open {
+    @closed.retain(host => host != router)
+    Console.print("{router}: bring up {neighbors.join(", ")}")
+    :done
+  }
 }
 
 fn uplink_on(router: Str) -> Uplink {

@@ -24,12 +24,20 @@ QuietRouters is Routers {
   fn untag(self, _router: Host, _neighbors: [Text], _community: Str) -> Routers.untag { :done }
 
   fn close(edit self, router: Host, neighbors: [Text]) -> Routers.close {
-    edit sessions = @sessions.get(router) else panic("{router} is in the ring")
-    for edit session in sessions {
-      if neighbors.has(session.name) { session.is_up = false }
-    }
-
+    @set_up(router, neighbors, false)
     :done
+  }
+
+  fn open(edit self, router: Host, neighbors: [Text]) -> Routers.open {
+    @set_up(router, neighbors, true)
+    :done
+  }
+}
+
+fn QuietRouters.set_up(edit self, router: Host, neighbors: [Text], is_up: Bool) {
+  edit sessions = @sessions.get(router) else panic("{router} is in the ring")
+  for edit session in sessions {
+    if neighbors.has(session.name) { session.is_up = is_up }
   }
 }
 

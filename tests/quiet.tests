@@ -57,7 +57,7 @@ fn counted(bytes: Int) -> Routers.counters { :counted(Map.of_pairs([("oslo", u64
 type LazyCounters { since: MonotonicTime }
 
 LazyCounters is Routers {
-  forward neighbors, tag, untag, close
+  forward neighbors, tag, untag, close, open
 
   fn counters(self, _router: Host, _neighbors: [Text]) -> Routers.counters {
     counted((Clock.monotonic() - @since).seconds() / 60 * 7_500_000_000)

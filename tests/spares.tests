@@ -15,7 +15,7 @@ with Routers = FakeRouters.new(network(others: 256)),
 type SlowOthers {}
 
 SlowOthers is Routers {
-  forward counters, tag, untag, close
+  forward counters, tag, untag, close, open
 
   fn neighbors(self, router: Host) -> Routers.neighbors {
     if router.starts_with("other") { _ = tasks.sleep(25s) }
@@ -95,7 +95,7 @@ shared port Calls = Logbook { note, read }
 type Logged { delays: Map<Text, Duration> }
 
 Logged is Routers {
-  forward counters, untag
+  forward counters, untag, open
 
   fn neighbors(self, router: Host) -> Routers.neighbors {
     name = router.cut('.').0

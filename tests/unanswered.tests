@@ -87,7 +87,7 @@ test "an untag that fails needs no `settle`" {
 type SlowRouters {}
 
 SlowRouters is Routers {
-  forward counters, tag, close
+  forward counters, tag, close, open
 
   fn neighbors(self, router: Host) -> Routers.neighbors {
     _ = tasks.sleep(20s)
