@@ -23,6 +23,17 @@ internal data Survey {
   up: Set<Session>,
 }
 
+// Returns those of the plan's sessions that are up, in the plan's order.
+fn Survey.up_among(self, plan: Plan) -> List<Text> {
+  claim every neighbor: Text { result.has(neighbor) == @shows_up(plan, neighbor) }
+
+  plan.sessions.filter(neighbor => @up.has(Session { router: plan.router, neighbor }))
+}
+
+spec fn Survey.shows_up(self, plan: Plan, neighbor: Text) -> Bool {
+  plan.sessions.has(neighbor) and @up.has(Session { router: plan.router, neighbor })
+}
+
 pub port type Schedule {
   network: Network,
   call_limit: Int,
@@ -76,9 +87,7 @@ pub port type Schedule {
 
   // No two windows have a session tagged at once, so neither can remove the other's tag.
   claim every index, window in @windows {
-    every other in @windows[..index] {
-      if window.may_be_tagged and other.may_be_tagged { are_apart(window.plan, other.plan) }
-    }
+    every other in @windows[..index] { are_apart(window, other) }
   }
 
   // A survey that's under way can't rely on a window's sessions, unless it ended without closing.
@@ -94,8 +103,10 @@ pub port type Schedule {
     }
   }
 
-spec fn are_apart(one: Plan, other: Plan) -> Bool {
-  every session: Session { not (one.sheds(session) and other.sheds(session)) }
+spec fn are_apart(one: Window, other: Window) -> Bool {
+  every session: Session {
+    not (one.has_reserved(session) and other.has_reserved(session))
+  }
 }
 
 // Some window has come to `stage` or beyond it, other than by ending.
@@ -186,11 +197,11 @@ fn Schedule.touched_sites(self, plan: Plan) -> List<Site> {
 // A window that closed its sessions and gave them up during the survey still counts, since the
 // survey may have seen them just before they went down.
 spec fn is_held(window: Window, survey_began_at: Int) -> Bool {
-  window.may_be_tagged or (window.released_at is some(at) and at > survey_began_at)
+  if window.released_at is some(at) { at > survey_began_at } else { window.may_be_tagged }
 }
 
 spec fn has_taken(window: Window, session: Session, survey: Survey) -> Bool {
-  window.plan.sheds(session) and is_held(window, survey.began_at)
+  window.has_reserved(session) or (window.plan.sheds(session) and is_held(window, survey.began_at))
 }
 
 // The site has an uplink that's up, that the plan leaves alone, and that no window has taken.
@@ -347,6 +358,12 @@ internal fn Schedule.begin_tag(edit self, id: WindowId, survey: Survey, now: Mom
     before.stage is :planned and @windows[id.index].stage is :tagging
   }
 
+  claim if result {
+    every neighbor: Text {
+      @windows[id.index].was_up.has(neighbor) == survey.shows_up(before.plan, neighbor)
+    }
+  }
+
   claim if result { before.plan.start <= now < before.plan.deadline }
   claim result
     == (before.stage is :planned
@@ -358,7 +375,7 @@ internal fn Schedule.begin_tag(edit self, id: WindowId, survey: Survey, now: Mom
   refusal = @refusal(@windows[id.index].plan, survey, none, now)
   edit window = @windows[id.index]
   if window.stage is :planned and refusal is some(why) { window.end(:refused(why)) }
-  window.begin_tag(now)
+  window.begin_tag(now, survey.up_among(window.plan))
 }
 
 // Checks the uplinks once more, since one may have failed during the wait. The close can only harm
@@ -565,7 +582,7 @@ fn Schedule.taken(self, survey: Survey) -> Set<Session> {
   var sessions = Set<Session>()
   for window in @windows {
     has_just_closed = window.released_at is some(at) and at > survey.began_at
-    if window.may_be_tagged or has_just_closed { sessions.extend(window.plan.shed()) }
+    sessions.extend(if has_just_closed { window.plan.shed() } else { window.reserved_sessions() })
   }
 
   sessions

@@ -77,6 +77,16 @@ test "a window doesn't start if the spare uplink has failed since it was planned
   expect schedule.why_refused(id) == north_is_last
 }
 
+test "a window remembers what was up at its start, and not when it was planned" {
+  var schedule = oslo_schedule()
+  (both, only_south) = (survey(), survey(up: ["south"]))
+  is_up = each(true, false)
+  id = schedule.add(plan_for("north"), if is_up { only_south } else { both }, at(0), 0)
+  expect schedule.begin_tag(id, if is_up { both } else { only_south }, at(10))
+  expect schedule.window(id).was_up.has("oslo") == is_up
+  expect schedule.window(id).reserved == ["oslo"]
+}
+
 test "a window doesn't start while an earlier one still has the spare uplink" {
   var schedule = oslo_schedule()
   first = schedule.add(plan_for("north", 10, 20), survey(), at(0), 0)

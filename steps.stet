@@ -186,17 +186,14 @@ fn tear_down(id: WindowId) {
 // Closed sessions are untagged too, so that they carry traffic when they're brought back.
 fn untag(id: WindowId) {
   claim before Routers.untag(host, neighbors, community) {
-    Planner.note_command(id) called
-      and is_host_of(id, host)
-      and are_sessions_of(id, neighbors)
-      and community == "65535:0"
+    Planner.note_command(id) called and is_host_of(id, host) and community == "65535:0"
   }
 
   claim Routers.untag.calls.size <= 1
 
   // It's sent exactly when an ended window may have tags on, unless they have to outlast a close.
-  claim before Routers.untag(_, _, _) {
-    last Planner.window(id) returned found and is_due_untag(found)
+  claim before Routers.untag(_, neighbors, _) {
+    last Planner.window(id) returned found and is_due_untag(found) and found.reserved == neighbors
   }
 
   claim Routers.untag called or last Planner.window(id) returned found and not is_due_untag(found)
@@ -209,7 +206,7 @@ fn untag(id: WindowId) {
   if not window.should_untag() { return }
 
   Planner.note_command(id)
-  answer = Routers.untag(Planner.host_of(id), window.plan.sessions, graceful_shutdown)
+  answer = Routers.untag(Planner.host_of(id), window.reserved, graceful_shutdown)
   if answer is :done | :failed(_) { Planner.note_answer(id) }
   if answer is :done { Planner.confirm_untag(id) }
 }

@@ -1,5 +1,6 @@
 // One maintenance window, and the order that its steps have to keep. A step asks its `begin_`
 // method before it touches a router, and does nothing if the answer is false.
+import ./network { Session }
 import ./plans { Plan, Refusal }
 import ./traffic { Measurement }
 
@@ -69,8 +70,11 @@ internal type Window {
   internal readonly quiet_since: MonotonicTime? = none,
   // What each poll of the wait gave.
   internal readonly polls: ProofOnly<List<Measurement?>> = proof_only([]),
-  // While this is true, the window's sessions are reserved, and no other window relies on them.
+  // The plan's sessions that were listed as up at the start.
+  internal readonly was_up: List<Text> = [],
   internal readonly may_be_tagged: Bool = false,
+  // The sessions that may have its tag. No other window takes them, or relies on them.
+  internal readonly reserved: List<Text> = [],
   // A tag or a close was sent, and may still be on its way or half done.
   internal readonly is_in_doubt: Bool = false,
   // How many of its commands are under way, or got no answer and haven't been written off.
@@ -90,6 +94,11 @@ internal type Window {
 
   // The sessions stay reserved from before they're tagged until the window has ended.
   claim @stage is :planned | :ended(_) or @may_be_tagged
+
+  // It only reserves its own sessions, and has them all until its first untag is confirmed.
+  claim every neighbor in @reserved { @may_be_tagged and @plan.sessions.has(neighbor) }
+  claim if @may_be_tagged and @released_at is none { @reserved == @plan.sessions }
+  claim every method except [begin_tag] { @was_up == old @was_up }
 
   // An outcome is final.
   claim every method {
@@ -123,7 +132,8 @@ internal type Window {
 
   // The tags are only taken to be off once the router has said so.
   claim every method except [confirm_untag] {
-    if old @may_be_tagged { @may_be_tagged }
+    (if old @may_be_tagged { @may_be_tagged })
+      and every neighbor in old @reserved { @reserved.has(neighbor) }
   }
 
   // A window that never tagged has nothing to untag, and one that has untagged never does again.
@@ -179,13 +189,27 @@ internal fn Window.new(take plan: Plan) -> Window {
   Window { plan }
 }
 
-internal fn Window.begin_tag(edit self, now: Moment) -> Bool {
+internal fn Window.reserved_sessions(self) -> List<Session> {
+  claim every session: Session { result.has(session) == @has_reserved(session) }
+
+  @reserved.map(neighbor => Session { router: @plan.router, neighbor })
+}
+
+internal spec fn Window.has_reserved(self, session: Session) -> Bool {
+  session.router == @plan.router and @reserved.has(session.neighbor)
+}
+
+// `up` is those of the plan's sessions that are listed as up.
+internal fn Window.begin_tag(edit self, now: Moment, take up: List<Text>) -> Bool {
   claim result == (old @stage is :planned and now >= @plan.start)
   claim if result { @stage is :tagging and @may_be_tagged } else { identical(self, old self) }
+  claim if result { @was_up == up and @reserved == @plan.sessions }
 
   if @stage is not :planned or now < @plan.start { return false }
   @stage = :tagging
+  @was_up = up
   @may_be_tagged = true
+  @reserved = @plan.sessions
   @is_in_doubt = true
   true
 }
@@ -311,6 +335,7 @@ internal fn Window.confirm_untag(edit self, release: Int) {
 
   if not @should_untag() or @is_in_doubt or @unanswered != 0 { return }
   @may_be_tagged = false
+  @reserved = []
   if @has_sent_close { @released_at = release }
 }
 

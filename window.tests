@@ -3,7 +3,7 @@ import ./traffic { steady }
 
 fn waiting_window() -> Window {
   var window = Window.new(plan_for("north", 10, 20))
-  expect window.begin_tag(at(10))
+  expect window.begin_tag(at(10), ["oslo"])
   window.confirm_tag()
   expect window.begin_wait()
   window
@@ -11,14 +11,14 @@ fn waiting_window() -> Window {
 
 test "tagging begins once, and not before the start" {
   var window = Window.new(plan_for("north", 10, 20))
-  expect not window.begin_tag(at(9))
-  expect window.begin_tag(at(10))
-  expect not window.begin_tag(at(10))
+  expect not window.begin_tag(at(9), ["oslo"])
+  expect window.begin_tag(at(10), ["oslo"])
+  expect not window.begin_tag(at(10), ["oslo"])
 }
 
 test "the deadline doesn't stand in for tagging" {
   var window = Window.new(plan_for("north", 10, 20))
-  expect window.begin_tag(at(10))
+  expect window.begin_tag(at(10), ["oslo"])
   expect not window.begin_wait()
   window.poll(steady(0), at(99))
   expect not window.begin_teardown()
@@ -60,14 +60,14 @@ test "an ended window keeps its sessions until it has untagged" {
   var window = waiting_window()
   window.confirm_untag(1)
   window.end(:canceled)
-  expect window.may_be_tagged and window.should_untag()
+  expect window.may_be_tagged and window.should_untag() and window.reserved == ["oslo"]
   window.confirm_untag(2)
-  expect not window.may_be_tagged and not window.should_untag()
+  expect not window.may_be_tagged and not window.should_untag() and window.reserved.is_empty()
 }
 
 test "a tag that got no answer is untagged, but keeps its sessions" {
   var window = Window.new(plan_for("north", 10, 20))
-  expect window.begin_tag(at(10))
+  expect window.begin_tag(at(10), ["oslo"])
   window.end(:tag_failed("no answer"))
   expect window.should_untag()
   window.confirm_untag(1)
