@@ -14,6 +14,10 @@ import ./window
 import ./stranding
 import ./traffic { Reading, measure }
 
+pub type RestoreFailure = window.RestoreFailure
+
+pub type RestoreStep = window.RestoreStep
+
 pub type Network = network.Network
 pub type InvalidNetwork = network.InvalidNetwork
 pub type Router = network.Router

@@ -503,7 +503,9 @@ internal fn Schedule.cancel(edit self, id: WindowId) -> Bool {
   spec before = (old @windows)[id.index]
 
   claim changes_only(id, old @windows, @windows)
-  claim before.stage is :closing(_) | :ended(_) or @windows[id.index].stage is :ended(:canceled)
+  claim before.stage is :closing(_) | :ended(_) | :restoring(_)
+    or @windows[id.index].stage is :ended(:canceled)
+  claim if before.stage is :restoring(_) { @windows[id.index].stage is :ended(:restore_canceled) }
   claim @windows[id.index].stage is :closing(_) | :ended(_)
   claim result == (before.may_be_tagged and not before.is_busy)
 

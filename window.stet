@@ -1,7 +1,11 @@
 // One maintenance window, and the order that its steps have to keep. A step asks its `begin_`
 // method before it touches a router, and does nothing if the answer is false.
+
+part restoring
+
 import ./network { Session }
 import ./plans { Plan, Refusal }
+import ./stability { Listing, Watch }
 import ./traffic { Measurement }
 
 // Why the wait ended.
@@ -12,8 +16,11 @@ pub type Outcome =
   | canceled
   | refused(Refusal)  // The network changed after the window was planned.
   | tag_failed(Text)
-  | close_failed(Text)  // Some of the sessions may be closed.
-  | interrupted         // The tool was stopped, or its provider of Routers panicked.
+  | close_failed(Text)    // Some of the sessions may be closed.
+  | interrupted           // The tool was stopped, or its provider of Routers panicked.
+  | restored(List<Text>)  // The plan's sessions that were left down.
+  | restore_canceled
+  | restore_failed(RestoreFailure)
 
 Outcome is Shown {
   fn text(self) -> Text {
@@ -25,6 +32,10 @@ Outcome is Shown {
       :tag_failed(reason) => "tagging failed: {reason}"
       :close_failed(reason) => "closing failed: {reason}"
       :interrupted => "interrupted"
+      :restored([]) => "restored"
+      :restored(down) => "restored, but left {down.join(" and ")} down"
+      :restore_canceled => "restore canceled"
+      :restore_failed(why) => "restore failed: {why}"
     }
   }
 }
@@ -49,7 +60,9 @@ pub type Stage =
   | drained(Drained)
   | closing(Drained)
   | ended(Outcome)
+  | restoring(RestoreStep)  // An ended window comes here for each restore, and then ends again.
 
+// How far the drain has come.
 internal spec fn rank(stage: Stage) -> Int {
   match stage {
     :planned => 0
@@ -58,7 +71,7 @@ internal spec fn rank(stage: Stage) -> Int {
     :waiting => 3
     :drained(_) => 4
     :closing(_) => 5
-    :ended(_) => 6
+    :ended(_) | :restoring(_) => 6
   }
 }
 
@@ -75,19 +88,22 @@ internal type Window {
   internal readonly may_be_tagged: Bool = false,
   // The sessions that may have its tag. No other window takes them, or relies on them.
   internal readonly reserved: List<Text> = [],
-  // A tag or a close was sent, and may still be on its way or half done.
+  // The drain's tag, its close or an open was sent, and may still be on its way or half done.
   internal readonly is_in_doubt: Bool = false,
   // How many of its commands are under way, or got no answer and haven't been written off.
   internal readonly unanswered: Int = 0,
-  // When it gave up sessions that it may have closed, as a count of the schedule's releases.
+  // When it first gave up sessions that it may have closed, as a count of the schedule's releases.
   internal readonly released_at: Int? = none,
   internal readonly has_sent_close: Bool = false,
   // It has work left. An ended window has some until it has tried to untag.
   internal readonly is_busy: Bool = true,
-  // How many times a cancel has given it more work.
+  // How many times a cancel or a restore has given it more work.
   internal readonly round: Int = 0,
+  // These belong to its latest restore. There's no watch until one has been accepted.
+  internal readonly to_reopen: List<Text> = [],
+  internal readonly watch: Watch? = none,
 }
-  // No stage comes twice, and so no step begins twice.
+  // No stage of the drain comes twice, and so none of its steps begins twice.
   claim every method {
     rank(@stage) >= rank(old @stage) and identical(@plan, old @plan)
   }
@@ -98,10 +114,11 @@ internal type Window {
   // It only reserves its own sessions, and has them all until its first untag is confirmed.
   claim every neighbor in @reserved { @may_be_tagged and @plan.sessions.has(neighbor) }
   claim if @may_be_tagged and @released_at is none { @reserved == @plan.sessions }
+  claim every neighbor in @was_up { @plan.sessions.has(neighbor) }
   claim every method except [begin_tag] { @was_up == old @was_up }
 
-  // An outcome is final.
-  claim every method {
+  // An outcome is final, until a restore is accepted.
+  claim every method except [begin_restore] {
     if old @stage is :ended(_) { identical(@stage, old @stage) }
   }
 
@@ -136,17 +153,27 @@ internal type Window {
       and every neighbor in old @reserved { @reserved.has(neighbor) }
   }
 
-  // A window that never tagged has nothing to untag, and one that has untagged never does again.
+  // A window that never tagged has nothing to untag, and one that has untagged only does again for
+  // a restore.
   claim @stage is not :planned or not @may_be_tagged
-  claim every method except [begin_tag] {
-    if @may_be_tagged { old @may_be_tagged }
+  claim every method except [begin_tag, begin_restore] {
+    (if @may_be_tagged { old @may_be_tagged })
+      and every neighbor in @reserved { (old @reserved).has(neighbor) }
   }
 
-  // A command is in doubt until its router confirms it, or an ended window is canceled.
+  // A command is in doubt until its router confirms it, or an ended window is canceled or restored.
   claim every method {
     if @stage is :tagging | :closing(_) and rank(@stage) > rank(old @stage) { @is_in_doubt }
   }
-  claim every method except [confirm_tag, reject_tag, confirm_close, cancel] {
+  claim every method except [
+    confirm_tag,
+    reject_tag,
+    confirm_close,
+    confirm_open,
+    reject_open,
+    cancel,
+    begin_restore,
+  ] {
     if old @is_in_doubt { @is_in_doubt }
   }
 
@@ -166,6 +193,38 @@ internal type Window {
 
   // Whoever waits for its work to be over finds an outcome.
   claim @is_busy or @stage is :ended(_)
+
+  // Once a restore has been accepted, the window never again says that work can begin.
+  claim if @watch is not none { rank(@stage) == 6 and @stage is not :ended(:closed(_)) }
+  claim if @stage is :restoring(_) { @watch is not none and @has_sent_close }
+  claim every method except [begin_restore] {
+    @watch?.sessions == (old @watch)?.sessions
+      and @watch?.stable_for == (old @watch)?.stable_for
+      and @to_reopen == old @to_reopen
+  }
+
+  // A session that was down at the start is never reopened.
+  claim every neighbor in @to_reopen { @was_up.has(neighbor) }
+
+  // What a restore reopens is watched, and what it watches is reserved.
+  claim if @stage is :restoring(_) and @watch is some(watch) {
+    (every neighbor in @to_reopen { watch.sessions.has(neighbor) })
+      and every neighbor in watch.sessions { @reserved.has(neighbor) }
+  }
+
+  // Only the router's word counts as tagging or opening.
+  claim every method except [confirm_retag] {
+    if @stage is :restoring(:tagged) { old @stage is :restoring(:tagged) }
+  }
+  claim every method except [confirm_open, begin_restore] {
+    if @stage is :restoring(:watching) { old @stage is :restoring(:watching) }
+  }
+
+  // A restore only succeeds once each session that it watches has stayed up.
+  claim if @stage is :ended(:restored(_)) {
+    @watch is some(watch) and every neighbor in watch.sessions { watch.is_stable(neighbor) }
+  }
+  claim every method except [begin_restore, note_listing] { identical(@watch, old @watch) }
 
 spec fn says_drained(stage: Stage) -> Bool {
   stage is :drained(:below_threshold)
@@ -300,14 +359,14 @@ internal fn Window.confirm_close(edit self) {
 
 // Ends the window early, unless it has ended already.
 internal fn Window.end(edit self, take outcome: Outcome) {
-  proved require outcome is not :closed(_)
+  proved require outcome is not :closed(_) | :restored(_)
   claim @stage is :ended(_)
 
   if @stage is not :ended(_) { @stage = :ended(outcome) }
 }
 
-// If a close is in doubt the tags stay on, or traffic could return to a session that then goes
-// down.
+// If a close or an open is in doubt the tags stay on, or traffic could return to a session that
+// then goes down, or has only just come up.
 internal fn Window.should_untag(self) -> Bool {
   @stage is :ended(_) and @may_be_tagged and not (@has_sent_close and @is_in_doubt)
 }
@@ -331,18 +390,23 @@ internal fn Window.confirm_untag(edit self, release: Int) {
 
   claim @may_be_tagged == (old @may_be_tagged and not is_released)
   claim @released_at
-    == if is_released and @has_sent_close { some(release) } else { old @released_at }
+    == if is_released and @has_sent_close {
+      some(old @released_at else release)
+    } else {
+      old @released_at
+    }
 
   if not @should_untag() or @is_in_doubt or @unanswered != 0 { return }
   @may_be_tagged = false
   @reserved = []
-  if @has_sent_close { @released_at = release }
+  if @has_sent_close { @released_at = @released_at else release }
 }
 
 // Returns true if the window's own work is over, so that the caller has to untag and then finish
 // it.
 internal fn Window.cancel(edit self) -> Bool {
-  claim old @stage is :closing(_) | :ended(_) or @stage is :ended(:canceled)
+  claim old @stage is :closing(_) | :ended(_) | :restoring(_) or @stage is :ended(:canceled)
+  claim if old @stage is :restoring(_) { @stage is :ended(:restore_canceled) }
 
   // Exactly one task untags: the window's own while it has work left, and otherwise the caller's.
   claim result == (@may_be_tagged and not old @is_busy)
@@ -351,7 +415,7 @@ internal fn Window.cancel(edit self) -> Bool {
 
   // A close can't be called back.
   if @stage is :closing(_) { return false }
-  @end(:canceled)
+  @end(if @stage is :restoring(_) { :restore_canceled } else { :canceled })
   if @is_busy or not @may_be_tagged { return false }
 
   // The router has finished with every command, so an untag can't be overtaken.

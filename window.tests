@@ -106,17 +106,76 @@ test "finishing its own work again doesn't finish the untag that a cancel has be
   expect not window.is_busy
 }
 
+fn names(neighbors: [Str]) -> Set<Text> { Set.of(neighbors.map(neighbor => copy neighbor)) }
+
+// It has closed three sessions, of which lima's was down at the start.
+fn closed_window(is_untagged: Bool = true) -> Window {
+  var window = Window.new(Plan { ..plan_for("north"), sessions: ["oslo", "lima", "kiev"] })
+  expect window.begin_tag(at(10), ["oslo", "kiev"])
+  window.confirm_tag()
+  expect window.begin_wait()
+  window.poll(steady(0), at(11))
+  expect window.begin_teardown()
+  window.confirm_close()
+  if is_untagged { window.confirm_untag(1) }
+  window.finish(0)
+  window
+}
+
+test "a restore reopens what the window took down, and also watches what may still be tagged" {
+  is_untagged = each(true, false)
+  var window = closed_window(is_untagged)
+  window.begin_restore(names(["kiev"]), names(["oslo", "lima"]), 2m)
+  expect window.to_reopen == ["oslo"]
+  if is_untagged {
+    expect window.watch?.sessions == ["oslo"] and window.reserved == ["oslo"]
+  } else {
+    expect window.watch?.sessions == ["oslo", "kiev"] and window.reserved == window.plan.sessions
+  }
+}
+
+test "a restore opens once and only after its tag, and watches only after its open" {
+  var window = closed_window()
+  window.begin_restore(names([]), names(["oslo", "lima", "kiev"]), 0s)
+  now = Clock.monotonic()
+  both_up = Listing { asked: now, answered: now, up: names(["oslo", "kiev"]) }
+  expect not window.begin_open() and window.restore_refusal() == :being_restored
+  window.confirm_retag()
+  expect window.begin_open() and not window.begin_open()
+  window.note_listing(both_up, false)
+  expect window.stage == :restoring(:opening)
+
+  window.confirm_open()
+  window.note_listing(both_up, false)
+  expect window.stage == :ended(:restored(["lima"])) and window.should_untag()
+  expect window.restore_refusal() == :already_restored
+}
+
+test "an open that's in doubt leaves the tags on, even after a cancel" {
+  var window = closed_window()
+  window.begin_restore(names([]), names(["oslo"]), 2m)
+  window.confirm_retag()
+  expect window.begin_open() and not window.cancel()
+  expect window.stage == :ended(:restore_canceled) and not window.should_untag()
+  if each(true, false) { window.confirm_open() } else { window.reject_open("locked") }
+  expect window.stage == :ended(:restore_canceled) and window.should_untag()
+}
+
 test "each way for a window to end is explained" {
   outcomes: List<Outcome> = [
     :closed(:deadline_passed),
     :refused(:deadline_passed),
     :tag_failed("locked"),
     :interrupted,
+    :restored(["lima", "kiev"]),
+    :restore_failed(:unstable(["oslo", "kiev"])),
   ]
   expect outcomes.map(outcome => "{outcome}") == [
     "closed at the deadline",
     "called off: the deadline has passed",
     "tagging failed: locked",
     "interrupted",
+    "restored, but left lima and kiev down",
+    "restore failed: oslo and kiev didn't stay up",
   ]
 }

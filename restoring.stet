@@ -1,0 +1,155 @@
+// How an ended window brings its sessions back: it tags them, opens them, and watches them until
+// they're stable.
+part of window
+
+pub type RestoreStep = tagging | tagged | opening | watching
+
+pub type RestoreFailure =
+  | tag_failed(Text)
+  | open_failed(Text)     // Some of the sessions may be open.
+  | unstable(List<Text>)  // Time ran out for these sessions.
+
+RestoreFailure is Shown {
+  fn text(self) -> Text {
+    match self {
+      :tag_failed(reason) | :open_failed(reason) => reason
+      :unstable(sessions) => "{sessions.join(" and ")} didn't stay up"
+    }
+  }
+}
+
+// Why `restore` changed nothing.
+pub type CannotRestore =
+  | not_ended
+  | never_closed
+  | being_restored
+  | already_restored
+  | command_under_way
+  | command_unanswered
+
+CannotRestore is Shown {
+  fn text(self) -> Text {
+    match self {
+      :not_ended => "the window hasn't ended"
+      :never_closed => "the window never sent a close"
+      :being_restored => "the window is being restored"
+      :already_restored => "the window has been restored"
+      :command_under_way => "one of the window's commands is under way"
+      :command_unanswered => "a command is unanswered, so check the router and settle the window"
+    }
+  }
+}
+
+// Returns what keeps the window from being restored, whatever the other windows have done.
+internal fn Window.restore_refusal(self) -> CannotRestore? {
+  claim (result is none) == @is_restorable()
+
+  if @stage is :restoring(_) { return :being_restored }
+  :ended(outcome) = @stage else return :not_ended
+  if not @has_sent_close { return :never_closed }
+  if outcome is :restored(_) { return :already_restored }
+  if @is_busy { return :command_under_way }
+  if @unanswered != 0 { return :command_unanswered }
+  none
+}
+
+internal spec fn Window.is_restorable(self) -> Bool {
+  @stage is :ended(outcome)
+    and outcome is not :restored(_)
+    and @has_sent_close
+    and not @is_busy
+    and @unanswered == 0
+}
+
+// Reserves the sessions to watch, and gives the window another round of work. `up` and `down` are
+// what the router now lists.
+internal fn Window.begin_restore(edit self, up: Set<Text>, down: Set<Text>, stable_for: Duration) {
+  proved require @is_restorable()
+  claim every neighbor: Text {
+    @to_reopen.has(neighbor) == (@was_up.has(neighbor) and down.has(neighbor))
+  }
+
+  claim every neighbor: Text {
+    @reserved.has(neighbor) == ((old @reserved).has(neighbor) or @to_reopen.has(neighbor))
+  }
+
+  claim @watch is some(watch)
+    and watch.stable_for == stable_for
+    and watch.listings.is_empty()
+    and every neighbor: Text {
+      watch.sessions.has(neighbor) == (@was_up.has(neighbor) and @reserved.has(neighbor))
+    }
+
+  claim @is_busy and (@stage is :restoring(:tagging)) == not @to_reopen.is_empty()
+
+  @to_reopen = @was_up.filter(neighbor => down.has(neighbor))
+  reserved = Set.of(@reserved + @to_reopen)
+  @reserved = @plan.sessions.filter(neighbor => reserved.has(neighbor))
+  watched = @was_up.filter(neighbor => reserved.has(neighbor))
+  @stage = if not @to_reopen.is_empty() {
+    :restoring(:tagging)
+  } else if not watched.is_empty() {
+    :restoring(:watching)
+  } else {
+    :ended(:restored(left_down(@plan, up)))
+  }
+
+  @watch = Watch.new(watched, stable_for)
+  if not @to_reopen.is_empty() { @may_be_tagged = true }
+  @is_in_doubt = false
+  @is_busy = true
+  @round += 1
+}
+
+fn left_down(plan: Plan, up: Set<Text>) -> List<Text> {
+  plan.sessions.filter(neighbor => not up.has(neighbor))
+}
+
+internal fn Window.confirm_retag(edit self) {
+  if @stage is :restoring(:tagging) { @stage = :restoring(:tagged) }
+}
+
+internal fn Window.begin_open(edit self) -> Bool {
+  claim result == (old @stage is :restoring(:tagged))
+  claim if result {
+    @stage is :restoring(:opening) and @is_in_doubt
+  } else {
+    identical(self, old self)
+  }
+
+  if @stage is not :restoring(:tagged) { return false }
+  @stage = :restoring(:opening)
+  @is_in_doubt = true
+  true
+}
+
+internal fn Window.confirm_open(edit self) {
+  @is_in_doubt = false
+  if @stage is :restoring(:opening) { @stage = :restoring(:watching) }
+}
+
+// The router has finished with the open, and may have applied part of it.
+internal fn Window.reject_open(edit self, take reason: Text) {
+  @is_in_doubt = false
+  @end(:restore_failed(:open_failed(reason)))
+}
+
+// Takes one of the watch's listings. The last one ends the restore, whatever it shows.
+internal fn Window.note_listing(edit self, listing: Listing, is_last: Bool) {
+  claim if old @stage is :restoring(:watching) {
+    old @watch is some(before)
+      and @watch is some(watch)
+      and identical(watch.listings, before.listings + [listing])
+  } else {
+    identical(self, old self)
+  }
+
+  if @stage is not :restoring(:watching) { return }
+  edit watch = @watch else panic("a window that's being restored has a watch")
+  unstable = watch.note(listing)
+  if unstable.is_empty() {
+    @stage = :ended(:restored(left_down(@plan, listing.up)))
+  } else if is_last {
+    @stage = :ended(:restore_failed(:unstable(unstable)))
+  }
+}
