@@ -14,10 +14,6 @@ import ./window
 import ./stranding
 import ./traffic { Reading, measure }
 
-pub type RestoreFailure = window.RestoreFailure
-
-pub type RestoreStep = window.RestoreStep
-
 pub type Network = network.Network
 pub type InvalidNetwork = network.InvalidNetwork
 pub type Router = network.Router
@@ -31,6 +27,9 @@ pub type Stage = window.Stage
 pub type Drained = window.Drained
 pub type Outcome = window.Outcome
 pub type CannotSettle = window.CannotSettle
+pub type RestoreStep = window.RestoreStep
+pub type RestoreFailure = window.RestoreFailure
+pub type CannotRestore = window.CannotRestore
 pub type WindowId = schedule.WindowId
 
 // Each command has one way to a router, so the claims on that function cover every use of it.

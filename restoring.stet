@@ -26,6 +26,9 @@ pub type CannotRestore =
   | already_restored
   | command_under_way
   | command_unanswered
+  | session_reserved(Text)
+  | closed_since(Text)  // A later window still has this session out for work.
+  | router_unreachable(Text)
 
 CannotRestore is Shown {
   fn text(self) -> Text {
@@ -36,6 +39,9 @@ CannotRestore is Shown {
       :already_restored => "the window has been restored"
       :command_under_way => "one of the window's commands is under way"
       :command_unanswered => "a command is unanswered, so check the router and settle the window"
+      :session_reserved(neighbor) => "another window has reserved the session with {neighbor}"
+      :closed_since(neighbor) => "a later window still has the session with {neighbor} out for work"
+      :router_unreachable(name) => "{name} didn't list its sessions"
     }
   }
 }

@@ -8,7 +8,7 @@ import ./network { Network, Router, Session, Site }
 import ./plans { Plan, Refusal }
 import ./stranding { Outlook, Stranding, explains, is_touched, keeps_an_uplink, needs, strandings }
 import ./traffic { Measurement }
-import ./window { CannotSettle, Outcome, Stage, Window, rank }
+import ./window { CannotRestore, CannotSettle, Outcome, Stage, Window, rank }
 
 // No two windows have the same `serial`, even in different planners.
 pub type WindowId { internal index: Size, serial: Int }
@@ -17,7 +17,7 @@ WindowId is Equal
 
 // What the routers said of their sessions. A router that didn't answer has none that are up.
 internal data Survey {
-  began_at: Int,  // The schedule's count of releases, before any router was asked.
+  began_at: Int,  // The schedule's tick, before any router was asked.
   answered: Set<Text>,
   listed: Set<Session>,
   up: Set<Session>,
@@ -30,6 +30,21 @@ fn Survey.up_among(self, plan: Plan) -> List<Text> {
   plan.sessions.filter(neighbor => @up.has(Session { router: plan.router, neighbor }))
 }
 
+// Returns those that are listed, but aren't up.
+fn Survey.down_among(self, plan: Plan) -> List<Text> {
+  claim every neighbor: Text { result.has(neighbor) == @shows_down(plan, neighbor) }
+
+  plan.sessions.filter(neighbor => {
+    session = Session { router: plan.router, neighbor }
+    @listed.has(session) and not @up.has(session)
+  })
+}
+
+spec fn Survey.shows_down(self, plan: Plan, neighbor: Text) -> Bool {
+  session = Session { router: plan.router, neighbor }
+  plan.sessions.has(neighbor) and @listed.has(session) and not @up.has(session)
+}
+
 spec fn Survey.shows_up(self, plan: Plan, neighbor: Text) -> Bool {
   plan.sessions.has(neighbor) and @up.has(Session { router: plan.router, neighbor })
 }
@@ -39,7 +54,7 @@ pub port type Schedule {
   call_limit: Int,
   windows: List<Window> = [],
   ids: List<WindowId> = [],  // The one that was given for each window.
-  releases: Int = 0,
+  ticks: Int = 0,  // Puts the windows' closes and releases in order, and surveys among them.
 }
   claim every method { identical(@network, old @network) }
   claim @ids.size == @windows.size
@@ -85,6 +100,10 @@ pub port type Schedule {
     }
   }
 
+  claim every window in @windows {
+    if window.has_sent_close { window.closed_at <= @ticks }
+  }
+
   // No two windows have a session tagged at once, so neither can remove the other's tag.
   claim every index, window in @windows {
     every other in @windows[..index] { are_apart(window, other) }
@@ -92,10 +111,10 @@ pub port type Schedule {
 
   // A survey that's under way can't rely on a window's sessions, unless it ended without closing.
   claim every method {
-    @releases >= old @releases and every index, before in old @windows {
+    @ticks >= old @ticks and every index, before in old @windows {
       if index < @windows.size and @windows[index].has_sent_close {
         every began_at: Int {
-          if began_at <= old @releases and is_held(before, began_at) {
+          if began_at <= old @ticks and is_held(before, began_at) {
             is_held(@windows[index], began_at)
           }
         }
@@ -131,7 +150,7 @@ internal fn Schedule.new(take network: Network, call_limit: Int) -> Schedule {
 
 internal fn Schedule.routers(self) -> List<Router> { @network.routers }
 internal fn Schedule.max_calls(self) -> Int { @call_limit }
-internal fn Schedule.release_count(self) -> Int { @releases }
+internal fn Schedule.current_tick(self) -> Int { @ticks }
 
 internal fn Schedule.gave(self, id: WindowId) -> Bool {
   claim result == (id.index < @windows.size and @ids[id.index] == id)
@@ -389,16 +408,23 @@ internal fn Schedule.begin_teardown(edit self, id: WindowId, survey: Survey) -> 
     })
 
   claim if result { @windows[id.index].stage is :closing(_) }
+  claim if result {
+    every other in old @windows {
+      if other.has_sent_close { other.closed_at < @windows[id.index].closed_at }
+    }
+  }
+
   claim changes_only(id, old @windows, @windows)
 
   plan = @windows[id.index].plan
   stranded = @stranded_by(plan, @touched_sites(plan), survey, none)
+  @ticks += 1
   edit window = @windows[id.index]
   if window.stage is :drained(_) and not stranded.is_empty() {
     window.end(:refused(:strands(stranded)))
   }
 
-  window.begin_teardown()
+  window.begin_teardown(@ticks)
 }
 
 internal fn Schedule.confirm_tag(edit self, id: WindowId) {
@@ -495,8 +521,8 @@ internal fn Schedule.write_off(edit self, id: WindowId) fails CannotSettle {
 internal fn Schedule.confirm_untag(edit self, id: WindowId) {
   claim changes_only(id, old @windows, @windows)
 
-  @releases += 1
-  @windows[id.index].confirm_untag(@releases)
+  @ticks += 1
+  @windows[id.index].confirm_untag(@ticks)
 }
 
 internal fn Schedule.cancel(edit self, id: WindowId) -> Bool {
@@ -517,6 +543,77 @@ internal fn Schedule.finish(edit self, id: WindowId, round: Int) {
   claim if round == @windows[id.index].round { not @windows[id.index].is_busy }
 
   @windows[id.index].finish(round)
+}
+
+// Returns what keeps the window from being restored, whatever its router lists.
+internal fn Schedule.restore_refusal(self, id: WindowId) -> CannotRestore? {
+  claim (result is none) == @allows_restore(id)
+
+  window = @windows[id.index]
+  if window.restore_refusal() is some(why) { return why }
+  own = Set.of(window.plan.sessions)
+  for index, other in @windows {
+    if index == id.index or other.plan.router != window.plan.router { continue }
+    if other.reserved.first_where(neighbor => own.has(neighbor)) is some(shared) {
+      return :session_reserved(shared)
+    }
+
+    if other.has_sent_close
+        and other.closed_at > window.closed_at
+        and other.watch is none
+        and other.plan.sessions.first_where(neighbor => own.has(neighbor)) is some(shared) {
+      return :closed_since(shared)
+    }
+  }
+
+  none
+}
+
+spec fn Schedule.allows_restore(self, id: WindowId) -> Bool {
+  window = @windows[id.index]
+  window.is_restorable() and every index, other in @windows {
+    index == id.index or every session: Session {
+      if window.plan.sheds(session) {
+        not other.has_reserved(session) and not is_out_for_work(session, other, window)
+      }
+    }
+  }
+}
+
+// The `other` window sent a close for the session after this one did, and has had no restore.
+spec fn is_out_for_work(session: Session, other: Window, window: Window) -> Bool {
+  other.plan.sheds(session)
+    and other.has_sent_close
+    and other.closed_at > window.closed_at
+    and other.watch is none
+}
+
+// The survey only has to cover the plan's router.
+internal fn Schedule.begin_restore(edit self, id: WindowId, survey: Survey, stable_for: Duration)
+    fails CannotRestore {
+  spec before = (old @windows)[id.index]
+
+  claim succeeds == ((old self).allows_restore(id) and survey.answered.has(before.plan.router))
+  claim if fails { identical(self, old self) }
+  claim if succeeds {
+    every neighbor: Text {
+      @windows[id.index].to_reopen.has(neighbor)
+        == (before.was_up.has(neighbor) and survey.shows_down(before.plan, neighbor))
+    }
+  }
+
+  claim if succeeds {
+    @windows[id.index].watch is some(watch) and watch.stable_for == stable_for
+  }
+
+  claim changes_only(id, old @windows, @windows)
+
+  if @restore_refusal(id) is some(why) { fail why }
+  edit window = @windows[id.index]
+  if not survey.answered.has(window.plan.router) { fail :router_unreachable(window.plan.router) }
+  up = Set.of(survey.up_among(window.plan))
+  down = Set.of(survey.down_among(window.plan))
+  window.begin_restore(up, down, stable_for)
 }
 
 // `next` is the plan when it's being added, and none when it's starting.

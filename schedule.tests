@@ -125,12 +125,64 @@ test "a survey isn't believed about sessions that were closed while it was taken
   var schedule = oslo_schedule()
   id = schedule.add(plan_for("north"), survey(), at(0), 0)
   schedule.drain(id)
-  stale = Survey { ..survey(), began_at: schedule.release_count() }
+  stale = Survey { ..survey(), began_at: schedule.current_tick() }
   expect schedule.begin_teardown(id, survey())
   schedule.confirm_close(id)
   schedule.confirm_untag(id)
 
   expect schedule.refuses(plan_for("south"), stale) == south_is_last
-  fresh = Survey { ..survey(), began_at: schedule.release_count() }
+  fresh = Survey { ..survey(), began_at: schedule.current_tick() }
+  expect schedule.refuses(plan_for("south"), fresh) is none
+}
+
+// Takes a window on north's session from its plan to its close, and untags it.
+fn Schedule.close(edit self, id: WindowId, minute: Int) {
+  expect @begin_tag(id, Survey { ..survey(), began_at: @current_tick() }, at(minute))
+  @confirm_tag(id)
+  expect @begin_wait(id)
+  @poll(id, steady(0), at(minute))
+  expect @begin_teardown(id, survey())
+  @confirm_close(id)
+  @confirm_untag(id)
+  @finish(id, 0)
+}
+
+test "a restore waits for the window that closed the session later, whichever was planned first" {
+  var schedule = oslo_schedule()
+  starts = each([10, 30], [30, 10])
+  ids = starts.map(
+    start => schedule.add(plan_for("north", start, start + 10), survey(), at(0), start)
+  )
+  (earlier, later) = if starts[0] == 10 { (ids[0], ids[1]) } else { (ids[1], ids[0]) }
+  schedule.close(earlier, 10)
+  expect schedule.restore_refusal(earlier) is none
+
+  schedule.close(later, 30)
+  expect schedule.restore_refusal(earlier) == :closed_since("oslo")
+  schedule.begin_restore(later, survey(up: ["south"]), 2m)
+  expect schedule.restore_refusal(earlier) == :session_reserved("oslo")
+
+  _ = schedule.cancel(later)
+  schedule.confirm_untag(later)
+  expect schedule.restore_refusal(earlier) is none
+}
+
+test "a session that's being restored is no spare, even if it's up" {
+  var schedule = oslo_schedule()
+  id = schedule.add(plan_for("north"), survey(), at(0), 0)
+  schedule.close(id, 10)
+  expect schedule.begin_restore(
+    id,
+    Survey { ..survey(), answered: Set() },
+    2m,
+  ) fails :router_unreachable("north")
+
+  fresh = Survey { ..survey(), began_at: schedule.current_tick() }
+  schedule.begin_restore(id, survey(up: ["south"]), 2m)
+  expect schedule.refuses(plan_for("south"), fresh) == south_is_last
+
+  // A restore closes nothing, so a survey that it overlaps is still believed.
+  _ = schedule.cancel(id)
+  schedule.confirm_untag(id)
   expect schedule.refuses(plan_for("south"), fresh) is none
 }

@@ -282,11 +282,11 @@ fn take_survey(routers: [Router], first: [Router] = []) -> Survey? {
   }
 
   // Counted any later, a release during the survey would be missed.
-  claim before Routers.neighbors(_) { Planner.release_count called }
-  claim Planner.release_count.calls.size == 1
-  claim if result is some(taken) { Planner.release_count returned taken.began_at }
+  claim before Routers.neighbors(_) { Planner.current_tick called }
+  claim Planner.current_tick.calls.size == 1
+  claim if result is some(taken) { Planner.current_tick returned taken.began_at }
 
-  began_at = Planner.release_count()
+  began_at = Planner.current_tick()
   first_answers = list_sessions(first)
   last_answers = list_sessions(routers)
   if tasks.is_canceled() { return none }

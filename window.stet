@@ -92,9 +92,10 @@ internal type Window {
   internal readonly is_in_doubt: Bool = false,
   // How many of its commands are under way, or got no answer and haven't been written off.
   internal readonly unanswered: Int = 0,
-  // When it first gave up sessions that it may have closed, as a count of the schedule's releases.
+  // When it first gave up sessions that it may have closed, in the schedule's ticks.
   internal readonly released_at: Int? = none,
   internal readonly has_sent_close: Bool = false,
+  internal readonly closed_at: Int = 0,  // The tick at which it did so.
   // It has work left. An ended window has some until it has tried to untag.
   internal readonly is_busy: Bool = true,
   // How many times a cancel or a restore has given it more work.
@@ -187,8 +188,9 @@ internal type Window {
 
   // A close is never forgotten.
   claim if @stage is :closing(_) | :ended(:closed(_)) { @has_sent_close }
+  claim if @has_sent_close { rank(@stage) >= 5 }
   claim every method {
-    if old @has_sent_close { @has_sent_close }
+    if old @has_sent_close { @has_sent_close and @closed_at == old @closed_at }
   }
 
   // Whoever waits for its work to be over finds an outcome.
@@ -329,10 +331,10 @@ internal spec fn Window.is_drained_by(self, measured: Measurement?) -> Bool {
     and found.until - (@quiet_since else found.from) >= @plan.quiet_for
 }
 
-internal fn Window.begin_teardown(edit self) -> Bool {
+internal fn Window.begin_teardown(edit self, tick: Int) -> Bool {
   claim result == (old @stage is :drained(_))
   claim if old @stage is :drained(why) {
-    @stage is :closing(kept) and kept == why
+    @stage is :closing(kept) and kept == why and @closed_at == tick
   } else {
     identical(self, old self)
   }
@@ -340,6 +342,7 @@ internal fn Window.begin_teardown(edit self) -> Bool {
   :drained(why) = @stage else return false
   @stage = :closing(why)
   @has_sent_close = true
+  @closed_at = tick
   @is_in_doubt = true
   true
 }

@@ -21,22 +21,22 @@ test "the deadline doesn't stand in for tagging" {
   expect window.begin_tag(at(10), ["oslo"])
   expect not window.begin_wait()
   window.poll(steady(0), at(99))
-  expect not window.begin_teardown()
+  expect not window.begin_teardown(1)
 }
 
 test "a load at the threshold, or an unknown one, isn't drained" {
   var window = waiting_window()
   window.poll(steady(1000), at(19))
   window.poll(none, at(19))
-  expect not window.begin_wait() and not window.begin_teardown()
+  expect not window.begin_wait() and not window.begin_teardown(1)
   expect window.load == 1000
 }
 
 test "a load that has stayed below the threshold allows one teardown" {
   var window = waiting_window()
   window.poll(steady(999), at(11))
-  expect window.begin_teardown()
-  expect not window.begin_teardown()
+  expect window.begin_teardown(1)
+  expect not window.begin_teardown(1)
   window.confirm_close()
   expect window.stage == :ended(:closed(:below_threshold))
 }
@@ -51,7 +51,7 @@ test "a window that has ended begins nothing, and keeps its outcome" {
   var window = waiting_window()
   window.end(:canceled)
   window.poll(steady(0), at(20))
-  expect not window.begin_teardown()
+  expect not window.begin_teardown(1)
   window.end(:interrupted)
   expect window.stage == :ended(:canceled)
 }
@@ -77,7 +77,7 @@ test "a tag that got no answer is untagged, but keeps its sessions" {
 test "a close that's in doubt leaves the tags on" {
   var window = waiting_window()
   window.poll(steady(0), at(11))
-  expect window.begin_teardown()
+  expect window.begin_teardown(1)
   window.end(:close_failed("no answer"))
   expect window.may_be_tagged and not window.should_untag()
 }
@@ -115,7 +115,7 @@ fn closed_window(is_untagged: Bool = true) -> Window {
   window.confirm_tag()
   expect window.begin_wait()
   window.poll(steady(0), at(11))
-  expect window.begin_teardown()
+  expect window.begin_teardown(1)
   window.confirm_close()
   if is_untagged { window.confirm_untag(1) }
   window.finish(0)
