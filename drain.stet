@@ -1,8 +1,8 @@
-// Takes routers out of service without dropping traffic, and without stranding a site.
+// Takes routers out of service and brings them back, without dropping traffic or stranding a site.
 
 pub module
 
-part steps
+part steps, restore_steps
 
 import net { Host }
 import runs
@@ -32,9 +32,10 @@ pub type RestoreFailure = window.RestoreFailure
 pub type CannotRestore = window.CannotRestore
 pub type WindowId = schedule.WindowId
 
-// Each command has one way to a router, so the claims on that function cover every use of it.
-claim never uses Routers.tag except [tag]
+// These are the only ways to a router, so the claims on these functions cover every command.
+claim never uses Routers.tag except [tag, retag]
 claim never uses Routers.close except [tear_down]
+claim never uses Routers.open except [reopen]
 claim never uses Routers.untag except [untag]
 claim never uses Routers.neighbors except [take_survey]
 
@@ -44,12 +45,21 @@ claim never uses Planner.reject_tag except [tag]
 claim never uses Planner.poll except [await_drain]
 claim never uses Planner.confirm_close except [tear_down]
 claim never uses Planner.confirm_untag except [untag]
-claim never uses Planner.note_answer except [tag, tear_down, untag]
+claim never uses Planner.confirm_retag except [retag]
+claim never uses Planner.confirm_open except [reopen]
+claim never uses Planner.reject_open except [reopen]
+claim never uses Planner.note_listing except [await_stable]
+claim never uses Planner.note_answer except [tag, tear_down, retag, reopen, untag]
 
 // Only the engineer can stop a window, or say that a router is done with a command that got no
 // answer.
 claim never uses Planner.cancel except [cancel]
 claim never uses Planner.write_off except [settle]
+
+// Only the engineer can say that the work is over.
+claim never uses Planner.begin_restore except [restore]
+claim never uses reopen except [restore]
+claim never uses retag except [restore]
 
 // The well-known community of RFC 8326.
 pub const graceful_shutdown = "65535:0"
@@ -164,8 +174,8 @@ StillTagged is Shown {
   }
 }
 
-// Waits until the window has ended and untagged its routes. It fails with NoAnswer if the caller's
-// own task is canceled first, which leaves the window running.
+// Waits until the window, or its latest restore, has ended and untagged its routes. It fails with
+// NoAnswer if the caller's own task is canceled first, which leaves the window running.
 pub fn wait(id: WindowId) -> Outcome fails StillTagged | NoAnswer uses Planner, tasks {
   claim Planner.gave(id) returned true
   claim if succeeds {
@@ -184,22 +194,25 @@ pub fn wait(id: WindowId) -> Outcome fails StillTagged | NoAnswer uses Planner, 
   claim never uses Planner.write_off
 
   check_id(id)
-  if not changes.derive(id.index).wait_until(() => not Planner.window(id).is_busy) {
-    fail NoAnswer {}
-  }
+  loop {
+    if not changes.derive(id.index).wait_until(() => not Planner.window(id).is_busy) {
+      fail NoAnswer {}
+    }
 
-  current = Planner.window(id)
-  :ended(outcome) = current.stage else panic("a window with no work left has ended")
-  if current.may_be_tagged {
-    fail StillTagged { outcome, has_unanswered_command: current.unanswered != 0 }
-  }
+    current = Planner.window(id)
+    :ended(outcome) = current.stage else continue  // A restore has only just been accepted.
+    if current.may_be_tagged {
+      fail StillTagged { outcome, has_unanswered_command: current.unanswered != 0 }
+    }
 
-  outcome
+    return outcome
+  }
 }
 
-// Stops the window, and returns its outcome once its routes are untagged. That's `:canceled` unless
-// it had already ended or begun to close. Closed sessions aren't reopened. It's safe to retry, but
-// while a command is unanswered it keeps failing with StillTagged, until `settle` is called.
+// Stops the window, and returns its outcome once its routes are untagged. That's `:canceled` or
+// `:restore_canceled`, unless it had already ended or begun to close. No session is opened or
+// closed. It's safe to retry, but while a command is unanswered it keeps failing with StillTagged,
+// until `settle` is called.
 pub fn cancel(id: WindowId) -> Outcome fails StillTagged | NoAnswer
     uses Planner, Routers.untag, tasks {
   claim before Planner.cancel(canceled) { Planner.gave(canceled) returned true }
@@ -236,4 +249,34 @@ pub fn settle(id: WindowId) -> Outcome fails CannotSettle | StillTagged | NoAnsw
   check_id(id)
   Planner.write_off(id)
   cancel(id)
+}
+
+// Gives an engineer's word that a window's work is over. The sessions that it took down are tagged
+// and opened, and untagged once they've stayed up for `stable_for`. That runs in the background of
+// the `runs.scope` around this call, and `wait` says how it went.
+pub fn restore(id: WindowId, stable_for: Duration = 2m, give_up_after: Duration = 15m)
+    fails CannotRestore
+    uses Clock, Planner, Routers.neighbors, Routers.open, Routers.tag, Routers.untag, tasks {
+  claim before Planner.begin_restore(restored, survey, time) {
+    restored == id
+      and Planner.gave(id) returned true
+      and time == stable_for
+      and 0s <= stable_for < give_up_after
+      and last survey_router(id) returned taken
+      and identical(taken, some(survey))
+  }
+
+  claim before run_restore(restored, _) { restored == id and Planner.begin_restore(id) returned _ }
+  claim succeeds == (Planner.begin_restore(id) returned _)
+  claim never uses Planner.write_off
+
+  check_id(id)
+  if stable_for < 0s { fail :negative_stable_time }
+  if give_up_after <= stable_for { fail :gives_up_too_soon }
+
+  // This is checked again once the router has answered.
+  if Planner.restore_refusal(id) is some(why) { fail why }
+  survey = survey_router(id) else fail CannotRestore.check_interrupted
+  Planner.begin_restore(id, survey, stable_for)
+  start_work(id, () => run_restore(id, give_up_after))
 }

@@ -771,7 +771,7 @@ test "a window that another planner canceled isn't reported as closed" {
   }
 }
 
-type Request = status | wait | cancel | settle
+type Request = status | wait | cancel | settle | restore
 
 test "no call takes another planner's id, or disturbs this planner's windows" {
   sim.allow_panics(1)
@@ -797,6 +797,7 @@ test "no call takes another planner's id, or disturbs this planner's windows" {
         :wait => _ = wait(other)
         :cancel => _ = cancel(other)
         :settle => _ = settle(other)
+        :restore => restore(other)
       }) fails tasks.StopReport { reason: :panic, .. }
 
       expect not own.has(other) and own.all(id => status(id).stage == :planned)

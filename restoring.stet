@@ -20,6 +20,8 @@ RestoreFailure is Shown {
 
 // Why `restore` changed nothing.
 pub type CannotRestore =
+  | negative_stable_time
+  | gives_up_too_soon
   | not_ended
   | never_closed
   | being_restored
@@ -29,10 +31,13 @@ pub type CannotRestore =
   | session_reserved(Text)
   | closed_since(Text)  // A later window still has this session out for work.
   | router_unreachable(Text)
+  | check_interrupted  // The caller's task was canceled, or ran out of time.
 
 CannotRestore is Shown {
   fn text(self) -> Text {
     match self {
+      :negative_stable_time => "the time that sessions have to stay up can't be negative"
+      :gives_up_too_soon => "the time to give up after has to be longer than the time to stay up"
       :not_ended => "the window hasn't ended"
       :never_closed => "the window never sent a close"
       :being_restored => "the window is being restored"
@@ -42,6 +47,7 @@ CannotRestore is Shown {
       :session_reserved(neighbor) => "another window has reserved the session with {neighbor}"
       :closed_since(neighbor) => "a later window still has the session with {neighbor} out for work"
       :router_unreachable(name) => "{name} didn't list its sessions"
+      :check_interrupted => "the check of the sessions was interrupted"
     }
   }
 }

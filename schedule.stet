@@ -6,6 +6,7 @@ pub module
 import net { Host }
 import ./network { Network, Router, Session, Site }
 import ./plans { Plan, Refusal }
+import ./stability { Listing }
 import ./stranding { Outlook, Stranding, explains, is_touched, keeps_an_uplink, needs, strandings }
 import ./traffic { Measurement }
 import ./window { CannotRestore, CannotSettle, Outcome, Stage, Window, rank }
@@ -614,6 +615,66 @@ internal fn Schedule.begin_restore(edit self, id: WindowId, survey: Survey, stab
   up = Set.of(survey.up_among(window.plan))
   down = Set.of(survey.down_among(window.plan))
   window.begin_restore(up, down, stable_for)
+}
+
+internal fn Schedule.confirm_retag(edit self, id: WindowId) {
+  claim changes_only(id, old @windows, @windows)
+
+  @windows[id.index].confirm_retag()
+}
+
+internal fn Schedule.give_up_on_retag(edit self, id: WindowId, take reason: Text) {
+  claim changes_only(id, old @windows, @windows) and @windows[id.index].stage is :ended(_)
+
+  @windows[id.index].end(:restore_failed(:tag_failed(reason)))
+}
+
+internal fn Schedule.begin_open(edit self, id: WindowId) -> Bool {
+  claim result == ((old @windows)[id.index].stage is :restoring(:tagged))
+  claim if result { @windows[id.index].stage is :restoring(:opening) }
+  claim changes_only(id, old @windows, @windows)
+
+  @windows[id.index].begin_open()
+}
+
+internal fn Schedule.confirm_open(edit self, id: WindowId) {
+  claim changes_only(id, old @windows, @windows)
+
+  @windows[id.index].confirm_open()
+}
+
+internal fn Schedule.reject_open(edit self, id: WindowId, take reason: Text) {
+  claim changes_only(id, old @windows, @windows)
+
+  @windows[id.index].reject_open(reason)
+}
+
+internal fn Schedule.give_up_on_open(edit self, id: WindowId, take reason: Text) {
+  claim changes_only(id, old @windows, @windows) and @windows[id.index].stage is :ended(_)
+
+  @windows[id.index].end(:restore_failed(:open_failed(reason)))
+}
+
+internal fn Schedule.note_listing(
+  edit self,
+  id: WindowId,
+  survey: Survey,
+  asked: MonotonicTime,
+  answered: MonotonicTime,
+  is_last: Bool,
+) {
+  claim changes_only(id, old @windows, @windows)
+  claim before Window.note_listing(_, listing, _) {
+    listing.asked == asked and listing.answered == answered and every neighbor: Text {
+      listing.up.has(neighbor) == survey.shows_up((old @windows)[id.index].plan, neighbor)
+    }
+  }
+
+  edit window = @windows[id.index]
+  window.note_listing(
+    Listing { asked, answered, up: Set.of(survey.up_among(window.plan)) },
+    is_last,
+  )
 }
 
 // `next` is the plan when it's being added, and none when it's starting.

@@ -185,7 +185,7 @@ fn tear_down(id: WindowId) {
 
 // Closed sessions are untagged too, so that they carry traffic when they're brought back.
 fn untag(id: WindowId) {
-  claim before Routers.untag(host, neighbors, community) {
+  claim before Routers.untag(host, _, community) {
     Planner.note_command(id) called and is_host_of(id, host) and community == "65535:0"
   }
 

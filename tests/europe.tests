@@ -25,3 +25,10 @@ pub fn plan_on(router: Str, from: Duration = 0s) -> Plan {
 }
 
 pub fn sleep(time: Duration) { expect tasks.sleep(time) is :woke }
+
+// Runs a window until it has closed its sessions and untagged them.
+pub fn close(take wanted: Plan) -> drain.WindowId {
+  id = drain.plan(wanted)
+  expect "{drain.wait(id)}" == "closed once traffic had drained"
+  id
+}

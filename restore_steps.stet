@@ -1,0 +1,121 @@
+// A restore's steps. Each does nothing unless the window has come to it.
+part of drain
+
+fn run_restore(id: WindowId, give_up_after: Duration) {
+  claim Routers.tag.calls.size <= 1 and Routers.open.calls.size <= 1
+  claim never uses Routers.close
+  claim before untag(_) { Planner.interrupt(id) called }
+
+  if not tasks.is_canceled() { retag(id) }
+  if not tasks.is_canceled() { reopen(id) }
+  await_stable(id, give_up_after)
+  Planner.interrupt(id)  // Unless it has an outcome already.
+
+  // A restore that failed leaves the tags on, so that an unsteady session draws no traffic.
+  if Planner.window(id).stage is not :ended(:restore_failed(_)) { as_cleanup(() => untag(id)) }
+}
+
+fn retag(id: WindowId) {
+  claim before Routers.tag(host, neighbors, community) {
+    Planner.note_command(id) called
+      and is_host_of(id, host)
+      and community == "65535:0"
+      and last Planner.window(id) returned found
+      and found.stage is :restoring(:tagging)
+      and found.to_reopen == neighbors
+  }
+
+  claim Routers.tag.calls.size <= 1
+  claim before Planner.confirm_retag(confirmed) { confirmed == id and Routers.tag returned :done }
+  claim before Planner.note_answer(noted) {
+    noted == id and Planner.note_answer never called and Routers.tag returned :done | :failed(_)
+  }
+
+  window = Planner.window(id)
+  if window.stage is not :restoring(:tagging) { return }
+
+  Planner.note_command(id)
+  answer = Routers.tag(Planner.host_of(id), window.to_reopen, graceful_shutdown)
+  if answer is :done | :failed(_) { Planner.note_answer(id) }
+  match answer {
+    :done => Planner.confirm_retag(id)
+    :failed(reason) => Planner.give_up_on_retag(id, reason)
+    // If the tool was stopped, the restore is interrupted instead, and so it untags.
+    :timed_out | :canceled | :malformed | :cut_short(_) => if not tasks.is_canceled() {
+      Planner.give_up_on_retag(id, no_answer)
+    }
+  }
+}
+
+fn reopen(id: WindowId) {
+  claim before Routers.open(host, neighbors) {
+    Planner.begin_open(id) returned true
+      and Planner.note_command(id) called
+      and is_host_of(id, host)
+      and last Planner.window(id) returned found
+      and found.to_reopen == neighbors
+  }
+
+  claim Routers.open.calls.size <= 1
+  claim before Planner.confirm_open(confirmed) { confirmed == id and Routers.open returned :done }
+  claim before Planner.reject_open(rejected, _) {
+    rejected == id and Routers.open returned :failed(_)
+  }
+
+  claim before Planner.note_answer(noted) {
+    noted == id and Planner.note_answer never called and Routers.open returned :done | :failed(_)
+  }
+
+  if not Planner.begin_open(id) { return }
+
+  Planner.note_command(id)
+  answer = Routers.open(Planner.host_of(id), Planner.window(id).to_reopen)
+  if answer is :done | :failed(_) { Planner.note_answer(id) }
+  match answer {
+    :done => Planner.confirm_open(id)
+    :failed(reason) => Planner.reject_open(id, reason)
+    :timed_out | :canceled | :malformed | :cut_short(_) => if not tasks.is_canceled() {
+      Planner.give_up_on_open(id, no_answer)
+    }
+  }
+}
+
+fn await_stable(id: WindowId, give_up_after: Duration) {
+  // Each listing is reported, so one that failed can't be left out of a session's run.
+  claim before survey_router(surveyed) {
+    surveyed == id and survey_router.calls.size <= Planner.note_listing.calls.size
+  }
+
+  claim before Planner.note_listing(noted, survey, _, _, _) {
+    noted == id and last survey_router returned taken and identical(taken, some(survey))
+  }
+
+  poll_every = Planner.window(id).plan.poll_every
+  var first_asked: MonotonicTime? = none
+  while Planner.window(id).stage is :restoring(:watching) and not tasks.is_canceled() {
+    asked = Clock.monotonic()
+    began = first_asked else asked
+    first_asked = began
+    survey = survey_router(id) else return
+    answered = Clock.monotonic()
+    Planner.note_listing(id, survey, asked, answered, asked - began >= give_up_after)
+
+    pause = (give_up_after - (answered - began)).clamp(0s, poll_every)
+    _ = changes.derive(id.index).wait_until(pause, () => has_ended(id))
+  }
+}
+
+// Asks the plan's router for its sessions, and no other.
+fn survey_router(id: WindowId) -> Survey? {
+  claim take_survey.calls.size == 1
+  claim last take_survey returned taken and identical(taken, result)
+  claim before take_survey(routers, first) {
+    first.is_empty()
+      and routers is [router]
+      and is_host_of(id, router.host)
+      and last Planner.window(id) returned found
+      and found.plan.router == router.name
+  }
+
+  take_survey([Router { name: Planner.window(id).plan.router, host: Planner.host_of(id) }])
+}
