@@ -266,8 +266,11 @@ pub fn restore(id: WindowId, stable_for: Duration = 2m, give_up_after: Duration 
       and identical(taken, some(survey))
   }
 
-  claim before run_restore(restored, _) { restored == id and Planner.begin_restore(id) returned _ }
-  claim succeeds == (Planner.begin_restore(id) returned _)
+  claim before run_restore(restored, _) {
+    restored == id and Planner.begin_restore(id) returned true
+  }
+
+  claim succeeds == (Planner.begin_restore(id) returned true)
   claim never uses Planner.write_off
 
   check_id(id)
@@ -276,7 +279,10 @@ pub fn restore(id: WindowId, stable_for: Duration = 2m, give_up_after: Duration 
 
   // This is checked again once the router has answered.
   if Planner.restore_refusal(id) is some(why) { fail why }
-  survey = survey_router(id) else fail CannotRestore.check_interrupted
-  Planner.begin_restore(id, survey, stable_for)
+  loop {
+    survey = survey_router(id) else fail CannotRestore.check_interrupted
+    if Planner.begin_restore(id, survey, stable_for) { break }
+  }
+
   start_work(id, () => run_restore(id, give_up_after))
 }

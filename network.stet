@@ -94,3 +94,13 @@ internal fn Site.router_names(self) -> List<Text> {
 
   @uplinks.flat_map(uplink => uplink.sessions.map(session => session.router))
 }
+
+internal spec fn Site.needs(self, session: Session) -> Bool {
+  any uplink in @uplinks { uplink.sessions.has(session) }
+}
+
+internal fn Site.sessions(self) -> List<Session> {
+  claim every session: Session { result.has(session) == @needs(session) }
+
+  @uplinks.flat_map(uplink => uplink.sessions)
+}

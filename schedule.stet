@@ -55,7 +55,7 @@ pub port type Schedule {
   call_limit: Int,
   windows: List<Window> = [],
   ids: List<WindowId> = [],  // The one that was given for each window.
-  ticks: Int = 0,  // Puts the windows' closes and releases in order, and surveys among them.
+  ticks: Int = 0,  // Puts the windows' tags, closes and releases in order, and surveys among them.
 }
   claim every method { identical(@network, old @network) }
   claim @ids.size == @windows.size
@@ -384,6 +384,7 @@ internal fn Schedule.begin_tag(edit self, id: WindowId, survey: Survey, now: Mom
     }
   }
 
+  claim if result { @windows[id.index].moved_at > old @ticks }
   claim if result { before.plan.start <= now < before.plan.deadline }
   claim result
     == (before.stage is :planned
@@ -393,9 +394,10 @@ internal fn Schedule.begin_tag(edit self, id: WindowId, survey: Survey, now: Mom
   claim changes_only(id, old @windows, @windows)
 
   refusal = @refusal(@windows[id.index].plan, survey, none, now)
+  @ticks += 1
   edit window = @windows[id.index]
   if window.stage is :planned and refusal is some(why) { window.end(:refused(why)) }
-  window.begin_tag(now, survey.up_among(window.plan))
+  window.begin_tag(now, survey.up_among(window.plan), @ticks)
 }
 
 // Checks the uplinks once more, since one may have failed during the wait. The close can only harm
@@ -409,6 +411,7 @@ internal fn Schedule.begin_teardown(edit self, id: WindowId, survey: Survey) -> 
     })
 
   claim if result { @windows[id.index].stage is :closing(_) }
+  claim if result { @windows[id.index].moved_at > old @ticks }
   claim if result {
     every other in old @windows {
       if other.has_sent_close { other.closed_at < @windows[id.index].closed_at }
@@ -521,6 +524,9 @@ internal fn Schedule.write_off(edit self, id: WindowId) fails CannotSettle {
 
 internal fn Schedule.confirm_untag(edit self, id: WindowId) {
   claim changes_only(id, old @windows, @windows)
+  claim if (old @windows)[id.index].may_be_tagged and not @windows[id.index].may_be_tagged {
+    @windows[id.index].moved_at > old @ticks
+  }
 
   @ticks += 1
   @windows[id.index].confirm_untag(@ticks)
@@ -589,32 +595,64 @@ spec fn is_out_for_work(session: Session, other: Window, window: Window) -> Bool
     and other.watch is none
 }
 
-// The survey only has to cover the plan's router.
-internal fn Schedule.begin_restore(edit self, id: WindowId, survey: Survey, stable_for: Duration)
-    fails CannotRestore {
+// A session that the survey shows as down may have come up since, and become a site's last uplink.
+fn Schedule.is_overtaken(self, survey: Survey, plan: Plan) -> Bool {
+  claim result == @has_moved_near(plan, survey.began_at)
+
+  var nearby = Set.of(plan.shed())
+  for site in @touched_sites(plan) { nearby.extend(site.sessions()) }
+  @windows.any(
+    window => window.moved_at > survey.began_at
+      and window.plan.shed().any(session => nearby.has(session))
+  )
+}
+
+// A window has tagged, closed or given up sessions of the plan, or of a site that it touches.
+spec fn Schedule.has_moved_near(self, plan: Plan, since: Int) -> Bool {
+  any window in @windows {
+    window.moved_at > since and any session: Session {
+      window.plan.sheds(session)
+        and (plan.sheds(session)
+          or any site in @network.sites { touches(plan, site) and site.needs(session) })
+    }
+  }
+}
+
+// The survey only has to cover the plan's router. Returns false if it has to be taken again.
+internal fn Schedule.begin_restore(
+  edit self,
+  id: WindowId,
+  survey: Survey,
+  stable_for: Duration,
+) -> Bool fails CannotRestore {
   spec before = (old @windows)[id.index]
 
   claim succeeds == ((old self).allows_restore(id) and survey.answered.has(before.plan.router))
-  claim if fails { identical(self, old self) }
   claim if succeeds {
-    every neighbor: Text {
-      @windows[id.index].to_reopen.has(neighbor)
-        == (before.was_up.has(neighbor) and survey.shows_down(before.plan, neighbor))
-    }
+    result == not (old self).has_moved_near(before.plan, survey.began_at)
   }
 
-  claim if succeeds {
-    @windows[id.index].watch is some(watch) and watch.stable_for == stable_for
+  claim if succeeds and result {
+    @windows[id.index].watch is some(watch)
+      and watch.stable_for == stable_for
+      and every neighbor: Text {
+        @windows[id.index].to_reopen.has(neighbor)
+          == (before.was_up.has(neighbor) and survey.shows_down(before.plan, neighbor))
+      }
+  } else {
+    identical(self, old self)
   }
 
   claim changes_only(id, old @windows, @windows)
 
   if @restore_refusal(id) is some(why) { fail why }
-  edit window = @windows[id.index]
-  if not survey.answered.has(window.plan.router) { fail :router_unreachable(window.plan.router) }
-  up = Set.of(survey.up_among(window.plan))
-  down = Set.of(survey.down_among(window.plan))
-  window.begin_restore(up, down, stable_for)
+  plan = @windows[id.index].plan
+  if not survey.answered.has(plan.router) { fail :router_unreachable(plan.router) }
+  if @is_overtaken(survey, plan) { return false }
+  up = Set.of(survey.up_among(plan))
+  down = Set.of(survey.down_among(plan))
+  @windows[id.index].begin_restore(up, down, stable_for)
+  true
 }
 
 internal fn Schedule.confirm_retag(edit self, id: WindowId) {

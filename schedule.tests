@@ -147,6 +147,10 @@ fn Schedule.close(edit self, id: WindowId, minute: Int) {
   @finish(id, 0)
 }
 
+fn Schedule.north_is_down(self) -> Survey {
+  Survey { ..survey(up: ["south"]), began_at: @current_tick() }
+}
+
 test "a restore waits for the window that closed the session later, whichever was planned first" {
   var schedule = oslo_schedule()
   starts = each([10, 30], [30, 10])
@@ -159,7 +163,7 @@ test "a restore waits for the window that closed the session later, whichever wa
 
   schedule.close(later, 30)
   expect schedule.restore_refusal(earlier) == :closed_since("oslo")
-  schedule.begin_restore(later, survey(up: ["south"]), 2m)
+  expect schedule.begin_restore(later, schedule.north_is_down(), 2m)
   expect schedule.restore_refusal(earlier) == :session_reserved("oslo")
 
   _ = schedule.cancel(later)
@@ -178,7 +182,7 @@ test "a session that's being restored is no spare, even if it's up" {
   ) fails :router_unreachable("north")
 
   fresh = Survey { ..survey(), began_at: schedule.current_tick() }
-  schedule.begin_restore(id, survey(up: ["south"]), 2m)
+  expect schedule.begin_restore(id, schedule.north_is_down(), 2m)
   expect schedule.refuses(plan_for("south"), fresh) == south_is_last
 
   // A restore closes nothing, so a survey that it overlaps is still believed.

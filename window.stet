@@ -96,6 +96,8 @@ internal type Window {
   internal readonly released_at: Int? = none,
   internal readonly has_sent_close: Bool = false,
   internal readonly closed_at: Int = 0,  // The tick at which it did so.
+  // The latest tick at which it began the drain's tag or close, or gave up sessions.
+  internal readonly moved_at: Int = 0,
   // It has work left. An ended window has some until it has tried to untag.
   internal readonly is_busy: Bool = true,
   // How many times a cancel or a restore has given it more work.
@@ -261,14 +263,17 @@ internal spec fn Window.has_reserved(self, session: Session) -> Bool {
 }
 
 // `up` is those of the plan's sessions that are listed as up.
-internal fn Window.begin_tag(edit self, now: Moment, take up: List<Text>) -> Bool {
+internal fn Window.begin_tag(edit self, now: Moment, take up: List<Text>, tick: Int) -> Bool {
   claim result == (old @stage is :planned and now >= @plan.start)
   claim if result { @stage is :tagging and @may_be_tagged } else { identical(self, old self) }
-  claim if result { @was_up == up and @reserved == @plan.sessions }
+  claim if result {
+    @was_up == up and @reserved == @plan.sessions and @moved_at == tick
+  }
 
   if @stage is not :planned or now < @plan.start { return false }
   @stage = :tagging
   @was_up = up
+  @moved_at = tick
   @may_be_tagged = true
   @reserved = @plan.sessions
   @is_in_doubt = true
@@ -334,7 +339,7 @@ internal spec fn Window.is_drained_by(self, measured: Measurement?) -> Bool {
 internal fn Window.begin_teardown(edit self, tick: Int) -> Bool {
   claim result == (old @stage is :drained(_))
   claim if old @stage is :drained(why) {
-    @stage is :closing(kept) and kept == why and @closed_at == tick
+    @stage is :closing(kept) and kept == why and @closed_at == tick and @moved_at == tick
   } else {
     identical(self, old self)
   }
@@ -343,6 +348,7 @@ internal fn Window.begin_teardown(edit self, tick: Int) -> Bool {
   @stage = :closing(why)
   @has_sent_close = true
   @closed_at = tick
+  @moved_at = tick
   @is_in_doubt = true
   true
 }
@@ -392,6 +398,7 @@ internal fn Window.confirm_untag(edit self, release: Int) {
     old @may_be_tagged and old @stage is :ended(_) and not old @is_in_doubt and old @unanswered == 0
 
   claim @may_be_tagged == (old @may_be_tagged and not is_released)
+  claim @moved_at == if is_released { release } else { old @moved_at }
   claim @released_at
     == if is_released and @has_sent_close {
       some(old @released_at else release)
@@ -402,6 +409,7 @@ internal fn Window.confirm_untag(edit self, release: Int) {
   if not @should_untag() or @is_in_doubt or @unanswered != 0 { return }
   @may_be_tagged = false
   @reserved = []
+  @moved_at = release
   if @has_sent_close { @released_at = @released_at else release }
 }
 

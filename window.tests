@@ -3,7 +3,7 @@ import ./traffic { steady }
 
 fn waiting_window() -> Window {
   var window = Window.new(plan_for("north", 10, 20))
-  expect window.begin_tag(at(10), ["oslo"])
+  expect window.begin_tag(at(10), ["oslo"], 1)
   window.confirm_tag()
   expect window.begin_wait()
   window
@@ -11,14 +11,14 @@ fn waiting_window() -> Window {
 
 test "tagging begins once, and not before the start" {
   var window = Window.new(plan_for("north", 10, 20))
-  expect not window.begin_tag(at(9), ["oslo"])
-  expect window.begin_tag(at(10), ["oslo"])
-  expect not window.begin_tag(at(10), ["oslo"])
+  expect not window.begin_tag(at(9), ["oslo"], 1)
+  expect window.begin_tag(at(10), ["oslo"], 1)
+  expect not window.begin_tag(at(10), ["oslo"], 1)
 }
 
 test "the deadline doesn't stand in for tagging" {
   var window = Window.new(plan_for("north", 10, 20))
-  expect window.begin_tag(at(10), ["oslo"])
+  expect window.begin_tag(at(10), ["oslo"], 1)
   expect not window.begin_wait()
   window.poll(steady(0), at(99))
   expect not window.begin_teardown(1)
@@ -67,7 +67,7 @@ test "an ended window keeps its sessions until it has untagged" {
 
 test "a tag that got no answer is untagged, but keeps its sessions" {
   var window = Window.new(plan_for("north", 10, 20))
-  expect window.begin_tag(at(10), ["oslo"])
+  expect window.begin_tag(at(10), ["oslo"], 1)
   window.end(:tag_failed("no answer"))
   expect window.should_untag()
   window.confirm_untag(1)
@@ -111,7 +111,7 @@ fn names(neighbors: [Str]) -> Set<Text> { Set.of(neighbors.map(neighbor => copy 
 // It has closed three sessions, of which lima's was down at the start.
 fn closed_window(is_untagged: Bool = true) -> Window {
   var window = Window.new(Plan { ..plan_for("north"), sessions: ["oslo", "lima", "kiev"] })
-  expect window.begin_tag(at(10), ["oslo", "kiev"])
+  expect window.begin_tag(at(10), ["oslo", "kiev"], 1)
   window.confirm_tag()
   expect window.begin_wait()
   window.poll(steady(0), at(11))
