@@ -1,5 +1,7 @@
 // Bringing a window's sessions back after the work.
+import clock { FakeClock }
 import drain { FakeRouters, FakeSession, Plan, Planner, Routers, StillTagged, WindowId }
+import net { Host }
 import runs
 import sim
 import tasks
@@ -197,4 +199,197 @@ test "a window can't be restored before it has ended, or if it never sent a clos
     expect drain.status(id).stage == :waiting and refusal(id) == "the window hasn't ended"
     expect drain.cancel(id) == :canceled and refusal(id) == "the window never sent a close"
   })
+}
+
+fn report(id: WindowId) -> Text {
+  "{drain.wait(id)}" catch StillTagged(found) {
+    "{found.outcome} ({if found.has_unanswered_command { "unanswered" } else { "still tagged" }})"
+  }
+}
+
+test "a tag or an open that fails leaves the tags on, until a cancel or another restore" {
+  after_close(id => {
+    is_tag = each(true, false)
+    if is_tag {
+      Routers.tag.answer_next(:failed("locked"))
+    } else {
+      Routers.open.answer_next(:failed("locked"))
+    }
+
+    drain.restore(id)
+    expect report(id) == "restore failed: locked (still tagged)"
+    expect commands() == (2, if is_tag { 0 } else { 1 }, 1)
+    if each(true, false) {
+      expect "{drain.cancel(id)}" == "restore failed: locked" and not Routers.is_tagged("a", "oslo")
+    }
+
+    expect_restore(id)
+  })
+}
+
+test "a restore whose tag gets no answer opens nothing, and only untags when it's canceled" {
+  after_close(id => {
+    Routers.tag.answer_next(each(:timed_out, :canceled, :malformed, :cut_short(:done)))
+    drain.restore(id)
+    expect report(id) == "restore failed: the router didn't answer (unanswered)"
+    expect commands() == (2, 0, 1)
+    expect drain.cancel(id) fails StillTagged { has_unanswered_command: true, .. }
+    expect commands() == (2, 0, 2) and drain.settle(id) succeeds
+  })
+}
+
+test "a restore whose untag fails has succeeded, but keeps its session until a cancel" {
+  after_close(id => {
+    Routers.untag.answer_next(:failed("locked"))
+    drain.restore(id)
+    expect report(id) == "restored (still tagged)" and refusal(id) == "the window has been restored"
+    expect drain.plan(plan_on("b")) fails :strands(_)
+    expect "{drain.cancel(id)}" == "restored" and not Routers.is_tagged("a", "oslo")
+  })
+}
+
+test "after a close that failed, a restore watches what's still tagged and untags it all" {
+  sim.set_max_delay(0ms)
+  Routers.set("a", "lima", FakeSession { is_up: false })
+  Routers.close.answer_next(:failed("locked"))
+  runs.scope(() => {
+    id = drain.plan(Plan { ..plan_on("a"), sessions: ["lima", "oslo"] })
+    expect report(id) == "closing failed: locked (still tagged)"
+    began = Clock.now()
+    drain.restore(id)
+    expect report(id) == "restored, but left lima down" and Clock.now() == began + 2m
+  })
+
+  expect commands() == (1, 0, 1)
+  expect not Routers.is_tagged("a", "oslo") and not Routers.is_tagged("a", "lima")
+}
+
+test "a restore with nothing to watch still removes the drain's tags" {
+  Routers.set("a", "oslo", FakeSession { is_up: false })
+  Routers.untag.answer_next(:failed("locked"))
+  runs.scope(() => {
+    id = drain.plan(plan_on("a"))
+    expect report(id) == "closed once traffic had drained (still tagged)"
+    drain.restore(id)
+    expect report(id) == "restored, but left oslo down"
+  })
+
+  expect commands() == (1, 0, 2) and not Routers.is_tagged("a", "oslo")
+}
+
+test "a session that a restore doesn't watch is a spare, and another window's tag stays on it" {
+  Routers.set("a", "kiev", FakeSession {})
+  runs.scope(() => {
+    id = close(Plan { ..plan_on("a"), sessions: ["oslo", "kiev"] })
+    Routers.set("a", "oslo", FakeSession {})
+    drain.restore(id)
+    expect drain.plan(Plan { ..plan_on("a"), sessions: ["kiev"] }) fails :session_reserved("kiev")
+
+    router = each("a", "b")
+    other = drain.plan(plan_on(router))
+    expect report(id) == "restored" and Routers.is_tagged(router, "oslo")
+    expect drain.wait(other) == :closed(:below_threshold)
+  })
+}
+
+test "a window that's only planned doesn't hold up a restore, and is called off if it's too soon" {
+  after_close(id => {
+    next = drain.plan(plan_on("a", from: 1m))
+    expect_restore(id)
+    expect drain.wait(next) == :refused(:session_reserved("oslo"))
+  })
+}
+
+test "what's left down goes by the latest listing, in the plan's order" {
+  for name in ["riga", "lima", "kiev"] { Routers.set("a", name, FakeSession { is_up: false }) }
+  runs.scope(() => {
+    id = close(Plan { ..plan_on("a"), sessions: ["lima", "oslo", "riga", "kiev"] })
+    drain.restore(id)
+    sleep(1m)
+    Routers.set("a", "riga", FakeSession {})
+    expect report(id) == "restored, but left lima and kiev down"
+  })
+}
+
+test "setting the clock changes neither how long a session is watched, nor when time runs out"
+    with Clock = FakeClock.new(), Routers = FakeRouters.new(network()) {
+  open_time = each(20s, forever)
+  Routers.set("a", "oslo", FakeSession { open_time })
+  Clock.jump_after(5m, each(1h, -1h))
+  after_close(id => {
+    began = Clock.monotonic()
+    drain.restore(id)
+    _ = report(id)
+    expect Clock.monotonic() - began == if open_time == forever { 15m } else { 2m + 30s }
+  })
+}
+
+// A listing, a tag or an open takes ten seconds. An untag takes three, so a stop leaves time for
+// it.
+type SlowRouters {}
+
+SlowRouters is Routers {
+  forward counters, close
+
+  fn neighbors(self, router: Host) -> Routers.neighbors {
+    _ = tasks.sleep(10s)
+    Routers.neighbors(router)
+  }
+
+  fn tag(self, router: Host, neighbors: [Text], community: Str) -> Routers.tag {
+    _ = tasks.sleep(10s)
+    Routers.tag(router, neighbors, community)
+  }
+
+  fn open(self, router: Host, neighbors: [Text]) -> Routers.open {
+    _ = tasks.sleep(10s)
+    Routers.open(router, neighbors)
+  }
+
+  fn untag(self, router: Host, neighbors: [Text], community: Str) -> Routers.untag {
+    _ = tasks.sleep(3s)
+    Routers.untag(router, neighbors, community)
+  }
+}
+
+test "a window can't be restored while its untag is under way" {
+  with Routers = SlowRouters {} {
+    runs.scope(() => {
+      id = drain.plan(plan_on("a"))
+      while drain.status(id).stage is not :ended(_) { sleep(1s) }
+      expect drain.restore(id) fails :command_under_way
+    })
+  }
+}
+
+test "a cancel waits for a restore's tag, open or listing, and then untags" {
+  step: drain.RestoreStep = each(:tagging, :opening, :watching)
+  with Routers = SlowRouters {} {
+    runs.scope(() => {
+      id = close(plan_on("a"))
+      drain.restore(id)
+      while drain.status(id).stage != :restoring(step) { sleep(1s) }
+      expect tasks.map_index(2, _ => drain.cancel(id)) == [:restore_canceled, :restore_canceled]
+    })
+  }
+
+  expect commands() == (2, if step is :tagging { 0 } else { 1 }, 2)
+  expect not Routers.is_tagged("a", "oslo")
+}
+
+test "a tool that's stopped during a restore untags, unless its open may still arrive" {
+  id = runs.scope(() => close(plan_on("a")))
+  (time, expected, is_tagged) = each(
+    (5s, "closed once traffic had drained", false),
+    (15s, "interrupted (unanswered)", false),
+    (25s, "interrupted (unanswered)", true),
+    (35s, "interrupted", false),
+    (50s, "interrupted", false),
+  )
+
+  with Routers = SlowRouters {} {
+    tasks.limit_waits(time, () => runs.scope(() => drain.restore(id) catch :check_interrupted {}))
+  }
+
+  expect report(id) == expected and Routers.is_tagged("a", "oslo") == is_tagged
 }
