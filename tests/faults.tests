@@ -106,6 +106,7 @@ test "whatever fails, a cancel that succeeds leaves nothing tagged" {
 fn every_command_was_answered() -> Bool {
   Routers.tag.calls.all(call => call.result is some(:done | :failed(_)))
     and Routers.close.calls.all(call => call.result is some(:done | :failed(_)))
+    and Routers.open.calls.all(call => call.result is some(:done | :failed(_)))
     and Routers.untag.calls.all(call => call.result is some(:done | :failed(_)))
 }
 
@@ -155,12 +156,15 @@ type Minutes = u8 where it <= 6
 type Action =
   | plan(RouterName, SiteName, Minutes)
   | cancel(u8)
-  | restore(RouterName, SiteName)
+  | repair(RouterName, SiteName)
+  | restore(u8)
   | pass(Minutes)
 
 type Actions = List<Action> where it.size <= 30
 
-test "no run of plans, cancels and repairs strands a site or leaves a tag" (actions: Actions) {
+test "no run of plans, cancels, repairs and restores strands a site or leaves a tag" (
+  actions: Actions,
+) {
   sim.always(no_site_is_stranded, () => runs.scope(() => {
     var ids = List<drain.WindowId>()
     for action in actions {
@@ -171,13 +175,95 @@ test "no run of plans, cancels and repairs strands a site or leaves a tag" (acti
           ids.push(id)
         }
         :cancel(index) => if not ids.is_empty() { _ = drain.cancel(ids[Int(index) % ids.size]) }
-        :restore(router, site) => Routers.set(router.name, site.name, FakeSession {})
+        :repair(router, site) => Routers.set(router.name, site.name, FakeSession {})
+        :restore(index) => if not ids.is_empty() {
+          drain.restore(ids[Int(index) % ids.size]) catch _ {}
+        }
         :pass(minutes) => _ = tasks.sleep(1m * Int(minutes))
       }
     }
   }))
 
   expect nothing_is_tagged()
+}
+
+// Closes a's session with Oslo, with no faults.
+fn closed_window() -> drain.WindowId { runs.scope(() => drain.plan(plan_on("a", ["oslo"], 0s))) }
+
+test "of engineers who restore a window at once, exactly one is accepted" {
+  id = closed_window()
+  reports = simulate(only: [], () => runs.scope(() => tasks.map_index(3, _ => {
+    drain.restore(id) catch :being_restored { return "refused" }
+    "{drain.wait(id)}"
+  })))
+
+  expect reports.sorted() == ["refused", "refused", "restored"]
+  expect Routers.tag.calls.size == 2 and Routers.open.calls.size == 1 and nothing_is_tagged()
+}
+
+test "a wait or a cancel that races with a restore reports one of the window's outcomes" {
+  id = closed_window()
+  is_cancel = each(true, false)
+  (outcome, _) = simulate(
+    only: [],
+    () => runs.scope(
+      () => tasks.all(
+        () => if is_cancel { drain.cancel(id) } else { drain.wait(id) },
+        () => drain.restore(id),
+      )
+    ),
+  )
+
+  expect outcome is :closed(_) | :restored([]) or (is_cancel and outcome is :restore_canceled)
+  expect drain.wait(id) is :restored([]) | :restore_canceled and nothing_is_tagged()
+}
+
+test "whatever fails, a restore and the next window strand no site" {
+  // These fall as the restore begins, as it untags, and after that.
+  start = each(3m + 5ms, 4m + 10s + 5ms, 6m)
+  ids = sim.always(no_site_is_stranded, () => simulate(() => runs.scope(() => {
+    planned = [plan_on("a", ["oslo"], 0s), plan_on("b", ["oslo"], start)].filter_map(try_to_plan)
+    for id in planned {
+      _ = drain.wait(id) catch _ {}
+      drain.restore(id, stable_for: 0s, give_up_after: 3m) catch _ {}
+    }
+
+    planned
+  })))
+
+  expect nothing_is_tagged() or ids.any(id => drain.status(id).may_be_tagged)
+}
+
+test "whatever fails, a restore reports truly, and opens only what it has tagged" {
+  id = closed_window()
+
+  // These fall in the tag, in the watch, and after the restore's end.
+  delay = each(3ms, 1m, 10m)
+  is_free = simulate(() => runs.scope(() => {
+    drain.restore(id, give_up_after: 5m) catch _ { return true }
+    _ = tasks.sleep(delay)
+    _ = drain.cancel(id) catch _ { return false }
+    true
+  }))
+
+  expect not is_free or (nothing_is_tagged() and every_command_was_answered())
+  expect Routers.tag.calls.size <= 2 and Routers.open.calls.size <= 1
+  expect Routers.close.calls.size == 1
+  expect Routers.open never called or Routers.tag.calls[1].result == :done
+  if drain.status(id).stage is :ended(:restored(_)) { expect Routers.is_up("a", "oslo") }
+  if Routers.tag.calls.size == 2 { expect drain.status(id).stage is not :ended(:closed(_)) }
+  if Routers.open.calls.any(call => call.result is not some(:done | :failed(_))) {
+    expect Routers.is_tagged("a", "oslo")
+  }
+
+  // Once the router has finished and answers again, the session can still be brought back.
+  runs.scope(() => {
+    if drain.settle(id) is not :restored(_) { drain.restore(id) }
+    expect drain.wait(id) succeeds
+  })
+
+  _ = tasks.sleep(20s)
+  expect Routers.is_up("a", "oslo") and nothing_is_tagged()
 }
 
 test "a panic as a cancel untags is reported, and doesn't end the caller" {

@@ -393,3 +393,42 @@ test "a tool that's stopped during a restore untags, unless its open may still a
 
   expect report(id) == expected and Routers.is_tagged("a", "oslo") == is_tagged
 }
+
+// What happens to a's session with Kiev, one thing after another.
+type Event = close | restore(u8) | reopen_by_hand | shut_by_hand
+type Events = List<Event> where it.size <= 12
+
+data Work { id: WindowId, was_up: Bool, is_over: Bool = false }
+
+test "a session is only reopened by a window that took it down, once no later one has it out" (
+  events: Events,
+) {
+  Routers.set("a", "kiev", FakeSession {})
+  runs.scope(() => {
+    var works = List<Work>()
+    for event in events {
+      is_up = Routers.is_up("a", "kiev")
+      opens = Routers.open.calls.size
+      var should_open = false
+      match event {
+        :close =>
+          works.push(Work { id: close(Plan { ..plan_on("a"), sessions: ["kiev"] }), was_up: is_up })
+        :reopen_by_hand => Routers.set("a", "kiev", FakeSession {})
+        :shut_by_hand => Routers.set("a", "kiev", FakeSession { is_up: false })
+        :restore(choice) => if not works.is_empty() {
+          at = Int(choice) % works.size
+          is_allowed = not works[at].is_over and works[at + 1..].all(work => work.is_over)
+          expect (refusal(works[at].id) is none) == is_allowed
+          if not is_allowed { continue }
+
+          works[at].is_over = true
+          should_open = works[at].was_up and not is_up
+          expect report(works[at].id)
+            == if is_up or should_open { "restored" } else { "restored, but left kiev down" }
+        }
+      }
+
+      expect Routers.open.calls.size == opens + if should_open { 1 } else { 0 }
+    }
+  })
+}
