@@ -99,7 +99,15 @@ internal spec fn Site.needs(self, session: Session) -> Bool {
   any uplink in @uplinks { uplink.sessions.has(session) }
 }
 
-internal fn Site.sessions(self) -> List<Session> {
+internal fn sessions_of(sites: [Site]) -> List<Session> {
+  claim every session: Session {
+    result.has(session) == any site in sites { site.needs(session) }
+  }
+
+  sites.flat_map(site => site.sessions())
+}
+
+fn Site.sessions(self) -> List<Session> {
   claim every session: Session { result.has(session) == @needs(session) }
 
   @uplinks.flat_map(uplink => uplink.sessions)

@@ -87,6 +87,27 @@ internal fn Plan.shed(self) -> List<Session> {
   @sessions.map(neighbor => Session { router: @router, neighbor })
 }
 
+internal fn Plan.sheds_any(self, sessions: Set<Session>) -> Bool {
+  claim result == any session: Session { @sheds(session) and sessions.has(session) }
+
+  @shed().any(session => sessions.has(session))
+}
+
+// Returns the first of the router's `neighbors` whose session the plan sheds.
+internal fn Plan.first_shed(self, router: Str, neighbors: [Text]) -> Text? {
+  claim if result is some(neighbor) {
+    @sheds(Session { router, neighbor }) and neighbors.has(neighbor)
+  } else {
+    every session: Session {
+      not (@sheds(session) and session.router == router and neighbors.has(session.neighbor))
+    }
+  }
+
+  if router != @router or neighbors.is_empty() { return none }
+  own = Set.of(@sessions)
+  neighbors.first_where(neighbor => own.has(neighbor))
+}
+
 // Plans that only touch overlap too, since the first may close its sessions as the second starts.
 internal fn Plan.overlaps(self, other: Plan) -> Bool {
   @start <= other.deadline and other.start <= @deadline

@@ -4,12 +4,12 @@
 pub module
 
 import net { Host }
-import ./network { Network, Router, Session, Site }
+import ./network { Network, Router, Session, Site, sessions_of }
 import ./plans { Plan, Refusal }
 import ./stability { Listing }
 import ./stranding { Outlook, Stranding, explains, is_touched, keeps_an_uplink, needs, strandings }
 import ./traffic { Measurement }
-import ./window { CannotRestore, CannotSettle, Outcome, Stage, Window, rank }
+import ./window { CannotRestore, CannotSettle, Outcome, RestoreStep, Stage, Window, rank }
 
 // No two windows have the same `serial`, even in different planners.
 pub type WindowId { internal index: Size, serial: Int }
@@ -87,6 +87,27 @@ pub port type Schedule {
     }
   }
 
+  // The same goes for a restore.
+  claim every method except [begin_tag] {
+    every index, before in old @windows {
+      index < @windows.size and @windows[index].was_up == before.was_up
+    }
+  }
+  claim every method except [begin_restore] {
+    every index, before in old @windows {
+      index < @windows.size and @windows[index].to_reopen == before.to_reopen
+    }
+  }
+  claim every method except [begin_restore, note_listing] {
+    every index, before in old @windows {
+      index < @windows.size and identical(@windows[index].watch, before.watch)
+    }
+  }
+  claim every method except [confirm_retag] { not has_begun(:tagged, old @windows, @windows) }
+  claim every method except [begin_restore, confirm_open] {
+    not has_begun(:watching, old @windows, @windows)
+  }
+
   // A window keeps its sessions until each command has been answered or written off.
   claim every method {
     every index, before in old @windows {
@@ -135,6 +156,14 @@ spec fn has_reached(stage: Stage, before: [Window], after: [Window]) -> Bool {
     window.stage is not :ended(_)
       and rank(window.stage) >= rank(stage)
       and (index >= before.size or rank(before[index].stage) < rank(stage))
+  }
+}
+
+// Some window's restore has come to `step`.
+spec fn has_begun(step: RestoreStep, before: [Window], after: [Window]) -> Bool {
+  any index, window in after {
+    window.stage == :restoring(step)
+      and (index >= before.size or before[index].stage != :restoring(step))
   }
 }
 
@@ -558,19 +587,8 @@ internal fn Schedule.restore_refusal(self, id: WindowId) -> CannotRestore? {
 
   window = @windows[id.index]
   if window.restore_refusal() is some(why) { return why }
-  own = Set.of(window.plan.sessions)
   for index, other in @windows {
-    if index == id.index or other.plan.router != window.plan.router { continue }
-    if other.reserved.first_where(neighbor => own.has(neighbor)) is some(shared) {
-      return :session_reserved(shared)
-    }
-
-    if other.has_sent_close
-        and other.closed_at > window.closed_at
-        and other.watch is none
-        and other.plan.sessions.first_where(neighbor => own.has(neighbor)) is some(shared) {
-      return :closed_since(shared)
-    }
+    if index != id.index and objection(other, window) is some(why) { return why }
   }
 
   none
@@ -578,11 +596,27 @@ internal fn Schedule.restore_refusal(self, id: WindowId) -> CannotRestore? {
 
 spec fn Schedule.allows_restore(self, id: WindowId) -> Bool {
   window = @windows[id.index]
-  window.is_restorable() and every index, other in @windows {
-    index == id.index or every session: Session {
-      if window.plan.sheds(session) {
-        not other.has_reserved(session) and not is_out_for_work(session, other, window)
-      }
+  window.is_restorable()
+    and every index, other in @windows { index == id.index or is_clear_of(other, window) }
+}
+
+// Returns why the `other` window stands in the way of this one's restore.
+fn objection(other: Window, window: Window) -> CannotRestore? {
+  claim (result is none) == is_clear_of(other, window)
+
+  if window.plan.first_shed(other.plan.router, other.reserved) is some(shared) {
+    return :session_reserved(shared)
+  }
+
+  is_later = other.has_sent_close and other.closed_at > window.closed_at
+  if not is_later or other.watch is not none { return none }
+  :closed_since(try window.plan.first_shed(other.plan.router, other.plan.sessions))
+}
+
+spec fn is_clear_of(other: Window, window: Window) -> Bool {
+  every session: Session {
+    if window.plan.sheds(session) {
+      not other.has_reserved(session) and not is_out_for_work(session, other, window)
     }
   }
 }
@@ -599,21 +633,29 @@ spec fn is_out_for_work(session: Session, other: Window, window: Window) -> Bool
 fn Schedule.is_overtaken(self, survey: Survey, plan: Plan) -> Bool {
   claim result == @has_moved_near(plan, survey.began_at)
 
-  var nearby = Set.of(plan.shed())
-  for site in @touched_sites(plan) { nearby.extend(site.sessions()) }
-  @windows.any(
-    window => window.moved_at > survey.began_at
-      and window.plan.shed().any(session => nearby.has(session))
-  )
+  nearby = @nearby_sessions(plan)
+  @windows.any(window => window.moved_at > survey.began_at and window.plan.sheds_any(nearby))
+}
+
+fn Schedule.nearby_sessions(self, plan: Plan) -> Set<Session> {
+  claim every session: Session {
+    result.has(session) == is_near(session, plan, @network.sites)
+  }
+
+  var sessions = Set.of(plan.shed())
+  sessions.extend(sessions_of(@touched_sites(plan)))
+  sessions
+}
+
+spec fn is_near(session: Session, plan: Plan, sites: [Site]) -> Bool {
+  plan.sheds(session) or any site in sites { touches(plan, site) and site.needs(session) }
 }
 
 // A window has tagged, closed or given up sessions of the plan, or of a site that it touches.
 spec fn Schedule.has_moved_near(self, plan: Plan, since: Int) -> Bool {
   any window in @windows {
     window.moved_at > since and any session: Session {
-      window.plan.sheds(session)
-        and (plan.sheds(session)
-          or any site in @network.sites { touches(plan, site) and site.needs(session) })
+      window.plan.sheds(session) and is_near(session, plan, @network.sites)
     }
   }
 }

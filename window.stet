@@ -117,6 +117,9 @@ internal type Window {
   // It only reserves its own sessions, and has them all until its first untag is confirmed.
   claim every neighbor in @reserved { @may_be_tagged and @plan.sessions.has(neighbor) }
   claim if @may_be_tagged and @released_at is none { @reserved == @plan.sessions }
+  claim (@released_at is not none) == (@has_sent_close and not @may_be_tagged)
+    or (@released_at is not none and @watch is not none)
+  claim if @watch is not none { @has_sent_close }
   claim every neighbor in @was_up { @plan.sessions.has(neighbor) }
   claim every method except [begin_tag] { @was_up == old @was_up }
 
@@ -200,7 +203,7 @@ internal type Window {
 
   // Once a restore has been accepted, the window never again says that work can begin.
   claim if @watch is not none { rank(@stage) == 6 and @stage is not :ended(:closed(_)) }
-  claim if @stage is :restoring(_) { @watch is not none and @has_sent_close }
+  claim if @stage is :restoring(_) { @watch is not none }
   claim every method except [begin_restore] {
     @watch?.sessions == (old @watch)?.sessions
       and @watch?.stable_for == (old @watch)?.stable_for
@@ -208,7 +211,7 @@ internal type Window {
   }
 
   // A session that was down at the start is never reopened.
-  claim every neighbor in @to_reopen { @was_up.has(neighbor) }
+  claim every neighbor in @to_reopen { @watch is not none and @was_up.has(neighbor) }
 
   // What a restore reopens is watched, and what it watches is reserved.
   claim if @stage is :restoring(_) and @watch is some(watch) {
@@ -264,6 +267,7 @@ internal spec fn Window.has_reserved(self, session: Session) -> Bool {
 
 // `up` is those of the plan's sessions that are listed as up.
 internal fn Window.begin_tag(edit self, now: Moment, take up: List<Text>, tick: Int) -> Bool {
+  proved require every neighbor in up { @plan.sessions.has(neighbor) }
   claim result == (old @stage is :planned and now >= @plan.start)
   claim if result { @stage is :tagging and @may_be_tagged } else { identical(self, old self) }
   claim if result {
