@@ -1,5 +1,5 @@
-// Drains one of Oslo's two uplinks on pretend routers, and is refused the other. It takes about two
-// seconds.
+// Drains one of Oslo's two uplinks on pretend routers, is refused the other, and then brings the
+// first back. It takes about three seconds.
 import drain { Neighbor, Network, Plan, Planner, Router, Routers, Session, Site, Uplink }
 import net { Host }
 import runs
@@ -79,6 +79,8 @@ fn main() {
         Console.print("south is refused: {refusal}")
       }
 
+      Console.print("north is {drain.wait(window)}")
+      drain.restore(window, stable_for: 500ms)
       Console.print("north is {drain.wait(window)}")
     })
   }

@@ -1,6 +1,6 @@
 import system { FakeLog, FakeStdout }
 
-test "the demo drains north, and is refused south" {
+test "the demo drains north, is refused south, and restores north" {
   var stdout = FakeStdout.new()
   code = with Console = edit stdout, Log = FakeLog.new() { main() }
   expect code == 0
@@ -10,5 +10,9 @@ test "the demo drains north, and is refused south" {
     "north.example: shut down 192.0.2.1",
     "north.example: remove 65535:0 from the routes for 192.0.2.1",
     "north is closed once traffic had drained",
+    "north.example: add 65535:0 to the routes for 192.0.2.1",
+    "north.example: bring up 192.0.2.1",
+    "north.example: remove 65535:0 from the routes for 192.0.2.1",
+    "north is restored",
   ]
 }

@@ -1,6 +1,6 @@
 // Plans a window on each of the first 100 of 1,000 routers, in a network of 10,000 sites, and runs
 // them all at once. The routers form a ring, and each site is on two that are next to each other,
-// so every second plan has to be refused.
+// so every second plan has to be refused. The rest are then restored, again all at once.
 import drain { Neighbor, Network, Plan, Planner, Router, Routers, Session, Site, Uplink }
 import net { Host }
 import runs
@@ -73,14 +73,20 @@ fn main() -> u8 {
     quiet_for: 200ms,
   })
 
-  closed = with Routers = QuietRouters { sessions },
+  (closed, restored) = with Routers = QuietRouters { sessions },
       Planner = drain.new_planner(Network.new(routers, sites)) {
     runs.scope(() => {
       ids = plans.filter_map(plan => drain.plan(plan) catch :strands(_) { none })
-      ids.map(id => drain.wait(id)).count(outcome => outcome == :closed(:below_threshold))
+      drains = ids.map(id => drain.wait(id))
+      for id in ids { drain.restore(id, stable_for: 200ms) }
+      restores = ids.map(id => drain.wait(id))
+      (
+        drains.count(outcome => outcome == :closed(:below_threshold)),
+        restores.count(outcome => outcome == :restored([])),
+      )
     })
   }
 
-  Console.print("{closed} of {window_count} windows closed")
-  if closed == window_count / 2 { 0 } else { 1 }
+  Console.print("{closed} of {window_count} windows closed, and {restored} were restored")
+  if closed == window_count / 2 and restored == closed { 0 } else { 1 }
 }

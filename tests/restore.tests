@@ -352,6 +352,23 @@ SlowRouters is Routers {
   }
 }
 
+test "the time that a listing takes doesn't count toward `stable_for`, unless it's between two" {
+  sim.set_max_delay(0ms)
+  stable_for = each(110s, 111s)
+  with Routers = SlowRouters {} {
+    runs.scope(() => {
+      id = close(plan_on("a"))
+      drain.restore(id, stable_for)
+      asked = Routers.neighbors.calls.size
+
+      // Listings are asked 40 seconds apart. The second is the first to show the session up, and
+      // the fifth is asked 110 seconds after its answer.
+      expect drain.wait(id) == :restored([])
+      expect Routers.neighbors.calls.size - asked == if stable_for == 110s { 5 } else { 6 }
+    })
+  }
+}
+
 test "a window can't be restored while its untag is under way" {
   with Routers = SlowRouters {} {
     runs.scope(() => {
