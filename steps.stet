@@ -313,8 +313,17 @@ fn survey_from(routers: [Router], answers: [Routers.neighbors], began_at: Int) -
     }
   }
 
+  // A restore tags what's listed and isn't up, so that has to be the router's word too.
+  claim every session in result.listed {
+    result.up.has(session) or is_listed_down(session, routers, answers)
+  }
+
   var survey = Survey { began_at, answered: Set(), listed: Set(), up: Set() }
   for index, router in routers {
+    invariant every session in survey.listed {
+      survey.up.has(session) or is_listed_down(session, routers, answers)
+    }
+
     :listed(neighbors) = answers[index] else continue
     survey.answered.add(router.name)
 
@@ -325,7 +334,16 @@ fn survey_from(routers: [Router], answers: [Routers.neighbors], began_at: Int) -
     }
 
     prove every neighbor in neighbors { neighbor.is_up or down.has(neighbor.name) }
+    prove every name in down { lists_as_down(answers[index], name) }
+    prove every name in down {
+      is_listed_down(Session { router: router.name, neighbor: name }, routers, answers)
+    }
+
     for neighbor in neighbors {
+      invariant every session in survey.listed {
+        survey.up.has(session) or is_listed_down(session, routers, answers)
+      }
+
       session = Session { router: router.name, neighbor: neighbor.name }
       survey.listed.add(session)
       if not down.has(neighbor.name) { survey.up.add(session) }
@@ -341,4 +359,17 @@ spec fn lists_as_up(answer: Routers.neighbors, name: Str) -> Bool {
     and every neighbor in neighbors {
       if neighbor.name == name { neighbor.is_up }
     }
+}
+
+spec fn is_listed_down(session: Session, routers: [Router], answers: [Routers.neighbors]) -> Bool {
+  any index, router in routers {
+    router.name == session.router
+      and index < answers.size
+      and lists_as_down(answers[index], session.neighbor)
+  }
+}
+
+spec fn lists_as_down(answer: Routers.neighbors, name: Str) -> Bool {
+  answer is :listed(neighbors)
+    and any neighbor in neighbors { neighbor.name == name and not neighbor.is_up }
 }
