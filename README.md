@@ -1,5 +1,5 @@
 # drain
-A Stet package for taking routers out of service without dropping traffic. At a window's start it tags the routes announced over the chosen BGP sessions with the graceful-shutdown community (65535:0). It then polls the traffic counters until the load has stayed below a threshold for a while or the deadline passes, closes the sessions, and removes the tag. It refuses any plan that would leave a site without a working uplink, and says which uplink is the last.
+A Stet package for taking routers out of service without dropping traffic. At a window's start it tags the routes announced over the chosen BGP sessions with the graceful-shutdown community (65535:0). It then polls the traffic counters until the load has stayed below a threshold for a while or the deadline passes, closes the sessions, and removes the tag. After the work it reopens them with the tag on, and removes it once they've stayed up. It refuses any plan that would leave a site without a working uplink, and says which uplink is the last.
 
 ## Use it
 Add the package with `stet add DIR ops/drain`, and write `trusted` at the end of its line in package.stet. It needs that chiefly because its router operations name the hosts that they dial. It reaches the routers only through your provider of `Routers`.
@@ -20,17 +20,26 @@ pub fn network() -> Network {
   )
 }
 
-pub fn maintain(router: Str, start: Moment) -> drain.Outcome {
-  // Windows run in the background of this scope, which returns once they have all ended.
+// Plans both of the night's windows, and then sees each one through. `work` is the job itself.
+pub fn night(midnight: Moment, work: fn(Str)) -> List<drain.Outcome> {
+  // Windows and restores run in the background of this scope, which returns once they have ended.
   runs.scope(() => {
-    window = drain.plan(Plan {
+    windows = [("north", 1h), ("south", 3h)].map(((router, time)) => (router, drain.plan(Plan {
       router,
       sessions: ["192.0.2.1"],
-      start,
-      deadline: start + 30m,
+      start: midnight + time,
+      deadline: midnight + time + 30m,
       threshold: 1_000_000,  // bits per second
+    })))
+
+    windows.map(((router, window)) => {
+      outcome = drain.wait(window)
+      if outcome is not :closed(_) { return outcome }
+
+      work(router)
+      drain.restore(window)  // South's window is called off unless north is back by 03:00.
+      drain.wait(window)
     })
-    drain.wait(window)
   })
 }
 ```
@@ -41,13 +50,37 @@ Call that inside `with drain.Routers = YourRouters {}, drain.Planner = drain.new
 |-|-|
 | `plan(Plan { … })` | Stores a window and returns its id, or fails with a `Refusal` such as "oslo would lose its last working uplink, oslo-north". |
 | `status(id)` | Returns the window's stage and its latest load. |
-| `wait(id)` | Waits for the window to end, and returns its `Outcome`. Only `:closed(_)` means that the sessions are down and work can begin. |
-| `cancel(id)` | Stops the window, untags its routes, and returns its `Outcome`. |
+| `wait(id)` | Waits for the window or its restore to end, and returns its `Outcome`. Only `:closed(_)` means that the sessions are down and work can begin. |
+| `restore(id, stable_for, give_up_after)` | Says that the window's work is over, and begins to bring its sessions back. Otherwise it changes nothing and fails with `CannotRestore`. |
+| `cancel(id)` | Stops the window or its restore, untags its routes, and returns its `Outcome`. |
 | `settle(id)` | Writes off an ended window's unanswered commands, and then acts as a cancel. If the window hasn't ended, or has a command under way, it changes nothing and fails with `CannotSettle`. |
 
 `wait`, `cancel` and `settle` fail with `StillTagged` if the routes aren't known to be untagged, or a command got no answer and may still arrive. Its `has_unanswered_command` and its text say which, and the window keeps its sessions meanwhile. If every command was answered, even by failing, a cancel is enough, and is safe to retry. Otherwise no number of cancels or waits will do: an engineer has to check that the router has no commands pending, and then call `settle`. If its own untag gets no answer, that needs another `settle`. Never call it from a retry loop.
 
-Bringing the sessions back after the work is up to you. NOTES.md has the finer rules.
+NOTES.md has the finer rules.
+
+### Bringing the sessions back
+`restore` first asks the plan's router for its sessions, and needs no other router. Only the plan's sessions that were up at the window's start count, since the rest may have been shut on purpose. It *reopens* those that are now down, and *watches* them along with any others that count and may still have the window's tag. Then, skipping any step that has no sessions:
+1. It tags the sessions to reopen, so that they come back without drawing traffic.
+2. Once that's confirmed, it opens them.
+3. Once that's confirmed, it lists the router's sessions at once, then every `poll_every`, and a last time `give_up_after` (15 minutes by default) after the first. A watched session is stable when its latest listings in a row show it up and span `stable_for` (two minutes by default). A listing that fails starts every count again.
+4. When all are stable, it untags whatever the window has tagged. The outcome is `:restored`, with any of the plan's sessions that are still down, as in "restored, but left lima down".
+
+Until that untag is confirmed, the watched sessions are reserved and are no spare. Once a restore is accepted the other calls report on it, and the window never again says that it's closed.
+
+If the tag or the open isn't confirmed, or time runs out, `wait` fails with `StillTagged` and an outcome such as "restore failed: oslo didn't stay up". The tags stay on until a cancel or another restore. A cancel stops a restore and untags, and so does stopping the tool, but an unanswered open keeps the tags on until `settle`. A restore never closes anything, and one that didn't succeed may be asked for again.
+
+It's refused if:
+- `stable_for` is negative, or `give_up_after` isn't longer than it;
+- the window hasn't ended, never sent a close, is being restored or has been restored;
+- one of its commands is under way or unanswered;
+- another window has reserved one of the plan's sessions, or has since sent a close for one and had no restore accepted;
+- the router doesn't list its sessions.
+
+A restore only knows what the listings show:
+- A flap between two listings isn't seen.
+- Nor is who shut a session after the window's start. If it was up then and is down now, it's reopened, even if someone has since shut it on purpose.
+- A session that comes up between the first listing and the tag is tagged all the same.
 
 ### When traffic has drained
 The counters are polled every `poll_every` (30 seconds by default). Traffic has drained once one or more polls in a row have each given a load below the threshold, and the intervals that they measured span at least the plan's `quiet_for` (two minutes by default). A poll that gives no load, or one at or above the threshold, starts the count again. With a `quiet_for` of zero one quiet poll is enough, and a negative one is refused. The deadline ends the wait however much of the count is left.
@@ -63,12 +96,13 @@ So when a tag or a close is sent, a spare's answer can be up to 30 seconds old f
 Windows are only kept in memory. A tool that's killed forgets them all, and sends nothing more:
 - Routes that were tagged keep 65535:0. Their sessions stay up and drained, unless they were already closed.
 - Sessions that were closed stay closed, and a command that was on its way may still arrive.
+- Sessions that a restore had opened stay open and tagged, and a new planner can't restore the old one's windows.
 - Windows that hadn't started never do.
 
 A new planner can't see those tags or commands, so it may take a tagged uplink for a spare. Before you plan again, check that the routers have no commands pending, and remove the tags by hand.
 
 ## Rehearse a window
-Your tests get `FakeRouters`, whose traffic drains two minutes after it's tagged. Time is simulated, so this takes an instant.
+Your tests get `FakeRouters`, whose traffic drains two minutes after it's tagged. A session that's opened comes up after its `open_time`, which is 20 seconds by default and may be `forever`. Time is simulated, so this takes an instant.
 
 ```stet
 // src/maintenance.tests
@@ -76,19 +110,26 @@ import ops/drain { FakeRouters, FakeSession, Planner, Routers }
 
 with Routers = FakeRouters.new(network()), Planner = drain.new_planner(network())
 
-test "north drains and closes" {
-  expect maintain("north", Clock.now() + 8h) == :closed(:below_threshold)
-  expect not Routers.is_up("north", "192.0.2.1") and Routers.stranded_sites().is_empty()
+test "both routers are drained, worked on and restored" {
+  outcomes = night(Clock.now(), router => expect not Routers.is_up(router, "192.0.2.1"))
+  expect outcomes == [:restored([]), :restored([])]
+  expect Routers.is_up("north", "192.0.2.1") and Routers.is_up("south", "192.0.2.1")
+}
+
+test "north keeps its tag if it doesn't come back" {
+  Routers.set("north", "192.0.2.1", FakeSession { open_time: forever })
+  expect night(Clock.now(), _ => {}) fails drain.StillTagged { outcome: :restore_failed(_), .. }
+  expect Routers.stranded_sites().is_empty()
 }
 
 test "north is refused while south is down" {
   Routers.set("south", "192.0.2.1", FakeSession { is_up: false })
-  expect maintain("north", Clock.now() + 8h) fails :strands(_)
+  expect night(Clock.now(), _ => {}) fails :strands(_)
 }
 ```
 
 ## What's proved
-- A plan is accepted and its routes are tagged only if, each time, every site has an uplink that the plan leaves alone, that no other started window has taken, and whose own routers listed it as up in a survey taken for that check. Its sessions are closed only if that holds again for every site that it touches.
+- A plan is accepted and its routes are tagged only if, each time, every site has an uplink that the plan leaves alone, that no other started window or restore has taken, and whose own routers listed it as up in a survey taken for that check. Its sessions are closed only if that holds again for every site that it touches.
 - The check for a tag or a close ends by asking the routers that the touched sites use, and no others.
 - Given a finished survey and the time, a plan is accepted exactly when it has no mistake, its router listed its sessions, no other window has them or is due to at an overlapping time, and every site has such an uplink. At a site that the plan touches, that has to be one that no overlapping window is due to take. The checks at the start and before the close are exact too, for the sites that they cover.
 - When `plan` refuses to strand a site, it names every such site and no other, each with the uplinks that it has left.
@@ -96,23 +137,28 @@ test "north is refused while south is down" {
 - Sessions are closed only after the router confirmed the tag, and then either a poll came at or after the deadline, or an unbroken run of polls each gave a load below the threshold and together spanned `quiet_for`.
 - A load is what the plan's counters gained between two polls in a row, over the time between those readings. If either poll failed, or a counter is missing or went backward, there's none.
 - A window reports `:closed` only after the router answered its close with `:done`.
-- No step of a window begins twice, so a window sends at most one tag and one close. Those, the polls and the untag go to the host of the plan's router, and name just the plan's sessions. The tag and the untag both name 65535:0.
+- No step of a drain begins twice, even after a restore, so a drain sends at most one tag and one close. Those, the polls and the untag go to the host of the plan's router, and name just the plan's sessions. The tag and the untag both name 65535:0.
 - No two windows have a session tagged at once, and a window only sends an untag once it has ended and while it still has its sessions. So none is sent for another window's routes.
-- A window that has been canceled begins no more steps, unless it was already closing. `cancel`, `settle` and `wait` only succeed if the window never tagged, or the router confirmed the untag.
+- A window that has been canceled begins no more steps until a restore is accepted, unless it was already closing. `cancel`, `settle` and `wait` only succeed if the window never tagged, or the router confirmed the untag.
 - A window keeps its sessions until the router has answered each of its commands, or `settle` has written them off. No other call writes any off, and `settle` only does so once the window has ended and has no work left, and before it sends its own untag.
+- Only `restore` sends an open, and only once the router has confirmed its tag. Both name just the sessions that the survey at the window's start found up, and that the restore's own survey found down. A survey only finds a session up, or down, if its router listed it so.
+- Given sound times and its router's listing, a restore is accepted exactly when the window has sent a close, has ended other than as restored, and has no work left and no unanswered command, and no other window has reserved one of the plan's sessions, or has since sent a close for one and had no restore. A listing isn't used if, since it was asked for, a window has begun its drain's tag or close, or given up sessions, on the plan's sessions or at a site that the plan touches.
+- A restore succeeds only if each session that it watches was up in an unbroken run of its latest listings that spans `stable_for`. A listing that failed breaks the run. While it runs those sessions are reserved, and they stay so until an untag is confirmed.
+- One run of a restore's steps sends at most one tag and one open, and no close. Once a restore is accepted, the window never again reports `:closed`.
 
 ## Where the proofs stop
-- They're about what the routers answered, and assume that your provider sends no commands of its own and doesn't call back into the package. They can't see a link that fails after its router answered a survey, a router that's listed under two hosts, a counter that stays stale for all of `quiet_for`, or a command that the provider carries out wrongly.
-- A command that got no answer may still arrive. `settle` tells the package that its router is done with such commands, so check that first. After it, a late tag would stay on, a late untag could remove a newer window's tag, and a late close could take an uplink that a newer window relies on.
+- They're about what the routers answered, and assume that your provider sends no commands of its own and doesn't call back into the package. They can't see a link that fails or comes up after its router answered a survey, a router that's listed under two hosts, a counter that stays stale for all of `quiet_for`, or a command that the provider carries out wrongly.
+- A command that got no answer may still arrive. `settle` tells the package that its router is done with such commands, so check that first. After it, a late tag would stay on, a late untag could remove a newer window's tag, a late close could take an uplink that a newer window relies on, and a late open could bring back a session that one has out for work.
 - They cover one planner. Two can't see each other's windows, so together they can strand a site.
 
 ## What's only tested
-- That the steps are run, in order and on time, so that a safe plan reaches its end and a cancel sends the untag. That includes when the clock is read, and what happens if it's set or the tool is stopped.
+- That the steps of a drain or a restore are run once, in order and on time, so that a safe plan reaches its end and a cancel sends the untag. That includes when the clock is read, and what happens if it's set or the tool is stopped.
 - That a survey is only given up if its task is stopped, misses no session that's up, and asks `max_calls` routers at a time, and so how old a spare's answer can be.
 - That the close comes at the first poll that completes `quiet_for`, that polls are `poll_every` apart, and that a reading's times span the whole call.
+- That a restore ends at the first listing that finds every session stable or else at the last, that a listing's times span the whole call, that the tags stay on after a failure, and which sessions its outcome names.
 - That the planner is given your network unchanged, and that a network is refused for a repeated host or an unknown router.
 - The reason that's given for any other refusal, or for a window that's called off or fails, and the wording of them all.
 - That no two planners give the same id.
 - `FakeRouters`.
 
-Simulations run windows side by side with lost and late calls, failing routers and panics. They check that no site is stranded, no tag is left unreported, and no window reports `:closed` while its session is up. That `max_calls` is at least 1, and that an id is the planner's own, are checked on every call. The package hasn't been run against a real router.
+Simulations run windows and restores side by side with lost and late calls, failing routers and panics. They check that no site is stranded, no tag is left unreported, and no window reports `:closed` while its session is up. That `max_calls` is at least 1, and that an id is the planner's own, are checked on every call. The package hasn't been run against a real router.
