@@ -126,6 +126,14 @@ pub port type Schedule {
     if window.has_sent_close { window.closed_at <= @ticks }
   }
 
+  // A move is never forgotten, so a listing that one has overtaken stays out of date.
+  claim @ticks >= 0 and every window in @windows { window.moved_at <= @ticks }
+  claim every method {
+    every index, before in old @windows {
+      index < @windows.size and @windows[index].moved_at >= before.moved_at
+    }
+  }
+
   // No two windows have a session tagged at once, so neither can remove the other's tag.
   claim every index, window in @windows {
     every other in @windows[..index] { are_apart(window, other) }
@@ -744,6 +752,7 @@ internal fn Schedule.note_listing(
   is_last: Bool,
 ) {
   claim changes_only(id, old @windows, @windows)
+  claim Window.note_listing called
   claim before Window.note_listing(_, listing, _) {
     listing.asked == asked and listing.answered == answered and every neighbor: Text {
       listing.up.has(neighbor) == survey.shows_up((old @windows)[id.index].plan, neighbor)

@@ -251,6 +251,7 @@ spec fn is_quiet_since(since: MonotonicTime, polls: [Measurement?], threshold: I
 
 internal fn Window.new(take plan: Plan) -> Window {
   claim result.plan == plan and result.stage is :planned and result.released_at is none
+  claim result.moved_at == 0
 
   Window { plan }
 }
