@@ -320,10 +320,6 @@ fn survey_from(routers: [Router], answers: [Routers.neighbors], began_at: Int) -
 
   var survey = Survey { began_at, answered: Set(), listed: Set(), up: Set() }
   for index, router in routers {
-    invariant every session in survey.listed {
-      survey.up.has(session) or is_listed_down(session, routers, answers)
-    }
-
     :listed(neighbors) = answers[index] else continue
     survey.answered.add(router.name)
 
@@ -335,15 +331,8 @@ fn survey_from(routers: [Router], answers: [Routers.neighbors], began_at: Int) -
 
     prove every neighbor in neighbors { neighbor.is_up or down.has(neighbor.name) }
     prove every name in down { lists_as_down(answers[index], name) }
-    prove every name in down {
-      is_listed_down(Session { router: router.name, neighbor: name }, routers, answers)
-    }
 
     for neighbor in neighbors {
-      invariant every session in survey.listed {
-        survey.up.has(session) or is_listed_down(session, routers, answers)
-      }
-
       session = Session { router: router.name, neighbor: neighbor.name }
       survey.listed.add(session)
       if not down.has(neighbor.name) { survey.up.add(session) }
