@@ -218,6 +218,18 @@ test "a wait or a cancel that races with a restore reports one of the window's o
   expect drain.wait(id) is :restored([]) | :restore_canceled and nothing_is_tagged()
 }
 
+test "a cancel that comes just as a restore fails still untags" {
+  id = closed_window()
+  Routers.open.answer_next(:failed("locked"))
+  simulate(only: [], () => runs.scope(() => {
+    drain.restore(id)
+    _ = tasks.sleep(1ms * each(0..12))
+    expect drain.cancel(id) is :restore_canceled | :restore_failed(:open_failed("locked"))
+  }))
+
+  expect nothing_is_tagged()
+}
+
 test "whatever fails, a restore and the next window strand no site" {
   // These fall as the restore begins, as it untags, and after that.
   start = each(3m + 5ms, 4m + 10s + 5ms, 6m)
