@@ -142,7 +142,7 @@ test "north is refused while south is down" {
 - A window that has been canceled begins no more steps until a restore is accepted, unless it was already closing. `cancel`, `settle` and `wait` only succeed if the window never tagged, or the router confirmed the untag.
 - A window keeps its sessions until the router has answered each of its commands, or `settle` has written them off. No other call writes any off, and `settle` only does so once the window has ended and has no work left, and before it sends its own untag.
 - Only `restore` sends an open, and only once the router has confirmed its tag. Both name just the sessions that the survey at the window's start found up, and that the restore's own survey found down. A survey only finds a session up, or down, if its router listed it so.
-- Given sound times and its router's listing, a restore is accepted exactly when the window has sent a close, has ended other than as restored, and has no work left and no unanswered command, and no other window has reserved one of the plan's sessions, or has since sent a close for one and had no restore. A listing isn't used if, since it was asked for, a window has begun its drain's tag or close, or given up sessions, on the plan's sessions or at a site that the plan touches.
+- Given its router's listing, the planner accepts a restore exactly when the window has sent a close, has ended other than as restored, and has no work left and no unanswered command, and no other window has reserved one of the plan's sessions, or has since sent a close for one and had no restore. A listing isn't used if, since it was asked for, a window has begun its drain's tag or close, or given up sessions, on the plan's sessions or at a site that the plan touches.
 - A restore succeeds only if each session that it watches was up in an unbroken run of its latest listings that spans `stable_for`. A listing that failed breaks the run. While it runs those sessions are reserved, and they stay so until an untag is confirmed.
 - One run of a restore's steps sends at most one tag and one open, and no close. Once a restore is accepted, the window never again reports `:closed`.
 
@@ -155,7 +155,7 @@ test "north is refused while south is down" {
 - That the steps of a drain or a restore are run once, in order and on time, so that a safe plan reaches its end and a cancel sends the untag. That includes when the clock is read, and what happens if it's set or the tool is stopped.
 - That a survey is only given up if its task is stopped, misses no session that's up, and asks `max_calls` routers at a time, and so how old a spare's answer can be.
 - That the close comes at the first poll that completes `quiet_for`, that polls are `poll_every` apart, and that a reading's times span the whole call.
-- That a restore ends at the first listing that finds every session stable or else at the last, that a listing's times span the whole call, that the tags stay on after a failure, and which sessions its outcome names.
+- That `restore` makes no refusal of its own but for its times or a stop. That a restore ends at the first listing that finds every session stable or else at the last, that a listing's times span the whole call, that the tags stay on after a failure, and which sessions its outcome names.
 - That the planner is given your network unchanged, and that a network is refused for a repeated host or an unknown router.
 - The reason that's given for any other refusal, or for a window that's called off or fails, and the wording of them all.
 - That no two planners give the same id.

@@ -117,11 +117,13 @@ internal type Window {
   // It only reserves its own sessions, and has them all until its first untag is confirmed.
   claim every neighbor in @reserved { @may_be_tagged and @plan.sessions.has(neighbor) }
   claim if @may_be_tagged and @released_at is none { @reserved == @plan.sessions }
+  claim every neighbor in @was_up { @plan.sessions.has(neighbor) }
+  claim every method except [begin_tag] { @was_up == old @was_up }
+
+  // Its release is recorded once it has sent a close and untagged, even if a restore tags again.
   claim (@released_at is not none) == (@has_sent_close and not @may_be_tagged)
     or (@released_at is not none and @watch is not none)
   claim if @watch is not none { @has_sent_close }
-  claim every neighbor in @was_up { @plan.sessions.has(neighbor) }
-  claim every method except [begin_tag] { @was_up == old @was_up }
 
   // An outcome is final, until a restore is accepted.
   claim every method except [begin_restore] {
