@@ -49,7 +49,7 @@ Call that inside `with drain.Routers = YourRouters {}, drain.Planner = drain.new
 | Call | What it does |
 |-|-|
 | `plan(Plan { … })` | Stores a window and returns its id, or fails with a `Refusal` such as "oslo would lose its last working uplink, oslo-north". |
-| `status(id)` | Returns the window's stage and its latest load. |
+| `status(id)` | Returns the window's stage, its latest load, and its start and deadline as they now stand. |
 | `wait(id)` | Waits for the window or its restore to end, and returns its `Outcome`. Only `:closed(_)` means that the sessions are down and work can begin. |
 | `restore(id, stable_for, give_up_after)` | Says that the window's work is over, and begins to bring its sessions back. Otherwise it changes nothing and fails with `CannotRestore`. |
 | `cancel(id)` | Stops the window or its restore, untags its routes, and returns its `Outcome`. |

@@ -140,6 +140,8 @@ pub data Status {
   stage: Stage,
   load: Int?,  // The latest that was measured, in bits per second.
   may_be_tagged: Bool,
+  start: Moment,
+  deadline: Moment,
 }
 
 pub fn status(id: WindowId) -> Status uses Planner {
@@ -148,10 +150,18 @@ pub fn status(id: WindowId) -> Status uses Planner {
     and identical(result.stage, found.stage)
     and result.load == found.load
     and result.may_be_tagged == found.may_be_tagged
+    and result.start == found.plan.start
+    and result.deadline == found.plan.deadline
 
   check_id(id)
   current = Planner.window(id)
-  Status { stage: current.stage, load: current.load, may_be_tagged: current.may_be_tagged }
+  Status {
+    stage: current.stage,
+    load: current.load,
+    may_be_tagged: current.may_be_tagged,
+    start: current.plan.start,
+    deadline: current.plan.deadline,
+  }
 }
 
 // The window has ended, but its routes may still be tagged, or a command that got no answer may

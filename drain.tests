@@ -193,17 +193,24 @@ fn run(take wanted: Plan) -> Outcome { runs.scope(() => wait(plan(wanted))) }
 test "a window tags at its start, waits for traffic to drain, and then closes" {
   sim.set_max_delay(0ms)  // Slow answers would raise the measured load.
   runs.scope(() => {
+    (start, deadline) = (Clock.now() + 1h, Clock.now() + 2h)
     id = plan(plan_on("north"))
     sleep(1h - 1s)
     expect status(id).stage == :planned and Routers.tag never called
 
     sleep(1m)
-    expect status(id) == Status { stage: :waiting, load: 2_000_000_000, may_be_tagged: true }
+    expect status(id)
+      == Status { stage: :waiting, load: 2_000_000_000, may_be_tagged: true, start, deadline }
     expect Routers.is_tagged("north", "oslo") and Routers.is_up("north", "oslo")
 
     sleep(3m + 30s)
-    expect status(id)
-      == Status { stage: :ended(:closed(:below_threshold)), load: 0, may_be_tagged: false }
+    expect status(id) == Status {
+      stage: :ended(:closed(:below_threshold)),
+      load: 0,
+      may_be_tagged: false,
+      start,
+      deadline,
+    }
   })
 
   for site in ["oslo", "bergen"] {
