@@ -26,6 +26,7 @@ pub type Refusal = plans.Refusal
 pub type Stage = window.Stage
 pub type Drained = window.Drained
 pub type Outcome = window.Outcome
+pub type CannotPostpone = window.CannotPostpone
 pub type CannotSettle = window.CannotSettle
 pub type RestoreStep = window.RestoreStep
 pub type RestoreFailure = window.RestoreFailure

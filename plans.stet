@@ -77,6 +77,10 @@ internal spec fn Plan.is_sound(self, now: Moment) -> Bool {
     and @quiet_for >= 0s
 }
 
+internal fn Plan.later_by(take self, delay: Duration) -> Plan {
+  Plan { ..self, start: @start + delay, deadline: @deadline + delay }
+}
+
 internal spec fn Plan.sheds(self, session: Session) -> Bool {
   session.router == @router and @sessions.has(session.neighbor)
 }

@@ -9,7 +9,9 @@ import ./plans { Plan, Refusal }
 import ./stability { Listing }
 import ./stranding { Outlook, Stranding, explains, is_touched, keeps_an_uplink, needs, strandings }
 import ./traffic { Measurement }
-import ./window { CannotRestore, CannotSettle, Outcome, RestoreStep, Stage, Window, rank }
+import ./window {
+  CannotPostpone, CannotRestore, CannotSettle, Outcome, RestoreStep, Stage, Window, rank,
+}
 
 // No two windows have the same `serial`, even in different planners.
 pub type WindowId { internal index: Size, serial: Int }
@@ -61,11 +63,16 @@ pub port type Schedule {
   claim @ids.size == @windows.size
   claim every method except [add] { @ids == old @ids }
 
-  // No window is dropped, changes its plan or goes back a stage, so none of its steps begins twice.
+  // No window is dropped or goes back a stage, so none of its steps begins twice.
   claim every method {
-    @windows.size >= (old @windows).size and every index, before in old @windows {
-      identical(@windows[index].plan, before.plan)
-        and rank(@windows[index].stage) >= rank(before.stage)
+    @windows.size >= (old @windows).size
+      and every index, before in old @windows { rank(@windows[index].stage) >= rank(before.stage) }
+  }
+
+  // A plan only changes by being postponed.
+  claim every method except [postpone] {
+    every index, before in old @windows {
+      index < @windows.size and identical(@windows[index].plan, before.plan)
     }
   }
 
@@ -401,6 +408,27 @@ internal fn Schedule.add(
   @windows.push(Window.new(plan))
   @ids.push(id)
   id
+}
+
+internal fn Schedule.postpone(edit self, id: WindowId, delay: Duration) fails CannotPostpone {
+  spec before = (old @windows)[id.index]
+  spec moved = Plan {
+    ..before.plan,
+    start: before.plan.start + delay,
+    deadline: before.plan.deadline + delay,
+  }
+
+  claim succeeds == (before.stage is :planned and 0s < delay <= 24h * 365)
+  claim if succeeds {
+    identical(@windows[id.index].plan, moved) and @windows[id.index].stage is :planned
+  } else {
+    identical(self, old self)
+  }
+
+  claim changes_only(id, old @windows, @windows)
+
+  if @windows[id.index].postpone_refusal(delay) is some(why) { fail why }
+  @windows[id.index].postpone(delay)
 }
 
 // Checks the plan again, since the network may have changed, and reserves its sessions.

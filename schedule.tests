@@ -135,6 +135,49 @@ test "a survey isn't believed about sessions that were closed while it was taken
   expect schedule.refuses(plan_for("south"), fresh) is none
 }
 
+fn Schedule.refuses_delay(edit self, id: WindowId, delay: Duration) -> Text? {
+  plans = @windows.map(window => window.plan)
+  @postpone(id, delay) catch why {
+    expect @windows.map(window => window.plan) == plans
+    return "{why}"
+  }
+
+  none
+}
+
+test "a postponed window keeps the rest of its plan, and its delays add up" {
+  var schedule = oslo_schedule()
+  wanted = Plan { ..plan_for("north", 10, 20), poll_every: 7s, quiet_for: 9s }
+  id = schedule.add(wanted, survey(), at(0), 0)
+  other = schedule.add(plan_for("south", 50, 60), survey(), at(0), 1)
+  schedule.postpone(id, 10m)
+  schedule.postpone(id, 5m)
+  expect schedule.window(id).plan == Plan { ..wanted, start: at(25), deadline: at(35) }
+  expect schedule.window(other).plan == plan_for("south", 50, 60)
+}
+
+test "each delay has to be more than zero, and at most 365 days" {
+  var schedule = oslo_schedule()
+  id = schedule.add(plan_for("north"), survey(), at(0), 0)
+  year = 24h * 365
+  expect schedule.refuses_delay(id, each(0s, -1us)) == "the delay has to be more than zero"
+  expect schedule.refuses_delay(id, each(year + 1us, forever))
+    == "the delay can't be more than 365 days"
+  for delay in [1us, year, year] { expect schedule.refuses_delay(id, delay) is none }
+}
+
+test "a window can't be postponed at any stage from its tag to its close" {
+  var schedule = oslo_schedule()
+  id = schedule.add(plan_for("north"), survey(), at(0), 0)
+  steps = each(0..5)
+  expect schedule.begin_tag(id, survey(), at(10))
+  if steps >= 1 { schedule.confirm_tag(id) }
+  if steps >= 2 { expect schedule.begin_wait(id) }
+  if steps >= 3 { schedule.poll(id, steady(0), at(11)) }
+  if steps >= 4 { expect schedule.begin_teardown(id, survey()) }
+  expect schedule.refuses_delay(id, 1h) == "the window has already begun to tag its routes"
+}
+
 // Takes a window on north's session from its plan to its close, and untags it.
 fn Schedule.close(edit self, id: WindowId, minute: Int) {
   expect @begin_tag(id, Survey { ..survey(), began_at: @current_tick() }, at(minute))

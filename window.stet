@@ -1,7 +1,7 @@
 // One maintenance window, and the order that its steps have to keep. A step asks its `begin_`
 // method before it touches a router, and does nothing if the answer is false.
 
-part restoring
+part postponing, restoring
 
 import ./network { Session }
 import ./plans { Plan, Refusal }
@@ -107,9 +107,11 @@ internal type Window {
   internal readonly watch: Watch? = none,
 }
   // No stage of the drain comes twice, and so none of its steps begins twice.
-  claim every method {
-    rank(@stage) >= rank(old @stage) and identical(@plan, old @plan)
-  }
+  claim every method { rank(@stage) >= rank(old @stage) }
+
+  // Its plan only changes by being postponed, and never once a step has begun.
+  claim every method except [postpone] { identical(@plan, old @plan) }
+  claim every method { old @stage is :planned or identical(@plan, old @plan) }
 
   // The sessions stay reserved from before they're tagged until the window has ended.
   claim @stage is :planned | :ended(_) or @may_be_tagged
