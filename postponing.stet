@@ -10,6 +10,9 @@ pub type CannotPostpone =
   | already_started
   | already_ended
   | being_restored
+  // Another planned window stands in the way at the new times.
+  | session_reserved(Text)
+  | strands(List<Stranding>)
 
 CannotPostpone is Shown {
   fn text(self) -> Text {
@@ -19,6 +22,8 @@ CannotPostpone is Shown {
       :already_started => "the window has already begun to tag its routes"
       :already_ended => "the window has ended"
       :being_restored => "the window is being restored"
+      :session_reserved(neighbor) => "{Refusal.session_reserved(neighbor)}"
+      :strands(sites) => "{Refusal.strands(sites)}"
     }
   }
 }

@@ -295,12 +295,13 @@ spec fn is_taken(session: Session, survey: Survey, windows: [Window]) -> Bool {
 
 // A window is due to have the session at some time during the `next` plan.
 spec fn is_due(session: Session, next: Plan?, windows: [Window]) -> Bool {
-  any window in windows {
-    window.plan.sheds(session)
-      and window.stage is :planned
-      and next is some(plan)
-      and not (window.plan.deadline < plan.start or plan.deadline < window.plan.start)
-  }
+  any window in windows { next is some(plan) and is_due_to(window, session, plan) }
+}
+
+spec fn is_due_to(window: Window, session: Session, plan: Plan) -> Bool {
+  window.plan.sheds(session)
+    and window.stage is :planned
+    and not (window.plan.deadline < plan.start or plan.deadline < window.plan.start)
 }
 
 // All that a plan needs in order to be accepted, or to start. When it's starting, `next` is none.
@@ -410,6 +411,7 @@ internal fn Schedule.add(
   id
 }
 
+// Needs no survey, since the uplinks are checked at the new start.
 internal fn Schedule.postpone(edit self, id: WindowId, delay: Duration) fails CannotPostpone {
   spec before = (old @windows)[id.index]
   spec moved = Plan {
@@ -418,7 +420,9 @@ internal fn Schedule.postpone(edit self, id: WindowId, delay: Duration) fails Ca
     deadline: before.plan.deadline + delay,
   }
 
-  claim succeeds == (before.stage is :planned and 0s < delay <= 24h * 365)
+  claim succeeds
+    == (before.stage is :planned and 0s < delay <= 24h * 365 and (old self).has_room(id, moved))
+
   claim if succeeds {
     identical(@windows[id.index].plan, moved) and @windows[id.index].stage is :planned
   } else {
@@ -428,7 +432,63 @@ internal fn Schedule.postpone(edit self, id: WindowId, delay: Duration) fails Ca
   claim changes_only(id, old @windows, @windows)
 
   if @windows[id.index].postpone_refusal(delay) is some(why) { fail why }
+  if @clash(id, @windows[id.index].plan.later_by(delay)) is some(why) { fail why }
   @windows[id.index].postpone(delay)
+}
+
+// Returns why the other planned windows leave this one no room for the `moved` plan.
+fn Schedule.clash(self, id: WindowId, moved: Plan) -> CannotPostpone? {
+  claim (result is none) == @has_room(id, moved)
+
+  due = @due_besides(id, moved)
+  if moved.shed().first_where(session => due.has(session)) is some(shared) {
+    return :session_reserved(shared.neighbor)
+  }
+
+  // What's down or taken now may well be back by the new start.
+  sites = @touched_sites(moved)
+  outlook = Outlook {
+    up: Set.of(sessions_of(sites)),
+    taken: Set(),
+    due,
+    shed: Set.of(moved.shed()),
+  }
+
+  stranded = strandings(sites, outlook)
+  if stranded.is_empty() { none } else { :strands(stranded) }
+}
+
+// No other window is due to take the plan's sessions, or the last spare of a site that it touches.
+spec fn Schedule.has_room(self, id: WindowId, moved: Plan) -> Bool {
+  (every session: Session {
+    not (moved.sheds(session) and @is_due_besides(id, session, moved))
+  })
+    and every site in @network.sites {
+      if touches(moved, site) {
+        any uplink in site.uplinks {
+          every session in uplink.sessions {
+            not moved.sheds(session) and not @is_due_besides(id, session, moved)
+          }
+        }
+      }
+    }
+}
+
+spec fn Schedule.is_due_besides(self, id: WindowId, session: Session, moved: Plan) -> Bool {
+  any index, window in @windows { index != id.index and is_due_to(window, session, moved) }
+}
+
+fn Schedule.due_besides(self, id: WindowId, moved: Plan) -> Set<Session> {
+  claim every session: Session { result.has(session) == @is_due_besides(id, session, moved) }
+
+  var sessions = Set<Session>()
+  for index, window in @windows {
+    if index != id.index and window.stage is :planned and window.plan.overlaps(moved) {
+      sessions.extend(window.plan.shed())
+    }
+  }
+
+  sessions
 }
 
 // Checks the plan again, since the network may have changed, and reserves its sessions.

@@ -178,6 +178,34 @@ test "a window can't be postponed at any stage from its tag to its close" {
   expect schedule.refuses_delay(id, 1h) == "the window has already begun to tag its routes"
 }
 
+test "a window can be postponed past another on its session or its spare, but not onto it" {
+  var schedule = oslo_schedule()
+  router = each("north", "south")
+  id = schedule.add(plan_for("south", 10, 20), survey(), at(0), 0)
+  _ = schedule.add(plan_for(router, 30, 40), survey(), at(0), 1)
+  expect schedule.refuses_delay(id, each(10m, 20m, 30m))
+    == if router == "north" {
+      south_is_last
+    } else {
+      "another window has reserved the session with oslo"
+    }
+
+  expect schedule.refuses_delay(id, each(10m - 1us, 30m + 1us)) is none
+}
+
+test "a window that has started or ended doesn't stand in the way of a postponement" {
+  var schedule = oslo_schedule()
+  id = schedule.add(plan_for("south", 10, 20), survey(), at(0), 0)
+  other = schedule.add(plan_for("north", 30, 40), survey(), at(0), 1)
+  if each(true, false) {
+    expect schedule.begin_tag(other, survey(), at(30))
+  } else {
+    _ = schedule.cancel(other)
+  }
+
+  expect schedule.refuses_delay(id, 25m) is none
+}
+
 // Takes a window on north's session from its plan to its close, and untags it.
 fn Schedule.close(edit self, id: WindowId, minute: Int) {
   expect @begin_tag(id, Survey { ..survey(), began_at: @current_tick() }, at(minute))

@@ -6,6 +6,7 @@ part postponing, restoring
 import ./network { Session }
 import ./plans { Plan, Refusal }
 import ./stability { Listing, Watch }
+import ./stranding { Stranding }
 import ./traffic { Measurement }
 
 // Why the wait ended.
