@@ -491,8 +491,15 @@ fn Schedule.due_besides(self, id: WindowId, moved: Plan) -> Set<Session> {
   sessions
 }
 
-// Checks the plan again, since the network may have changed, and reserves its sessions.
-internal fn Schedule.begin_tag(edit self, id: WindowId, survey: Survey, now: Moment) -> Bool {
+// Checks the plan again, since the network may have changed, and reserves its sessions. The survey
+// was asked for at `woke_at`, and isn't used if the window has been postponed beyond that.
+internal fn Schedule.begin_tag(
+  edit self,
+  id: WindowId,
+  survey: Survey,
+  woke_at: Moment,
+  now: Moment,
+) -> Bool {
   spec before = (old @windows)[id.index]
 
   claim if result {
@@ -510,19 +517,33 @@ internal fn Schedule.begin_tag(edit self, id: WindowId, survey: Survey, now: Mom
   }
 
   claim if result { @windows[id.index].moved_at > old @ticks }
-  claim if result { before.plan.start <= now < before.plan.deadline }
+  claim if result {
+    before.plan.start <= woke_at and max(woke_at, now) < before.plan.deadline
+  }
+
   claim result
     == (before.stage is :planned
-      and before.plan.start <= now
-      and (old self).allows(before.plan, survey, none, now))
+      and before.plan.start <= woke_at
+      and (old self).allows(before.plan, survey, none, max(woke_at, now)))
+
+  // Nothing calls a window off before its start, and only the deadline that it has now counts.
+  claim if woke_at < before.plan.start { identical(self, old self) }
+  claim if before.stage is :planned
+      and @windows[id.index].stage is :ended(:refused(:deadline_passed)) {
+    max(woke_at, now) >= before.plan.deadline
+  }
 
   claim changes_only(id, old @windows, @windows)
 
-  refusal = @refusal(@windows[id.index].plan, survey, none, now)
+  if woke_at < @windows[id.index].plan.start { return false }
+
+  // The start has come, even if the clock was set back during the survey.
+  time = max(woke_at, now)
+  refusal = @refusal(@windows[id.index].plan, survey, none, time)
   @ticks += 1
   edit window = @windows[id.index]
   if window.stage is :planned and refusal is some(why) { window.end(:refused(why)) }
-  window.begin_tag(now, survey.up_among(window.plan), @ticks)
+  window.begin_tag(time, survey.up_among(window.plan), @ticks)
 }
 
 // Checks the uplinks once more, since one may have failed during the wait. The close can only harm

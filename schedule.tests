@@ -34,7 +34,7 @@ fn Schedule.why_refused(self, id: WindowId) -> Text? {
 }
 
 fn Schedule.drain(edit self, id: WindowId) {
-  expect @begin_tag(id, survey(), at(10))
+  expect @begin_tag(id, survey(), at(10), at(10))
   @confirm_tag(id)
   expect @begin_wait(id)
   @poll(id, steady(0), at(11))
@@ -73,7 +73,7 @@ test "windows that overlap can't share a session, or take an uplink each" {
 test "a window doesn't start if the spare uplink has failed since it was planned" {
   var schedule = oslo_schedule()
   id = schedule.add(plan_for("north"), survey(), at(0), 0)
-  expect not schedule.begin_tag(id, survey(up: ["north"]), at(10))
+  expect not schedule.begin_tag(id, survey(up: ["north"]), at(10), at(10))
   expect schedule.why_refused(id) == north_is_last
 }
 
@@ -82,7 +82,7 @@ test "a window remembers what was up at its start, and not when it was planned" 
   (both, only_south) = (survey(), survey(up: ["south"]))
   is_up = each(true, false)
   id = schedule.add(plan_for("north"), if is_up { only_south } else { both }, at(0), 0)
-  expect schedule.begin_tag(id, if is_up { both } else { only_south }, at(10))
+  expect schedule.begin_tag(id, if is_up { both } else { only_south }, at(10), at(10))
   expect schedule.window(id).was_up.has("oslo") == is_up
   expect schedule.window(id).reserved == ["oslo"]
 }
@@ -92,14 +92,14 @@ test "a window doesn't start while an earlier one still has the spare uplink" {
   first = schedule.add(plan_for("north", 10, 20), survey(), at(0), 0)
   second = schedule.add(plan_for("south", 30, 40), survey(), at(0), 1)
   schedule.drain(first)
-  expect not schedule.begin_tag(second, survey(), at(30))
+  expect not schedule.begin_tag(second, survey(), at(30), at(30))
   expect schedule.why_refused(second) == south_is_last
 }
 
 test "a window doesn't start once its deadline has passed" {
   var schedule = oslo_schedule()
   id = schedule.add(plan_for("north", 10, 20), survey(), at(0), 0)
-  expect not schedule.begin_tag(id, survey(), at(20))
+  expect not schedule.begin_tag(id, survey(), at(20), at(20))
   expect schedule.why_refused(id) == "the deadline has passed"
 }
 
@@ -115,7 +115,7 @@ test "a step that's tried again is turned away, and doesn't end the window" {
   var schedule = oslo_schedule()
   id = schedule.add(plan_for("north"), survey(), at(0), 0)
   schedule.drain(id)
-  expect not schedule.begin_tag(id, survey(), at(12)) and not schedule.begin_wait(id)
+  expect not schedule.begin_tag(id, survey(), at(12), at(12)) and not schedule.begin_wait(id)
   expect schedule.begin_teardown(id, survey())
   expect not schedule.begin_teardown(id, survey(up: []))
   expect schedule.why_refused(id) is none
@@ -170,7 +170,7 @@ test "a window can't be postponed at any stage from its tag to its close" {
   var schedule = oslo_schedule()
   id = schedule.add(plan_for("north"), survey(), at(0), 0)
   steps = each(0..5)
-  expect schedule.begin_tag(id, survey(), at(10))
+  expect schedule.begin_tag(id, survey(), at(10), at(10))
   if steps >= 1 { schedule.confirm_tag(id) }
   if steps >= 2 { expect schedule.begin_wait(id) }
   if steps >= 3 { schedule.poll(id, steady(0), at(11)) }
@@ -198,7 +198,7 @@ test "a window that has started or ended doesn't stand in the way of a postponem
   id = schedule.add(plan_for("south", 10, 20), survey(), at(0), 0)
   other = schedule.add(plan_for("north", 30, 40), survey(), at(0), 1)
   if each(true, false) {
-    expect schedule.begin_tag(other, survey(), at(30))
+    expect schedule.begin_tag(other, survey(), at(30), at(30))
   } else {
     _ = schedule.cancel(other)
   }
@@ -206,9 +206,19 @@ test "a window that has started or ended doesn't stand in the way of a postponem
   expect schedule.refuses_delay(id, 25m) is none
 }
 
+test "a check that began before the new start neither starts a window nor calls it off" {
+  var schedule = oslo_schedule()
+  id = schedule.add(plan_for("north", 10, 20), survey(), at(0), 0)
+  schedule.postpone(id, 5m)
+  seen = each(survey(), survey(up: ["north"]))
+  expect not schedule.begin_tag(id, seen, at(10), at(each(11, 15, 20)))
+  expect schedule.window(id).stage == :planned
+  expect schedule.begin_tag(id, survey(), at(15), at(24))
+}
+
 // Takes a window on north's session from its plan to its close, and untags it.
 fn Schedule.close(edit self, id: WindowId, minute: Int) {
-  expect @begin_tag(id, Survey { ..survey(), began_at: @current_tick() }, at(minute))
+  expect @begin_tag(id, Survey { ..survey(), began_at: @current_tick() }, at(minute), at(minute))
   @confirm_tag(id)
   expect @begin_wait(id)
   @poll(id, steady(0), at(minute))

@@ -11,7 +11,7 @@ const no_answer = "the router didn't answer"
 
 data Step { run: later fn(WindowId) }
 
-// Each step's time comes when the one before it ends, and the first one's at the window's start.
+// Each step's time comes when the one before it ends, and the first waits for the window's start.
 fn window_steps() -> List<Step> {
   [Step { run: tag }, Step { run: await_drain }, Step { run: tear_down }]
 }
@@ -35,7 +35,6 @@ fn run_window(id: WindowId, steps: [Step]) {
   claim untag(id) called
   claim before untag(_) { Planner.interrupt(id) called }
 
-  _ = pause_until(id, Planner.window(id).plan.start)
   for step in steps {
     if has_ended(id) or tasks.is_canceled() { break }
     step.run(id)
@@ -63,12 +62,6 @@ fn tag(id: WindowId) {
   }
 
   claim Routers.tag.calls.size <= 1
-  claim before Planner.begin_tag(_, survey, now) { is_fresh(survey) and Clock.now returned now }
-  claim take_survey.calls.size == 1
-  claim before take_survey(routers, first) {
-    Planner.nearby_routers(id) returned routers and Planner.distant_routers(id) returned first
-  }
-
   claim before Planner.confirm_tag(confirmed) { confirmed == id and Routers.tag returned :done }
   claim before Planner.reject_tag(rejected, _) {
     rejected == id and Routers.tag returned :failed(_)
@@ -78,14 +71,12 @@ fn tag(id: WindowId) {
     noted == id and Planner.note_answer never called and Routers.tag returned :done | :failed(_)
   }
 
-  woke_at = Clock.now()
-
-  // Every site is checked, but a spare's answer mustn't grow old waiting for the rest of the
-  // network.
-  survey = take_survey(Planner.nearby_routers(id), first: Planner.distant_routers(id)) else return
-
-  // The start has come, even if the clock was set back during the survey.
-  if not Planner.begin_tag(id, survey, max(woke_at, Clock.now())) { return }
+  // The window may be postponed during the pause, or during the check.
+  loop {
+    if not pause_until(id, Planner.window(id).plan.start) { return }
+    if check_at_start(id) { break }
+    if Planner.window(id).stage is not :planned { return }
+  }
 
   Planner.note_command(id)
   answer = Routers.tag(Planner.host_of(id), Planner.window(id).plan.sessions, graceful_shutdown)
@@ -96,6 +87,32 @@ fn tag(id: WindowId) {
     :canceled => Planner.interrupt(id)
     :timed_out | :malformed | :cut_short(_) => Planner.give_up_on_tag(id, no_answer)
   }
+}
+
+// Returns true if the window may now tag. No router is asked unless its start has come.
+fn check_at_start(id: WindowId) -> Bool {
+  claim result == (Planner.begin_tag(id) returned true)
+  claim before Planner.begin_tag(_, survey, woke_at, now) {
+    is_fresh(survey)
+      and Clock.now.calls[0].result == some(woke_at)
+      and last Clock.now returned time
+      and time == now
+  }
+
+  claim take_survey.calls.size <= 1
+  claim before take_survey(_, _) { Clock.now.calls.size == 1 }
+  claim before take_survey(routers, first) {
+    Planner.nearby_routers(id) returned routers and Planner.distant_routers(id) returned first
+  }
+
+  woke_at = Clock.now()
+  if woke_at < Planner.window(id).plan.start { return false }
+
+  // Every site is checked, but a spare's answer mustn't grow old waiting for the rest of the
+  // network.
+  survey =
+    take_survey(Planner.nearby_routers(id), first: Planner.distant_routers(id)) else return false
+  Planner.begin_tag(id, survey, woke_at, Clock.now())
 }
 
 fn await_drain(id: WindowId) {
