@@ -52,8 +52,9 @@ claim never uses Planner.reject_open except [reopen]
 claim never uses Planner.note_listing except [await_stable]
 claim never uses Planner.note_answer except [tag, tear_down, retag, reopen, untag]
 
-// Only the engineer can stop a window, or say that a router is done with a command that got no
-// answer.
+// Only the engineer can move or stop a window, or say that a router is done with a command that got
+// no answer.
+claim never uses Planner.postpone except [postpone]
 claim never uses Planner.cancel except [cancel]
 claim never uses Planner.write_off except [settle]
 
@@ -163,6 +164,23 @@ pub fn status(id: WindowId) -> Status uses Planner {
     start: current.plan.start,
     deadline: current.plan.deadline,
   }
+}
+
+// Moves the start and the deadline of a window that has yet to tag later by `delay`. It asks no
+// router, since the uplinks are checked at the new start.
+pub fn postpone(id: WindowId, delay: Duration) fails CannotPostpone uses Planner {
+  claim before Planner.postpone(postponed, time) {
+    postponed == id and time == delay and Planner.gave(id) returned true
+  }
+
+  claim Planner.postpone.calls.size == 1
+  claim succeeds == (Planner.postpone(id, delay) returned _)
+  claim never uses Planner.write_off
+
+  check_id(id)
+
+  // The window's task needn't be woken. It finds the new start when it wakes for the old one.
+  Planner.postpone(id, delay)
 }
 
 // The window has ended, but its routes may still be tagged, or a command that got no answer may

@@ -778,7 +778,7 @@ test "a window that another planner canceled isn't reported as closed" {
   }
 }
 
-type Request = status | wait | cancel | settle | restore
+type Request = status | postpone | wait | cancel | settle | restore
 
 test "no call takes another planner's id, or disturbs this planner's windows" {
   sim.allow_panics(1)
@@ -801,6 +801,7 @@ test "no call takes another planner's id, or disturbs this planner's windows" {
       own = plans[..each(0..=2)].map(wanted => plan(wanted))
       expect tasks.isolated(() => match request {
         :status => _ = status(other)
+        :postpone => postpone(other, 1m)
         :wait => _ = wait(other)
         :cancel => _ = cancel(other)
         :settle => _ = settle(other)

@@ -1,0 +1,175 @@
+// Putting a window off when the night runs late.
+import drain { FakeRouters, FakeSession, Plan, Planner, Routers, WindowId }
+import runs
+import sim
+import tasks
+import ./europe { network, plan_on, sleep }
+
+type Day { midnight: Moment }
+
+fn Day.at(self, time: Duration) -> Moment { @midnight + time }
+
+shared port Today = Day { at }
+
+with Routers = FakeRouters.new(network()),
+  Planner = drain.new_planner(network()),
+  Today = Day { midnight: Clock.now() }
+
+// Plans Oslo's window on a for 01:00 and on b for 03:00, and runs `story`. Calls take no time.
+fn night<E>(story: fn(WindowId, WindowId) fails E, poll_every: Duration = 30s) {
+  sim.set_max_delay(0ms)
+  runs.scope(() => {
+    a = drain.plan(plan_on("a", from: 1h))
+    b = drain.plan(Plan { ..plan_on("b", from: 3h), poll_every })
+    story(a, b)
+  })
+}
+
+fn sleep_until(time: Duration) { sleep(Today.at(time) - Clock.now()) }
+
+fn times(id: WindowId) -> (Duration, Duration) {
+  status = drain.status(id)
+  (status.start - Today.at(0s), status.deadline - Today.at(0s))
+}
+
+fn call_count() -> Int {
+  Routers.neighbors.calls.size
+    + Routers.counters.calls.size
+    + Routers.tag.calls.size
+    + Routers.untag.calls.size
+    + Routers.close.calls.size
+    + Routers.open.calls.size
+}
+
+// Returns the commands that b has been sent, in order.
+fn sent_to_b() -> List<Text> {
+  b = "b.example.net"
+  sent = Routers.tag.calls.map(call => (call.start_index, call.args.router, "tag"))
+    + Routers.close.calls.map(call => (call.start_index, call.args.router, "close"))
+    + Routers.open.calls.map(call => (call.start_index, call.args.router, "open"))
+    + Routers.untag.calls.map(call => (call.start_index, call.args.router, "untag"))
+  sent.filter(call => call.1 == b).sorted_by(call => call.0).map(call => copy call.2)
+}
+
+// Returns those that it's sent at `time`.
+fn sent_to_b_at(time: Duration) -> List<Text> {
+  sleep_until(time - 1ms)
+  count = sent_to_b().size
+  sleep(2ms)
+  copy sent_to_b()[count..]
+}
+
+fn refusal(id: WindowId, delay: Duration) -> Text? {
+  before = (drain.status(id), call_count())
+  drain.postpone(id, delay) catch why {
+    expect (drain.status(id), call_count()) == before
+    return "{why}"
+  }
+
+  none
+}
+
+// The work on a overruns, so b's window is postponed by an hour.
+fn postpone_at_ten_to_three(a: WindowId, b: WindowId) {
+  sleep_until(2h + 50m)
+  expect not Routers.is_up("a", "oslo")
+  calls = call_count()
+  drain.postpone(b, 1h)
+  expect drain.status(b).stage == :planned
+  expect times(b) == (4h, 4h + 30m) and times(a) == (1h, 1h + 30m)
+
+  // No router is asked at the old start, either.
+  sleep_until(3h + 30m)
+  expect call_count() == calls
+}
+
+test "a postponed window drains at its new times, and whoever is waiting goes on waiting" {
+  night((a, b) => {
+    (outcome, _) = tasks.all(
+      () => "{drain.wait(b)}",
+      () => {
+        postpone_at_ten_to_three(a, b)
+        drain.restore(a)
+        expect sent_to_b_at(4h) == ["tag"] and sent_to_b_at(4h + 4m) == ["close", "untag"]
+      },
+    )
+
+    expect outcome == "closed once traffic had drained"
+  })
+
+  expect sent_to_b() == ["tag", "close", "untag"]
+}
+
+test "a postponed window is called off at its new start if the spare still isn't back" {
+  night((a, b) => {
+    postpone_at_ten_to_three(a, b)
+    sleep_until(3h + 59m)
+    expect drain.status(b).stage == :planned
+    expect "{drain.wait(b)}" == "called off: oslo would lose its last working uplink, oslo-b"
+    expect Clock.now() == Today.at(4h)
+  })
+
+  expect sent_to_b().is_empty()
+}
+
+test "a window can be postponed twice while its spare is being restored" {
+  Routers.set("b", "oslo", FakeSession { drain_time: forever })
+  night((a, b) => {
+    sleep_until(2h + 59m)
+    drain.restore(a)
+    drain.postpone(b, 10m)
+    drain.postpone(b, 5m)
+    expect sent_to_b_at(3h + 15m) == ["tag"]
+    expect "{drain.wait(b)}" == "closed at the deadline" and Clock.now() == Today.at(3h + 45m)
+  })
+}
+
+test "new plans are checked against a window's new times, and not its old ones" {
+  night((_, b) => {
+    sleep_until(30m)
+    drain.postpone(b, 1h)
+    expect drain.plan(plan_on("a", from: 2h + 30m)) succeeds
+    report = "{drain.wait(drain.plan(plan_on("a", from: 3h + 30m)))}" catch why { "{why}" }
+    expect report
+      == "oslo would lose its last working uplink, oslo-a (other windows have reserved oslo-b)"
+  })
+}
+
+test "a delay can be up to 365 days, and a cancel doesn't wait for it" {
+  night((_, b) => {
+    sleep_until(30m)
+    for delay in [0s, -1s] {
+      expect refusal(b, delay) == "the delay has to be more than zero"
+    }
+
+    expect refusal(b, 24h * 366) == "the delay can't be more than 365 days"
+    expect times(b) == (3h, 3h + 30m)
+
+    drain.postpone(b, 24h * 365)
+    expect "{drain.cancel(b)}" == "canceled" and Clock.now() == Today.at(30m)
+    expect refusal(b, 1h) == "the window has ended"
+  })
+
+  expect sent_to_b().is_empty()
+}
+
+test "a window that has closed, is being restored or has been restored can't be postponed" {
+  night((a, _) => {
+    sleep_until(2h)
+    expect drain.status(a).stage is :ended(:closed(_)) and refusal(a, 1h) == "the window has ended"
+    drain.restore(a)
+    expect refusal(a, 1h) == "the window is being restored"
+    expect "{drain.wait(a)}" == "restored" and refusal(a, 1h) == "the window has ended"
+    expect times(a) == (1h, 1h + 30m)
+  })
+}
+
+test "a postponed window's restore still goes by the plan's `poll_every`" {
+  night((a, b) => {
+    postpone_at_ten_to_three(a, b)
+    drain.restore(a)
+    sleep_until(5h)
+    drain.restore(b)
+    expect sent_to_b_at(5h + 2m + 20s) == ["untag"] and "{drain.wait(b)}" == "restored"
+  }, poll_every: 10s)
+}
