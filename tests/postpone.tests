@@ -1,5 +1,7 @@
 // Putting a window off when the night runs late.
+import clock { FakeClock }
 import drain { FakeRouters, FakeSession, Plan, Planner, Routers, WindowId }
+import net { Host }
 import runs
 import sim
 import tasks
@@ -172,4 +174,94 @@ test "a postponed window's restore still goes by the plan's `poll_every`" {
     drain.restore(b)
     expect sent_to_b_at(5h + 2m + 20s) == ["untag"] and "{drain.wait(b)}" == "restored"
   }, poll_every: 10s)
+}
+
+test "a window that has tagged can't be postponed, and drains at the times that it had" {
+  night((a, _) => {
+    sleep_until(1h + 1m)
+    expect refusal(a, each(1s, 1h)) == "the window has already begun to tag its routes"
+    expect "{drain.wait(a)}" == "closed once traffic had drained"
+    expect Clock.now() == Today.at(1h + 4m) and Routers.tag.calls.size == 1
+  })
+}
+
+test "a window can only be postponed onto the next one's times once that has made room" {
+  night((a, b) => {
+    expect refusal(a, 2h)
+      == "oslo would lose its last working uplink, oslo-a (other windows have reserved oslo-b)"
+    drain.postpone(b, 2h)
+    drain.postpone(a, 2h)
+    expect times(a) == (3h, 3h + 30m) and times(b) == (5h, 5h + 30m)
+  })
+}
+
+test "an outage at this site or another doesn't keep a window from being postponed" {
+  night((_, b) => {
+    Routers.unreachable.extend(["a", "b", "c", "d"])
+    expect refusal(b, 1h) is none
+  })
+}
+
+// A listing that's asked for before `until` takes twenty seconds to arrive.
+type SlowListings { until: Moment }
+
+SlowListings is Routers {
+  forward counters, tag, untag, close, open
+
+  fn neighbors(self, router: Host) -> Routers.neighbors {
+    answer = Routers.neighbors(router)
+    if Clock.now() < @until { _ = tasks.sleep(20s) }
+    answer
+  }
+}
+
+test "a window that's postponed during the check at its start is checked again" {
+  sim.set_max_delay(0ms)
+
+  // The first check takes 40 seconds, and asks a after 20. So it ends after the old deadline, or
+  // after the new start, and may have found the spare down.
+  (length, delay, tagged_at) = each((35s, 1h, 4h), (30m, 10s, 3h + 40s))
+  is_up = each(true, false)
+  (outcome, _) = tasks.all(
+    () => with Routers = SlowListings { until: Today.at(3h + 30s) } {
+      runs.scope(() => {
+        wanted = plan_on("b", from: 3h)
+        id = drain.plan(Plan { ..wanted, deadline: wanted.start + length })
+        sleep_until(3h + 30s)
+        drain.postpone(id, delay)
+        drain.wait(id)
+      })
+    },
+    () => {
+      sleep_until(2h)
+      Routers.set("a", "oslo", FakeSession { is_up })
+      sleep_until(3h + 30s)
+      Routers.set("a", "oslo", FakeSession {})
+      expect sent_to_b_at(tagged_at) == ["tag"]
+    },
+  )
+
+  expect outcome == :closed(if length == 35s { :deadline_passed } else { :below_threshold })
+}
+
+test "a window whose old deadline the machine slept through can still be postponed"
+    with Clock = FakeClock.new(), Routers = FakeRouters.new(network()) {
+  Clock.jump_after(10s, 2h)
+  runs.scope(() => {
+    id = drain.plan(plan_on("a", from: 1h))
+    sleep(20s)
+    drain.postpone(id, 2h)
+    expect "{drain.wait(id)}" == "closed once traffic had drained"
+  })
+}
+
+test "a delay counts from the window's start, even if that was in the past" {
+  sim.set_max_delay(0ms)
+  with Routers = SlowListings { until: Today.at(30s) } {
+    runs.scope(() => {
+      id = drain.plan(plan_on("b", from: -10m))
+      drain.postpone(id, 5m)
+      expect times(id) == (-5m, 25m) and sent_to_b_at(40s) == ["tag"]
+    })
+  }
 }
