@@ -155,6 +155,7 @@ type Minutes = u8 where it <= 6
 
 type Action =
   | plan(RouterName, SiteName, Minutes)
+  | postpone(u8, Minutes)
   | cancel(u8)
   | repair(RouterName, SiteName)
   | restore(u8)
@@ -162,7 +163,23 @@ type Action =
 
 type Actions = List<Action> where it.size <= 30
 
-test "no run of plans, cancels, repairs and restores strands a site or leaves a tag" (
+fn times_of(id: drain.WindowId) -> (Moment, Moment) {
+  status = drain.status(id)
+  (status.start, status.deadline)
+}
+
+// Expects that no other window moves, and that this one only does if the call succeeds.
+fn try_to_postpone(ids: [drain.WindowId], id: drain.WindowId, delay: Duration) {
+  before = ids.map(times_of)
+  is_accepted = drain.postpone(id, delay) succeeds
+  for index, other in ids {
+    (start, deadline) = before[index]
+    moved = if other == id and is_accepted { delay } else { 0s }
+    expect times_of(other) == (start + moved, deadline + moved)
+  }
+}
+
+test "no run of plans, delays, cancels, repairs and restores strands a site or leaves a tag" (
   actions: Actions,
 ) {
   sim.always(no_site_is_stranded, () => runs.scope(() => {
@@ -173,6 +190,9 @@ test "no run of plans, cancels, repairs and restores strands a site or leaves a 
           plan_on(router.name, [site.name], 1m * Int(minutes))
         ) is some(id) {
           ids.push(id)
+        }
+        :postpone(index, minutes) => if not ids.is_empty() {
+          try_to_postpone(ids, ids[Int(index) % ids.size], 1m * Int(minutes))
         }
         :cancel(index) => if not ids.is_empty() { _ = drain.cancel(ids[Int(index) % ids.size]) }
         :repair(router, site) => Routers.set(router.name, site.name, FakeSession {})
@@ -185,6 +205,49 @@ test "no run of plans, cancels, repairs and restores strands a site or leaves a 
   }))
 
   expect nothing_is_tagged()
+}
+
+test "the delays of engineers who postpone a window at once all add up" {
+  wanted = plan_on("a", ["oslo"], 1m)
+  id = simulate(only: [], () => runs.scope(() => {
+    planned = drain.plan(wanted)
+    _ = tasks.map([1m, 2m, 4m], delay => drain.postpone(planned, delay))
+    planned
+  }))
+
+  expect times_of(id) == (wanted.start + 7m, wanted.deadline + 7m)
+  expect drain.wait(id) is :closed(_) and Clock.now() >= wanted.deadline + 7m
+}
+
+test "of a postponement and a plan that race for a site's two uplinks, exactly one is accepted" {
+  (is_postponed, is_planned) = simulate(only: [], () => runs.scope(() => {
+    id = drain.plan(plan_on("a", ["oslo"], 1m))
+    tasks.all(
+      () => {
+        _ = tasks.sleep(1ms * each(0..4))
+        drain.postpone(id, 10m) succeeds
+      },
+      () => try_to_plan(plan_on("b", ["oslo"], 11m)) is not none,
+    )
+  }))
+
+  expect is_postponed != is_planned
+}
+
+test "whatever fails, a window that's postponed as it starts does nothing before its new start" {
+  wanted = plan_on("a", ["oslo"], 1m)
+  sim.always(no_site_is_stranded, () => simulate(() => runs.scope(() => {
+    id = try_to_plan(wanted) else return
+    _ = tasks.sleep(wanted.start + each(-1ms, 0ms, 1ms, 3ms, 10s) - Clock.now())
+    drain.postpone(id, 10m) catch _ { return }
+
+    _ = tasks.sleep(wanted.start + 10m - 1s - Clock.now())
+    if Clock.now() < wanted.start + 10m {
+      expect Routers.tag never called and drain.status(id).stage is :planned | :ended(:interrupted)
+    }
+  })))
+
+  expect Routers.tag.calls.size <= 1 and Routers.close.calls.size <= 1
 }
 
 // Closes a's session with Oslo, with no faults.
