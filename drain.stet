@@ -41,6 +41,7 @@ claim never uses Routers.untag except [untag]
 claim never uses Routers.neighbors except [take_survey]
 
 // Only the step that asked the router can say what it answered.
+claim never uses Planner.begin_tag except [check_at_start]
 claim never uses Planner.confirm_tag except [tag]
 claim never uses Planner.reject_tag except [tag]
 claim never uses Planner.poll except [await_drain]

@@ -146,6 +146,11 @@ pub port type Schedule {
     every other in @windows[..index] { are_apart(window, other) }
   }
 
+  // However they were planned or postponed, no two windows are due to have a session at once.
+  claim every index, window in @windows {
+    every other in @windows[..index] { not are_double_booked(window, other) }
+  }
+
   // A survey that's under way can't rely on a window's sessions, unless it ended without closing.
   claim every method {
     @ticks >= old @ticks and every index, before in old @windows {
@@ -162,6 +167,12 @@ pub port type Schedule {
 spec fn are_apart(one: Window, other: Window) -> Bool {
   every session: Session {
     not (one.has_reserved(session) and other.has_reserved(session))
+  }
+}
+
+spec fn are_double_booked(one: Window, other: Window) -> Bool {
+  one.stage is :planned and any session: Session {
+    one.plan.sheds(session) and is_due_to(other, session, one.plan)
   }
 }
 
@@ -454,6 +465,11 @@ fn Schedule.clash(self, id: WindowId, moved: Plan) -> CannotPostpone? {
     shed: Set.of(moved.shed()),
   }
 
+  prove every site in sites { is_touched(site, outlook) }
+  prove every site in sites {
+    keeps_an_uplink(site, outlook) == @keeps_a_spare(id, site, moved)
+  }
+
   stranded = strandings(sites, outlook)
   if stranded.is_empty() { none } else { :strands(stranded) }
 }
@@ -464,14 +480,16 @@ spec fn Schedule.has_room(self, id: WindowId, moved: Plan) -> Bool {
     not (moved.sheds(session) and @is_due_besides(id, session, moved))
   })
     and every site in @network.sites {
-      if touches(moved, site) {
-        any uplink in site.uplinks {
-          every session in uplink.sessions {
-            not moved.sheds(session) and not @is_due_besides(id, session, moved)
-          }
-        }
-      }
+      if touches(moved, site) { @keeps_a_spare(id, site, moved) }
     }
+}
+
+spec fn Schedule.keeps_a_spare(self, id: WindowId, site: Site, moved: Plan) -> Bool {
+  any uplink in site.uplinks {
+    every session in uplink.sessions {
+      not moved.sheds(session) and not @is_due_besides(id, session, moved)
+    }
+  }
 }
 
 spec fn Schedule.is_due_besides(self, id: WindowId, session: Session, moved: Plan) -> Bool {
