@@ -1,6 +1,7 @@
 // Plans a window on each of the first 100 of 1,000 routers, in a network of 10,000 sites, and runs
 // them all at once. The routers form a ring, and each site is on two that are next to each other,
-// so every second plan has to be refused. The rest are then restored, again all at once.
+// so every second plan has to be refused. The rest are then restored, again all at once, and
+// planned anew for the next day, and postponed.
 import drain { Neighbor, Network, Plan, Planner, Router, Routers, Session, Site, Uplink }
 import net { Host }
 import runs
@@ -51,6 +52,19 @@ fn site(number: Int) -> Site {
   Site { name: "s{number}", uplinks }
 }
 
+// Plans the windows for a day later, postpones each by a minute and cancels them. Returns how many
+// had moved.
+fn postpone_tomorrow(plans: [Plan]) -> Int {
+  windows = plans.filter_map(plan => {
+    later = Plan { ..plan, start: plan.start + 24h, deadline: plan.deadline + 24h }
+    some((later.start, drain.plan(later))) catch :strands(_) { none }
+  })
+
+  for (_, id) in windows { drain.postpone(id, 1m) }
+  for (_, id) in windows { _ = drain.cancel(id) }
+  windows.count(((start, id)) => drain.status(id).start == start + 1m)
+}
+
 fn main() -> u8 {
   routers = List.filled_by(router_count, i => Router { name: "r{i}", host: "r{i}.example.net" })
   sites = List.filled_by(router_count * sites_per_router, site)
@@ -73,7 +87,7 @@ fn main() -> u8 {
     quiet_for: 200ms,
   })
 
-  (closed, restored) = with Routers = QuietRouters { sessions },
+  (closed, restored, postponed) = with Routers = QuietRouters { sessions },
       Planner = drain.new_planner(Network.new(routers, sites)) {
     runs.scope(() => {
       ids = plans.filter_map(plan => drain.plan(plan) catch :strands(_) { none })
@@ -83,10 +97,13 @@ fn main() -> u8 {
       (
         drains.count(outcome => outcome == :closed(:below_threshold)),
         restores.count(outcome => outcome == :restored([])),
+        postpone_tomorrow(plans),
       )
     })
   }
 
-  Console.print("{closed} of {window_count} windows closed, and {restored} were restored")
-  if closed == window_count / 2 and restored == closed { 0 } else { 1 }
+  Console.print(
+    "of {window_count} windows, {closed} closed, {restored} were restored and {postponed} postponed"
+  )
+  if closed == window_count / 2 and restored == closed and postponed == closed { 0 } else { 1 }
 }
