@@ -50,6 +50,7 @@ Call that inside `with drain.Routers = YourRouters {}, drain.Planner = drain.new
 |-|-|
 | `plan(Plan { … })` | Stores a window and returns its id, or fails with a `Refusal` such as "oslo would lose its last working uplink, oslo-north". |
 | `status(id)` | Returns the window's stage, its latest load, and its start and deadline as they now stand. |
+| `postpone(id, delay)` | Moves the start and the deadline of a window that has yet to tag later by `delay`. Otherwise it changes nothing and fails with `CannotPostpone`. |
 | `wait(id)` | Waits for the window or its restore to end, and returns its `Outcome`. Only `:closed(_)` means that the sessions are down and work can begin. |
 | `restore(id, stable_for, give_up_after)` | Says that the window's work is over, and begins to bring its sessions back. Otherwise it changes nothing and fails with `CannotRestore`. |
 | `cancel(id)` | Stops the window or its restore, untags its routes, and returns its `Outcome`. |
@@ -58,6 +59,26 @@ Call that inside `with drain.Routers = YourRouters {}, drain.Planner = drain.new
 `wait`, `cancel` and `settle` fail with `StillTagged` if the routes aren't known to be untagged, or a command got no answer and may still arrive. Its `has_unanswered_command` and its text say which, and the window keeps its sessions meanwhile. If every command was answered, even by failing, a cancel is enough, and is safe to retry. Otherwise no number of cancels or waits will do: an engineer has to check that the router has no commands pending, and then call `settle`. If its own untag gets no answer, that needs another `settle`. Never call it from a retry loop.
 
 NOTES.md has the finer rules.
+
+### When the night runs late
+If the work on north overruns, south's window will be called off at its start. Postpone it before then:
+
+```stet
+// src/maintenance.stet
+pub fn give_north_another_hour(south: drain.WindowId) {
+  drain.postpone(south, 1h)
+  status = drain.status(south)
+  Log.line("south now drains from {status.start} to {status.deadline}")  // 04:00 to 04:30
+}
+```
+
+The window keeps its id and the rest of its plan, and whoever is waiting on it goes on waiting. It may be postponed again, and the delays add up. New plans are checked against its new times. The call asks no router, and it doesn't matter if an uplink is down or being restored, since the uplinks are checked at the new start.
+
+It's refused if:
+- the delay is zero or less, or more than 365 days;
+- the window has ended or is being restored;
+- the window has begun to tag, since its tag can't be sent twice or come before its start. A cancel still stops it;
+- at the new times, other planned windows are due to take one of its sessions, or the last spare of one of its sites. To move several, postpone the last one first.
 
 ### Bringing the sessions back
 `restore` first asks the plan's router for its sessions, and needs no other router. Only the plan's sessions that were up at the window's start count, since the rest may have been shut on purpose. It *reopens* those that are now down, and *watches* them along with any others that count and may still have the window's tag. Then, skipping any step that has no sessions:
@@ -116,6 +137,22 @@ test "both routers are drained, worked on and restored" {
   expect Routers.is_up("north", "192.0.2.1") and Routers.is_up("south", "192.0.2.1")
 }
 
+test "south's window can be put off by an hour" {
+  start = Clock.now() + 3h
+  runs.scope(() => {
+    south = drain.plan(Plan {
+      router: "south",
+      sessions: ["192.0.2.1"],
+      start,
+      deadline: start + 30m,
+      threshold: 1_000_000,
+    })
+
+    give_north_another_hour(south)
+    expect drain.wait(south) is :closed(_) and Clock.now() > start + 1h
+  })
+}
+
 test "north keeps its tag if it doesn't come back" {
   Routers.set("north", "192.0.2.1", FakeSession { open_time: forever })
   expect night(Clock.now(), _ => {}) fails drain.StillTagged { outcome: :restore_failed(_), .. }
@@ -133,7 +170,8 @@ test "north is refused while south is down" {
 - The check for a tag or a close ends by asking the routers that the touched sites use, and no others.
 - Given a finished survey and the time, a plan is accepted exactly when it has no mistake, its router listed its sessions, no other window has them or is due to at an overlapping time, and every site has such an uplink. At a site that the plan touches, that has to be one that no overlapping window is due to take. The checks at the start and before the close are exact too, for the sites that they cover.
 - When `plan` refuses to strand a site, it names every such site and no other, each with the uplinks that it has left.
-- Tagging only begins on a reading of the clock that's at or after the start, and before the deadline.
+- Tagging only begins if the clock read at or after the start when the check began, and before the deadline when it ended. A check that began before the start changes nothing, so it can't call a postponed window off. Here and below, the start and the deadline are those that the window has at the time, so an old deadline neither ends a wait nor calls off a start.
+- `postpone` succeeds exactly when the delay is more than zero and at most 365 days, the window has yet to tag or end, and the other planned windows that overlap its new times leave it its sessions and a spare at each site that it touches. It then moves the start and the deadline by the delay, and changes nothing else in the plan and no other window. A refusal changes nothing. Nothing else changes a plan, and no two planned windows that overlap share a session.
 - Sessions are closed only after the router confirmed the tag, and then either a poll came at or after the deadline, or an unbroken run of polls each gave a load below the threshold and together spanned `quiet_for`.
 - A load is what the plan's counters gained between two polls in a row, over the time between those readings. If either poll failed, or a counter is missing or went backward, there's none.
 - A window reports `:closed` only after the router answered its close with `:done`.
@@ -152,7 +190,7 @@ test "north is refused while south is down" {
 - They cover one planner. Two can't see each other's windows, so together they can strand a site.
 
 ## What's only tested
-- That the steps of a drain or a restore are run once, in order and on time, so that a safe plan reaches its end and a cancel sends the untag. That includes when the clock is read, and what happens if it's set or the tool is stopped.
+- That the steps of a drain or a restore are run once, in order and on time, so that a safe plan reaches its end and a cancel sends the untag. That includes that a postponed window wakes for its new start, when the clock is read, and what happens if it's set or the tool is stopped.
 - That a survey is only given up if its task is stopped, misses no session that's up, and asks `max_calls` routers at a time, and so how old a spare's answer can be.
 - That the close comes at the first poll that completes `quiet_for`, that polls are `poll_every` apart, and that a reading's times span the whole call.
 - That `restore` makes no refusal of its own but for its times or a stop. That a restore ends at the first listing that finds every session stable or else at the last, that a listing's times span the whole call, that the tags stay on after a failure, and which sessions its outcome names.
@@ -161,4 +199,4 @@ test "north is refused while south is down" {
 - That no two planners give the same id.
 - `FakeRouters`.
 
-Simulations run windows and restores side by side with lost and late calls, failing routers and panics. They check that no site is stranded, no tag is left unreported, and no window reports `:closed` while its session is up. That `max_calls` is at least 1, and that an id is the planner's own, are checked on every call. The package hasn't been run against a real router.
+Simulations run windows, postponements and restores side by side with lost and late calls, failing routers and panics. They check that no site is stranded, no tag is left unreported, and no window reports `:closed` while its session is up. That `max_calls` is at least 1, and that an id is the planner's own, are checked on every call. The package hasn't been run against a real router.
