@@ -166,31 +166,60 @@ test "north is refused while south is down" {
 ```
 
 ## What's proved
-- A plan is accepted and its routes are tagged only if, each time, every site has an uplink that the plan leaves alone, that no other started window or restore has taken, and whose own routers listed it as up in a survey taken for that check. Its sessions are closed only if that holds again for every site that it touches.
-- The check for a tag or a close ends by asking the routers that the touched sites use, and no others.
-- Given a finished survey and the time, a plan is accepted exactly when it has no mistake, its router listed its sessions, no other window has them or is due to at an overlapping time, and every site has such an uplink. At a site that the plan touches, that has to be one that no overlapping window is due to take. The checks at the start and before the close are exact too, for the sites that they cover.
+A *survey* asks routers to list their sessions, and only finds a session up, or down, if its router listed it so. A *spare* is an uplink that the plan leaves alone, that a survey taken for that check found up, and that no other started window or restore has reserved. Sessions that a window closed and freed during the survey still count as reserved. A window's start and deadline are those that it has at the time, after any postponement.
+
+**No site is stranded**
+- A plan is accepted, and later tagged, only if every site has a spare each time. Its sessions are closed only if every site that it touches still has one.
+- Once its survey is in, a plan is accepted exactly when all of these hold:
+  - its own fields are valid, its deadline hasn't passed, and its router listed its sessions;
+  - no other window has reserved those sessions, or is planned to take them at an overlapping time;
+  - every site has a spare. At a site that the plan touches, it has to be one that no overlapping window is planned to take.
+- The check at the start is the same, but ignores windows that are only planned. The check before the close passes exactly when each touched site has a spare.
+- The check at the start asks the touched sites' routers after all the others, and the check before the close asks only them.
 - When `plan` refuses to strand a site, it names every such site and no other, each with the uplinks that it has left.
-- Tagging only begins if the clock read at or after the start when the check began, and before the deadline when it ended. A check that began before the start changes nothing, so it can't call a postponed window off. Here and below, the start and the deadline are those that the window has at the time, so an old deadline neither ends a wait nor calls off a start.
-- `postpone` succeeds exactly when the delay is more than zero and at most 365 days, the window has yet to tag or end, and the other planned windows that overlap its new times leave it its sessions and a spare at each site that it touches. It then moves the start and the deadline by the delay, and changes nothing else in the plan and no other window. A refusal changes nothing. Nothing else changes a plan, and no two planned windows that overlap share a session.
-- Sessions are closed only after the router confirmed the tag, and then either a poll came at or after the deadline, or an unbroken run of polls each gave a load below the threshold and together spanned `quiet_for`.
+
+**Draining**
+- Tagging only begins after a check that began at or after the start, and before the deadline. That it also ended before the deadline is only tested.
+- Sessions are closed only after the router confirmed the tag, and then either the deadline came, or an unbroken run of polls each gave a load below the threshold and together spanned `quiet_for`.
 - A load is what the plan's counters gained between two polls in a row, over the time between those readings. If either poll failed, or a counter is missing or went backward, there's none.
 - A window reports `:closed` only after the router answered its close with `:done`.
-- No step of a drain begins twice, even after a restore, so a drain sends at most one tag and one close. Those, the polls and the untag go to the host of the plan's router, and name just the plan's sessions. The tag and the untag both name 65535:0.
-- No two windows have a session tagged at once, and a window only sends an untag once it has ended and while it still has its sessions. So none is sent for another window's routes.
-- A window that has been canceled begins no more steps until a restore is accepted, unless it was already closing. `cancel`, `settle` and `wait` only succeed if the window never tagged, or the router confirmed the untag.
-- A window keeps its sessions until the router has answered each of its commands, or `settle` has written them off. No other call writes any off, and `settle` only does so once the window has ended and has no work left, and before it sends its own untag.
-- Only `restore` sends an open, and only once the router has confirmed its tag. Both name just the sessions that the survey at the window's start found up, and that the restore's own survey found down. A survey only finds a session up, or down, if its router listed it so.
-- Given its router's listing, the planner accepts a restore exactly when the window has sent a close, has ended other than as restored, and has no work left and no unanswered command, and no other window has reserved one of the plan's sessions, or has since sent a close for one and had no restore. A listing isn't used if, since it was asked for, a window has begun its drain's tag or close, or given up sessions, on the plan's sessions or at a site that the plan touches.
-- A restore succeeds only if each session that it watches was up in an unbroken run of its latest listings that spans `stable_for`. A listing that failed breaks the run. While it runs those sessions are reserved, and they stay so until an untag is confirmed.
-- One run of a restore's steps sends at most one tag and one open, and no close. Once a restore is accepted, the window never again reports `:closed`.
+- No step of a drain begins twice, even after a restore, so a drain sends at most one tag and one close.
+- The tag, the polls, the close and the untag go to the plan's router, and name only the plan's sessions. The tag and the untag both name 65535:0.
+
+**Postponing**
+- `postpone` succeeds exactly when all of these hold:
+  - the delay is more than zero and at most 365 days;
+  - the window has yet to tag or end;
+  - the other planned windows that overlap its new times leave it its sessions, and another uplink at each site that it touches. That uplink needn't be up or free now.
+- It moves the start and the deadline by the delay, and changes nothing else in the plan and no other window. A refusal changes nothing, and no other call changes a plan.
+- A window is never closed at an old deadline, or refused for having passed one. A check that began before the new start can neither start the window nor refuse it.
+- No two planned windows that overlap share a session.
+
+**Canceling and untagging**
+- A window that has been canceled begins no more steps until a restore is accepted, unless it was already closing.
+- `cancel`, `settle` and `wait` only succeed if the window never tagged, or the router confirmed the untag.
+- No window untags another's routes. No two have a session tagged at once, and each only untags once it has ended and while its sessions are still reserved.
+- A window's sessions stay reserved until the router has answered each of its commands, or `settle` has written them off. No other call writes any off. `settle` only does so for a window that has ended and has no command under way, and never for its own untag.
+
+**Restoring**
+- Once the router has listed its sessions, a restore is accepted exactly when all of these hold:
+  - the window has sent a close, has ended, and hasn't been restored;
+  - none of its commands is under way, unanswered or still to be sent;
+  - no other window has reserved one of the plan's sessions, or has since sent a close for one and had no restore accepted.
+- A restore isn't accepted on a listing that another window has put out of date. That's one that was asked for before a window began its drain's tag or close, or freed its sessions, on the plan's sessions or at a site that the plan touches.
+- Only `restore` sends an open, and only once the router has confirmed its tag. Both name just the sessions that were listed as up at the window's start, and as down when the restore was accepted.
+- A restore succeeds only if each session that it watches was up in an unbroken run of its latest listings that spans `stable_for`. A listing that failed breaks the run.
+- The watched sessions are reserved while the restore runs, and until an untag is confirmed.
+- A restore's steps send at most one tag and one open each time that they're run, and no close. Once a restore is accepted, the window never again reports `:closed`.
 
 ## Where the proofs stop
 - They're about what the routers answered, and assume that your provider sends no commands of its own and doesn't call back into the package. They can't see a link that fails or comes up after its router answered a survey, a router that's listed under two hosts, a counter that stays stale for all of `quiet_for`, or a command that the provider carries out wrongly.
 - A command that got no answer may still arrive. `settle` tells the package that its router is done with such commands, so check that first. After it, a late tag would stay on, a late untag could remove a newer window's tag, a late close could take an uplink that a newer window relies on, and a late open could bring back a session that one has out for work.
+- They take your network as you wrote it, and only know of this planner's tags. An uplink that someone else has tagged counts as a spare. One whose neighbor isn't spelled as its router lists it counts as down, and its site isn't checked before that session is closed.
 - They cover one planner. Two can't see each other's windows, so together they can strand a site.
 
 ## What's only tested
-- That the steps of a drain or a restore are run once, in order and on time, so that a safe plan reaches its end and a cancel sends the untag. That includes that a postponed window wakes for its new start, when the clock is read, and what happens if it's set or the tool is stopped.
+- That the steps of a drain or a restore are run once, in order and on time, so that a safe plan reaches its end and a cancel sends the untag. That includes a postponed window's waking at its new start, the moments at which the clock is read, and what happens if the clock is set or the tool is stopped. A stop only reaches the windows once your own code inside `runs.scope` has returned, and until then they go on, which REVIEWS.md lists as a bug.
 - That a survey is only given up if its task is stopped, misses no session that's up, and asks `max_calls` routers at a time, and so how old a spare's answer can be.
 - That the close comes at the first poll that completes `quiet_for`, that polls are `poll_every` apart, and that a reading's times span the whole call.
 - That `restore` makes no refusal of its own but for its times or a stop. That a restore ends at the first listing that finds every session stable or else at the last, that a listing's times span the whole call, that the tags stay on after a failure, and which sessions its outcome names.
