@@ -49,3 +49,50 @@ Each of these was seen. They follow from README.md or NOTES.md, or neither rules
 13. After a restore is canceled five seconds into a session's being up, another is "restored" at once, with nothing watched.
 14. An outage at Rome calls off Oslo's window, though they share no router.
 15. On three uplinks, with c planned for 01:00 to 05:00 and then a for 02:00 and b for 04:00, c can't be postponed by even a minute, though a spare would always be left.
+
+## 2027-01-07, at 077d33a
+The code is the same as in the review above, so its findings stand. This one looked elsewhere, through tests and callers that aren't committed:
+- Importing the package into new tools, with providers that use HTTP, `ssh`, a socket or another provider. README.md's code passes its tests there, and releases.
+- Ctrl-C and SIGTERM in built programs, a stop during a tag, a close and an untag, and a panic in the tool's own code. Calls outside `runs.scope`, and providers set inside it, rightly don't compile.
+- Links with both ends in the network, sessions that come back or are deleted during the work, spellings of hosts, and extreme times and thresholds.
+- Many windows that start together. On 1,000 routers that take 200 ms to answer, 2,000 windows all closed within 21 s of their start, using 2.8 GB.
+
+The cases use tests/europe.tests, unless they give another network.
+
+### Bugs
+1. **A tool doesn't compile if its provider uses Stet's HTTP client, or reads the date, to list sessions or read counters.** Add this as the first line of `neighbors` in examples/basic.stet, and run `stet run examples/basic.stet`:
+   ```stet
+   Log.line("{Clock.now()} asking {router}")
+   ```
+   - Right: it runs. The package reaches routers only through the importer's provider, and README.md only asks that this send no commands of its own and not call back into the package.
+   - Seen: "error: other-route: This breaks a claim about `Clock.now`", also from `stet build` and `stet test`. A tool that adds the package as README.md says gets the same error for that line, or for `_ = web.send("https://a.example/restconf/data/{router}")`, in either `neighbors` or `counters`. So a plain RESTCONF provider can't be written.
+   - Both lines compile in `tag`, and `Net.connect` and `ssh` by `exec.output` compile in `neighbors`. The first line ran in `neighbors` before 441ca58, though not in `counters`. Providers in .tests files aren't refused, so the tests don't show it.
+2. **A stop during a close or a tag is blamed on the router.** The provider's `close` takes four seconds, and returns `:canceled` if it's interrupted. The tool is stopped two seconds into it:
+   ```stet
+   id = tasks.limit_waits(4m + 2s, () => runs.scope(() => drain.plan(plan_on("a"))))
+   ```
+   - Right: `wait(id)` fails with `StillTagged` and the outcome "interrupted". NOTES.md says that windows end so if the task around them is canceled.
+   - Seen: the outcome is "closing failed: the router didn't answer". A stop during the tag gives "tagging failed: the router didn't answer" if the provider returns `:timed_out`, as drain.stet tells it to for a command that may yet be carried out. The advice to settle is right in both.
+3. **The provider that README.md offers to start from can't talk to a router.** It's a `shared type`, as drain.stet says that a provider should be, and its comment says that a real tool would speak NETCONF there. Add `_ = Net.connect(router, 830)` to its `neighbors`.
+   - Right: a provider that's written as the package says can wait for a router.
+   - Seen: "error: waits: A shared value's method can't wait". A provider that isn't shared can, but nothing says to use one.
+
+### For the owner to decide
+Each of these was seen, and none is in the list above. The worst come first.
+
+**A site can be stranded:**
+1. **A router that's still out for work counts as a spare once its session is up.** a's window closes at 01:04 and is never restored. At 02:54 its session comes up, as after a reboot that lost the shutdown, so b is closed at 03:04. `wait` still says that a is closed and work can begin, and a's next reboot strands Oslo. Should a closed window's sessions be no spare until a restore?
+2. **The only spare can be on the router that's being worked on.** Both of a site's uplinks are on a, and the plan names just one. It's accepted and closed with no warning, though taking a out of service cuts the site off.
+
+**A session stays down or tagged:**
+
+3. **Working on both ends of a link leaves it down.** An uplink lists its sessions on a and on x, as network.stet advises, and is only up while neither is shut. a's window starts at 01:00 and x's at 01:10, and both close. x's restore is "restored, but left a down", since a's close had taken it down by x's start, and can't be asked for again. Each of a's is "restore failed: x didn't stay up". This is rule 8, as in case 4 above, but it needs no fault.
+4. **Ctrl-C and SIGTERM leave the tags on.** README.md says that stopping the tool untags, but a tool that's written as it shows is killed by either, and sends nothing. One that's wrapped in `sockets.until_signal` does untag, and README.md doesn't mention that.
+5. **Deleting one session can leave the others tagged and reserved for good.** A plan sheds oslo and lima, and its restore fails because lima stays down. Lima is then deleted from the router, which rejects an untag that names it. Another restore, a cancel and a `settle` all fail with "cancel the window to untag them". Oslo stays tagged on a, and b can't be planned.
+6. **A panic in the tool's own code, caught by `tasks.isolated` around the scope, sends no untag.** The session was still tagged and reserved five hours later, and the id that could cancel it was lost with the scope. NOTES.md only warns of a panic in the provider.
+
+**Smaller:**
+
+7. **Windows that start together can call each other off.** Each one lists every router, and `max_calls` only limits one check. Take 40 sites, each with two healthy routers of its own that answer one listing a second, and a window for each at 01:00. 18 are called off, with reasons such as "s0 has no working uplink". With 25, none is.
+8. **There's no latest time for a close.** If the clock jumps nine hours during the wait, as after a laptop's sleep, a full link is "closed at the deadline" over eight hours after it.
+9. A cancel also removes a 65535:0 that someone had put on the session by hand before the window, so traffic returns to a link that was drained on purpose.
