@@ -1,8 +1,7 @@
 # Notes
 
 ## Open questions
-- Should a window that has tagged be given more time some other way? The ticket for `postpone` would like it to work until the sessions are closed, but it's refused once tagging has begun. To drain as if planned for the new times, the window would have to untag and tag again, and otherwise its tag would come before its start. Either breaks rule 4. A call that moved only the deadline wouldn't.
-- Should `postpone` be refused if the new times clash with another planned window? The ticket doesn't say. It is, by rule 2 and since windows that overlap can't share a session. Otherwise one of the two would be called off in the night, with no warning. To move both, postpone the later one first.
+None.
 
 ## Rules that must always hold
 1. No window or restore tags or closes a site's last working uplink, alone or together with others.
@@ -33,6 +32,7 @@
 - A start in the past means now. A window that can't start before its deadline is called off.
 - A delay is added to the window's times, and not to the present, so a new start that's still in the past means now. The limit of 365 days is on each delay, and not on their sum.
 - `postpone` checks the new times as planning would if every uplink were up and no window had started, and only at the sites that the plan touches. So only windows that are still planned can stand in its way.
+- No call moves only a window's deadline.
 - A window can be postponed during the check at its start. That check runs to its end, and is dropped if it began before the new start, so it can't call the window off. The next begins at the new start, or when that one ends if that's later.
 - The load is the sessions' total between two polls in a row, and must be strictly below the threshold, so a threshold of 0 waits for the deadline. A counter that's unreadable, missing or has gone backward gives no load.
 - A run of quiet polls spans from the answer to the reading before its first load, to the request for its latest. So after a poll that fails, the count begins at the next one that's answered.

@@ -1,11 +1,11 @@
 // Putting a window off when the night runs late.
 import clock { FakeClock }
-import drain { FakeRouters, FakeSession, Plan, Planner, Routers, WindowId }
+import drain { FakeRouters, FakeSession, Network, Plan, Planner, Routers, WindowId }
 import net { Host }
 import runs
 import sim
 import tasks
-import ./europe { network, plan_on, sleep }
+import ./europe { network, plan_on, site_on, sleep }
 
 type Day { midnight: Moment }
 
@@ -193,6 +193,18 @@ test "a window can only be postponed onto the next one's times once that has mad
     drain.postpone(a, 2h)
     expect times(a) == (3h, 3h + 30m) and times(b) == (5h, 5h + 30m)
   })
+}
+
+test "a postponement that's refused names every site that it would strand" {
+  inventory = Network.new(network().routers, network().sites + [site_on("bergen", ["a", "b"])])
+  with Routers = FakeRouters.new(inventory), Planner = drain.new_planner(inventory) {
+    runs.scope(() => {
+      a = drain.plan(Plan { ..plan_on("a", from: 1h), sessions: ["oslo", "bergen"] })
+      _ = drain.plan(Plan { ..plan_on("b", from: 3h), sessions: ["oslo", "bergen"] })
+      expect refusal(a, 2h)
+        == "oslo would lose its last working uplink, oslo-a (other windows have reserved oslo-b); bergen would lose its last working uplink, bergen-a (other windows have reserved bergen-b)"
+    })
+  }
 }
 
 test "an outage at this site or another doesn't keep a window from being postponed" {
