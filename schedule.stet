@@ -279,12 +279,19 @@ spec fn has_taken(window: Window, session: Session, survey: Survey) -> Bool {
   window.has_reserved(session) or (window.plan.sheds(session) and is_held(window, survey.began_at))
 }
 
-// The site has an uplink that's up, that the plan leaves alone, and that no window has taken.
+// A window says that work can begin on the session, so it may go down at any time.
+spec fn is_worked_on(session: Session, windows: [Window]) -> Bool {
+  any window in windows { is_closed(window) and window.plan.sheds(session) }
+}
+
+// The site has an uplink that's up, that the plan leaves alone, and that no window has taken or
+// handed over for work.
 spec fn is_safe(site: Site, plan: Plan, survey: Survey, windows: [Window]) -> Bool {
   any uplink in site.uplinks {
     every session in uplink.sessions {
       survey.up.has(session)
         and not plan.sheds(session)
+        and not is_worked_on(session, windows)
         and every other in windows { not has_taken(other, session, survey) }
     }
   }

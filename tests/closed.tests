@@ -1,5 +1,5 @@
 // Sessions that are up again while their window still says that work can begin.
-import drain { FakeRouters, FakeSession, Network, Plan, Planner, Routers, StillTagged }
+import drain { FakeRouters, FakeSession, Network, Plan, Planner, Routers, StillTagged, WindowId }
 import runs
 import sim
 import ./europe { close, network, plan_on, site_on, sleep }
@@ -101,5 +101,46 @@ test "a session whose close was rejected is a spare once its window is canceled"
     id = drain.plan(plan_on("a"))
     expect drain.wait(id) fails StillTagged { .. }
     expect drain.cancel(id) == :close_failed("locked") and refusal(plan_on("b")) is none
+  })
+}
+
+type RouterName = a | b | c
+type Minutes = u8 where it <= 6
+type Event = plan(RouterName) | reboot(RouterName) | restore(u8) | cancel(u8) | pass(Minutes)
+type Events = List<Event> where it.size <= 20
+
+data Job { router: Text, id: WindowId }
+
+// Oslo would stay connected if every router on which work can begin were switched off now.
+fn survives_the_work(jobs: [Job]) -> Bool {
+  RouterName.all.any(router => {
+    Routers.is_up(router.name, "oslo")
+      and not Routers.is_tagged(router.name, "oslo")
+      and not jobs.any(
+        job => job.router == router.name and drain.status(job.id).stage is :ended(:closed(_))
+      )
+  })
+}
+
+test "whichever closed sessions come up by themselves, the work can't cut a site off" (
+  events: Events,
+) with Routers = FakeRouters.new(three_uplinks()), Planner = drain.new_planner(three_uplinks()) {
+  runs.scope(() => {
+    var jobs = ["a", "b"].map(router => Job { router, id: close(plan_on(router)) })
+    for event in events + [:pass(6)] {
+      match event {
+        :plan(router) => {
+          id = drain.plan(plan_on(router.name)) catch _ { continue }
+          jobs.push(Job { router: router.name, id })
+        }
+        :reboot(router) => bring_up(router.name)
+        :restore(choice) => drain.restore(jobs[Int(choice) % jobs.size].id) catch _ {}
+        :cancel(choice) => _ = drain.cancel(jobs[Int(choice) % jobs.size].id)
+        :pass(minutes) => for _ in 0..minutes {
+          sleep(1m)
+          expect survives_the_work(jobs)
+        }
+      }
+    }
   })
 }
