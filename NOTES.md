@@ -5,7 +5,7 @@ None.
 
 ## Rules that must always hold
 1. No window or restore tags or closes a site's last working uplink, alone or together with others.
-2. A plan that would strand a site is refused, and the refusal names the site and its last uplink.
+2. A plan that would strand a site is refused, and the refusal names every such site and its last uplink.
 3. Sessions are closed only after their routes were tagged. Before the deadline, they close only after traffic was measured below the threshold for all of `quiet_for`.
 4. Each step of a window's drain runs at most once, and none runs before the window's start. Each restore sends at most one tag and one open, and no close.
 5. Canceling a window untags the routes that it tagged, and no others. If that can't be confirmed, the engineer is told.
@@ -15,6 +15,7 @@ None.
 9. A restore succeeds only after each session that it watches was seen up for all of `stable_for`.
 10. A postponed window is never closed or called off because its old deadline has passed.
 11. Postponing a window never changes another's times, and a refused `postpone` changes nothing.
+12. While a window says that work can begin, no other window relies on its sessions.
 
 ## Other rules
 - The deadline only stands in for the traffic falling. If tagging fails, nothing is closed.
@@ -24,7 +25,8 @@ None.
 - At the start, the routers that the touched sites use are asked after all the others, so the check can take one round of answers longer than it does when planning.
 - An uplink counts as down if a router that it needs doesn't answer within 30 seconds. So does a session that's listed more than once, unless every entry is up.
 - An uplink that's on a started window's sessions is no spare, until that window has untagged, and the same goes for the sessions that a restore watches. When planning, nor is one that a window with overlapping times will take, if the new plan touches that site. Windows at different times may take a site's uplinks in turn, and the later one is called off if the first uplink isn't back by its start.
-- Planning is cautious. While a window has one of a site's two uplinks tagged, the other can't be planned, even for next week. Of three uplinks, the third can't be planned across two windows that take the others in turn.
+- A refusal names a closed window's uplinks as reserved, up or down, and never as working, even to a plan on the same sessions. A window whose close failed only keeps its sessions until it has untagged.
+- Planning is cautious. While a window has one of a site's two uplinks tagged or closed, the other can't be planned, even for next week. Of three uplinks, the third can't be planned across two windows that take the others in turn.
 - Windows that overlap can't share a session.
 - A network is refused if two routers have the same DNS name or IP address, in any standard spelling. Names aren't looked up, and 192.0.2.001 counts as a name. So list each router once, or a plan under its second entry would get past the checks.
 - A plan has to name a router in the network, and sessions spelled as that router lists them. They needn't be uplinks, or be up.

@@ -81,6 +81,8 @@ It's refused if:
 - at the new times, other planned windows are due to take one of its sessions, or the last spare of one of its sites. To move several, postpone the last one first.
 
 ### Bringing the sessions back
+While a window says that it's closed, its sessions are no spare for any plan, start or close, even if a reboot has brought them up. They can still be planned again. Only that window's own `restore` ends this, so **call it even if you opened the sessions by hand.**
+
 `restore` first asks the plan's router for its sessions, and needs no other router. Only the plan's sessions that were up at the window's start count, since the rest may have been shut on purpose. It *reopens* those that are now down, and *watches* them along with any others that count and may still have the window's tag. Then, skipping any step that has no sessions:
 1. It tags the sessions to reopen, so that they come back without drawing traffic.
 2. Once that's confirmed, it opens them.
@@ -166,7 +168,7 @@ test "north is refused while south is down" {
 ```
 
 ## What's proved
-A *survey* asks routers to list their sessions, and only finds a session up, or down, if its router listed it so. A *spare* is an uplink that the plan leaves alone, that a survey taken for that check found up, and that no other started window or restore has reserved. Sessions that a window closed and freed during the survey still count as reserved. A window's start and deadline are those that it has at the time, after any postponement.
+A *survey* asks routers to list their sessions, and only finds a session up, or down, if its router listed it so. A *spare* is an uplink that the plan leaves alone, that a survey taken for that check found up, that no other started window or restore has reserved, and that needs no session of a window that reports `:closed`. Sessions that a window closed and freed during the survey still count as reserved. A window's start and deadline are those that it has at the time, after any postponement.
 
 **No site is stranded**
 - A plan is accepted, and later tagged, only if every site has a spare each time. Its sessions are closed only if every site that it touches still has one.

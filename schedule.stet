@@ -7,7 +7,7 @@ import net { Host }
 import ./network { Network, Router, Session, Site, sessions_of }
 import ./plans { Plan, Refusal }
 import ./stability { Listing }
-import ./stranding { Outlook, Stranding, explains, is_touched, keeps_an_uplink, needs, strandings }
+import ./stranding { Outlook, Stranding, explains, is_available, is_touched, keeps_an_uplink, needs, strandings }
 import ./traffic { Measurement }
 import ./window {
   CannotPostpone, CannotRestore, CannotSettle, Outcome, RestoreStep, Stage, Window, rank,
@@ -343,6 +343,7 @@ spec fn has_spare(site: Site, plan: Plan, survey: Survey, next: Plan?, windows: 
       survey.up.has(session)
         and not plan.sheds(session)
         and not is_taken(session, survey, windows)
+        and not is_worked_on(session, windows)
         and not (touches(plan, site) and is_due(session, next, windows))
     }
   }
@@ -381,13 +382,17 @@ spec fn Schedule.has_left(
 ) -> Bool {
   every name: Text {
     names.has(name) == any uplink in site.uplinks {
-      uplink.name == name and every session in uplink.sessions {
-        survey.up.has(session)
-          and not is_taken(session, survey, @windows)
-          and not (touches(plan, site) and is_due(session, next, @windows))
-      }
+      uplink.name == name
+        and every session in uplink.sessions { @is_left(session, site, plan, survey, next) }
     }
   }
+}
+
+spec fn Schedule.is_left(self, session: Session, site: Site, plan: Plan, survey: Survey, next: Plan?) -> Bool {
+  survey.up.has(session)
+    and not is_taken(session, survey, @windows)
+    and not is_worked_on(session, @windows)
+    and not (touches(plan, site) and is_due(session, next, @windows))
 }
 
 internal fn Schedule.add(
@@ -939,10 +944,19 @@ fn Schedule.stranded_by(
 
   // Once a window has started, its own sessions are among those that are taken.
   shed = Set.of(plan.shed())
-  outlook = Outlook { up: survey.up, taken: @taken(survey).difference(shed), due: @due(next), shed }
+  taken = @taken(survey).difference(shed).union(@worked_on())
+  outlook = Outlook { up: survey.up, taken, due: @due(next), shed }
   prove every site in sites { is_touched(site, outlook) == touches(plan, site) }
   prove every site in sites {
     keeps_an_uplink(site, outlook) == has_spare(site, plan, survey, next, @windows)
+  }
+
+  prove if is_free {
+    every site in sites {
+      every session: Session {
+        is_available(session, site, outlook) == @is_left(session, site, plan, survey, next)
+      }
+    }
   }
 
   prove if is_free {
@@ -966,6 +980,19 @@ fn Schedule.taken(self, survey: Survey) -> Set<Session> {
   for window in @windows {
     has_just_closed = window.released_at is some(at) and at > survey.began_at
     sessions.extend(if has_just_closed { window.plan.shed() } else { window.reserved_sessions() })
+  }
+
+  sessions
+}
+
+// Returns the sessions of the windows that say that they're closed. They're no spare, but unlike
+// those that are taken, they can be planned again.
+fn Schedule.worked_on(self) -> Set<Session> {
+  claim every session: Session { result.has(session) == is_worked_on(session, @windows) }
+
+  var sessions = Set<Session>()
+  for window in @windows {
+    if window.stage is :ended(:closed(_)) { sessions.extend(window.plan.shed()) }
   }
 
   sessions

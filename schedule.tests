@@ -129,9 +129,11 @@ test "a survey isn't believed about sessions that were closed while it was taken
   expect schedule.begin_teardown(id, survey())
   schedule.confirm_close(id)
   schedule.confirm_untag(id)
+  schedule.finish(id, 0)
+  fresh = Survey { ..survey(), began_at: schedule.current_tick() }
+  expect schedule.begin_restore(id, fresh, 2m)  // It's up again, so there's nothing to reserve.
 
   expect schedule.refuses(plan_for("south"), stale) == south_is_last
-  fresh = Survey { ..survey(), began_at: schedule.current_tick() }
   expect schedule.refuses(plan_for("south"), fresh) is none
 }
 

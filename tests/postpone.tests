@@ -107,7 +107,8 @@ test "a postponed window is called off at its new start if the spare still isn't
     postpone_at_ten_to_three(a, b)
     sleep_until(3h + 59m)
     expect drain.status(b).stage == :planned
-    expect "{drain.wait(b)}" == "called off: oslo would lose its last working uplink, oslo-b"
+    expect "{drain.wait(b)}"
+      == "called off: oslo would lose its last working uplink, oslo-b (other windows have reserved oslo-a)"
     expect Clock.now() == Today.at(4h)
   })
 

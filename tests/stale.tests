@@ -40,17 +40,33 @@ fn act(meanwhile: Meanwhile, id: WindowId) {
   }
 }
 
+// The close fails but takes effect. Unlike a closed window's, the session is a spare if it comes
+// up.
+fn close_and_fail() -> WindowId {
+  Routers.close.answer_next(:failed("locked"))
+  id = drain.plan(plan_on("a"))
+  sleep(5m)
+  Routers.set("a", "oslo", FakeSession { is_up: false, open_time: 1s })
+  expect drain.cancel(id) is :close_failed(_)
+  id
+}
+
 // Restores a window on a's session with Oslo, and acts five seconds into its listing. Returns the
 // outcome or the refusal.
 fn race(meanwhile: Meanwhile) -> Text {
   sim.set_max_delay(0ms)
   Routers.set("a", "oslo", FakeSession { open_time: 1s })
+  id = runs.scope(() => if meanwhile is :rely_on_it {
+    close_and_fail()
+  } else {
+    close(plan_on("a"))
+  })
+
   at = Clock.now() + 1h
   sim.always(
     () => Routers.stranded_sites().is_empty(),
     () => with Routers = StaleListing { at } {
       runs.scope(() => {
-        id = close(plan_on("a"))
         sleep(at - Clock.now())
         (refusal, _) = tasks.all(
           () => {
