@@ -7,7 +7,9 @@ import net { Host }
 import ./network { Network, Router, Session, Site, sessions_of }
 import ./plans { Plan, Refusal }
 import ./stability { Listing }
-import ./stranding { Outlook, Stranding, explains, is_available, is_touched, keeps_an_uplink, needs, strandings }
+import ./stranding {
+  Outlook, Stranding, explains, is_available, is_touched, keeps_an_uplink, needs, strandings,
+}
 import ./traffic { Measurement }
 import ./window {
   CannotPostpone, CannotRestore, CannotSettle, Outcome, RestoreStep, Stage, Window, rank,
@@ -388,7 +390,14 @@ spec fn Schedule.has_left(
   }
 }
 
-spec fn Schedule.is_left(self, session: Session, site: Site, plan: Plan, survey: Survey, next: Plan?) -> Bool {
+spec fn Schedule.is_left(
+  self,
+  session: Session,
+  site: Site,
+  plan: Plan,
+  survey: Survey,
+  next: Plan?,
+) -> Bool {
   survey.up.has(session)
     and not is_taken(session, survey, @windows)
     and not is_worked_on(session, @windows)

@@ -2,7 +2,7 @@
 import drain { FakeRouters, FakeSession, Network, Plan, Planner, Routers, StillTagged, WindowId }
 import runs
 import sim
-import ./europe { close, network, plan_on, site_on, sleep }
+import ./europe { close, network, plan_on, refusal_of, site_on, sleep }
 
 with Routers = FakeRouters.new(network()), Planner = drain.new_planner(network())
 
@@ -10,11 +10,6 @@ const b_is_last =
   "oslo would lose its last working uplink, oslo-b (other windows have reserved oslo-a)"
 
 fn bring_up(router: Str) { Routers.set(router, "oslo", FakeSession {}) }
-
-fn refusal(wanted: Plan) -> Text? {
-  _ = drain.plan(wanted) catch why { return "{why}" }
-  none
-}
 
 fn three_uplinks() -> Network {
   Network.new(network().routers, [site_on("oslo", ["a", "b", "c"])])
@@ -27,7 +22,7 @@ test "a session that's out for work is no spare for a start or a plan, up or dow
     sleep(2h + 54m)
     if each(true, false) { bring_up("a") }
     expect "{drain.wait(b)}" == "called off: {b_is_last}"
-    expect refusal(plan_on("b")) == b_is_last
+    expect refusal_of(plan_on("b")) == b_is_last
   })
 
   expect Routers.tag(router: "b.example.net") never called
@@ -73,15 +68,15 @@ test "it can be planned again, but only its own window's restore makes it a spar
     bring_up("a")
     second = close(plan_on("a"))
     drain.restore(second)
-    expect "{drain.wait(second)}" == "restored" and refusal(plan_on("b")) == b_is_last
+    expect "{drain.wait(second)}" == "restored" and refusal_of(plan_on("b")) == b_is_last
 
     // None of these says that the work is over.
     expect drain.cancel(first) is :closed(_) and drain.settle(first) is :closed(_)
     expect drain.restore(first, stable_for: -1s) fails :negative_stable_time
-    expect refusal(plan_on("b")) == b_is_last
+    expect refusal_of(plan_on("b")) == b_is_last
 
     drain.restore(first)
-    expect refusal(plan_on("b")) is none
+    expect refusal_of(plan_on("b")) is none
   })
 }
 
@@ -90,7 +85,7 @@ test "a refusal calls its uplink reserved, even if the plan is on the same sessi
     _ = close(plan_on("a"))
     if each(true, false) { bring_up("a") }
     Routers.set("b", "oslo", FakeSession { is_up: false })
-    expect refusal(plan_on("a"))
+    expect refusal_of(plan_on("a"))
       == "oslo has no working uplink (other windows have reserved oslo-a)"
   })
 }
@@ -100,7 +95,7 @@ test "a session whose close was rejected is a spare once its window is canceled"
   runs.scope(() => {
     id = drain.plan(plan_on("a"))
     expect drain.wait(id) fails StillTagged { .. }
-    expect drain.cancel(id) == :close_failed("locked") and refusal(plan_on("b")) is none
+    expect drain.cancel(id) == :close_failed("locked") and refusal_of(plan_on("b")) is none
   })
 }
 

@@ -32,3 +32,9 @@ pub fn close(take wanted: Plan) -> drain.WindowId {
   expect "{drain.wait(id)}" == "closed once traffic had drained"
   id
 }
+
+// Plans a window, and returns the reason if it's refused.
+pub fn refusal_of(take wanted: Plan) -> Text? {
+  _ = drain.plan(wanted) catch why { return "{why}" }
+  none
+}
