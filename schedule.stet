@@ -351,6 +351,14 @@ spec fn has_spare(site: Site, plan: Plan, survey: Survey, next: Plan?, windows: 
   }
 }
 
+spec fn lists_all_needed(survey: Survey, router: Str, sites: [Site]) -> Bool {
+  every site in sites {
+    every uplink in site.uplinks {
+      every session in uplink.sessions { session.router != router or survey.listed.has(session) }
+    }
+  }
+}
+
 // Each of the sites that has no spare is named, and no other is.
 spec fn Schedule.is_explained_by(
   self,
@@ -414,6 +422,9 @@ internal fn Schedule.add(
   claim if succeeds {
     every site in @network.sites { is_safe(site, plan, survey, old @windows) }
   }
+
+  // The network and the router agree on each uplink there, so the plan's sites are all known.
+  claim if succeeds { lists_all_needed(survey, plan.router, @network.sites) }
 
   claim succeeds == (old self).allows(plan, survey, plan, now)
   claim if succeeds {
