@@ -30,6 +30,7 @@ None.
 - Windows that overlap can't share a session.
 - A network is refused if two routers have the same DNS name or IP address, in any standard spelling. Names aren't looked up, and 192.0.2.001 counts as a name. So list each router once, or a plan under its second entry would get past the checks.
 - A plan has to name a router in the network, and sessions spelled as that router lists them. They needn't be uplinks, or be up.
+- A plan is only refused for an uplink's session that its router doesn't list if nothing else refuses it. The reason names the first such session, going by the order of the network's sites, uplinks and sessions.
 - If the caller's task is canceled or runs out of time during the check, `plan` fails with `:check_interrupted` and stores nothing. A silent router makes that check take 30 seconds, so allow it longer.
 - A start in the past means now. A window that can't start before its deadline is called off.
 - A delay is added to the window's times, and not to the present, so a new start that's still in the past means now. The limit of 365 days is on each delay, and not on their sum.

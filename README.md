@@ -58,6 +58,8 @@ Call that inside `with drain.Routers = YourRouters {}, drain.Planner = drain.new
 
 `wait`, `cancel` and `settle` fail with `StillTagged` if the routes aren't known to be untagged, or a command got no answer and may still arrive. Its `has_unanswered_command` and its text say which, and the window keeps its sessions meanwhile. If every command was answered, even by failing, a cancel is enough, and is safe to retry. Otherwise no number of cancels or waits will do: an engineer has to check that the router has no commands pending, and then call `settle`. If its own untag gets no answer, that needs another `settle`. Never call it from a retry loop.
 
+A plan is refused if its router doesn't list a session that an uplink needs there, as in "north doesn't list the session with 2001:DB8::1, which oslo-north needs". So spell each neighbor as its router does, and **take a session that's deleted from a router out of the network too,** or nothing can be planned on that router. A window that was already accepted isn't called off for this.
+
 NOTES.md has the finer rules.
 
 ### When the night runs late
@@ -174,9 +176,10 @@ A *survey* asks routers to list their sessions, and only finds a session up, or 
 - A plan is accepted, and later tagged, only if every site has a spare each time. Its sessions are closed only if every site that it touches still has one.
 - Once its survey is in, a plan is accepted exactly when all of these hold:
   - its own fields are valid, its deadline hasn't passed, and its router listed its sessions;
+  - its router also listed every session that an uplink needs there;
   - no other window has reserved those sessions, or is planned to take them at an overlapping time;
   - every site has a spare. At a site that the plan touches, it has to be one that no overlapping window is planned to take.
-- The check at the start is the same, but ignores windows that are only planned. The check before the close passes exactly when each touched site has a spare.
+- The check at the start is the same, but ignores windows that are only planned, and doesn't need the router to list other uplinks' sessions. The check before the close passes exactly when each touched site has a spare.
 - The check at the start asks the touched sites' routers after all the others, and the check before the close asks only them.
 - When `plan` refuses to strand a site, it names every such site and no other, each with the uplinks that it has left.
 
@@ -217,7 +220,7 @@ A *survey* asks routers to list their sessions, and only finds a session up, or 
 ## Where the proofs stop
 - They're about what the routers answered, and assume that your provider sends no commands of its own and doesn't call back into the package. They can't see a link that fails or comes up after its router answered a survey, a router that's listed under two hosts, a counter that stays stale for all of `quiet_for`, or a command that the provider carries out wrongly.
 - A command that got no answer may still arrive. `settle` tells the package that its router is done with such commands, so check that first. After it, a late tag would stay on, a late untag could remove a newer window's tag, a late close could take an uplink that a newer window relies on, and a late open could bring back a session that one has out for work.
-- They take your network as you wrote it, and only know of this planner's tags. An uplink that someone else has tagged counts as a spare. One whose neighbor isn't spelled as its router lists it counts as down, and its site isn't checked before that session is closed.
+- They take your network as you wrote it, and only know of this planner's tags. An uplink that someone else has tagged counts as a spare. One that you left out isn't protected, and one whose neighbor isn't spelled as its router lists it counts as down.
 - They cover one planner. Two can't see each other's windows, so together they can strand a site.
 
 ## What's only tested

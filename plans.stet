@@ -17,6 +17,7 @@ pub type Refusal =
   | unknown_router(Text)
   | router_unreachable(Text)
   | unknown_session(Text)
+  | unlisted_session(Session, Text)  // The plan's router doesn't list what this uplink needs.
   | session_reserved(Text)
   | no_sessions
   | repeated_session(Text)
@@ -34,6 +35,8 @@ Refusal is Shown {
       :unknown_router(name) => "{name} isn't one of the network's routers"
       :router_unreachable(name) => "{name} didn't list its sessions"
       :unknown_session(neighbor) => "the router has no session with {neighbor}"
+      :unlisted_session(session, uplink) =>
+        "{session.router} doesn't list the session with {session.neighbor}, which {uplink} needs"
       :session_reserved(neighbor) => "another window has reserved the session with {neighbor}"
       :no_sessions => "the plan has no sessions to shed"
       :repeated_session(neighbor) => "the plan lists {neighbor} twice"

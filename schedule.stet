@@ -324,7 +324,7 @@ spec fn is_due_to(window: Window, session: Session, plan: Plan) -> Bool {
     and not (window.plan.deadline < plan.start or plan.deadline < window.plan.start)
 }
 
-// All that a plan needs in order to be accepted, or to start. When it's starting, `next` is none.
+// What a plan needs both to be accepted and to start. When it's starting, `next` is none.
 spec fn Schedule.allows(self, plan: Plan, survey: Survey, next: Plan?, now: Moment) -> Bool {
   plan.is_sound(now)
     and (any router in @network.routers { router.name == plan.router })
@@ -423,10 +423,12 @@ internal fn Schedule.add(
     every site in @network.sites { is_safe(site, plan, survey, old @windows) }
   }
 
-  // The network and the router agree on each uplink there, so the plan's sites are all known.
-  claim if succeeds { lists_all_needed(survey, plan.router, @network.sites) }
+  claim succeeds
+    == ((old self).allows(plan, survey, plan, now)
+      and lists_all_needed(survey, plan.router, @network.sites))
 
-  claim succeeds == (old self).allows(plan, survey, plan, now)
+  // Any other reason comes first.
+  claim if fails :unlisted_session(_, _) { @allows(plan, survey, plan, now) }
   claim if succeeds {
     result.index == (old @windows).size and identical(@windows, old @windows + [Window.new(plan)])
   }
@@ -448,10 +450,28 @@ internal fn Schedule.add(
   // Windows at other times are left out, since their sessions should be back by then. The check at
   // the start finds out whether they are.
   if @refusal(plan, survey, plan, now) is some(refusal) { fail refusal }
+  if @first_unlisted(plan.router, survey) is some(refusal) { fail refusal }
   id = WindowId { index: @windows.size, serial }
   @windows.push(Window.new(plan))
   @ids.push(id)
   id
+}
+
+// An uplink that the network misspells matches no plan, so its site would go unchecked at the
+// close.
+fn Schedule.first_unlisted(self, router: Str, survey: Survey) -> Refusal? {
+  claim (result is none) == lists_all_needed(survey, router, @network.sites)
+  claim result is none | some(:unlisted_session(_, _))
+
+  for site in @network.sites {
+    for uplink in site.uplinks {
+      missing =
+        uplink.sessions.first_where(end => end.router == router and not survey.listed.has(end))
+      if missing is some(session) { return :unlisted_session(session, uplink.name) }
+    }
+  }
+
+  none
 }
 
 // Needs no survey, since the uplinks are checked at the new start.
