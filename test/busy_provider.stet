@@ -1,0 +1,101 @@
+// Runs a window and its restore on a provider that does more than answer. It has to be a program,
+// since a test's providers aren't held to the package's claims.
+import drain { Neighbor, Network, Plan, Planner, Router, Routers, Session, Site, Uplink }
+import net { Host }
+import runs
+import settings
+import web
+
+type Link { is_closed: Bool = false }
+
+fn Link.set_closed(edit self, is_closed: Bool) { @is_closed = is_closed }
+fn Link.is_up(self) -> Bool { not @is_closed }
+
+shared port North = Link { set_closed, is_up }
+
+// Each operation logs the date, and sends a request if there's an `api`.
+type BusyRouters { api: Url? }
+
+fn BusyRouters.call(self, router: Host, operation: Str) {
+  Log.line("{Clock.now()} {operation} on {router}")
+  if @api is some(api) { _ = web.send("{api}/restconf/{operation}") }
+}
+
+BusyRouters is Routers {
+  fn neighbors(self, router: Host) -> Routers.neighbors {
+    @call(router, "neighbors")
+    :listed([Neighbor { name: "oslo", is_up: router != "north.example" or North.is_up() }])
+  }
+
+  fn counters(self, router: Host, neighbors: [Text]) -> Routers.counters {
+    @call(router, "counters")
+    :counted(Map.of(neighbors, neighbor => (neighbor, u64(0))))
+  }
+
+  fn tag(self, router: Host, _neighbors: [Text], _community: Str) -> Routers.tag {
+    @call(router, "tag")
+    :done
+  }
+
+  fn untag(self, router: Host, _neighbors: [Text], _community: Str) -> Routers.untag {
+    @call(router, "untag")
+    :done
+  }
+
+  fn close(self, router: Host, _neighbors: [Text]) -> Routers.close {
+    @call(router, "close")
+    North.set_closed(true)
+    :done
+  }
+
+  fn open(self, router: Host, _neighbors: [Text]) -> Routers.open {
+    @call(router, "open")
+    North.set_closed(false)
+    :done
+  }
+}
+
+fn network() -> Network {
+  routers: List<Router> = [
+    Router { name: "north", host: "north.example" },
+    Router { name: "south", host: "south.example" },
+  ]
+  uplinks = routers.map(router => Uplink {
+    name: "oslo-{router.name}",
+    sessions: [Session { router: router.name, neighbor: "oslo" }],
+  })
+
+  Network.new(routers, [Site { name: "oslo", uplinks }])
+}
+
+fn drain_and_restore() -> Text {
+  start = Clock.now()
+  id = drain.plan(Plan {
+    router: "north",
+    sessions: ["oslo"],
+    start,
+    deadline: start + 1m,
+    threshold: 1,
+    poll_every: 50ms,
+    quiet_for: 0s,
+  })
+
+  drained = drain.wait(id)
+  drain.restore(id, stable_for: 0s)
+  "{drained}, then {drain.wait(id)}"
+}
+
+fn main() -> u8 {
+  // Nothing listens at URL, so each request is turned away at once.
+  url = settings.url("URL") else panic("stet gives each script a URL")
+  for api in [none, some(url)] {
+    report = with North = Link {}, Routers = BusyRouters { api }, Planner = drain.new_planner(network()) {
+      runs.scope(drain_and_restore)
+    }
+
+    Console.print(report)
+    if report != "closed once traffic had drained, then restored" { return 1 }
+  }
+
+  0
+}
