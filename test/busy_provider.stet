@@ -1,9 +1,12 @@
 // Runs a window and its restore on a provider that does more than answer. It has to be a program,
 // since a test's providers aren't held to the package's claims.
 import drain { Neighbor, Network, Plan, Planner, Router, Routers, Session, Site, Uplink }
-import net { Host }
+import exec
+import io
+import net { Host, Port }
 import runs
 import settings
+import tasks
 import web
 
 type Link { is_closed: Bool = false }
@@ -13,12 +16,19 @@ fn Link.is_up(self) -> Bool { not @is_closed }
 
 shared port North = Link { set_closed, is_up }
 
-// Each operation logs the date, and sends a request if there's an `api`.
-type BusyRouters { api: Url? }
+// Each operation logs the date. If there's an `api`, it also does all that a real one might.
+type BusyRouters { api: Url?, port: Port }
 
 fn BusyRouters.call(self, router: Host, operation: Str) {
   Log.line("{Clock.now()} {operation} on {router}")
-  if @api is some(api) { _ = web.send("{api}/restconf/{operation}") }
+  api = @api else return
+  began = Clock.monotonic()
+  _ = tasks.sleep(1ms * Random.below(3))
+  _ = tasks.map(["first", "second"], part => web.send("{api}/restconf/{operation}/{part}"))
+  _ = tasks.limit_waits(1s, () => Net.connect("127.0.0.1", @port))
+  _ = io.read("package.stet") catch _ {}
+  _ = exec.output("true") catch _ {}
+  Log.line("that took {Clock.monotonic() - began}")
 }
 
 BusyRouters is Routers {
@@ -68,6 +78,7 @@ fn network() -> Network {
   Network.new(routers, [Site { name: "oslo", uplinks }])
 }
 
+// Makes each of the package's calls, since each has claims of its own.
 fn drain_and_restore() -> Text {
   start = Clock.now()
   id = drain.plan(Plan {
@@ -82,14 +93,18 @@ fn drain_and_restore() -> Text {
 
   drained = drain.wait(id)
   drain.restore(id, stable_for: 0s)
-  "{drained}, then {drain.wait(id)}"
+  restored = drain.wait(id)
+  _ = (drain.status(id), drain.cancel(id), drain.settle(id))
+  drain.postpone(id, 1m) catch :already_ended {}
+  "{drained}, then {restored}"
 }
 
 fn main() -> u8 {
-  // Nothing listens at URL, so each request is turned away at once.
+  // Nothing listens at URL, so each connection is turned away at once.
   url = settings.url("URL") else panic("stet gives each script a URL")
+  port = settings.port("PORT") else panic("stet gives each script a port")
   for api in [none, some(url)] {
-    report = with North = Link {}, Routers = BusyRouters { api }, Planner = drain.new_planner(network()) {
+    report = with North = Link {}, Routers = BusyRouters { api, port }, Planner = drain.new_planner(network()) {
       runs.scope(drain_and_restore)
     }
 
