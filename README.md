@@ -218,7 +218,7 @@ A *survey* asks routers to list their sessions, and only finds a session up, or 
 - A restore's steps send at most one tag and one open each time that they're run, and no close. Once a restore is accepted, the window never again reports `:closed`.
 
 ## Where the proofs stop
-- They're about what the routers answered, and assume that your provider sends no commands of its own and doesn't call back into the package. They can't see a link that fails or comes up after its router answered a survey, a router that's listed under two hosts, a counter that stays stale for all of `quiet_for`, or a command that the provider carries out wrongly.
+- They're about what the routers answered, and assume that your provider sends no commands of its own and doesn't call back into the package. Its own readings of the clock are left out. They can't see a link that fails or comes up after its router answered a survey, a router that's listed under two hosts, a counter that stays stale for all of `quiet_for`, or a command that the provider carries out wrongly.
 - A command that got no answer may still arrive. `settle` tells the package that its router is done with such commands, so check that first. After it, a late tag would stay on, a late untag could remove a newer window's tag, a late close could take an uplink that a newer window relies on, and a late open could bring back a session that one has out for work.
 - They take your network as you wrote it, and only know of this planner's tags. An uplink that someone else has tagged counts as a spare. One that you left out isn't protected, and one whose neighbor isn't spelled as its router lists it counts as down.
 - They cover one planner. Two can't see each other's windows, so together they can strand a site.

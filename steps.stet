@@ -92,15 +92,15 @@ fn tag(id: WindowId) {
 // Returns true if the window may now tag. No router is asked unless its start has come.
 fn check_at_start(id: WindowId) -> Bool {
   claim result == (Planner.begin_tag(id) returned true)
-  claim before Planner.begin_tag(_, survey, woke_at, now) {
-    is_fresh(survey)
-      and Clock.now.calls[0].result == some(woke_at)
-      and last Clock.now returned time
-      and time == now
-  }
+  claim before Planner.begin_tag(_, survey, _, _) { is_fresh(survey) }
+
+  // The provider may read the clock too, and only the package's readings count here.
+  claim before Planner.begin_tag(_, _, woke_at, now) {
+    Clock.now.calls[0].result == some(woke_at) and last Clock.now returned time and time == now
+  } except [Routers.neighbors]
 
   claim take_survey.calls.size <= 1
-  claim before take_survey(_, _) { Clock.now.calls.size == 1 }
+  claim before take_survey(_, _) { Clock.now.calls.size == 1 } except [Routers.neighbors]
   claim before take_survey(routers, first) {
     Planner.nearby_routers(id) returned routers and Planner.distant_routers(id) returned first
   }
@@ -137,12 +137,14 @@ fn await_drain(id: WindowId) {
     }
   }
 
-  claim before Planner.poll(polled, given, now) {
-    polled == id
-      and (given is none or last measure returned found and found == given)
-      and last Clock.now returned time
-      and time == now
+  claim before Planner.poll(polled, given, _) {
+    polled == id and (given is none or last measure returned found and found == given)
   }
+
+  // The provider may read the clock too, and only the package's readings count here.
+  claim before Planner.poll(_, _, now) { last Clock.now returned time and time == now } except [
+    Routers.counters,
+  ]
 
   if not Planner.begin_wait(id) { return }
   plan = Planner.window(id).plan

@@ -104,7 +104,9 @@ fn main() -> u8 {
   url = settings.url("URL") else panic("stet gives each script a URL")
   port = settings.port("PORT") else panic("stet gives each script a port")
   for api in [none, some(url)] {
-    report = with North = Link {}, Routers = BusyRouters { api, port }, Planner = drain.new_planner(network()) {
+    report = with North = Link {},
+        Routers = BusyRouters { api, port },
+        Planner = drain.new_planner(network()) {
       runs.scope(drain_and_restore)
     }
 
