@@ -3,9 +3,8 @@
 import drain { Neighbor, Network, Plan, Planner, Router, Routers, Session, Site, Uplink }
 import exec
 import io
-import net { Host, Port }
+import net { Host }
 import runs
-import settings
 import tasks
 import web
 
@@ -16,16 +15,21 @@ fn Link.is_up(self) -> Bool { not @is_closed }
 
 shared port North = Link { set_closed, is_up }
 
-// Each operation logs the date. If there's an `api`, it also does all that a real one might.
-type BusyRouters { api: Url?, port: Port }
+// Each operation logs the date. When online, it also does all that a real one might.
+type BusyRouters { is_online: Bool }
 
 fn BusyRouters.call(self, router: Host, operation: Str) {
   Log.line("{Clock.now()} {operation} on {router}")
-  api = @api else return
+  if not @is_online { return }
+
+  // Nothing listens on this port, so each connection is turned away at once.
   began = Clock.monotonic()
   _ = tasks.sleep(1ms * Random.below(3))
-  _ = tasks.map(["first", "second"], part => web.send("{api}/restconf/{operation}/{part}"))
-  _ = tasks.limit_waits(1s, () => Net.connect("127.0.0.1", @port))
+  _ = tasks.map(
+    ["first", "second"],
+    part => web.send("http://127.0.0.1:1/restconf/{operation}/{part}"),
+  )
+  _ = tasks.limit_waits(1s, () => Net.connect("127.0.0.1", 1))
   _ = io.read("package.stet") catch _ {}
   _ = exec.output("true") catch _ {}
   Log.line("that took {Clock.monotonic() - began}")
@@ -100,12 +104,9 @@ fn drain_and_restore() -> Text {
 }
 
 fn main() -> u8 {
-  // Nothing listens at URL, so each connection is turned away at once.
-  url = settings.url("URL") else panic("stet gives each script a URL")
-  port = settings.port("PORT") else panic("stet gives each script a port")
-  for api in [none, some(url)] {
+  for is_online in [false, true] {
     report = with North = Link {},
-        Routers = BusyRouters { api, port },
+        Routers = BusyRouters { is_online },
         Planner = drain.new_planner(network()) {
       runs.scope(drain_and_restore)
     }
