@@ -44,7 +44,7 @@ pub fn night(midnight: Moment, work: fn(Str)) -> List<drain.Outcome> {
 }
 ```
 
-Call that inside `with drain.Routers = YourRouters {}, drain.Planner = drain.new_planner(network()) { … }`. Use one planner for the whole network, and let its windows end before you replace it. A call with another planner's id panics. examples/basic.stet is a complete program, with a provider to start from, and `stet run examples/basic.stet` runs it.
+Call that inside `with drain.Routers = YourRouters {}, drain.Planner = drain.new_planner(network()) { … }`. Use one planner for the whole network, and let its windows end before you replace it. A call with another planner's id panics. examples/basic.stet is a complete program, with a provider to start from, and `stet run examples/basic.stet` runs it. Your provider may send HTTP requests and read the clock in any operation. It can't wait for a router if it's a `shared type`, so keep whatever it changes behind a shared port, as that one does.
 
 | Call | What it does |
 |-|-|

@@ -69,9 +69,10 @@ pub const graceful_shutdown = "65535:0"
 
 pub data Neighbor { name: Text, is_up: Bool }
 
-// How the package reaches the routers. The importer provides it, from a shared type. Answer a
-// command with `:failed` only if the router has finished with it, and with `:timed_out` if it may
-// yet be carried out.
+// How the package reaches the routers. The importer provides it. A provider that waits for a router
+// can't be a shared type, so keep whatever it changes behind a shared port. Answer a command with
+// `:failed` only if the router has finished with it, and with `:timed_out` if it may yet be carried
+// out.
 pub port Routers {
   // Lists the router's BGP sessions, whether or not they're up.
   neighbors(router: Host) dials router within 30s -> listed(List<Neighbor>) | failed(Text)

@@ -4,23 +4,32 @@ import drain { Neighbor, Network, Plan, Planner, Router, Routers, Session, Site,
 import net { Host }
 import runs
 
-// A real tool would speak NETCONF or gNMI here. These routers print their commands, and a tagged
-// session's traffic falls to a tenth at each poll.
-shared type PretendRouters {
-  closed: List<Host> = [],
-  bytes: u64 = 0,
-  next_bytes: u64 = 100_000_000,
+// The state of the pretend routers. A tagged session's traffic falls to a tenth at each poll.
+type PretendLinks { closed: List<Host> = [], bytes: u64 = 0, next_bytes: u64 = 100_000_000 }
+
+fn PretendLinks.is_up(self, router: Host) -> Bool { not @closed.has(router) }
+fn PretendLinks.close(edit self, router: Host) { @closed.push(router) }
+fn PretendLinks.open(edit self, router: Host) { @closed.retain(host => host != router) }
+
+fn PretendLinks.count(edit self) -> u64 {
+  @bytes += @next_bytes
+  @next_bytes /= 10
+  @bytes
 }
+
+shared port Links = PretendLinks { is_up, close, open, count }
+
+// A real tool would speak RESTCONF, NETCONF or gNMI here. These routers print their commands.
+type PretendRouters {}
 
 PretendRouters is Routers {
   fn neighbors(self, router: Host) -> Routers.neighbors {
-    :listed([Neighbor { name: "192.0.2.1", is_up: not @closed.has(router) }])
+    :listed([Neighbor { name: "192.0.2.1", is_up: Links.is_up(router) }])
   }
 
-  fn counters(edit self, _router: Host, neighbors: [Text]) -> Routers.counters {
-    @bytes += @next_bytes
-    @next_bytes /= 10
-    :counted(Map.of(neighbors, neighbor => (neighbor, @bytes)))
+  fn counters(self, _router: Host, neighbors: [Text]) -> Routers.counters {
+    bytes = Links.count()
+    :counted(Map.of(neighbors, neighbor => (neighbor, bytes)))
   }
 
   fn tag(self, router: Host, neighbors: [Text], community: Str) -> Routers.tag {
@@ -33,14 +42,14 @@ PretendRouters is Routers {
     :done
   }
 
-  fn close(edit self, router: Host, neighbors: [Text]) -> Routers.close {
-    @closed.push(router)
+  fn close(self, router: Host, neighbors: [Text]) -> Routers.close {
+    Links.close(router)
     Console.print("{router}: shut down {neighbors.join(", ")}")
     :done
   }
 
-  fn open(edit self, router: Host, neighbors: [Text]) -> Routers.open {
-    @closed.retain(host => host != router)
+  fn open(self, router: Host, neighbors: [Text]) -> Routers.open {
+    Links.open(router)
     Console.print("{router}: bring up {neighbors.join(", ")}")
     :done
   }
@@ -72,7 +81,7 @@ fn main() {
     [Site { name: "oslo", uplinks: [uplink_on("north"), uplink_on("south")] }],
   )
 
-  with Routers = PretendRouters {}, Planner = drain.new_planner(network) {
+  with Links = PretendLinks {}, Routers = PretendRouters {}, Planner = drain.new_planner(network) {
     runs.scope(() => {
       window = drain.plan(plan_on("north"))
       _ = drain.plan(plan_on("south")) catch refusal {
