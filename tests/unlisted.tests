@@ -1,5 +1,7 @@
 // Sessions that the network or a plan names, and that their router doesn't list.
-import drain { FakeRouters, FakeSession, Network, Plan, Planner, Routers, Session, Site, Uplink }
+import drain {
+  FakeRouters, FakeSession, Neighbor, Network, Plan, Planner, Routers, Session, Site, Uplink,
+}
 import net { Host }
 import runs
 import ./europe { close, network, plan_on, refusal_of, site_on }
@@ -81,4 +83,42 @@ test "a window isn't called off because another session has since been deleted f
   with Routers = Unlisted { neighbor: "2001:DB8::1", since: Clock.now() + 30m } {
     _ = runs.scope(() => close(Plan { ..plan_on("a", from: 1h), sessions: ["2001:db8::1"] }))
   }
+}
+
+fn commands() -> Int {
+  Routers.tag.calls.size + Routers.open.calls.size + Routers.untag.calls.size
+}
+
+test "a restore is refused while its router lists none of the plan's sessions"
+    with Routers = FakeRouters.new(network()), Planner = drain.new_planner(network()) {
+  runs.scope(() => {
+    id = close(plan_on("a"))
+    sent = commands()
+    Routers.neighbors.answer_next(
+      :listed(each([], [Neighbor { name: "lima", is_up: true }].list()))
+    )
+    refusal = {
+      drain.restore(id)
+      "accepted"
+    } catch why {
+      "{why}"
+    }
+
+    expect refusal == "a lists none of the window's sessions"
+    expect "{drain.wait(id)}" == "closed once traffic had drained" and commands() == sent
+
+    drain.restore(id)
+    expect "{drain.wait(id)}" == "restored" and Routers.is_up("a", "oslo")
+  })
+}
+
+test "if only some are missing, a restore takes them to be deleted"
+    with Routers = FakeRouters.new(network()), Planner = drain.new_planner(network()) {
+  Routers.set("a", "lima", FakeSession {})
+  id = runs.scope(() => close(Plan { ..plan_on("a"), sessions: ["oslo", "lima"] }))
+  with Routers = Unlisted { neighbor: "lima", since: Clock.now() } {
+    runs.scope(() => drain.restore(id))
+  }
+
+  expect "{drain.wait(id)}" == "restored, but left lima down"
 }
