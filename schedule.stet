@@ -54,6 +54,10 @@ spec fn Survey.shows_up(self, plan: Plan, neighbor: Text) -> Bool {
   plan.sessions.has(neighbor) and @up.has(Session { router: plan.router, neighbor })
 }
 
+spec fn Survey.lists_any(self, plan: Plan) -> Bool {
+  any session: Session { plan.sheds(session) and @listed.has(session) }
+}
+
 pub port type Schedule {
   network: Network,
   call_limit: Int,
@@ -855,6 +859,9 @@ internal fn Schedule.begin_restore(
   stable_for: Duration,
 ) -> Bool fails CannotRestore {
   spec before = (old @windows)[id.index]
+
+  // A router that says nothing of the plan's sessions can't cost the window its restore.
+  claim survey.lists_any(before.plan) or identical(self, old self)
 
   claim succeeds == ((old self).allows_restore(id) and survey.answered.has(before.plan.router))
   claim if succeeds {
