@@ -16,6 +16,7 @@ None.
 10. A postponed window is never closed or called off because its old deadline has passed.
 11. Postponing a window never changes another's times, and a refused `postpone` changes nothing.
 12. While a window says that work can begin, no other window relies on its sessions.
+13. A refused plan or restore changes nothing.
 
 ## Other rules
 - The deadline only stands in for the traffic falling. If tagging fails, nothing is closed.
@@ -48,6 +49,7 @@ None.
 - A window that's only planned doesn't hold up a restore. It's called off if its start finds its session, or its only spare, still reserved. One window is later than another if it sent its close later, whichever was planned first.
 - `restore` only asks the router if nothing else refuses it. It fails with `:check_interrupted` if the caller's task is stopped meanwhile, and with `:command_under_way` if the window has ended but has yet to untag.
 - `restore` asks again if, while it waited for the answer, a window tagged, closed or gave up sessions of the plan or of a site that the plan touches. Otherwise it could tag a session that has just come up, and that the other window relies on.
+- A listing with none of the plan's sessions only refuses a restore if nothing else does, and isn't asked for again. So a window whose sessions have all been deleted can't be restored.
 - A session that the router no longer lists isn't reopened, and doesn't count as up. "Left down" names the plan's sessions that weren't up in the restore's latest listing.
 - A run of listings spans from the answer to its first, to the request for its latest. `poll_every` is counted from one's answer to the next one's request, and `give_up_after` from the first request. The last listing can still make the restore succeed.
 - A restore whose sessions were stable has succeeded even if its untag fails. That's reported by `StillTagged`, and calls for a cancel or a `settle`, not another restore.

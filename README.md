@@ -100,9 +100,11 @@ It's refused if:
 - the window hasn't ended, never sent a close, is being restored or has been restored;
 - one of its commands is under way or unanswered;
 - another window has reserved one of the plan's sessions, or has since sent a close for one and had no restore accepted;
-- the router doesn't list its sessions.
+- the router doesn't list its sessions;
+- the router answers but lists none of the plan's sessions, as while it boots. Ask again once it does.
 
 A restore only knows what the listings show:
+- If only some of the plan's sessions are missing, they're taken to be deleted, and left down.
 - A flap between two listings isn't seen.
 - Nor is who shut a session after the window's start. If it was up then and is down now, it's reopened, even if someone has since shut it on purpose.
 - A session that comes up between the first listing and the tag is tagged all the same.
@@ -210,7 +212,9 @@ A *survey* asks routers to list their sessions, and only finds a session up, or 
 - Once the router has listed its sessions, a restore is accepted exactly when all of these hold:
   - the window has sent a close, has ended, and hasn't been restored;
   - none of its commands is under way, unanswered or still to be sent;
-  - no other window has reserved one of the plan's sessions, or has since sent a close for one and had no restore accepted.
+  - no other window has reserved one of the plan's sessions, or has since sent a close for one and had no restore accepted;
+  - the listing has at least one of the plan's sessions.
+- A restore that's refused changes nothing.
 - A restore isn't accepted on a listing that another window has put out of date. That's one that was asked for before a window began its drain's tag or close, or freed its sessions, on the plan's sessions or at a site that the plan touches.
 - Only `restore` sends an open, and only once the router has confirmed its tag. Both name just the sessions that were listed as up at the window's start, and as down when the restore was accepted.
 - A restore succeeds only if each session that it watches was up in an unbroken run of its latest listings that spans `stable_for`. A listing that failed breaks the run.

@@ -31,7 +31,8 @@ pub type CannotRestore =
   | session_reserved(Text)
   | closed_since(Text)  // A later window still has this session out for work.
   | router_unreachable(Text)
-  | check_interrupted  // The caller's task was canceled, or ran out of time.
+  | check_interrupted         // The caller's task was canceled, or ran out of time.
+  | no_sessions_listed(Text)  // This router answered, but may still be booting.
 
 CannotRestore is Shown {
   fn text(self) -> Text {
@@ -48,6 +49,7 @@ CannotRestore is Shown {
       :closed_since(neighbor) => "a later window still has the session with {neighbor} out for work"
       :router_unreachable(name) => "{name} didn't list its sessions"
       :check_interrupted => "the check of the sessions was interrupted"
+      :no_sessions_listed(name) => "{name} lists none of the window's sessions"
     }
   }
 }

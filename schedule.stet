@@ -859,11 +859,14 @@ internal fn Schedule.begin_restore(
   stable_for: Duration,
 ) -> Bool fails CannotRestore {
   spec before = (old @windows)[id.index]
+  spec is_otherwise_allowed =
+    (old self).allows_restore(id) and survey.answered.has(before.plan.router)
 
   // A router that says nothing of the plan's sessions can't cost the window its restore.
   claim survey.lists_any(before.plan) or identical(self, old self)
 
-  claim succeeds == ((old self).allows_restore(id) and survey.answered.has(before.plan.router))
+  claim succeeds == (is_otherwise_allowed and survey.lists_any(before.plan))
+  claim if fails :no_sessions_listed(_) { is_otherwise_allowed }
   claim if succeeds {
     result == not (old self).has_moved_near(before.plan, survey.began_at)
   }
@@ -884,6 +887,7 @@ internal fn Schedule.begin_restore(
   if @restore_refusal(id) is some(why) { fail why }
   plan = @windows[id.index].plan
   if not survey.answered.has(plan.router) { fail :router_unreachable(plan.router) }
+  if not plan.sheds_any(survey.listed) { fail :no_sessions_listed(plan.router) }
   if @is_overtaken(survey, plan) { return false }
   up = Set.of(survey.up_among(plan))
   down = Set.of(survey.down_among(plan))
