@@ -54,3 +54,55 @@ test "a window that has tagged untags at the stop, and doesn't close" {
 
   expect "{drain.wait(id)}" == "interrupted" and commands() == (1, 0, 0, 1)
 }
+
+type RouterName = a | b
+type Minutes = u8 where it <= 8
+type Action = plan(RouterName, Minutes) | restore(u8) | pass(Minutes)
+type Actions = List<(Action, Bool)> where it.size <= 12  // Each with whether it's shielded.
+
+fn act(action: Action, edit ids: List<WindowId>) {
+  match action {
+    :plan(router, minutes) =>
+      ids.push(drain.plan(plan_on(router.name, 1m * Int(minutes))) catch _ { return })
+    :restore(choice) => drain.restore(ids[Int(choice) % ids.size]) catch _ {}
+    :pass(minutes) => expect tasks.sleep(1m * Int(minutes)) is :woke or tasks.is_canceled()
+  }
+}
+
+fn is_tagged() -> Bool {
+  RouterName.all.any(router => Routers.is_tagged(router.name, "oslo"))
+}
+
+test "whatever a tool does or shields, a stop untags at once, and only untags follow it" (
+  actions: Actions,
+  minutes: Minutes,
+) {
+  time = 1m * Int(minutes) + 7s
+  first = runs.scope(() => close(plan_on("a")))
+  (_, at_stop) = tasks.all(
+    () => stop_after(time, () => {
+      var ids: List<WindowId> = [first]
+      for (action, is_shielded) in actions {
+        if not is_shielded {
+          act(action, edit ids)
+          continue
+        }
+
+        tasks.uncanceled(1h, () => {
+          act(action, edit ids)
+          expect not tasks.is_canceled()
+        })
+      }
+    }),
+    () => {
+      sleep(time - 1ms)
+      sent = commands()
+      sleep(2ms)
+      expect not is_tagged()
+      sent
+    },
+  )
+
+  (tags, closes, opens, _) = commands()
+  expect (tags, closes, opens) == (at_stop.0, at_stop.1, at_stop.2) and not is_tagged()
+}
