@@ -54,4 +54,6 @@ None.
 - A run of listings spans from the answer to its first, to the request for its latest. `poll_every` is counted from one's answer to the next one's request, and `give_up_after` from the first request. The last listing can still make the restore succeed.
 - A restore whose sessions were stable has succeeded even if its untag fails. That's reported by `StillTagged`, and calls for a cancel or a `settle`, not another restore.
 - `FakeRouters` accepts any community, but only 65535:0 drains a session or counts as a tag. A session that's opened with the tag on carries only its `residual_load`. A close or a `set` calls off an open that has yet to take effect.
-- If the task around the windows is canceled, they and their restores end as `:interrupted` and have five seconds to untag. After a panic in the routers' provider, the tags stay on until a cancel, a `settle` or a restore. But a panic in one of a shared provider's `edit self` methods ends the whole tool.
+- If the task around a `drain.scope` is canceled, its windows and restores end as `:interrupted` at once, whatever the tool's own code is doing, and have five seconds to untag. So has a cancel's untag that's under way. In a plain `runs.scope`, that only happens once the tool's code there has returned, and the windows go on until then.
+- Shielded code can still call `plan` and `restore` after a stop. They're accepted as usual, and then interrupted before they tag. Such a restore may still send an untag.
+- After a panic in the routers' provider, the tags stay on until a cancel, a `settle` or a restore. But a panic in one of a shared provider's `edit self` methods ends the whole tool.

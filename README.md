@@ -7,7 +7,6 @@ Add the package with `stet add DIR ops/drain`, and write `trusted` at the end of
 ```stet
 // src/maintenance.stet
 import ops/drain { Network, Plan, Router, Session, Site, Uplink }
-import runs
 
 pub fn network() -> Network {
   uplinks = ["north", "south"].map(router => Uplink {
@@ -23,7 +22,7 @@ pub fn network() -> Network {
 // Plans both of the night's windows, and then sees each one through. `work` is the job itself.
 pub fn night(midnight: Moment, work: fn(Str)) -> List<drain.Outcome> {
   // Windows and restores run in the background of this scope, which returns once they have ended.
-  runs.scope(() => {
+  drain.scope(() => {
     windows = [("north", 1h), ("south", 3h)].map(((router, time)) => (router, drain.plan(Plan {
       router,
       sessions: ["192.0.2.1"],
@@ -48,6 +47,7 @@ Call that inside `with drain.Routers = YourRouters {}, drain.Planner = drain.new
 
 | Call | What it does |
 |-|-|
+| `scope(() => …)` | Runs your code, and returns once it and its windows and restores have ended. A stop reaches those at once. |
 | `plan(Plan { … })` | Stores a window and returns its id, or fails with a `Refusal` such as "oslo would lose its last working uplink, oslo-north". |
 | `status(id)` | Returns the window's stage, its latest load, and its start and deadline as they now stand. |
 | `postpone(id, delay)` | Moves the start and the deadline of a window that has yet to tag later by `delay`. Otherwise it changes nothing and fails with `CannotPostpone`. |
@@ -119,6 +119,13 @@ A plan *touches* a site if it sheds a session that one of the site's uplinks nee
 
 So when a tag or a close is sent, a spare's answer can be up to 30 seconds old for each `max_calls` of those routers, rounded up: 30 seconds for up to 64 of them, and a minute for up to 128. The command can then take 30 seconds more, or longer if it gets no answer. A spare that fails in that time isn't noticed.
 
+### If the tool is stopped
+A *stop* is a cancel or a deadline of the task that calls `drain.scope`. The scope's windows and restores end as "interrupted" at once, and have five seconds to untag. Work that you shield with `tasks.uncanceled` is left to finish, but a window or a restore that it begins after the stop is interrupted before it tags. Runs of your own in that scope are stopped too, unless they shield themselves.
+
+- **Use `drain.scope`, and not `runs.scope`.** Windows still run in a `runs.scope`, even one inside a `drain.scope`. But a stop only reaches them once your code in it has returned, and until then they go on tagging and closing.
+- Put the shield inside the scope. One around it shields the windows too.
+- Ctrl-C and SIGTERM kill a tool, unless `sockets.until_signal` turns them into a stop. Give it a grace period that's longer than your shielded work.
+
 ### If the tool is killed
 Windows are only kept in memory. A tool that's killed forgets them all, and sends nothing more:
 - Routes that were tagged keep 65535:0. Their sessions stay up and drained, unless they were already closed.
@@ -145,7 +152,7 @@ test "both routers are drained, worked on and restored" {
 
 test "south's window can be put off by an hour" {
   start = Clock.now() + 3h
-  runs.scope(() => {
+  drain.scope(() => {
     south = drain.plan(Plan {
       router: "south",
       sessions: ["192.0.2.1"],
@@ -222,13 +229,13 @@ A *survey* asks routers to list their sessions, and only finds a session up, or 
 - A restore's steps send at most one tag and one open each time that they're run, and no close. Once a restore is accepted, the window never again reports `:closed`.
 
 ## Where the proofs stop
-- They're about what the routers answered, and assume that your provider sends no commands of its own and doesn't call back into the package. Its own readings of the clock are left out. They can't see a link that fails or comes up after its router answered a survey, a router that's listed under two hosts, a counter that stays stale for all of `quiet_for`, or a command that the provider carries out wrongly.
+- They're about what the routers answered, and assume that your tool and its provider send no commands of their own, and that the provider doesn't call back into the package. Its own readings of the clock are left out. They can't see a link that fails or comes up after its router answered a survey, a router that's listed under two hosts, a counter that stays stale for all of `quiet_for`, or a command that the provider carries out wrongly.
 - A command that got no answer may still arrive. `settle` tells the package that its router is done with such commands, so check that first. After it, a late tag would stay on, a late untag could remove a newer window's tag, a late close could take an uplink that a newer window relies on, and a late open could bring back a session that one has out for work.
 - They take your network as you wrote it, and only know of this planner's tags. An uplink that someone else has tagged counts as a spare. One that you left out isn't protected, and one whose neighbor isn't spelled as its router lists it counts as down.
 - They cover one planner. Two can't see each other's windows, so together they can strand a site.
 
 ## What's only tested
-- That the steps of a drain or a restore are run once, in order and on time, so that a safe plan reaches its end and a cancel sends the untag. That includes a postponed window's waking at its new start, the moments at which the clock is read, and what happens if the clock is set or the tool is stopped. A stop only reaches the windows once your own code inside `runs.scope` has returned, and until then they go on, which REVIEWS.md lists as a bug.
+- That the steps of a drain or a restore are run once, in order and on time, so that a safe plan reaches its end and a cancel sends the untag. That includes a postponed window's waking at its new start, the moments at which the clock is read, and what happens if the clock is set or the tool is stopped.
 - That a survey is only given up if its task is stopped, misses no session that's up, and asks `max_calls` routers at a time, and so how old a spare's answer can be.
 - That the close comes at the first poll that completes `quiet_for`, that polls are `poll_every` apart, and that a reading's times span the whole call.
 - That `restore` makes no refusal of its own but for its times or a stop. That a restore ends at the first listing that finds every session stable or else at the last, that a listing's times span the whole call, that the tags stay on after a failure, and which sessions its outcome names.

@@ -2,7 +2,7 @@
 
 pub module
 
-part steps, restore_steps
+part steps, restore_steps, stopping
 
 import net { Host }
 import runs
@@ -33,12 +33,13 @@ pub type RestoreFailure = window.RestoreFailure
 pub type CannotRestore = window.CannotRestore
 pub type WindowId = schedule.WindowId
 
-// These are the only ways to a router, so the claims on these functions cover every command.
-claim never uses Routers.tag except [tag, retag]
-claim never uses Routers.close except [tear_down]
-claim never uses Routers.open except [reopen]
-claim never uses Routers.untag except [untag]
-claim never uses Routers.neighbors except [take_survey]
+// These are the package's only ways to a router, so the claims on these functions cover every
+// command. `scope` has none of its own, and is listed so that a tool's code in it can have some.
+claim never uses Routers.tag except [tag, retag, scope]
+claim never uses Routers.close except [tear_down, scope]
+claim never uses Routers.open except [reopen, scope]
+claim never uses Routers.untag except [untag, scope]
+claim never uses Routers.neighbors except [take_survey, scope]
 
 // Only the step that asked the router can say what it answered.
 claim never uses Planner.begin_tag except [check_at_start]
@@ -107,7 +108,7 @@ pub fn new_planner(take network: Network, max_calls: Int = 64) -> Schedule {
 }
 
 // Checks the plan against the network as it is now, and stores its steps. They run in the
-// background of the `runs.scope` around this call, which returns once every window has ended.
+// background of the `scope` around this call, which returns once every window has ended.
 pub fn plan(take wanted: Plan) -> WindowId fails Refusal
     uses Clock, Planner, Routers.close, Routers.counters, Routers.neighbors, Routers.tag,
       Routers.untag, tasks {
@@ -257,7 +258,7 @@ pub fn cancel(id: WindowId) -> Outcome fails StillTagged | NoAnswer
   check_id(id)
 
   // A command that's under way is left to finish, since an untag could otherwise overtake it.
-  if Planner.cancel(id) { start_work(id, () => untag(id)) }
+  if Planner.cancel(id) { start_work(id, () => as_cleanup(() => untag(id))) }
   changes.derive(id.index).wake_all()
   wait(id)
 }
@@ -284,7 +285,7 @@ pub fn settle(id: WindowId) -> Outcome fails CannotSettle | StillTagged | NoAnsw
 
 // Gives an engineer's word that a window's work is over. The sessions that it took down are tagged
 // and opened, and untagged once they've stayed up for `stable_for`. That runs in the background of
-// the `runs.scope` around this call, and `wait` says how it went.
+// the `scope` around this call, and `wait` says how it went.
 pub fn restore(id: WindowId, stable_for: Duration = 2m, give_up_after: Duration = 15m)
     fails CannotRestore
     uses Clock, Planner, Routers.neighbors, Routers.open, Routers.tag, Routers.untag, tasks {
@@ -316,4 +317,5 @@ pub fn restore(id: WindowId, stable_for: Duration = 2m, give_up_after: Duration 
   }
 
   start_work(id, () => run_restore(id, give_up_after))
+  runs.end_turn() catch runs.Stopped(_) {}  // Its first step begins before the caller goes on.
 }

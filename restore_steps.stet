@@ -6,6 +6,7 @@ fn run_restore(id: WindowId, give_up_after: Duration) {
   claim never uses Routers.close
   claim before untag(_) { Planner.interrupt(id) called }
 
+  heed_earlier_stop()
   if not tasks.is_canceled() { retag(id) }
   if not tasks.is_canceled() { reopen(id) }
   await_stable(id, give_up_after)

@@ -35,6 +35,7 @@ fn run_window(id: WindowId, steps: [Step]) {
   claim untag(id) called
   claim before untag(_) { Planner.interrupt(id) called }
 
+  heed_earlier_stop()
   for step in steps {
     if has_ended(id) or tasks.is_canceled() { break }
     step.run(id)

@@ -2,7 +2,6 @@
 // first back. It takes about three seconds.
 import drain { Neighbor, Network, Plan, Planner, Router, Routers, Session, Site, Uplink }
 import net { Host }
-import runs
 
 // The state of the pretend routers. A tagged session's traffic falls to a tenth at each poll.
 type PretendLinks { closed: List<Host> = [], bytes: u64 = 0, next_bytes: u64 = 100_000_000 }
@@ -82,7 +81,7 @@ fn main() {
   )
 
   with Links = PretendLinks {}, Routers = PretendRouters {}, Planner = drain.new_planner(network) {
-    runs.scope(() => {
+    drain.scope(() => {
       window = drain.plan(plan_on("north"))
       _ = drain.plan(plan_on("south")) catch refusal {
         Console.print("south is refused: {refusal}")

@@ -4,7 +4,6 @@ import drain { Neighbor, Network, Plan, Planner, Router, Routers, Session, Site,
 import exec
 import io
 import net { Host }
-import runs
 import tasks
 import web
 
@@ -108,7 +107,7 @@ fn main() -> u8 {
     report = with North = Link {},
         Routers = BusyRouters { is_online },
         Planner = drain.new_planner(network()) {
-      runs.scope(drain_and_restore)
+      drain.scope(drain_and_restore)
     }
 
     Console.print(report)

@@ -1,5 +1,6 @@
 // A tool that's stopped while its own code is busy with work that it shields from the stop.
-import drain { FakeRouters, Planner, Routers, WindowId }
+import drain { FakeRouters, Plan, Planner, Routers, WindowId }
+import net { Host }
 import runs
 import sim
 import tasks
@@ -10,7 +11,7 @@ with Routers = FakeRouters.new(network()), Planner = drain.new_planner(network()
 // Runs `tool` as README.md shows, and stops it after `time`. Calls take no time.
 fn stop_after<R: Owned, E>(time: Duration, tool: scope fn() -> R fails E) -> R fails E {
   sim.set_max_delay(0ms)
-  tasks.limit_waits(time, () => runs.scope(tool))
+  tasks.limit_waits(time, () => drain.scope(tool))
 }
 
 fn upgrade() { tasks.uncanceled(2h, () => sleep(1h)) }
@@ -105,4 +106,96 @@ test "whatever a tool does or shields, a stop untags at once, and only untags fo
 
   (tags, closes, opens, _) = commands()
   expect (tags, closes, opens) == (at_stop.0, at_stop.1, at_stop.2) and not is_tagged()
+}
+
+test "a restore that's watching untags at the stop" {
+  id = runs.scope(() => close(plan_on("a")))
+  stop_after(1m, () => {
+    drain.restore(id)
+    tasks.uncanceled(2h, () => {
+      sleep(1m + 1ms)
+      expect "{drain.wait(id)}" == "interrupted" and not is_tagged()
+    })
+  })
+}
+
+test "a tool that returns or fails isn't taken to have been stopped" {
+  simulate(only: [], () => {
+    drain.scope(() => {
+      _ = drain.plan(plan_on("a", from: 1m))
+      if each(true, false) { _ = drain.plan(plan_on("b", from: 1m)) }
+    }) catch :strands(_) {}
+  })
+
+  expect commands() == (1, 1, 0, 1)
+}
+
+test "a stop leaves the windows of another scope running, though they have the same planner" {
+  (stopped, other) = tasks.all(
+    () => stop_after(1m, () => {
+      window = drain.plan(plan_on("a"))
+      upgrade()
+      window
+    }),
+    () => drain.scope(() => {
+      window = drain.plan(Plan { ..plan_on("c"), sessions: ["rome"] })
+      sleep(10m)
+      drain.restore(window)
+      window
+    }),
+  )
+
+  expect drain.wait(stopped) == :interrupted and drain.wait(other) == :restored([])
+}
+
+type SlowUntag { delay: Duration }
+
+SlowUntag is Routers {
+  forward neighbors, counters, tag, close, open
+
+  fn untag(self, router: Host, neighbors: [Text], community: Str) -> Routers.untag {
+    _ = tasks.sleep(@delay)
+    Routers.untag(router, neighbors, community)
+  }
+}
+
+test "a shielded cancel still untags, whether it comes just before the stop or after it" {
+  Routers.close.answer_next(:failed("locked"))
+  id = runs.scope(() => drain.plan(plan_on("a")))
+  (time, delay) = each((59s, 4s), (2m, 20s))
+  outcome = with Routers = SlowUntag { delay } {
+    stop_after(1m, () => tasks.uncanceled(1h, () => {
+      sleep(time)
+      drain.cancel(id)
+    }))
+  }
+
+  expect outcome == :close_failed("locked") and not is_tagged()
+}
+
+test "however the tasks are ordered, shielded code can't begin a window or a restore after a stop" {
+  closed = runs.scope(() => close(plan_on("a")))
+  outcomes = simulate(only: [], () => tasks.limit_waits(1m, () => drain.scope(() => {
+    tasks.uncanceled(1h, () => {
+      sleep(10m)
+      (planned, _) = tasks.all(
+        () => drain.plan(Plan { ..plan_on("c"), sessions: ["rome"] }),
+        () => drain.restore(closed),
+      )
+
+      (drain.wait(planned), drain.wait(closed))
+    })
+  })))
+
+  expect outcomes == (:interrupted, :interrupted) and commands() == (1, 1, 0, 2)
+}
+
+test "nor can a run of the tool's own, once the rest of its code has returned" {
+  stop_after(1m, () => _ = runs.start(() => tasks.uncanceled(1h, () => {
+    sleep(10m)
+    _ = drain.plan(plan_on("a")) catch _ {}
+    sleep(10m)
+  })))
+
+  expect commands() == (0, 0, 0, 0)
 }
