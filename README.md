@@ -196,7 +196,7 @@ A *survey* asks routers to list their sessions, and only finds a session up, or 
 - Tagging only begins after a check that began at or after the start, and before the deadline. That it also ended before the deadline is only tested.
 - Sessions are closed only after the router confirmed the tag, and then either the deadline came, or an unbroken run of polls each gave a load below the threshold and together spanned `quiet_for`.
 - A load is what the plan's counters gained between two polls in a row, over the time between those readings. If either poll failed, or a counter is missing or went backward, there's none.
-- A window reports `:closed` only after the router answered its close with `:done`.
+- A window reports `:closed` only after the router answered its close with `:done`, and goes on doing so until its own restore is accepted.
 - No step of a drain begins twice, even after a restore, so a drain sends at most one tag and one close.
 - The tag, the polls, the close and the untag go to the plan's router, and name only the plan's sessions. The tag and the untag both name 65535:0.
 
@@ -221,7 +221,7 @@ A *survey* asks routers to list their sessions, and only finds a session up, or 
   - none of its commands is under way, unanswered or still to be sent;
   - no other window has reserved one of the plan's sessions, or has since sent a close for one and had no restore accepted;
   - the listing has at least one of the plan's sessions.
-- A restore that's refused changes nothing.
+- If one of those doesn't hold, the check changes no window.
 - A restore isn't accepted on a listing that another window has put out of date. That's one that was asked for before a window began its drain's tag or close, or freed its sessions, on the plan's sessions or at a site that the plan touches.
 - Only `restore` sends an open, and only once the router has confirmed its tag. Both name just the sessions that were listed as up at the window's start, and as down when the restore was accepted.
 - A restore succeeds only if each session that it watches was up in an unbroken run of its latest listings that spans `stable_for`. A listing that failed breaks the run.
@@ -235,12 +235,12 @@ A *survey* asks routers to list their sessions, and only finds a session up, or 
 - They cover one planner. Two can't see each other's windows, so together they can strand a site.
 
 ## What's only tested
-- That the steps of a drain or a restore are run once, in order and on time, so that a safe plan reaches its end and a cancel sends the untag. That includes a postponed window's waking at its new start, the moments at which the clock is read, and what happens if the clock is set or the tool is stopped.
+- That the steps of a drain or a restore are run once, in order and on time, so that a safe plan reaches its end and a cancel sends the untag. That includes a postponed window's waking at its new start, the moments at which the clock is read, and what happens if the clock is set or the tool is stopped, in shielded work or not.
 - That a survey is only given up if its task is stopped, misses no session that's up, and asks `max_calls` routers at a time, and so how old a spare's answer can be.
 - That the close comes at the first poll that completes `quiet_for`, that polls are `poll_every` apart, and that a reading's times span the whole call.
 - That `restore` makes no refusal of its own but for its times or a stop. That a restore ends at the first listing that finds every session stable or else at the last, that a listing's times span the whole call, that the tags stay on after a failure, and which sessions its outcome names.
 - That the planner is given your network unchanged, and that a network is refused for a repeated host or an unknown router.
-- The reason that's given for any other refusal, or for a window that's called off or fails, and the wording of them all.
+- Which uplinks a refusal calls reserved. The reason that's given for any other refusal, or for a window that's called off or fails, and the wording of them all.
 - That no two planners give the same id.
 - `FakeRouters`.
 

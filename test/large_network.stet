@@ -4,7 +4,6 @@
 // planned anew for the next day, and postponed.
 import drain { Neighbor, Network, Plan, Planner, Router, Routers, Session, Site, Uplink }
 import net { Host }
-import runs
 
 const router_count = 1000
 const sites_per_router = 10
@@ -89,7 +88,7 @@ fn main() -> u8 {
 
   (closed, restored, postponed) = with Routers = QuietRouters { sessions },
       Planner = drain.new_planner(Network.new(routers, sites)) {
-    runs.scope(() => {
+    drain.scope(() => {
       ids = plans.filter_map(plan => drain.plan(plan) catch :strands(_) { none })
       drains = ids.map(id => drain.wait(id))
       for id in ids { drain.restore(id, stable_for: 200ms) }
