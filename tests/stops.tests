@@ -199,3 +199,30 @@ test "nor can a run of the tool's own, once the rest of its code has returned" {
 
   expect commands() == (0, 0, 0, 0)
 }
+
+// A tag or a close takes four seconds, and returns `answer` if it's cut off.
+type SlowCommands { answer: Routers.tag }
+
+SlowCommands is Routers {
+  forward neighbors, counters, untag, open
+
+  fn tag(self, router: Host, neighbors: [Text], community: Str) -> Routers.tag {
+    if tasks.sleep(4s) is :woke { Routers.tag(router, neighbors, community) } else { @answer }
+  }
+
+  fn close(self, router: Host, neighbors: [Text]) -> Routers.close {
+    if tasks.sleep(4s) is :woke { return Routers.close(router, neighbors) }
+    if @answer is :canceled { :canceled } else { :timed_out }
+  }
+}
+
+test "a stop that cuts off a close isn't blamed on the router" {
+  id = with Routers = SlowCommands { answer: :canceled } {
+    stop_after(4m + 6s, () => drain.plan(plan_on("a")))
+  }
+
+  expect drain.wait(id) fails drain.StillTagged {
+    outcome: :interrupted,
+    has_unanswered_command: true,
+  }
+}
