@@ -226,3 +226,11 @@ test "a stop that cuts off a close isn't blamed on the router" {
     has_unanswered_command: true,
   }
 }
+
+test "a stop at any time before the close is confirmed ends the window as interrupted" {
+  id = with Routers = SlowCommands { answer: each(:canceled, :timed_out) } {
+    stop_after(1s + 2s * each(0..124), () => drain.plan(plan_on("a")))
+  }
+
+  expect drain.status(id).stage == :ended(:interrupted)
+}
