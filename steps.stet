@@ -86,7 +86,9 @@ fn tag(id: WindowId) {
     :done => Planner.confirm_tag(id)
     :failed(reason) => Planner.reject_tag(id, reason)
     :canceled => Planner.interrupt(id)
-    :timed_out | :malformed | :cut_short(_) => Planner.give_up_on_tag(id, no_answer)
+    :timed_out | :malformed | :cut_short(_) => if not tasks.is_canceled() {
+      Planner.give_up_on_tag(id, no_answer)
+    }
   }
 }
 
@@ -199,7 +201,10 @@ fn tear_down(id: WindowId) {
   match answer {
     :done => Planner.confirm_close(id)
     :failed(reason) => Planner.give_up_on_close(id, reason)
-    :timed_out | :canceled | :malformed | :cut_short(_) => Planner.give_up_on_close(id, no_answer)
+    // If the tool was stopped, the window is interrupted instead.
+    :timed_out | :canceled | :malformed | :cut_short(_) => if not tasks.is_canceled() {
+      Planner.give_up_on_close(id, no_answer)
+    }
   }
 }
 
