@@ -4,8 +4,8 @@
 None.
 
 ## Rules that must always hold
-1. No window or restore tags or closes a site's last working uplink, alone or together with others.
-2. A plan that would strand a site is refused, and the refusal names every such site and its last uplink.
+1. No window or restore tags or closes a site's last working uplink, alone or together with others. A plan that would is refused, and the refusal names every such site and its last uplink.
+2. While a window says that work can begin, no other window relies on its sessions.
 3. Sessions are closed only after their routes were tagged. Before the deadline, they close only after traffic was measured below the threshold for all of `quiet_for`.
 4. Each step of a window's drain runs at most once, and none runs before the window's start. Each restore sends at most one tag and one open, and no close.
 5. Canceling a window untags the routes that it tagged, and no others. If that can't be confirmed, the engineer is told.
@@ -13,10 +13,8 @@ None.
 7. While a command may still arrive, only the engineer's explicit word frees its window's sessions.
 8. Only `restore` reopens a session, and never one that was down at its window's start, or that a later window still has out for work.
 9. A restore succeeds only after each session that it watches was seen up for all of `stable_for`.
-10. A postponed window is never closed or called off because its old deadline has passed.
-11. Postponing a window never changes another's times, and a refused `postpone` changes nothing.
-12. While a window says that work can begin, no other window relies on its sessions.
-13. A refused plan or restore changes nothing.
+10. A postponed window is never closed or called off because its old deadline has passed, and postponing it never changes another's times.
+11. A call that's refused changes nothing.
 
 ## Other rules
 - The deadline only stands in for the traffic falling. If tagging fails, nothing is closed.
@@ -36,7 +34,6 @@ None.
 - A start in the past means now. A window that can't start before its deadline is called off.
 - A delay is added to the window's times, and not to the present, so a new start that's still in the past means now. The limit of 365 days is on each delay, and not on their sum.
 - `postpone` checks the new times as planning would if every uplink were up and no window had started, and only at the sites that the plan touches. So only windows that are still planned can stand in its way.
-- No call moves only a window's deadline.
 - A window can be postponed during the check at its start. That check runs to its end, and is dropped if it began before the new start, so it can't call the window off. The next begins at the new start, or when that one ends if that's later.
 - The load is the sessions' total between two polls in a row, and must be strictly below the threshold, so a threshold of 0 waits for the deadline. A counter that's unreadable, missing or has gone backward gives no load.
 - A run of quiet polls spans from the answer to the reading before its first load, to the request for its latest. So after a poll that fails, the count begins at the next one that's answered.
