@@ -62,6 +62,24 @@ test "a session that's out for work is no spare for a close"
   expect not Routers.is_tagged("b", "oslo") and Routers.close(router: "b.example.net") never called
 }
 
+test "a refusal calls an uplink reserved whether its window is closed, planned or tagged"
+    with Routers = FakeRouters.new(three_uplinks()), Planner = drain.new_planner(three_uplinks()) {
+  sim.set_max_delay(0ms)
+  midnight = Clock.now()
+  c_is_last = "oslo would lose its last working uplink, oslo-c (other windows have reserved oslo-a and oslo-b)"
+
+  drain.scope(() => {
+    _ = close(plan_on("b"))
+    expect Clock.now() == midnight + 4m
+    _ = drain.plan(plan_on("a", from: 1h - 4m))
+    expect refusal_of(plan_on("c", from: 1h - 4m)) == c_is_last
+    expect refusal_of(plan_on("c", from: 3h - 4m)) is none
+
+    sleep(61m - 4m)
+    expect Routers.is_tagged("a", "oslo") and refusal_of(plan_on("c", from: 5h - 61m)) == c_is_last
+  })
+}
+
 test "it can be planned again, but only its own window's restore makes it a spare" {
   runs.scope(() => {
     first = close(plan_on("a"))

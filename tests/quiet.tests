@@ -51,6 +51,14 @@ test "the deadline ends the wait, however much of the count is left" {
   expect run(wanted) == ("closed at the deadline", 200s)
 }
 
+test "a window that starts a second before its deadline closes then, with no load measured" {
+  sim.set_max_delay(0ms)
+  midnight = Clock.now()
+  id = drain.scope(() => drain.plan(plan_on("a", from: -29m - 59s)))
+  expect "{drain.wait(id)}" == "closed at the deadline" and Clock.now() == midnight + 1s
+  expect drain.status(id).load is none
+}
+
 fn counted(bytes: Int) -> Routers.counters { :counted(Map.of_pairs([("oslo", u64(bytes))])) }
 
 // A link that carries 1 Gb/s throughout, on a router that refreshes its counter once a minute.

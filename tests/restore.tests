@@ -6,6 +6,7 @@ import runs
 import sim
 import tasks
 import ./europe { close, network, plan_on, sleep }
+import ./providers { Slow }
 
 with Routers = FakeRouters.new(network()), Planner = drain.new_planner(network())
 
@@ -375,6 +376,18 @@ test "a window can't be restored while its untag is under way" {
       id = drain.plan(plan_on("a"))
       while drain.status(id).stage is not :ended(_) { sleep(1s) }
       expect drain.restore(id) fails :command_under_way
+    })
+  }
+}
+
+test "a restore whose caller runs out of time during the listing changes nothing" {
+  id = drain.scope(() => close(plan_on("a")))
+  with Routers = Slow { listing: 20s } {
+    drain.scope(() => {
+      expect tasks.limit_waits(10s, () => refusal(id))
+        == "the check of the sessions was interrupted"
+      expect report(id) == "closed once traffic had drained"
+      expect refusal(id) is none and report(id) == "restored"
     })
   }
 }

@@ -4,7 +4,8 @@ import net { Host }
 import runs
 import sim
 import tasks
-import ./europe { close, network, plan_on, sleep }
+import ./europe { close, network, plan_on, refusal_of, sleep }
+import ./providers { Slow }
 
 with Routers = FakeRouters.new(network()), Planner = drain.new_planner(network())
 
@@ -146,6 +147,37 @@ test "a stop leaves the windows of another scope running, though they have the s
   )
 
   expect drain.wait(stopped) == :interrupted and drain.wait(other) == :restored([])
+}
+
+test "a stop leaves time for an untag of four seconds" {
+  midnight = Clock.now()
+  id = with Routers = Slow { untagging: 4s } { stop_after(1m, () => drain.plan(plan_on("a"))) }
+  expect Clock.now() == midnight + 1m + 4s and not is_tagged()
+  expect "{drain.wait(id)}" == "interrupted" and Routers.close never called
+}
+
+test "a stop cuts off an untag after five seconds, and `wait` says to settle" {
+  midnight = Clock.now()
+  id = with Routers = Slow { untagging: 6s } { stop_after(1m, () => drain.plan(plan_on("a"))) }
+  expect Clock.now() == midnight + 1m + 5s and is_tagged() and Routers.close never called
+  expect drain.wait(id) fails report
+    and "{report}"
+      == "interrupted, and the window's routes may still be tagged; a command is unanswered, so check the router and then settle the window"
+}
+
+test "a panic in the tool's own code is no stop, and leaves the session tagged and reserved" {
+  sim.allow_panics(1)
+  expect tasks.isolated(() => drain.scope(() => {
+    _ = drain.plan(plan_on("a"))
+    sleep(1m)
+    if is_tagged() { panic("a bug in the tool") }
+  })) fails tasks.StopReport { reason: :panic, .. }
+
+  sleep(5h)
+  expect Routers.is_tagged("a", "oslo")
+  expect Routers.close never called and Routers.untag never called
+  expect drain.scope(() => refusal_of(plan_on("b")))
+    == "oslo would lose its last working uplink, oslo-b (other windows have reserved oslo-a)"
 }
 
 type SlowUntag { delay: Duration }
