@@ -9,9 +9,10 @@ import runs
 import tasks
 import ./network
 import ./plans
-import ./schedule { Schedule, Survey }
+import ./schedule { Schedule }
 import ./window
 import ./stranding
+import ./surveys { is_fresh, survey_router, take_survey }
 import ./traffic { Reading, measure }
 
 pub type Network = network.Network

@@ -105,18 +105,3 @@ fn await_stable(id: WindowId, give_up_after: Duration) {
     _ = changes.derive(id.index).wait_until(pause, () => has_ended(id))
   }
 }
-
-// Asks the plan's router for its sessions, and no other.
-fn survey_router(id: WindowId) -> Survey? {
-  claim take_survey.calls.size == 1
-  claim last take_survey returned taken and identical(taken, result)
-  claim before take_survey(routers, first) {
-    first.is_empty()
-      and routers is [router]
-      and is_host_of(id, router.host)
-      and last Planner.window(id) returned found
-      and found.plan.router == router.name
-  }
-
-  take_survey([Router { name: Planner.window(id).plan.router, host: Planner.host_of(id) }])
-}

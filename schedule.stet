@@ -10,6 +10,7 @@ import ./stability { Listing }
 import ./stranding {
   Outlook, Stranding, explains, is_available, is_touched, keeps_an_uplink, needs, strandings,
 }
+import ./surveys { Survey }
 import ./traffic { Measurement }
 import ./window {
   CannotPostpone, CannotRestore, CannotSettle, Outcome, RestoreStep, Stage, Window, rank,
@@ -19,44 +20,6 @@ import ./window {
 pub type WindowId { internal index: Size, serial: Int }
 
 WindowId is Equal
-
-// What the routers said of their sessions. A router that didn't answer has none that are up.
-internal data Survey {
-  began_at: Int,  // The schedule's tick, before any router was asked.
-  answered: Set<Text>,
-  listed: Set<Session>,
-  up: Set<Session>,
-}
-
-// Returns those of the plan's sessions that are up, in the plan's order.
-fn Survey.up_among(self, plan: Plan) -> List<Text> {
-  claim every neighbor: Text { result.has(neighbor) == @shows_up(plan, neighbor) }
-
-  plan.sessions.filter(neighbor => @up.has(Session { router: plan.router, neighbor }))
-}
-
-// Returns those that are listed, but aren't up.
-fn Survey.down_among(self, plan: Plan) -> List<Text> {
-  claim every neighbor: Text { result.has(neighbor) == @shows_down(plan, neighbor) }
-
-  plan.sessions.filter(neighbor => {
-    session = Session { router: plan.router, neighbor }
-    @listed.has(session) and not @up.has(session)
-  })
-}
-
-spec fn Survey.shows_down(self, plan: Plan, neighbor: Text) -> Bool {
-  session = Session { router: plan.router, neighbor }
-  plan.sessions.has(neighbor) and @listed.has(session) and not @up.has(session)
-}
-
-spec fn Survey.shows_up(self, plan: Plan, neighbor: Text) -> Bool {
-  plan.sessions.has(neighbor) and @up.has(Session { router: plan.router, neighbor })
-}
-
-spec fn Survey.lists_any(self, plan: Plan) -> Bool {
-  any session: Session { plan.sheds(session) and @listed.has(session) }
-}
 
 pub port type Schedule {
   network: Network,

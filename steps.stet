@@ -1,4 +1,4 @@
-// A window's steps, which are all that talks to the routers.
+// A drain's steps, from its start to its untag.
 part of drain
 
 // Woken when a window ends or runs out of work.
@@ -242,11 +242,7 @@ spec fn is_due_untag(found: window.Window) -> Bool {
     and not (found.has_sent_close and found.is_in_doubt)
 }
 
-spec fn is_fresh(survey: Survey) -> Bool {
-  last take_survey returned taken and identical(taken, some(survey))
-}
-
-spec fn is_host_of(id: WindowId, host: Host) -> Bool {
+internal spec fn is_host_of(id: WindowId, host: Host) -> Bool {
   any Planner.host_of(asked) returned found { asked == id and found == host }
 }
 
@@ -279,111 +275,4 @@ fn read_counters(id: WindowId, neighbors: [Text]) -> Reading? {
   asked = Clock.monotonic()
   :counted(bytes) = Routers.counters(Planner.host_of(id), neighbors) else return none
   Reading { asked, answered: Clock.monotonic(), bytes }
-}
-
-// Asks the routers in `first` for their sessions, and once they're done, the `routers`. Returns
-// none if the task was stopped, since healthy routers would then count as down.
-fn take_survey(routers: [Router], first: [Router] = []) -> Survey? {
-  // Each router is judged by its own answer, given during this survey.
-  claim if result is some(taken) {
-    last survey_from returned survey and identical(survey, taken)
-  }
-
-  claim before survey_from(listed, answers, _) {
-    listed == first + routers and every index, router in listed {
-      any Routers.neighbors(host) returned answer {
-        host == router.host and identical(answer, answers[index])
-      }
-    }
-  }
-
-  // The answers of `routers` wait for no other router.
-  claim never uses Routers.neighbors except [list_sessions]
-  claim before list_sessions(_) { survey_from never called }
-  claim before survey_from(_, answers, _) {
-    last list_sessions(asked) returned latest
-      and asked == routers
-      and identical(answers[first.size..], latest)
-  }
-
-  // Counted any later, a release during the survey would be missed.
-  claim before Routers.neighbors(_) { Planner.current_tick called }
-  claim Planner.current_tick.calls.size == 1
-  claim if result is some(taken) { Planner.current_tick returned taken.began_at }
-
-  began_at = Planner.current_tick()
-  first_answers = list_sessions(first)
-  last_answers = list_sessions(routers)
-  if tasks.is_canceled() { return none }
-  survey_from(first + routers, first_answers + last_answers, began_at)
-}
-
-fn list_sessions(routers: [Router]) -> List<Routers.neighbors> {
-  claim before Routers.neighbors(host) { routers.any(router => router.host == host) }
-  claim result.size == routers.size and every index, router in routers {
-    any Routers.neighbors(host) returned answer {
-      host == router.host and identical(answer, result[index])
-    }
-  }
-
-  tasks.map(routers, max_tasks: Planner.max_calls(), router => Routers.neighbors(router.host))
-}
-
-fn survey_from(routers: [Router], answers: [Routers.neighbors], began_at: Int) -> Survey {
-  proved require answers.size == routers.size
-  claim result.began_at == began_at
-  claim every session in result.up {
-    any index, router in routers {
-      router.name == session.router and lists_as_up(answers[index], session.neighbor)
-    }
-  }
-
-  // A restore tags what's listed and isn't up, so that has to be the router's word too.
-  claim every session in result.listed {
-    result.up.has(session) or is_listed_down(session, routers, answers)
-  }
-
-  var survey = Survey { began_at, answered: Set(), listed: Set(), up: Set() }
-  for index, router in routers {
-    :listed(neighbors) = answers[index] else continue
-    survey.answered.add(router.name)
-
-    // If a neighbor is listed twice, there's no telling which entry an uplink needs.
-    var down = Set<Text>()
-    for neighbor in neighbors {
-      if not neighbor.is_up { down.add(neighbor.name) }
-    }
-
-    prove every neighbor in neighbors { neighbor.is_up or down.has(neighbor.name) }
-    prove every name in down { lists_as_down(answers[index], name) }
-
-    for neighbor in neighbors {
-      session = Session { router: router.name, neighbor: neighbor.name }
-      survey.listed.add(session)
-      if not down.has(neighbor.name) { survey.up.add(session) }
-    }
-  }
-
-  survey
-}
-
-spec fn lists_as_up(answer: Routers.neighbors, name: Str) -> Bool {
-  answer is :listed(neighbors)
-    and any neighbor in neighbors { neighbor.name == name }
-    and every neighbor in neighbors {
-      if neighbor.name == name { neighbor.is_up }
-    }
-}
-
-spec fn is_listed_down(session: Session, routers: [Router], answers: [Routers.neighbors]) -> Bool {
-  any index, router in routers {
-    router.name == session.router
-      and index < answers.size
-      and lists_as_down(answers[index], session.neighbor)
-  }
-}
-
-spec fn lists_as_down(answer: Routers.neighbors, name: Str) -> Bool {
-  answer is :listed(neighbors)
-    and any neighbor in neighbors { neighbor.name == name and not neighbor.is_up }
 }
