@@ -1,7 +1,7 @@
 // One maintenance window, and the order that its steps have to keep. A step asks its `begin_`
 // method before it touches a router, and does nothing if the answer is false.
 
-part postponing, restoring
+part window/postponing, window/restoring
 
 import ./network { Session }
 import ./plans { Plan, Refusal }

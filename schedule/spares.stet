@@ -1,0 +1,113 @@
+// What the checks are claimed to do: which uplinks count as spares, and what a plan needs.
+part of schedule
+
+// The site has an uplink that's up, that the plan leaves alone, and that no window has taken or
+// handed over for work.
+spec fn is_safe(site: Site, plan: Plan, survey: Survey, windows: [Window]) -> Bool {
+  any uplink in site.uplinks {
+    every session in uplink.sessions {
+      survey.up.has(session)
+        and not plan.sheds(session)
+        and not is_worked_on(session, windows)
+        and every other in windows { not has_taken(other, session, survey) }
+    }
+  }
+}
+
+spec fn has_spare(site: Site, plan: Plan, survey: Survey, next: Plan?, windows: [Window]) -> Bool {
+  any uplink in site.uplinks {
+    every session in uplink.sessions {
+      survey.up.has(session)
+        and not plan.sheds(session)
+        and not is_taken(session, survey, windows)
+        and not is_worked_on(session, windows)
+        and not (touches(plan, site) and is_due(session, next, windows))
+    }
+  }
+}
+
+// What a plan needs both to be accepted and to start. When it's starting, `next` is none.
+spec fn Schedule.allows(self, plan: Plan, survey: Survey, next: Plan?, now: Moment) -> Bool {
+  plan.is_sound(now)
+    and (any router in @network.routers { router.name == plan.router })
+    and survey.answered.has(plan.router)
+    and (every session: Session {
+      if plan.sheds(session) {
+        survey.listed.has(session)
+          and not is_taken(session, survey, @windows)
+          and not is_due(session, next, @windows)
+      }
+    })
+    and every site in @network.sites { has_spare(site, plan, survey, next, @windows) }
+}
+
+spec fn lists_all_needed(survey: Survey, router: Str, sites: [Site]) -> Bool {
+  every site in sites {
+    every uplink in site.uplinks {
+      every session in uplink.sessions { session.router != router or survey.listed.has(session) }
+    }
+  }
+}
+
+// Each of the sites that has no spare is named, and no other is.
+spec fn Schedule.is_explained_by(
+  self,
+  found: [Stranding],
+  sites: [Site],
+  plan: Plan,
+  survey: Survey,
+  next: Plan?,
+) -> Bool {
+  (every site in sites {
+    has_spare(site, plan, survey, next, @windows)
+      or any stranding in found { stranding.site == site.name }
+  })
+    and every stranding in found {
+      any site in sites {
+        site.name == stranding.site
+          and not has_spare(site, plan, survey, next, @windows)
+          and @has_left(site, stranding.last_uplinks, plan, survey, next)
+      }
+    }
+}
+
+// These are the site's uplinks that are up, and that no window has reserved.
+spec fn Schedule.has_left(
+  self,
+  site: Site,
+  names: [Text],
+  plan: Plan,
+  survey: Survey,
+  next: Plan?,
+) -> Bool {
+  every name: Text {
+    names.has(name) == any uplink in site.uplinks {
+      uplink.name == name
+        and every session in uplink.sessions { @is_left(session, site, plan, survey, next) }
+    }
+  }
+}
+
+spec fn Schedule.is_left(
+  self,
+  session: Session,
+  site: Site,
+  plan: Plan,
+  survey: Survey,
+  next: Plan?,
+) -> Bool {
+  survey.up.has(session)
+    and not is_taken(session, survey, @windows)
+    and not is_worked_on(session, @windows)
+    and not (touches(plan, site) and is_due(session, next, @windows))
+}
+
+spec fn touches(plan: Plan, site: Site) -> Bool {
+  any uplink in site.uplinks {
+    any session in uplink.sessions { plan.sheds(session) }
+  }
+}
+
+spec fn is_nearby(router: Str, plan: Plan, sites: [Site]) -> Bool {
+  any site in sites { touches(plan, site) and site.is_on(router) }
+}
