@@ -105,7 +105,8 @@ fn check_at_start(id: WindowId) -> Bool {
   claim take_survey.calls.size <= 1
   claim before take_survey(_, _) { Clock.now.calls.size == 1 } except [Routers.neighbors]
   claim before take_survey(routers, first) {
-    Planner.nearby_routers(id) returned routers and Planner.distant_routers(id) returned first
+    Planner.routers_at(:nearby, id) returned routers
+      and Planner.routers_at(:distant, id) returned first
   }
 
   woke_at = Clock.now()
@@ -113,8 +114,8 @@ fn check_at_start(id: WindowId) -> Bool {
 
   // Every site is checked, but a spare's answer mustn't grow old waiting for the rest of the
   // network.
-  survey =
-    take_survey(Planner.nearby_routers(id), first: Planner.distant_routers(id)) else return false
+  survey = take_survey(Planner.routers_at(:nearby, id), first: Planner.routers_at(:distant, id))
+    else return false
   Planner.begin_tag(id, survey, woke_at, Clock.now())
 }
 
@@ -182,7 +183,7 @@ fn tear_down(id: WindowId) {
   claim before Planner.begin_teardown(_, survey) { is_fresh(survey) }
   claim take_survey.calls.size == 1
   claim before take_survey(routers, first) {
-    Planner.nearby_routers(id) returned routers and first.is_empty()
+    Planner.routers_at(:nearby, id) returned routers and first.is_empty()
   }
 
   // `:closed` tells the engineer that work can begin, so only the router's word will do.
@@ -192,7 +193,7 @@ fn tear_down(id: WindowId) {
     noted == id and Planner.note_answer never called and Routers.close returned :done | :failed(_)
   }
 
-  survey = take_survey(Planner.nearby_routers(id)) else return
+  survey = take_survey(Planner.routers_at(:nearby, id)) else return
   if not Planner.begin_teardown(id, survey) { return }
 
   Planner.note_command(id)

@@ -1,6 +1,10 @@
 // The three checks of a window's uplinks: when it's planned, at its start, and before its close.
 part of schedule
 
+// Planning also leaves room for the planned windows that overlap. Those at other times should have
+// their sessions back by then, and the checks of a running window find out whether they do.
+type Phase = planning | running
+
 internal fn Schedule.add(
   edit self,
   take plan: Plan,
@@ -13,18 +17,20 @@ internal fn Schedule.add(
   }
 
   claim succeeds
-    == ((old self).allows(plan, survey, plan, now)
+    == ((old self).allows(plan, survey, :planning, now)
       and lists_all_needed(survey, plan.router, @network.sites))
 
   // Any other reason comes first.
-  claim if fails :unlisted_session(_, _) { @allows(plan, survey, plan, now) }
+  claim if fails :unlisted_session(_, _) { @allows(plan, survey, :planning, now) }
   claim if succeeds {
     result.index == (old @windows).size and identical(@windows, old @windows + [Window.new(plan)])
   }
 
   claim if succeeds { result.serial == serial and @ids == old @ids + [result] }
   claim if fails { identical(self, old self) }
-  claim if fails :strands(found) { @is_explained_by(found, @network.sites, plan, survey, plan) }
+  claim if fails :strands(found) {
+    @is_explained_by(found, @network.sites, plan, survey, :planning)
+  }
 
   // A plan isn't refused for the sake of a site that's working, and that it leaves alone.
   claim if fails :strands(found) {
@@ -36,9 +42,7 @@ internal fn Schedule.add(
     }
   }
 
-  // Windows at other times are left out, since their sessions should be back by then. The check at
-  // the start finds out whether they are.
-  if @refusal(plan, survey, plan, now) is some(refusal) { fail refusal }
+  if @refusal(plan, survey, :planning, now) is some(refusal) { fail refusal }
   if @first_unlisted(plan.router, survey) is some(refusal) { fail refusal }
   id = WindowId { index: @windows.size, serial }
   @windows.push(Window.new(plan))
@@ -46,17 +50,18 @@ internal fn Schedule.add(
   id
 }
 
-// `next` is the plan when it's being added, and none when it's starting.
-fn Schedule.refusal(self, plan: Plan, survey: Survey, next: Plan?, now: Moment) -> Refusal? {
-  claim (result is none) == @allows(plan, survey, next, now)
+// Returns the first reason why the plan can't be accepted, or can't start.
+fn Schedule.refusal(self, plan: Plan, survey: Survey, phase: Phase, now: Moment) -> Refusal? {
+  claim (result is none) == @allows(plan, survey, phase, now)
   claim if result is some(:strands(found)) {
-    @is_explained_by(found, @network.sites, plan, survey, next)
+    @is_explained_by(found, @network.sites, plan, survey, phase)
   }
 
   if plan.mistake(now) is some(mistake) { return mistake }
   if @network.host_of(plan.router) is none { return :unknown_router(plan.router) }
   if not survey.answered.has(plan.router) { return :router_unreachable(plan.router) }
-  reserved = @taken(survey).union(@due(next))
+  var reserved = @taken(survey)
+  if phase is :planning { reserved.add_all(@due(plan)) }
   for session in plan.shed() {
     // A router may accept another spelling of a neighbor, which no uplink would match.
     if not survey.listed.has(session) { return :unknown_session(session.neighbor) }
@@ -65,7 +70,7 @@ fn Schedule.refusal(self, plan: Plan, survey: Survey, next: Plan?, now: Moment) 
     if reserved.has(session) { return :session_reserved(session.neighbor) }
   }
 
-  stranded = @stranded_by(plan, @network.sites, survey, next)
+  stranded = @stranded_by(plan, @network.sites, survey, phase)
   if stranded.is_empty() { none } else { :strands(stranded) }
 }
 
@@ -74,28 +79,29 @@ fn Schedule.stranded_by(
   plan: Plan,
   sites: [Site],
   survey: Survey,
-  next: Plan?,
+  phase: Phase,
 ) -> List<Stranding> {
   spec is_free = every session: Session {
     if plan.sheds(session) { not is_taken(session, survey, @windows) }
   }
 
-  claim result.is_empty() == every site in sites { has_spare(site, plan, survey, next, @windows) }
-  claim if is_free { @is_explained_by(result, sites, plan, survey, next) }
+  claim result.is_empty() == every site in sites { has_spare(site, plan, survey, phase, @windows) }
+  claim if is_free { @is_explained_by(result, sites, plan, survey, phase) }
 
   // Once a window has started, its own sessions are among those that are taken.
   shed = Set.of(plan.shed())
   taken = @taken(survey).difference(shed).union(@worked_on())
-  outlook = Outlook { up: survey.up, taken, due: @due(next), shed }
+  due = if phase is :planning { @due(plan) } else { Set() }
+  outlook = Outlook { up: survey.up, taken, due, shed }
   prove every site in sites { is_touched(site, outlook) == touches(plan, site) }
   prove every site in sites {
-    keeps_an_uplink(site, outlook) == has_spare(site, plan, survey, next, @windows)
+    keeps_an_uplink(site, outlook) == has_spare(site, plan, survey, phase, @windows)
   }
 
   prove if is_free {
     every site in sites {
       every session: Session {
-        is_available(session, site, outlook) == @is_left(session, site, plan, survey, next)
+        is_available(session, site, outlook) == @is_left(session, site, plan, survey, phase)
       }
     }
   }
@@ -104,7 +110,7 @@ fn Schedule.stranded_by(
     every site in sites {
       every stranding: Stranding {
         if explains(stranding, site, outlook) {
-          @has_left(site, stranding.last_uplinks, plan, survey, next)
+          @has_left(site, stranding.last_uplinks, plan, survey, phase)
         }
       }
     }
@@ -163,7 +169,7 @@ internal fn Schedule.begin_tag(
   claim result
     == (before.stage is :planned
       and before.plan.start <= woke_at
-      and (old self).allows(before.plan, survey, none, max(woke_at, now)))
+      and (old self).allows(before.plan, survey, :running, max(woke_at, now)))
 
   // Nothing calls a window off before its start, and only the deadline that it has now counts.
   claim if woke_at < before.plan.start { identical(self, old self) }
@@ -178,7 +184,7 @@ internal fn Schedule.begin_tag(
 
   // The start has come, even if the clock was set back during the survey.
   time = max(woke_at, now)
-  refusal = @refusal(@windows[id.index].plan, survey, none, time)
+  refusal = @refusal(@windows[id.index].plan, survey, :running, time)
   @ticks += 1
   edit window = @windows[id.index]
   if window.stage is :planned and refusal is some(why) { window.end(:refused(why)) }
@@ -206,7 +212,7 @@ internal fn Schedule.begin_teardown(edit self, id: WindowId, survey: Survey) -> 
   claim changes_only(id, old @windows, @windows)
 
   plan = @windows[id.index].plan
-  stranded = @stranded_by(plan, @touched_sites(plan), survey, none)
+  stranded = @stranded_by(plan, @touched_sites(plan), survey, :running)
   @ticks += 1
   edit window = @windows[id.index]
   if window.stage is :drained(_) and not stranded.is_empty() {
@@ -216,28 +222,19 @@ internal fn Schedule.begin_teardown(edit self, id: WindowId, survey: Survey) -> 
   window.begin_teardown(@ticks)
 }
 
-// Returns the routers that are used by the sites that the window's plan touches.
-internal fn Schedule.nearby_routers(self, id: WindowId) -> List<Router> {
+// A router is nearby if it's used by a site that the plan touches.
+internal type Distance = nearby | distant
+
+internal fn Schedule.routers_at(self, distance: Distance, id: WindowId) -> List<Router> {
   claim every router: Router {
     result.has(router)
       == (@network.routers.has(router)
-        and is_nearby(router.name, @windows[id.index].plan, @network.sites))
+        and is_nearby(router.name, @windows[id.index].plan, @network.sites)
+          == (distance is :nearby))
   }
 
-  names = @nearby_names(@windows[id.index].plan)
-  @network.routers.filter(router => names.has(router.name))
-}
-
-// Returns the rest of the network's routers.
-internal fn Schedule.distant_routers(self, id: WindowId) -> List<Router> {
-  claim every router: Router {
-    result.has(router)
-      == (@network.routers.has(router)
-        and not is_nearby(router.name, @windows[id.index].plan, @network.sites))
-  }
-
-  names = @nearby_names(@windows[id.index].plan)
-  @network.routers.filter(router => not names.has(router.name))
+  nearby = @nearby_names(@windows[id.index].plan)
+  @network.routers.filter(router => nearby.has(router.name) == (distance is :nearby))
 }
 
 fn Schedule.nearby_names(self, plan: Plan) -> Set<Text> {

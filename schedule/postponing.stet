@@ -30,7 +30,7 @@ internal fn Schedule.postpone(edit self, id: WindowId, delay: Duration) fails Ca
 fn Schedule.clash(self, id: WindowId, moved: Plan) -> CannotPostpone? {
   claim (result is none) == @has_room(id, moved)
 
-  due = @due_besides(id, moved)
+  due = @due(moved, besides: id.index)
   if moved.shed().first_where(session => due.has(session)) is some(shared) {
     return :session_reserved(shared.neighbor)
   }
@@ -56,7 +56,7 @@ fn Schedule.clash(self, id: WindowId, moved: Plan) -> CannotPostpone? {
 // No other window is due to take the plan's sessions, or the last spare of a site that it touches.
 spec fn Schedule.has_room(self, id: WindowId, moved: Plan) -> Bool {
   (every session: Session {
-    not (moved.sheds(session) and @is_due_besides(id, session, moved))
+    not (moved.sheds(session) and is_due(session, moved, @windows, id.index))
   })
     and every site in @network.sites {
       if touches(moved, site) { @keeps_a_spare(id, site, moved) }
@@ -66,7 +66,7 @@ spec fn Schedule.has_room(self, id: WindowId, moved: Plan) -> Bool {
 spec fn Schedule.keeps_a_spare(self, id: WindowId, site: Site, moved: Plan) -> Bool {
   any uplink in site.uplinks {
     every session in uplink.sessions {
-      not moved.sheds(session) and not @is_due_besides(id, session, moved)
+      not moved.sheds(session) and not is_due(session, moved, @windows, id.index)
     }
   }
 }

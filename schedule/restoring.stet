@@ -13,8 +13,6 @@ internal fn Schedule.begin_restore(
     (old self).allows_restore(id) and survey.answered.has(before.plan.router)
 
   // A router that says nothing of the plan's sessions can't cost the window its restore.
-  claim survey.lists_any(before.plan) or identical(self, old self)
-
   claim succeeds == (is_otherwise_allowed and survey.lists_any(before.plan))
   claim if fails :no_sessions_listed(_) { is_otherwise_allowed }
   claim if succeeds {

@@ -46,32 +46,15 @@ spec fn is_worked_on(session: Session, windows: [Window]) -> Bool {
   any window in windows { is_closed(window) and window.plan.sheds(session) }
 }
 
-// Returns the sessions of the planned windows that overlap `next`.
-fn Schedule.due(self, next: Plan?) -> Set<Session> {
-  claim every session: Session { result.has(session) == is_due(session, next, @windows) }
-
-  var sessions = Set<Session>()
-  plan = next else return sessions
-  for window in @windows {
-    if window.stage is :planned and window.plan.overlaps(plan) {
-      sessions.extend(window.plan.shed())
-    }
+// Returns the sessions of the planned windows that overlap `plan`, apart from the one at `besides`.
+fn Schedule.due(self, plan: Plan, besides: Size? = none) -> Set<Session> {
+  claim every session: Session {
+    result.has(session) == is_due(session, plan, @windows, besides)
   }
-
-  sessions
-}
-
-// A window is due to have the session at some time during the `next` plan.
-spec fn is_due(session: Session, next: Plan?, windows: [Window]) -> Bool {
-  any window in windows { next is some(plan) and is_due_to(window, session, plan) }
-}
-
-fn Schedule.due_besides(self, id: WindowId, moved: Plan) -> Set<Session> {
-  claim every session: Session { result.has(session) == @is_due_besides(id, session, moved) }
 
   var sessions = Set<Session>()
   for index, window in @windows {
-    if index != id.index and window.stage is :planned and window.plan.overlaps(moved) {
+    if index != besides and window.stage is :planned and window.plan.overlaps(plan) {
       sessions.extend(window.plan.shed())
     }
   }
@@ -79,8 +62,8 @@ fn Schedule.due_besides(self, id: WindowId, moved: Plan) -> Set<Session> {
   sessions
 }
 
-spec fn Schedule.is_due_besides(self, id: WindowId, session: Session, moved: Plan) -> Bool {
-  any index, window in @windows { index != id.index and is_due_to(window, session, moved) }
+spec fn is_due(session: Session, plan: Plan, windows: [Window], besides: Size?) -> Bool {
+  any index, window in windows { index != besides and is_due_to(window, session, plan) }
 }
 
 spec fn is_due_to(window: Window, session: Session, plan: Plan) -> Bool {

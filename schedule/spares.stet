@@ -14,20 +14,22 @@ spec fn is_safe(site: Site, plan: Plan, survey: Survey, windows: [Window]) -> Bo
   }
 }
 
-spec fn has_spare(site: Site, plan: Plan, survey: Survey, next: Plan?, windows: [Window]) -> Bool {
+spec fn has_spare(site: Site, plan: Plan, survey: Survey, phase: Phase, windows: [Window]) -> Bool {
   any uplink in site.uplinks {
     every session in uplink.sessions {
       survey.up.has(session)
         and not plan.sheds(session)
         and not is_taken(session, survey, windows)
         and not is_worked_on(session, windows)
-        and not (touches(plan, site) and is_due(session, next, windows))
+        and not (phase is :planning
+          and touches(plan, site)
+          and is_due(session, plan, windows, none))
     }
   }
 }
 
-// What a plan needs both to be accepted and to start. When it's starting, `next` is none.
-spec fn Schedule.allows(self, plan: Plan, survey: Survey, next: Plan?, now: Moment) -> Bool {
+// What a plan needs both to be accepted and to start.
+spec fn Schedule.allows(self, plan: Plan, survey: Survey, phase: Phase, now: Moment) -> Bool {
   plan.is_sound(now)
     and (any router in @network.routers { router.name == plan.router })
     and survey.answered.has(plan.router)
@@ -35,10 +37,10 @@ spec fn Schedule.allows(self, plan: Plan, survey: Survey, next: Plan?, now: Mome
       if plan.sheds(session) {
         survey.listed.has(session)
           and not is_taken(session, survey, @windows)
-          and not is_due(session, next, @windows)
+          and not (phase is :planning and is_due(session, plan, @windows, none))
       }
     })
-    and every site in @network.sites { has_spare(site, plan, survey, next, @windows) }
+    and every site in @network.sites { has_spare(site, plan, survey, phase, @windows) }
 }
 
 spec fn lists_all_needed(survey: Survey, router: Str, sites: [Site]) -> Bool {
@@ -56,17 +58,17 @@ spec fn Schedule.is_explained_by(
   sites: [Site],
   plan: Plan,
   survey: Survey,
-  next: Plan?,
+  phase: Phase,
 ) -> Bool {
   (every site in sites {
-    has_spare(site, plan, survey, next, @windows)
+    has_spare(site, plan, survey, phase, @windows)
       or any stranding in found { stranding.site == site.name }
   })
     and every stranding in found {
       any site in sites {
         site.name == stranding.site
-          and not has_spare(site, plan, survey, next, @windows)
-          and @has_left(site, stranding.last_uplinks, plan, survey, next)
+          and not has_spare(site, plan, survey, phase, @windows)
+          and @has_left(site, stranding.last_uplinks, plan, survey, phase)
       }
     }
 }
@@ -78,12 +80,12 @@ spec fn Schedule.has_left(
   names: [Text],
   plan: Plan,
   survey: Survey,
-  next: Plan?,
+  phase: Phase,
 ) -> Bool {
   every name: Text {
     names.has(name) == any uplink in site.uplinks {
       uplink.name == name
-        and every session in uplink.sessions { @is_left(session, site, plan, survey, next) }
+        and every session in uplink.sessions { @is_left(session, site, plan, survey, phase) }
     }
   }
 }
@@ -94,12 +96,12 @@ spec fn Schedule.is_left(
   site: Site,
   plan: Plan,
   survey: Survey,
-  next: Plan?,
+  phase: Phase,
 ) -> Bool {
   survey.up.has(session)
     and not is_taken(session, survey, @windows)
     and not is_worked_on(session, @windows)
-    and not (touches(plan, site) and is_due(session, next, @windows))
+    and not (phase is :planning and touches(plan, site) and is_due(session, plan, @windows, none))
 }
 
 spec fn touches(plan: Plan, site: Site) -> Bool {
