@@ -132,7 +132,7 @@ pub fn plan(take wanted: Plan) -> WindowId fails Refusal
   serial = tasks.Notify.new().to_int()  // No other call gets this number.
   id = Planner.add(wanted, survey, Clock.now(), serial)
   steps = window_steps()
-  start_work(id, () => run_window(id, steps))
+  start_round(id, () => run_window(id, steps))
   id
 }
 
@@ -259,7 +259,7 @@ pub fn cancel(id: WindowId) -> Outcome fails StillTagged | NoAnswer
   check_id(id)
 
   // A command that's under way is left to finish, since an untag could otherwise overtake it.
-  if Planner.cancel(id) { start_work(id, () => as_cleanup(() => untag(id))) }
+  if Planner.cancel(id) { start_round(id, () => as_cleanup(() => untag(id))) }
   changes.derive(id.index).wake_all()
   wait(id)
 }
@@ -317,6 +317,6 @@ pub fn restore(id: WindowId, stable_for: Duration = 2m, give_up_after: Duration 
     if Planner.begin_restore(id, survey, stable_for) { break }
   }
 
-  start_work(id, () => run_restore(id, give_up_after))
+  start_round(id, () => run_restore(id, give_up_after))
   runs.end_turn() catch runs.Stopped(_) {}  // Its first step begins before the caller goes on.
 }

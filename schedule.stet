@@ -118,7 +118,7 @@ pub port type Schedule {
     every other in @windows[..index] { are_apart(window, other) }
   }
 
-  // However they were planned or postponed, no two windows are due to have a session at once.
+  // However they were planned or postponed, no two windows have booked a session for one time.
   claim every index, window in @windows {
     every other in @windows[..index] { not are_double_booked(window, other) }
   }
@@ -128,8 +128,8 @@ pub port type Schedule {
     @ticks >= old @ticks and every index, before in old @windows {
       if index < @windows.size and @windows[index].has_sent_close {
         every began_at: Int {
-          if began_at <= old @ticks and is_held(before, began_at) {
-            is_held(@windows[index], began_at)
+          if began_at <= old @ticks and reserves_all_since(before, began_at) {
+            reserves_all_since(@windows[index], began_at)
           }
         }
       }
@@ -144,7 +144,7 @@ spec fn are_apart(one: Window, other: Window) -> Bool {
 
 spec fn are_double_booked(one: Window, other: Window) -> Bool {
   one.stage is :planned and any session: Session {
-    one.plan.sheds(session) and is_due_to(other, session, one.plan)
+    one.plan.sheds(session) and has_booked(other, session, one.plan)
   }
 }
 

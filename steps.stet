@@ -1,7 +1,7 @@
 // A drain's steps, from its start to its untag.
 part of drain
 
-// Woken when a window ends or runs out of work.
+// Woken when a window ends, or finishes a round.
 const changes = tasks.Notify.new()
 
 // A sleep doesn't notice that the clock was set, or the machine suspended.
@@ -16,18 +16,27 @@ fn window_steps() -> List<Step> {
   [Step { run: tag }, Step { run: await_drain }, Step { run: tear_down }]
 }
 
-// A panic ends only the work, even before its first wait, and the window's outcome reports it.
-fn start_work(id: WindowId, take work: later fn()) {
+// Runs the window's current round in the background. A panic ends only the round, even before its
+// first wait, and the window's outcome reports it.
+fn start_round(id: WindowId, take body: later fn()) {
   round = Planner.window(id).round
 
-  // A cleanup can be lost if it's stopped in turn, so the end of the run finishes the work too.
+  // A cleanup can be lost if it's stopped in turn, so the end of the run finishes the round too.
   _ = runs.try_start(
     () => {
-      _work = Work { id, round }
-      work()
+      _open = OpenRound { id, round }
+      body()
     },
     _ => finish(id, round),
   ) catch runs.Panicked(_) {}
+}
+
+// Finishes the round when it's dropped, so that those who wait for it are woken even after a panic.
+unique type OpenRound { id: WindowId, round: Int } cleanup finish(id, round)
+
+fn finish(id: WindowId, round: Int) {
+  Planner.finish(id, round)
+  changes.derive(id.index).wake_all()
 }
 
 fn run_window(id: WindowId, steps: [Step]) {
@@ -43,14 +52,6 @@ fn run_window(id: WindowId, steps: [Step]) {
 
   Planner.interrupt(id)  // Unless it has an outcome already.
   as_cleanup(() => untag(id))
-}
-
-// Held while a task works on a window, so that those who wait for it are woken even after a panic.
-unique type Work { id: WindowId, round: Int } cleanup finish(id, round)
-
-fn finish(id: WindowId, round: Int) {
-  Planner.finish(id, round)
-  changes.derive(id.index).wake_all()
 }
 
 fn tag(id: WindowId) {

@@ -4,7 +4,7 @@ import ./network { Session, Site, Uplink }
 pub data Stranding {
   site: Text,
   last_uplinks: List<Text>,      // What the plan would take. It's empty if the site has none now.
-  reserved_uplinks: List<Text>,  // What other windows have taken, or are due to take.
+  reserved_uplinks: List<Text>,  // What other windows have booked, reserved or handed over.
 }
 
 Stranding is Shown {
@@ -20,11 +20,13 @@ Stranding is Shown {
   }
 }
 
+// schedule/sessions.stet says what it means for a session to be booked, reserved or handed over.
 internal data Outlook {
   up: Set<Session>,
-  taken: Set<Session>,  // What other windows have now.
-  due: Set<Session>,    // What other windows are due to take during the plan.
-  shed: Set<Session>,   // What the plan takes.
+  booked: Set<Session>,    // By other windows, at some time during the plan.
+  reserved: Set<Session>,  // By other windows.
+  handed_over: Set<Session>,
+  shed: Set<Session>,  // By the plan.
 }
 
 internal spec fn is_touched(site: Site, outlook: Outlook) -> Bool {
@@ -33,11 +35,12 @@ internal spec fn is_touched(site: Site, outlook: Outlook) -> Bool {
   }
 }
 
-// What's only due is no concern of a plan that leaves the site alone.
+// What's only booked is no concern of a plan that leaves the site alone.
 internal spec fn is_available(session: Session, site: Site, outlook: Outlook) -> Bool {
   outlook.up.has(session)
-    and not outlook.taken.has(session)
-    and not (outlook.due.has(session) and is_touched(site, outlook))
+    and not outlook.reserved.has(session)
+    and not outlook.handed_over.has(session)
+    and not (outlook.booked.has(session) and is_touched(site, outlook))
 }
 
 internal spec fn keeps_an_uplink(site: Site, outlook: Outlook) -> Bool {
@@ -97,18 +100,20 @@ fn stranding_of(site: Site, outlook: Outlook) -> Stranding? {
       .filter(uplink => is_working(uplink, site, outlook))
       .map(each => each.name),
     reserved_uplinks: site.uplinks
-      .filter(uplink => is_reserved(uplink, site, outlook))
+      .filter(uplink => is_used_by_others(uplink, site, outlook))
       .map(each => each.name),
   }
 }
 
 fn is_working(uplink: Uplink, site: Site, outlook: Outlook) -> Bool {
-  uplink.sessions.all(session => outlook.up.has(session)) and not is_reserved(uplink, site, outlook)
+  uplink.sessions.all(session => outlook.up.has(session))
+    and not is_used_by_others(uplink, site, outlook)
 }
 
-fn is_reserved(uplink: Uplink, site: Site, outlook: Outlook) -> Bool {
-  needs(uplink, outlook.taken)
-    or (needs(uplink, outlook.due) and site.uplinks.any(each => needs(each, outlook.shed)))
+fn is_used_by_others(uplink: Uplink, site: Site, outlook: Outlook) -> Bool {
+  needs(uplink, outlook.reserved)
+    or needs(uplink, outlook.handed_over)
+    or (needs(uplink, outlook.booked) and site.uplinks.any(each => needs(each, outlook.shed)))
 }
 
 internal fn needs(uplink: Uplink, sessions: Set<Session>) -> Bool {

@@ -13,10 +13,18 @@ const oslo = Site {
 fn explain(
   shed: [Session],
   up: [Session] = [north, south, far_end],
-  taken: [Session] = [],
-  due: [Session] = [],
+  booked: [Session] = [],
+  reserved: [Session] = [],
+  handed_over: [Session] = [],
 ) -> List<Text> {
-  outlook = Outlook { up: Set.of(up), taken: Set.of(taken), due: Set.of(due), shed: Set.of(shed) }
+  outlook = Outlook {
+    up: Set.of(up),
+    booked: Set.of(booked),
+    reserved: Set.of(reserved),
+    handed_over: Set.of(handed_over),
+    shed: Set.of(shed),
+  }
+
   strandings([oslo], outlook).map(stranding => "{stranding}")
 }
 
@@ -29,15 +37,21 @@ test "an uplink that's down at either end is no spare" {
     == ["oslo would lose its last working uplink, oslo-north"]
 }
 
-test "an uplink that another window has reserved is no spare" {
-  expect each(explain(shed: [far_end], taken: [north]), explain(shed: [far_end], due: [north])) == [
+test "an uplink that another window has booked, reserved or handed over is no spare" {
+  found = each(
+    explain(shed: [far_end], booked: [north]),
+    explain(shed: [far_end], reserved: [north]),
+    explain(shed: [far_end], handed_over: [north]),
+  )
+
+  expect found == [
     "oslo would lose its last working uplink, oslo-south (other windows have reserved oslo-north)",
   ]
 }
 
-test "at a site that the plan leaves alone, what's taken counts and what's due doesn't" {
-  expect explain(shed: [], taken: [north], due: [south]).is_empty()
-  expect explain(shed: [], up: [south, far_end], taken: [south], due: [north])
+test "at a site that the plan leaves alone, what's reserved counts and what's booked doesn't" {
+  expect explain(shed: [], booked: [south], reserved: [north]).is_empty()
+  expect explain(shed: [], up: [south, far_end], booked: [north], reserved: [south])
     == ["oslo has no working uplink (other windows have reserved oslo-south)"]
 }
 

@@ -99,10 +99,10 @@ internal type Window {
   internal readonly closed_at: Int = 0,  // The tick at which it did so.
   // The latest tick at which it began the drain's tag or close, or gave up sessions.
   internal readonly moved_at: Int = 0,
-  // It has work left. An ended window has some until it has tried to untag.
+  // A round is one stretch in the background: the drain, a restore, or the untag that a cancel asks
+  // for. The window is busy until its round is finished, so also while an ended one tries to untag.
   internal readonly is_busy: Bool = true,
-  // How many times a cancel or a restore has given it more work.
-  internal readonly round: Int = 0,
+  internal readonly round: Int = 0,  // The number of the latest.
   // These belong to its latest restore. There's no watch until one has been accepted.
   internal readonly to_reopen: List<Text> = [],
   internal readonly watch: Watch? = none,
@@ -203,7 +203,7 @@ internal type Window {
     if old @has_sent_close { @has_sent_close and @closed_at == old @closed_at }
   }
 
-  // Whoever waits for its work to be over finds an outcome.
+  // Whoever waits for its round to finish finds an outcome.
   claim @is_busy or @stage is :ended(_)
 
   // Once a restore has been accepted, the window never again says that work can begin.
@@ -397,7 +397,7 @@ internal fn Window.note_answer(edit self) { @unanswered -= 1 }
 internal fn Window.write_off(edit self) fails CannotSettle {
   if @stage is not :ended(_) { fail :not_ended }
 
-  // Once a command has gone unanswered, the only work that's left is to wait on an untag.
+  // Once a command has gone unanswered, all that's left of the round is to wait on an untag.
   if @is_busy and @unanswered != 0 { fail :command_under_way }
   @unanswered = 0
 }
@@ -423,13 +423,12 @@ internal fn Window.confirm_untag(edit self, release: Int) {
   if @has_sent_close { @released_at = @released_at else release }
 }
 
-// Returns true if the window's own work is over, so that the caller has to untag and then finish
-// it.
+// Returns true if it has begun a new round, in which the caller has to untag.
 internal fn Window.cancel(edit self) -> Bool {
   claim old @stage is :closing(_) | :ended(_) | :restoring(_) or @stage is :ended(:canceled)
   claim if old @stage is :restoring(_) { @stage is :ended(:restore_canceled) }
 
-  // Exactly one task untags: the window's own while it has work left, and otherwise the caller's.
+  // Exactly one task untags: the window's own while it's busy, and otherwise the caller's.
   claim result == (@may_be_tagged and not old @is_busy)
   claim if result { @is_busy }
   claim if result and @unanswered == 0 { @should_untag() } else { @is_in_doubt == old @is_in_doubt }
@@ -446,7 +445,7 @@ internal fn Window.cancel(edit self) -> Bool {
   true
 }
 
-// It's safe to repeat, even once a cancel has begun another round of work.
+// It's safe to repeat, even once a cancel has begun another round.
 internal fn Window.finish(edit self, round: Int) {
   claim if round == @round { not @is_busy } else { identical(self, old self) }
 

@@ -82,7 +82,7 @@ test "a close that's in doubt leaves the tags on" {
   expect window.may_be_tagged and not window.should_untag()
 }
 
-test "only the commands of work that's over can be written off" {
+test "only the commands of a finished round can be written off" {
   var window = waiting_window()
   window.end(:canceled)
   window.note_command()
@@ -96,7 +96,7 @@ test "only the commands of work that's over can be written off" {
   expect not window.may_be_tagged
 }
 
-test "finishing its own work again doesn't finish the untag that a cancel has begun" {
+test "finishing its first round again doesn't finish the untag that a cancel has begun" {
   var window = waiting_window()
   window.finish(0)
   expect window.cancel()

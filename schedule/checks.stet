@@ -60,14 +60,14 @@ fn Schedule.refusal(self, plan: Plan, survey: Survey, phase: Phase, now: Moment)
   if plan.mistake(now) is some(mistake) { return mistake }
   if @network.host_of(plan.router) is none { return :unknown_router(plan.router) }
   if not survey.answered.has(plan.router) { return :router_unreachable(plan.router) }
-  var reserved = @taken(survey)
-  if phase is :planning { reserved.add_all(@due(plan)) }
+  var in_use = @reserved_during(survey)
+  if phase is :planning { in_use.add_all(@booked_during(plan)) }
   for session in plan.shed() {
     // A router may accept another spelling of a neighbor, which no uplink would match.
     if not survey.listed.has(session) { return :unknown_session(session.neighbor) }
 
     // If two windows shared a session, one could remove the other's tag.
-    if reserved.has(session) { return :session_reserved(session.neighbor) }
+    if in_use.has(session) { return :session_reserved(session.neighbor) }
   }
 
   stranded = @stranded_by(plan, @network.sites, survey, phase)
@@ -82,17 +82,21 @@ fn Schedule.stranded_by(
   phase: Phase,
 ) -> List<Stranding> {
   spec is_free = every session: Session {
-    if plan.sheds(session) { not is_taken(session, survey, @windows) }
+    if plan.sheds(session) { not is_reserved_during(session, survey, @windows) }
   }
 
   claim result.is_empty() == every site in sites { has_spare(site, plan, survey, phase, @windows) }
   claim if is_free { @is_explained_by(result, sites, plan, survey, phase) }
 
-  // Once a window has started, its own sessions are among those that are taken.
   shed = Set.of(plan.shed())
-  taken = @taken(survey).difference(shed).union(@worked_on())
-  due = if phase is :planning { @due(plan) } else { Set() }
-  outlook = Outlook { up: survey.up, taken, due, shed }
+  outlook = Outlook {
+    up: survey.up,
+    booked: if phase is :planning { @booked_during(plan) } else { Set() },
+    reserved: @reserved_during(survey).difference(shed),  // A running window's own don't count.
+    handed_over: @handed_over(),
+    shed,
+  }
+
   prove every site in sites { is_touched(site, outlook) == touches(plan, site) }
   prove every site in sites {
     keeps_an_uplink(site, outlook) == has_spare(site, plan, survey, phase, @windows)

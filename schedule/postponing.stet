@@ -30,17 +30,18 @@ internal fn Schedule.postpone(edit self, id: WindowId, delay: Duration) fails Ca
 fn Schedule.clash(self, id: WindowId, moved: Plan) -> CannotPostpone? {
   claim (result is none) == @has_room(id, moved)
 
-  due = @due(moved, besides: id.index)
-  if moved.shed().first_where(session => due.has(session)) is some(shared) {
+  booked = @booked_during(moved, besides: id.index)
+  if moved.shed().first_where(session => booked.has(session)) is some(shared) {
     return :session_reserved(shared.neighbor)
   }
 
-  // What's down or taken now may well be back by the new start.
+  // What's down, reserved or handed over now may well be back by the new start.
   sites = @touched_sites(moved)
   outlook = Outlook {
     up: Set.of(sessions_of(sites)),
-    taken: Set(),
-    due,
+    booked,
+    reserved: Set(),
+    handed_over: Set(),
     shed: Set.of(moved.shed()),
   }
 
@@ -53,10 +54,10 @@ fn Schedule.clash(self, id: WindowId, moved: Plan) -> CannotPostpone? {
   if stranded.is_empty() { none } else { :strands(stranded) }
 }
 
-// No other window is due to take the plan's sessions, or the last spare of a site that it touches.
+// No other window has booked the plan's sessions, or the last spare of a site that it touches.
 spec fn Schedule.has_room(self, id: WindowId, moved: Plan) -> Bool {
   (every session: Session {
-    not (moved.sheds(session) and is_due(session, moved, @windows, id.index))
+    not (moved.sheds(session) and is_booked(session, moved, @windows, id.index))
   })
     and every site in @network.sites {
       if touches(moved, site) { @keeps_a_spare(id, site, moved) }
@@ -66,7 +67,7 @@ spec fn Schedule.has_room(self, id: WindowId, moved: Plan) -> Bool {
 spec fn Schedule.keeps_a_spare(self, id: WindowId, site: Site, moved: Plan) -> Bool {
   any uplink in site.uplinks {
     every session in uplink.sessions {
-      not moved.sheds(session) and not is_due(session, moved, @windows, id.index)
+      not moved.sheds(session) and not is_booked(session, moved, @windows, id.index)
     }
   }
 }

@@ -78,13 +78,15 @@ fn objection(other: Window, window: Window) -> CannotRestore? {
 spec fn is_clear_of(other: Window, window: Window) -> Bool {
   every session: Session {
     if window.plan.sheds(session) {
-      not other.has_reserved(session) and not is_out_for_work(session, other, window)
+      not other.has_reserved(session) and not has_closed_since(other, window, session)
     }
   }
 }
 
 // The `other` window sent a close for the session after this one did, and has had no restore.
-spec fn is_out_for_work(session: Session, other: Window, window: Window) -> Bool {
+// Unlike a handover, that includes a close that failed, which may still have taken the session
+// down.
+spec fn has_closed_since(other: Window, window: Window, session: Session) -> Bool {
   other.plan.sheds(session)
     and other.has_sent_close
     and other.closed_at > window.closed_at

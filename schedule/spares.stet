@@ -1,15 +1,15 @@
 // What the checks are claimed to do: which uplinks count as spares, and what a plan needs.
 part of schedule
 
-// The site has an uplink that's up, that the plan leaves alone, and that no window has taken or
-// handed over for work.
+// The site has an uplink that's up, that the plan leaves alone, and that no window has reserved or
+// handed over.
 spec fn is_safe(site: Site, plan: Plan, survey: Survey, windows: [Window]) -> Bool {
   any uplink in site.uplinks {
     every session in uplink.sessions {
       survey.up.has(session)
         and not plan.sheds(session)
-        and not is_worked_on(session, windows)
-        and every other in windows { not has_taken(other, session, survey) }
+        and not is_handed_over(session, windows)
+        and every other in windows { not has_reserved_during(other, session, survey) }
     }
   }
 }
@@ -19,11 +19,11 @@ spec fn has_spare(site: Site, plan: Plan, survey: Survey, phase: Phase, windows:
     every session in uplink.sessions {
       survey.up.has(session)
         and not plan.sheds(session)
-        and not is_taken(session, survey, windows)
-        and not is_worked_on(session, windows)
+        and not is_reserved_during(session, survey, windows)
+        and not is_handed_over(session, windows)
         and not (phase is :planning
           and touches(plan, site)
-          and is_due(session, plan, windows, none))
+          and is_booked(session, plan, windows, none))
     }
   }
 }
@@ -36,8 +36,8 @@ spec fn Schedule.allows(self, plan: Plan, survey: Survey, phase: Phase, now: Mom
     and (every session: Session {
       if plan.sheds(session) {
         survey.listed.has(session)
-          and not is_taken(session, survey, @windows)
-          and not (phase is :planning and is_due(session, plan, @windows, none))
+          and not is_reserved_during(session, survey, @windows)
+          and not (phase is :planning and is_booked(session, plan, @windows, none))
       }
     })
     and every site in @network.sites { has_spare(site, plan, survey, phase, @windows) }
@@ -73,7 +73,7 @@ spec fn Schedule.is_explained_by(
     }
 }
 
-// These are the site's uplinks that are up, and that no window has reserved.
+// These are the site's uplinks that are up, and that no other window has.
 spec fn Schedule.has_left(
   self,
   site: Site,
@@ -99,9 +99,11 @@ spec fn Schedule.is_left(
   phase: Phase,
 ) -> Bool {
   survey.up.has(session)
-    and not is_taken(session, survey, @windows)
-    and not is_worked_on(session, @windows)
-    and not (phase is :planning and touches(plan, site) and is_due(session, plan, @windows, none))
+    and not is_reserved_during(session, survey, @windows)
+    and not is_handed_over(session, @windows)
+    and not (phase is :planning
+      and touches(plan, site)
+      and is_booked(session, plan, @windows, none))
 }
 
 spec fn touches(plan: Plan, site: Site) -> Bool {

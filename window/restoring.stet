@@ -29,7 +29,7 @@ pub type CannotRestore =
   | command_under_way
   | command_unanswered
   | session_reserved(Text)
-  | closed_since(Text)  // A later window still has this session out for work.
+  | closed_since(Text)  // A later window sent a close for it, and has had no restore.
   | router_unreachable(Text)
   | check_interrupted         // The caller's task was canceled, or ran out of time.
   | no_sessions_listed(Text)  // This router answered, but may still be booting.
@@ -75,8 +75,8 @@ internal spec fn Window.is_restorable(self) -> Bool {
     and @unanswered == 0
 }
 
-// Reserves the sessions to watch, and gives the window another round of work. `up` and `down` are
-// what the router now lists.
+// Reserves the sessions to watch, and begins a round. `up` and `down` are what the router now
+// lists.
 internal fn Window.begin_restore(edit self, up: Set<Text>, down: Set<Text>, stable_for: Duration) {
   proved require @is_restorable()
   claim every neighbor: Text {
