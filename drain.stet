@@ -155,7 +155,7 @@ pub fn status(id: WindowId) -> Status uses Planner {
   claim last Planner.window(id) returned found
     and identical(result.stage, found.stage)
     and result.load == found.load
-    and result.may_be_tagged == found.may_be_tagged
+    and result.may_be_tagged == found.may_be_tagged()
     and result.start == found.plan.start
     and result.deadline == found.plan.deadline
 
@@ -164,7 +164,7 @@ pub fn status(id: WindowId) -> Status uses Planner {
   Status {
     stage: current.stage,
     load: current.load,
-    may_be_tagged: current.may_be_tagged,
+    may_be_tagged: current.may_be_tagged(),
     start: current.plan.start,
     deadline: current.plan.deadline,
   }
@@ -213,13 +213,13 @@ pub fn wait(id: WindowId) -> Outcome fails StillTagged | NoAnswer uses Planner, 
   claim Planner.gave(id) returned true
   claim if succeeds {
     last Planner.window(id) returned found
-      and not found.may_be_tagged
+      and not found.may_be_tagged()
       and identical(found.stage, :ended(result))
   }
 
   claim if fails StillTagged { outcome, has_unanswered_command } {
     last Planner.window(id) returned found
-      and found.may_be_tagged
+      and found.may_be_tagged()
       and identical(found.stage, :ended(outcome))
       and has_unanswered_command == (found.unanswered != 0)
   }
@@ -234,7 +234,7 @@ pub fn wait(id: WindowId) -> Outcome fails StillTagged | NoAnswer uses Planner, 
 
     current = Planner.window(id)
     :ended(outcome) = current.stage else continue  // A restore has only just been accepted.
-    if current.may_be_tagged {
+    if current.may_be_tagged() {
       fail StillTagged { outcome, has_unanswered_command: current.unanswered != 0 }
     }
 

@@ -23,7 +23,8 @@ fn retag(id: WindowId) {
       and community == "65535:0"
       and last Planner.window(id) returned found
       and found.stage is :restoring(:tagging)
-      and found.to_reopen == neighbors
+      and found.restore is some(begun)
+      and begun.to_reopen == neighbors
   }
 
   claim Routers.tag.calls.size <= 1
@@ -36,7 +37,7 @@ fn retag(id: WindowId) {
   if window.stage is not :restoring(:tagging) { return }
 
   Planner.note_command(id)
-  answer = Routers.tag(Planner.host_of(id), window.to_reopen, graceful_shutdown)
+  answer = Routers.tag(Planner.host_of(id), window.to_reopen(), graceful_shutdown)
   if answer is :done | :failed(_) { Planner.note_answer(id) }
   match answer {
     :done => Planner.confirm_retag(id)
@@ -54,7 +55,8 @@ fn reopen(id: WindowId) {
       and Planner.note_command(id) called
       and is_host_of(id, host)
       and last Planner.window(id) returned found
-      and found.to_reopen == neighbors
+      and found.restore is some(begun)
+      and begun.to_reopen == neighbors
   }
 
   claim Routers.open.calls.size <= 1
@@ -70,7 +72,7 @@ fn reopen(id: WindowId) {
   if not Planner.begin_open(id) { return }
 
   Planner.note_command(id)
-  answer = Routers.open(Planner.host_of(id), Planner.window(id).to_reopen)
+  answer = Routers.open(Planner.host_of(id), Planner.window(id).to_reopen())
   if answer is :done | :failed(_) { Planner.note_answer(id) }
   match answer {
     :done => Planner.confirm_open(id)

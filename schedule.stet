@@ -62,7 +62,7 @@ pub port type Schedule {
   }
   claim every method except [confirm_untag] {
     every index, before in old @windows {
-      if before.may_be_tagged { index < @windows.size and @windows[index].may_be_tagged }
+      if before.may_be_tagged() { index < @windows.size and @windows[index].may_be_tagged() }
     }
   }
 
@@ -74,12 +74,12 @@ pub port type Schedule {
   }
   claim every method except [begin_restore] {
     every index, before in old @windows {
-      index < @windows.size and @windows[index].to_reopen == before.to_reopen
+      index < @windows.size and @windows[index].restore?.to_reopen == before.restore?.to_reopen
     }
   }
   claim every method except [begin_restore, note_listing] {
     every index, before in old @windows {
-      index < @windows.size and identical(@windows[index].watch, before.watch)
+      index < @windows.size and identical(@windows[index].restore, before.restore)
     }
   }
   claim every method except [confirm_retag] { not has_begun(:tagged, old @windows, @windows) }
@@ -90,8 +90,8 @@ pub port type Schedule {
   // A window keeps its sessions until each command has been answered or written off.
   claim every method {
     every index, before in old @windows {
-      if before.may_be_tagged and before.unanswered != 0 {
-        index < @windows.size and @windows[index].may_be_tagged
+      if before.may_be_tagged() and before.unanswered != 0 {
+        index < @windows.size and @windows[index].may_be_tagged()
       }
     }
   }
@@ -102,7 +102,7 @@ pub port type Schedule {
   }
 
   claim every window in @windows {
-    if window.has_sent_close { window.closed_at <= @ticks }
+    if window.close_sent_at is some(tick) { tick <= @ticks }
   }
 
   // A move is never forgotten, so a listing that one has overtaken stays out of date.
@@ -126,7 +126,7 @@ pub port type Schedule {
   // A survey that's under way can't rely on a window's sessions, unless it ended without closing.
   claim every method {
     @ticks >= old @ticks and every index, before in old @windows {
-      if index < @windows.size and @windows[index].has_sent_close {
+      if index < @windows.size and @windows[index].close_sent_at is not none {
         every began_at: Int {
           if began_at <= old @ticks and reserves_all_since(before, began_at) {
             reserves_all_since(@windows[index], began_at)

@@ -240,8 +240,8 @@ fn untag(id: WindowId) {
 
 spec fn is_due_untag(found: window.Window) -> Bool {
   found.stage is :ended(_)
-    and found.may_be_tagged
-    and not (found.has_sent_close and found.is_in_doubt)
+    and found.may_be_tagged()
+    and not (found.close_sent_at is not none and found.is_in_doubt)
 }
 
 internal spec fn is_host_of(id: WindowId, host: Host) -> Bool {

@@ -86,26 +86,26 @@ internal type Window {
   internal readonly polls: ProofOnly<List<Measurement?>> = proof_only([]),
   // The plan's sessions that were listed as up at the start.
   internal readonly was_up: List<Text> = [],
-  internal readonly may_be_tagged: Bool = false,
   // The sessions that may have its tag. No other window takes them, or relies on them.
   internal readonly reserved: List<Text> = [],
-  // The drain's tag, its close or an open was sent, and may still be on its way or half done.
-  internal readonly is_in_doubt: Bool = false,
-  // How many of its commands are under way, or got no answer and haven't been written off.
+  // How many of its commands are under way, or got no answer and haven't been written off. Any of
+  // them may still arrive, so the sessions stay reserved until there are none.
   internal readonly unanswered: Int = 0,
-  // When it first gave up sessions that it may have closed, in the schedule's ticks.
+  // The drain's tag, its close or an open was sent, and may still be on its way or half done. After
+  // a close or an open that keeps the tags on. `unanswered` can't tell: a close that fails has been
+  // answered and is still in doubt, and an untag with no answer is no reason not to send another.
+  internal readonly is_in_doubt: Bool = false,
+  // When it sent its close, in the schedule's ticks.
+  internal readonly close_sent_at: Int? = none,
+  // The tick at which it first gave up sessions that it may have closed.
   internal readonly released_at: Int? = none,
-  internal readonly has_sent_close: Bool = false,
-  internal readonly closed_at: Int = 0,  // The tick at which it did so.
   // The latest tick at which it began the drain's tag or close, or gave up sessions.
   internal readonly moved_at: Int = 0,
   // A round is one stretch in the background: the drain, a restore, or the untag that a cancel asks
   // for. The window is busy until its round is finished, so also while an ended one tries to untag.
   internal readonly is_busy: Bool = true,
-  internal readonly round: Int = 0,  // The number of the latest.
-  // These belong to its latest restore. There's no watch until one has been accepted.
-  internal readonly to_reopen: List<Text> = [],
-  internal readonly watch: Watch? = none,
+  internal readonly round: Int = 0,            // The number of the latest.
+  internal readonly restore: Restore? = none,  // The latest that was accepted.
 }
   // No stage of the drain comes twice, and so none of its steps begins twice.
   claim every method { rank(@stage) >= rank(old @stage) }
@@ -115,18 +115,19 @@ internal type Window {
   claim every method { old @stage is :planned or identical(@plan, old @plan) }
 
   // The sessions stay reserved from before they're tagged until the window has ended.
-  claim @stage is :planned | :ended(_) or @may_be_tagged
+  claim @stage is :planned | :ended(_) or @may_be_tagged()
 
   // It only reserves its own sessions, and has them all until its first untag is confirmed.
-  claim every neighbor in @reserved { @may_be_tagged and @plan.sessions.has(neighbor) }
-  claim if @may_be_tagged and @released_at is none { @reserved == @plan.sessions }
+  claim not @plan.sessions.is_empty()
+  claim every neighbor in @reserved { @plan.sessions.has(neighbor) }
+  claim if @may_be_tagged() and @released_at is none { @reserved == @plan.sessions }
   claim every neighbor in @was_up { @plan.sessions.has(neighbor) }
   claim every method except [begin_tag] { @was_up == old @was_up }
 
   // Its release is recorded once it has sent a close and untagged, even if a restore tags again.
-  claim (@released_at is not none) == (@has_sent_close and not @may_be_tagged)
-    or (@released_at is not none and @watch is not none)
-  claim if @watch is not none { @has_sent_close }
+  claim (@released_at is not none) == (@close_sent_at is not none and not @may_be_tagged())
+    or (@released_at is not none and @restore is not none)
+  claim if @restore is not none { @close_sent_at is not none }
 
   // An outcome is final, until a restore is accepted.
   claim every method except [begin_restore] {
@@ -160,16 +161,14 @@ internal type Window {
 
   // The tags are only taken to be off once the router has said so.
   claim every method except [confirm_untag] {
-    (if old @may_be_tagged { @may_be_tagged })
-      and every neighbor in old @reserved { @reserved.has(neighbor) }
+    every neighbor in old @reserved { @reserved.has(neighbor) }
   }
 
   // A window that never tagged has nothing to untag, and one that has untagged only does again for
   // a restore.
-  claim @stage is not :planned or not @may_be_tagged
+  claim @stage is not :planned or not @may_be_tagged()
   claim every method except [begin_tag, begin_restore] {
-    (if @may_be_tagged { old @may_be_tagged })
-      and every neighbor in @reserved { (old @reserved).has(neighbor) }
+    every neighbor in @reserved { (old @reserved).has(neighbor) }
   }
 
   // A command is in doubt until its router confirms it, or an ended window is canceled or restored.
@@ -190,38 +189,40 @@ internal type Window {
 
   // The sessions aren't given up while a command could still arrive.
   claim every method {
-    if old @may_be_tagged and old @unanswered != 0 { @may_be_tagged }
+    if (old self).may_be_tagged() and old @unanswered != 0 { @may_be_tagged() }
   }
   claim every method except [note_command, note_answer, write_off] {
     @unanswered == old @unanswered
   }
 
   // A close is never forgotten.
-  claim if @stage is :closing(_) | :ended(:closed(_)) { @has_sent_close }
-  claim if @has_sent_close { rank(@stage) >= 5 }
+  claim if @stage is :closing(_) | :ended(:closed(_)) { @close_sent_at is not none }
+  claim if @close_sent_at is not none { rank(@stage) >= 5 }
   claim every method {
-    if old @has_sent_close { @has_sent_close and @closed_at == old @closed_at }
+    if old @close_sent_at is not none { @close_sent_at == old @close_sent_at }
   }
 
   // Whoever waits for its round to finish finds an outcome.
   claim @is_busy or @stage is :ended(_)
 
   // Once a restore has been accepted, the window never again says that work can begin.
-  claim if @watch is not none { rank(@stage) == 6 and @stage is not :ended(:closed(_)) }
-  claim if @stage is :restoring(_) { @watch is not none }
+  claim if @restore is not none { rank(@stage) == 6 and @stage is not :ended(:closed(_)) }
+  claim if @stage is :restoring(_) { @restore is not none }
   claim every method except [begin_restore] {
-    @watch?.sessions == (old @watch)?.sessions
-      and @watch?.stable_for == (old @watch)?.stable_for
-      and @to_reopen == old @to_reopen
+    @restore?.watch.sessions == (old @restore)?.watch.sessions
+      and @restore?.watch.stable_for == (old @restore)?.watch.stable_for
+      and @restore?.to_reopen == (old @restore)?.to_reopen
   }
 
   // A session that was down at the start is never reopened.
-  claim every neighbor in @to_reopen { @watch is not none and @was_up.has(neighbor) }
+  claim if @restore is some(latest) {
+    every neighbor in latest.to_reopen { @was_up.has(neighbor) }
+  }
 
   // What a restore reopens is watched, and what it watches is reserved.
-  claim if @stage is :restoring(_) and @watch is some(watch) {
-    (every neighbor in @to_reopen { watch.sessions.has(neighbor) })
-      and every neighbor in watch.sessions { @reserved.has(neighbor) }
+  claim if @stage is :restoring(_) and @restore is some(latest) {
+    (every neighbor in latest.to_reopen { latest.watch.sessions.has(neighbor) })
+      and every neighbor in latest.watch.sessions { @reserved.has(neighbor) }
   }
 
   // Only the router's word counts as tagging or opening.
@@ -234,9 +235,10 @@ internal type Window {
 
   // A restore only succeeds once each session that it watches has stayed up.
   claim if @stage is :ended(:restored(_)) {
-    @watch is some(watch) and every neighbor in watch.sessions { watch.is_stable(neighbor) }
+    @restore is some(latest)
+      and every neighbor in latest.watch.sessions { latest.watch.is_stable(neighbor) }
   }
-  claim every method except [begin_restore, note_listing] { identical(@watch, old @watch) }
+  claim every method except [begin_restore, note_listing] { identical(@restore, old @restore) }
 
 spec fn says_drained(stage: Stage) -> Bool {
   stage is :drained(:below_threshold)
@@ -255,10 +257,17 @@ spec fn is_quiet_since(since: MonotonicTime, polls: [Measurement?], threshold: I
 }
 
 internal fn Window.new(take plan: Plan) -> Window {
+  proved require not plan.sessions.is_empty()
   claim result.plan == plan and result.stage is :planned and result.released_at is none
   claim result.moved_at == 0
 
   Window { plan }
+}
+
+internal fn Window.may_be_tagged(self) -> Bool {
+  claim result == any neighbor: Text { @reserved.has(neighbor) }
+
+  not @reserved.is_empty()
 }
 
 internal fn Window.reserved_sessions(self) -> List<Session> {
@@ -275,7 +284,7 @@ internal spec fn Window.has_reserved(self, session: Session) -> Bool {
 internal fn Window.begin_tag(edit self, now: Moment, take up: List<Text>, tick: Int) -> Bool {
   proved require every neighbor in up { @plan.sessions.has(neighbor) }
   claim result == (old @stage is :planned and now >= @plan.start)
-  claim if result { @stage is :tagging and @may_be_tagged } else { identical(self, old self) }
+  claim if result { @stage is :tagging and @may_be_tagged() } else { identical(self, old self) }
   claim if result {
     @was_up == up and @reserved == @plan.sessions and @moved_at == tick
   }
@@ -284,7 +293,6 @@ internal fn Window.begin_tag(edit self, now: Moment, take up: List<Text>, tick: 
   @stage = :tagging
   @was_up = up
   @moved_at = tick
-  @may_be_tagged = true
   @reserved = @plan.sessions
   @is_in_doubt = true
   true
@@ -349,15 +357,14 @@ internal spec fn Window.is_drained_by(self, measured: Measurement?) -> Bool {
 internal fn Window.begin_teardown(edit self, tick: Int) -> Bool {
   claim result == (old @stage is :drained(_))
   claim if old @stage is :drained(why) {
-    @stage is :closing(kept) and kept == why and @closed_at == tick and @moved_at == tick
+    @stage is :closing(kept) and kept == why and @close_sent_at == tick and @moved_at == tick
   } else {
     identical(self, old self)
   }
 
   :drained(why) = @stage else return false
   @stage = :closing(why)
-  @has_sent_close = true
-  @closed_at = tick
+  @close_sent_at = tick
   @moved_at = tick
   @is_in_doubt = true
   true
@@ -387,7 +394,7 @@ internal fn Window.end(edit self, take outcome: Outcome) {
 // If a close or an open is in doubt the tags stay on, or traffic could return to a session that
 // then goes down, or has only just come up.
 internal fn Window.should_untag(self) -> Bool {
-  @stage is :ended(_) and @may_be_tagged and not (@has_sent_close and @is_in_doubt)
+  @stage is :ended(_) and @may_be_tagged() and not (@close_sent_at is not none and @is_in_doubt)
 }
 
 internal fn Window.note_command(edit self) { @unanswered += 1 }
@@ -404,23 +411,24 @@ internal fn Window.write_off(edit self) fails CannotSettle {
 
 // Gives up the sessions, unless a command that got no answer could still arrive after the untag.
 internal fn Window.confirm_untag(edit self, release: Int) {
-  spec is_released =
-    old @may_be_tagged and old @stage is :ended(_) and not old @is_in_doubt and old @unanswered == 0
+  spec is_released = (old self).may_be_tagged()
+    and old @stage is :ended(_)
+    and not old @is_in_doubt
+    and old @unanswered == 0
 
-  claim @may_be_tagged == (old @may_be_tagged and not is_released)
+  claim @may_be_tagged() == ((old self).may_be_tagged() and not is_released)
   claim @moved_at == if is_released { release } else { old @moved_at }
   claim @released_at
-    == if is_released and @has_sent_close {
+    == if is_released and @close_sent_at is not none {
       some(old @released_at else release)
     } else {
       old @released_at
     }
 
   if not @should_untag() or @is_in_doubt or @unanswered != 0 { return }
-  @may_be_tagged = false
   @reserved = []
   @moved_at = release
-  if @has_sent_close { @released_at = @released_at else release }
+  if @close_sent_at is not none { @released_at = @released_at else release }
 }
 
 // Returns true if it has begun a new round, in which the caller has to untag.
@@ -429,14 +437,14 @@ internal fn Window.cancel(edit self) -> Bool {
   claim if old @stage is :restoring(_) { @stage is :ended(:restore_canceled) }
 
   // Exactly one task untags: the window's own while it's busy, and otherwise the caller's.
-  claim result == (@may_be_tagged and not old @is_busy)
+  claim result == (@may_be_tagged() and not old @is_busy)
   claim if result { @is_busy }
   claim if result and @unanswered == 0 { @should_untag() } else { @is_in_doubt == old @is_in_doubt }
 
   // A close can't be called back.
   if @stage is :closing(_) { return false }
   @end(if @stage is :restoring(_) { :restore_canceled } else { :canceled })
-  if @is_busy or not @may_be_tagged { return false }
+  if @is_busy or not @may_be_tagged() { return false }
 
   // The router has finished with every command, so an untag can't be overtaken.
   if @unanswered == 0 { @is_in_doubt = false }

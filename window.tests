@@ -60,9 +60,9 @@ test "an ended window keeps its sessions until it has untagged" {
   var window = waiting_window()
   window.confirm_untag(1)
   window.end(:canceled)
-  expect window.may_be_tagged and window.should_untag() and window.reserved == ["oslo"]
+  expect window.may_be_tagged() and window.should_untag() and window.reserved == ["oslo"]
   window.confirm_untag(2)
-  expect not window.may_be_tagged and not window.should_untag() and window.reserved.is_empty()
+  expect not window.may_be_tagged() and not window.should_untag() and window.reserved.is_empty()
 }
 
 test "a tag that got no answer is untagged, but keeps its sessions" {
@@ -71,7 +71,7 @@ test "a tag that got no answer is untagged, but keeps its sessions" {
   window.end(:tag_failed("no answer"))
   expect window.should_untag()
   window.confirm_untag(1)
-  expect window.may_be_tagged
+  expect window.may_be_tagged()
 }
 
 test "a close that's in doubt leaves the tags on" {
@@ -79,7 +79,7 @@ test "a close that's in doubt leaves the tags on" {
   window.poll(steady(0), at(11))
   expect window.begin_teardown(1)
   window.end(:close_failed("no answer"))
-  expect window.may_be_tagged and not window.should_untag()
+  expect window.may_be_tagged() and not window.should_untag()
 }
 
 test "only the commands of a finished round can be written off" {
@@ -89,11 +89,11 @@ test "only the commands of a finished round can be written off" {
   expect window.write_off() fails :command_under_way
   window.finish(0)
   window.confirm_untag(1)
-  expect window.may_be_tagged
+  expect window.may_be_tagged()
 
   window.write_off()
   window.confirm_untag(2)
-  expect not window.may_be_tagged
+  expect not window.may_be_tagged()
 }
 
 test "finishing its first round again doesn't finish the untag that a cancel has begun" {
@@ -126,11 +126,12 @@ test "a restore reopens what the window took down, and also watches what may sti
   is_untagged = each(true, false)
   var window = closed_window(is_untagged)
   window.begin_restore(names(["kiev"]), names(["oslo", "lima"]), 2m)
-  expect window.to_reopen == ["oslo"]
+  expect window.to_reopen() == ["oslo"]
   if is_untagged {
-    expect window.watch?.sessions == ["oslo"] and window.reserved == ["oslo"]
+    expect window.restore?.watch.sessions == ["oslo"] and window.reserved == ["oslo"]
   } else {
-    expect window.watch?.sessions == ["oslo", "kiev"] and window.reserved == window.plan.sessions
+    expect window.restore?.watch.sessions == ["oslo", "kiev"]
+      and window.reserved == window.plan.sessions
   }
 }
 

@@ -209,7 +209,9 @@ internal fn Schedule.begin_teardown(edit self, id: WindowId, survey: Survey) -> 
   claim if result { @windows[id.index].moved_at > old @ticks }
   claim if result {
     every other in old @windows {
-      if other.has_sent_close { other.closed_at < @windows[id.index].closed_at }
+      if other.close_sent_at is some(earlier) {
+        @windows[id.index].close_sent_at is some(own) and earlier < own
+      }
     }
   }
 

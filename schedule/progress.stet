@@ -95,7 +95,7 @@ internal fn Schedule.write_off(edit self, id: WindowId) fails CannotSettle {
 
 internal fn Schedule.confirm_untag(edit self, id: WindowId) {
   claim changes_only(id, old @windows, @windows)
-  claim if (old @windows)[id.index].may_be_tagged and not @windows[id.index].may_be_tagged {
+  claim if (old @windows)[id.index].may_be_tagged() and not @windows[id.index].may_be_tagged() {
     @windows[id.index].moved_at > old @ticks
   }
 
@@ -111,7 +111,7 @@ internal fn Schedule.cancel(edit self, id: WindowId) -> Bool {
     or @windows[id.index].stage is :ended(:canceled)
   claim if before.stage is :restoring(_) { @windows[id.index].stage is :ended(:restore_canceled) }
   claim @windows[id.index].stage is :closing(_) | :ended(_)
-  claim result == (before.may_be_tagged and not before.is_busy)
+  claim result == (before.may_be_tagged() and not before.is_busy)
 
   @windows[id.index].cancel()
 }

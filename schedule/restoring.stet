@@ -20,10 +20,10 @@ internal fn Schedule.begin_restore(
   }
 
   claim if succeeds and result {
-    @windows[id.index].watch is some(watch)
-      and watch.stable_for == stable_for
+    @windows[id.index].restore is some(begun)
+      and begun.watch.stable_for == stable_for
       and every neighbor: Text {
-        @windows[id.index].to_reopen.has(neighbor)
+        begun.to_reopen.has(neighbor)
           == (before.was_up.has(neighbor) and survey.shows_down(before.plan, neighbor))
       }
   } else {
@@ -70,8 +70,8 @@ fn objection(other: Window, window: Window) -> CannotRestore? {
     return :session_reserved(shared)
   }
 
-  is_later = other.has_sent_close and other.closed_at > window.closed_at
-  if not is_later or other.watch is not none { return none }
+  is_later = (try other.close_sent_at) > (try window.close_sent_at)
+  if not is_later or other.restore is not none { return none }
   :closed_since(try window.plan.first_shed(other.plan.router, other.plan.sessions))
 }
 
@@ -84,13 +84,13 @@ spec fn is_clear_of(other: Window, window: Window) -> Bool {
 }
 
 // The `other` window sent a close for the session after this one did, and has had no restore.
-// Unlike a handover, that includes a close that failed, which may still have taken the session
-// down.
+// Unlike a handover, that includes a close that failed, since it may have been half done.
 spec fn has_closed_since(other: Window, window: Window, session: Session) -> Bool {
   other.plan.sheds(session)
-    and other.has_sent_close
-    and other.closed_at > window.closed_at
-    and other.watch is none
+    and other.close_sent_at is some(later)
+    and window.close_sent_at is some(earlier)
+    and later > earlier
+    and other.restore is none
 }
 
 // A session that the survey shows as down may have come up since, and become a site's last uplink.

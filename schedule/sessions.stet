@@ -61,7 +61,7 @@ spec fn has_reserved_during(window: Window, session: Session, survey: Survey) ->
 
 // A survey that began at `tick` has to count all of the window's sessions as reserved.
 spec fn reserves_all_since(window: Window, tick: Int) -> Bool {
-  if window.released_at is some(at) { at > tick } else { window.may_be_tagged }
+  if window.released_at is some(at) { at > tick } else { window.may_be_tagged() }
 }
 
 fn Schedule.handed_over(self) -> Set<Session> {

@@ -4,6 +4,8 @@ part of window
 
 pub type RestoreStep = tagging | tagged | opening | watching
 
+internal data Restore { to_reopen: List<Text>, watch: Watch }
+
 pub type RestoreFailure =
   | tag_failed(Text)
   | open_failed(Text)     // Some of the sessions may be open.
@@ -60,7 +62,7 @@ internal fn Window.restore_refusal(self) -> CannotRestore? {
 
   if @stage is :restoring(_) { return :being_restored }
   :ended(outcome) = @stage else return :not_ended
-  if not @has_sent_close { return :never_closed }
+  if @close_sent_at is none { return :never_closed }
   if outcome is :restored(_) { return :already_restored }
   if @is_busy { return :command_under_way }
   if @unanswered != 0 { return :command_unanswered }
@@ -70,7 +72,7 @@ internal fn Window.restore_refusal(self) -> CannotRestore? {
 internal spec fn Window.is_restorable(self) -> Bool {
   @stage is :ended(outcome)
     and outcome is not :restored(_)
-    and @has_sent_close
+    and @close_sent_at is not none
     and not @is_busy
     and @unanswered == 0
 }
@@ -79,28 +81,25 @@ internal spec fn Window.is_restorable(self) -> Bool {
 // lists.
 internal fn Window.begin_restore(edit self, up: Set<Text>, down: Set<Text>, stable_for: Duration) {
   proved require @is_restorable()
-  claim every neighbor: Text {
-    @to_reopen.has(neighbor) == (@was_up.has(neighbor) and down.has(neighbor))
+  claim @restore is some(begun)
+    and begun.watch.stable_for == stable_for
+    and begun.watch.listings.is_empty()
+    and (@stage is :restoring(:tagging)) == not begun.to_reopen.is_empty()
+
+  claim @restore is some(begun) and every neighbor: Text {
+    begun.to_reopen.has(neighbor) == (@was_up.has(neighbor) and down.has(neighbor))
+      and @reserved.has(neighbor)
+        == ((old @reserved).has(neighbor) or begun.to_reopen.has(neighbor))
+      and begun.watch.sessions.has(neighbor) == (@was_up.has(neighbor) and @reserved.has(neighbor))
   }
 
-  claim every neighbor: Text {
-    @reserved.has(neighbor) == ((old @reserved).has(neighbor) or @to_reopen.has(neighbor))
-  }
+  claim @is_busy
 
-  claim @watch is some(watch)
-    and watch.stable_for == stable_for
-    and watch.listings.is_empty()
-    and every neighbor: Text {
-      watch.sessions.has(neighbor) == (@was_up.has(neighbor) and @reserved.has(neighbor))
-    }
-
-  claim @is_busy and (@stage is :restoring(:tagging)) == not @to_reopen.is_empty()
-
-  @to_reopen = @was_up.filter(neighbor => down.has(neighbor))
-  reserved = Set.of(@reserved + @to_reopen)
+  to_reopen = @was_up.filter(neighbor => down.has(neighbor))
+  reserved = Set.of(@reserved + to_reopen)
   @reserved = @plan.sessions.filter(neighbor => reserved.has(neighbor))
   watched = @was_up.filter(neighbor => reserved.has(neighbor))
-  @stage = if not @to_reopen.is_empty() {
+  @stage = if not to_reopen.is_empty() {
     :restoring(:tagging)
   } else if not watched.is_empty() {
     :restoring(:watching)
@@ -108,8 +107,7 @@ internal fn Window.begin_restore(edit self, up: Set<Text>, down: Set<Text>, stab
     :ended(:restored(left_down(@plan, up)))
   }
 
-  @watch = Watch.new(watched, stable_for)
-  if not @to_reopen.is_empty() { @may_be_tagged = true }
+  @restore = Restore { to_reopen, watch: Watch.new(watched, stable_for) }
   @is_in_doubt = false
   @is_busy = true
   @round += 1
@@ -117,6 +115,11 @@ internal fn Window.begin_restore(edit self, up: Set<Text>, down: Set<Text>, stab
 
 fn left_down(plan: Plan, up: Set<Text>) -> List<Text> {
   plan.sessions.filter(neighbor => not up.has(neighbor))
+}
+
+internal fn Window.to_reopen(self) -> List<Text> {
+  restore = @restore else panic("only a restore reopens sessions")
+  restore.to_reopen
 }
 
 internal fn Window.confirm_retag(edit self) {
@@ -151,16 +154,16 @@ internal fn Window.reject_open(edit self, take reason: Text) {
 // Takes one of the watch's listings. The last one ends the restore, whatever it shows.
 internal fn Window.note_listing(edit self, listing: Listing, is_last: Bool) {
   claim if old @stage is :restoring(:watching) {
-    old @watch is some(before)
-      and @watch is some(watch)
-      and identical(watch.listings, before.listings + [listing])
+    old @restore is some(before)
+      and @restore is some(after)
+      and identical(after.watch.listings, before.watch.listings + [listing])
   } else {
     identical(self, old self)
   }
 
   if @stage is not :restoring(:watching) { return }
-  edit watch = @watch else panic("a window that's being restored has a watch")
-  unstable = watch.note(listing)
+  edit restore = @restore else panic("a window that's being restored has a restore")
+  unstable = restore.watch.note(listing)
   if unstable.is_empty() {
     @stage = :ended(:restored(left_down(@plan, listing.up)))
   } else if is_last {
