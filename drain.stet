@@ -2,7 +2,7 @@
 
 pub module
 
-part steps, restore_steps, stopping
+part commands, steps, restore_steps, stopping
 
 import net { Host }
 import runs
@@ -10,7 +10,7 @@ import tasks
 import ./network
 import ./plans
 import ./schedule { Schedule }
-import ./window
+import ./window { Answer, Command }
 import ./stranding
 import ./surveys { is_fresh, survey_router, take_survey }
 import ./traffic { Reading, measure }
@@ -44,14 +44,7 @@ claim never uses Routers.neighbors except [take_survey, scope]
 
 // Only the step that asked the router can say what it answered.
 claim never uses Planner.begin_tag except [check_at_start]
-claim never uses Planner.confirm_tag except [tag]
-claim never uses Planner.reject_tag except [tag]
 claim never uses Planner.poll except [await_drain]
-claim never uses Planner.confirm_close except [tear_down]
-claim never uses Planner.confirm_untag except [untag]
-claim never uses Planner.confirm_retag except [retag]
-claim never uses Planner.confirm_open except [reopen]
-claim never uses Planner.reject_open except [reopen]
 claim never uses Planner.note_listing except [await_stable]
 claim never uses Planner.note_answer except [tag, tear_down, retag, reopen, untag]
 

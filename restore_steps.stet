@@ -28,25 +28,20 @@ fn retag(id: WindowId) {
   }
 
   claim Routers.tag.calls.size <= 1
-  claim before Planner.confirm_retag(confirmed) { confirmed == id and Routers.tag returned :done }
-  claim before Planner.note_answer(noted) {
-    noted == id and Planner.note_answer never called and Routers.tag returned :done | :failed(_)
+  claim before Planner.note_answer(noted, command, answer) {
+    noted == id
+      and command is :retag
+      and is_true_answer(answer, Routers.tag returned :done, Routers.tag returned :failed(_))
   }
 
   window = Planner.window(id)
   if window.stage is not :restoring(:tagging) { return }
 
-  Planner.note_command(id)
-  answer = Routers.tag(Planner.host_of(id), window.to_reopen(), graceful_shutdown)
-  if answer is :done | :failed(_) { Planner.note_answer(id) }
-  match answer {
-    :done => Planner.confirm_retag(id)
-    :failed(reason) => Planner.give_up_on_retag(id, reason)
-    // If the tool was stopped, the restore is interrupted instead, and so it untags.
-    :timed_out | :canceled | :malformed | :cut_short(_) => if not tasks.is_canceled() {
-      Planner.give_up_on_retag(id, no_answer)
-    }
-  }
+  send(id, :retag, host => match Routers.tag(host, window.to_reopen(), graceful_shutdown) {
+    :done => :done
+    :failed(reason) => :failed(reason)
+    else => no_answer()
+  })
 }
 
 fn reopen(id: WindowId) {
@@ -60,27 +55,20 @@ fn reopen(id: WindowId) {
   }
 
   claim Routers.open.calls.size <= 1
-  claim before Planner.confirm_open(confirmed) { confirmed == id and Routers.open returned :done }
-  claim before Planner.reject_open(rejected, _) {
-    rejected == id and Routers.open returned :failed(_)
-  }
-
-  claim before Planner.note_answer(noted) {
-    noted == id and Planner.note_answer never called and Routers.open returned :done | :failed(_)
+  claim before Planner.note_answer(noted, command, answer) {
+    noted == id
+      and command is :open
+      and is_true_answer(answer, Routers.open returned :done, Routers.open returned :failed(_))
   }
 
   if not Planner.begin_open(id) { return }
 
-  Planner.note_command(id)
-  answer = Routers.open(Planner.host_of(id), Planner.window(id).to_reopen())
-  if answer is :done | :failed(_) { Planner.note_answer(id) }
-  match answer {
-    :done => Planner.confirm_open(id)
-    :failed(reason) => Planner.reject_open(id, reason)
-    :timed_out | :canceled | :malformed | :cut_short(_) => if not tasks.is_canceled() {
-      Planner.give_up_on_open(id, no_answer)
-    }
-  }
+  sessions = Planner.window(id).to_reopen()
+  send(id, :open, host => match Routers.open(host, sessions) {
+    :done => :done
+    :failed(reason) => :failed(reason)
+    else => no_answer()
+  })
 }
 
 fn await_stable(id: WindowId, give_up_after: Duration) {

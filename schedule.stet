@@ -16,7 +16,7 @@ import ./stranding {
 import ./surveys { Survey }
 import ./traffic { Measurement }
 import ./window {
-  CannotPostpone, CannotRestore, CannotSettle, Outcome, RestoreStep, Stage, Window, rank,
+  Answer, CannotPostpone, CannotRestore, CannotSettle, Command, RestoreStep, Stage, Window, rank,
 }
 
 // No two windows have the same `serial`, even in different planners.
@@ -48,19 +48,20 @@ pub port type Schedule {
     }
   }
 
-  // A window moves on only by the method that has the evidence for it.
-  claim every method except [confirm_tag] { not has_reached(:tagged, old @windows, @windows) }
+  // A window moves on only by the method that has the evidence for it. The claims of `note_answer`
+  // say which answer each move takes.
+  claim every method except [note_answer] { not has_reached(:tagged, old @windows, @windows) }
   claim every method except [poll] {
     not has_reached(:drained(:below_threshold), old @windows, @windows)
   }
-  claim every method except [confirm_close] {
+  claim every method except [note_answer] {
     every index, window in @windows {
       if is_closed(window) {
         index < (old @windows).size and is_closed((old @windows)[index])
       }
     }
   }
-  claim every method except [confirm_untag] {
+  claim every method except [note_answer] {
     every index, before in old @windows {
       if before.may_be_tagged() { index < @windows.size and @windows[index].may_be_tagged() }
     }
@@ -82,17 +83,18 @@ pub port type Schedule {
       index < @windows.size and identical(@windows[index].restore, before.restore)
     }
   }
-  claim every method except [confirm_retag] { not has_begun(:tagged, old @windows, @windows) }
-  claim every method except [begin_restore, confirm_open] {
+  claim every method except [note_answer] { not has_begun(:tagged, old @windows, @windows) }
+  claim every method except [begin_restore, note_answer] {
     not has_begun(:watching, old @windows, @windows)
   }
 
   // A window keeps its sessions until each command has been answered or written off.
   claim every method {
     every index, before in old @windows {
-      if before.may_be_tagged() and before.unanswered != 0 {
-        index < @windows.size and @windows[index].may_be_tagged()
-      }
+      index < @windows.size
+        and if before.may_be_tagged() and @windows[index].unanswered != 0 {
+          @windows[index].may_be_tagged()
+        }
     }
   }
   claim every method except [note_command, note_answer, write_off] {

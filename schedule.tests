@@ -33,9 +33,14 @@ fn Schedule.why_refused(self, id: WindowId) -> Text? {
   if @windows[id.index].stage is :ended(:refused(why)) { "{why}" } else { none }
 }
 
+fn Schedule.confirm(edit self, id: WindowId, command: Command) {
+  @note_command(id)
+  @note_answer(id, command, :done)
+}
+
 fn Schedule.drain(edit self, id: WindowId) {
   expect @begin_tag(id, survey(), at(10), at(10))
-  @confirm_tag(id)
+  @confirm(id, :tag)
   expect @begin_wait(id)
   @poll(id, steady(0), at(11))
 }
@@ -127,8 +132,8 @@ test "a survey isn't believed about sessions that were closed while it was taken
   schedule.drain(id)
   stale = Survey { ..survey(), began_at: schedule.current_tick() }
   expect schedule.begin_teardown(id, survey())
-  schedule.confirm_close(id)
-  schedule.confirm_untag(id)
+  schedule.confirm(id, :close)
+  schedule.confirm(id, :untag)
   schedule.finish(id, 0)
   fresh = Survey { ..survey(), began_at: schedule.current_tick() }
   expect schedule.begin_restore(id, fresh, 2m)  // It's up again, so there's nothing to reserve.
@@ -173,7 +178,7 @@ test "a window can't be postponed at any stage from its tag to its close" {
   id = schedule.add(plan_for("north"), survey(), at(0), 0)
   steps = each(0..5)
   expect schedule.begin_tag(id, survey(), at(10), at(10))
-  if steps >= 1 { schedule.confirm_tag(id) }
+  if steps >= 1 { schedule.confirm(id, :tag) }
   if steps >= 2 { expect schedule.begin_wait(id) }
   if steps >= 3 { schedule.poll(id, steady(0), at(11)) }
   if steps >= 4 { expect schedule.begin_teardown(id, survey()) }
@@ -221,12 +226,12 @@ test "a check that began before the new start neither starts a window nor calls 
 // Takes a window on north's session from its plan to its close, and untags it.
 fn Schedule.close(edit self, id: WindowId, minute: Int) {
   expect @begin_tag(id, Survey { ..survey(), began_at: @current_tick() }, at(minute), at(minute))
-  @confirm_tag(id)
+  @confirm(id, :tag)
   expect @begin_wait(id)
   @poll(id, steady(0), at(minute))
   expect @begin_teardown(id, survey())
-  @confirm_close(id)
-  @confirm_untag(id)
+  @confirm(id, :close)
+  @confirm(id, :untag)
   @finish(id, 0)
 }
 
@@ -250,7 +255,7 @@ test "a restore waits for the window that closed the session later, whichever wa
   expect schedule.restore_refusal(earlier) == :session_reserved("oslo")
 
   _ = schedule.cancel(later)
-  schedule.confirm_untag(later)
+  schedule.confirm(later, :untag)
   expect schedule.restore_refusal(earlier) is none
 }
 
@@ -270,6 +275,6 @@ test "a session that's being restored is no spare, even if it's up" {
 
   // A restore closes nothing, so a survey that it overlaps is still believed.
   _ = schedule.cancel(id)
-  schedule.confirm_untag(id)
+  schedule.confirm(id, :untag)
   expect schedule.refuses(plan_for("south"), fresh) is none
 }

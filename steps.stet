@@ -7,8 +7,6 @@ const changes = tasks.Notify.new()
 // A sleep doesn't notice that the clock was set, or the machine suspended.
 const clock_check_interval = 1m
 
-const no_answer = "the router didn't answer"
-
 data Step { run: later fn(WindowId) }
 
 // Each step's time comes when the one before it ends, and the first waits for the window's start.
@@ -64,13 +62,10 @@ fn tag(id: WindowId) {
   }
 
   claim Routers.tag.calls.size <= 1
-  claim before Planner.confirm_tag(confirmed) { confirmed == id and Routers.tag returned :done }
-  claim before Planner.reject_tag(rejected, _) {
-    rejected == id and Routers.tag returned :failed(_)
-  }
-
-  claim before Planner.note_answer(noted) {
-    noted == id and Planner.note_answer never called and Routers.tag returned :done | :failed(_)
+  claim before Planner.note_answer(noted, command, answer) {
+    noted == id
+      and command is :tag
+      and is_true_answer(answer, Routers.tag returned :done, Routers.tag returned :failed(_))
   }
 
   // The window may be postponed during the pause, or during the check.
@@ -80,17 +75,15 @@ fn tag(id: WindowId) {
     if Planner.window(id).stage is not :planned { return }
   }
 
-  Planner.note_command(id)
-  answer = Routers.tag(Planner.host_of(id), Planner.window(id).plan.sessions, graceful_shutdown)
-  if answer is :done | :failed(_) { Planner.note_answer(id) }
-  match answer {
-    :done => Planner.confirm_tag(id)
-    :failed(reason) => Planner.reject_tag(id, reason)
-    :canceled => Planner.interrupt(id)
-    :timed_out | :malformed | :cut_short(_) => if not tasks.is_canceled() {
-      Planner.give_up_on_tag(id, no_answer)
-    }
-  }
+  sessions = Planner.window(id).plan.sessions
+  send(id, :tag, host => match Routers.tag(host, sessions, graceful_shutdown) {
+    :done => :done
+    :failed(reason) => :failed(reason)
+    // Stet only gives this to a task that's been stopped, so here it's what `no_answer` would say.
+    // But a rehearsal can set it with no stop, and may rely on the "interrupted" that it then gets.
+    :canceled => :cut_off
+    else => no_answer()
+  })
 }
 
 // Returns true if the window may now tag. No router is asked unless its start has come.
@@ -188,26 +181,23 @@ fn tear_down(id: WindowId) {
   }
 
   // `:closed` tells the engineer that work can begin, so only the router's word will do.
-  claim before Planner.confirm_close(closed) { closed == id and Routers.close returned :done }
-  claim after Routers.close(_, _) returned :done { Planner.confirm_close(id) called }
-  claim before Planner.note_answer(noted) {
-    noted == id and Planner.note_answer never called and Routers.close returned :done | :failed(_)
+  claim before Planner.note_answer(noted, command, answer) {
+    noted == id
+      and command is :close
+      and is_true_answer(answer, Routers.close returned :done, Routers.close returned :failed(_))
   }
+
+  claim after Routers.close(_, _) returned :done { Planner.note_answer(id, :close, :done) called }
 
   survey = take_survey(Planner.routers_at(:nearby, id)) else return
   if not Planner.begin_teardown(id, survey) { return }
 
-  Planner.note_command(id)
-  answer = Routers.close(Planner.host_of(id), Planner.window(id).plan.sessions)
-  if answer is :done | :failed(_) { Planner.note_answer(id) }
-  match answer {
-    :done => Planner.confirm_close(id)
-    :failed(reason) => Planner.give_up_on_close(id, reason)
-    // If the tool was stopped, the window is interrupted instead.
-    :timed_out | :canceled | :malformed | :cut_short(_) => if not tasks.is_canceled() {
-      Planner.give_up_on_close(id, no_answer)
-    }
-  }
+  sessions = Planner.window(id).plan.sessions
+  send(id, :close, host => match Routers.close(host, sessions) {
+    :done => :done
+    :failed(reason) => :failed(reason)
+    else => no_answer()
+  })
 }
 
 // Closed sessions are untagged too, so that they carry traffic when they're brought back.
@@ -224,18 +214,20 @@ fn untag(id: WindowId) {
   }
 
   claim Routers.untag called or last Planner.window(id) returned found and not is_due_untag(found)
-  claim before Planner.confirm_untag(confirmed) { confirmed == id and Routers.untag returned :done }
-  claim before Planner.note_answer(noted) {
-    noted == id and Planner.note_answer never called and Routers.untag returned :done | :failed(_)
+  claim before Planner.note_answer(noted, command, answer) {
+    noted == id
+      and command is :untag
+      and is_true_answer(answer, Routers.untag returned :done, Routers.untag returned :failed(_))
   }
 
   window = Planner.window(id)
   if not window.should_untag() { return }
 
-  Planner.note_command(id)
-  answer = Routers.untag(Planner.host_of(id), window.reserved, graceful_shutdown)
-  if answer is :done | :failed(_) { Planner.note_answer(id) }
-  if answer is :done { Planner.confirm_untag(id) }
+  send(id, :untag, host => match Routers.untag(host, window.reserved, graceful_shutdown) {
+    :done => :done
+    :failed(reason) => :failed(reason)
+    else => no_answer()
+  })
 }
 
 spec fn is_due_untag(found: window.Window) -> Bool {

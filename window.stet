@@ -1,7 +1,7 @@
 // One maintenance window, and the order that its steps have to keep. A step asks its `begin_`
 // method before it touches a router, and does nothing if the answer is false.
 
-part window/postponing, window/restoring
+part window/answers, window/postponing, window/restoring
 
 import ./network { Session }
 import ./plans { Plan, Refusal }
@@ -137,8 +137,9 @@ internal type Window {
   // The only way to the teardown is through every stage before it.
   claim every method { @stage is :ended(_) or rank(@stage) <= rank(old @stage) + 1 }
 
-  // Only the router's word counts as tagging, and only a poll can end the wait.
-  claim every method except [confirm_tag] {
+  // Only the router's word counts as tagging, and only a poll can end the wait. Here and below,
+  // the claims of `note_answer` say which answer it takes.
+  claim every method except [note_answer, confirm_tag] {
     if @stage is :tagged { old @stage is :tagged }
   }
   claim every method except [poll] {
@@ -155,12 +156,12 @@ internal type Window {
   claim every method except [poll] { @polls == old @polls and @quiet_since == old @quiet_since }
 
   // The sessions are only taken to be closed once the router has said so.
-  claim every method except [confirm_close] {
+  claim every method except [note_answer, confirm_close] {
     if @stage is :ended(:closed(_)) { old @stage is :ended(:closed(_)) }
   }
 
   // The tags are only taken to be off once the router has said so.
-  claim every method except [confirm_untag] {
+  claim every method except [note_answer, confirm_untag] {
     every neighbor in old @reserved { @reserved.has(neighbor) }
   }
 
@@ -176,6 +177,7 @@ internal type Window {
     if @stage is :tagging | :closing(_) and rank(@stage) > rank(old @stage) { @is_in_doubt }
   }
   claim every method except [
+    note_answer,
     confirm_tag,
     reject_tag,
     confirm_close,
@@ -189,7 +191,7 @@ internal type Window {
 
   // The sessions aren't given up while a command could still arrive.
   claim every method {
-    if (old self).may_be_tagged() and old @unanswered != 0 { @may_be_tagged() }
+    if (old self).may_be_tagged() and @unanswered != 0 { @may_be_tagged() }
   }
   claim every method except [note_command, note_answer, write_off] {
     @unanswered == old @unanswered
@@ -226,10 +228,10 @@ internal type Window {
   }
 
   // Only the router's word counts as tagging or opening.
-  claim every method except [confirm_retag] {
+  claim every method except [note_answer, confirm_retag] {
     if @stage is :restoring(:tagged) { old @stage is :restoring(:tagged) }
   }
-  claim every method except [confirm_open, begin_restore] {
+  claim every method except [note_answer, confirm_open, begin_restore] {
     if @stage is :restoring(:watching) { old @stage is :restoring(:watching) }
   }
 
@@ -298,19 +300,6 @@ internal fn Window.begin_tag(edit self, now: Moment, take up: List<Text>, tick: 
   true
 }
 
-internal fn Window.confirm_tag(edit self) {
-  claim (@stage is :tagged) == (old @stage is :tagging | :tagged)
-
-  @is_in_doubt = false
-  if @stage is :tagging { @stage = :tagged }
-}
-
-// The router has finished with the tag, and may have applied part of it.
-internal fn Window.reject_tag(edit self, take reason: Text) {
-  @is_in_doubt = false
-  @end(:tag_failed(reason))
-}
-
 internal fn Window.begin_wait(edit self) -> Bool {
   claim result == (old @stage is :tagged)
   claim if result { @stage is :waiting } else { identical(self, old self) }
@@ -370,19 +359,6 @@ internal fn Window.begin_teardown(edit self, tick: Int) -> Bool {
   true
 }
 
-internal fn Window.confirm_close(edit self) {
-  claim if old @stage is :closing(why) {
-    @stage is :ended(:closed(reported)) and reported == why and not @is_in_doubt
-  } else {
-    identical(self, old self)
-  }
-
-  if @stage is :closing(why) {
-    @stage = :ended(:closed(why))
-    @is_in_doubt = false
-  }
-}
-
 // Ends the window early, unless it has ended already.
 internal fn Window.end(edit self, take outcome: Outcome) {
   proved require outcome is not :closed(_) | :restored(_)
@@ -395,40 +371,6 @@ internal fn Window.end(edit self, take outcome: Outcome) {
 // then goes down, or has only just come up.
 internal fn Window.should_untag(self) -> Bool {
   @stage is :ended(_) and @may_be_tagged() and not (@close_sent_at is not none and @is_in_doubt)
-}
-
-internal fn Window.note_command(edit self) { @unanswered += 1 }
-internal fn Window.note_answer(edit self) { @unanswered -= 1 }
-
-// Takes the engineer's word that the router has finished with the commands that got no answer.
-internal fn Window.write_off(edit self) fails CannotSettle {
-  if @stage is not :ended(_) { fail :not_ended }
-
-  // Once a command has gone unanswered, all that's left of the round is to wait on an untag.
-  if @is_busy and @unanswered != 0 { fail :command_under_way }
-  @unanswered = 0
-}
-
-// Gives up the sessions, unless a command that got no answer could still arrive after the untag.
-internal fn Window.confirm_untag(edit self, release: Int) {
-  spec is_released = (old self).may_be_tagged()
-    and old @stage is :ended(_)
-    and not old @is_in_doubt
-    and old @unanswered == 0
-
-  claim @may_be_tagged() == ((old self).may_be_tagged() and not is_released)
-  claim @moved_at == if is_released { release } else { old @moved_at }
-  claim @released_at
-    == if is_released and @close_sent_at is not none {
-      some(old @released_at else release)
-    } else {
-      old @released_at
-    }
-
-  if not @should_untag() or @is_in_doubt or @unanswered != 0 { return }
-  @reserved = []
-  @moved_at = release
-  if @close_sent_at is not none { @released_at = @released_at else release }
 }
 
 // Returns true if it has begun a new round, in which the caller has to untag.

@@ -2,12 +2,6 @@
 // port, so each is a method of the schedule, whose claims say that it leaves the others alone.
 part of schedule
 
-internal fn Schedule.confirm_tag(edit self, id: WindowId) {
-  claim changes_only(id, old @windows, @windows)
-
-  @windows[id.index].confirm_tag()
-}
-
 internal fn Schedule.begin_wait(edit self, id: WindowId) -> Bool {
   claim result == ((old @windows)[id.index].stage is :tagged)
   claim if result { @windows[id.index].stage is :waiting }
@@ -35,38 +29,11 @@ internal fn Schedule.poll(edit self, id: WindowId, measured: Measurement?, now: 
   @windows[id.index].poll(measured, now)
 }
 
-internal fn Schedule.reject_tag(edit self, id: WindowId, take reason: Text) {
-  claim changes_only(id, old @windows, @windows)
-
-  @windows[id.index].reject_tag(reason)
-}
-
-internal fn Schedule.confirm_close(edit self, id: WindowId) {
-  spec before = (old @windows)[id.index]
-
-  claim changes_only(id, old @windows, @windows)
-  claim is_closed(@windows[id.index]) == (before.stage is :closing(_) or is_closed(before))
-
-  @windows[id.index].confirm_close()
-}
-
-// Each early end has a method of its own, so that a step can't report an outcome of its choosing.
+// It takes no outcome, so that a step can't report one of its choosing.
 internal fn Schedule.interrupt(edit self, id: WindowId) {
   claim changes_only(id, old @windows, @windows) and @windows[id.index].stage is :ended(_)
 
   @windows[id.index].end(:interrupted)
-}
-
-internal fn Schedule.give_up_on_tag(edit self, id: WindowId, take reason: Text) {
-  claim changes_only(id, old @windows, @windows) and @windows[id.index].stage is :ended(_)
-
-  @windows[id.index].end(:tag_failed(reason))
-}
-
-internal fn Schedule.give_up_on_close(edit self, id: WindowId, take reason: Text) {
-  claim changes_only(id, old @windows, @windows) and @windows[id.index].stage is :ended(_)
-
-  @windows[id.index].end(:close_failed(reason))
 }
 
 internal fn Schedule.note_command(edit self, id: WindowId) {
@@ -76,11 +43,29 @@ internal fn Schedule.note_command(edit self, id: WindowId) {
   @windows[id.index].note_command()
 }
 
-internal fn Schedule.note_answer(edit self, id: WindowId) {
-  claim changes_only(id, old @windows, @windows)
-  claim @windows[id.index].unanswered == (old @windows)[id.index].unanswered - 1
+internal fn Schedule.note_answer(edit self, id: WindowId, command: Command, answer: Answer) {
+  spec before = (old @windows)[id.index]
+  spec is_done = answer is :done
 
-  @windows[id.index].note_answer()
+  claim changes_only(id, old @windows, @windows)
+  claim @windows[id.index].unanswered
+    == before.unanswered - if answer is :done | :failed(_) { 1 } else { 0 }
+
+  // Each command is only taken to be carried out on its own `:done`.
+  claim if has_reached(:tagged, old @windows, @windows) { command is :tag and is_done }
+  claim if has_begun(:tagged, old @windows, @windows) { command is :retag and is_done }
+  claim if has_begun(:watching, old @windows, @windows) { command is :open and is_done }
+  claim is_closed(@windows[id.index])
+    == (is_closed(before) or (before.stage is :closing(_) and command is :close and is_done))
+
+  claim if before.may_be_tagged() and not @windows[id.index].may_be_tagged() {
+    command is :untag and is_done and @windows[id.index].moved_at > old @ticks
+  }
+
+  claim is_done or command is :untag or @windows[id.index].stage is :ended(_)
+
+  @ticks += 1
+  @windows[id.index].note_answer(command, answer, @ticks)
 }
 
 internal fn Schedule.write_off(edit self, id: WindowId) fails CannotSettle {
@@ -91,16 +76,6 @@ internal fn Schedule.write_off(edit self, id: WindowId) fails CannotSettle {
   claim if succeeds { @windows[id.index].unanswered == 0 } else { identical(self, old self) }
 
   @windows[id.index].write_off()
-}
-
-internal fn Schedule.confirm_untag(edit self, id: WindowId) {
-  claim changes_only(id, old @windows, @windows)
-  claim if (old @windows)[id.index].may_be_tagged() and not @windows[id.index].may_be_tagged() {
-    @windows[id.index].moved_at > old @ticks
-  }
-
-  @ticks += 1
-  @windows[id.index].confirm_untag(@ticks)
 }
 
 internal fn Schedule.cancel(edit self, id: WindowId) -> Bool {
@@ -123,42 +98,12 @@ internal fn Schedule.finish(edit self, id: WindowId, round: Int) {
   @windows[id.index].finish(round)
 }
 
-internal fn Schedule.confirm_retag(edit self, id: WindowId) {
-  claim changes_only(id, old @windows, @windows)
-
-  @windows[id.index].confirm_retag()
-}
-
-internal fn Schedule.give_up_on_retag(edit self, id: WindowId, take reason: Text) {
-  claim changes_only(id, old @windows, @windows) and @windows[id.index].stage is :ended(_)
-
-  @windows[id.index].end(:restore_failed(:tag_failed(reason)))
-}
-
 internal fn Schedule.begin_open(edit self, id: WindowId) -> Bool {
   claim result == ((old @windows)[id.index].stage is :restoring(:tagged))
   claim if result { @windows[id.index].stage is :restoring(:opening) }
   claim changes_only(id, old @windows, @windows)
 
   @windows[id.index].begin_open()
-}
-
-internal fn Schedule.confirm_open(edit self, id: WindowId) {
-  claim changes_only(id, old @windows, @windows)
-
-  @windows[id.index].confirm_open()
-}
-
-internal fn Schedule.reject_open(edit self, id: WindowId, take reason: Text) {
-  claim changes_only(id, old @windows, @windows)
-
-  @windows[id.index].reject_open(reason)
-}
-
-internal fn Schedule.give_up_on_open(edit self, id: WindowId, take reason: Text) {
-  claim changes_only(id, old @windows, @windows) and @windows[id.index].stage is :ended(_)
-
-  @windows[id.index].end(:restore_failed(:open_failed(reason)))
 }
 
 internal fn Schedule.note_listing(

@@ -122,10 +122,6 @@ internal fn Window.to_reopen(self) -> List<Text> {
   restore.to_reopen
 }
 
-internal fn Window.confirm_retag(edit self) {
-  if @stage is :restoring(:tagging) { @stage = :restoring(:tagged) }
-}
-
 internal fn Window.begin_open(edit self) -> Bool {
   claim result == (old @stage is :restoring(:tagged))
   claim if result {
@@ -138,17 +134,6 @@ internal fn Window.begin_open(edit self) -> Bool {
   @stage = :restoring(:opening)
   @is_in_doubt = true
   true
-}
-
-internal fn Window.confirm_open(edit self) {
-  @is_in_doubt = false
-  if @stage is :restoring(:opening) { @stage = :restoring(:watching) }
-}
-
-// The router has finished with the open, and may have applied part of it.
-internal fn Window.reject_open(edit self, take reason: Text) {
-  @is_in_doubt = false
-  @end(:restore_failed(:open_failed(reason)))
 }
 
 // Takes one of the watch's listings. The last one ends the restore, whatever it shows.
