@@ -23,9 +23,9 @@ Stranding is Shown {
 // schedule/sessions.stet says what it means for a session to be booked, reserved or handed over.
 internal data Outlook {
   up: Set<Session>,
-  booked: Set<Session>,    // By other windows, at some time during the plan.
-  reserved: Set<Session>,  // By other windows.
-  handed_over: Set<Session>,
+  booked: Set<Session>,  // By other windows, at some time during the plan.
+  // By other windows. One set holds both, which saves a lookup for each site.
+  reserved_or_handed_over: Set<Session>,
   shed: Set<Session>,  // By the plan.
 }
 
@@ -38,8 +38,7 @@ internal spec fn is_touched(site: Site, outlook: Outlook) -> Bool {
 // What's only booked is no concern of a plan that leaves the site alone.
 internal spec fn is_available(session: Session, site: Site, outlook: Outlook) -> Bool {
   outlook.up.has(session)
-    and not outlook.reserved.has(session)
-    and not outlook.handed_over.has(session)
+    and not outlook.reserved_or_handed_over.has(session)
     and not (outlook.booked.has(session) and is_touched(site, outlook))
 }
 
@@ -111,8 +110,7 @@ fn is_working(uplink: Uplink, site: Site, outlook: Outlook) -> Bool {
 }
 
 fn is_used_by_others(uplink: Uplink, site: Site, outlook: Outlook) -> Bool {
-  needs(uplink, outlook.reserved)
-    or needs(uplink, outlook.handed_over)
+  needs(uplink, outlook.reserved_or_handed_over)
     or (needs(uplink, outlook.booked) and site.uplinks.any(each => needs(each, outlook.shed)))
 }
 

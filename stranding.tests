@@ -20,8 +20,7 @@ fn explain(
   outlook = Outlook {
     up: Set.of(up),
     booked: Set.of(booked),
-    reserved: Set.of(reserved),
-    handed_over: Set.of(handed_over),
+    reserved_or_handed_over: Set.of(reserved + handed_over),
     shed: Set.of(shed),
   }
 

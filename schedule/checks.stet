@@ -89,11 +89,11 @@ fn Schedule.stranded_by(
   claim if is_free { @is_explained_by(result, sites, plan, survey, phase) }
 
   shed = Set.of(plan.shed())
+  reserved = @reserved_during(survey).difference(shed)  // A running window's own don't count.
   outlook = Outlook {
     up: survey.up,
     booked: if phase is :planning { @booked_during(plan) } else { Set() },
-    reserved: @reserved_during(survey).difference(shed),  // A running window's own don't count.
-    handed_over: @handed_over(),
+    reserved_or_handed_over: reserved.union(@handed_over()),
     shed,
   }
 

@@ -40,8 +40,7 @@ fn Schedule.clash(self, id: WindowId, moved: Plan) -> CannotPostpone? {
   outlook = Outlook {
     up: Set.of(sessions_of(sites)),
     booked,
-    reserved: Set(),
-    handed_over: Set(),
+    reserved_or_handed_over: Set(),
     shed: Set.of(moved.shed()),
   }
 
