@@ -1,5 +1,6 @@
 import clock { FakeClock }
 import sim
+import ./tests/providers { LazyCounters, Slow, counted }
 
 const north = Router { name: "north", host: "north.example" }
 const south = Router { name: "south", host: "south.example" }
@@ -56,10 +57,11 @@ fn CallCounter.peak(self) -> Int { @most }
 
 shared port Calls = CallCounter { add, peak }
 
-// Takes `delay` to list a router's one session, which is named for its host.
-type SlowListing { delay: Duration }
+// Counts the listings that are under way. Each takes `delay`, and is answered even if it's cut off
+// by then. A router has one session, which is named for its host.
+type CountedListings { delay: Duration }
 
-SlowListing is Routers {
+CountedListings is Routers {
   forward counters, tag, untag, close, open
 
   fn neighbors(self, router: Host) -> Routers.neighbors {
@@ -76,7 +78,7 @@ fn many_routers(count: Size) -> Network {
 
 test "a survey asks every router, `max_calls` at a time" with Calls = CallCounter {} {
   max_calls = each(1, 3, 7, 8)
-  survey = with Routers = SlowListing { delay: 10s },
+  survey = with Routers = CountedListings { delay: 10s },
       Planner = new_planner(many_routers(7), max_calls) {
     try take_survey(Planner.routers())
   }
@@ -87,7 +89,7 @@ test "a survey asks every router, `max_calls` at a time" with Calls = CallCounte
 }
 
 test "a survey asks 64 routers at a time by default" with Calls = CallCounter {} {
-  with Routers = SlowListing { delay: 10s }, Planner = new_planner(many_routers(100)) {
+  with Routers = CountedListings { delay: 10s }, Planner = new_planner(many_routers(100)) {
     expect take_survey(Planner.routers())?.answered.size == 100
   }
 
@@ -97,7 +99,7 @@ test "a survey asks 64 routers at a time by default" with Calls = CallCounter {}
 test "a survey believes a router that answers within 30 seconds, and no later one"
     with Calls = CallCounter {} {
   delay = each(29s, 31s)
-  survey = with Routers = SlowListing { delay } { try take_survey(Planner.routers()) }
+  survey = with Routers = CountedListings { delay } { try take_survey(Planner.routers()) }
   expect survey.up.size == if delay < 30s { 2 } else { 0 }
 }
 
@@ -252,8 +254,6 @@ test "counters that can't be read don't pass for a drained link" {
   expect run(plan_on("north")) == :closed(:deadline_passed)
 }
 
-fn counted(bytes: u64) -> Routers.counters { :counted(Map.of_pairs([("oslo", bytes)])) }
-
 test "a poll that fails isn't bridged by the reading before it" {
   missed: Routers.counters =
     each(:failed("busy"), :timed_out, :malformed, :cut_short(:failed("late")), :counted(Map()))
@@ -269,7 +269,7 @@ test "a poll that fails isn't bridged by the reading before it" {
 
 test "the load is taken since the poll before, and not since the first" {
   // Since the first poll the average is below the threshold, and between any two it isn't.
-  for bytes in [u64(9000), 0, 4000, 8000, 12_000, 12_000] {
+  for bytes in [9000, 0, 4000, 8000, 12_000, 12_000] {
     Routers.counters.answer_next(counted(bytes))
   }
 
@@ -277,19 +277,8 @@ test "the load is taken since the poll before, and not since the first" {
   expect run(wanted) == :closed(:below_threshold) and Routers.counters.calls.size == 6
 }
 
-type SlowCounters { delay: Duration }
-
-SlowCounters is Routers {
-  forward neighbors, tag, untag, close, open
-
-  fn counters(self, router: Host, neighbors: [Text]) -> Routers.counters {
-    _ = tasks.sleep(@delay)
-    Routers.counters(router, neighbors)
-  }
-}
-
 test "a reading spans the whole of a slow call, since the router may have counted at any point" {
-  reading = with Routers = SlowCounters { delay: 20s } {
+  reading = with Routers = Slow { reading: 20s } {
     runs.scope(() => {
       id = plan(plan_on("north"))
       _ = cancel(id)
@@ -307,7 +296,7 @@ test "a slow call only counts toward `quiet_for` if it's between two quiet polls
   // Polls are asked 50 seconds apart, so the third is asked 80 seconds after the first's answer.
   quiet_for = each(80s, 81s)
   wanted = Plan { ..plan_on("north"), sessions: ["oslo"], quiet_for }
-  outcome = with Routers = SlowCounters { delay: 20s } { run(wanted) }
+  outcome = with Routers = Slow { reading: 20s } { run(wanted) }
   expect outcome == :closed(:below_threshold)
   expect Routers.counters.calls.size == if quiet_for == 80s { 3 } else { 4 }
 }
@@ -323,7 +312,7 @@ test "setting the clock doesn't change how long a link has to be quiet"
 
 test "the close at the deadline doesn't wait for one more reading" {
   wanted = Plan { ..plan_on("north"), poll_every: 5h }
-  outcome = with Routers = SlowCounters { delay: 20s } { run(wanted) }
+  outcome = with Routers = Slow { reading: 20s } { run(wanted) }
   expect outcome == :closed(:deadline_passed) and Clock.now() < wanted.deadline + 1s
 }
 
@@ -353,17 +342,6 @@ test "a clock that's set forward between two polls doesn't delay the close until
   expect wanted.deadline <= Clock.now() <= wanted.deadline + 1m
 }
 
-// A busy link, on a router that only refreshes its counter every five minutes.
-type LazyCounters { since: MonotonicTime }
-
-LazyCounters is Routers {
-  forward neighbors, tag, untag, close, open
-
-  fn counters(self, _router: Host, _neighbors: [Text]) -> Routers.counters {
-    counted(u64((Clock.monotonic() - @since).seconds() / 300) * 1_000_000_000)
-  }
-}
-
 test "a clock that's set back doesn't bring two polls so close that a busy link looks idle"
     with Clock = FakeClock.new(), Routers = FakeRouters.new(norway()) {
   // The deadline is ten seconds after the second poll, and the clock is set back during those.
@@ -375,7 +353,10 @@ test "a clock that's set back doesn't bring two polls so close that a busy link 
     quiet_for: 0s,
   }
 
-  outcome = with Routers = LazyCounters { since: Clock.monotonic() } { run(wanted) }
+  outcome = with Routers = LazyCounters { refresh_every: 5m, since: Clock.monotonic() } {
+    run(wanted)
+  }
+
   expect outcome == :closed(:deadline_passed) and Clock.now() >= wanted.deadline
 }
 
@@ -553,26 +534,9 @@ test "canceling one of a router's two windows leaves the other's tag on" {
   expect Routers.is_up("north", "bergen")
 }
 
-// Carries out a tag or a close twenty seconds after it's sent.
-type SlowCommands {}
-
-SlowCommands is Routers {
-  forward neighbors, counters, untag, open
-
-  fn tag(self, router: Host, neighbors: [Text], community: Str) -> Routers.tag {
-    _ = tasks.sleep(20s)
-    Routers.tag(router, neighbors, community)
-  }
-
-  fn close(self, router: Host, neighbors: [Text]) -> Routers.close {
-    _ = tasks.sleep(20s)
-    Routers.close(router, neighbors)
-  }
-}
-
 test "cancels wait for a command that's under way, so that the untag can't overtake it" {
   stage = each(Stage.tagging, :closing(:below_threshold))
-  outcomes = with Routers = SlowCommands {} {
+  outcomes = with Routers = Slow { tagging: 20s, closing: 20s } {
     runs.scope(() => {
       id = plan(plan_on("north", from: 0s))
       while status(id).stage != stage { sleep(1s) }
@@ -655,21 +619,9 @@ test "a tool that's stopped untags its windows, and closes nothing" {
   expect not Routers.is_tagged("north", "oslo") and Routers.close never called
 }
 
-// Takes twenty seconds to list a router's sessions.
-type SlowSurvey {}
-
-SlowSurvey is Routers {
-  forward counters, tag, untag, close, open
-
-  fn neighbors(self, router: Host) -> Routers.neighbors {
-    _ = tasks.sleep(20s)
-    Routers.neighbors(router)
-  }
-}
-
 test "a tool that's stopped during a check of the uplinks doesn't blame the network" {
   // The checks begin at the start, and once the traffic has drained.
-  id = with Routers = SlowSurvey {} {
+  id = with Routers = Slow { listing: 20s } {
     tasks.limit_waits(each(1h + 10s, 1h + 4m + 30s), () => runs.scope(() => plan(plan_on("north"))))
   }
 
@@ -677,23 +629,11 @@ test "a tool that's stopped during a check of the uplinks doesn't blame the netw
   expect not Routers.is_tagged("north", "oslo") and Routers.close never called
 }
 
-// One router takes twenty seconds to list its sessions.
-type SlowRouter { host: Host }
-
-SlowRouter is Routers {
-  forward counters, tag, untag, close, open
-
-  fn neighbors(self, router: Host) -> Routers.neighbors {
-    if router == @host { _ = tasks.sleep(20s) }
-    Routers.neighbors(router)
-  }
-}
-
 test "a `plan` that's stopped during its check doesn't blame the network, or store a window" {
   // No site needs west, so the survey would pass without it.
   west = Router { name: "west", host: "west.example" }
   inventory = Network.new([north, south, west], norway().sites)
-  report = with Routers = SlowRouter { host: each(south, north, west).host },
+  report = with Routers = Slow { listing: 20s, only: each(south, north, west).name },
       Planner = new_planner(inventory) {
     runs.scope(() => tasks.limit_waits(10s, () => {
       _ = plan(plan_on("north")) catch e { return "{e}" }
@@ -710,7 +650,7 @@ test "a tag that's cut off by a stop is reported as an interruption, and may sti
 }
 
 test "a deadline that passes during a check of the uplinks refuses the plan, or calls it off" {
-  with Routers = SlowSurvey {} {
+  with Routers = Slow { listing: 20s } {
     expect run(plan_on("north", from: 0s, until: 10s)) fails :deadline_passed
     expect run(plan_on("north", until: 1h + 10s)) == :refused(:deadline_passed)
   }
@@ -721,7 +661,7 @@ test "a deadline that passes during a check of the uplinks refuses the plan, or 
 test "a window that has reached its start isn't lost if the clock is then set back"
     with Clock = FakeClock.new(), Routers = FakeRouters.new(norway()) {
   Clock.jump_after(1h + 10s, -5m)
-  outcome = with Routers = SlowSurvey {} { run(plan_on("north")) }
+  outcome = with Routers = Slow { listing: 20s } { run(plan_on("north")) }
   expect outcome == :closed(:below_threshold)
 }
 

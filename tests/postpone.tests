@@ -1,11 +1,11 @@
 // Putting a window off when the night runs late.
 import clock { FakeClock }
 import drain { FakeRouters, FakeSession, Network, Plan, Planner, Routers, WindowId }
-import net { Host }
 import runs
 import sim
 import tasks
 import ./europe { network, plan_on, site_on, sleep }
+import ./providers { StaleListings }
 
 type Day { midnight: Moment }
 
@@ -215,19 +215,6 @@ test "an outage at this site or another doesn't keep a window from being postpon
   })
 }
 
-// A listing that's asked for before `until` takes twenty seconds to arrive.
-type SlowListings { until: Moment }
-
-SlowListings is Routers {
-  forward counters, tag, untag, close, open
-
-  fn neighbors(self, router: Host) -> Routers.neighbors {
-    answer = Routers.neighbors(router)
-    if Clock.now() < @until { _ = tasks.sleep(20s) }
-    answer
-  }
-}
-
 test "a window that's postponed during the check at its start is checked again" {
   sim.set_max_delay(0ms)
 
@@ -236,7 +223,7 @@ test "a window that's postponed during the check at its start is checked again" 
   (length, delay, tagged_at) = each((35s, 1h, 4h), (30m, 10s, 3h + 40s))
   is_up = each(true, false)
   (outcome, _) = tasks.all(
-    () => with Routers = SlowListings { until: Today.at(3h + 30s) } {
+    () => with Routers = StaleListings { from: Today.at(0s), until: Today.at(3h + 29s) } {
       runs.scope(() => {
         wanted = plan_on("b", from: 3h)
         id = drain.plan(Plan { ..wanted, deadline: wanted.start + length })
@@ -270,7 +257,7 @@ test "a window whose old deadline the machine slept through can still be postpon
 
 test "a delay counts from the window's start, even if that was in the past" {
   sim.set_max_delay(0ms)
-  with Routers = SlowListings { until: Today.at(30s) } {
+  with Routers = StaleListings { from: Today.at(0s), until: Today.at(29s) } {
     runs.scope(() => {
       id = drain.plan(plan_on("b", from: -10m))
       drain.postpone(id, 5m)

@@ -1,10 +1,10 @@
 // How long a link has to be quiet before its sessions are closed.
 import drain { FakeRouters, Plan, Planner, Routers }
-import net { Host }
 import runs
 import sim
 import tasks
 import ./europe { network, plan_on, sleep }
+import ./providers { LazyCounters, counted }
 
 with Routers = FakeRouters.new(network()), Planner = drain.new_planner(network())
 
@@ -59,21 +59,8 @@ test "a window that starts a second before its deadline closes then, with no loa
   expect drain.status(id).load is none
 }
 
-fn counted(bytes: Int) -> Routers.counters { :counted(Map.of_pairs([("oslo", u64(bytes))])) }
-
-// A link that carries 1 Gb/s throughout, on a router that refreshes its counter once a minute.
-type LazyCounters { since: MonotonicTime }
-
-LazyCounters is Routers {
-  forward neighbors, tag, untag, close, open
-
-  fn counters(self, _router: Host, _neighbors: [Text]) -> Routers.counters {
-    counted((Clock.monotonic() - @since).seconds() / 60 * 7_500_000_000)
-  }
-}
-
 test "a full link whose counter only moves once a minute is closed at the deadline" {
-  with Routers = LazyCounters { since: Clock.monotonic() } {
+  with Routers = LazyCounters { refresh_every: 1m, since: Clock.monotonic() } {
     expect run(plan_on("a")) == ("closed at the deadline", 30m)
   }
 }

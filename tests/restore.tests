@@ -1,7 +1,6 @@
 // Bringing a window's sessions back after the work.
 import clock { FakeClock }
 import drain { FakeRouters, FakeSession, Plan, Planner, Routers, StillTagged, WindowId }
-import net { Host }
 import runs
 import sim
 import tasks
@@ -325,38 +324,15 @@ test "setting the clock changes neither how long a session is watched, nor when 
   })
 }
 
-// A listing, a tag or an open takes ten seconds. An untag takes three, so a stop leaves time for
-// it.
-type SlowRouters {}
-
-SlowRouters is Routers {
-  forward counters, close
-
-  fn neighbors(self, router: Host) -> Routers.neighbors {
-    _ = tasks.sleep(10s)
-    Routers.neighbors(router)
-  }
-
-  fn tag(self, router: Host, neighbors: [Text], community: Str) -> Routers.tag {
-    _ = tasks.sleep(10s)
-    Routers.tag(router, neighbors, community)
-  }
-
-  fn open(self, router: Host, neighbors: [Text]) -> Routers.open {
-    _ = tasks.sleep(10s)
-    Routers.open(router, neighbors)
-  }
-
-  fn untag(self, router: Host, neighbors: [Text], community: Str) -> Routers.untag {
-    _ = tasks.sleep(3s)
-    Routers.untag(router, neighbors, community)
-  }
+// The untag is quick enough for a stop to leave time for it.
+fn slow_restore() -> Slow {
+  Slow { listing: 10s, tagging: 10s, opening: 10s, untagging: 3s }
 }
 
 test "the time that a listing takes doesn't count toward `stable_for`, unless it's between two" {
   sim.set_max_delay(0ms)
   stable_for = each(110s, 111s)
-  with Routers = SlowRouters {} {
+  with Routers = slow_restore() {
     runs.scope(() => {
       id = close(plan_on("a"))
       drain.restore(id, stable_for)
@@ -371,7 +347,7 @@ test "the time that a listing takes doesn't count toward `stable_for`, unless it
 }
 
 test "a window can't be restored while its untag is under way" {
-  with Routers = SlowRouters {} {
+  with Routers = slow_restore() {
     runs.scope(() => {
       id = drain.plan(plan_on("a"))
       while drain.status(id).stage is not :ended(_) { sleep(1s) }
@@ -394,7 +370,7 @@ test "a restore whose caller runs out of time during the listing changes nothing
 
 test "a cancel waits for a restore's tag, open or listing, and then untags" {
   step: drain.RestoreStep = each(:tagging, :opening, :watching)
-  with Routers = SlowRouters {} {
+  with Routers = slow_restore() {
     runs.scope(() => {
       id = close(plan_on("a"))
       drain.restore(id)
@@ -417,7 +393,7 @@ test "a tool that's stopped during a restore untags, unless its open may still a
     (50s, "interrupted", false),
   )
 
-  with Routers = SlowRouters {} {
+  with Routers = slow_restore() {
     tasks.limit_waits(time, () => runs.scope(() => drain.restore(id) catch :check_interrupted {}))
   }
 

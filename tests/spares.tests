@@ -7,25 +7,16 @@ import runs
 import sim
 import tasks
 import ./europe { network, plan_on, sleep }
+import ./providers { Slow }
 
 with Routers = FakeRouters.new(network(others: 256)),
   Planner = drain.new_planner(network(others: 256))
 
-// The routers that no site uses take 25 seconds to list their sessions.
-type SlowOthers {}
-
-SlowOthers is Routers {
-  forward counters, tag, untag, close, open
-
-  fn neighbors(self, router: Host) -> Routers.neighbors {
-    if router.starts_with("other") { _ = tasks.sleep(25s) }
-    Routers.neighbors(router)
-  }
-}
-
-// Runs one window to its end, among those routers.
+// Runs one window to its end. The routers that no site uses take 25 seconds to list their sessions.
 fn run(take wanted: Plan) -> Text {
-  with Routers = SlowOthers {} { runs.scope(() => "{drain.wait(drain.plan(wanted))}") }
+  with Routers = Slow { listing: 25s, only: "other" } {
+    runs.scope(() => "{drain.wait(drain.plan(wanted))}")
+  }
 }
 
 test "a spare that fails while other routers are being asked calls off the start" {

@@ -1,25 +1,12 @@
 // What other windows can do while a restore waits for its router's listing.
 import drain { FakeRouters, FakeSession, Plan, Planner, Routers, WindowId }
-import net { Host }
 import runs
 import sim
 import tasks
 import ./europe { close, network, plan_on, sleep }
+import ./providers { StaleListings }
 
 with Routers = FakeRouters.new(network()), Planner = drain.new_planner(network())
-
-// A listing that's asked for `at` this time takes twenty seconds to arrive.
-type StaleListing { at: Moment }
-
-StaleListing is Routers {
-  forward counters, tag, untag, close, open
-
-  fn neighbors(self, router: Host) -> Routers.neighbors {
-    answer = Routers.neighbors(router)
-    if Clock.now() == @at { _ = tasks.sleep(20s) }
-    answer
-  }
-}
 
 type Meanwhile = rely_on_it | restore_and_cancel | take_it | work_at_rome(Text)
 
@@ -65,7 +52,7 @@ fn race(meanwhile: Meanwhile) -> Text {
   at = Clock.now() + 1h
   sim.always(
     () => Routers.stranded_sites().is_empty(),
-    () => with Routers = StaleListing { at } {
+    () => with Routers = StaleListings { from: at, until: at } {
       runs.scope(() => {
         sleep(at - Clock.now())
         (refusal, _) = tasks.all(

@@ -1,6 +1,5 @@
 // A tool that's stopped while its own code is busy with work that it shields from the stop.
 import drain { FakeRouters, Plan, Planner, Routers, WindowId }
-import net { Host }
 import runs
 import sim
 import tasks
@@ -180,22 +179,11 @@ test "a panic in the tool's own code is no stop, and leaves the session tagged a
     == "oslo would lose its last working uplink, oslo-b (other windows have reserved oslo-a)"
 }
 
-type SlowUntag { delay: Duration }
-
-SlowUntag is Routers {
-  forward neighbors, counters, tag, close, open
-
-  fn untag(self, router: Host, neighbors: [Text], community: Str) -> Routers.untag {
-    _ = tasks.sleep(@delay)
-    Routers.untag(router, neighbors, community)
-  }
-}
-
 test "a shielded cancel still untags, whether it comes just before the stop or after it" {
   Routers.close.answer_next(:failed("locked"))
   id = runs.scope(() => drain.plan(plan_on("a")))
   (time, delay) = each((59s, 4s), (2m, 20s))
-  outcome = with Routers = SlowUntag { delay } {
+  outcome = with Routers = Slow { untagging: delay } {
     stop_after(1m, () => tasks.uncanceled(1h, () => {
       sleep(time)
       drain.cancel(id)
@@ -232,24 +220,8 @@ test "nor can a run of the tool's own, once the rest of its code has returned" {
   expect commands() == (0, 0, 0, 0)
 }
 
-// A tag or a close takes four seconds, and returns `answer` if it's cut off.
-type SlowCommands { answer: Routers.tag }
-
-SlowCommands is Routers {
-  forward neighbors, counters, untag, open
-
-  fn tag(self, router: Host, neighbors: [Text], community: Str) -> Routers.tag {
-    if tasks.sleep(4s) is :woke { Routers.tag(router, neighbors, community) } else { @answer }
-  }
-
-  fn close(self, router: Host, neighbors: [Text]) -> Routers.close {
-    if tasks.sleep(4s) is :woke { return Routers.close(router, neighbors) }
-    if @answer is :canceled { :canceled } else { :timed_out }
-  }
-}
-
 test "a stop that cuts off a close isn't blamed on the router" {
-  id = with Routers = SlowCommands { answer: :canceled } {
+  id = with Routers = Slow { tagging: 4s, closing: 4s } {
     stop_after(4m + 6s, () => drain.plan(plan_on("a")))
   }
 
@@ -260,7 +232,7 @@ test "a stop that cuts off a close isn't blamed on the router" {
 }
 
 test "a stop at any time before the close is confirmed ends the window as interrupted" {
-  id = with Routers = SlowCommands { answer: each(:canceled, :timed_out) } {
+  id = with Routers = Slow { tagging: 4s, closing: 4s, times_out: each(false, true) } {
     stop_after(1s + 2s * each(0..124), () => drain.plan(plan_on("a")))
   }
 

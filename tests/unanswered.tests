@@ -1,9 +1,9 @@
 // Commands that get no answer, and so may still arrive.
 import drain { FakeRouters, Planner, Routers, StillTagged }
-import net { Host }
 import runs
 import tasks
 import ./europe { network, plan_on, sleep }
+import ./providers { Slow }
 
 with Routers = FakeRouters.new(network()), Planner = drain.new_planner(network())
 
@@ -83,26 +83,9 @@ test "an untag that fails needs no `settle`" {
   expect not Routers.is_tagged("a", "oslo")
 }
 
-// Takes twenty seconds to list sessions, or to untag.
-type SlowRouters {}
-
-SlowRouters is Routers {
-  forward counters, tag, close, open
-
-  fn neighbors(self, router: Host) -> Routers.neighbors {
-    _ = tasks.sleep(20s)
-    Routers.neighbors(router)
-  }
-
-  fn untag(self, router: Host, neighbors: [Text], community: Str) -> Routers.untag {
-    _ = tasks.sleep(20s)
-    Routers.untag(router, neighbors, community)
-  }
-}
-
 test "`settle` writes nothing off while a command is under way" {
   Routers.tag.answer_next(:timed_out)
-  with Routers = SlowRouters {} {
+  with Routers = Slow { listing: 20s, untagging: 20s } {
     runs.scope(() => {
       id = drain.plan(plan_on("a"))
       while drain.status(id).stage is not :ended(_) { sleep(1s) }
@@ -114,7 +97,7 @@ test "`settle` writes nothing off while a command is under way" {
 }
 
 test "a check of the uplinks isn't a command, so `settle` waits for it as a cancel does" {
-  with Routers = SlowRouters {} {
+  with Routers = Slow { listing: 20s, untagging: 20s } {
     runs.scope(() => {
       id = drain.plan(plan_on("a"))
       while drain.status(id).stage is not :drained(_) { sleep(1s) }
@@ -129,7 +112,7 @@ test "a check of the uplinks isn't a command, so `settle` waits for it as a canc
 test "engineers who settle at once, beside a tool that cancels, don't write off each other's untag" {
   Routers.close.answer_next(:timed_out)
   Routers.untag.answer_next(:timed_out)
-  with Routers = SlowRouters {} {
+  with Routers = Slow { listing: 20s, untagging: 20s } {
     runs.scope(() => {
       id = drain.plan(plan_on("a"))
       sleep(10m)
