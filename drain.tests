@@ -1,22 +1,8 @@
 import clock { FakeClock }
 import sim
+import ./tests/helpers { router_named, run, sleep }
+import ./tests/norway { both_sites_on, north, norway, south }
 import ./tests/providers { LazyCounters, Slow, counted }
-
-const north = Router { name: "north", host: "north.example" }
-const south = Router { name: "south", host: "south.example" }
-
-// Oslo and Bergen each have one uplink on north, and one on south.
-pub fn norway() -> Network fails network.InvalidNetwork {
-  sites = ["oslo", "bergen"].map(site => Site {
-    name: site,
-    uplinks: [north, south].map(router => Uplink {
-      name: "{site}-{router.name}",
-      sessions: [Session { router: router.name, neighbor: site }],
-    }),
-  })
-
-  Network.new([north, south], sites)
-}
 
 with Routers = FakeRouters.new(norway()), Planner = new_planner(norway())
 
@@ -73,7 +59,7 @@ CountedListings is Routers {
 }
 
 fn many_routers(count: Size) -> Network {
-  Network.new(List.filled_by(count, i => Router { name: "r{i}", host: "r{i}.example.net" }), [])
+  Network.new(List.filled_by(count, i => router_named("r{i}")), [])
 }
 
 test "a survey asks every router, `max_calls` at a time" with Calls = CallCounter {} {
@@ -175,28 +161,11 @@ test "the fake reports a site whose uplinks are all down or tagged" {
   expect Routers.stranded_sites() == ["oslo"]
 }
 
-// Sheds the router's sessions with both sites, `from` now `until` the deadline.
-pub fn plan_on(router: Str, from: Duration = 1h, until: Duration = 2h) -> Plan {
-  now = Clock.now()
-  Plan {
-    router,
-    sessions: ["oslo", "bergen"],
-    start: now + from,
-    deadline: now + until,
-    threshold: 1000,
-  }
-}
-
-pub fn sleep(time: Duration) { expect tasks.sleep(time) is :woke }
-
-// Runs one window to its end.
-fn run(take wanted: Plan) -> Outcome { runs.scope(() => wait(plan(wanted))) }
-
 test "a window tags at its start, waits for traffic to drain, and then closes" {
   sim.set_max_delay(0ms)  // Slow answers would raise the measured load.
   runs.scope(() => {
     (start, deadline) = (Clock.now() + 1h, Clock.now() + 2h)
-    id = plan(plan_on("north"))
+    id = plan(both_sites_on("north"))
     sleep(1h - 1s)
     expect status(id).stage == :planned and Routers.tag never called
 
@@ -225,14 +194,14 @@ test "a window tags at its start, waits for traffic to drain, and then closes" {
 }
 
 test "only the plan's sessions are tagged, measured and closed" {
-  expect run(Plan { ..plan_on("north"), sessions: ["oslo"] }) == :closed(:below_threshold)
+  expect run(Plan { ..both_sites_on("north"), sessions: ["oslo"] }) == :closed(:below_threshold)
   expect Routers.tag.calls[0].args.neighbors == ["oslo"]
   expect Routers.is_up("north", "bergen") and not Routers.is_up("north", "oslo")
 }
 
 test "every command goes to the plan's router, and the untag removes what the tag added" {
   router = each(north, south)
-  expect run(plan_on(router.name)) == :closed(:below_threshold)
+  expect run(both_sites_on(router.name)) == :closed(:below_threshold)
   expect Routers.tag.calls.map(call => (call.args.router, call.args.community))
     == [(router.host, "65535:0")]
   expect Routers.untag.calls.map(call => (call.args.router, call.args.community))
@@ -243,7 +212,7 @@ test "every command goes to the plan's router, and the untag removes what the ta
 
 test "traffic that won't drain is cut at the deadline, and no sooner" {
   Routers.set("north", "oslo", FakeSession { residual_load: 1000 })
-  wanted = Plan { ..plan_on("north"), poll_every: each(7s, 5h) }
+  wanted = Plan { ..both_sites_on("north"), poll_every: each(7s, 5h) }
   expect run(wanted) == :closed(:deadline_passed)
   expect wanted.deadline <= Clock.now() < wanted.deadline + 1s
 }
@@ -251,7 +220,7 @@ test "traffic that won't drain is cut at the deadline, and no sooner" {
 test "counters that can't be read don't pass for a drained link" {
   answer: Routers.counters = each(:failed("busy"), :counted(Map()))
   for _ in 0..120 { Routers.counters.answer_next(answer) }
-  expect run(plan_on("north")) == :closed(:deadline_passed)
+  expect run(both_sites_on("north")) == :closed(:deadline_passed)
 }
 
 test "a poll that fails isn't bridged by the reading before it" {
@@ -263,7 +232,7 @@ test "a poll that fails isn't bridged by the reading before it" {
     Routers.counters.answer_next(answer)
   }
 
-  wanted = Plan { ..plan_on("north"), sessions: ["oslo"], quiet_for: 0s }
+  wanted = Plan { ..both_sites_on("north"), sessions: ["oslo"], quiet_for: 0s }
   expect run(wanted) == :closed(:below_threshold) and Routers.counters.calls.size == 6
 }
 
@@ -273,14 +242,14 @@ test "the load is taken since the poll before, and not since the first" {
     Routers.counters.answer_next(counted(bytes))
   }
 
-  wanted = Plan { ..plan_on("north"), sessions: ["oslo"], quiet_for: 0s }
+  wanted = Plan { ..both_sites_on("north"), sessions: ["oslo"], quiet_for: 0s }
   expect run(wanted) == :closed(:below_threshold) and Routers.counters.calls.size == 6
 }
 
 test "a reading spans the whole of a slow call, since the router may have counted at any point" {
   reading = with Routers = Slow { reading: 20s } {
     runs.scope(() => {
-      id = plan(plan_on("north"))
+      id = plan(both_sites_on("north"))
       _ = cancel(id)
       read_counters(id, ["oslo"])
     })
@@ -295,7 +264,7 @@ test "a slow call only counts toward `quiet_for` if it's between two quiet polls
 
   // Polls are asked 50 seconds apart, so the third is asked 80 seconds after the first's answer.
   quiet_for = each(80s, 81s)
-  wanted = Plan { ..plan_on("north"), sessions: ["oslo"], quiet_for }
+  wanted = Plan { ..both_sites_on("north"), sessions: ["oslo"], quiet_for }
   outcome = with Routers = Slow { reading: 20s } { run(wanted) }
   expect outcome == :closed(:below_threshold)
   expect Routers.counters.calls.size == if quiet_for == 80s { 3 } else { 4 }
@@ -306,12 +275,12 @@ test "setting the clock doesn't change how long a link has to be quiet"
   sim.set_max_delay(0ms)
   Clock.jump_after(2m + 45s, each(10m, -10m))
   began = Clock.monotonic()
-  expect run(plan_on("north", from: 0s)) == :closed(:below_threshold)
+  expect run(both_sites_on("north", from: 0s)) == :closed(:below_threshold)
   expect Clock.monotonic() - began == 4m
 }
 
 test "the close at the deadline doesn't wait for one more reading" {
-  wanted = Plan { ..plan_on("north"), poll_every: 5h }
+  wanted = Plan { ..both_sites_on("north"), poll_every: 5h }
   outcome = with Routers = Slow { reading: 20s } { run(wanted) }
   expect outcome == :closed(:deadline_passed) and Clock.now() < wanted.deadline + 1s
 }
@@ -319,14 +288,14 @@ test "the close at the deadline doesn't wait for one more reading" {
 test "a window that the machine slept through is called off"
     with Clock = FakeClock.new(), Routers = FakeRouters.new(norway()) {
   Clock.jump_after(10m, 3h)
-  expect run(plan_on("north")) == :refused(:deadline_passed) and Routers.tag never called
+  expect run(both_sites_on("north")) == :refused(:deadline_passed) and Routers.tag never called
 }
 
 test "a window doesn't start early because the clock was set back"
     with Clock = FakeClock.new(), Routers = FakeRouters.new(norway()) {
   Clock.jump_after(30m, -50m)
   runs.scope(() => {
-    id = plan(plan_on("north"))
+    id = plan(both_sites_on("north"))
     sleep(109m)
     expect Routers.tag never called
     sleep(90s)
@@ -337,7 +306,7 @@ test "a window doesn't start early because the clock was set back"
 test "a clock that's set forward between two polls doesn't delay the close until the next"
     with Clock = FakeClock.new(), Routers = FakeRouters.new(norway()) {
   Clock.jump_after(61m, 50m)
-  wanted = Plan { ..plan_on("north"), poll_every: 5h }
+  wanted = Plan { ..both_sites_on("north"), poll_every: 5h }
   expect run(wanted) == :closed(:deadline_passed)
   expect wanted.deadline <= Clock.now() <= wanted.deadline + 1m
 }
@@ -347,7 +316,7 @@ test "a clock that's set back doesn't bring two polls so close that a busy link 
   // The deadline is ten seconds after the second poll, and the clock is set back during those.
   Clock.jump_after(70m + 5s, -5m)
   wanted = Plan {
-    ..plan_on("north", until: 70m + 10s),
+    ..both_sites_on("north", until: 70m + 10s),
     sessions: ["oslo"],
     poll_every: 10m,
     quiet_for: 0s,
@@ -362,16 +331,16 @@ test "a clock that's set back doesn't bring two polls so close that a busy link 
 
 test "a plan that would strand a site is refused, and touches nothing" {
   Routers.set("south", "bergen", FakeSession { is_up: false })
-  refusal = "{run(plan_on("north"))}" catch e { "{e}" }
+  refusal = "{run(both_sites_on("north"))}" catch e { "{e}" }
   expect refusal == "bergen would lose its last working uplink, bergen-north"
   expect Routers.tag never called
 }
 
 test "windows that take one site's uplinks in turn don't block a plan for another site" {
   plans = [
-    Plan { ..plan_on("north", 1h, 2h), sessions: ["oslo"] },
-    Plan { ..plan_on("south", 3h, 4h), sessions: ["oslo"] },
-    Plan { ..plan_on("north", 1h, 4h), sessions: ["bergen"] },
+    Plan { ..both_sites_on("north", 1h, 2h), sessions: ["oslo"] },
+    Plan { ..both_sites_on("south", 3h, 4h), sessions: ["oslo"] },
+    Plan { ..both_sites_on("north", 1h, 4h), sessions: ["bergen"] },
   ]
   first = each(0..3)
   runs.scope(() => {
@@ -383,9 +352,9 @@ test "windows that take one site's uplinks in turn don't block a plan for anothe
 
 test "a site that's waiting for repairs and has its next window planned doesn't block others" {
   runs.scope(() => {
-    _ = plan(Plan { ..plan_on("south", 3h, 4h), sessions: ["oslo"] })
+    _ = plan(Plan { ..both_sites_on("south", 3h, 4h), sessions: ["oslo"] })
     Routers.set("north", "oslo", FakeSession { is_up: false })
-    expect plan(Plan { ..plan_on("north", 3h, 4h), sessions: ["bergen"] }) succeeds
+    expect plan(Plan { ..both_sites_on("north", 3h, 4h), sessions: ["bergen"] }) succeeds
   })
 
   expect not Routers.is_up("north", "bergen") and Routers.is_up("south", "oslo")
@@ -393,7 +362,7 @@ test "a site that's waiting for repairs and has its next window planned doesn't 
 
 test "a window is called off if the other router goes silent, before or during the wait" {
   runs.scope(() => {
-    id = plan(plan_on("north"))
+    id = plan(both_sites_on("north"))
     sleep(each(30m, 61m))
     Routers.unreachable.add("south")
     expect wait(id) is :refused(:strands([_, _]))
@@ -405,7 +374,7 @@ test "a window is called off if the other router goes silent, before or during t
 test "a close is only called off for a site that it touches, though others are on its routers" {
   site = each("oslo", "bergen")
   runs.scope(() => {
-    id = plan(Plan { ..plan_on("north"), sessions: ["oslo"] })
+    id = plan(Plan { ..both_sites_on("north"), sessions: ["oslo"] })
     sleep(61m)
     for router in ["north", "south"] { Routers.set(router, site, FakeSession { is_up: false }) }
     expect "{wait(id)}"
@@ -419,7 +388,7 @@ test "a close is only called off for a site that it touches, though others are o
 
 test "nothing is closed if tagging fails, and what it may have tagged is untagged" {
   Routers.tag.answer_next(:failed("commit rejected"))
-  expect run(plan_on("north")) == :tag_failed("commit rejected")
+  expect run(both_sites_on("north")) == :tag_failed("commit rejected")
   expect Routers.close never called and Routers.untag.calls.size == 1
 }
 
@@ -427,7 +396,7 @@ test "a tag that gets no answer isn't sent again, and is reported" {
   Routers.tag.answer_next(
     each(:timed_out, :malformed, :cut_short(:done), :cut_short(:failed("late")))
   )
-  expect run(plan_on("north")) fails StillTagged { outcome: :tag_failed(_), .. }
+  expect run(both_sites_on("north")) fails StillTagged { outcome: :tag_failed(_), .. }
   expect Routers.tag.calls.size == 1 and Routers.close never called
 }
 
@@ -435,19 +404,19 @@ test "a close that fails isn't sent again, and leaves the sessions drained and r
   Routers.close.answer_next(
     each(:failed("commit rejected"), :timed_out, :canceled, :malformed, :cut_short(:done))
   )
-  expect run(plan_on("north")) fails StillTagged { outcome: :close_failed(_), .. }
+  expect run(both_sites_on("north")) fails StillTagged { outcome: :close_failed(_), .. }
   expect Routers.close.calls.size == 1 and Routers.is_tagged("north", "oslo")
-  expect run(plan_on("south")) fails :strands(_)
+  expect run(both_sites_on("south")) fails :strands(_)
 }
 
 test "a window that's canceled before its start never touches the router" {
-  runs.scope(() => expect cancel(plan(plan_on("north"))) == :canceled)
+  runs.scope(() => expect cancel(plan(both_sites_on("north"))) == :canceled)
   expect Routers.tag never called and Routers.untag never called
 }
 
 test "canceling during the wait untags at once, and frees the uplinks for another window" {
   runs.scope(() => {
-    id = plan(plan_on("north"))
+    id = plan(both_sites_on("north"))
     sleep(61m + 1s)
     asked_at = Clock.now()
     expect cancel(id) == :canceled and Clock.now() < asked_at + 1s
@@ -455,14 +424,14 @@ test "canceling during the wait untags at once, and frees the uplinks for anothe
 
   expect Routers.close never called
   expect not Routers.is_tagged("north", "oslo") and not Routers.is_tagged("north", "bergen")
-  expect run(plan_on("south")) == :closed(:below_threshold)
+  expect run(both_sites_on("south")) == :closed(:below_threshold)
 }
 
 test "a cancel at any instant leaves nothing tagged, and says truly whether it was in time" {
   Routers.set("north", "oslo", FakeSession { load: 0 })
   outcome = runs.scope(() => {
     id = plan(Plan {
-      ..plan_on("north", from: 5ms),
+      ..both_sites_on("north", from: 5ms),
       sessions: ["oslo"],
       poll_every: 5ms,
       quiet_for: 0s,
@@ -479,10 +448,10 @@ test "a cancel at any instant leaves nothing tagged, and says truly whether it w
 
 test "canceling an old window leaves a newer one's tags alone" {
   runs.scope(() => {
-    first = plan(plan_on("north", from: 0s))
+    first = plan(both_sites_on("north", from: 0s))
     sleep(1m)
     expect cancel(first) == :canceled
-    second = plan(plan_on("north", from: 0s))
+    second = plan(both_sites_on("north", from: 0s))
     sleep(1m)
     expect cancel(first) == :canceled and Routers.is_tagged("north", "oslo")
     expect wait(second) == :closed(:below_threshold)
@@ -491,7 +460,7 @@ test "canceling an old window leaves a newer one's tags alone" {
 
 test "a cancel that can't reach the router says so, and can be tried again" {
   runs.scope(() => {
-    id = plan(plan_on("north"))
+    id = plan(both_sites_on("north"))
     sleep(61m)
     Routers.unreachable.add("north")
     report = "{cancel(id)}" catch e { "{e}" }
@@ -511,10 +480,10 @@ test "only a plain `:done` confirms an untag, and the sessions stay reserved unt
 
   Routers.untag.answer_next(answer)
   runs.scope(() => {
-    id = plan(plan_on("north"))
+    id = plan(both_sites_on("north"))
     sleep(61m)
     expect cancel(id) fails StillTagged { outcome: :canceled, .. }
-    expect plan(plan_on("north")) fails :session_reserved(_)
+    expect plan(both_sites_on("north")) fails :session_reserved(_)
     expect (if answer is :failed(_) { cancel(id) } else { settle(id) }) == :canceled
   })
 
@@ -523,8 +492,8 @@ test "only a plain `:done` confirms an untag, and the sessions stay reserved unt
 
 test "canceling one of a router's two windows leaves the other's tag on" {
   runs.scope(() => {
-    oslo = plan(Plan { ..plan_on("north"), sessions: ["oslo"] })
-    bergen = plan(Plan { ..plan_on("north"), sessions: ["bergen"] })
+    oslo = plan(Plan { ..both_sites_on("north"), sessions: ["oslo"] })
+    bergen = plan(Plan { ..both_sites_on("north"), sessions: ["bergen"] })
     sleep(61m)
     expect cancel(bergen) == :canceled
     expect Routers.is_tagged("north", "oslo") and not Routers.is_tagged("north", "bergen")
@@ -538,7 +507,7 @@ test "cancels wait for a command that's under way, so that the untag can't overt
   stage = each(Stage.tagging, :closing(:below_threshold))
   outcomes = with Routers = Slow { tagging: 20s, closing: 20s } {
     runs.scope(() => {
-      id = plan(plan_on("north", from: 0s))
+      id = plan(both_sites_on("north", from: 0s))
       while status(id).stage != stage { sleep(1s) }
       tasks.map_index(2, _ => cancel(id))
     })
@@ -553,7 +522,7 @@ test "cancels wait for a command that's under way, so that the untag can't overt
 test "a cancel untags after a close that failed" {
   Routers.close.answer_next(:failed("commit rejected"))
   runs.scope(() => {
-    id = plan(plan_on("north"))
+    id = plan(both_sites_on("north"))
     expect wait(id) fails StillTagged { .. }
     expect "{cancel(id)}" == "closing failed: commit rejected"
   })
@@ -564,10 +533,10 @@ test "a cancel untags after a close that failed" {
 test "a cancel keeps the spare uplink from others while a close may still arrive" {
   Routers.close.answer_next(:timed_out)
   runs.scope(() => {
-    id = plan(plan_on("north"))
+    id = plan(both_sites_on("north"))
     sleep(65m)
     expect cancel(id) fails StillTagged { outcome: :close_failed(_), .. }
-    expect Routers.is_tagged("north", "oslo") and plan(plan_on("south")) fails :strands(_)
+    expect Routers.is_tagged("north", "oslo") and plan(both_sites_on("south")) fails :strands(_)
     expect settle(id) is :close_failed(_)
   })
 
@@ -577,7 +546,7 @@ test "a cancel keeps the spare uplink from others while a close may still arrive
 test "a cancel untags, but doesn't promise that a tag with no answer won't arrive" {
   Routers.tag.answer_next(:timed_out)
   runs.scope(() => {
-    id = plan(plan_on("north"))
+    id = plan(both_sites_on("north"))
     sleep(65m)
     expect cancel(id) fails StillTagged { outcome: :tag_failed(_), .. }
     expect Routers.untag.calls.size == 2
@@ -588,11 +557,11 @@ test "a cancel untags, but doesn't promise that a tag with no answer won't arriv
 test "a cancel untags, but keeps the sessions while an earlier untag may still arrive" {
   Routers.untag.answer_next(:timed_out)
   runs.scope(() => {
-    id = plan(plan_on("north"))
+    id = plan(both_sites_on("north"))
     sleep(65m)
     expect cancel(id) fails StillTagged { outcome: :closed(_), .. }
     expect not Routers.is_tagged("north", "oslo")
-    expect plan(plan_on("north")) fails :session_reserved(_)
+    expect plan(both_sites_on("north")) fails :session_reserved(_)
     expect settle(id) is :closed(_)
   })
 }
@@ -605,7 +574,7 @@ test "a cancel succeeds if the router answered every command, even by failing it
   }
 
   runs.scope(() => {
-    id = plan(plan_on("north"))
+    id = plan(both_sites_on("north"))
     sleep(65m)
     expect status(id).may_be_tagged and cancel(id) succeeds
   })
@@ -614,7 +583,7 @@ test "a cancel succeeds if the router answered every command, even by failing it
 }
 
 test "a tool that's stopped untags its windows, and closes nothing" {
-  id = tasks.limit_waits(each(30m, 61m), () => runs.scope(() => plan(plan_on("north"))))
+  id = tasks.limit_waits(each(30m, 61m), () => runs.scope(() => plan(both_sites_on("north"))))
   expect wait(id) == :interrupted
   expect not Routers.is_tagged("north", "oslo") and Routers.close never called
 }
@@ -622,7 +591,10 @@ test "a tool that's stopped untags its windows, and closes nothing" {
 test "a tool that's stopped during a check of the uplinks doesn't blame the network" {
   // The checks begin at the start, and once the traffic has drained.
   id = with Routers = Slow { listing: 20s } {
-    tasks.limit_waits(each(1h + 10s, 1h + 4m + 30s), () => runs.scope(() => plan(plan_on("north"))))
+    tasks.limit_waits(
+      each(1h + 10s, 1h + 4m + 30s),
+      () => runs.scope(() => plan(both_sites_on("north"))),
+    )
   }
 
   expect wait(id) == :interrupted
@@ -631,12 +603,12 @@ test "a tool that's stopped during a check of the uplinks doesn't blame the netw
 
 test "a `plan` that's stopped during its check doesn't blame the network, or store a window" {
   // No site needs west, so the survey would pass without it.
-  west = Router { name: "west", host: "west.example" }
+  west = router_named("west")
   inventory = Network.new([north, south, west], norway().sites)
   report = with Routers = Slow { listing: 20s, only: each(south, north, west).name },
       Planner = new_planner(inventory) {
     runs.scope(() => tasks.limit_waits(10s, () => {
-      _ = plan(plan_on("north")) catch e { return "{e}" }
+      _ = plan(both_sites_on("north")) catch e { return "{e}" }
       "stored"
     }))
   }
@@ -646,13 +618,13 @@ test "a `plan` that's stopped during its check doesn't blame the network, or sto
 
 test "a tag that's cut off by a stop is reported as an interruption, and may still be on" {
   Routers.tag.answer_next(:canceled)
-  expect run(plan_on("north")) fails StillTagged { outcome: :interrupted, .. }
+  expect run(both_sites_on("north")) fails StillTagged { outcome: :interrupted, .. }
 }
 
 test "a deadline that passes during a check of the uplinks refuses the plan, or calls it off" {
   with Routers = Slow { listing: 20s } {
-    expect run(plan_on("north", from: 0s, until: 10s)) fails :deadline_passed
-    expect run(plan_on("north", until: 1h + 10s)) == :refused(:deadline_passed)
+    expect run(both_sites_on("north", from: 0s, until: 10s)) fails :deadline_passed
+    expect run(both_sites_on("north", until: 1h + 10s)) == :refused(:deadline_passed)
   }
 
   expect Routers.tag never called
@@ -661,13 +633,13 @@ test "a deadline that passes during a check of the uplinks refuses the plan, or 
 test "a window that has reached its start isn't lost if the clock is then set back"
     with Clock = FakeClock.new(), Routers = FakeRouters.new(norway()) {
   Clock.jump_after(1h + 10s, -5m)
-  outcome = with Routers = Slow { listing: 20s } { run(plan_on("north")) }
+  outcome = with Routers = Slow { listing: 20s } { run(both_sites_on("north")) }
   expect outcome == :closed(:below_threshold)
 }
 
 test "a caller that gives up waiting leaves the window running" {
   runs.scope(() => {
-    id = plan(plan_on("north"))
+    id = plan(both_sites_on("north"))
     expect tasks.limit_waits(1m, () => wait(id)) fails NoAnswer {}
     expect wait(id) == :closed(:below_threshold)
   })
@@ -675,8 +647,8 @@ test "a caller that gives up waiting leaves the window running" {
 
 test "a window outlives a later plan's refusal, even if that leaves the scope" {
   expect runs.scope(() => {
-    _ = plan(plan_on("north"))
-    _ = plan(plan_on("south"))
+    _ = plan(both_sites_on("north"))
+    _ = plan(both_sites_on("south"))
   }) fails :strands(_)
 
   expect not Routers.is_up("north", "oslo") and not Routers.is_tagged("north", "oslo")
@@ -694,7 +666,7 @@ test "a provider's panic ends only its window, which can still be untagged" {
   sim.allow_panics(1)
   with Routers = BrokenCounters {} {
     runs.scope(() => {
-      id = plan(plan_on("north"))
+      id = plan(both_sites_on("north"))
       expect wait(id) fails StillTagged { outcome: :interrupted, .. }
       expect cancel(id) == :interrupted
     })
@@ -706,14 +678,14 @@ test "a provider's panic ends only its window, which can still be untagged" {
 test "a window that another planner canceled isn't reported as closed" {
   sim.allow_panics(1)
   canceled = runs.scope(() => {
-    id = plan(plan_on("north"))
+    id = plan(both_sites_on("north"))
     expect cancel(id) == :canceled
     id
   })
 
   // A tool needs a new planner whenever its inventory changes.
   with Planner = new_planner(norway()) {
-    expect run(plan_on("south")) == :closed(:below_threshold)
+    expect run(both_sites_on("south")) == :closed(:below_threshold)
     expect tasks.isolated(() => wait(canceled)) fails tasks.StopReport { reason: :panic, .. }
   }
 }
@@ -725,7 +697,7 @@ test "no call takes another planner's id, or disturbs this planner's windows" {
 
   // The two planners begin as copies, and may even be given the same plans.
   planner = new_planner(norway())
-  plans = [plan_on("north", 1h, 2h), plan_on("north", 3h, 4h)]
+  plans = [both_sites_on("north", 1h, 2h), both_sites_on("north", 3h, 4h)]
   ids = with Planner = copy planner {
     runs.scope(() => plans.map(wanted => {
       id = plan(wanted)

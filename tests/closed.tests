@@ -2,7 +2,7 @@
 import drain { FakeRouters, FakeSession, Network, Plan, Planner, Routers, StillTagged, WindowId }
 import runs
 import sim
-import ./europe { close, network, plan_on, refusal_of, site_on, sleep }
+import ./helpers { close, network, plan_on, refusal_of, site_on, sleep }
 
 with Routers = FakeRouters.new(network()), Planner = drain.new_planner(network())
 

@@ -1,46 +1,34 @@
 // Several windows at once on a small network, seen as an importer sees them, while calls to the
 // routers are lost and delayed.
-import drain {
-  FakeRouters, FakeSession, Network, Plan, Planner, Router, Routers, Session, Site, Uplink,
-}
+import drain { FakeRouters, FakeSession, Network, Plan, Planner, Routers }
 import runs
 import sim
 import tasks
+import ./helpers { plan_on, router_named, site_on }
 
 type RouterName = a | b | c
 type SiteName = oslo | bergen
 
 // Oslo is on routers a and b, and Bergen is on all three.
-fn network() -> Network {
-  routers: List<Router> = [
-    Router { name: "a", host: "a.example" },
-    Router { name: "b", host: "b.example" },
-    Router { name: "c", host: "c.example" },
-  ]
-  Network.new(routers, [site_on("oslo", ["a", "b"]), site_on("bergen", ["a", "b", "c"])])
+fn three_routers() -> Network {
+  sites = [site_on("oslo", ["a", "b"]), site_on("bergen", ["a", "b", "c"])]
+  Network.new(["a", "b", "c"].map(router_named), sites)
 }
 
-fn site_on(name: Str, routers: [Str]) -> Site {
-  uplinks = routers.map(router => Uplink {
-    name: "{name}-{router}",
-    sessions: [Session { router, neighbor: name }],
-  })
-
-  Site { name, uplinks }
-}
-
-with Routers = FakeRouters.new(network()), Planner = drain.new_planner(network())
+with Routers = FakeRouters.new(three_routers()), Planner = drain.new_planner(three_routers())
 
 fn no_site_is_stranded() -> Bool { Routers.stranded_sites().is_empty() }
 
 fn nothing_is_tagged() -> Bool {
-  sessions = network().sites.flat_map(site => site.uplinks).flat_map(uplink => uplink.sessions)
+  sessions =
+    three_routers().sites.flat_map(site => site.uplinks).flat_map(uplink => uplink.sessions)
   sessions.all(session => not Routers.is_tagged(session.router, session.neighbor))
 }
 
-fn plan_on(router: Str, sessions: [Text], from: Duration) -> Plan {
-  start = Clock.now() + from
-  Plan { router, sessions, start, deadline: start + 3m, threshold: 1, poll_every: 70s }
+// It makes few calls, so that a simulation can try a fault in each.
+fn short_plan(router: Str, sessions: [Text], from: Duration) -> Plan {
+  usual = plan_on(router, from)
+  Plan { ..usual, sessions, deadline: usual.start + 3m, threshold: 1, poll_every: 70s }
 }
 
 fn try_to_plan(wanted: Plan) -> drain.WindowId? {
@@ -49,7 +37,7 @@ fn try_to_plan(wanted: Plan) -> drain.WindowId? {
 
 test "of two engineers who plan at once for a site's two uplinks, exactly one gets a window" {
   ids = simulate(only: [], () => runs.scope(() => {
-    tasks.map(["a", "b"], router => try_to_plan(plan_on(router, ["oslo"], 1m)))
+    tasks.map(["a", "b"], router => try_to_plan(short_plan(router, ["oslo"], 1m)))
   }))
 
   expect ids.count(id => id is not none) == 1
@@ -60,12 +48,12 @@ test "whatever fails, windows that follow each other strand no site and repeat n
   // This traffic lasts until the deadline, so the first close races with the second start.
   Routers.set("a", "oslo", FakeSession { residual_load: 1 })
   ids = sim.always(no_site_is_stranded, () => simulate(() => runs.scope(() => {
-    first = plan_on("a", ["oslo", "bergen"], 1m)
-    second = plan_on("b", ["oslo"], 4m + 1ms)
+    first = short_plan("a", ["oslo", "bergen"], 1m)
+    second = short_plan("b", ["oslo"], 4m + 1ms)
     [first, second].filter_map(try_to_plan)
   })))
 
-  for host in network().routers.map(router => router.host) {
+  for host in three_routers().routers.map(router => router.host) {
     expect Routers.tag.calls.count(call => call.args.router == host) <= 1
     expect Routers.close.calls.count(call => call.args.router == host) <= 1
   }
@@ -93,7 +81,7 @@ test "whatever fails, windows that follow each other strand no site and repeat n
 test "whatever fails, a cancel that succeeds leaves nothing tagged" {
   delay = each(1m + 3ms, 2m)
   is_confirmed = simulate(() => runs.scope(() => {
-    id = try_to_plan(plan_on("a", ["oslo"], 1m)) else return true
+    id = try_to_plan(short_plan("a", ["oslo"], 1m)) else return true
     _ = tasks.sleep(delay)
     _ = drain.cancel(id) catch _ { return false }
     true
@@ -114,7 +102,7 @@ test "whatever fails, no cancels or waits free a window's sessions while a comma
   // These fall in the tag, in the wait, and after the window's end.
   delay = each(1m + 3ms, 2m, 10m)
   is_free = simulate(() => runs.scope(() => {
-    id = try_to_plan(plan_on("a", ["oslo"], 1m)) else return true
+    id = try_to_plan(short_plan("a", ["oslo"], 1m)) else return true
     _ = tasks.sleep(delay)
     var has_succeeded = false
     for is_cancel in [true, true, false, true] {
@@ -131,7 +119,7 @@ test "whatever fails, no cancels or waits free a window's sessions while a comma
 test "whatever fails, StillTagged says truly whether a cancel will be enough" {
   delay = each(1m + 3ms, 2m, 10m)
   planned = simulate(() => runs.scope(() => {
-    id = try try_to_plan(plan_on("a", ["oslo"], 1m))
+    id = try try_to_plan(short_plan("a", ["oslo"], 1m))
     _ = tasks.sleep(delay)
     _ = drain.cancel(id) catch _ {}
     some(id)
@@ -187,7 +175,7 @@ test "no run of plans, delays, cancels, repairs and restores strands a site or l
     for action in actions {
       match action {
         :plan(router, site, minutes) => if try_to_plan(
-          plan_on(router.name, [site.name], 1m * Int(minutes))
+          short_plan(router.name, [site.name], 1m * Int(minutes))
         ) is some(id) {
           ids.push(id)
         }
@@ -208,7 +196,7 @@ test "no run of plans, delays, cancels, repairs and restores strands a site or l
 }
 
 test "the delays of engineers who postpone a window at once all add up" {
-  wanted = plan_on("a", ["oslo"], 1m)
+  wanted = short_plan("a", ["oslo"], 1m)
   id = simulate(only: [], () => runs.scope(() => {
     planned = drain.plan(wanted)
     _ = tasks.map([1m, 2m, 4m], delay => drain.postpone(planned, delay))
@@ -221,13 +209,13 @@ test "the delays of engineers who postpone a window at once all add up" {
 
 test "of a postponement and a plan that race for a site's two uplinks, exactly one is accepted" {
   (is_postponed, is_planned) = simulate(only: [], () => runs.scope(() => {
-    id = drain.plan(plan_on("a", ["oslo"], 1m))
+    id = drain.plan(short_plan("a", ["oslo"], 1m))
     tasks.all(
       () => {
         _ = tasks.sleep(1ms * each(0..4))
         drain.postpone(id, 10m) succeeds
       },
-      () => try_to_plan(plan_on("b", ["oslo"], 11m)) is not none,
+      () => try_to_plan(short_plan("b", ["oslo"], 11m)) is not none,
     )
   }))
 
@@ -235,7 +223,7 @@ test "of a postponement and a plan that race for a site's two uplinks, exactly o
 }
 
 test "whatever fails, a window that's postponed as it starts does nothing before its new start" {
-  wanted = plan_on("a", ["oslo"], 1m)
+  wanted = short_plan("a", ["oslo"], 1m)
   sim.always(no_site_is_stranded, () => simulate(() => runs.scope(() => {
     id = try_to_plan(wanted) else return
     _ = tasks.sleep(wanted.start + each(-1ms, 0ms, 1ms, 3ms, 10s) - Clock.now())
@@ -251,7 +239,7 @@ test "whatever fails, a window that's postponed as it starts does nothing before
 }
 
 // Closes a's session with Oslo, with no faults.
-fn closed_window() -> drain.WindowId { runs.scope(() => drain.plan(plan_on("a", ["oslo"], 0s))) }
+fn closed_window() -> drain.WindowId { runs.scope(() => drain.plan(short_plan("a", ["oslo"], 0s))) }
 
 test "of engineers who restore a window at once, exactly one is accepted" {
   id = closed_window()
@@ -297,7 +285,8 @@ test "whatever fails, a restore and the next window strand no site" {
   // These fall as the restore begins, as it untags, and after that.
   start = each(3m + 5ms, 4m + 10s + 5ms, 6m)
   ids = sim.always(no_site_is_stranded, () => simulate(() => runs.scope(() => {
-    planned = [plan_on("a", ["oslo"], 0s), plan_on("b", ["oslo"], start)].filter_map(try_to_plan)
+    planned =
+      [short_plan("a", ["oslo"], 0s), short_plan("b", ["oslo"], start)].filter_map(try_to_plan)
     for id in planned {
       _ = drain.wait(id) catch _ {}
       drain.restore(id, stable_for: 0s, give_up_after: 3m) catch _ {}
@@ -345,7 +334,7 @@ test "a panic as a cancel untags is reported, and doesn't end the caller" {
   simulate(
     replay: "task_panic(Planner.poll, 1), task_panic(Routers.untag, 1)",
     () => runs.scope(() => {
-      id = drain.plan(plan_on("a", ["oslo"], 1m))
+      id = drain.plan(short_plan("a", ["oslo"], 1m))
       _ = tasks.sleep(2m)
       expect drain.cancel(id) fails drain.StillTagged { outcome: :interrupted, .. }
       expect drain.settle(id) == :interrupted
@@ -360,8 +349,8 @@ test "a window can still be canceled if it panics, and its cleanup is then lost"
   ids = simulate(
     replay: "task_panic(Planner.poll, 4), task_panic(Planner.finish, 1), cancel(Routers.neighbors, 10, other)",
     () => runs.scope(() => {
-      first = plan_on("a", ["oslo", "bergen"], 1m)
-      second = plan_on("b", ["oslo"], 4m + 1ms)
+      first = short_plan("a", ["oslo", "bergen"], 1m)
+      second = short_plan("b", ["oslo"], 4m + 1ms)
       [first, second].filter_map(try_to_plan)
     }),
   )

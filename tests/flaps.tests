@@ -2,7 +2,7 @@
 import drain { FakeRouters, FakeSession, Neighbor, Plan, Planner, Routers, StillTagged }
 import runs
 import sim
-import ./europe { close, network, plan_on }
+import ./helpers { close, network, plan_on }
 
 with Routers = FakeRouters.new(network()), Planner = drain.new_planner(network())
 

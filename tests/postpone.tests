@@ -4,7 +4,7 @@ import drain { FakeRouters, FakeSession, Network, Plan, Planner, Routers, Window
 import runs
 import sim
 import tasks
-import ./europe { network, plan_on, site_on, sleep }
+import ./helpers { commands, network, plan_on, site_on, sleep }
 import ./providers { StaleListings }
 
 type Day { midnight: Moment }
@@ -35,33 +35,18 @@ fn times(id: WindowId) -> (Duration, Duration) {
 }
 
 fn call_count() -> Int {
-  Routers.neighbors.calls.size
-    + Routers.counters.calls.size
-    + Routers.tag.calls.size
-    + Routers.untag.calls.size
-    + Routers.close.calls.size
-    + Routers.open.calls.size
+  Routers.neighbors.calls.size + Routers.counters.calls.size + commands().size
 }
 
-// Returns the commands that b has been sent, in order.
-fn sent_to_b() -> List<Text> {
-  b = "b.example.net"
-  sent = Routers.tag.calls.map(call => (call.start_index, call.args.router, "tag"))
-    + Routers.close.calls.map(call => (call.start_index, call.args.router, "close"))
-    + Routers.open.calls.map(call => (call.start_index, call.args.router, "open"))
-    + Routers.untag.calls.map(call => (call.start_index, call.args.router, "untag"))
-  sent.filter(call => call.1 == b).sorted_by(call => call.0).map(call => copy call.2)
-}
-
-// Returns those that it's sent at `time`.
+// Returns the commands that b is sent at `time`.
 fn sent_to_b_at(time: Duration) -> List<Text> {
   sleep_until(time - 1ms)
-  count = sent_to_b().size
+  count = commands(to: "b").size
   sleep(2ms)
-  copy sent_to_b()[count..]
+  copy commands(to: "b")[count..]
 }
 
-fn refusal(id: WindowId, delay: Duration) -> Text? {
+fn why_not_postponed(id: WindowId, delay: Duration) -> Text? {
   before = (drain.status(id), call_count())
   drain.postpone(id, delay) catch why {
     expect (drain.status(id), call_count()) == before
@@ -99,7 +84,7 @@ test "a postponed window drains at its new times, and whoever is waiting goes on
     expect outcome == "closed once traffic had drained"
   })
 
-  expect sent_to_b() == ["tag", "close", "untag"]
+  expect commands(to: "b") == ["tag", "close", "untag"]
 }
 
 test "a postponed window is called off at its new start if the spare still isn't back" {
@@ -112,7 +97,7 @@ test "a postponed window is called off at its new start if the spare still isn't
     expect Clock.now() == Today.at(4h)
   })
 
-  expect sent_to_b().is_empty()
+  expect commands(to: "b").is_empty()
 }
 
 test "a window can be postponed twice while its spare is being restored" {
@@ -142,27 +127,28 @@ test "a delay can be up to 365 days, and a cancel doesn't wait for it" {
   night((_, b) => {
     sleep_until(30m)
     for delay in [0s, -1s] {
-      expect refusal(b, delay) == "the delay has to be more than zero"
+      expect why_not_postponed(b, delay) == "the delay has to be more than zero"
     }
 
-    expect refusal(b, 24h * 366) == "the delay can't be more than 365 days"
+    expect why_not_postponed(b, 24h * 366) == "the delay can't be more than 365 days"
     expect times(b) == (3h, 3h + 30m)
 
     drain.postpone(b, 24h * 365)
     expect "{drain.cancel(b)}" == "canceled" and Clock.now() == Today.at(30m)
-    expect refusal(b, 1h) == "the window has ended"
+    expect why_not_postponed(b, 1h) == "the window has ended"
   })
 
-  expect sent_to_b().is_empty()
+  expect commands(to: "b").is_empty()
 }
 
 test "a window that has closed, is being restored or has been restored can't be postponed" {
   night((a, _) => {
     sleep_until(2h)
-    expect drain.status(a).stage is :ended(:closed(_)) and refusal(a, 1h) == "the window has ended"
+    expect drain.status(a).stage is :ended(:closed(_))
+      and why_not_postponed(a, 1h) == "the window has ended"
     drain.restore(a)
-    expect refusal(a, 1h) == "the window is being restored"
-    expect "{drain.wait(a)}" == "restored" and refusal(a, 1h) == "the window has ended"
+    expect why_not_postponed(a, 1h) == "the window is being restored"
+    expect "{drain.wait(a)}" == "restored" and why_not_postponed(a, 1h) == "the window has ended"
     expect times(a) == (1h, 1h + 30m)
   })
 }
@@ -180,7 +166,7 @@ test "a postponed window's restore still goes by the plan's `poll_every`" {
 test "a window that has tagged can't be postponed, and drains at the times that it had" {
   night((a, _) => {
     sleep_until(1h + 1m)
-    expect refusal(a, each(1s, 1h)) == "the window has already begun to tag its routes"
+    expect why_not_postponed(a, each(1s, 1h)) == "the window has already begun to tag its routes"
     expect "{drain.wait(a)}" == "closed once traffic had drained"
     expect Clock.now() == Today.at(1h + 4m) and Routers.tag.calls.size == 1
   })
@@ -188,7 +174,7 @@ test "a window that has tagged can't be postponed, and drains at the times that 
 
 test "a window can only be postponed onto the next one's times once that has made room" {
   night((a, b) => {
-    expect refusal(a, 2h)
+    expect why_not_postponed(a, 2h)
       == "oslo would lose its last working uplink, oslo-a (other windows have reserved oslo-b)"
     drain.postpone(b, 2h)
     drain.postpone(a, 2h)
@@ -202,7 +188,7 @@ test "a postponement that's refused names every site that it would strand" {
     runs.scope(() => {
       a = drain.plan(Plan { ..plan_on("a", from: 1h), sessions: ["oslo", "bergen"] })
       _ = drain.plan(Plan { ..plan_on("b", from: 3h), sessions: ["oslo", "bergen"] })
-      expect refusal(a, 2h)
+      expect why_not_postponed(a, 2h)
         == "oslo would lose its last working uplink, oslo-a (other windows have reserved oslo-b); bergen would lose its last working uplink, bergen-a (other windows have reserved bergen-b)"
     })
   }
@@ -211,7 +197,7 @@ test "a postponement that's refused names every site that it would strand" {
 test "an outage at this site or another doesn't keep a window from being postponed" {
   night((_, b) => {
     Routers.unreachable.extend(["a", "b", "c", "d"])
-    expect refusal(b, 1h) is none
+    expect why_not_postponed(b, 1h) is none
   })
 }
 

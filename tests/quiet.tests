@@ -1,42 +1,41 @@
 // How long a link has to be quiet before its sessions are closed.
 import drain { FakeRouters, Plan, Planner, Routers }
-import runs
 import sim
 import tasks
-import ./europe { network, plan_on, sleep }
+import ./helpers { network, plan_on, run, sleep }
 import ./providers { LazyCounters, counted }
 
 with Routers = FakeRouters.new(network()), Planner = drain.new_planner(network())
 
 // Runs a window that starts now, and returns its outcome and how long after the tag it closed.
-fn run(take wanted: Plan) -> (Text, Duration) {
+fn timed_run(take wanted: Plan) -> (Text, Duration) {
   sim.set_max_delay(0ms)
   start = Clock.now()
-  outcome = runs.scope(() => drain.wait(drain.plan(wanted)))
+  outcome = run(wanted)
   ("{outcome}", Clock.now() - start)
 }
 
 const drained = "closed once traffic had drained"
 
 test "a link that goes quiet two minutes after the tag is closed once `quiet_for` has been measured" {
-  expect run(plan_on("a")) == (drained, 4m)
+  expect timed_run(plan_on("a")) == (drained, 4m)
 }
 
 test "with a `quiet_for` of zero, one quiet poll is enough" {
-  expect run(Plan { ..plan_on("a"), quiet_for: 0s }) == (drained, 2m + 30s)
+  expect timed_run(Plan { ..plan_on("a"), quiet_for: 0s }) == (drained, 2m + 30s)
 }
 
 test "one poll is enough if it measured all of `quiet_for`" {
-  expect run(Plan { ..plan_on("a"), poll_every: 5m }) == (drained, 10m)
+  expect timed_run(Plan { ..plan_on("a"), poll_every: 5m }) == (drained, 10m)
 }
 
 test "a negative `quiet_for` is refused" {
-  expect run(Plan { ..plan_on("a"), quiet_for: -1s }) fails :negative_quiet_time
+  expect timed_run(Plan { ..plan_on("a"), quiet_for: -1s }) fails :negative_quiet_time
 }
 
 test "a poll that fails starts the count again" {
   (ending, _) = tasks.all(
-    () => run(plan_on("a")),
+    () => timed_run(plan_on("a")),
     () => {
       sleep(3m - 1s)
       Routers.counters.answer_next(:failed("busy"))
@@ -48,7 +47,7 @@ test "a poll that fails starts the count again" {
 
 test "the deadline ends the wait, however much of the count is left" {
   wanted = Plan { ..plan_on("a"), deadline: Clock.now() + 200s, quiet_for: each(2m, forever) }
-  expect run(wanted) == ("closed at the deadline", 200s)
+  expect timed_run(wanted) == ("closed at the deadline", 200s)
 }
 
 test "a window that starts a second before its deadline closes then, with no load measured" {
@@ -61,7 +60,7 @@ test "a window that starts a second before its deadline closes then, with no loa
 
 test "a full link whose counter only moves once a minute is closed at the deadline" {
   with Routers = LazyCounters { refresh_every: 1m, since: Clock.monotonic() } {
-    expect run(plan_on("a")) == ("closed at the deadline", 30m)
+    expect timed_run(plan_on("a")) == ("closed at the deadline", 30m)
   }
 }
 
@@ -107,7 +106,7 @@ test "a window closes at the first poll that ends `quiet_for` of quiet ones, or 
 
   length = poll_every * polls.size
   wanted = Plan { ..plan_on("a"), deadline: Clock.now() + length, poll_every, quiet_for }
-  expect run(wanted) == match closing {
+  expect timed_run(wanted) == match closing {
     some(last) => (drained, poll_every * last)
     none => ("closed at the deadline", length)
   }

@@ -1,6 +1,6 @@
 // Which reason is given when a call could be refused for several.
 import drain { FakeRouters, Plan, Planner, Routers }
-import ./europe { network, plan_on, refusal_of }
+import ./helpers { network, plan_on, refusal_of }
 
 with Routers = FakeRouters.new(network()), Planner = drain.new_planner(network())
 

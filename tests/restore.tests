@@ -4,7 +4,7 @@ import drain { FakeRouters, FakeSession, Plan, Planner, Routers, StillTagged, Wi
 import runs
 import sim
 import tasks
-import ./europe { close, network, plan_on, sleep }
+import ./helpers { close, commands, network, plan_on, sleep }
 import ./providers { Slow }
 
 with Routers = FakeRouters.new(network()), Planner = drain.new_planner(network())
@@ -15,12 +15,14 @@ fn after_close<E>(story: fn(WindowId) fails E) {
   runs.scope(() => story(close(plan_on("a"))))
 }
 
-// How many tags, opens and untags have been sent.
-fn commands() -> (Int, Int, Int) {
-  (Routers.tag.calls.size, Routers.open.calls.size, Routers.untag.calls.size)
-}
+// What a window sends if its drain goes well.
+const drained: List<Text> = ["tag", "close", "untag"]
 
-fn refusal(id: WindowId, stable_for: Duration = 2m, give_up_after: Duration = 15m) -> Text? {
+fn why_not_restored(
+  id: WindowId,
+  stable_for: Duration = 2m,
+  give_up_after: Duration = 15m,
+) -> Text? {
   before = (drain.status(id), commands())
   drain.restore(id, stable_for, give_up_after) catch why {
     expect (drain.status(id), commands()) == before
@@ -32,24 +34,24 @@ fn refusal(id: WindowId, stable_for: Duration = 2m, give_up_after: Duration = 15
 
 // Restores the window. Expects a tag and an open at once, and an untag after `time`.
 fn expect_restore(id: WindowId, stable_for: Duration = 2m, time: Duration = 2m + 30s) {
-  (tags, opens, untags) = commands()
+  sent = commands()
   began = Clock.now()
   drain.restore(id, stable_for)
   sleep(1ms)
-  expect commands() == (tags + 1, opens + 1, untags) and Routers.is_tagged("a", "oslo")
+  expect commands() == sent + ["tag", "open"] and Routers.is_tagged("a", "oslo")
   expect drain.status(id).stage == :restoring(:watching)
 
   sleep(time - 2ms)
-  expect commands() == (tags + 1, opens + 1, untags)
+  expect commands() == sent + ["tag", "open"]
   expect "{drain.wait(id)}" == "restored" and Clock.now() == began + time
-  expect commands() == (tags + 1, opens + 1, untags + 1)
+  expect commands() == sent + ["tag", "open", "untag"]
   expect Routers.is_up("a", "oslo") and not Routers.is_tagged("a", "oslo")
 }
 
 test "a restore tags, opens, and untags once the session has stayed up for two minutes" {
   after_close(id => {
     expect_restore(id)
-    expect refusal(id) == "the window has been restored"
+    expect why_not_restored(id) == "the window has been restored"
     expect "{drain.cancel(id)}" == "restored" and "{drain.settle(id)}" == "restored"
   })
 
@@ -62,11 +64,11 @@ test "with a `stable_for` of zero, the first listing that shows the session up i
 
 test "a restore's times have to make sense" {
   after_close(id => {
-    expect refusal(id, stable_for: -1s)
+    expect why_not_restored(id, stable_for: -1s)
       == "the time that sessions have to stay up can't be negative"
-    expect refusal(id, give_up_after: each(2m, 1m, -1s))
+    expect why_not_restored(id, give_up_after: each(2m, 1m, -1s))
       == "the time to give up after has to be longer than the time to stay up"
-    expect refusal(id, give_up_after: forever) is none and drain.wait(id) == :restored([])
+    expect why_not_restored(id, give_up_after: forever) is none and drain.wait(id) == :restored([])
   })
 }
 
@@ -110,7 +112,7 @@ test "a cancel stops a restore and untags, and leaves the session up" {
   after_close(id => {
     drain.restore(id)
     sleep(1m)
-    expect refusal(id) == "the window is being restored"
+    expect why_not_restored(id) == "the window is being restored"
     expect drain.settle(id) fails :not_ended
     expect "{drain.cancel(id)}" == "restore canceled" and "{drain.wait(id)}" == "restore canceled"
     expect Routers.is_up("a", "oslo") and not Routers.is_tagged("a", "oslo")
@@ -129,10 +131,10 @@ test "a session that doesn't come up stays tagged and reserved, until another re
     Routers.set("a", "oslo", FakeSession {})
     expect Routers.is_tagged("a", "oslo") and drain.plan(plan_on("b")) fails :strands(_)
 
-    (tags, opens, untags) = commands()
+    sent = commands()
     drain.restore(id)
     expect "{drain.wait(id)}" == "restored" and Clock.now() == began + 17m
-    expect commands() == (tags, opens, untags + 1) and drain.plan(plan_on("b")) succeeds
+    expect commands() == sent + ["untag"] and drain.plan(plan_on("b")) succeeds
   })
 }
 
@@ -154,7 +156,7 @@ test "a restore leaves alone what was down at the start, and what's up again" {
 test "a session isn't reopened while a later window has it out for work" {
   after_close(first => {
     second = close(plan_on("a"))
-    expect refusal(first) == "a later window still has the session with oslo out for work"
+    expect why_not_restored(first) == "a later window still has the session with oslo out for work"
 
     before = commands()
     drain.restore(second)
@@ -170,7 +172,8 @@ test "an open that gets no answer keeps the tags on until it's settled" {
     expect drain.wait(id) fails StillTagged { has_unanswered_command: true, .. }
     expect drain.cancel(id) fails StillTagged { has_unanswered_command: true, .. }
     expect Routers.is_tagged("a", "oslo")
-    expect refusal(id) == "a command is unanswered, so check the router and settle the window"
+    expect why_not_restored(id)
+      == "a command is unanswered, so check the router and settle the window"
 
     expect "{drain.settle(id)}" == "restore failed: the router didn't answer"
     expect not Routers.is_tagged("a", "oslo")
@@ -181,7 +184,7 @@ test "an open that gets no answer keeps the tags on until it's settled" {
 test "a restore needs its own router, and no other" {
   after_close(id => {
     Routers.unreachable.add("a")
-    expect refusal(id) == "a didn't list its sessions"
+    expect why_not_restored(id) == "a didn't list its sessions"
     expect "{drain.wait(id)}" == "closed once traffic had drained"
 
     Routers.unreachable.clear()
@@ -196,8 +199,8 @@ test "a window can't be restored before it has ended, or if it never sent a clos
   runs.scope(() => {
     id = drain.plan(plan_on("a"))
     sleep(1m + 1s)
-    expect drain.status(id).stage == :waiting and refusal(id) == "the window hasn't ended"
-    expect drain.cancel(id) == :canceled and refusal(id) == "the window never sent a close"
+    expect drain.status(id).stage == :waiting and why_not_restored(id) == "the window hasn't ended"
+    expect drain.cancel(id) == :canceled and why_not_restored(id) == "the window never sent a close"
   })
 }
 
@@ -218,7 +221,7 @@ test "a tag or an open that fails leaves the tags on, until a cancel or another 
 
     drain.restore(id)
     expect report(id) == "restore failed: locked (still tagged)"
-    expect commands() == (2, if is_tag { 0 } else { 1 }, 1)
+    expect commands() == drained + if is_tag { ["tag"] } else { ["tag", "open"] }
     if each(true, false) {
       expect "{drain.cancel(id)}" == "restore failed: locked" and not Routers.is_tagged("a", "oslo")
     }
@@ -232,9 +235,9 @@ test "a restore whose tag gets no answer opens nothing, and only untags when it'
     Routers.tag.answer_next(each(:timed_out, :canceled, :malformed, :cut_short(:done)))
     drain.restore(id)
     expect report(id) == "restore failed: the router didn't answer (unanswered)"
-    expect commands() == (2, 0, 1)
+    expect commands() == drained + ["tag"]
     expect drain.cancel(id) fails StillTagged { has_unanswered_command: true, .. }
-    expect commands() == (2, 0, 2) and drain.settle(id) succeeds
+    expect commands() == drained + ["tag", "untag"] and drain.settle(id) succeeds
   })
 }
 
@@ -242,7 +245,8 @@ test "a restore whose untag fails has succeeded, but keeps its session until a c
   after_close(id => {
     Routers.untag.answer_next(:failed("locked"))
     drain.restore(id)
-    expect report(id) == "restored (still tagged)" and refusal(id) == "the window has been restored"
+    expect report(id) == "restored (still tagged)"
+      and why_not_restored(id) == "the window has been restored"
     expect drain.plan(plan_on("b")) fails :strands(_)
     expect "{drain.cancel(id)}" == "restored" and not Routers.is_tagged("a", "oslo")
   })
@@ -260,7 +264,7 @@ test "after a close that failed, a restore watches what's still tagged and untag
     expect report(id) == "restored, but left lima down" and Clock.now() == began + 2m
   })
 
-  expect commands() == (1, 0, 1)
+  expect commands() == ["tag", "close", "untag"]
   expect not Routers.is_tagged("a", "oslo") and not Routers.is_tagged("a", "lima")
 }
 
@@ -274,7 +278,7 @@ test "a restore with nothing to watch still removes the drain's tags" {
     expect report(id) == "restored, but left oslo down"
   })
 
-  expect commands() == (1, 0, 2) and not Routers.is_tagged("a", "oslo")
+  expect commands() == drained + ["untag"] and not Routers.is_tagged("a", "oslo")
 }
 
 test "a session that a restore doesn't watch is a spare, and another window's tag stays on it" {
@@ -360,10 +364,10 @@ test "a restore whose caller runs out of time during the listing changes nothing
   id = drain.scope(() => close(plan_on("a")))
   with Routers = Slow { listing: 20s } {
     drain.scope(() => {
-      expect tasks.limit_waits(10s, () => refusal(id))
+      expect tasks.limit_waits(10s, () => why_not_restored(id))
         == "the check of the sessions was interrupted"
       expect report(id) == "closed once traffic had drained"
-      expect refusal(id) is none and report(id) == "restored"
+      expect why_not_restored(id) is none and report(id) == "restored"
     })
   }
 }
@@ -379,7 +383,8 @@ test "a cancel waits for a restore's tag, open or listing, and then untags" {
     })
   }
 
-  expect commands() == (2, if step is :tagging { 0 } else { 1 }, 2)
+  expect commands()
+    == drained + if step is :tagging { ["tag", "untag"] } else { ["tag", "open", "untag"] }
   expect not Routers.is_tagged("a", "oslo")
 }
 
@@ -424,7 +429,7 @@ test "a session is only reopened by a window that took it down, once no later on
         :restore(choice) => if not works.is_empty() {
           at = Int(choice) % works.size
           is_allowed = not works[at].is_over and works[at + 1..].all(work => work.is_over)
-          expect (refusal(works[at].id) is none) == is_allowed
+          expect (why_not_restored(works[at].id) is none) == is_allowed
           if not is_allowed { continue }
 
           works[at].is_over = true

@@ -1,27 +1,22 @@
 // What a window knows of its sites' other uplinks when it tags or closes.
-import drain {
-  FakeRouters, FakeSession, Network, Plan, Planner, Router, Routers, Session, Site, Uplink,
-}
+import drain { FakeRouters, FakeSession, Network, Plan, Planner, Routers, Session, Site, Uplink }
 import net { Host }
-import runs
 import sim
 import tasks
-import ./europe { network, plan_on, sleep }
+import ./helpers { network, plan_on, router_named, run, sleep }
 import ./providers { Slow }
 
 with Routers = FakeRouters.new(network(others: 256)),
   Planner = drain.new_planner(network(others: 256))
 
 // Runs one window to its end. The routers that no site uses take 25 seconds to list their sessions.
-fn run(take wanted: Plan) -> Text {
-  with Routers = Slow { listing: 25s, only: "other" } {
-    runs.scope(() => "{drain.wait(drain.plan(wanted))}")
-  }
+fn run_among_others(take wanted: Plan) -> Text {
+  with Routers = Slow { listing: 25s, only: "other" } { "{run(wanted)}" }
 }
 
 test "a spare that fails while other routers are being asked calls off the start" {
   (outcome, _) = tasks.all(
-    () => run(plan_on("a", from: 5m)),
+    () => run_among_others(plan_on("a", from: 5m)),
     () => {
       sleep(5m + 10s)
       Routers.set("b", "oslo", FakeSession { is_up: false })
@@ -34,7 +29,7 @@ test "a spare that fails while other routers are being asked calls off the start
 
 test "no close follows a spare's failure ten seconds after the last poll" {
   (_, closes) = tasks.all(
-    () => run(Plan { ..plan_on("a"), poll_every: 5m }),
+    () => run_among_others(Plan { ..plan_on("a"), poll_every: 5m }),
     () => {
       while not Routers.is_tagged("a", "oslo") { sleep(1s) }
       sleep(10m + 10s)
@@ -51,14 +46,14 @@ test "the close doesn't wait for routers that the touched sites don't use" {
 
   // The check at the start takes 100 seconds.
   wanted = plan_on("a", from: 5m)
-  expect run(wanted) == "closed once traffic had drained"
+  expect run_among_others(wanted) == "closed once traffic had drained"
   expect Clock.now() == wanted.start + 100s + 4m
 }
 
 test "an outage at another site calls off a start, but not a close" {
   is_before_start = each(true, false)
   (outcome, _) = tasks.all(
-    () => run(plan_on("a", from: 5m)),
+    () => run_among_others(plan_on("a", from: 5m)),
     () => {
       sleep(if is_before_start { 4m } else { 5m + 100s + 1m })
       expect Routers.is_tagged("a", "oslo") == not is_before_start
@@ -134,7 +129,7 @@ test "a touched site's answers only wait for the touched sites' routers" (
   max_calls: MaxCalls,
 ) with Calls = Logbook {} {
   sim.set_max_delay(0ms)
-  routers = RouterName.all.map(each => Router { name: each.name, host: "{each.name}.example.net" })
+  routers = RouterName.all.map(each => router_named(each.name))
   delays = Map.of(RouterName.all, each => (copy each.name, 1s * Int(seconds[Int(each)])))
 
   // The plan sheds a session that's no uplink, and the chosen main uplinks on its own router.
@@ -152,9 +147,7 @@ test "a touched site's answers only wait for the touched sites' routers" (
   with Routers = FakeRouters.new(inventory), Planner = drain.new_planner(inventory, max_calls) {
     Routers.set(own.name, "peer", FakeSession {})
     with Routers = Logged { delays } {
-      outcome =
-        runs.scope(() => drain.wait(drain.plan(Plan { ..plan_on(own.name, from: 10m), sessions })))
-      expect outcome == :closed(:below_threshold)
+      expect run(Plan { ..plan_on(own.name, from: 10m), sessions }) == :closed(:below_threshold)
     }
   }
 

@@ -3,7 +3,7 @@ import drain { FakeRouters, FakeSession, Plan, Planner, Routers, WindowId }
 import runs
 import sim
 import tasks
-import ./europe { close, network, plan_on, sleep }
+import ./helpers { close, network, plan_on, sleep }
 import ./providers { StaleListings }
 
 with Routers = FakeRouters.new(network()), Planner = drain.new_planner(network())

@@ -3,7 +3,7 @@ import drain { FakeRouters, Plan, Planner, Routers, WindowId }
 import runs
 import sim
 import tasks
-import ./europe { close, network, plan_on, refusal_of, sleep }
+import ./helpers { close, commands, network, plan_on, refusal_of, sleep }
 import ./providers { Slow }
 
 with Routers = FakeRouters.new(network()), Planner = drain.new_planner(network())
@@ -16,16 +16,6 @@ fn stop_after<R: Owned, E>(time: Duration, tool: scope fn() -> R fails E) -> R f
 
 fn upgrade() { tasks.uncanceled(2h, () => sleep(1h)) }
 
-// How many tags, closes, opens and untags have been sent.
-fn commands() -> (Int, Int, Int, Int) {
-  (
-    Routers.tag.calls.size,
-    Routers.close.calls.size,
-    Routers.open.calls.size,
-    Routers.untag.calls.size,
-  )
-}
-
 test "a window that has yet to start sends nothing, and the shielded work finishes" {
   midnight = Clock.now()
   id = stop_after(10m, () => {
@@ -35,7 +25,7 @@ test "a window that has yet to start sends nothing, and the shielded work finish
   })
 
   expect Clock.now() == midnight + 1h
-  expect "{drain.wait(id)}" == "interrupted" and commands() == (0, 0, 0, 0)
+  expect "{drain.wait(id)}" == "interrupted" and commands().is_empty()
 }
 
 test "a window that has tagged untags at the stop, and doesn't close" {
@@ -47,13 +37,13 @@ test "a window that has tagged untags at the stop, and doesn't close" {
     }),
     () => {
       sleep(10m - 1ms)
-      expect commands() == (1, 0, 0, 0)
+      expect commands() == ["tag"]
       sleep(2ms)
-      expect commands() == (1, 0, 0, 1)
+      expect commands() == ["tag", "untag"]
     },
   )
 
-  expect "{drain.wait(id)}" == "interrupted" and commands() == (1, 0, 0, 1)
+  expect "{drain.wait(id)}" == "interrupted" and commands() == ["tag", "untag"]
 }
 
 type RouterName = a | b
@@ -104,8 +94,7 @@ test "whatever a tool does or shields, a stop untags at once, and only untags fo
     },
   )
 
-  (tags, closes, opens, _) = commands()
-  expect (tags, closes, opens) == (at_stop.0, at_stop.1, at_stop.2) and not is_tagged()
+  expect commands()[at_stop.size..].all(command => command == "untag") and not is_tagged()
 }
 
 test "a restore that's watching untags at the stop" {
@@ -127,7 +116,7 @@ test "a tool that returns or fails isn't taken to have been stopped" {
     }) catch :strands(_) {}
   })
 
-  expect commands() == (1, 1, 0, 1)
+  expect commands() == ["tag", "close", "untag"]
 }
 
 test "a stop leaves the windows of another scope running, though they have the same planner" {
@@ -207,7 +196,8 @@ test "however the tasks are ordered, shielded code can't begin a window or a res
     })
   })))
 
-  expect outcomes == (:interrupted, :interrupted) and commands() == (1, 1, 0, 2)
+  expect outcomes == (:interrupted, :interrupted)
+    and commands() == ["tag", "close", "untag", "untag"]
 }
 
 test "nor can a run of the tool's own, once the rest of its code has returned" {
@@ -217,7 +207,7 @@ test "nor can a run of the tool's own, once the rest of its code has returned" {
     sleep(10m)
   })))
 
-  expect commands() == (0, 0, 0, 0)
+  expect commands().is_empty()
 }
 
 test "a stop that cuts off a close isn't blamed on the router" {

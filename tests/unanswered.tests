@@ -2,7 +2,7 @@
 import drain { FakeRouters, Planner, Routers, StillTagged }
 import runs
 import tasks
-import ./europe { network, plan_on, sleep }
+import ./helpers { network, plan_on, sleep }
 import ./providers { Slow }
 
 with Routers = FakeRouters.new(network()), Planner = drain.new_planner(network())

@@ -4,7 +4,7 @@ import drain {
 }
 import net { Host }
 import runs
-import ./europe { close, network, plan_on, refusal_of, site_on }
+import ./helpers { close, commands, network, plan_on, refusal_of, site_on }
 
 // Oslo's uplink on a needs the session with `neighbor`.
 fn spelled(neighbor: Str) -> Network {
@@ -83,10 +83,6 @@ test "a window isn't called off because another session has since been deleted f
   with Routers = Unlisted { neighbor: "2001:DB8::1", since: Clock.now() + 30m } {
     _ = runs.scope(() => close(Plan { ..plan_on("a", from: 1h), sessions: ["2001:db8::1"] }))
   }
-}
-
-fn commands() -> Int {
-  Routers.tag.calls.size + Routers.open.calls.size + Routers.untag.calls.size
 }
 
 test "a restore is refused while its router lists none of the plan's sessions"

@@ -1,13 +1,16 @@
-// A network and a plan that several files of tests share.
-import drain { Network, Plan, Router, Session, Site, Uplink }
+// The network, the plan and the small steps that the files of tests share.
+import drain { Network, Plan, Router, Routers, Session, Site, Uplink }
+import runs
 import tasks
 
 // Oslo is on routers a and b, and Rome is on c and d. No site uses the `others`.
 pub fn network(others: Size = 0) -> Network {
-  names = ["a", "b", "c", "d"].map(name => copy name) + List.filled_by(others, i => "other{i}")
-  routers = names.map(name => Router { name, host: "{name}.example.net" })
+  routers =
+    ["a", "b", "c", "d"].map(router_named) + List.filled_by(others, i => router_named("other{i}"))
   Network.new(routers, [site_on("oslo", ["a", "b"]), site_on("rome", ["c", "d"])])
 }
+
+pub fn router_named(name: Str) -> Router { Router { name, host: "{name}.example.net" } }
 
 pub fn site_on(name: Str, routers: [Str]) -> Site {
   uplinks = routers.map(router => Uplink {
@@ -26,6 +29,9 @@ pub fn plan_on(router: Str, from: Duration = 0s) -> Plan {
 
 pub fn sleep(time: Duration) { expect tasks.sleep(time) is :woke }
 
+// Runs one window to its end, in a scope of its own.
+pub fn run(take wanted: Plan) -> drain.Outcome { runs.scope(() => drain.wait(drain.plan(wanted))) }
+
 // Runs a window until it has closed its sessions and untagged them.
 pub fn close(take wanted: Plan) -> drain.WindowId {
   id = drain.plan(wanted)
@@ -37,4 +43,16 @@ pub fn close(take wanted: Plan) -> drain.WindowId {
 pub fn refusal_of(take wanted: Plan) -> Text? {
   _ = drain.plan(wanted) catch why { return "{why}" }
   none
+}
+
+// Returns the commands that have been sent, in order, `to` one router or else to any.
+pub fn commands(to: Str? = none) -> List<Text> {
+  sent = Routers.tag.calls.map(call => (call.start_index, call.args.router, "tag"))
+    + Routers.close.calls.map(call => (call.start_index, call.args.router, "close"))
+    + Routers.open.calls.map(call => (call.start_index, call.args.router, "open"))
+    + Routers.untag.calls.map(call => (call.start_index, call.args.router, "untag"))
+  sent
+    .filter(call => to is none or call.1.cut('.').0 == to)
+    .sorted_by(call => call.0)
+    .map(call => copy call.2)
 }
