@@ -1,6 +1,6 @@
 // A window from its plan to its close. The files in tests/ each take one topic further.
 import sim
-import ./tests/helpers { run, sleep }
+import ./tests/helpers { in_either_scope, run, sleep }
 import ./tests/norway { both_sites_on, north, norway, south }
 import ./tests/providers { Slow }
 
@@ -8,7 +8,7 @@ with Routers = FakeRouters.new(norway()), Planner = new_planner(norway())
 
 test "a window tags at its start, waits for traffic to drain, and then closes" {
   sim.set_max_delay(0ms)  // Slow answers would raise the measured load.
-  runs.scope(() => {
+  in_either_scope(() => {
     (start, deadline) = (Clock.now() + 1h, Clock.now() + 2h)
     id = plan(both_sites_on("north"))
     sleep(1h - 1s)
@@ -64,7 +64,7 @@ test "traffic that won't drain is cut at the deadline, and no sooner" {
 
 test "a reading spans the whole of a slow call, since the router may have counted at any point" {
   reading = with Routers = Slow { reading: 20s } {
-    runs.scope(() => {
+    scope(() => {
       id = plan(both_sites_on("north"))
       _ = cancel(id)
       read_counters(id, ["oslo"])
@@ -88,7 +88,7 @@ test "windows that take one site's uplinks in turn don't block a plan for anothe
     Plan { ..both_sites_on("north", 1h, 4h), sessions: ["bergen"] },
   ]
   first = each(0..3)
-  runs.scope(() => {
+  scope(() => {
     for offset in 0..3 { expect plan(plans[(first + offset) % 3]) succeeds }
   })
 
@@ -96,7 +96,7 @@ test "windows that take one site's uplinks in turn don't block a plan for anothe
 }
 
 test "a site that's waiting for repairs and has its next window planned doesn't block others" {
-  runs.scope(() => {
+  scope(() => {
     _ = plan(Plan { ..both_sites_on("south", 3h, 4h), sessions: ["oslo"] })
     Routers.set("north", "oslo", FakeSession { is_up: false })
     expect plan(Plan { ..both_sites_on("north", 3h, 4h), sessions: ["bergen"] }) succeeds
@@ -106,7 +106,7 @@ test "a site that's waiting for repairs and has its next window planned doesn't 
 }
 
 test "a window is called off if the other router goes silent, before or during the wait" {
-  runs.scope(() => {
+  scope(() => {
     id = plan(both_sites_on("north"))
     sleep(each(30m, 61m))
     Routers.unreachable.add("south")
@@ -118,7 +118,7 @@ test "a window is called off if the other router goes silent, before or during t
 
 test "a close is only called off for a site that it touches, though others are on its routers" {
   site = each("oslo", "bergen")
-  runs.scope(() => {
+  scope(() => {
     id = plan(Plan { ..both_sites_on("north"), sessions: ["oslo"] })
     sleep(61m)
     for router in ["north", "south"] { Routers.set(router, site, FakeSession { is_up: false }) }
@@ -164,7 +164,7 @@ test "a deadline that passes during a check of the uplinks refuses the plan, or 
 }
 
 test "a window outlives a later plan's refusal, even if that leaves the scope" {
-  expect runs.scope(() => {
+  expect in_either_scope(() => {
     _ = plan(both_sites_on("north"))
     _ = plan(both_sites_on("south"))
   }) fails :strands(_)

@@ -1,6 +1,5 @@
 // Canceling a window, at any stage and whatever its router answers.
 import drain { FakeRouters, FakeSession, Plan, Planner, Routers, StillTagged }
-import runs
 import tasks
 import ./helpers { run, sleep }
 import ./norway { both_sites_on, norway }
@@ -9,12 +8,12 @@ import ./providers { Slow }
 with Routers = FakeRouters.new(norway()), Planner = drain.new_planner(norway())
 
 test "a window that's canceled before its start never touches the router" {
-  runs.scope(() => expect drain.cancel(drain.plan(both_sites_on("north"))) == :canceled)
+  drain.scope(() => expect drain.cancel(drain.plan(both_sites_on("north"))) == :canceled)
   expect Routers.tag never called and Routers.untag never called
 }
 
 test "canceling during the wait untags at once, and frees the uplinks for another window" {
-  runs.scope(() => {
+  drain.scope(() => {
     id = drain.plan(both_sites_on("north"))
     sleep(61m + 1s)
     asked_at = Clock.now()
@@ -28,7 +27,7 @@ test "canceling during the wait untags at once, and frees the uplinks for anothe
 
 test "a cancel at any instant leaves nothing tagged, and says truly whether it was in time" {
   Routers.set("north", "oslo", FakeSession { load: 0 })
-  outcome = runs.scope(() => {
+  outcome = drain.scope(() => {
     id = drain.plan(Plan {
       ..both_sites_on("north", from: 5ms),
       sessions: ["oslo"],
@@ -46,7 +45,7 @@ test "a cancel at any instant leaves nothing tagged, and says truly whether it w
 }
 
 test "canceling an old window leaves a newer one's tags alone" {
-  runs.scope(() => {
+  drain.scope(() => {
     first = drain.plan(both_sites_on("north", from: 0s))
     sleep(1m)
     expect drain.cancel(first) == :canceled
@@ -58,7 +57,7 @@ test "canceling an old window leaves a newer one's tags alone" {
 }
 
 test "a cancel that can't reach the router says so, and can be tried again" {
-  runs.scope(() => {
+  drain.scope(() => {
     id = drain.plan(both_sites_on("north"))
     sleep(61m)
     Routers.unreachable.add("north")
@@ -78,7 +77,7 @@ test "only a plain `:done` confirms an untag, and the sessions stay reserved unt
     each(:failed("locked"), :timed_out, :canceled, :malformed, :cut_short(:done))
 
   Routers.untag.answer_next(answer)
-  runs.scope(() => {
+  drain.scope(() => {
     id = drain.plan(both_sites_on("north"))
     sleep(61m)
     expect drain.cancel(id) fails StillTagged { outcome: :canceled, .. }
@@ -90,7 +89,7 @@ test "only a plain `:done` confirms an untag, and the sessions stay reserved unt
 }
 
 test "canceling one of a router's two windows leaves the other's tag on" {
-  runs.scope(() => {
+  drain.scope(() => {
     oslo = drain.plan(Plan { ..both_sites_on("north"), sessions: ["oslo"] })
     bergen = drain.plan(Plan { ..both_sites_on("north"), sessions: ["bergen"] })
     sleep(61m)
@@ -105,7 +104,7 @@ test "canceling one of a router's two windows leaves the other's tag on" {
 test "cancels wait for a command that's under way, so that the untag can't overtake it" {
   stage = each(drain.Stage.tagging, :closing(:below_threshold))
   outcomes = with Routers = Slow { tagging: 20s, closing: 20s } {
-    runs.scope(() => {
+    drain.scope(() => {
       id = drain.plan(both_sites_on("north", from: 0s))
       while drain.status(id).stage != stage { sleep(1s) }
       tasks.map_index(2, _ => drain.cancel(id))
@@ -120,7 +119,7 @@ test "cancels wait for a command that's under way, so that the untag can't overt
 
 test "a cancel untags after a close that failed" {
   Routers.close.answer_next(:failed("commit rejected"))
-  runs.scope(() => {
+  drain.scope(() => {
     id = drain.plan(both_sites_on("north"))
     expect drain.wait(id) fails StillTagged { .. }
     expect "{drain.cancel(id)}" == "closing failed: commit rejected"
@@ -131,7 +130,7 @@ test "a cancel untags after a close that failed" {
 
 test "a cancel keeps the spare uplink from others while a close may still arrive" {
   Routers.close.answer_next(:timed_out)
-  runs.scope(() => {
+  drain.scope(() => {
     id = drain.plan(both_sites_on("north"))
     sleep(65m)
     expect drain.cancel(id) fails StillTagged { outcome: :close_failed(_), .. }
@@ -145,7 +144,7 @@ test "a cancel keeps the spare uplink from others while a close may still arrive
 
 test "a cancel untags, but doesn't promise that a tag with no answer won't arrive" {
   Routers.tag.answer_next(:timed_out)
-  runs.scope(() => {
+  drain.scope(() => {
     id = drain.plan(both_sites_on("north"))
     sleep(65m)
     expect drain.cancel(id) fails StillTagged { outcome: :tag_failed(_), .. }
@@ -156,7 +155,7 @@ test "a cancel untags, but doesn't promise that a tag with no answer won't arriv
 
 test "a cancel untags, but keeps the sessions while an earlier untag may still arrive" {
   Routers.untag.answer_next(:timed_out)
-  runs.scope(() => {
+  drain.scope(() => {
     id = drain.plan(both_sites_on("north"))
     sleep(65m)
     expect drain.cancel(id) fails StillTagged { outcome: :closed(_), .. }
@@ -173,7 +172,7 @@ test "a cancel succeeds if the router answered every command, even by failing it
     Routers.untag.answer_next(:failed("locked"))
   }
 
-  runs.scope(() => {
+  drain.scope(() => {
     id = drain.plan(both_sites_on("north"))
     sleep(65m)
     expect drain.status(id).may_be_tagged and drain.cancel(id) succeeds

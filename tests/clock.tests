@@ -1,7 +1,6 @@
 // A clock that is set, or a machine that sleeps, during a window.
 import clock { FakeClock }
 import drain { FakeRouters, Plan, Planner, Routers }
-import runs
 import sim
 import ./helpers { run, sleep }
 import ./norway { both_sites_on, norway }
@@ -27,7 +26,7 @@ test "a window that the machine slept through is called off"
 test "a window doesn't start early because the clock was set back"
     with Clock = FakeClock.new(), Routers = FakeRouters.new(norway()) {
   Clock.jump_after(30m, -50m)
-  runs.scope(() => {
+  drain.scope(() => {
     id = drain.plan(both_sites_on("north"))
     sleep(109m)
     expect Routers.tag never called

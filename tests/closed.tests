@@ -1,6 +1,5 @@
 // Sessions that are up again while their window still says that work can begin.
 import drain { FakeRouters, FakeSession, Network, Plan, Planner, Routers, StillTagged, WindowId }
-import runs
 import sim
 import ./helpers { close, network, plan_on, refusal_of, site_on, sleep }
 
@@ -16,7 +15,7 @@ fn three_uplinks() -> Network {
 }
 
 test "a session that's out for work is no spare for a start or a plan, up or down" {
-  runs.scope(() => {
+  drain.scope(() => {
     _ = drain.plan(plan_on("a", from: 1h))
     b = drain.plan(plan_on("b", from: 3h))
     sleep(2h + 54m)
@@ -31,7 +30,7 @@ test "a session that's out for work is no spare for a start or a plan, up or dow
 test "it's a spare again once its window is restored" {
   sim.set_max_delay(0ms)
   midnight = Clock.now()
-  runs.scope(() => {
+  drain.scope(() => {
     a = drain.plan(plan_on("a", from: 1h))
     b = drain.plan(plan_on("b", from: 3h))
     sleep(2h + 54m)
@@ -49,7 +48,7 @@ test "a session that's out for work is no spare for a close"
     with Routers = FakeRouters.new(three_uplinks()), Planner = drain.new_planner(three_uplinks()) {
   sim.set_max_delay(0ms)
   midnight = Clock.now()
-  runs.scope(() => {
+  drain.scope(() => {
     _ = drain.plan(plan_on("a", from: 1h))
     b = drain.plan(plan_on("b", from: 2h))
     sleep(1h + 30m)
@@ -81,7 +80,7 @@ test "a refusal calls an uplink reserved whether its window is closed, planned o
 }
 
 test "it can be planned again, but only its own window's restore makes it a spare" {
-  runs.scope(() => {
+  drain.scope(() => {
     first = close(plan_on("a"))
     bring_up("a")
     second = close(plan_on("a"))
@@ -99,7 +98,7 @@ test "it can be planned again, but only its own window's restore makes it a spar
 }
 
 test "a refusal calls its uplink reserved, even if the plan is on the same session" {
-  runs.scope(() => {
+  drain.scope(() => {
     _ = close(plan_on("a"))
     if each(true, false) { bring_up("a") }
     Routers.set("b", "oslo", FakeSession { is_up: false })
@@ -110,7 +109,7 @@ test "a refusal calls its uplink reserved, even if the plan is on the same sessi
 
 test "a session whose close was rejected is a spare once its window is canceled" {
   Routers.close.answer_next(:failed("locked"))
-  runs.scope(() => {
+  drain.scope(() => {
     id = drain.plan(plan_on("a"))
     expect drain.wait(id) fails StillTagged { .. }
     expect drain.cancel(id) == :close_failed("locked") and refusal_of(plan_on("b")) is none
@@ -138,7 +137,7 @@ fn survives_the_work(jobs: [Job]) -> Bool {
 test "whichever closed sessions come up by themselves, the work can't cut a site off" (
   events: Events,
 ) with Routers = FakeRouters.new(three_uplinks()), Planner = drain.new_planner(three_uplinks()) {
-  runs.scope(() => {
+  drain.scope(() => {
     var jobs = ["a", "b"].map(router => Job { router, id: close(plan_on(router)) })
     for event in events + [:pass(6)] {
       match event {

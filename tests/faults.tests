@@ -1,10 +1,9 @@
 // Several windows at once on a small network, seen as an importer sees them, while calls to the
 // routers are lost and delayed.
 import drain { FakeRouters, FakeSession, Network, Plan, Planner, Routers }
-import runs
 import sim
 import tasks
-import ./helpers { plan_on, router_named, site_on }
+import ./helpers { in_either_scope, plan_on, router_named, site_on }
 
 type RouterName = a | b | c
 type SiteName = oslo | bergen
@@ -36,7 +35,7 @@ fn try_to_plan(wanted: Plan) -> drain.WindowId? {
 }
 
 test "of two engineers who plan at once for a site's two uplinks, exactly one gets a window" {
-  ids = simulate(only: [], () => runs.scope(() => {
+  ids = simulate(only: [], () => drain.scope(() => {
     tasks.map(["a", "b"], router => try_to_plan(short_plan(router, ["oslo"], 1m)))
   }))
 
@@ -47,7 +46,7 @@ test "of two engineers who plan at once for a site's two uplinks, exactly one ge
 test "whatever fails, windows that follow each other strand no site and repeat no command" {
   // This traffic lasts until the deadline, so the first close races with the second start.
   Routers.set("a", "oslo", FakeSession { residual_load: 1 })
-  ids = sim.always(no_site_is_stranded, () => simulate(() => runs.scope(() => {
+  ids = sim.always(no_site_is_stranded, () => simulate(() => in_either_scope(() => {
     first = short_plan("a", ["oslo", "bergen"], 1m)
     second = short_plan("b", ["oslo"], 4m + 1ms)
     [first, second].filter_map(try_to_plan)
@@ -68,7 +67,7 @@ test "whatever fails, windows that follow each other strand no site and repeat n
   // A tag is never left without a word. Once the routers have finished and answer again, settling
   // removes it.
   expect nothing_is_tagged() or ids.any(id => drain.status(id).may_be_tagged)
-  runs.scope(() => {
+  drain.scope(() => {
     for id in ids {
       if drain.status(id).may_be_tagged { expect drain.wait(id) fails drain.StillTagged { .. } }
       _ = drain.settle(id)
@@ -80,7 +79,7 @@ test "whatever fails, windows that follow each other strand no site and repeat n
 
 test "whatever fails, a cancel that succeeds leaves nothing tagged" {
   delay = each(1m + 3ms, 2m)
-  is_confirmed = simulate(() => runs.scope(() => {
+  is_confirmed = simulate(() => drain.scope(() => {
     id = try_to_plan(short_plan("a", ["oslo"], 1m)) else return true
     _ = tasks.sleep(delay)
     _ = drain.cancel(id) catch _ { return false }
@@ -101,7 +100,7 @@ fn every_command_was_answered() -> Bool {
 test "whatever fails, no cancels or waits free a window's sessions while a command can arrive" {
   // These fall in the tag, in the wait, and after the window's end.
   delay = each(1m + 3ms, 2m, 10m)
-  is_free = simulate(() => runs.scope(() => {
+  is_free = simulate(() => drain.scope(() => {
     id = try_to_plan(short_plan("a", ["oslo"], 1m)) else return true
     _ = tasks.sleep(delay)
     var has_succeeded = false
@@ -118,7 +117,7 @@ test "whatever fails, no cancels or waits free a window's sessions while a comma
 
 test "whatever fails, StillTagged says truly whether a cancel will be enough" {
   delay = each(1m + 3ms, 2m, 10m)
-  planned = simulate(() => runs.scope(() => {
+  planned = simulate(() => drain.scope(() => {
     id = try try_to_plan(short_plan("a", ["oslo"], 1m))
     _ = tasks.sleep(delay)
     _ = drain.cancel(id) catch _ {}
@@ -136,7 +135,7 @@ test "whatever fails, StillTagged says truly whether a cancel will be enough" {
   // A panic can lose an answer before the planner has noted it.
   has_lost_answer = Planner.note_answer.calls.any(call => call.result is none)
   expect needs_engineer == (has_lost_answer or not every_command_was_answered())
-  runs.scope(() => expect (drain.cancel(id) succeeds) == not needs_engineer)
+  drain.scope(() => expect (drain.cancel(id) succeeds) == not needs_engineer)
 }
 
 type Minutes = u8 where it <= 6
@@ -170,7 +169,7 @@ fn try_to_postpone(ids: [drain.WindowId], id: drain.WindowId, delay: Duration) {
 test "no run of plans, delays, cancels, repairs and restores strands a site or leaves a tag" (
   actions: Actions,
 ) {
-  sim.always(no_site_is_stranded, () => runs.scope(() => {
+  sim.always(no_site_is_stranded, () => drain.scope(() => {
     var ids = List<drain.WindowId>()
     for action in actions {
       match action {
@@ -197,7 +196,7 @@ test "no run of plans, delays, cancels, repairs and restores strands a site or l
 
 test "the delays of engineers who postpone a window at once all add up" {
   wanted = short_plan("a", ["oslo"], 1m)
-  id = simulate(only: [], () => runs.scope(() => {
+  id = simulate(only: [], () => drain.scope(() => {
     planned = drain.plan(wanted)
     _ = tasks.map([1m, 2m, 4m], delay => drain.postpone(planned, delay))
     planned
@@ -208,7 +207,7 @@ test "the delays of engineers who postpone a window at once all add up" {
 }
 
 test "of a postponement and a plan that race for a site's two uplinks, exactly one is accepted" {
-  (is_postponed, is_planned) = simulate(only: [], () => runs.scope(() => {
+  (is_postponed, is_planned) = simulate(only: [], () => drain.scope(() => {
     id = drain.plan(short_plan("a", ["oslo"], 1m))
     tasks.all(
       () => {
@@ -224,7 +223,7 @@ test "of a postponement and a plan that race for a site's two uplinks, exactly o
 
 test "whatever fails, a window that's postponed as it starts does nothing before its new start" {
   wanted = short_plan("a", ["oslo"], 1m)
-  sim.always(no_site_is_stranded, () => simulate(() => runs.scope(() => {
+  sim.always(no_site_is_stranded, () => simulate(() => drain.scope(() => {
     id = try_to_plan(wanted) else return
     _ = tasks.sleep(wanted.start + each(-1ms, 0ms, 1ms, 3ms, 10s) - Clock.now())
     drain.postpone(id, 10m) catch _ { return }
@@ -239,11 +238,13 @@ test "whatever fails, a window that's postponed as it starts does nothing before
 }
 
 // Closes a's session with Oslo, with no faults.
-fn closed_window() -> drain.WindowId { runs.scope(() => drain.plan(short_plan("a", ["oslo"], 0s))) }
+fn closed_window() -> drain.WindowId {
+  drain.scope(() => drain.plan(short_plan("a", ["oslo"], 0s)))
+}
 
 test "of engineers who restore a window at once, exactly one is accepted" {
   id = closed_window()
-  reports = simulate(only: [], () => runs.scope(() => tasks.map_index(3, _ => {
+  reports = simulate(only: [], () => drain.scope(() => tasks.map_index(3, _ => {
     drain.restore(id) catch :being_restored { return "refused" }
     "{drain.wait(id)}"
   })))
@@ -257,7 +258,7 @@ test "a wait or a cancel that races with a restore reports one of the window's o
   is_cancel = each(true, false)
   (outcome, _) = simulate(
     only: [],
-    () => runs.scope(
+    () => drain.scope(
       () => tasks.all(
         () => if is_cancel { drain.cancel(id) } else { drain.wait(id) },
         () => drain.restore(id),
@@ -272,7 +273,7 @@ test "a wait or a cancel that races with a restore reports one of the window's o
 test "a cancel that comes just as a restore fails still untags" {
   id = closed_window()
   Routers.open.answer_next(:failed("locked"))
-  simulate(only: [], () => runs.scope(() => {
+  simulate(only: [], () => drain.scope(() => {
     drain.restore(id)
     _ = tasks.sleep(1ms * each(0..12))
     expect drain.cancel(id) is :restore_canceled | :restore_failed(:open_failed("locked"))
@@ -284,7 +285,7 @@ test "a cancel that comes just as a restore fails still untags" {
 test "whatever fails, a restore and the next window strand no site" {
   // These fall as the restore begins, as it untags, and after that.
   start = each(3m + 5ms, 4m + 10s + 5ms, 6m)
-  ids = sim.always(no_site_is_stranded, () => simulate(() => runs.scope(() => {
+  ids = sim.always(no_site_is_stranded, () => simulate(() => drain.scope(() => {
     planned =
       [short_plan("a", ["oslo"], 0s), short_plan("b", ["oslo"], start)].filter_map(try_to_plan)
     for id in planned {
@@ -303,7 +304,7 @@ test "whatever fails, a restore reports truly, and opens only what it has tagged
 
   // These fall in the tag, in the watch, and after the restore's end.
   delay = each(3ms, 1m, 10m)
-  is_free = simulate(() => runs.scope(() => {
+  is_free = simulate(() => in_either_scope(() => {
     drain.restore(id, give_up_after: 5m) catch _ { return true }
     _ = tasks.sleep(delay)
     _ = drain.cancel(id) catch _ { return false }
@@ -321,7 +322,7 @@ test "whatever fails, a restore reports truly, and opens only what it has tagged
   }
 
   // Once the router has finished and answers again, the session can still be brought back.
-  runs.scope(() => {
+  drain.scope(() => {
     if drain.settle(id) is not :restored(_) { drain.restore(id) }
     expect drain.wait(id) succeeds
   })
@@ -333,7 +334,7 @@ test "whatever fails, a restore reports truly, and opens only what it has tagged
 test "a panic as a cancel untags is reported, and doesn't end the caller" {
   simulate(
     replay: "task_panic(Planner.poll, 1), task_panic(Routers.untag, 1)",
-    () => runs.scope(() => {
+    () => in_either_scope(() => {
       id = drain.plan(short_plan("a", ["oslo"], 1m))
       _ = tasks.sleep(2m)
       expect drain.cancel(id) fails drain.StillTagged { outcome: :interrupted, .. }
@@ -348,13 +349,13 @@ test "a window can still be canceled if it panics, and its cleanup is then lost"
   Routers.set("a", "oslo", FakeSession { residual_load: 1 })
   ids = simulate(
     replay: "task_panic(Planner.poll, 4), task_panic(Planner.finish, 1), cancel(Routers.neighbors, 10, other)",
-    () => runs.scope(() => {
+    () => in_either_scope(() => {
       first = short_plan("a", ["oslo", "bergen"], 1m)
       second = short_plan("b", ["oslo"], 4m + 1ms)
       [first, second].filter_map(try_to_plan)
     }),
   )
 
-  expect runs.scope(() => drain.cancel(ids[0])) == :interrupted
+  expect drain.scope(() => drain.cancel(ids[0])) == :interrupted
   expect nothing_is_tagged()
 }

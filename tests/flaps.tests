@@ -1,6 +1,5 @@
 // When a restore ends, on drawn runs of listings.
 import drain { FakeRouters, FakeSession, Neighbor, Plan, Planner, Routers, StillTagged }
-import runs
 import sim
 import ./helpers { close, network, plan_on }
 
@@ -38,7 +37,7 @@ test "a restore ends at the first listing that finds every session stable, or el
 
   ending = unstable.find_where(names => names.is_empty()) else (times.size - 1)
   Routers.set("a", "kiev", FakeSession {})
-  runs.scope(() => {
+  drain.scope(() => {
     id = close(Plan { ..plan_on("a"), sessions, poll_every: 1s * interval })
     asked = Routers.neighbors.calls.size
     for shows in [Shows.neither] + listings[..=ending] {

@@ -29,8 +29,13 @@ pub fn plan_on(router: Str, from: Duration = 0s) -> Plan {
 
 pub fn sleep(time: Duration) { expect tasks.sleep(time) is :woke }
 
+// Has the test run twice, since windows also have to work in a plain `runs.scope`.
+pub fn in_either_scope<R: Owned, E>(tool: scope fn() -> R fails E) -> R fails E {
+  if each(true, false) { drain.scope(tool) } else { runs.scope(tool) }
+}
+
 // Runs one window to its end, in a scope of its own.
-pub fn run(take wanted: Plan) -> drain.Outcome { runs.scope(() => drain.wait(drain.plan(wanted))) }
+pub fn run(take wanted: Plan) -> drain.Outcome { drain.scope(() => drain.wait(drain.plan(wanted))) }
 
 // Runs a window until it has closed its sessions and untagged them.
 pub fn close(take wanted: Plan) -> drain.WindowId {

@@ -1,6 +1,5 @@
 // Ids that came from another planner.
 import drain { FakeRouters, Planner, Routers }
-import runs
 import sim
 import tasks
 import ./helpers { run }
@@ -10,7 +9,7 @@ with Routers = FakeRouters.new(norway()), Planner = drain.new_planner(norway())
 
 test "a window that another planner canceled isn't reported as closed" {
   sim.allow_panics(1)
-  canceled = runs.scope(() => {
+  canceled = drain.scope(() => {
     id = drain.plan(both_sites_on("north"))
     expect drain.cancel(id) == :canceled
     id
@@ -32,7 +31,7 @@ test "no call takes another planner's id, or disturbs this planner's windows" {
   planner = drain.new_planner(norway())
   plans = [both_sites_on("north", 1h, 2h), both_sites_on("north", 3h, 4h)]
   ids = with Planner = copy planner {
-    runs.scope(() => plans.map(wanted => {
+    drain.scope(() => plans.map(wanted => {
       id = drain.plan(wanted)
       _ = drain.cancel(id)
       id
@@ -42,7 +41,7 @@ test "no call takes another planner's id, or disturbs this planner's windows" {
   other = ids[each(0..2)]
   request = each(Request.all)
   with Planner = copy planner {
-    runs.scope(() => {
+    drain.scope(() => {
       own = plans[..each(0..=2)].map(wanted => drain.plan(wanted))
       expect tasks.isolated(() => match request {
         :status => _ = drain.status(other)

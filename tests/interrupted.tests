@@ -1,17 +1,19 @@
 // Windows that a stop or a panic cuts short, and callers that stop waiting.
 import drain { FakeRouters, Network, Planner, Routers, StillTagged }
 import net { Host }
-import runs
 import sim
 import tasks
-import ./helpers { router_named, run }
+import ./helpers { in_either_scope, router_named, run }
 import ./norway { both_sites_on, north, norway, south }
 import ./providers { Slow }
 
 with Routers = FakeRouters.new(norway()), Planner = drain.new_planner(norway())
 
 test "a tool that's stopped untags its windows, and closes nothing" {
-  id = tasks.limit_waits(each(30m, 61m), () => runs.scope(() => drain.plan(both_sites_on("north"))))
+  id = tasks.limit_waits(
+    each(30m, 61m),
+    () => in_either_scope(() => drain.plan(both_sites_on("north"))),
+  )
   expect drain.wait(id) == :interrupted
   expect not Routers.is_tagged("north", "oslo") and Routers.close never called
 }
@@ -21,7 +23,7 @@ test "a tool that's stopped during a check of the uplinks doesn't blame the netw
   id = with Routers = Slow { listing: 20s } {
     tasks.limit_waits(
       each(1h + 10s, 1h + 4m + 30s),
-      () => runs.scope(() => drain.plan(both_sites_on("north"))),
+      () => in_either_scope(() => drain.plan(both_sites_on("north"))),
     )
   }
 
@@ -35,7 +37,7 @@ test "a `plan` that's stopped during its check doesn't blame the network, or sto
   inventory = Network.new([north, south, west], norway().sites)
   report = with Routers = Slow { listing: 20s, only: each(south, north, west).name },
       Planner = drain.new_planner(inventory) {
-    runs.scope(() => tasks.limit_waits(10s, () => {
+    drain.scope(() => tasks.limit_waits(10s, () => {
       _ = drain.plan(both_sites_on("north")) catch e { return "{e}" }
       "stored"
     }))
@@ -50,7 +52,7 @@ test "a tag that's cut off by a stop is reported as an interruption, and may sti
 }
 
 test "a caller that gives up waiting leaves the window running" {
-  runs.scope(() => {
+  drain.scope(() => {
     id = drain.plan(both_sites_on("north"))
     expect tasks.limit_waits(1m, () => drain.wait(id)) fails NoAnswer {}
     expect drain.wait(id) == :closed(:below_threshold)
@@ -68,7 +70,7 @@ BrokenCounters is Routers {
 test "a provider's panic ends only its window, which can still be untagged" {
   sim.allow_panics(1)
   with Routers = BrokenCounters {} {
-    runs.scope(() => {
+    in_either_scope(() => {
       id = drain.plan(both_sites_on("north"))
       expect drain.wait(id) fails StillTagged { outcome: :interrupted, .. }
       expect drain.cancel(id) == :interrupted

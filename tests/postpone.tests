@@ -1,7 +1,6 @@
 // Putting a window off when the night runs late.
 import clock { FakeClock }
 import drain { FakeRouters, FakeSession, Network, Plan, Planner, Routers, WindowId }
-import runs
 import sim
 import tasks
 import ./helpers { commands, network, plan_on, site_on, sleep }
@@ -20,7 +19,7 @@ with Routers = FakeRouters.new(network()),
 // Plans Oslo's window on a for 01:00 and on b for 03:00, and runs `story`. Calls take no time.
 fn night<E>(story: fn(WindowId, WindowId) fails E, poll_every: Duration = 30s) {
   sim.set_max_delay(0ms)
-  runs.scope(() => {
+  drain.scope(() => {
     a = drain.plan(plan_on("a", from: 1h))
     b = drain.plan(Plan { ..plan_on("b", from: 3h), poll_every })
     story(a, b)
@@ -185,7 +184,7 @@ test "a window can only be postponed onto the next one's times once that has mad
 test "a postponement that's refused names every site that it would strand" {
   inventory = Network.new(network().routers, network().sites + [site_on("bergen", ["a", "b"])])
   with Routers = FakeRouters.new(inventory), Planner = drain.new_planner(inventory) {
-    runs.scope(() => {
+    drain.scope(() => {
       a = drain.plan(Plan { ..plan_on("a", from: 1h), sessions: ["oslo", "bergen"] })
       _ = drain.plan(Plan { ..plan_on("b", from: 3h), sessions: ["oslo", "bergen"] })
       expect why_not_postponed(a, 2h)
@@ -210,7 +209,7 @@ test "a window that's postponed during the check at its start is checked again" 
   is_up = each(true, false)
   (outcome, _) = tasks.all(
     () => with Routers = StaleListings { from: Today.at(0s), until: Today.at(3h + 29s) } {
-      runs.scope(() => {
+      drain.scope(() => {
         wanted = plan_on("b", from: 3h)
         id = drain.plan(Plan { ..wanted, deadline: wanted.start + length })
         sleep_until(3h + 30s)
@@ -233,7 +232,7 @@ test "a window that's postponed during the check at its start is checked again" 
 test "a window whose old deadline the machine slept through can still be postponed"
     with Clock = FakeClock.new(), Routers = FakeRouters.new(network()) {
   Clock.jump_after(10s, 2h)
-  runs.scope(() => {
+  drain.scope(() => {
     id = drain.plan(plan_on("a", from: 1h))
     sleep(20s)
     drain.postpone(id, 2h)
@@ -244,7 +243,7 @@ test "a window whose old deadline the machine slept through can still be postpon
 test "a delay counts from the window's start, even if that was in the past" {
   sim.set_max_delay(0ms)
   with Routers = StaleListings { from: Today.at(0s), until: Today.at(29s) } {
-    runs.scope(() => {
+    drain.scope(() => {
       id = drain.plan(plan_on("b", from: -10m))
       drain.postpone(id, 5m)
       expect times(id) == (-5m, 25m) and sent_to_b_at(40s) == ["tag"]

@@ -1,10 +1,9 @@
 // Bringing a window's sessions back after the work.
 import clock { FakeClock }
 import drain { FakeRouters, FakeSession, Plan, Planner, Routers, StillTagged, WindowId }
-import runs
 import sim
 import tasks
-import ./helpers { close, commands, network, plan_on, sleep }
+import ./helpers { close, commands, in_either_scope, network, plan_on, sleep }
 import ./providers { Slow }
 
 with Routers = FakeRouters.new(network()), Planner = drain.new_planner(network())
@@ -12,7 +11,7 @@ with Routers = FakeRouters.new(network()), Planner = drain.new_planner(network()
 // Runs `story` on a window that has closed a's session with Oslo. Calls take no time.
 fn after_close<E>(story: fn(WindowId) fails E) {
   sim.set_max_delay(0ms)
-  runs.scope(() => story(close(plan_on("a"))))
+  drain.scope(() => story(close(plan_on("a"))))
 }
 
 // What a window sends if its drain goes well.
@@ -75,7 +74,7 @@ test "a restore's times have to make sense" {
 test "the night's second window goes ahead only if the first one's restore is over" {
   sim.set_max_delay(0ms)
   restore_at = each(2h, 2h + 59m)
-  outcome = runs.scope(() => {
+  outcome = drain.scope(() => {
     first = drain.plan(plan_on("a", from: 1h))
     second = drain.plan(plan_on("b", from: 3h))
     sleep(restore_at)
@@ -141,7 +140,7 @@ test "a session that doesn't come up stays tagged and reserved, until another re
 test "a restore leaves alone what was down at the start, and what's up again" {
   Routers.set("a", "lima", FakeSession { is_up: false })
   Routers.set("a", "kiev", FakeSession {})
-  runs.scope(() => {
+  drain.scope(() => {
     id = close(Plan { ..plan_on("a"), sessions: ["oslo", "lima", "kiev"] })
     Routers.set("a", "kiev", FakeSession {})
     drain.restore(id)
@@ -196,7 +195,7 @@ test "a restore needs its own router, and no other" {
 }
 
 test "a window can't be restored before it has ended, or if it never sent a close" {
-  runs.scope(() => {
+  drain.scope(() => {
     id = drain.plan(plan_on("a"))
     sleep(1m + 1s)
     expect drain.status(id).stage == :waiting and why_not_restored(id) == "the window hasn't ended"
@@ -256,7 +255,7 @@ test "after a close that failed, a restore watches what's still tagged and untag
   sim.set_max_delay(0ms)
   Routers.set("a", "lima", FakeSession { is_up: false })
   Routers.close.answer_next(:failed("locked"))
-  runs.scope(() => {
+  drain.scope(() => {
     id = drain.plan(Plan { ..plan_on("a"), sessions: ["lima", "oslo"] })
     expect report(id) == "closing failed: locked (still tagged)"
     began = Clock.now()
@@ -271,7 +270,7 @@ test "after a close that failed, a restore watches what's still tagged and untag
 test "a restore with nothing to watch still removes the drain's tags" {
   Routers.set("a", "oslo", FakeSession { is_up: false })
   Routers.untag.answer_next(:failed("locked"))
-  runs.scope(() => {
+  drain.scope(() => {
     id = drain.plan(plan_on("a"))
     expect report(id) == "closed once traffic had drained (still tagged)"
     drain.restore(id)
@@ -283,7 +282,7 @@ test "a restore with nothing to watch still removes the drain's tags" {
 
 test "a session that a restore doesn't watch is a spare, and another window's tag stays on it" {
   Routers.set("a", "kiev", FakeSession {})
-  runs.scope(() => {
+  drain.scope(() => {
     id = close(Plan { ..plan_on("a"), sessions: ["oslo", "kiev"] })
     Routers.set("a", "oslo", FakeSession {})
     drain.restore(id)
@@ -306,7 +305,7 @@ test "a window that's only planned doesn't hold up a restore, and is called off 
 
 test "what's left down goes by the latest listing, in the plan's order" {
   for name in ["riga", "lima", "kiev"] { Routers.set("a", name, FakeSession { is_up: false }) }
-  runs.scope(() => {
+  drain.scope(() => {
     id = close(Plan { ..plan_on("a"), sessions: ["lima", "oslo", "riga", "kiev"] })
     drain.restore(id)
     sleep(1m)
@@ -337,7 +336,7 @@ test "the time that a listing takes doesn't count toward `stable_for`, unless it
   sim.set_max_delay(0ms)
   stable_for = each(110s, 111s)
   with Routers = slow_restore() {
-    runs.scope(() => {
+    drain.scope(() => {
       id = close(plan_on("a"))
       drain.restore(id, stable_for)
       asked = Routers.neighbors.calls.size
@@ -352,7 +351,7 @@ test "the time that a listing takes doesn't count toward `stable_for`, unless it
 
 test "a window can't be restored while its untag is under way" {
   with Routers = slow_restore() {
-    runs.scope(() => {
+    drain.scope(() => {
       id = drain.plan(plan_on("a"))
       while drain.status(id).stage is not :ended(_) { sleep(1s) }
       expect drain.restore(id) fails :command_under_way
@@ -375,7 +374,7 @@ test "a restore whose caller runs out of time during the listing changes nothing
 test "a cancel waits for a restore's tag, open or listing, and then untags" {
   step: drain.RestoreStep = each(:tagging, :opening, :watching)
   with Routers = slow_restore() {
-    runs.scope(() => {
+    drain.scope(() => {
       id = close(plan_on("a"))
       drain.restore(id)
       while drain.status(id).stage != :restoring(step) { sleep(1s) }
@@ -389,7 +388,7 @@ test "a cancel waits for a restore's tag, open or listing, and then untags" {
 }
 
 test "a tool that's stopped during a restore untags, unless its open may still arrive" {
-  id = runs.scope(() => close(plan_on("a")))
+  id = drain.scope(() => close(plan_on("a")))
   (time, expected, is_tagged) = each(
     (5s, "closed once traffic had drained", false),
     (15s, "interrupted (unanswered)", false),
@@ -399,7 +398,10 @@ test "a tool that's stopped during a restore untags, unless its open may still a
   )
 
   with Routers = slow_restore() {
-    tasks.limit_waits(time, () => runs.scope(() => drain.restore(id) catch :check_interrupted {}))
+    tasks.limit_waits(
+      time,
+      () => in_either_scope(() => drain.restore(id) catch :check_interrupted {}),
+    )
   }
 
   expect report(id) == expected and Routers.is_tagged("a", "oslo") == is_tagged
@@ -415,7 +417,7 @@ test "a session is only reopened by a window that took it down, once no later on
   events: Events,
 ) {
   Routers.set("a", "kiev", FakeSession {})
-  runs.scope(() => {
+  drain.scope(() => {
     var works = List<Work>()
     for event in events {
       is_up = Routers.is_up("a", "kiev")

@@ -1,6 +1,5 @@
 // What other windows can do while a restore waits for its router's listing.
 import drain { FakeRouters, FakeSession, Plan, Planner, Routers, WindowId }
-import runs
 import sim
 import tasks
 import ./helpers { close, network, plan_on, sleep }
@@ -43,7 +42,7 @@ fn close_and_fail() -> WindowId {
 fn race(meanwhile: Meanwhile) -> Text {
   sim.set_max_delay(0ms)
   Routers.set("a", "oslo", FakeSession { open_time: 1s })
-  id = runs.scope(() => if meanwhile is :rely_on_it {
+  id = drain.scope(() => if meanwhile is :rely_on_it {
     close_and_fail()
   } else {
     close(plan_on("a"))
@@ -53,7 +52,7 @@ fn race(meanwhile: Meanwhile) -> Text {
   sim.always(
     () => Routers.stranded_sites().is_empty(),
     () => with Routers = StaleListings { from: at, until: at } {
-      runs.scope(() => {
+      drain.scope(() => {
         sleep(at - Clock.now())
         (refusal, _) = tasks.all(
           () => {

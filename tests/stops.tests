@@ -28,6 +28,24 @@ test "a window that has yet to start sends nothing, and the shielded work finish
   expect "{drain.wait(id)}" == "interrupted" and commands().is_empty()
 }
 
+test "in a `runs.scope`, even inside `drain.scope`, a window goes on until the tool's code returns" {
+  id = if each(true, false) {
+    tasks.limit_waits(10m, plan_and_upgrade_in_runs_scope)
+  } else {
+    stop_after(10m, plan_and_upgrade_in_runs_scope)
+  }
+
+  expect drain.wait(id) is :closed(_)
+}
+
+fn plan_and_upgrade_in_runs_scope() -> WindowId {
+  runs.scope(() => {
+    window = drain.plan(plan_on("a", from: 30m))
+    upgrade()
+    window
+  })
+}
+
 test "a window that has tagged untags at the stop, and doesn't close" {
   (id, _) = tasks.all(
     () => stop_after(10m, () => {
@@ -69,7 +87,7 @@ test "whatever a tool does or shields, a stop untags at once, and only untags fo
   minutes: Minutes,
 ) {
   time = 1m * Int(minutes) + 7s
-  first = runs.scope(() => close(plan_on("a")))
+  first = drain.scope(() => close(plan_on("a")))
   (_, at_stop) = tasks.all(
     () => stop_after(time, () => {
       var ids: List<WindowId> = [first]
@@ -98,7 +116,7 @@ test "whatever a tool does or shields, a stop untags at once, and only untags fo
 }
 
 test "a restore that's watching untags at the stop" {
-  id = runs.scope(() => close(plan_on("a")))
+  id = drain.scope(() => close(plan_on("a")))
   stop_after(1m, () => {
     drain.restore(id)
     tasks.uncanceled(2h, () => {
@@ -170,7 +188,7 @@ test "a panic in the tool's own code is no stop, and leaves the session tagged a
 
 test "a shielded cancel still untags, whether it comes just before the stop or after it" {
   Routers.close.answer_next(:failed("locked"))
-  id = runs.scope(() => drain.plan(plan_on("a")))
+  id = drain.scope(() => drain.plan(plan_on("a")))
   (time, delay) = each((59s, 4s), (2m, 20s))
   outcome = with Routers = Slow { untagging: delay } {
     stop_after(1m, () => tasks.uncanceled(1h, () => {
@@ -183,7 +201,7 @@ test "a shielded cancel still untags, whether it comes just before the stop or a
 }
 
 test "however the tasks are ordered, shielded code can't begin a window or a restore after a stop" {
-  closed = runs.scope(() => close(plan_on("a")))
+  closed = drain.scope(() => close(plan_on("a")))
   outcomes = simulate(only: [], () => tasks.limit_waits(1m, () => drain.scope(() => {
     tasks.uncanceled(1h, () => {
       sleep(10m)

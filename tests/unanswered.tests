@@ -1,6 +1,5 @@
 // Commands that get no answer, and so may still arrive.
 import drain { FakeRouters, Planner, Routers, StillTagged }
-import runs
 import tasks
 import ./helpers { network, plan_on, sleep }
 import ./providers { Slow }
@@ -9,7 +8,7 @@ with Routers = FakeRouters.new(network()), Planner = drain.new_planner(network()
 
 test "a tool that retries `cancel` doesn't let a late close strand a site" {
   Routers.close.answer_next(:timed_out)
-  runs.scope(() => {
+  drain.scope(() => {
     id = drain.plan(plan_on("a"))
     sleep(10m)
     for _ in 0..5 {
@@ -25,7 +24,7 @@ test "a tool that retries `cancel` doesn't let a late close strand a site" {
 
 test "a close with no answer keeps its sessions until it's settled" {
   Routers.close.answer_next(:timed_out)
-  runs.scope(() => {
+  drain.scope(() => {
     id = drain.plan(plan_on("a"))
     expect ("{drain.wait(id)}" catch e { "{e}" })
       == "closing failed: the router didn't answer, and the window's routes may still be tagged; a command is unanswered, so check the router and then settle the window"
@@ -43,7 +42,7 @@ test "a close with no answer keeps its sessions until it's settled" {
 
 test "`settle` doesn't write off its own untag" {
   Routers.tag.answer_next(:timed_out)
-  runs.scope(() => {
+  drain.scope(() => {
     id = drain.plan(plan_on("a"))
     sleep(1m)
     Routers.untag.answer_next(:timed_out)
@@ -57,7 +56,7 @@ test "`settle` doesn't write off its own untag" {
 }
 
 test "`settle` leaves a window alone until it has ended" {
-  runs.scope(() => {
+  drain.scope(() => {
     id = drain.plan(plan_on("a", from: each(0s, 1h)))
     sleep(1m + 1s)
     before = drain.status(id)
@@ -68,7 +67,7 @@ test "`settle` leaves a window alone until it has ended" {
 }
 
 test "an untag that fails needs no `settle`" {
-  runs.scope(() => {
+  drain.scope(() => {
     id = drain.plan(plan_on("a"))
     sleep(1m)
     expect drain.settle(id) fails :not_ended
@@ -86,7 +85,7 @@ test "an untag that fails needs no `settle`" {
 test "`settle` writes nothing off while a command is under way" {
   Routers.tag.answer_next(:timed_out)
   with Routers = Slow { listing: 20s, untagging: 20s } {
-    runs.scope(() => {
+    drain.scope(() => {
       id = drain.plan(plan_on("a"))
       while drain.status(id).stage is not :ended(_) { sleep(1s) }
       expect ("{drain.settle(id)}" catch e { "{e}" }) == "one of the window's commands is under way"
@@ -98,7 +97,7 @@ test "`settle` writes nothing off while a command is under way" {
 
 test "a check of the uplinks isn't a command, so `settle` waits for it as a cancel does" {
   with Routers = Slow { listing: 20s, untagging: 20s } {
-    runs.scope(() => {
+    drain.scope(() => {
       id = drain.plan(plan_on("a"))
       while drain.status(id).stage is not :drained(_) { sleep(1s) }
       expect tasks.limit_waits(1s, () => drain.cancel(id)) fails NoAnswer {}
@@ -113,7 +112,7 @@ test "engineers who settle at once, beside a tool that cancels, don't write off 
   Routers.close.answer_next(:timed_out)
   Routers.untag.answer_next(:timed_out)
   with Routers = Slow { listing: 20s, untagging: 20s } {
-    runs.scope(() => {
+    drain.scope(() => {
       id = drain.plan(plan_on("a"))
       sleep(10m)
       reports = simulate(only: [], () => tasks.map([false, true, true, false], is_engineer => {

@@ -3,7 +3,6 @@ import drain {
   FakeRouters, FakeSession, Neighbor, Network, Plan, Planner, Routers, Session, Site, Uplink,
 }
 import net { Host }
-import runs
 import ./helpers { close, commands, network, plan_on, refusal_of, site_on }
 
 // Oslo's uplink on a needs the session with `neighbor`.
@@ -19,7 +18,7 @@ with Routers = FakeRouters.new(spelled("2001:db8::1")),
 fn plan_for(neighbor: Str) -> Plan { Plan { ..plan_on("a"), sessions: [copy neighbor] } }
 
 test "a plan is refused if its router doesn't list a session that an uplink needs there" {
-  runs.scope(() => {
+  drain.scope(() => {
     expect refusal_of(plan_for("2001:db8::1"))
       == "a doesn't list the session with 2001:DB8::1, which oslo-a needs"
   })
@@ -28,7 +27,7 @@ test "a plan is refused if its router doesn't list a session that an uplink need
 }
 
 test "any other reason comes first, and a plan on another router goes ahead" {
-  runs.scope(() => {
+  drain.scope(() => {
     expect refusal_of(plan_for("2001:DB8::1")) == "the router has no session with 2001:DB8::1"
     expect refusal_of(plan_on("b")) == "oslo would lose its last working uplink, oslo-b"
     _ = close(Plan { ..plan_on("c"), sessions: ["rome"] })
@@ -41,7 +40,7 @@ test "any other reason comes first, and a plan on another router goes ahead" {
 test "with the spelling put right, the plan is accepted whether its session is up or down"
     with Planner = drain.new_planner(spelled("2001:db8::1")) {
   Routers.set("a", "2001:db8::1", FakeSession { is_up: each(true, false) })
-  runs.scope(() => expect refusal_of(plan_for("2001:db8::1")) is none)
+  drain.scope(() => expect refusal_of(plan_for("2001:db8::1")) is none)
 }
 
 test "the refusal names the first such session in the network's order" {
@@ -58,7 +57,7 @@ test "the refusal names the first such session in the network's order" {
 
   with Planner =
       drain.new_planner(Network.new(network().routers, [rome, site_on("oslo", ["a", "b"])])) {
-    runs.scope(() => {
+    drain.scope(() => {
       expect refusal_of(plan_for("2001:db8::1"))
         == "a doesn't list the session with z, which long needs"
     })
@@ -81,13 +80,13 @@ Unlisted is Routers {
 test "a window isn't called off because another session has since been deleted from its router" {
   Routers.set("a", "2001:DB8::1", FakeSession {})
   with Routers = Unlisted { neighbor: "2001:DB8::1", since: Clock.now() + 30m } {
-    _ = runs.scope(() => close(Plan { ..plan_on("a", from: 1h), sessions: ["2001:db8::1"] }))
+    _ = drain.scope(() => close(Plan { ..plan_on("a", from: 1h), sessions: ["2001:db8::1"] }))
   }
 }
 
 test "a restore is refused while its router lists none of the plan's sessions"
     with Routers = FakeRouters.new(network()), Planner = drain.new_planner(network()) {
-  runs.scope(() => {
+  drain.scope(() => {
     id = close(plan_on("a"))
     sent = commands()
     Routers.neighbors.answer_next(
@@ -111,9 +110,9 @@ test "a restore is refused while its router lists none of the plan's sessions"
 test "if only some are missing, a restore takes them to be deleted"
     with Routers = FakeRouters.new(network()), Planner = drain.new_planner(network()) {
   Routers.set("a", "lima", FakeSession {})
-  id = runs.scope(() => close(Plan { ..plan_on("a"), sessions: ["oslo", "lima"] }))
+  id = drain.scope(() => close(Plan { ..plan_on("a"), sessions: ["oslo", "lima"] }))
   with Routers = Unlisted { neighbor: "lima", since: Clock.now() } {
-    runs.scope(() => drain.restore(id))
+    drain.scope(() => drain.restore(id))
   }
 
   expect "{drain.wait(id)}" == "restored, but left lima down"
