@@ -60,7 +60,7 @@ None.
 ### Stops and panics
 - A stop gives a cancel's untag that's under way the same five seconds as a window's. It also stops the tool's own runs in the scope, unless they shield themselves.
 - Shielded code can still call `plan` and `restore` after a stop. They're accepted as usual, and then interrupted before they tag. Such a restore may still send an untag.
-- A panic in the provider ends only its window, but one in a shared provider's `edit self` method ends the whole tool.
+- A panic in one of a shared provider's `edit self` methods ends the whole tool.
 
 ### The fake routers
 - `FakeRouters` accepts any community, but only 65535:0 drains a session or counts as a tag. A session that's opened with the tag on carries only its `residual_load`. A close or a `set` calls off an open that has yet to take effect.
